@@ -17,12 +17,13 @@ pub fn cell_at(place: Vector) -> Cell {
 pub fn Cell.middle(self) -> Vector { Vector { x: F64(@x) + 0.5, y: F64(@y) + 0.5 } }
 pub fn Cell.is_on_grid(self) -> Bool { 0 <= @x < width and 0 <= @y < width }
 pub fn Cell.index(self) -> Int { @y * width + @x }
+pub fn cell_number(index: Int) -> Cell { Cell { x: index % width, y: index / width } }
 
 pub type Ground { open: List<Bool> }
   claim @open.size == cell_count
 
 pub fn Ground.new(is_open: fn(Cell) -> Bool) -> Ground {
-  Ground { open: List.filled_by(cell_count, i => is_open(Cell { x: i % width, y: i / width })) }
+  Ground { open: List.filled_by(cell_count, i => is_open(cell_number(i))) }
 }
 
 pub fn Ground.is_open(self, cell: Cell) -> Bool { cell.is_on_grid() and @open[cell.index()] }
