@@ -1,0 +1,28 @@
+// Helpers for setting a scene by hand, in the middle of a woodland that's otherwise bare.
+import ./river { River }
+import ./vector { Pose, Vector }
+import ./wildlife { Animal }
+import ./woodland { Obstacle, Woodland }
+
+// The place that's so many meters east and north of the woodland's center.
+pub fn spot(east: F64, north: F64) -> Vector { woodland.center + Vector { x: east, y: -north } }
+
+pub fn facing_north(east: F64, north: F64) -> Pose {
+  Pose { place: spot(east, north), heading: 0.0 }
+}
+
+// The river runs east through `spot(0, river_north)`, and has a ford 40 meters to each side.
+pub fn bare_woodland(
+  take obstacles: List<Obstacle> = [],
+  take animals: List<Animal> = [],
+  river_north: F64 = 500.0,
+) -> Woodland {
+  water = River {
+    middle: spot(0.0, river_north),
+    downstream: Vector { x: 1.0 },
+    phase: 0.0,
+    fords: [-40.0, 40.0],
+  }
+
+  Woodland(water, obstacles, animals)
+}

@@ -1,0 +1,91 @@
+// A woodland: what stands in it, where she can walk, and what she can see.
+import ./ground { Ground }
+import ./river { River }
+import ./sight { Circle, point_at }
+import ./vector { Pose, Vector }
+import ./wildlife { Animal }
+
+// The woodland is round, and thickets close it in.
+pub const center = Vector { x: 150.0, y: 150.0 }
+pub const radius = 140.0
+
+// Her eyes, the perches and the animals' bodies are all below this height, and boughs are above it.
+// So sight can be judged on the ground plan, where each obstacle is a circle.
+pub const headroom = 3.0
+
+// She keeps at least this far from an obstacle.
+const elbow_room = 0.3
+
+// Up to the headroom, the picture of an obstacle has to stay within its radius.
+pub table Kind | radius: F64 {
+  msasa        | 0.5
+  acacia       | 0.5
+  baobab       | 2.4
+  thicket      | 2.0
+  boulder      | 1.6
+  mound        | 1.1
+}
+
+// `size` scales the obstacle, and `look` chooses among the pictures of its kind.
+pub data Obstacle { kind: Kind, place: Vector, size: F64 = 1.0, look: u8 = 0 }
+
+pub fn Obstacle.radius(self) -> F64 { @kind.radius * @size }
+pub fn Obstacle.circle(self) -> Circle { Circle(@place, @radius()) }
+
+// What holds a perch up. None of these is thick enough to hide anything or to block the way.
+pub type Support = branch(trunk: Vector) | sapling | earth
+
+pub data Perch { place: Vector, height: F64 = 0.0, support: Support = :earth }
+
+// Bees nest in a baobab, and the bird shows which by settling on its low branch.
+pub data Nest { tree: Vector, perch: Perch }
+
+pub type Woodland {
+  pub readonly river: River,
+  pub readonly ground: Ground,
+  pub readonly obstacles: List<Obstacle>,
+  pub readonly animals: List<Animal>,
+  pub perches: List<Perch> = [],
+  pub nests: List<Nest> = [],
+  circles: List<Circle>,
+}
+  claim @circles == @obstacles.map(obstacle => obstacle.circle())
+
+// She can walk anywhere in it but in water, in an obstacle or on an animal's patch.
+pub fn Woodland.new(
+  take water: River,
+  take obstacles: List<Obstacle>,
+  take animals: List<Animal>,
+) -> Woodland {
+  var land =
+    Ground(cell => cell.middle().distance_to(center) < radius and not water.is_wet(cell.middle()))
+  for obstacle in obstacles { land.block(obstacle.place, obstacle.radius() + elbow_room) }
+  for animal in animals { land.block(animal.home, animal.patch_radius() + elbow_room) }
+  circles = obstacles.map(obstacle => obstacle.circle())
+  Woodland { river: water, ground: land, obstacles, animals, circles }
+}
+
+// Whether she'd see a place if she faced it.
+pub fn Woodland.is_visible(self, eye: Vector, target: Vector) -> Bool {
+  claim result
+    == every obstacle in @obstacles { not obstacle.circle().hides(point_at(eye), point_at(target)) }
+
+  (from, to) = (point_at(eye), point_at(target))
+  @circles.all(circle => not circle.hides(from, to))
+}
+
+// Whether she sees a place now.
+pub fn Woodland.is_in_view(self, pose: Pose, target: Vector) -> Bool {
+  sight.is_ahead(pose, target) and @is_visible(pose.place, target)
+}
+
+// An animal also has to be near enough to make out, and can't be behind another one's patch.
+pub fn Woodland.shows(self, pose: Pose, animal: Animal, seconds: F64) -> Bool {
+  place = animal.place_at(seconds)
+  sight.nearest_in_view <= pose.place.distance_to(place) <= animal.species.range
+    and @is_in_view(pose, place)
+    and @animals.all(
+      other => other.species == animal.species
+        or not Circle(other.home, other.patch_radius()).hides(point_at(pose.place), point_at(place))
+    )
+}
