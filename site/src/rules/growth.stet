@@ -1,0 +1,173 @@
+// Grows a woodland from a number. The same number always gives the same woodland.
+import math { pi, tau }
+import random { Rng }
+import ./ground { cell_at }
+import ./quest { Quest }
+import ./river { River }
+import ./vector { Vector, along }
+import ./wildlife { Animal, Species }
+import ./woodland { Kind, Nest, Obstacle, Perch, Woodland, center }
+
+// The land is divided into square plots this wide, and at most one obstacle stands in each.
+const plot_width = 7
+
+// A round space in which nothing is planted.
+data Clearing { middle: Vector, radius: F64 }
+
+pub fn grow(number: Int) -> Quest {
+  var rng = random.new(number)
+
+  // It's possible for thickets to cut the nest off, and then the woodland is grown again.
+  loop {
+    if attempt(edit rng) is some(grown) { return grown }
+  }
+}
+
+// She starts on one side of the river. The bird's nest is on the other, and there are two more that
+// it has no interest in.
+fn attempt(edit rng: Rng) -> Quest? {
+  outward = between(edit rng, 0.0, tau)
+  water = River {
+    middle: center,
+    downstream: along(outward).turned_right(),
+    phase: between(edit rng, 0.0, tau),
+    fords: [between(edit rng, -70.0, -40.0), between(edit rng, 40.0, 70.0)],
+  }
+
+  ford = rng.below(2)
+  side = water.fords[ford].sign()
+  start = center - along(outward) * 112.0
+  bearings = [side * between(edit rng, 0.15, 0.4), -side * 0.8, pi + side * 0.8]
+  nests = bearings.map(bearing => nest_at(center + along(outward + bearing) * 108.0))
+  animals =
+    settle_animals(edit rng, water, [start, water.place_at(water.fords[ford]), nests[0].tree])
+
+  var clearings: List<Clearing> = [Clearing { middle: start, radius: 9.0 }]
+  for nest in nests { clearings.push(Clearing { middle: nest.tree, radius: 13.0 }) }
+  for animal in animals {
+    clearings.push(Clearing { middle: animal.home, radius: animal.patch_radius() + 4.0 })
+  }
+
+  baobabs = nests.map(nest => Obstacle { kind: :baobab, place: nest.tree })
+  var wood = Woodland(water, baobabs + plant(edit rng, water, clearings) + hedge(edit rng), animals)
+  wood.perches = find_perches(edit rng, wood, nests)
+  wood.nests = nests
+  Quest(wood, start, nests[0])
+}
+
+fn between(edit rng: Rng, low: F64, high: F64) -> F64 { low + (high - low) * rng.float() }
+
+fn somewhere_around(edit rng: Rng, place: Vector, nearest: F64, furthest: F64) -> Vector {
+  place + along(between(edit rng, 0.0, tau)) * between(edit rng, nearest, furthest)
+}
+
+// The low branch points a little aside from the woodland's center, which is where she'll come from.
+fn nest_at(tree: Vector) -> Nest {
+  place = cell_at(tree + along((center - tree).bearing() + 0.7) * 4.3).middle()
+  Nest { tree, perch: Perch { place, height: 2.4, support: :branch(tree) } }
+}
+
+// Spreads the animals along her likely way, by the ford. Some are close beside it, and she'll only
+// notice the others if she looks around.
+fn settle_animals(edit rng: Rng, water: River, way: [Vector; 3]) -> List<Animal> {
+  var animals = List<Animal>()
+  for i, species in rng.sample(Species.all, Species.all.size) {
+    progress = 0.2 + 1.6 * F64(i) / F64(Species.all.size - 1)
+    beside = if progress < 1.0 {
+      way[0].toward(way[1], progress)
+    } else {
+      way[1].toward(way[2], progress - 1.0)
+    }
+
+    var home = beside, furthest = species.range * 0.7
+    loop {
+      home = somewhere_around(edit rng, beside, 7.0, furthest)
+      has_room = water.distance_to(home) > 10.0
+        and way.all(place => place.distance_to(home) > 16.0)
+        and animals.all(other => other.home.distance_to(home) > 16.0)
+      if has_room { break }
+      furthest += 1.0
+    }
+
+    animals.push(Animal { species, home, bearing: between(edit rng, 0.0, tau) })
+  }
+
+  animals
+}
+
+// Obstacles stand at the corners of cells, where they block the fewest.
+fn plant(edit rng: Rng, water: River, clearings: [Clearing]) -> List<Obstacle> {
+  var obstacles = List<Obstacle>()
+  for y in 0..ground.width by plot_width {
+    for x in 0..ground.width by plot_width {
+      place = Vector {
+        x: F64(x + rng.below(plot_width - 1)),
+        y: F64(y + rng.below(plot_width - 1)),
+      }
+
+      is_clear = place.distance_to(center) > woodland.radius + 8.0
+        or water.distance_to(place) < river.bed_reach + 3.0
+        or clearings.any(clearing => place.distance_to(clearing.middle) < clearing.radius)
+      if is_clear { continue }
+      kind = kind_for(water.distance_to(place) < 30.0, u8(rng.below(100))) else continue
+      obstacles.push(Obstacle {
+        kind,
+        place,
+        size: between(edit rng, 0.85, 1.3),
+        look: u8(rng.below(256)),
+      })
+    }
+  }
+
+  obstacles
+}
+
+table kind_for(is_by_river: Bool, percentile: u8) -> Kind? {
+  true  | 0..=29  => Kind.acacia
+  false | 0..=3   => Kind.acacia
+  false | 4..=51  => Kind.msasa
+  _     | 52..=66 => Kind.thicket
+  _     | 67..=69 => Kind.boulder
+  _     | 70..=73 => Kind.mound
+  _     | _       => none
+}
+
+// A ring of thickets shows where the woodland ends.
+fn hedge(edit rng: Rng) -> List<Obstacle> {
+  count = 240
+  List.filled_by(count, i => Obstacle {
+    kind: :thicket,
+    place: center + along(tau * F64(i) / F64(count)) * woodland.radius,
+    size: between(edit rng, 1.2, 1.6),
+    look: u8(rng.below(256)),
+  })
+}
+
+// Half the trees have a low branch. Dead saplings stand everywhere, and thickest around the
+// baobabs, where the bird needs them for its short hops.
+fn find_perches(edit rng: Rng, wood: Woodland, nests: [Nest]) -> List<Perch> {
+  var perches = List<Perch>()
+  for obstacle in wood.obstacles {
+    if obstacle.kind is :msasa | :acacia and rng.chance(0.5) {
+      place = somewhere_around(edit rng, obstacle.place, 1.4, 1.7)
+      perches.push(Perch {
+        place,
+        height: between(edit rng, 2.0, 2.5),
+        support: :branch(obstacle.place),
+      })
+    } else if rng.chance(0.6) {
+      perches.push(sapling_around(edit rng, obstacle.place, 3.0, 7.0))
+    }
+  }
+
+  for nest in nests {
+    for _ in 0..20 { perches.push(sapling_around(edit rng, nest.tree, 7.0, 22.0)) }
+  }
+
+  perches.filter(perch => wood.ground.is_open(cell_at(perch.place)))
+}
+
+fn sapling_around(edit rng: Rng, middle: Vector, nearest: F64, furthest: F64) -> Perch {
+  place = somewhere_around(edit rng, middle, nearest, furthest)
+  Perch { place, height: between(edit rng, 1.2, 2.1), support: :sapling }
+}

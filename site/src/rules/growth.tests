@@ -1,0 +1,20 @@
+test "a number always grows the same woodland, and the next grows another" {
+  expect grow(7).wood.obstacles == grow(7).wood.obstacles
+  expect grow(7).wood.obstacles != grow(8).wood.obstacles
+}
+
+test "a woodland has a fair walk, three nests, and one of each animal with room to roam" {
+  grown = grow(each(1..=30))
+  expect 2000 < (grown.length_from(grown.start) else 0) < 3200
+  expect grown.wood.nests.size == 3 and grown.wood.nests.has(grown.nest)
+  for species in Species.all {
+    expect grown.wood.animals.count(animal => animal.species == species) == 1
+  }
+
+  for animal in grown.wood.animals {
+    expect animal.home.distance_to(center) < woodland.radius
+    for obstacle in grown.wood.obstacles {
+      expect obstacle.place.distance_to(animal.home) > obstacle.radius() + animal.patch_radius()
+    }
+  }
+}

@@ -1,0 +1,28 @@
+import ./ground { cell_at }
+import ./routes { Routes }
+import ./vector { Vector }
+import ./woodland { Nest, Woodland }
+
+// All that's settled before an outing begins: the woodland, the one nest that the bird has in mind,
+// and the routes to it.
+pub type Quest {
+  pub readonly wood: Woodland,
+  pub readonly start: Vector,
+  pub readonly nest: Nest,
+  pub readonly routes: Routes,
+}
+  claim identical(@routes.ground, @wood.ground) and @routes.goal == cell_at(@nest.perch.place)
+
+// This is none if she couldn't walk from the start to the nest.
+pub fn Quest.new(take wood: Woodland, start: Vector, take nest: Nest) -> Quest? {
+  claim if result is some(made) { made.length_from(made.start) is not none }
+
+  goal = cell_at(nest.perch.place)
+  if not wood.ground.is_open(goal) { return none }
+  ways = Routes(wood.ground, goal)
+  if ways.length_from(cell_at(start)) is none { return none }
+  Quest { wood, start, nest, routes: ways }
+}
+
+// How far it is to walk to the nest, in decimeters. It's none if there's no way.
+pub fn Quest.length_from(self, place: Vector) -> Int? { @routes.length_from(cell_at(place)) }
