@@ -1,0 +1,37 @@
+// The person who follows the bird.
+import math { tau }
+import ./ground { Ground, cell_at }
+import ./vector { Pose }
+
+// In meters and radians a second.
+const top_speed = 2.8
+const turning_speed = 1.5
+
+// When something's in her way, she tries each of these turns to edge round it.
+const sidesteps = [0.0, 0.5, -0.5, 1.0, -1.0, 1.45, -1.45]
+
+// What the player asks of her. Each is from -1 to 1, where 1 is forward or to the right.
+pub data Intent { walk: F64 = 0.0, turn: F64 = 0.0 }
+
+pub data Walker { pose: Pose, speed: F64 = 0.0, spin: F64 = 0.0, meters_walked: F64 = 0.0 }
+
+pub fn Walker.advance(edit self, land: Ground, intent: Intent, seconds: F64) {
+  // She obeys the same rule as the bird's routes, so she never passes through anything.
+  claim identical(@pose.place, old @pose.place)
+    or land.can_step(cell_at(old @pose.place), cell_at(@pose.place))
+
+  easing = min(seconds * 9.0, 1.0)
+  @spin += (intent.turn.clamp(-1.0, 1.0) * turning_speed - @spin) * easing
+  @speed += (intent.walk.clamp(-0.6, 1.0) * top_speed - @speed) * easing
+  @pose.heading = (@pose.heading + @spin * seconds).floor_mod(tau)
+
+  for sidestep in sidesteps {
+    stride = @speed * seconds * sidestep.cos()
+    next = @pose.place + vector.along(@pose.heading + sidestep) * stride
+    if land.can_step(cell_at(@pose.place), cell_at(next)) {
+      @pose.place = next
+      @meters_walked += stride.abs()
+      return
+    }
+  }
+}
