@@ -72,21 +72,25 @@ fn Routes.signpost(self, cell: Cell) -> Signpost? {
 // How far it is to walk to the goal, in decimeters. It's none if there's no way.
 pub fn Routes.length_from(self, cell: Cell) -> Int? { Int((try @signpost(cell)).length) }
 
-// Every cell of the way from `start` to the goal. It's empty if there's no way.
-pub fn Routes.route_from(self, start: Cell) -> List<Cell> {
-  claim result.is_empty() == (@length_from(start) is none)
-  claim result.is_empty() or (result[0] == start and result[result.size - 1] == @goal)
+// The cells of the way from `start` to the goal. Its claims say that the signposts never mislead.
+pub spec fn Routes.route_from(self, start: Cell) -> [Cell] {
+  decreases @length_from(start) else 0
+  claim result.size > 0 and result[0] == start
+  claim if @length_from(start) is not none { result[result.size - 1] == @goal }
   claim every i in 1..result.size { @ground.can_step(result[i - 1], result[i]) }
 
-  var post = @signpost(start) else return []
-  var route: List<Cell> = [start]
-  while post.length > 0 {
-    invariant route.size > 0 and route[0] == start and @signpost(route[route.size - 1]) == post
-    invariant every i in 1..route.size { @ground.can_step(route[i - 1], route[i]) }
+  post = @signpost(start) else return [start]
+  if post.length == 0 { [start] } else { [start] + @route_from(post.next) }
+}
 
-    route.push(post.next)
-    post = @signpost(post.next) else panic("a signpost points only to another")
+// The cells that come next on that way, up to `count` of them.
+pub fn Routes.steps_from(self, start: Cell, count: Int) -> List<Cell> {
+  var steps = List<Cell>()
+  while steps.size < count
+      and @signpost(steps.last() else start) is some(post)
+      and post.length > 0 {
+    steps.push(post.next)
   }
 
-  route
+  steps
 }

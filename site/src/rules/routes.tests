@@ -8,10 +8,10 @@ fn yard(walls: [Cell]) -> Ground {
 
 test "the route goes round the end of a wall, and there's none from inside it" {
   routes = Routes(yard([Cell { x: 1, y: 0 }, Cell { x: 1, y: 1 }]), Cell { x: 0, y: 0 })
-  route = routes.route_from(Cell { x: 2, y: 0 }).map(cell => (cell.x, cell.y))
-  expect route == [(2, 0), (2, 1), (2, 2), (1, 2), (0, 2), (0, 1), (0, 0)]
+  route = routes.steps_from(Cell { x: 2, y: 0 }, 99).map(cell => (cell.x, cell.y))
+  expect route == [(2, 1), (2, 2), (1, 2), (0, 2), (0, 1), (0, 0)]
   expect routes.length_from(Cell { x: 2, y: 0 }) == 60
-  expect routes.route_from(Cell { x: 1, y: 1 }).is_empty()
+  expect routes.steps_from(Cell { x: 1, y: 1 }, 99).is_empty()
 }
 
 // The slow way to find the lengths: try every step again until nothing gets shorter.

@@ -1,8 +1,9 @@
 // Helpers for setting a scene by hand, in the middle of a woodland that's otherwise bare.
+import ./quest { Quest }
 import ./river { River }
 import ./vector { Pose, Vector }
 import ./wildlife { Animal }
-import ./woodland { Obstacle, Woodland }
+import ./woodland { Nest, Obstacle, Perch, Woodland }
 
 // The place that's so many meters east and north of the woodland's center.
 pub fn spot(east: F64, north: F64) -> Vector { woodland.center + Vector { x: east, y: -north } }
@@ -25,4 +26,11 @@ pub fn bare_woodland(
   }
 
   Woodland(water, obstacles, animals)
+}
+
+// She starts at `spot(0, 0)`, and the nest is due north.
+pub fn quest_north(take wood: Woodland, nest_north: F64 = 130.0) -> Quest {
+  tree = spot(0.0, nest_north + 4.0)
+  perch = Perch { place: spot(0.0, nest_north), support: :branch(tree) }
+  Quest(wood, spot(0.0, 0.0), Nest { tree, perch }) else panic("the stage has no way to its nest")
 }

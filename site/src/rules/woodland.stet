@@ -33,9 +33,9 @@ pub fn Obstacle.radius(self) -> F64 { @kind.radius * @size }
 pub fn Obstacle.circle(self) -> Circle { Circle(@place, @radius()) }
 
 // What holds a perch up. None of these is thick enough to hide anything or to block the way.
-pub type Support = branch(trunk: Vector) | sapling | earth
+pub type Support = branch(trunk: Vector) | sapling | grass
 
-pub data Perch { place: Vector, height: F64 = 0.0, support: Support = :earth }
+pub data Perch { place: Vector, height: F64 = 1.1, support: Support = :grass }
 
 // Bees nest in a baobab, and the bird shows which by settling on its low branch.
 pub data Nest { tree: Vector, perch: Perch }

@@ -1,0 +1,40 @@
+import random
+import ./growth
+import ./stage { bare_woodland, quest_north, spot }
+import ./woodland { Obstacle, Woodland }
+
+fn choice_among(take wood: Woodland, places: [Vector]) -> Vector? {
+  wood.perches = places.map(place => Perch { place, support: :sapling })
+  choose(quest_north(wood), spot(0.0, 0.0), 26.0)?.place
+}
+
+test "it takes the furthest perch within reach, and not one behind her" {
+  places = [spot(0.0, -25.0), spot(1.0, 10.0), spot(0.0, 20.0), spot(0.0, 30.0)]
+  expect choice_among(bare_woodland(), places) == spot(0.0, 20.0)
+}
+
+test "it passes over a perch that's behind a thicket" {
+  wood = bare_woodland(obstacles: [Obstacle { kind: :thicket, place: spot(0.0, 15.0) }])
+  expect choice_among(wood, [spot(0.0, 24.0), spot(3.0, 10.0)]) == spot(3.0, 10.0)
+}
+
+test "it leads her toward a ford, and not to a perch that she can see across the water" {
+  wood = bare_woodland(river_north: 10.0)
+  expect wood.is_visible(spot(0.0, 0.0), spot(0.0, 20.0))
+  expect choice_among(wood, [spot(0.0, 20.0), spot(-14.0, 10.0)]) == spot(-14.0, 10.0)
+}
+
+test "with nothing better, it clings to a grass stem" {
+  perch = choose(quest_north(bare_woodland()), spot(0.0, 0.0), 20.0) else panic("it found none")
+  expect perch.support == :grass and perch.place.distance_to(spot(0.0, 19.0)) < 1.0
+}
+
+test "wherever she gets to, there's a perch to pick" {
+  number = each(1..=12)
+  plan = growth.grow(number)
+  var rng = random.new(number)
+  for _ in 0..1500 {
+    her = Vector { x: rng.float(), y: rng.float() } * F64(ground.width)
+    if plan.length_from(her) is not none { expect choose(plan, her, 9.0) is not none }
+  }
+}
