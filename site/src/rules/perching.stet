@@ -48,15 +48,17 @@ pub fn choose(plan: Quest, her: Vector, reach: F64) -> Perch? {
     is_progress(plan, her, perch.place) and her.distance_to(perch.place) <= reach
   }
 
-  for perch in candidates(plan, her, reach) {
-    is_suitable = her.distance_to(perch.place) <= reach
-      and is_progress(plan, her, perch.place)
-      and plan.wood.ground.can_walk(ground.beeline(her, perch.place))
-      and plan.wood.is_visible(her, perch.place)
-    if is_suitable { return perch }
-  }
+  candidates(plan, her, reach).first_where(
+    perch => her.distance_to(perch.place) <= reach and can_lead(plan, her, perch.place)
+  )
+}
 
-  none
+// Whether a bird on this perch would be a good guide. She has to be able to walk straight at it,
+// since that's what anyone who follows a bird will do.
+pub fn can_lead(plan: Quest, her: Vector, perch: Vector) -> Bool {
+  is_progress(plan, her, perch)
+    and plan.wood.ground.can_walk(ground.beeline(her, perch))
+    and plan.wood.is_visible(her, perch)
 }
 
 // The perches to try, best first: the one at the nest, then the branches and saplings that take her

@@ -1,0 +1,139 @@
+// The honeyguide, which leads, waits, and comes back for her.
+import math { pi }
+import ./perching { is_fair }
+import ./quest { Quest }
+import ./vector { Pose, Vector }
+import ./woodland { Perch }
+
+const flying_speed = 9.0
+
+// She has fallen behind if she's this many meters off, if she hasn't seen the bird for this many
+// seconds, or if she has come no closer for this many.
+const too_far = 32.0
+const too_long_unseen = 4.0
+const too_long_stalled = 8.0
+
+// When it doubles back, it perches within this many meters of her.
+const return_reach = 9.0
+
+pub type Errand = leading | doubling_back
+
+// A perch that the bird has picked, and where she stood when it did.
+pub data Pick { perch: Perch, seen_from: Vector }
+
+// What the bird has noticed about her since it landed.
+data Watch {
+  unseen: F64 = 0.0,
+  stalled: F64 = 0.0,
+  closest: F64 = too_far,
+  is_called: Bool = false,
+}
+
+pub type Bird {
+  pub readonly pick: Pick,
+  pub readonly takeoff: Perch,
+  // The share of the flight from `takeoff` that's over.
+  pub readonly flown: F64 = 1.0,
+  pub readonly errand: Errand = :leading,
+  pub readonly times_doubled_back: Int = 0,
+  watch: Watch = Watch {},
+}
+
+// The bird begins on a perch close to her.
+pub fn Bird.new(plan: Quest) -> Bird? {
+  claim if result is some(made) {
+    made.is_honest(plan) and identical(made.pick.seen_from, plan.start)
+  }
+
+  perch = try perching.choose(plan, plan.start, return_reach)
+  Bird { pick: Pick { perch, seen_from: plan.start }, takeoff: perch }
+}
+
+pub spec fn Bird.is_honest(self, plan: Quest) -> Bool {
+  is_fair(plan, @pick.seen_from, @pick.perch.place)
+}
+
+pub fn Bird.is_perched(self) -> Bool { @flown >= 1.0 }
+
+pub fn Bird.is_at_nest(self, plan: Quest) -> Bool {
+  @is_perched() and @pick.perch == plan.nest.perch
+}
+
+// A flight bows a little to the right, so the way out and the way back are different lines.
+pub fn Bird.place(self) -> Vector {
+  if @is_perched() { return @pick.perch.place }
+  course = @pick.perch.place - @takeoff.place
+  @takeoff.place + course * @flown + course.turned_right() * (0.1 * (pi * @flown).sin())
+}
+
+// A honeyguide flies in bounds, as a woodpecker does.
+pub fn Bird.height(self) -> F64 {
+  level = @takeoff.height + (@pick.perch.height - @takeoff.height) * @flown
+  level + (pi * @flown).sin() * (0.6 + 0.3 * (@flown * @flight_length() * 1.1).sin())
+}
+
+fn Bird.flight_length(self) -> F64 { @takeoff.place.distance_to(@pick.perch.place) }
+
+// Taking off and landing add a little to the time of any flight.
+pub fn Bird.fly(edit self, seconds: F64) {
+  @flown = min(@flown + seconds / (0.4 + @flight_length() / flying_speed), 1.0)
+}
+
+// It answers a call by coming back, as soon as it has landed.
+pub fn Bird.hear_call(edit self) { @watch.is_called = true }
+
+// A perched bird checks on her, and decides whether to wait, go on or come back.
+pub fn Bird.check_on(edit self, plan: Quest, her: Pose, seconds: F64) {
+  // Any new perch is picked for where she is at this moment.
+  claim identical(@pick, old @pick) or (identical(@pick.seen_from, her.place) and @is_honest(plan))
+
+  if not @is_perched() { return }
+  distance = her.place.distance_to(@place())
+  @watch.note(distance, plan.wood.is_in_view(her, @place()), seconds)
+
+  has_caught_up =
+    distance < perching.shy_distance or not perching.is_progress(plan, her.place, @place())
+  if has_caught_up {
+    @lead_on(plan, her.place)
+  } else if distance > too_far or @watch.is_out_of_patience() {
+    @double_back(plan, her.place)
+  }
+}
+
+fn Watch.note(edit self, distance: F64, is_seen: Bool, seconds: F64) {
+  @unseen = if is_seen { 0.0 } else { @unseen + seconds }
+  @stalled += seconds
+  if distance < @closest - 0.5 {
+    @closest = distance
+    @stalled = 0.0
+  }
+}
+
+fn Watch.is_out_of_patience(self) -> Bool {
+  @is_called or @unseen > too_long_unseen or @stalled > too_long_stalled
+}
+
+fn Bird.lead_on(edit self, plan: Quest, her: Vector) {
+  remaining = plan.length_from(her) else return
+  perch = perching.choose(plan, her, F64(perching.longest_hop(remaining)) / 10.0) else return
+  if perch != @pick.perch and perching.is_progress(plan, @place(), perch.place) {
+    @take_off(Pick { perch, seen_from: her }, :leading)
+  }
+}
+
+fn Bird.double_back(edit self, plan: Quest, her: Vector) {
+  @watch = Watch {}
+  is_at_hand = her.distance_to(@place()) <= return_reach and perching.can_lead(plan, her, @place())
+  if is_at_hand { return }
+  perch = perching.choose(plan, her, return_reach) else return
+  @times_doubled_back += 1
+  @take_off(Pick { perch, seen_from: her }, :doubling_back)
+}
+
+fn Bird.take_off(edit self, take pick: Pick, errand: Errand) {
+  @takeoff = @pick.perch
+  @pick = pick
+  @flown = 0.0
+  @errand = errand
+  @watch = Watch {}
+}
