@@ -115,10 +115,15 @@ fn Watch.is_out_of_patience(self) -> Bool {
 
 fn Bird.lead_on(edit self, plan: Quest, her: Vector) {
   remaining = plan.length_from(her) else return
-  perch = perching.choose(plan, her, F64(perching.longest_hop(remaining)) / 10.0) else return
-  if perch != @pick.perch and perching.is_progress(plan, @place(), perch.place) {
-    @take_off(Pick { perch, seen_from: her }, :leading)
-  }
+  reach = F64(perching.longest_hop(remaining)) / 10.0
+  perch = perching.choose(plan, her, reach) else return
+  if perch == @pick.perch or not perching.is_progress(plan, @place(), perch.place) { return }
+
+  // A short hop tells her that the nest is near. So where it's only that her view is poor, the bird
+  // sits tight for as long as it can, in the hope of a longer one.
+  is_cramped = perch != plan.nest.perch and her.distance_to(perch.place) < reach / 2.0
+  can_wait = her.distance_to(@place()) > 2.5 and perching.can_lead(plan, her, @place())
+  if not (is_cramped and can_wait) { @take_off(Pick { perch, seen_from: her }, :leading) }
 }
 
 fn Bird.double_back(edit self, plan: Quest, her: Vector) {

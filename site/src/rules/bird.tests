@@ -19,8 +19,8 @@ test "it waits while she's a little way off, and flits ahead when she comes near
   plan = quest_north(bare_woodland())
   var guide = Bird(plan) else panic("it found no first perch")
   pass_time(edit guide, plan, facing_north(0.0, 0.0), 30.0)
-  expect guide.place() == spot(0.5, 7.5) and guide.times_doubled_back == 0
-  expect bird_ahead(plan).place() == spot(0.5, 28.5)
+  expect guide.place().distance_to(spot(0.0, 8.55)) < 0.01 and guide.times_doubled_back == 0
+  expect bird_ahead(plan).place().distance_to(spot(0.0, 4.0)).is_near(24.7, 0.01)
 }
 
 test "it doubles back if she dawdles, looks away, is hidden or strays, and no sooner" {
@@ -46,7 +46,7 @@ test "it comes back at once when she calls" {
   var guide = bird_ahead(plan)
   guide.hear_call()
   pass_time(edit guide, plan, facing_north(0.0, 4.0), 3.0)
-  expect guide.place() == spot(0.5, 11.5) and guide.times_doubled_back == 1
+  expect guide.place().distance_to(spot(0.0, 12.55)) < 0.01 and guide.times_doubled_back == 1
 }
 
 test "if she overtakes it, it goes on ahead and doesn't bring her back" {

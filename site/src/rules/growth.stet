@@ -2,6 +2,7 @@
 import math { pi, tau }
 import random { Rng }
 import ./ground { cell_at }
+import ./perching
 import ./quest { Quest }
 import ./river { River }
 import ./vector { Vector, along }
@@ -27,32 +28,29 @@ pub fn grow(number: Int) -> Quest {
 // it has no interest in.
 fn attempt(edit rng: Rng) -> Quest? {
   outward = between(edit rng, 0.0, tau)
+
+  // The nearer ford and the nest are on the same side, so that one way is clearly the shortest.
+  side = if rng.chance(0.5) { 1.0 } else { -1.0 }
   water = River {
     middle: center,
     downstream: along(outward).turned_right(),
     phase: between(edit rng, 0.0, tau),
-    fords: [between(edit rng, -70.0, -40.0), between(edit rng, 40.0, 70.0)],
+    fords: [side * between(edit rng, 45.0, 65.0), -side * between(edit rng, 95.0, 110.0)],
   }
 
-  ford = rng.below(2)
-  side = water.fords[ford].sign()
   start = center - along(outward) * 112.0
-  bearings = [side * between(edit rng, 0.15, 0.4), -side * 0.8, pi + side * 0.8]
+  bearings = [side * between(edit rng, 0.05, 0.25), -side * 0.8, pi + side * 0.8]
   nests = bearings.map(bearing => nest_at(center + along(outward + bearing) * 108.0))
-  animals =
-    settle_animals(edit rng, water, [start, water.place_at(water.fords[ford]), nests[0].tree])
 
-  var clearings: List<Clearing> = [Clearing { middle: start, radius: 9.0 }]
-  for nest in nests { clearings.push(Clearing { middle: nest.tree, radius: 13.0 }) }
-  for animal in animals {
-    clearings.push(Clearing { middle: animal.home, radius: animal.patch_radius() + 4.0 })
-  }
-
+  clearings = [Clearing { middle: start, radius: 9.0 }]
+    + nests.map(nest => Clearing { middle: nest.tree, radius: 13.0 })
   baobabs = nests.map(nest => Obstacle { kind: :baobab, place: nest.tree })
-  var wood = Woodland(water, baobabs + plant(edit rng, water, clearings) + hedge(edit rng), animals)
+  var wood = Woodland(water, baobabs + plant(edit rng, water, clearings) + hedge(edit rng), [])
   wood.perches = find_perches(edit rng, wood, nests)
   wood.nests = nests
-  Quest(wood, start, nests[0])
+
+  animals = settle_animals(edit rng, try Quest(wood, start, nests[0]))
+  Quest(with_glades(wood, animals), start, nests[0])
 }
 
 fn between(edit rng: Rng, low: F64, high: F64) -> F64 { low + (high - low) * rng.float() }
@@ -67,23 +65,20 @@ fn nest_at(tree: Vector) -> Nest {
   Nest { tree, perch: Perch { place, height: 2.4, support: :branch(tree) } }
 }
 
-// Spreads the animals along her likely way, by the ford. Some are close beside it, and she'll only
-// notice the others if she looks around.
-fn settle_animals(edit rng: Rng, water: River, way: [Vector; 3]) -> List<Animal> {
+// Spreads the animals along her likely way. Some are close beside it, and she'll only notice the
+// others if she looks around.
+fn settle_animals(edit rng: Rng, plan: Quest) -> List<Animal> {
+  way = likely_way(plan)
+  landmarks = [plan.start] + plan.wood.nests.map(nest => nest.tree)
   var animals = List<Animal>()
   for i, species in rng.sample(Species.all, Species.all.size) {
-    progress = 0.2 + 1.6 * F64(i) / F64(Species.all.size - 1)
-    beside = if progress < 1.0 {
-      way[0].toward(way[1], progress)
-    } else {
-      way[1].toward(way[2], progress - 1.0)
-    }
-
-    var home = beside, furthest = species.range * 0.7
+    beside = way[way.size * (2 * i + 3) / (2 * Species.all.size + 4)]
+    var home = beside, furthest = species.range * 0.6
     loop {
-      home = somewhere_around(edit rng, beside, 7.0, furthest)
-      has_room = water.distance_to(home) > 10.0
-        and way.all(place => place.distance_to(home) > 16.0)
+      home = somewhere_around(edit rng, beside, 6.0, furthest)
+      has_room = plan.wood.river.distance_to(home) > 10.0
+        and home.distance_to(center) < woodland.radius - 12.0
+        and landmarks.all(place => place.distance_to(home) > 16.0)
         and animals.all(other => other.home.distance_to(home) > 16.0)
       if has_room { break }
       furthest += 1.0
@@ -93,6 +88,30 @@ fn settle_animals(edit rng: Rng, water: River, way: [Vector; 3]) -> List<Animal>
   }
 
   animals
+}
+
+// The places that she'd pass if she walked from each of the bird's perches to the next.
+fn likely_way(plan: Quest) -> List<Vector> {
+  var way: List<Vector> = [plan.start], place = plan.start
+  while place != plan.nest.perch.place and perching.choose(plan, place, 22.0) is some(perch) {
+    way.append(ground.beeline(place, perch.place).map(cell => cell.middle()))
+    place = perch.place
+  }
+
+  way
+}
+
+// The same woodland with animals in it, and a glade cleared round each.
+fn with_glades(wood: Woodland, animals: [Animal]) -> Woodland {
+  standing = wood.obstacles.filter(obstacle => not is_in_glade(obstacle.place, animals))
+  var cleared = Woodland(wood.river, standing, animals)
+  cleared.perches = wood.perches.filter(perch => not is_in_glade(perch.root(), animals))
+  cleared.nests = wood.nests
+  cleared
+}
+
+fn is_in_glade(place: Vector, animals: [Animal]) -> Bool {
+  animals.any(animal => place.distance_to(animal.home) < animal.patch_radius() + 4.0)
 }
 
 // Obstacles stand at the corners of cells, where they block the fewest.
@@ -155,9 +174,9 @@ fn find_perches(edit rng: Rng, wood: Woodland, nests: [Nest]) -> List<Perch> {
         height: between(edit rng, 2.0, 2.5),
         support: :branch(obstacle.place),
       })
-    } else if rng.chance(0.6) {
-      perches.push(sapling_around(edit rng, obstacle.place, 3.0, 7.0))
     }
+
+    perches.push(sapling_around(edit rng, obstacle.place, 5.5, 8.0))
   }
 
   for nest in nests {

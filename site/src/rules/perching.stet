@@ -1,4 +1,5 @@
 // How the bird picks its next perch.
+import math { tau }
 import ./ground { Cell, cell_at }
 import ./quest { Quest }
 import ./vector { Vector }
@@ -61,17 +62,29 @@ pub fn can_lead(plan: Quest, her: Vector, perch: Vector) -> Bool {
     and plan.wood.is_visible(her, perch)
 }
 
-// The perches to try, best first: the one at the nest, then the branches and saplings that take her
-// furthest, and last the grass stems along her shortest route.
+// The perches to try, best first. The one at the nest beats all the others. The last resort is the
+// grass on the next few cells of her route, which gets her out of any corner.
 fn candidates(plan: Quest, her: Vector, reach: F64) -> List<Perch> {
-  nearby = plan.wood.perches.filter(perch => {
+  woody = plan.wood.perches.filter(perch => her.distance_to(perch.place) <= reach)
+  ahead = (woody + stems_around(her, reach)).filter(perch => {
     distance = her.distance_to(perch.place)
-    shy_distance + 1.0 < distance <= reach and gain(plan, her, perch.place) > 0.7 * distance
+    distance > shy_distance + 1.0 and gain(plan, her, perch.place) > 0.7 * distance
   })
 
-  route = plan.routes.steps_from(cell_at(her), reach.to_int_clamped() - 1)
-  stems = route.map(cell => Perch { place: cell.middle() })
-  [plan.nest.perch] + nearby.sorted_by(perch => -gain(plan, her, perch.place)) + stems.reversed()
+  route = plan.routes.steps_from(cell_at(her), 6).map(cell => Perch { place: cell.middle() })
+  [plan.nest.perch] + ahead.sorted_by(perch => -appeal(plan, her, perch)) + route.reversed()
+}
+
+// Tall grass grows everywhere, so these are just a few rings of places to try.
+fn stems_around(her: Vector, reach: F64) -> List<Perch> {
+  [0.95, 0.75, 0.55, 0.35].flat_map(share => List.filled_by(36, i => Perch {
+    place: her + vector.along(tau * F64(i) / 36.0) * (reach * share),
+  }))
+}
+
+// The bird likes a perch that takes her a long way, and likes wood better than grass.
+fn appeal(plan: Quest, her: Vector, perch: Perch) -> F64 {
+  gain(plan, her, perch.place) * (if perch.support == :grass { 0.5 } else { 1.0 })
 }
 
 // How many meters less there are to walk from `to` than from `from`.

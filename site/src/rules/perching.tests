@@ -15,7 +15,7 @@ test "it takes the furthest perch within reach, and not one behind her" {
 
 test "it passes over a perch that's behind a thicket" {
   wood = bare_woodland(obstacles: [Obstacle { kind: :thicket, place: spot(0.0, 15.0) }])
-  expect choice_among(wood, [spot(0.0, 24.0), spot(3.0, 10.0)]) == spot(3.0, 10.0)
+  expect choice_among(wood, [spot(0.0, 24.0), spot(4.0, 14.0)]) == spot(4.0, 14.0)
 }
 
 test "it leads her toward a ford, and not to a perch that she can see across the water" {

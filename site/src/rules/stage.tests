@@ -1,7 +1,9 @@
 // Helpers for setting a scene by hand, in the middle of a woodland that's otherwise bare.
+import ./outing { Outing }
 import ./quest { Quest }
 import ./river { River }
 import ./vector { Pose, Vector }
+import ./walker { Intent }
 import ./wildlife { Animal }
 import ./woodland { Nest, Obstacle, Perch, Woodland }
 
@@ -33,4 +35,21 @@ pub fn quest_north(take wood: Woodland, nest_north: F64 = 130.0) -> Quest {
   tree = spot(0.0, nest_north + 4.0)
   perch = Perch { place: spot(0.0, nest_north), support: :branch(tree) }
   Quest(wood, spot(0.0, 0.0), Nest { tree, perch }) else panic("the stage has no way to its nest")
+}
+
+// What a trusting player does: turn to the bird, and walk straight at it.
+pub fn following(trip: Outing) -> Intent {
+  target = if trip.guide.is_at_nest(trip.plan) {
+    trip.plan.nest.tree
+  } else {
+    trip.guide.pick.perch.place
+  }
+
+  turn = trip.her.pose.turn_to(target)
+  Intent { walk: if turn.abs() < 0.4 { 1.0 } else { 0.0 }, turn: turn * 4.0 }
+}
+
+pub fn follow_to_nest(edit trip: Outing) {
+  deadline = trip.seconds + 300.0
+  while not trip.is_nest_found and trip.seconds < deadline { trip.advance(following(trip), 0.05) }
 }

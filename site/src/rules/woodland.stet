@@ -37,6 +37,11 @@ pub type Support = branch(trunk: Vector) | sapling | grass
 
 pub data Perch { place: Vector, height: F64 = 1.1, support: Support = :grass }
 
+// Where the perch's support comes out of the ground.
+pub fn Perch.root(self) -> Vector {
+  if @support is :branch(trunk) { trunk } else { @place }
+}
+
 // Bees nest in a baobab, and the bird shows which by settling on its low branch.
 pub data Nest { tree: Vector, perch: Perch }
 

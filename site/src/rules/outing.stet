@@ -1,0 +1,80 @@
+// One outing, from her first step to the map. The page can change it only by the methods here.
+import ./bird { Bird }
+import ./journal { Journal }
+import ./quest { Quest }
+import ./vector { Pose, Vector }
+import ./walker { Intent, Walker }
+import ./woodland { Kind, Nest }
+
+// She can see bees from this many meters from the middle of their tree.
+const bee_range = 8.5
+
+// A path gets a new point whenever its owner has gone this many meters from the last.
+const path_spacing = 0.75
+
+pub type Outing {
+  pub readonly plan: Frozen<Quest>,
+  pub readonly her: Walker,
+  pub readonly guide: Bird,
+  pub readonly notes: Journal = Journal(),
+  pub readonly seconds: F64 = 0.0,
+  pub readonly her_path: List<Vector>,
+  pub readonly bird_path: List<Vector>,
+  pub readonly is_nest_found: Bool = false,
+}
+  // The bird's perch was visible when it was picked, and is on a walkable route to the nest.
+  claim @guide.is_honest(@plan)
+  // Every animal in the journal was really in view.
+  claim @notes.is_true_of(@plan.wood)
+
+// She begins by facing the bird.
+pub fn Outing.new(take plan: Quest) -> Outing {
+  guide = Bird(plan) else panic("there's a perch for every place that has a way to the nest")
+  start = plan.start
+  Outing {
+    plan: Frozen.of(plan),
+    her: Walker { pose: Pose { place: start, heading: (guide.place() - start).bearing() } },
+    guide,
+    her_path: [start],
+    bird_path: [guide.place()],
+  }
+}
+
+pub fn Outing.advance(edit self, intent: Intent, seconds: F64) {
+  // The bird keeps to one nest.
+  claim identical(@plan, old @plan)
+
+  // A new perch is picked for where she really is, and a new sighting is made from there too.
+  claim identical(@guide.pick, old @guide.pick) or identical(@guide.pick.seen_from, @her.pose.place)
+  claim journal.grows_from(old @notes.sightings, @notes.sightings, @her.pose, @seconds)
+
+  @seconds += seconds
+  @her.advance(@plan.wood.ground, intent, seconds)
+  @guide.fly(seconds)
+  extend_path(edit @her_path, @her.pose.place)
+  extend_path(edit @bird_path, @guide.place())
+
+  if not @is_nest_found { @guide.check_on(@plan, @her.pose, seconds) }
+  @notes.look(@plan.wood, @her.pose, @seconds)
+  if @sees_bees_at(@plan.nest) { @is_nest_found = true }
+}
+
+pub fn Outing.call_bird(edit self) {
+  claim identical(self, Outing { ..old self, guide: @guide })
+    and identical(@guide.pick, old @guide.pick)
+
+  @guide.hear_call()
+}
+
+pub fn Outing.sees_bees_at(self, nest: Nest) -> Bool {
+  distance = @her.pose.place.distance_to(nest.tree)
+  near_side = nest.tree.toward(@her.pose.place, (Kind.baobab.radius + 0.1) / distance)
+  distance <= bee_range and @plan.wood.is_in_view(@her.pose, near_side)
+}
+
+pub fn Outing.sees_bird(self) -> Bool { @plan.wood.is_in_view(@her.pose, @guide.place()) }
+
+fn extend_path(edit path: List<Vector>, place: Vector) {
+  if path.last() is some(last) and last.distance_to(place) < path_spacing { return }
+  path.push(place)
+}

@@ -1,0 +1,61 @@
+import random
+import ./growth
+import ./stage { bare_woodland, follow_to_nest, following, quest_north, spot }
+
+test "someone who just follows the bird finds the nest, with the bird beside it" {
+  var trip = Outing(growth.grow(each(1..=60)))
+  follow_to_nest(edit trip)
+  expect trip.is_nest_found and trip.seconds < 180.0
+  expect trip.guide.place().distance_to(trip.plan.nest.tree) < 10.0
+  expect trip.notes.sightings.size >= 2
+}
+
+test "the bird brings her to the same nest however she has wandered" {
+  number = each(101..=130)
+  var trip = Outing(growth.grow(number)), rng = random.new(number)
+  tree = trip.plan.nest.tree
+  for _ in 0..60 {
+    whim = Intent { walk: rng.float() * 3.0 - 0.5, turn: rng.normal() * 0.25 }
+    for _ in 0..50 { trip.advance(whim, 0.05) }
+    if rng.chance(0.1) { trip.call_bird() }
+    expect trip.is_nest_found or trip.her.pose.place.distance_to(trip.guide.place()) < 40.0
+  }
+
+  follow_to_nest(edit trip)
+  expect trip.is_nest_found and trip.her_path.any(place => place.distance_to(tree) < 10.0)
+}
+
+test "the bird's hops near the nest are less than half as long as those far from it" {
+  var trip = Outing(growth.grow(each(1..=30)))
+  var near = List<F64>(), far = List<F64>()
+  while not trip.is_nest_found and trip.seconds < 300.0 {
+    before = trip.guide.pick.perch.place
+    trip.advance(following(trip), 0.05)
+    hop = before.distance_to(trip.guide.pick.perch.place)
+    remaining = before.distance_to(trip.plan.nest.tree)
+    if hop > 0.0 and remaining < 25.0 { near.push(hop) }
+    if hop > 0.0 and remaining > 100.0 { far.push(hop) }
+  }
+
+  expect near.sum() / F64(near.size) < far.sum() / F64(far.size) / 2.0
+}
+
+test "other bees don't end the search" {
+  var wood = bare_woodland()
+  other = Nest { tree: spot(0.0, 7.0), perch: woodland.Perch { place: spot(4.0, 7.0) } }
+  wood.nests = [other]
+  var trip = Outing(quest_north(wood))
+  trip.advance(Intent {}, 0.05)
+  expect trip.sees_bees_at(other) and not trip.is_nest_found
+}
+
+test "each path runs without a gap from where its owner began to where they are" {
+  var trip = Outing(quest_north(bare_woodland()))
+  follow_to_nest(edit trip)
+  (path, first, last) = each(
+    (trip.her_path, spot(0.0, 0.0), trip.her.pose.place),
+    (trip.bird_path, spot(0.0, 8.55), trip.guide.place()),
+  )
+  expect path[0] == first and path[path.size - 1].distance_to(last) < 0.75
+  for i in 1..path.size { expect path[i - 1].distance_to(path[i]) < 1.5 }
+}
