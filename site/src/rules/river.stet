@@ -32,3 +32,10 @@ pub fn River.distance_to(self, place: Vector) -> F64 {
 pub fn River.is_wet(self, place: Vector) -> Bool {
   @distance_to(place) < @water_reach_at(@station_of(place))
 }
+
+// The corners of a strip that follows the river from end to end, given its half width.
+pub fn River.banks(self, reach_at: fn(F64) -> F64) -> List<Vector> {
+  stations = List.filled_by(321, i => F64(i - 160))
+  stations.map(station => @place_at(station, aside: reach_at(station)))
+    + stations.reversed().map(station => @place_at(station, aside: -reach_at(station)))
+}

@@ -1,0 +1,71 @@
+// How the woodland looks from her eyes, as places on the screen.
+import ../rules/vector { Pose, Vector }
+
+pub const eye_height = 1.6
+
+// Nothing is drawn that's nearer or further than these, in meters.
+pub const near = 0.3
+pub const far = 85.0
+
+pub data Camera {
+  pose: Pose,
+  forward: Vector,
+  width: F64,
+  height: F64,
+  horizon: F64,
+  // How many pixels a meter covers when it's a meter away.
+  focal: F64,
+}
+
+pub fn Camera.new(pose: Pose, width: F64, height: F64) -> Camera {
+  Camera {
+    pose,
+    forward: vector.along(pose.heading),
+    width,
+    height,
+    horizon: height * 0.57,
+    focal: min(width * 0.95, height * 0.85),
+  }
+}
+
+// A place as she finds it: x is how far it is to her right, and y is its depth ahead of her.
+pub fn Camera.relative(self, place: Vector) -> Vector {
+  offset = place - @pose.place
+  Vector { x: offset.dot(@forward.turned_right()), y: offset.dot(@forward) }
+}
+
+pub fn Camera.depth_of(self, place: Vector) -> F64 { @relative(place).y }
+
+pub fn Camera.project(self, relative: Vector, height: F64) -> Vector {
+  scale = @focal / max(relative.y, near)
+  Vector { x: @width / 2.0 + relative.x * scale, y: @horizon + (eye_height - height) * scale }
+}
+
+pub fn Camera.pixel(self, place: Vector, height: F64 = 0.0) -> Vector {
+  @project(@relative(place), height)
+}
+
+// Whether any of a circle on the ground might be in the picture.
+pub fn Camera.takes_in(self, place: Vector, radius: F64) -> Bool {
+  seen = @relative(place)
+  near - radius < seen.y < far and seen.x.abs() - radius < (seen.y + radius) * @width / 2.0 / @focal
+}
+
+// The pixels at the corners of a shape that lies on the ground, leaving out what's behind her.
+pub fn Camera.outline(self, corners: [Vector]) -> List<Vector> {
+  var pixels = List<Vector>()
+  var previous = @relative(corners.last() else return [])
+  for corner in corners {
+    current = @relative(corner)
+    if (previous.y < near) != (current.y < near) {
+      pixels.push(
+        @project(previous.toward(current, (near - previous.y) / (current.y - previous.y)), 0.0)
+      )
+    }
+
+    if current.y >= near { pixels.push(@project(current, 0.0)) }
+    previous = current
+  }
+
+  pixels
+}

@@ -1,0 +1,33 @@
+import ../rules/sight
+import ../rules/woodland
+
+type Pixels = Int where 100 <= it <= 8000
+
+const origin = Pose { place: Vector {}, heading: 0.0 }
+
+test "whatever the rules count as in view stands on the screen, of any shape" (
+  width: Pixels,
+  height: Pixels,
+) {
+  lens = Camera(origin, F64(width), F64(height))
+  for degrees in -180..180 {
+    place = vector.along(F64(degrees).to_radians()) * sight.nearest_in_view
+    if sight.is_ahead(origin, place) {
+      expect lens.takes_in(place, 0.0) and 0.0 < lens.pixel(place).x < lens.width
+      expect lens.pixel(place).y < lens.height
+        and lens.pixel(place, height: woodland.headroom).y > 0.0
+    }
+  }
+}
+
+test "what's east of someone who faces north is on her right, and shrinks with distance" {
+  lens = Camera(origin, 2000.0, 1000.0)
+  expect lens.pixel(Vector { x: 2.0, y: -10.0 }).distance_to(Vector { x: 1170.0, y: 706.0 }) < 0.01
+  expect lens.pixel(Vector { x: 2.0, y: -20.0 }).distance_to(Vector { x: 1085.0, y: 638.0 }) < 0.01
+}
+
+test "a shape that she stands in is cut off below her, and not folded into the sky" {
+  lens = Camera(origin, 2000.0, 1000.0)
+  pixels = lens.outline([Vector { y: -9.0 }, Vector { x: 9.0, y: 9.0 }, Vector { x: -9.0, y: 9.0 }])
+  expect pixels.size == 3 and pixels.all(pixel => pixel.y > lens.horizon)
+}

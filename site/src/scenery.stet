@@ -1,0 +1,42 @@
+// The canvas that shows what she sees.
+import browser
+import ./scene/camera { Camera }
+import ./scene/land
+import ./scene/paint { Pen }
+import ./scene/sky
+import ./session
+
+// A canvas with more pixels than this is slow to paint, and looks little better.
+const most_pixels = 3_000_000.0
+
+pub view Scenery() {
+  <canvas
+    class="scenery"
+    role="img"
+    aria-label="The woodland ahead"
+    on.mount={await animate(element)}
+  ></canvas>
+}
+
+fn animate(canvas: HTMLCanvasElement) {
+  pen = canvas.get_context("2d", alpha: false) else return
+  loop {
+    now = await Window.next_frame()
+    lens = fit(canvas, pen)
+    sky.draw(pen, lens, now / 1000.0)
+    land.draw(pen, lens, session.trip.plan.wood, now / 1000.0)
+  }
+}
+
+// Sizes the canvas to the window, and sets the pen to draw in CSS pixels.
+fn fit(canvas: HTMLCanvasElement, pen: Pen) -> Camera {
+  (width, height) = (F64(max(canvas.client_width, 1)), F64(max(canvas.client_height, 1)))
+  density = min(window.device_pixel_ratio, (most_pixels / (width * height)).sqrt())
+  (columns, rows) = ((width * density).to_int_clamped(), (height * density).to_int_clamped())
+  if canvas.width != columns { canvas.width = columns }
+  if canvas.height != rows { canvas.height = rows }
+  pen.set_transform(density, 0, 0, density, 0, 0)
+  pen.line_cap = :round
+  pen.line_join = :round
+  Camera(session.trip.her.pose, width, height)
+}
