@@ -1,9 +1,8 @@
 // The canvas that shows what she sees.
 import browser
 import ./scene/camera { Camera }
-import ./scene/land
 import ./scene/paint { Pen }
-import ./scene/sky
+import ./scene/scene { Painter }
 import ./session
 
 // A canvas with more pixels than this is slow to paint, and looks little better.
@@ -20,11 +19,10 @@ pub view Scenery() {
 
 fn animate(canvas: HTMLCanvasElement) {
   pen = canvas.get_context("2d", alpha: false) else return
+  painter = Painter()
   loop {
     now = await Window.next_frame()
-    lens = fit(canvas, pen)
-    sky.draw(pen, lens, now / 1000.0)
-    land.draw(pen, lens, session.trip.plan.wood, now / 1000.0)
+    painter.draw(pen, fit(canvas, pen), session.trip, now / 1000.0)
   }
 }
 

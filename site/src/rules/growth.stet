@@ -111,7 +111,7 @@ fn with_glades(wood: Woodland, animals: [Animal]) -> Woodland {
 }
 
 fn is_in_glade(place: Vector, animals: [Animal]) -> Bool {
-  animals.any(animal => place.distance_to(animal.home) < animal.patch_radius() + 4.0)
+  animals.any(animal => animal.has_in_glade(place))
 }
 
 // Obstacles stand at the corners of cells, where they block the fewest.
@@ -132,7 +132,7 @@ fn plant(edit rng: Rng, water: River, clearings: [Clearing]) -> List<Obstacle> {
       obstacles.push(Obstacle {
         kind,
         place,
-        size: between(edit rng, 0.85, 1.3),
+        size: between(edit rng, woodland.smallest_size, 1.3),
         look: u8(rng.below(256)),
       })
     }

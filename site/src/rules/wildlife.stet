@@ -22,6 +22,11 @@ pub data Animal { species: Species, home: Vector, bearing: F64 = 0.0 }
 
 pub fn Animal.patch_radius(self) -> F64 { roaming + @species.reach }
 
+// Around its patch is a glade, where nothing stands and the grass is short.
+pub fn Animal.has_in_glade(self, place: Vector) -> Bool {
+  place.distance_to(@home) < @patch_radius() + 4.0
+}
+
 // It walks to one end of its patch, stands a while, and walks back.
 pub fn Animal.place_at(self, seconds: F64) -> Vector {
   swing = (1.8 * (seconds * 0.25 + @bearing * 5.0).sin()).clamp(-1.0, 1.0)

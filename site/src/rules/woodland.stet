@@ -26,6 +26,8 @@ pub table Kind | radius: F64 {
   mound        | 1.1
 }
 
+pub const smallest_size = 0.85
+
 // `size` scales the obstacle, and `look` chooses among the pictures of its kind.
 pub data Obstacle { kind: Kind, place: Vector, size: F64 = 1.0, look: u8 = 0 }
 

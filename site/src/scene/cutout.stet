@@ -1,0 +1,61 @@
+// A cutout is a picture that's been made ready for the canvas. It stands upright, facing her.
+import browser
+import ../rules/vector { Vector }
+import ./camera { Camera }
+import ./paint { Pen }
+import ./picture { Layer, Shape }
+
+// A layer has its color worked out ahead for each meter of depth.
+data Sheet { path: Path2D, colors: List<Text> }
+
+const color_count = 90
+
+pub type Cutout { sheets: List<Sheet> }
+
+pub fn Cutout.new(layers: [Layer]) -> Cutout {
+  Cutout { sheets: layers.map(layer => sheet_of(layer)) }
+}
+
+fn sheet_of(layer: Layer) -> Sheet {
+  path = Path2D()
+  for shape in layer.shapes { add_shape(path, shape) }
+  Sheet {
+    path,
+    colors: List.filled_by(
+      color_count,
+      depth => paint.css(layer.color, hazy: paint.haziness(F64(depth))),
+    ),
+  }
+}
+
+fn add_shape(path: Path2D, shape: Shape) {
+  match shape {
+    :polygon(corners) => {
+      path.move_to(corners[0].x, corners[0].y)
+      for corner in corners[1..] { path.line_to(corner.x, corner.y) }
+    }
+    :rounded(corners) => {
+      start = corners[0].toward(corners[corners.size - 1], 0.5)
+      path.move_to(start.x, start.y)
+      for i, corner in corners {
+        end = corner.toward(corners[(i + 1) % corners.size], 0.5)
+        path.quadratic_curve_to(corner.x, corner.y, end.x, end.y)
+      }
+    }
+  }
+}
+
+// Draws it standing at a place. `lean` slants it, as the wind does grass.
+pub fn Cutout.stand(self, pen: Pen, lens: Camera, place: Vector, size: F64 = 1.0, lean: F64 = 0.0) {
+  (foot, depth) = (lens.pixel(place), lens.depth_of(place))
+  scale = size * lens.focal / depth
+  pen.save()
+  pen.transform(scale, 0, lean * scale, -scale, foot.x, foot.y)
+  pen.global_alpha = ((camera.far - depth) / 10.0).clamp(0.0, 1.0)
+  for sheet in @sheets {
+    pen.fill_style = sheet.colors[depth.to_int_clamped(low: 0, high: color_count - 1)]
+    pen.fill(sheet.path)
+  }
+
+  pen.restore()
+}

@@ -1,0 +1,32 @@
+// Where the tufts of grass are. They're only decoration, so they're found afresh for each frame.
+import ../rules/river
+import ../rules/vector { Vector }
+import ../rules/woodland { Woodland }
+import ./camera { Camera }
+import ./paint { noise }
+
+// Tufts shrink away to nothing at this many meters.
+const reach = 26
+
+pub data Tuft { place: Vector, size: F64, look: Int }
+
+pub fn in_sight(lens: Camera, wood: Woodland) -> List<Tuft> {
+  var tufts = List<Tuft>()
+  for row in -reach..=reach {
+    for column in -reach..=reach {
+      (x, y) = (lens.pose.place.x.floor() + F64(column), lens.pose.place.y.floor() + F64(row))
+      if not lens.takes_in(Vector { x, y }, 1.5) { continue }
+      place = Vector { x: x + noise(x, y), y: y + noise(y, x + 0.5) }
+      size = min(
+        (F64(reach) - lens.pose.place.distance_to(place)) / 6.0,
+        0.55 + 0.55 * noise(x + 0.3, y),
+      )
+      if size <= 0.0 or wood.river.distance_to(place) < river.bed_reach { continue }
+      is_grazed = wood.animals.any(animal => animal.has_in_glade(place))
+      look = (noise(x, y + 0.7) * 100.0).to_int_clamped()
+      tufts.push(Tuft { place, size: if is_grazed { size * 0.35 } else { size }, look })
+    }
+  }
+
+  tufts
+}

@@ -1,0 +1,62 @@
+// Paints all that she sees, from back to front.
+import browser
+import ../rules/outing { Outing }
+import ../rules/vector { Vector }
+import ../rules/woodland { Kind, Obstacle }
+import ./camera { Camera }
+import ./cutout { Cutout }
+import ./flora
+import ./grass { Tuft }
+import ./land
+import ./paint { Pen }
+import ./sky
+
+pub type Painter { obstacles: List<List<Cutout>>, tufts: List<Cutout> }
+
+pub fn Painter.new() -> Painter {
+  Painter {
+    obstacles: Kind.all.map(
+      kind => List.filled_by(flora.variety, i => Cutout(flora.picture_of(kind, i)))
+    ),
+    tufts: List.filled_by(flora.variety, i => Cutout(flora.tuft(i))),
+  }
+}
+
+type Subject = obstacle(Obstacle) | tuft(Tuft)
+
+// Something that stands up from the ground, and so may cover what's behind it.
+data Figure { place: Vector, subject: Subject }
+
+// `clock` is in seconds, and keeps the wind blowing while the outing is paused.
+pub fn Painter.draw(self, pen: Pen, lens: Camera, trip: Outing, clock: F64) {
+  sky.draw(pen, lens, clock)
+  land.draw(pen, lens, trip.plan.wood, trip.seconds)
+  for figure in figures(lens, trip) {
+    match figure.subject {
+      :obstacle(obstacle) => {
+        shape = @obstacles[Int(obstacle.kind)][Int(obstacle.look) % flora.variety]
+        shape.stand(pen, lens, obstacle.place, size: obstacle.size)
+      }
+      :tuft(tuft) => {
+        wind = 0.12 * (clock * 1.7 + tuft.place.x * 0.5 + tuft.place.y * 0.3).sin()
+        @tufts[tuft.look % flora.variety].stand(pen, lens, tuft.place, size: tuft.size, lean: wind)
+      }
+    }
+  }
+}
+
+// The figures in the picture, furthest first.
+fn figures(lens: Camera, trip: Outing) -> List<Figure> {
+  wood = trip.plan.wood
+  var found =
+    grass.in_sight(lens, wood).map(tuft => Figure { place: tuft.place, subject: :tuft(tuft) })
+  for obstacle in wood.obstacles {
+    if lens.takes_in(obstacle.place, 5.0) {
+      found.push(Figure { place: obstacle.place, subject: :obstacle(obstacle) })
+    }
+  }
+
+  found.retain(figure => lens.depth_of(figure.place) > camera.near)
+  found.sort_by(figure => -lens.depth_of(figure.place))
+  found
+}
