@@ -4,6 +4,7 @@ import ./scene/camera { Camera }
 import ./scene/paint { Pen }
 import ./scene/scene { Painter }
 import ./session
+import ./steering
 
 // A canvas with more pixels than this is slow to paint, and looks little better.
 const most_pixels = 3_000_000.0
@@ -13,6 +14,11 @@ pub view Scenery() {
     class="scenery"
     role="img"
     aria-label="The woodland ahead"
+    on.pointerdown={steering.press_pointer(event)}
+    on.pointermove={steering.move_pointer(event)}
+    on.pointerup={steering.release_pointer(event)}
+    on.pointercancel={steering.release_pointer(event)}
+    on.contextmenu={event.prevent_default()}
     on.mount={await animate(element)}
   ></canvas>
 }

@@ -2,7 +2,37 @@
 import router
 import ./rules/growth
 import ./rules/outing { Outing }
+import ./steering
+
+// The outing moves on by at most this many seconds at a time, however slow the frames are.
+const longest_step = 0.05
+
+pub type Phase = welcome | walking
+
+pub var phase = Phase.welcome
 
 // An address such as "?woodland=12" names a woodland, so that one can be shared.
-pub var number = (router.query("woodland") else "").to_int() else (1 + Random.below(9999))
+pub var number = (router.query("woodland") else "").to_int() else any_number()
 pub var trip = Outing(growth.grow(@number))
+
+fn any_number() -> Int { 1 + Random.below(9999) }
+
+pub fn set_out() {
+  steering.release_all()
+  @phase = :walking
+}
+
+task walk {
+  run while @phase == :walking
+
+  var last_frame = await Window.next_frame()
+  loop {
+    now = await Window.next_frame()
+
+    // A hidden tab gets no frames, so a long gap counts as a short one.
+    seconds = ((now - last_frame) / 1000.0).clamp(0.0, 0.25)
+    last_frame = now
+    steps = (seconds / longest_step).ceil()
+    for _ in 0..steps.to_int_clamped() { @trip.advance(steering.intent(), seconds / steps) }
+  }
+}

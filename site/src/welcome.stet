@@ -1,0 +1,25 @@
+// The card that introduces the outing.
+import ./session
+
+pub view Welcome() {
+  <section class="paper welcome">
+    <p class="eyebrow">"Woodland no. {session.number}"</p>
+    <h1>"Follow the Honeyguide"</h1>
+    <p>
+      "In parts of Africa, a wild bird leads people to bees’ nests. They take the honey, and it "
+      "gets the wax. One is chattering at you now."
+    </p>
+    <p>"Keep it in sight, and look around as you go. You aren’t alone out here."</p>
+    <Instructions/>
+    <button class="primary" autofocus on.click={session.set_out()}>"Follow the bird"</button>
+  </section>
+}
+
+pub view Instructions() {
+  <ul class="instructions">
+    <li class="for-keys">
+      <kbd>"↑"</kbd> <kbd>"↓"</kbd> " walk, " <kbd>"←"</kbd> <kbd>"→"</kbd> " turn. WASD works too."
+    </li>
+    <li>"Press and hold the picture to walk that way, or its edge to turn."</li>
+  </ul>
+}
