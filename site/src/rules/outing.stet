@@ -74,6 +74,9 @@ pub fn Outing.sees_bees_at(self, nest: Nest) -> Bool {
 
 pub fn Outing.sees_bird(self) -> Bool { @plan.wood.is_in_view(@her.pose, @guide.place()) }
 
+// A honeyguide chatters all the way, and falls silent at the nest.
+pub fn Outing.is_bird_calling(self) -> Bool { not @is_nest_found and not @guide.is_at_nest(@plan) }
+
 fn extend_path(edit path: List<Vector>, place: Vector) {
   if path.last() is some(last) and last.distance_to(place) < path_spacing { return }
   path.push(place)

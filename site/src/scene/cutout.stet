@@ -6,7 +6,7 @@ import ./paint { Pen }
 import ./picture { Layer, Shape }
 
 // A layer has its color worked out ahead for each meter of depth.
-data Sheet { path: Path2D, colors: List<Text> }
+data Sheet { path: Path2D, line_width: F64?, colors: List<Text> }
 
 const color_count = 90
 
@@ -21,6 +21,7 @@ fn sheet_of(layer: Layer) -> Sheet {
   for shape in layer.shapes { add_shape(path, shape) }
   Sheet {
     path,
+    line_width: layer.line_width,
     colors: List.filled_by(
       color_count,
       depth => paint.css(layer.color, hazy: paint.haziness(F64(depth))),
@@ -30,6 +31,7 @@ fn sheet_of(layer: Layer) -> Sheet {
 
 fn add_shape(path: Path2D, shape: Shape) {
   match shape {
+    :outline(text) => path.add_path(Path2D(text), a: 0.01, d: 0.01)
     :polygon(corners) => {
       path.move_to(corners[0].x, corners[0].y)
       for corner in corners[1..] { path.line_to(corner.x, corner.y) }
@@ -45,17 +47,37 @@ fn add_shape(path: Path2D, shape: Shape) {
   }
 }
 
-// Draws it standing at a place. `lean` slants it, as the wind does grass.
-pub fn Cutout.stand(self, pen: Pen, lens: Camera, place: Vector, size: F64 = 1.0, lean: F64 = 0.0) {
+// Draws it standing at a place. `lean` slants it, as the wind does grass, and a `facing` of -1
+// mirrors it.
+pub fn Cutout.stand(
+  self,
+  pen: Pen,
+  lens: Camera,
+  place: Vector,
+  size: F64 = 1.0,
+  lean: F64 = 0.0,
+  facing: F64 = 1.0,
+) {
   (foot, depth) = (lens.pixel(place), lens.depth_of(place))
   scale = size * lens.focal / depth
   pen.save()
-  pen.transform(scale, 0, lean * scale, -scale, foot.x, foot.y)
+  pen.transform(facing * scale, 0, lean * scale, -scale, foot.x, foot.y)
   pen.global_alpha = ((camera.far - depth) / 10.0).clamp(0.0, 1.0)
-  for sheet in @sheets {
-    pen.fill_style = sheet.colors[depth.to_int_clamped(low: 0, high: color_count - 1)]
-    pen.fill(sheet.path)
-  }
-
+  @draw(pen, depth: depth)
   pen.restore()
+}
+
+// Draws it in the pen's own units, as hazy as it would be at this depth.
+pub fn Cutout.draw(self, pen: Pen, depth: F64 = 0.0) {
+  for sheet in @sheets {
+    color = sheet.colors[depth.to_int_clamped(low: 0, high: color_count - 1)]
+    if sheet.line_width is some(width) {
+      pen.stroke_style = color
+      pen.line_width = width
+      pen.stroke(sheet.path)
+    } else {
+      pen.fill_style = color
+      pen.fill(sheet.path)
+    }
+  }
 }

@@ -7,6 +7,7 @@ test "below the headroom, no picture is wider than its obstacle's circle" {
     for shape in layer.shapes {
       corners = match shape {
         :polygon(points) | :rounded(points) => points
+        :outline(_) => panic("an obstacle has to be made of shapes that can be measured")
       }
 
       for i, corner in corners {

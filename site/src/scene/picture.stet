@@ -7,8 +7,22 @@ pub type Shape =
   | polygon(corners: List<Vector>)
   // A smooth curve that stays inside these corners.
   | rounded(corners: List<Vector>)
+  // An SVG path that was drawn by hand, in centimeters.
+  | outline(path: Text)
 
-pub data Layer { color: Color, shapes: List<Shape> }
+// A layer is filled, unless it has a line width.
+pub data Layer { color: Color, shapes: List<Shape>, line_width: F64? = none }
+
+pub fn patch(color: Color, path: Str) -> Layer { Layer { color, shapes: [:outline(path)] } }
+
+pub fn lines(color: Color, centimeters: F64, path: Str) -> Layer {
+  Layer { color, shapes: [:outline(path)], line_width: centimeters / 100.0 }
+}
+
+// Round dots at places that are written as "10,20 15,30".
+pub fn dots(color: Color, centimeters: F64, places: Str) -> Layer {
+  lines(color, centimeters, places.split(' ').list().map(place => "M {place} h 0.1").join(" "))
+}
 
 pub fn at(x: F64, y: F64) -> Vector { Vector { x, y } }
 

@@ -2,16 +2,19 @@
 import browser
 import ../rules/outing { Outing }
 import ../rules/vector { Vector }
-import ../rules/woodland { Kind, Obstacle }
+import ../rules/woodland { Kind, Obstacle, Perch }
 import ./camera { Camera }
 import ./cutout { Cutout }
 import ./flora
 import ./grass { Tuft }
+import ./hive
+import ./honeyguide { Puppet }
 import ./land
 import ./paint { Pen }
 import ./sky
+import ./twigs
 
-pub type Painter { obstacles: List<List<Cutout>>, tufts: List<Cutout> }
+pub type Painter { obstacles: List<List<Cutout>>, tufts: List<Cutout>, bird: Puppet }
 
 pub fn Painter.new() -> Painter {
   Painter {
@@ -19,10 +22,11 @@ pub fn Painter.new() -> Painter {
       kind => List.filled_by(flora.variety, i => Cutout(flora.picture_of(kind, i)))
     ),
     tufts: List.filled_by(flora.variety, i => Cutout(flora.tuft(i))),
+    bird: Puppet(),
   }
 }
 
-type Subject = obstacle(Obstacle) | tuft(Tuft)
+type Subject = obstacle(Obstacle) | tuft(Tuft) | perch(Perch) | bird
 
 // Something that stands up from the ground, and so may cover what's behind it.
 data Figure { place: Vector, subject: Subject }
@@ -36,13 +40,18 @@ pub fn Painter.draw(self, pen: Pen, lens: Camera, trip: Outing, clock: F64) {
       :obstacle(obstacle) => {
         shape = @obstacles[Int(obstacle.kind)][Int(obstacle.look) % flora.variety]
         shape.stand(pen, lens, obstacle.place, size: obstacle.size)
+        if obstacle.kind == :baobab { hive.draw(pen, lens, obstacle.place, clock) }
       }
+      :perch(perch) => twigs.draw(pen, lens, perch, twigs.presence(perch, trip.guide))
+      :bird => @bird.draw(pen, lens, trip, clock)
       :tuft(tuft) => {
         wind = 0.12 * (clock * 1.7 + tuft.place.x * 0.5 + tuft.place.y * 0.3).sin()
         @tufts[tuft.look % flora.variety].stand(pen, lens, tuft.place, size: tuft.size, lean: wind)
       }
     }
   }
+
+  if not trip.is_nest_found { @bird.draw_pointer(pen, lens, trip, clock) }
 }
 
 // The figures in the picture, furthest first.
@@ -56,6 +65,11 @@ fn figures(lens: Camera, trip: Outing) -> List<Figure> {
     }
   }
 
+  for perch in twigs.in_sight(lens, trip) {
+    found.push(Figure { place: perch.place, subject: :perch(perch) })
+  }
+
+  found.push(Figure { place: trip.guide.place(), subject: :bird })
   found.retain(figure => lens.depth_of(figure.place) > camera.near)
   found.sort_by(figure => -lens.depth_of(figure.place))
   found

@@ -1,0 +1,141 @@
+// The bird as she sees it. It's a male greater honeyguide, with a pink bill, a black throat, a
+// white cheek, a yellow shoulder and white edges to its tail.
+import browser
+import math
+import ../rules/outing { Outing }
+import ../rules/vector { Vector }
+import ./camera { Camera }
+import ./cutout { Cutout }
+import ./paint { Pen, css }
+import ./picture { at, dots, lines, patch }
+
+// The bird chatters once in this many seconds.
+pub const call_period = 2.4
+
+// It's drawn larger than life, and never below a size in pixels at which it can be followed.
+const length = 0.7
+const smallest = 40.0
+
+pub type Puppet { body: Cutout, head: Cutout, tail: Cutout, folded_wing: Cutout, open_wing: Cutout }
+
+pub fn Puppet.new() -> Puppet {
+  Puppet {
+    body: Cutout([
+      patch(0x5b4a40, "M -28,15 C -22,38 -4,54 12,53 C 28,50 32,36 26,24 C 18,6 -8,2 -28,15 Z"),
+      patch(0xf1eadb, "M -25,15 C -8,20 8,34 16,49 C 28,46 30,35 25,25 C 17,7 -8,4 -25,15 Z"),
+    ]),
+    head: Cutout([
+      patch(0xf08f94, "M 11,12 Q 20,11 25,6 Q 18,3 11,3 Z"),
+      dots(0x4b3c35, 28.0, "0,7"),
+      patch(0x17120f, "M 13,9 C 16,-2 10,-10 2,-11 C -1,-4 2,6 13,9 Z"),
+      patch(0xffffff, "M 3,5 C -2,10 -11,7 -11,1 C -7,-4 1,-2 3,5 Z"),
+      dots(0x0d0908, 5.5, "6,11"),
+      dots(0xffffff, 1.8, "7,12"),
+    ]),
+    tail: Cutout([
+      patch(0xffffff, "M 4,5 L -36,10 Q -42,0 -36,-10 L 4,-5 Z"),
+      patch(0x3c2f29, "M 6,6 L -39,4 L -39,-4 L 6,-3 Z"),
+    ]),
+    folded_wing: Cutout([
+      lines(0x3c2f29, 2.2, "M -3,8 L -2,0 M 6,9 L 6,0"),
+      patch(0x46372f, "M 13,44 C -4,50 -24,32 -36,9 C -14,12 12,22 13,44 Z"),
+      lines(0xb9a68c, 1.3, "M -3,33 L -22,17 M 3,30 L -12,19"),
+      patch(0xffcb2e, "M 12,43 C 5,45 0,41 -2,37 C 4,34 10,36 12,43 Z"),
+    ]),
+    open_wing: Cutout([
+      patch(0x46372f, "M 14,6 C 20,28 4,50 -22,60 C -18,44 -24,20 -14,-4 Z"),
+      lines(0xb9a68c, 1.3, "M 2,26 L -15,48 M -2,18 L -16,32"),
+      patch(0xffcb2e, "M 13,8 C 16,16 13,24 9,28 C 5,20 6,12 13,8 Z"),
+    ]),
+  }
+}
+
+pub fn Puppet.draw(self, pen: Pen, lens: Camera, trip: Outing, clock: F64) {
+  guide = trip.guide
+  feet = lens.pixel(guide.place(), height: guide.height())
+  size = max(length * lens.focal / lens.depth_of(guide.place()), smallest)
+  (from, to) = (lens.relative(guide.takeoff.place), lens.relative(guide.pick.perch.place))
+  if not guide.is_perched() {
+    return @draw_flying(
+      pen,
+      feet,
+      size,
+      if to.x * from.y < from.x * to.y { -1.0 } else { 1.0 },
+      clock,
+    )
+  }
+
+  if trip.is_bird_calling() { draw_call(pen, feet - at(0.0, size * 0.35), size, clock) }
+  facing = if paint.noise(guide.place().y, guide.place().x) < 0.5 { -1.0 } else { 1.0 }
+  @draw_perched(pen, feet, size, facing, if trip.is_bird_calling() { clock } else { 0.0 })
+}
+
+// It flicks its tail as it calls, and then looks over its shoulder for her.
+pub fn Puppet.draw_perched(self, pen: Pen, feet: Vector, size: F64, facing: F64, clock: F64) {
+  since_call = clock.floor_mod(call_period)
+  flick = if since_call < 0.8 { (since_call * 24.0).sin() } else { 0.0 }
+  pen.save()
+  pen.transform(size * facing, 0, 0, -size, feet.x, feet.y)
+  attach(pen, @tail, at(-0.22, 0.17), turn: 0.5 + 0.2 * flick)
+  @body.draw(pen)
+  @folded_wing.draw(pen)
+  attach(
+    pen,
+    @head,
+    at(0.15, 0.5),
+    turn: 0.1 * flick,
+    stretch: at(if 1.3 < since_call < 2.1 { -1.0 } else { 1.0 }, 1.0),
+  )
+  pen.restore()
+}
+
+fn Puppet.draw_flying(self, pen: Pen, feet: Vector, size: F64, facing: F64, clock: F64) {
+  pen.save()
+  pen.transform(size * facing, 0, 0, -size, feet.x, feet.y)
+  pen.rotate(-0.45)
+  attach(pen, @tail, at(-0.22, 0.17), turn: 0.45, stretch: at(1.0, 1.6))
+  @body.draw(pen)
+  attach(pen, @head, at(0.22, 0.46), turn: 0.4)
+  attach(pen, @open_wing, at(0.0, 0.32), turn: 0.3, stretch: at(1.0, (clock * 30.0).sin()))
+  pen.restore()
+}
+
+fn attach(
+  pen: Pen,
+  part: Cutout,
+  joint: Vector,
+  turn: F64 = 0.0,
+  stretch: Vector = Vector { x: 1.0, y: 1.0 },
+) {
+  pen.save()
+  pen.translate(joint.x, joint.y)
+  pen.rotate(turn)
+  pen.scale(stretch.x, stretch.y)
+  part.draw(pen)
+  pen.restore()
+}
+
+// Rings spread from the bird as it calls, so it can be found with the sound off.
+fn draw_call(pen: Pen, middle: Vector, size: F64, clock: F64) {
+  pen.line_width = 2.5
+  for ring in 0..3 {
+    age = (clock.floor_mod(call_period) - 0.3 * F64(ring)) / 1.7
+    if not (0.0 <= age <= 1.0) { continue }
+    pen.stroke_style = css(0xfffdf4, opacity: 1.0 - age)
+    pen.begin_path()
+    pen.arc(middle.x, middle.y, size * 0.6 + 34.0 * age, 0, math.tau)
+    pen.stroke()
+  }
+}
+
+// When the bird is out of the picture, a badge at that side shows which way its call comes from.
+pub fn Puppet.draw_pointer(self, pen: Pen, lens: Camera, trip: Outing, clock: F64) {
+  if lens.takes_in(trip.guide.place(), 0.0) { return }
+  side = if lens.pose.turn_to(trip.guide.place()) < 0.0 { -1.0 } else { 1.0 }
+  middle = at(lens.width / 2.0 + side * (lens.width / 2.0 - 52.0), lens.horizon - 30.0)
+  arrow = [at(20.0 * side, -18.0), at(44.0 * side, 0.0), at(20.0 * side, 18.0)]
+  paint.fill_shape(pen, arrow.map(corner => middle + corner), "#9a4a1c")
+  paint.fill_oval(pen, middle, 30.0, 30.0, "#9a4a1c")
+  paint.fill_oval(pen, middle, 27.0, 27.0, "#f3d88f")
+  @draw_perched(pen, middle + at(4.0 * side, 14.0), 42.0, side, clock)
+}
