@@ -29,6 +29,13 @@ pub fn Animal.has_in_glade(self, place: Vector) -> Bool {
 
 // It walks to one end of its patch, stands a while, and walks back.
 pub fn Animal.place_at(self, seconds: F64) -> Vector {
-  swing = (1.8 * (seconds * 0.25 + @bearing * 5.0).sin()).clamp(-1.0, 1.0)
+  swing = (1.8 * @phase_at(seconds).sin()).clamp(-1.0, 1.0)
   @home + vector.along(@bearing) * (roaming * swing)
 }
+
+// One meter in the direction that it faces.
+pub fn Animal.course_at(self, seconds: F64) -> Vector {
+  vector.along(@bearing) * @phase_at(seconds).cos().sign()
+}
+
+fn Animal.phase_at(self, seconds: F64) -> F64 { seconds * 0.25 + @bearing * 5.0 }

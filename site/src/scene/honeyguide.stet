@@ -134,8 +134,8 @@ pub fn Puppet.draw_pointer(self, pen: Pen, lens: Camera, trip: Outing, clock: F6
   side = if lens.pose.turn_to(trip.guide.place()) < 0.0 { -1.0 } else { 1.0 }
   middle = at(lens.width / 2.0 + side * (lens.width / 2.0 - 52.0), lens.horizon - 30.0)
   arrow = [at(20.0 * side, -18.0), at(44.0 * side, 0.0), at(20.0 * side, 18.0)]
-  paint.fill_shape(pen, arrow.map(corner => middle + corner), "#9a4a1c")
-  paint.fill_oval(pen, middle, 30.0, 30.0, "#9a4a1c")
+  paint.fill_shape(pen, arrow.map(corner => middle + corner), paint.rust)
+  paint.fill_oval(pen, middle, 30.0, 30.0, paint.rust)
   paint.fill_oval(pen, middle, 27.0, 27.0, "#f3d88f")
   @draw_perched(pen, middle + at(4.0 * side, 14.0), 42.0, side, clock)
 }

@@ -8,6 +8,14 @@ pub type Pen = CanvasRenderingContext2D
 // Red, green and blue, written as 0xrrggbb.
 pub type Color = u32
 
+// These match the page's style sheet.
+pub const paper = "#f8efd9"
+pub const ink = "#3d2c22"
+pub const rust = "#9a4a1c"
+
+pub const typeface =
+  "'Iowan Old Style', 'Palatino Linotype', Palatino, Georgia, 'Liberation Serif', serif"
+
 pub const haze: Color = 0xeee0b8
 
 // How much of a thing's color the haze has replaced, at a depth in meters.

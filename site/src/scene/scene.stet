@@ -2,6 +2,7 @@
 import browser
 import ../rules/outing { Outing }
 import ../rules/vector { Vector }
+import ../rules/wildlife { Animal }
 import ../rules/woodland { Kind, Obstacle, Perch }
 import ./camera { Camera }
 import ./cutout { Cutout }
@@ -10,11 +11,17 @@ import ./grass { Tuft }
 import ./hive
 import ./honeyguide { Puppet }
 import ./land
+import ./menagerie { Menagerie }
 import ./paint { Pen }
 import ./sky
 import ./twigs
 
-pub type Painter { obstacles: List<List<Cutout>>, tufts: List<Cutout>, bird: Puppet }
+pub type Painter {
+  obstacles: List<List<Cutout>>,
+  tufts: List<Cutout>,
+  bird: Puppet,
+  animals: Menagerie,
+}
 
 pub fn Painter.new() -> Painter {
   Painter {
@@ -23,10 +30,11 @@ pub fn Painter.new() -> Painter {
     ),
     tufts: List.filled_by(flora.variety, i => Cutout(flora.tuft(i))),
     bird: Puppet(),
+    animals: Menagerie(),
   }
 }
 
-type Subject = obstacle(Obstacle) | tuft(Tuft) | perch(Perch) | bird
+type Subject = obstacle(Obstacle) | tuft(Tuft) | perch(Perch) | animal(Animal) | bird
 
 // Something that stands up from the ground, and so may cover what's behind it.
 data Figure { place: Vector, subject: Subject }
@@ -43,6 +51,7 @@ pub fn Painter.draw(self, pen: Pen, lens: Camera, trip: Outing, clock: F64) {
         if obstacle.kind == :baobab { hive.draw(pen, lens, obstacle.place, clock) }
       }
       :perch(perch) => twigs.draw(pen, lens, perch, twigs.presence(perch, trip.guide))
+      :animal(animal) => @animals.draw(pen, lens, animal, trip.seconds)
       :bird => @bird.draw(pen, lens, trip, clock)
       :tuft(tuft) => {
         wind = 0.12 * (clock * 1.7 + tuft.place.x * 0.5 + tuft.place.y * 0.3).sin()
@@ -51,6 +60,7 @@ pub fn Painter.draw(self, pen: Pen, lens: Camera, trip: Outing, clock: F64) {
     }
   }
 
+  menagerie.draw_labels(pen, lens, trip)
   if not trip.is_nest_found { @bird.draw_pointer(pen, lens, trip, clock) }
 }
 
@@ -62,6 +72,13 @@ fn figures(lens: Camera, trip: Outing) -> List<Figure> {
   for obstacle in wood.obstacles {
     if lens.takes_in(obstacle.place, 5.0) {
       found.push(Figure { place: obstacle.place, subject: :obstacle(obstacle) })
+    }
+  }
+
+  for animal in wood.animals {
+    place = animal.place_at(trip.seconds)
+    if lens.takes_in(place, animal.species.reach) {
+      found.push(Figure { place, subject: :animal(animal) })
     }
   }
 
