@@ -5,7 +5,7 @@ pub const eye_height = 1.6
 
 // Nothing is drawn that's nearer or further than these, in meters.
 pub const near = 0.3
-pub const far = 85.0
+pub const far = 72.0
 
 pub data Camera {
   pose: Pose,

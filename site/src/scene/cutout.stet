@@ -8,7 +8,7 @@ import ./picture { Layer, Shape }
 // A layer has its color worked out ahead for each meter of depth.
 data Sheet { path: Path2D, line_width: F64?, colors: List<Text> }
 
-const color_count = 90
+const color_count = camera.far.to_int_clamped()
 
 pub type Cutout { sheets: List<Sheet> }
 

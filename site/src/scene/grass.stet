@@ -5,7 +5,7 @@ import ../rules/woodland { Woodland }
 import ./camera { Camera }
 import ./paint { noise }
 
-// Tufts shrink away to nothing at this many meters.
+// Grass is slow to paint, so it thins out with distance, and there's none beyond this many meters.
 const reach = 26
 
 pub data Tuft { place: Vector, size: F64, look: Int }
@@ -17,10 +17,9 @@ pub fn in_sight(lens: Camera, wood: Woodland) -> List<Tuft> {
       (x, y) = (lens.pose.place.x.floor() + F64(column), lens.pose.place.y.floor() + F64(row))
       if not lens.takes_in(Vector { x, y }, 1.5) { continue }
       place = Vector { x: x + noise(x, y), y: y + noise(y, x + 0.5) }
-      size = min(
-        (F64(reach) - lens.pose.place.distance_to(place)) / 6.0,
-        0.55 + 0.55 * noise(x + 0.3, y),
-      )
+      range = F64(reach) * (0.45 + 0.55 * noise(y + 0.9, x).powi(2))
+      size =
+        min((range - lens.pose.place.distance_to(place)) / 4.0, 0.55 + 0.55 * noise(x + 0.3, y))
       if size <= 0.0 or wood.river.distance_to(place) < river.bed_reach { continue }
       is_grazed = wood.animals.any(animal => animal.has_in_glade(place))
       look = (noise(x, y + 0.7) * 100.0).to_int_clamped()

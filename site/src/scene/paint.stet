@@ -19,7 +19,7 @@ pub const typeface =
 pub const haze: Color = 0xeee0b8
 
 // How much of a thing's color the haze has replaced, at a depth in meters.
-pub fn haziness(depth: F64) -> F64 { 1.0 - (-(max(depth, 0.0) / 66.0).pow(1.6)).exp() }
+pub fn haziness(depth: F64) -> F64 { 1.0 - (-(max(depth, 0.0) / 60.0).pow(1.9)).exp() }
 
 pub fn css(color: Color, opacity: F64 = 1.0, hazy: F64 = 0.0) -> Text {
   channels = [16, 8, 0].map(shift => {
