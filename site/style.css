@@ -98,3 +98,58 @@ h1, h2, p { margin: 0 }
 
 .progress { display: flex; align-items: center; gap: 0 0.6rem; padding: 0.3rem 0.9rem }
 .progress span { color: var(--faded-ink); font-style: italic; white-space: nowrap }
+
+.tools { display: flex; align-items: center; padding: 0.25rem; pointer-events: auto }
+.tools button { color: var(--ink) }
+
+.count {
+  min-width: 1.5em;
+  border-radius: 1em;
+  background: var(--rust);
+  color: var(--paper);
+  font-size: 0.85rem;
+  line-height: 1.5;
+}
+
+@keyframes swell { from { scale: 1.8 } }
+
+@media (prefers-reduced-motion: no-preference) {
+  .count { animation: swell 0.6s ease-out }
+}
+
+.caption {
+  position: fixed;
+  inset: auto 0.75rem 1rem;
+  width: fit-content;
+  margin: auto;
+  padding: 0.5rem 1.2rem;
+  line-height: 1.35;
+  text-align: center;
+  pointer-events: none;
+}
+
+#whereabouts { color: var(--faded-ink); font-size: 0.85rem; font-style: italic }
+
+@media (max-width: 560px) {
+  .progress { flex-direction: column; align-items: start; justify-content: center; line-height: 1.1 }
+  .progress span { font-size: 0.8rem }
+  .tools button { padding-inline: 0.55rem }
+}
+
+/* In a short window the caption is one line, so it can't cover an animal that counts as in view. */
+@media (max-height: 560px) {
+  .caption { bottom: 0.3rem; display: flex; gap: 0.6rem; padding: 0.2rem 0.8rem; font-size: 0.85rem }
+}
+
+/* The journal */
+
+dialog { background: var(--paper); color: var(--ink) }
+
+.tally { color: var(--faded-ink) }
+
+.sightings { display: grid; gap: 0.5rem; margin: 0; padding: 0; list-style: none }
+.sightings li { display: flex; align-items: center; gap: 0.8rem; margin: 0; line-height: 1.3 }
+.sightings canvas { flex: none; width: 3.4rem; height: auto; border-radius: 8px; background: #d9c27f }
+.sightings div { display: flex; flex-wrap: wrap; align-items: baseline; gap: 0 0.5rem }
+.sightings small { color: var(--faded-ink) }
+.sightings p { width: 100%; font-size: 0.95rem; font-style: italic }

@@ -1,20 +1,42 @@
 // Follow the Honeyguide: a walk behind a bird that knows where the bees are.
+import widgets/shortcuts { Command }
+import widgets/tooltips
+import ./notebook { JournalSheet }
 import ./overlay { Overlay }
 import ./scenery { Scenery }
 import ./session
 import ./steering
 import ./welcome { Welcome }
 
+type Action = call | read_journal
+
+live commands = [
+  Command { id: Action.call, label: "Call the bird", keys: "c" },
+  Command { id: Action.read_journal, label: "Open the journal", keys: "j" },
+]
+
+var listener = shortcuts.Listener()
+
+fn press_key(event: KeyEvent) {
+  match @listener.press(event, @commands) {
+    some(:call) => session.call_bird()
+    some(:read_journal) => session.enter(:reading_journal)
+    none => steering.press_key(event)
+  }
+}
+
 view Page() {
   <main
     class="light"
-    on.keydown={if session.phase == :walking { steering.press_key(event) }}
+    on.keydown={if session.phase == :walking { press_key(event) }}
     on.keyup={steering.release_key(event)}
   >
     <Scenery/>
     match session.phase {
       :welcome => <Welcome/>
-      :walking => <Overlay/>
+      :walking | :reading_journal => <Overlay/>
     }
+    if session.phase == :reading_journal { <JournalSheet/> }
+    <tooltips.Tooltips/>
   </main>
 }

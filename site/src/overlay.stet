@@ -1,4 +1,5 @@
 // What's laid over the picture while she walks.
+import icons { Icon }
 import ./session
 import ./words
 
@@ -12,5 +13,46 @@ pub view Overlay() {
       <strong id="walked">{@walked}</strong>
       <span id="heading">"facing {@heading}"</span>
     </p>
+    <Tools/>
   </header>
+  <Caption/>
+}
+
+view Tools() {
+  live noticed = session.trip.notes.sightings.size
+
+  <div class="paper tools">
+    <button
+      class="ghost"
+      aria-label="Call"
+      data-tip="Call the bird back"
+      data-tip-keys="C"
+      disabled={session.trip.is_nest_found}
+      on.click={session.call_bird()}
+    >
+      <Icon name={icons.bird}/><span class="wide-only">"Call"</span>
+    </button>
+    <button
+      class="ghost"
+      aria-label="Journal"
+      data-tip="See what you’ve noticed"
+      data-tip-keys="J"
+      on.click={session.enter(:reading_journal)}
+    >
+      <Icon name={icons.book_open}/><span class="wide-only">"Journal"</span>
+      <span class="count" key={@noticed}>"{@noticed}"</span>
+    </button>
+  </div>
+}
+
+view Caption() {
+  live story = words.story(session.trip)
+  live whereabouts = words.whereabouts(session.trip)
+
+  <footer class="paper caption">
+    <p role="status">
+      if session.call_bird.running { "“Brrrr-hm!” you call." } else { {@story} }
+    </p>
+    <p id="whereabouts">{@whereabouts}</p>
+  </footer>
 }

@@ -7,7 +7,7 @@ import ./steering
 // The outing moves on by at most this many seconds at a time, however slow the frames are.
 const longest_step = 0.05
 
-pub type Phase = welcome | walking
+pub type Phase = welcome | walking | reading_journal
 
 pub var phase = Phase.welcome
 
@@ -17,9 +17,18 @@ pub var trip = Outing(growth.grow(@number))
 
 fn any_number() -> Int { 1 + Random.below(9999) }
 
-pub fn set_out() {
+// The outing stands still in every phase but `walking`.
+pub fn enter(next: Phase) {
   steering.release_all()
-  @phase = :walking
+  @phase = next
+}
+
+pub action call_bird() {
+  skip if running
+
+  if @trip.is_nest_found { return }
+  @trip.call_bird()
+  await sleep(1200ms)
 }
 
 task walk {

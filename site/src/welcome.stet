@@ -11,15 +11,15 @@ pub view Welcome() {
     </p>
     <p>"Keep it in sight, and look around as you go. You aren’t alone out here."</p>
     <Instructions/>
-    <button class="primary" autofocus on.click={session.set_out()}>"Follow the bird"</button>
+    <button class="primary" autofocus on.click={session.enter(:walking)}>"Follow the bird"</button>
   </section>
 }
 
-pub view Instructions() {
+view Instructions() {
   <ul class="instructions">
     <li class="for-keys">
       <kbd>"↑"</kbd> <kbd>"↓"</kbd> " walk, " <kbd>"←"</kbd> <kbd>"→"</kbd> " turn. WASD works too."
     </li>
-    <li>"Press and hold the picture to walk that way, or its edge to turn."</li>
+    <li>"Hold the picture to walk, or its edge to turn."</li>
   </ul>
 }

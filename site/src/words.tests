@@ -1,4 +1,36 @@
+import ./rules/growth
+import ./rules/stage { facing_north, following, spot }
+import ./rules/wildlife { Animal }
+
 test "a bearing is named for the nearest point of the compass" {
   names = [0.0, 0.5, 1.6, 3.2, 4.7, 6.2, -0.8].map(bearing => compass_point(bearing))
   expect names.join(" ") == "north northeast east south west north northwest"
+}
+
+test "directions are given from where she stands" {
+  expect [0.1, -0.4, 1.5, -3.0].map(turn => direction(turn)).join("; ")
+    == "ahead; ahead, to the left; to your right; behind you"
+}
+
+test "a sighting says when it was, and how far off and which way the animal stood" {
+  zebra = Animal { species: :zebra, home: spot(-20.0, 0.0) }
+  sighting = Sighting { animal: zebra, pose: facing_north(0.0, 0.0), seconds: 65.9 }
+  expect circumstances(sighting) == "At 1:05, 20 m to the west"
+}
+
+test "the story of a good outing goes by the ford to the short hops" {
+  var trip = Outing(growth.grow(15)), told = List<Text>()
+  while not trip.is_nest_found {
+    if told.last() != story(trip) { told.push(story(trip)) }
+    trip.advance(following(trip), 0.05)
+  }
+
+  expect told == [
+    "Walk toward the bird, and it will lead you on.",
+    "It flits ahead, and looks back to see that you’re coming.",
+    "There’s a river to cross, and the bird knows a ford.",
+    "It flits ahead, and looks back to see that you’re coming.",
+    "Its hops are getting shorter. The nest must be near.",
+    "The bird has fallen silent. Walk up to the baobab.",
+  ]
 }

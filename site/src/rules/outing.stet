@@ -72,8 +72,6 @@ pub fn Outing.sees_bees_at(self, nest: Nest) -> Bool {
   distance <= bee_range and @plan.wood.is_in_view(@her.pose, near_side)
 }
 
-pub fn Outing.sees_bird(self) -> Bool { @plan.wood.is_in_view(@her.pose, @guide.place()) }
-
 // A honeyguide chatters all the way, and falls silent at the nest.
 pub fn Outing.is_bird_calling(self) -> Bool { not @is_nest_found and not @guide.is_at_nest(@plan) }
 

@@ -25,9 +25,13 @@ pub fn River.water_reach_at(self, station: F64) -> F64 {
 
 fn River.station_of(self, place: Vector) -> F64 { (place - @middle).dot(@downstream) }
 
-pub fn River.distance_to(self, place: Vector) -> F64 {
-  place.distance_to(@place_at(@station_of(place)))
+// How far a place is to the right of midstream.
+fn River.aside_of(self, place: Vector) -> F64 {
+  (place - @place_at(@station_of(place))).dot(@downstream.turned_right())
 }
+
+pub fn River.distance_to(self, place: Vector) -> F64 { @aside_of(place).abs() }
+pub fn River.lies_between(self, a: Vector, b: Vector) -> Bool { @aside_of(a) * @aside_of(b) < 0.0 }
 
 pub fn River.is_wet(self, place: Vector) -> Bool {
   @distance_to(place) < @water_reach_at(@station_of(place))

@@ -2,6 +2,7 @@
 import browser
 import math { tau }
 import ../rules/outing { Outing }
+import ../rules/vector { Vector }
 import ../rules/wildlife { Animal, Species }
 import ./camera { Camera }
 import ./cutout { Cutout }
@@ -58,4 +59,15 @@ pub fn draw_labels(pen: Pen, lens: Camera, trip: Outing) {
     pen.fill_text(species.title, middle.x, middle.y + 5.5)
     pen.global_alpha = 1
   }
+}
+
+// Draws an animal to fit a square of this size in pixels.
+pub fn draw_portrait(pen: Pen, species: Species, middle: Vector, size: F64) {
+  height = fauna.height_of(species)
+  scale = size / max(height, 2.0 * species.reach)
+  pen.save()
+  pen.transform(scale, 0, 0, -scale, middle.x, middle.y + scale * height / 2.0)
+  pen.line_cap = :round
+  Cutout(fauna.picture_of(species, 0.0)).draw(pen)
+  pen.restore()
 }
