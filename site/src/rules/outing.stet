@@ -20,6 +20,8 @@ pub type Outing {
   pub readonly seconds: F64 = 0.0,
   pub readonly her_path: List<Vector>,
   pub readonly bird_path: List<Vector>,
+  // Everywhere that the bird has perched, in order.
+  pub readonly perches: List<Vector>,
   pub readonly is_nest_found: Bool = false,
 }
   // The bird's perch was visible when it was picked, and is on a walkable route to the nest.
@@ -37,6 +39,7 @@ pub fn Outing.new(take plan: Quest) -> Outing {
     guide,
     her_path: [start],
     bird_path: [guide.place()],
+    perches: [guide.place()],
   }
 }
 
@@ -53,6 +56,7 @@ pub fn Outing.advance(edit self, intent: Intent, seconds: F64) {
   @guide.fly(seconds)
   extend_path(edit @her_path, @her.pose.place)
   extend_path(edit @bird_path, @guide.place())
+  if @guide.is_perched() { extend_path(edit @perches, @guide.place()) }
 
   if not @is_nest_found { @guide.check_on(@plan, @her.pose, seconds) }
   @notes.look(@plan.wood, @her.pose, @seconds)

@@ -1,0 +1,92 @@
+// Where things go on the sketch map, which is a square sheet with north at the top.
+import math { tau }
+import ../rules/outing { Outing }
+import ../rules/vector { Vector }
+import ../rules/wildlife { Species }
+
+pub const sheet_width = 1000.0
+
+// The outing fits in a square this wide, which leaves room for the title and the key.
+const inner_width = 680.0
+
+// Even a very short outing gets a map of this many meters.
+const least_span = 70.0
+
+const sheet_middle = Vector { x: 500.0, y: 505.0 }
+
+// `scale` is how many units of the sheet stand for a meter.
+pub data Frame { middle: Vector, scale: F64 }
+
+pub fn Frame.point(self, place: Vector) -> Vector { sheet_middle + (place - @middle) * @scale }
+
+// The longest round number of meters that makes a bar of modest length.
+pub fn Frame.bar_meters(self) -> F64 {
+  [100.0, 50.0, 20.0].first_where(meters => meters * @scale <= 200.0) else 10.0
+}
+
+// An animal is marked at `seen_at`, and its picture goes wherever there's room nearby.
+pub data Callout { species: Species, seen_at: Vector, picture_at: Vector }
+
+// All of these are points on the sheet.
+pub data Layout {
+  frame: Frame,
+  her_path: List<Vector>,
+  bird_path: List<Vector>,
+  perches: List<Vector>,
+  // She can't map a nest that she didn't find.
+  nest: Vector?,
+  callouts: List<Callout> = [],
+}
+
+pub fn Layout.new(trip: Outing) -> Layout {
+  frame = frame_round(trip)
+  var sheet = Layout {
+    frame,
+    her_path: trip.her_path.map(place => frame.point(place)),
+    bird_path: trip.bird_path.map(place => frame.point(place)),
+    perches: trip.perches.map(place => frame.point(place)),
+    nest: if trip.is_nest_found { frame.point(trip.plan.nest.tree) } else { none },
+  }
+
+  for sighting in trip.notes.sightings {
+    seen_at = frame.point(sighting.place())
+    picture_at = sheet.room_near(seen_at)
+    sheet.callouts.push(Callout { species: sighting.animal.species, seen_at, picture_at })
+  }
+
+  sheet
+}
+
+fn frame_round(trip: Outing) -> Frame {
+  var low = trip.plan.start, high = trip.plan.start
+  for place in trip.her_path + trip.bird_path + trip.notes.sightings.map(seen => seen.place()) {
+    low = Vector { x: min(low.x, place.x), y: min(low.y, place.y) }
+    high = Vector { x: max(high.x, place.x), y: max(high.y, place.y) }
+  }
+
+  span = max(max(high.x - low.x, high.y - low.y), least_span)
+  Frame { middle: low.toward(high, 0.5), scale: inner_width / span }
+}
+
+fn Layout.room_near(self, point: Vector) -> Vector {
+  choices = [58.0, 85.0, 120.0, 160.0].flat_map(
+    radius => List.filled_by(16, i => point + vector.along(tau * F64(i) / 16.0) * radius)
+  )
+  choices.min_by(choice => 10.0 * @crowding(choice) + choice.distance_to(point)) else point
+}
+
+// How far a picture here would intrude on the paths, the other pictures and the margins.
+fn Layout.crowding(self, point: Vector) -> F64 {
+  pictures = @callouts.map(callout => callout.picture_at) + [@her_path[0], @nest else @her_path[0]]
+  offset = point - sheet_middle
+  intrusion(point, @her_path, 58.0)
+    + intrusion(point, @bird_path, 58.0)
+    + intrusion(point, pictures, 110.0)
+    + max(offset.x.abs() - 400.0, 0.0)
+    + max(offset.y.abs() - 340.0, 0.0)
+}
+
+fn intrusion(point: Vector, others: [Vector], room: F64) -> F64 {
+  nearest = others.map(other => other.distance_to(point)).min() else room
+  max(room - nearest, 0.0)
+}

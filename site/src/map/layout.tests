@@ -1,0 +1,35 @@
+import ../rules/growth
+import ../rules/stage { bare_woodland, follow_to_nest, quest_north, spot }
+import ../rules/wildlife { Animal }
+
+test "a walk due north goes up the sheet, and an animal to its east is on the right" {
+  zebra = Animal { species: :zebra, home: spot(10.0, 60.0) }
+  var trip = Outing(quest_north(bare_woodland(animals: [zebra])))
+  expect Layout(trip).nest is none
+  follow_to_nest(edit trip)
+  sheet = Layout(trip)
+
+  // The bird's last perch is 130 meters from her start, and that fills 680 units.
+  expect sheet.frame.scale.is_near(5.23, 0.04) and sheet.frame.bar_meters() == 20.0
+  expect sheet.her_path[0].y.is_near(845.0, 0.1) and sheet.perches[0].y.is_near(800.0, 1.0)
+  expect (sheet.nest?.y else 0.0).is_near(144.0, 5.0)
+  expect sheet.callouts.map(callout => callout.species) == [Species.zebra]
+  expect (sheet.callouts[0].seen_at - sheet.her_path[0]).distance_to(Vector { x: 52.0, y: -314.0 })
+    < 8.0
+}
+
+test "both paths fit on the sheet, and no animal's picture covers another or her path" {
+  var trip = Outing(growth.grow(each(1..=30)))
+  follow_to_nest(edit trip)
+  sheet = Layout(trip)
+  for point in sheet.her_path
+      + sheet.bird_path
+      + sheet.callouts.map(callout => callout.picture_at) {
+    expect 80.0 < point.x < 920.0 and 140.0 < point.y < 870.0
+  }
+
+  for i, callout in sheet.callouts {
+    expect sheet.callouts[..i].all(other => other.picture_at.distance_to(callout.picture_at) > 90.0)
+    expect sheet.her_path.all(point => point.distance_to(callout.picture_at) > 45.0)
+  }
+}
