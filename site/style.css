@@ -23,6 +23,9 @@ h1, h2, p { margin: 0 }
   box-shadow: 0 4px 18px rgb(61 44 34 / 0.25);
 }
 
+button:not(.primary, .ghost) { background: #ebdcb6; color: var(--ink) }
+button:not(.primary):enabled:hover { background: var(--rule) }
+
 .eyebrow {
   color: var(--rust);
   font-size: 0.8rem;
@@ -69,6 +72,7 @@ h1, h2, p { margin: 0 }
   list-style: none;
 }
 
+.instructions kbd { border-color: var(--faded-ink); color: var(--ink) }
 .instructions kbd + kbd { margin-left: 0.2rem }
 
 @media (pointer: coarse) {
@@ -141,6 +145,20 @@ h1, h2, p { margin: 0 }
   .caption { bottom: 0.3rem; display: flex; gap: 0.6rem; padding: 0.2rem 0.8rem; font-size: 0.85rem }
 }
 
+.discovery {
+  position: fixed;
+  inset: auto 0.75rem 1rem;
+  display: flex;
+  flex-wrap: wrap;
+  align-items: center;
+  justify-content: center;
+  gap: 0.5rem 1rem;
+  width: fit-content;
+  margin: auto;
+  padding: 0.6rem 1rem;
+  text-align: center;
+}
+
 /* The journal */
 
 dialog { background: var(--paper); color: var(--ink) }
@@ -151,5 +169,52 @@ dialog { background: var(--paper); color: var(--ink) }
 .sightings li { display: flex; align-items: center; gap: 0.8rem; margin: 0; line-height: 1.3 }
 .sightings canvas { flex: none; width: 3.4rem; height: auto; border-radius: 8px; background: #d9c27f }
 .sightings div { display: flex; flex-wrap: wrap; align-items: baseline; gap: 0 0.5rem }
-.sightings small { color: var(--faded-ink) }
+.sightings small { color: var(--faded-ink); font-size: 0.85rem }
 .sightings p { width: 100%; font-size: 0.95rem; font-style: italic }
+
+/* The ending */
+
+.ending {
+  display: grid;
+  grid-template-columns: minmax(0, calc(100dvh - 3rem)) 27rem;
+  justify-content: center;
+  align-content: center;
+  align-items: center;
+  gap: 1.5rem;
+  min-height: 100dvh;
+  padding: 1.5rem;
+  background: radial-gradient(circle at 35% 30%, #6b4a33, #33241d);
+}
+
+.map { box-shadow: 0 8px 30px rgb(0 0 0 / 0.4) }
+.map canvas { display: block; width: 100%; height: auto }
+
+.report {
+  display: flex;
+  flex-direction: column;
+  gap: 0.7rem;
+  max-height: calc(100dvh - 3rem);
+  padding: 1.4rem;
+}
+
+.report h1 { font-size: 1.6rem; line-height: 1.1; outline: none }
+.report .sightings { overflow-y: auto }
+.report .row { --gap: 0.4rem; margin-top: 0.3rem }
+.report .row button { flex: auto; padding-inline: 0.6rem }
+
+.figures {
+  display: flex;
+  justify-content: space-between;
+  gap: 0.5rem;
+  margin: 0;
+  padding: 0.6rem 0;
+  border-block: 1px solid var(--rule);
+}
+
+.figures dt { color: var(--faded-ink); font-size: 0.8rem }
+.figures dd { margin: 0; font-size: 1.25rem }
+
+@media (max-width: 900px), (max-height: 560px) {
+  .ending { grid-template-columns: minmax(0, 44rem); gap: 0.75rem; padding: 0.75rem }
+  .report { max-height: none; padding: 1rem }
+}

@@ -1,6 +1,8 @@
 // Follow the Honeyguide: a walk behind a bird that knows where the bees are.
+import widgets/dialog
 import widgets/shortcuts { Command }
 import widgets/tooltips
+import ./ending { Ending }
 import ./notebook { JournalSheet }
 import ./overlay { Overlay }
 import ./scenery { Scenery }
@@ -31,12 +33,14 @@ view Page() {
     on.keydown={if session.phase == :walking { press_key(event) }}
     on.keyup={steering.release_key(event)}
   >
-    <Scenery/>
+    if session.phase != :ended { <Scenery/> }
     match session.phase {
       :welcome => <Welcome/>
-      :walking | :reading_journal => <Overlay/>
+      :walking | :reading_journal | :deciding => <Overlay/>
+      :ended => <Ending/>
     }
     if session.phase == :reading_journal { <JournalSheet/> }
+    <dialog.ConfirmDialog/>
     <tooltips.Tooltips/>
   </main>
 }

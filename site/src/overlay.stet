@@ -15,7 +15,7 @@ pub view Overlay() {
     </p>
     <Tools/>
   </header>
-  <Caption/>
+  if session.trip.is_nest_found { <Discovery/> } else { <Caption/> }
 }
 
 view Tools() {
@@ -42,7 +42,26 @@ view Tools() {
       <Icon name={icons.book_open}/><span class="wide-only">"Journal"</span>
       <span class="count" key={@noticed}>"{@noticed}"</span>
     </button>
+    <button
+      class="ghost"
+      aria-label="Head home"
+      data-tip="End the outing"
+      on.click={session.head_home()}
+    >
+      <Icon name={icons.map}/><span class="wide-only">"Head home"</span>
+    </button>
   </div>
+}
+
+// She's free to go on exploring before she ends the outing.
+view Discovery() {
+  <footer class="paper discovery">
+    <p role="alert">
+      <strong>"You found the bees!"</strong>
+      " Take some honey, and leave the wax for your guide."
+    </p>
+    <button class="primary" autofocus on.click={session.head_home()}>"Sketch the map"</button>
+  </footer>
 }
 
 view Caption() {

@@ -1,5 +1,6 @@
 // The page's state: which woodland this is, and how the outing in it is going.
 import router
+import widgets/dialog
 import ./rules/growth
 import ./rules/outing { Outing }
 import ./steering
@@ -7,7 +8,7 @@ import ./steering
 // The outing moves on by at most this many seconds at a time, however slow the frames are.
 const longest_step = 0.05
 
-pub type Phase = welcome | walking | reading_journal
+pub type Phase = welcome | walking | reading_journal | deciding | ended
 
 pub var phase = Phase.welcome
 
@@ -29,6 +30,39 @@ pub action call_bird() {
   if @trip.is_nest_found { return }
   @trip.call_bird()
   await sleep(1200ms)
+}
+
+// Ends the outing. If she hasn't found the nest, it asks first.
+pub action head_home() {
+  skip if running
+
+  if @trip.is_nest_found { return enter(:ended) }
+  enter(:deciding)
+  is_sure = await dialog.confirm(
+    "Head home without the honey?",
+    detail: "You’ll still get a map of how far you came.",
+    accept: "Draw the map",
+    decline: "Keep following",
+  )
+  enter(if is_sure { :ended } else { :walking })
+}
+
+pub fn begin(woodland_number: Int) {
+  @number = woodland_number
+  @trip = Outing(growth.grow(woodland_number))
+  enter(:walking)
+}
+
+pub fn begin_elsewhere() {
+  var next = any_number()
+  while next == @number { next = any_number() }
+  begin(next)
+}
+
+task show_number_in_address {
+  restart on @number
+
+  router.replace("?woodland={@number}")
 }
 
 task walk {

@@ -60,5 +60,5 @@ fn direction(turn: F64) -> Text {
 // When and where she noticed an animal.
 pub fn circumstances(sighting: Sighting) -> Text {
   bearing = (sighting.place() - sighting.pose.place).bearing()
-  "At {minutes_and_seconds(sighting.seconds)}, {meters(sighting.distance())} to the {compass_point(bearing)}"
+  "At {minutes_and_seconds(sighting.seconds)}, {meters(sighting.distance())} {compass_point(bearing)}"
 }

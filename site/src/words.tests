@@ -15,7 +15,7 @@ test "directions are given from where she stands" {
 test "a sighting says when it was, and how far off and which way the animal stood" {
   zebra = Animal { species: :zebra, home: spot(-20.0, 0.0) }
   sighting = Sighting { animal: zebra, pose: facing_north(0.0, 0.0), seconds: 65.9 }
-  expect circumstances(sighting) == "At 1:05, 20 m to the west"
+  expect circumstances(sighting) == "At 1:05, 20 m west"
 }
 
 test "the story of a good outing goes by the ford to the short hops" {

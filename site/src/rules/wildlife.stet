@@ -12,7 +12,7 @@ pub table Species | title: Str        | reach: F64 | range: F64 | note: Str {
   warthog         | "Warthog"         | 1.0        | 26.0       | "Trotting with its tail straight up."
   baboon          | "Yellow baboon"   | 1.0        | 26.0       | "Turning over leaves for something to eat."
   hornbill        | "Ground hornbill" | 0.8        | 24.0       | "A bird that would much rather walk."
-  badger          | "Honey badger"    | 0.8        | 20.0       | "Someone else who's fond of honey."
+  badger          | "Honey badger"    | 0.8        | 20.0       | "Someone else who’s fond of honey."
 }
 
 // How far an animal strays from the middle of its patch.

@@ -17,13 +17,21 @@ const amber: [Color; 3] = [0x8f6a26, 0xc09530, 0xe3bd4e]
 const lime: [Color; 3] = [0x536b30, 0x7b9138, 0xa9b650]
 const green: [Color; 3] = [0x34553a, 0x4f7540, 0x7c9a4a]
 
+pub fn leaf_tones(kind: Kind, variant: Int) -> [Color; 3] {
+  match kind {
+    :msasa => [wine, copper, lime, amber, copper, green][variant % 6]
+    :thicket => [green, lime][variant % 2]
+    else => green
+  }
+}
+
 pub fn picture_of(kind: Kind, variant: Int) -> List<Layer> {
   var rng = random.new(variant * 10 + Int(kind))
   match kind {
-    :msasa => msasa(edit rng, [wine, copper, lime, amber, copper, green][variant % 6])
+    :msasa => msasa(edit rng, leaf_tones(kind, variant))
     :acacia => acacia(edit rng)
     :baobab => baobab(edit rng)
-    :thicket => thicket(edit rng, [green, lime][variant % 2])
+    :thicket => thicket(edit rng, leaf_tones(kind, variant))
     :boulder => boulder(edit rng)
     :mound => mound(edit rng)
   }

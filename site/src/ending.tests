@@ -1,0 +1,107 @@
+import test_tabs { BrowserTab, TestColor, css, role, wait }
+import ./map/layout { Layout }
+import ./player { hold, set_out, text_of }
+import ./rules/growth
+import ./rules/outing { Outing }
+import ./rules/vector { Vector }
+import ./rules/walker { Intent }
+
+with test_tabs
+
+const her_ink = TestColor { r: 0x24, g: 0x47, b: 0x6b, a: 255 }
+const bird_ink = TestColor { r: 0xd2, g: 0x49, b: 0x1b, a: 255 }
+const pencil_ink = TestColor { r: 0x3d, g: 0x2c, b: 0x22, a: 255 }
+
+// Steers after the bird with the mouse. The same moves are made in an outing that has no page,
+// which tells the test where the bird is, and afterward what the page should show.
+fn play_through(tab: BrowserTab) -> Outing {
+  var twin = Outing(growth.grow(15))
+  for _ in 0..4 { twin.advance(Intent {}, 0.05) }
+  tab.point_at(css(".scenery"), 320.0, 200.0)
+  tab.pointer_down()
+  while not twin.is_nest_found and twin.seconds < 200.0 {
+    pixels =
+      (twin.her.pose.turn_to(twin.guide.pick.perch.place) * 210.0).round().clamp(-170.0, 170.0)
+    tab.point_at(css(".scenery"), 320.0 + pixels, 200.0)
+    wait(1s)
+    for _ in 0..20 {
+      twin.advance(Intent { walk: 1.0, turn: pixels / 320.0 }, 0.05)
+    }
+  }
+
+  tab.pointer_up()
+  twin
+}
+
+// How many of these points on the map's sheet have this color.
+fn count_inked(tab: BrowserTab, points: [Vector], ink: TestColor) -> Int {
+  scale = tab.bounding_box(css("#map")).width / layout.sheet_width
+  points.count(point => tab.color_at(css("#map"), point.x * scale, point.y * scale) == ink)
+}
+
+test "a whole outing ends at the bees, with a true map, journal and figures" {
+  set_time_limit(10m)
+  tab = set_out()
+  twin = play_through(tab)
+  expect tab.has_text(role(:alert), "You found the bees!") and tab.is_disabled("Call")
+  tab.click("Sketch the map")
+
+  expect text_of(tab, "h1") == "Honey for you, wax for the bird"
+  expect tab.texts(css(".figures dd")) == [
+    words.minutes_and_seconds(twin.seconds),
+    "{twin.her.meters_walked.to_fixed(0)} m",
+    "{twin.perches.size}",
+    "0 times",
+  ]
+  seen = twin.notes.sightings.map(sighting => sighting.animal.species)
+  expect seen.size >= 5
+  expect tab.texts(css(".sightings strong"))
+    == List.filled_by(seen.size, i => "{i + 1}. {seen[i].title}")
+
+  // Her path is dashed and the bird's crosses it, so not every point of either has its own ink.
+  sheet = Layout(twin)
+  expect count_inked(tab, sheet.her_path[60..80], her_ink) >= 5
+  expect count_inked(tab, sheet.bird_path[60..80], bird_ink) >= 14
+  expect count_inked(tab, sheet.callouts.map(callout => callout.seen_at), pencil_ink) == seen.size
+}
+
+test "heading home early asks first, and the clock stops while she decides" {
+  tab = set_out()
+  hold(tab, "up", 2s)
+  tab.click("Head home")
+  wait(2s)
+  tab.click("Keep following")
+  tab.click("Call")
+  wait(4s)
+  tab.click("Head home")
+  tab.click("Draw the map")
+  expect text_of(tab, "h1") == "The bees can wait"
+  expect text_of(tab, ".figures dd") == "0:06 | 6 m | 3 | 1 time"
+}
+
+fn give_up(tab: BrowserTab) {
+  tab.click("Head home")
+  tab.click("Draw the map")
+}
+
+test "an outing of no steps still has a map, which can be saved" {
+  tab = set_out()
+  give_up(tab)
+  tab.click("Save map")
+  expect test_tabs.becomes_true(5s, () => tab.downloads().size == 1)
+  expect tab.downloads()[0].name == "honeyguide-15.png"
+}
+
+test "the next outing starts afresh, in the same woodland or a new one" {
+  (button, is_same) = each(("Walk it again", true), ("New woodland", false))
+  tab = set_out()
+  hold(tab, "up", 1s)
+  expect text_of(tab, ".count") == "1"
+  give_up(tab)
+  tab.click(button)
+  expect text_of(tab, "#walked, .count") == "0 m | 0"
+  expect (tab.address() == "/?woodland=15") == is_same
+  hold(tab, "up", 1s)
+  wait(600ms)
+  expect text_of(tab, "#walked") == "3 m"
+}

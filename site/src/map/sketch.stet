@@ -1,0 +1,126 @@
+// Draws the sketch map of an outing.
+import browser
+import ../rules/outing { Outing }
+import ../rules/vector { Vector }
+import ../scene/menagerie
+import ../scene/paint { Pen, fill_oval, noise }
+import ../scene/picture { at }
+import ../words
+import ./landmarks
+import ./layout { Frame, Layout, sheet_width }
+import ./pencil { write }
+
+const her_ink = "#24476b"
+const bird_ink = "#d2491b"
+
+pub fn draw(pen: Pen, trip: Outing, title: Str) {
+  sheet = Layout(trip)
+  density = F64(pen.canvas.width) / sheet_width
+  pen.set_transform(density, 0, 0, density, 0, 0)
+  pen.line_cap = :round
+  pen.line_join = :round
+
+  draw_paper(pen)
+  landmarks.draw(pen, trip, sheet.frame)
+  if sheet.nest is some(nest) { draw_nest(pen, nest) }
+  paint.stroke_line(pen, sheet.her_path, paint.paper, 11.0)
+  draw_her_path(pen, sheet.her_path)
+  draw_bird_path(pen, sheet.bird_path, sheet.perches)
+  draw_animals(pen, sheet)
+  draw_ends(pen, sheet)
+
+  write(pen, title, at(56.0, 84.0), size: 38, align: :left)
+  write(pen, "as the honeyguide showed it to me", at(58.0, 113.0), align: :left)
+  draw_compass(pen, at(920.0, 96.0))
+  draw_key(pen, at(60.0, 940.0))
+  draw_scale(pen, at(770.0, 946.0), sheet.frame)
+}
+
+fn draw_paper(pen: Pen) {
+  pen.fill_style = paint.paper
+  pen.fill_rect(0, 0, sheet_width, sheet_width)
+  for i in 0..1500 {
+    fleck = at(noise(F64(i), 1.0), noise(F64(i), 2.0)) * sheet_width
+    fill_oval(pen, fleck, 0.5 + 1.6 * noise(F64(i), 3.0), 0.6, "rgba(140, 100, 50, 0.13)")
+  }
+
+  // Each side of the border overshoots its corners, as a ruled line does.
+  for side in [24.0, sheet_width - 24.0] {
+    pencil.line(pen, List.filled_by(25, i => at(14.0 + 40.5 * F64(i), side)))
+    pencil.line(pen, List.filled_by(25, i => at(side, 14.0 + 40.5 * F64(i))))
+  }
+}
+
+fn draw_her_path(pen: Pen, path: [Vector]) {
+  pen.set_line_dash([5, 8])
+  paint.stroke_line(pen, path, her_ink, 4.5)
+  pen.set_line_dash(List<Int>())
+}
+
+fn draw_bird_path(pen: Pen, path: [Vector], perches: [Vector]) {
+  paint.stroke_line(pen, path, bird_ink, 2.4)
+  for perch in perches {
+    fill_oval(pen, perch, 4.2, 4.2, bird_ink)
+    fill_oval(pen, perch, 2.0, 2.0, paint.paper)
+  }
+}
+
+fn draw_nest(pen: Pen, middle: Vector) {
+  paint.fill_shape(
+    pen,
+    paint.blotch(middle - at(0.0, 14.0), 46.0, corners: 60),
+    "rgba(246, 196, 72, 0.5)",
+  )
+  landmarks.draw_baobab(pen, middle + at(0.0, 18.0), 5.0)
+  fill_oval(pen, middle, 4.0, 6.0, "#f6bd3c")
+}
+
+fn draw_ends(pen: Pen, sheet: Layout) {
+  (start, end) = (sheet.her_path[0], sheet.her_path[sheet.her_path.size - 1])
+  for point in [start, end] { fill_oval(pen, point, 6.5, 6.5, her_ink) }
+
+  // Each label goes on the side that's away from the rest of the walk.
+  is_northward = end.y < start.y
+  write(pen, "Set out", start + at(0.0, if is_northward { 30.0 } else { -16.0 }), size: 22)
+  if sheet.nest is some(nest) {
+    write(pen, "The bees!", nest + at(0.0, if is_northward { -54.0 } else { 44.0 }), size: 24)
+  } else if end.distance_to(start) > 60.0 {
+    write(pen, "Turned back", end + at(0.0, if is_northward { -16.0 } else { 30.0 }), size: 22)
+  }
+}
+
+fn draw_animals(pen: Pen, sheet: Layout) {
+  for callout in sheet.callouts {
+    pencil.line(pen, [callout.seen_at, callout.picture_at])
+    paint.fill_shape(pen, paint.blotch(callout.picture_at, 37.0, corners: 60), "#e6d29c")
+  }
+
+  for callout in sheet.callouts {
+    menagerie.draw_portrait(pen, callout.species, callout.picture_at - at(0.0, 5.0), 58.0)
+    write(pen, callout.species.title, callout.picture_at + at(0.0, 40.0), size: 17)
+    fill_oval(pen, callout.seen_at, 3.5, 3.5, paint.ink)
+  }
+}
+
+fn draw_compass(pen: Pen, middle: Vector) {
+  for (side, wash) in [(-11.0, paint.ink), (11.0, paint.paper)] {
+    corners = [at(0.0, -26.0), at(side, 22.0), at(0.0, 13.0)]
+    pencil.washed_shape(pen, corners.map(corner => middle + corner), wash, width: 1.4)
+  }
+
+  write(pen, "N", middle - at(0.0, 34.0), size: 22)
+}
+
+fn draw_key(pen: Pen, left: Vector) {
+  draw_her_path(pen, [left, left + at(46.0, 0.0)])
+  write(pen, "my path", left + at(58.0, 6.0), align: :left)
+  hop = [left + at(165.0, 0.0), left + at(210.0, 0.0)]
+  draw_bird_path(pen, hop, hop)
+  write(pen, "the bird’s, and its perches", left + at(224.0, 6.0), align: :left)
+}
+
+fn draw_scale(pen: Pen, right: Vector, frame: Frame) {
+  (left, tick) = (right - at(frame.bar_meters() * frame.scale, 0.0), at(0.0, -8.0))
+  write(pen, words.meters(frame.bar_meters()), left.toward(right, 0.5) + tick)
+  pencil.line(pen, [left + tick, left, right, right + tick])
+}
