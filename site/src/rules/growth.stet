@@ -40,7 +40,8 @@ fn attempt(edit rng: Rng) -> Quest? {
 
   start = center - along(outward) * 112.0
   bearings = [side * between(edit rng, 0.05, 0.25), -side * 0.8, pi + side * 0.8]
-  nests = bearings.map(bearing => nest_at(center + along(outward + bearing) * 108.0))
+  ford = water.place_at(water.fords[0])
+  nests = bearings.map(bearing => nest_at(center + along(outward + bearing) * 108.0, ford))
 
   clearings = [Clearing { middle: start, radius: 9.0 }]
     + nests.map(nest => Clearing { middle: nest.tree, radius: 13.0 })
@@ -59,9 +60,10 @@ fn somewhere_around(edit rng: Rng, place: Vector, nearest: F64, furthest: F64) -
   place + along(between(edit rng, 0.0, tau)) * between(edit rng, nearest, furthest)
 }
 
-// The low branch points a little aside from the woodland's center, which is where she'll come from.
-fn nest_at(tree: Vector) -> Nest {
-  place = cell_at(tree + along((center - tree).bearing() + 0.7) * 4.3).middle()
+// The low branch points a little aside from where she'll come from, so that she sees the bird and
+// the bees together.
+fn nest_at(tree: Vector, approach: Vector) -> Nest {
+  place = cell_at(tree + along((approach - tree).bearing() + 0.3) * 4.0).middle()
   Nest { tree, perch: Perch { place, height: 2.4, support: :branch(tree) } }
 }
 

@@ -58,7 +58,8 @@ pub fn Outing.advance(edit self, intent: Intent, seconds: F64) {
   extend_path(edit @bird_path, @guide.place())
   if @guide.is_perched() { extend_path(edit @perches, @guide.place()) }
 
-  if not @is_nest_found { @guide.check_on(@plan, @her.pose, seconds) }
+  is_work_done = @is_nest_found and @guide.pick.perch == @plan.nest.perch
+  if not is_work_done { @guide.check_on(@plan, @her.pose, seconds) }
   @notes.look(@plan.wood, @her.pose, @seconds)
   if @sees_bees_at(@plan.nest) { @is_nest_found = true }
 }

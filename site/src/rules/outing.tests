@@ -59,3 +59,11 @@ test "each path runs without a gap from where its owner began to where they are"
   expect path[0] == first and path[path.size - 1].distance_to(last) < 0.75
   for i in 1..path.size { expect path[i - 1].distance_to(path[i]) < 1.5 }
 }
+
+test "once she has found the nest, the bird stays by it in silence while she explores" {
+  var trip = Outing(growth.grow(each(1..=10)))
+  follow_to_nest(edit trip)
+  for _ in 0..100 { trip.advance(following(trip), 0.05) }
+  for _ in 0..600 { trip.advance(Intent { walk: -1.0 }, 0.05) }
+  expect trip.guide.is_at_nest(trip.plan) and not trip.is_bird_calling()
+}
