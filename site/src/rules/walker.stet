@@ -7,13 +7,24 @@ import ./vector { Pose }
 const top_speed = 2.8
 const turning_speed = 1.5
 
-// When something's in her way, she tries each of these turns to edge round it.
-const sidesteps = [0.0, 0.5, -0.5, 1.0, -1.0, 1.45, -1.45]
+// When something's in her way, she tries each of these turns to edge round it. She looks this many
+// meters ahead, or she'd be caught in the corners of the cells round a thicket.
+const sidesteps = [
+  0.0, 0.25, -0.25, 0.5, -0.5, 0.8, -0.8, 1.1, -1.1, 1.4, -1.4, 1.7, -1.7, 2.0, -2.0,
+]
+
+const foresight = 1.1
 
 // What the player asks of her. Each is from -1 to 1, where 1 is forward or to the right.
 pub data Intent { walk: F64 = 0.0, turn: F64 = 0.0 }
 
-pub data Walker { pose: Pose, speed: F64 = 0.0, spin: F64 = 0.0, meters_walked: F64 = 0.0 }
+pub data Walker {
+  pose: Pose,
+  speed: F64 = 0.0,
+  spin: F64 = 0.0,
+  last_sidestep: F64 = 0.0,
+  meters_walked: F64 = 0.0,
+}
 
 pub fn Walker.advance(edit self, land: Ground, intent: Intent, seconds: F64) {
   // She obeys the same rule as the bird's routes, so she never passes through anything.
@@ -25,11 +36,16 @@ pub fn Walker.advance(edit self, land: Ground, intent: Intent, seconds: F64) {
   @speed += (intent.walk.clamp(-0.6, 1.0) * top_speed - @speed) * easing
   @pose.heading = (@pose.heading + @spin * seconds).floor_mod(tau)
 
-  for sidestep in sidesteps {
-    stride = @speed * seconds * sidestep.cos()
-    next = @pose.place + vector.along(@pose.heading + sidestep) * stride
-    if land.can_step(cell_at(@pose.place), cell_at(next)) {
+  // Once she has started round one side she prefers it, so that she doesn't dither.
+  turns = sidesteps.sorted_by(sidestep => sidestep * @last_sidestep < 0.0)
+  for sidestep in turns {
+    course = vector.along(@pose.heading + sidestep)
+    stride = @speed * seconds * (0.55 + 0.45 * sidestep.cos())
+    next = @pose.place + course * stride
+    way = ground.beeline(@pose.place, @pose.place + course * (foresight * @speed.sign()))
+    if land.can_step(cell_at(@pose.place), cell_at(next)) and land.can_walk(way) {
       @pose.place = next
+      @last_sidestep = sidestep
       @meters_walked += stride.abs()
       return
     }

@@ -17,12 +17,17 @@ test "she walks the way that she faces, backs up more slowly, and turns on the s
   expect turned.pose.heading.is_near(2.86, 0.02) and turned.meters_walked == 0.0
 }
 
-test "she edges round a trunk that she meets at a slant" {
-  land = bare_woodland(obstacles: [Obstacle { kind: :msasa, place: spot(1.0, 5.0) }]).ground
-  expect after(8, land, Intent { walk: 1.0 }, heading: 0.25).pose.place.y < spot(0.0, 10.0).y
+test "she edges round a trunk or a thicket, even if she meets it head on" {
+  (kind, heading) = (each(woodland.Kind.all), F64(each(0..16)) / 10.0)
+  place = spot(0.0, 0.0) + vector.along(heading) * 6.0
+  land = bare_woodland(obstacles: [Obstacle { kind, place }]).ground
+  her = after(8, land, Intent { walk: 1.0 }, heading: heading)
+  expect her.pose.place.distance_to(spot(0.0, 0.0)) > 12.0
 }
 
-test "she stops at the water" {
-  land = bare_woodland(river_north: 10.0).ground
-  expect after(4, land, Intent { walk: 1.0 }, heading: 0.6).meters_walked < 7.0
+test "she follows the bank, and never crosses the water" {
+  wood = bare_woodland(river_north: 10.0)
+  place = after(8, wood.ground, Intent { walk: 1.0 }, heading: 0.6).pose.place
+  expect 3.0 < wood.river.distance_to(place) < 6.0
+    and not wood.river.lies_between(spot(0.0, 0.0), place)
 }
