@@ -7,14 +7,16 @@ import ./notebook { JournalSheet }
 import ./overlay { Overlay }
 import ./scenery { Scenery }
 import ./session
+import ./sound
 import ./steering
 import ./welcome { Welcome }
 
-type Action = call | read_journal
+type Action = call | read_journal | toggle_sound
 
 live commands = [
   Command { id: Action.call, label: "Call the bird", keys: "c" },
   Command { id: Action.read_journal, label: "Open the journal", keys: "j" },
+  Command { id: Action.toggle_sound, label: "Turn the sound on or off", keys: "m" },
 ]
 
 var listener = shortcuts.Listener()
@@ -23,6 +25,7 @@ fn press_key(event: KeyEvent) {
   match @listener.press(event, @commands) {
     some(:call) => session.call_bird()
     some(:read_journal) => session.enter(:reading_journal)
+    some(:toggle_sound) => sound.toggle()
     none => steering.press_key(event)
   }
 }

@@ -1,6 +1,7 @@
 // What's laid over the picture while she walks.
 import icons { Icon }
 import ./session
+import ./sound
 import ./words
 
 pub view Overlay() {
@@ -49,6 +50,15 @@ view Tools() {
       on.click={session.head_home()}
     >
       <Icon name={icons.map}/><span class="wide-only">"Head home"</span>
+    </button>
+    <button
+      class="ghost"
+      aria-label={if sound.is_on { "Mute" } else { "Unmute" }}
+      data-tip="Turn the sound on or off"
+      data-tip-keys="M"
+      on.click={sound.toggle()}
+    >
+      <Icon name={if sound.is_on { icons.volume_2 } else { icons.volume_x }}/>
     </button>
   </div>
 }

@@ -52,3 +52,11 @@ test "opening the journal in mid-stride stops her, and she's still stopped when 
   wait(2s)
   expect text_of(tab, "#walked") == "3 m"
 }
+
+test "the sound is turned off by its button and on again by its key" {
+  tab = set_out()
+  tab.click("Mute")
+  expect tab.is_visible("Unmute")
+  tab.press("m")
+  expect tab.is_visible("Mute")
+}

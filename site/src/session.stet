@@ -3,6 +3,8 @@ import router
 import widgets/dialog
 import ./rules/growth
 import ./rules/outing { Outing }
+import ./scene/honeyguide
+import ./sound
 import ./steering
 
 // The outing moves on by at most this many seconds at a time, however slow the frames are.
@@ -21,6 +23,7 @@ fn any_number() -> Int { 1 + Random.below(9999) }
 // The outing stands still in every phase but `walking`.
 pub fn enter(next: Phase) {
   steering.release_all()
+  sound.wake()
   @phase = next
 }
 
@@ -29,6 +32,7 @@ pub action call_bird() {
 
   if @trip.is_nest_found { return }
   @trip.call_bird()
+  sound.call()
   await sleep(1200ms)
 }
 
@@ -73,9 +77,31 @@ task walk {
     now = await Window.next_frame()
 
     // A hidden tab gets no frames, so a long gap counts as a short one.
-    seconds = ((now - last_frame) / 1000.0).clamp(0.0, 0.25)
+    pass_time(((now - last_frame) / 1000.0).clamp(0.0, 0.25))
+    if calls_by(now) != calls_by(last_frame) { sound_the_woodland() }
     last_frame = now
-    steps = (seconds / longest_step).ceil()
-    for _ in 0..steps.to_int_clamped() { @trip.advance(steering.intent(), seconds / steps) }
+  }
+}
+
+fn pass_time(seconds: F64) {
+  (was_found, noticed) = (@trip.is_nest_found, @trip.notes.sightings.size)
+  steps = (seconds / longest_step).ceil()
+  for _ in 0..steps.to_int_clamped() { @trip.advance(steering.intent(), seconds / steps) }
+
+  if @trip.notes.sightings.size > noticed { sound.chime([587.0, 880.0]) }
+  if @trip.is_nest_found and not was_found { sound.chime([440.0, 587.0, 740.0, 880.0, 1175.0]) }
+}
+
+// The bird is drawn by the frames' clock, so this keeps its voice in time with its picture.
+fn calls_by(frame_time: F64) -> F64 { (frame_time / 1000.0 / honeyguide.call_period).floor() }
+
+fn sound_the_woodland() {
+  (pose, bird) = (@trip.her.pose, @trip.guide.place())
+  if @trip.is_bird_calling() {
+    sound.chatter(pose.place.distance_to(bird), pose.turn_to(bird).sin())
+  }
+
+  for nest in @trip.plan.wood.nests {
+    sound.hum(pose.place.distance_to(nest.tree), pose.turn_to(nest.tree).sin())
   }
 }
