@@ -60,6 +60,7 @@ button:not(.primary):enabled:hover { background: var(--rule) }
 }
 
 .welcome h1 { font-size: 2.9rem; line-height: 1 }
+.welcome button { margin-top: 0.25rem }
 
 .instructions {
   display: grid;
@@ -86,7 +87,7 @@ button:not(.primary):enabled:hover { background: var(--rule) }
 }
 
 @media (orientation: portrait) {
-  .welcome { inset: auto 0.75rem 0.75rem; width: auto; max-width: 36rem; margin: auto }
+  .welcome { inset: 0.75rem 0.75rem auto; width: auto; max-width: 36rem; margin: auto }
 }
 
 /* The overlay lets presses through to the picture, except on its buttons. */
@@ -159,6 +160,10 @@ button:not(.primary):enabled:hover { background: var(--rule) }
   text-align: center;
 }
 
+@media (max-height: 560px) {
+  .discovery { top: 4.2rem; bottom: auto; padding-block: 0.3rem; font-size: 0.85rem }
+}
+
 /* The journal */
 
 dialog { background: var(--paper); color: var(--ink) }
@@ -217,4 +222,9 @@ dialog { background: var(--paper); color: var(--ink) }
 @media (max-width: 900px), (max-height: 560px) {
   .ending { grid-template-columns: minmax(0, 44rem); gap: 0.75rem; padding: 0.75rem }
   .report { max-height: none; padding: 1rem }
+}
+
+/* On a phone, the zoom buttons get a strip of their own, or they'd cover the map's scale. */
+@media (max-width: 640px) {
+  .map canvas { padding-bottom: 2.6rem; background: var(--paper) }
 }

@@ -1,4 +1,5 @@
 import test_tabs { css, open_tab, wait }
+import ./player { set_out, text_of }
 
 with test_tabs
 
@@ -8,4 +9,25 @@ test "the first screen has blue sky above golden ground" {
   (above, below) =
     (tab.color_at(css(".scenery"), 640.0, 5.0), tab.color_at(css(".scenery"), 640.0, 790.0))
   expect above.b > above.r and below.r > below.b
+}
+
+test "an address that names no woodland is given one" {
+  tab = open_tab(each("/", "/?woodland=oak"))
+  number = tab.address().strip_prefix("/?woodland=")?.to_int() else panic("it has no number")
+  expect text_of(tab, ".eyebrow").lower_ascii() == "woodland no. {number}"
+}
+
+test "the walk's buttons and the ending fit on a small phone" {
+  tab = set_out()
+  tab.resize(340, 600)
+  tools = tab.bounding_box(css(".tools"))
+  expect tools.x + tools.width <= 340.0 and not tools.overlaps(tab.bounding_box(css(".progress")))
+  tab.click("Head home")
+  tab.click("Draw the map")
+  expect not tab.overflows_horizontally(css("html"))
+}
+
+test "clicking and pressing at random breaks nothing" {
+  set_time_limit(5m)
+  expect set_out().run_random_steps(25) succeeds
 }

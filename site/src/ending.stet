@@ -12,8 +12,6 @@ pub view Ending() {
       <Zoomable label="Sketch map">
         <canvas
           id="map"
-          width="2000"
-          height="2000"
           role="img"
           aria-label="Your path, the bird’s path, and the animals that you noticed"
           on.mount={paint_map(element)}
@@ -48,7 +46,11 @@ pub view Ending() {
   </div>
 }
 
+// The map has twice the pixels that the screen needs, for zooming in and for saving.
 fn paint_map(canvas: HTMLCanvasElement) {
+  pixels = (F64(canvas.client_width) * window.device_pixel_ratio * 2.0).clamp(1000.0, 2400.0)
+  canvas.width = pixels
+  canvas.height = pixels
   pen = canvas.get_context("2d") else return
   sketch.draw(pen, session.trip, "Woodland no. {session.number}")
 }

@@ -54,6 +54,8 @@ pub fn Puppet.draw(self, pen: Pen, lens: Camera, trip: Outing, clock: F64) {
   guide = trip.guide
   feet = lens.pixel(guide.place(), height: guide.height())
   size = max(length * lens.focal / lens.depth_of(guide.place()), smallest)
+  draw_glow(pen, feet - at(0.0, size * 0.35), size)
+
   (from, to) = (lens.relative(guide.takeoff.place), lens.relative(guide.pick.perch.place))
   if not guide.is_perched() {
     return @draw_flying(
@@ -113,6 +115,15 @@ fn attach(
   pen.scale(stretch.x, stretch.y)
   part.draw(pen)
   pen.restore()
+}
+
+// A patch of light sets the bird off from a dark trunk or a thicket.
+fn draw_glow(pen: Pen, middle: Vector, radius: F64) {
+  glow = pen.create_radial_gradient(middle.x, middle.y, 0, middle.x, middle.y, radius)
+  glow.add_color_stop(0.3, css(0xffefb8, opacity: 0.6))
+  glow.add_color_stop(1, css(0xffefb8, opacity: 0.0))
+  pen.fill_style = glow
+  pen.fill_rect(middle.x - radius, middle.y - radius, 2.0 * radius, 2.0 * radius)
 }
 
 // Rings spread from the bird as it calls, so it can be found with the sound off.

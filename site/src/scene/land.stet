@@ -26,7 +26,11 @@ fn draw_patches(pen: Pen, lens: Camera, wood: Woodland) {
       :acacia | :thicket => "#bba54e"
     }
 
-    paint.fill_shape(pen, lens.outline(blotch(obstacle.place, obstacle.radius() + 2.0)), color)
+    paint.fill_shape(
+      pen,
+      lens.outline(blotch(obstacle.place, obstacle.radius() + 2.0, corners: 30)),
+      color,
+    )
   }
 
   for animal in wood.animals {

@@ -16,6 +16,9 @@ import ./paint { Pen }
 import ./sky
 import ./twigs
 
+// How many meters a tree's boughs may reach from its trunk.
+const widest_crown = 6.0
+
 pub type Painter {
   obstacles: List<List<Cutout>>,
   tufts: List<Cutout>,
@@ -70,7 +73,7 @@ fn figures(lens: Camera, trip: Outing) -> List<Figure> {
   var found =
     grass.in_sight(lens, wood).map(tuft => Figure { place: tuft.place, subject: :tuft(tuft) })
   for obstacle in wood.obstacles {
-    if lens.takes_in(obstacle.place, 5.0) {
+    if lens.takes_in(obstacle.place, widest_crown) {
       found.push(Figure { place: obstacle.place, subject: :obstacle(obstacle) })
     }
   }
