@@ -25,10 +25,14 @@ fn play_through(tab: BrowserTab) -> Outing {
     tab.point_at(css(".scenery"), 320.0 + pixels, 200.0)
     wait(1s)
     for _ in 0..20 {
-      twin.advance(Intent { walk: 1.0, turn: pixels / 320.0 }, 0.05)
+      intent = Intent { walk: 1.0, turn: pixels / 320.0 }
+      twin.advance(if twin.is_nest_found { Intent {} } else { intent }, 0.05)
     }
   }
 
+  // She has stopped at the sight of the bees, though the button is still down.
+  wait(1s)
+  for _ in 0..20 { twin.advance(Intent {}, 0.05) }
   tab.pointer_up()
   twin
 }

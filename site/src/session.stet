@@ -84,12 +84,20 @@ task walk {
 }
 
 fn pass_time(seconds: F64) {
-  (was_found, noticed) = (@trip.is_nest_found, @trip.notes.sightings.size)
   steps = (seconds / longest_step).ceil()
-  for _ in 0..steps.to_int_clamped() { @trip.advance(steering.intent(), seconds / steps) }
+  for _ in 0..steps.to_int_clamped() { step(seconds / steps) }
+}
 
+fn step(seconds: F64) {
+  (was_found, noticed) = (@trip.is_nest_found, @trip.notes.sightings.size)
+  @trip.advance(steering.intent(), seconds)
   if @trip.notes.sightings.size > noticed { sound.chime([587.0, 880.0]) }
-  if @trip.is_nest_found and not was_found { sound.chime([440.0, 587.0, 740.0, 880.0, 1175.0]) }
+
+  // The sight of the bees stops her in her tracks, before she walks into their tree.
+  if @trip.is_nest_found and not was_found {
+    steering.release_all()
+    sound.chime([440.0, 587.0, 740.0, 880.0, 1175.0])
+  }
 }
 
 // The bird is drawn by the frames' clock, so this keeps its voice in time with its picture.

@@ -34,8 +34,11 @@ fn weight(move: Move) -> F64 {
 pub fn press_key(event: KeyEvent) {
   // These belong to the browser, and a Mac doesn't report keys that are let go under Command.
   if event.ctrl or event.alt or event.meta { return release_all() }
-  @held_keys[event.code] = move_for(event.code) else return
+  move = move_for(event.code) else return
   event.prevent_default()
+
+  // After `release_all`, a key that's still down has to be pressed afresh.
+  if not event.repeat { @held_keys[event.code] = move }
 }
 
 pub fn release_key(event: KeyEvent) { _ = @held_keys.swap_remove(event.code) }

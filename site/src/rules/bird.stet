@@ -87,6 +87,12 @@ pub fn Bird.check_on(edit self, plan: Quest, her: Pose, seconds: F64) {
   // Any new perch is picked for where she is at this moment.
   claim identical(@pick, old @pick) or (identical(@pick.seen_from, her.place) and @is_honest(plan))
 
+  // It never lures her away from the nest, and it goes no further than a hop from there allows.
+  claim identical(@pick, old @pick) or perching.is_progress(plan, her.place, @pick.perch.place)
+  claim if not identical(@pick, old @pick) and plan.length_from(her.place) is some(remaining) {
+    her.place.distance_to(@pick.perch.place) <= F64(perching.longest_hop(remaining)) / 10.0
+  }
+
   if not @is_perched() { return }
   distance = her.place.distance_to(@place())
   @watch.note(distance, plan.wood.is_in_view(her, @place()), seconds)

@@ -64,7 +64,7 @@ fn somewhere_around(edit rng: Rng, place: Vector, nearest: F64, furthest: F64) -
 // the bees together.
 fn nest_at(tree: Vector, approach: Vector) -> Nest {
   place = cell_at(tree + along((approach - tree).bearing() + 0.3) * 4.0).middle()
-  Nest { tree, perch: Perch { place, height: 2.4, support: :branch(tree) } }
+  Nest { tree, perch: Perch { place, height: 1.8, support: :branch(tree) } }
 }
 
 // Spreads the animals along her likely way. Some are close beside it, and she'll only notice the

@@ -31,6 +31,9 @@ pub type Outing {
 
 // She begins by facing the bird.
 pub fn Outing.new(take plan: Quest) -> Outing {
+  claim identical(result.guide.pick.seen_from, result.her.pose.place)
+  claim result.notes.sightings.is_empty()
+
   guide = Bird(plan) else panic("there's a perch for every place that has a way to the nest")
   start = plan.start
   Outing {

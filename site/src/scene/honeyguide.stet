@@ -53,7 +53,7 @@ pub fn Puppet.new() -> Puppet {
 pub fn Puppet.draw(self, pen: Pen, lens: Camera, trip: Outing, clock: F64) {
   guide = trip.guide
   feet = lens.pixel(guide.place(), height: guide.height())
-  size = max(length * lens.focal / lens.depth_of(guide.place()), smallest)
+  size = max(length * lens.focal / max(lens.depth_of(guide.place()), 2.5), smallest)
   draw_glow(pen, feet - at(0.0, size * 0.35), size)
 
   (from, to) = (lens.relative(guide.takeoff.place), lens.relative(guide.pick.perch.place))
