@@ -35,9 +35,6 @@ pub fn Journal.look(edit self, wood: Woodland, pose: Pose, seconds: F64) {
   claim grows_from(old @sightings, @sightings, pose, seconds)
 
   for animal in wood.animals {
-    invariant if old @is_true_of(wood) { @is_true_of(wood) }
-    invariant grows_from(old @sightings, @sightings, pose, seconds)
-
     if @sightings.any(sighting => sighting.animal.species == animal.species) { continue }
     if not wood.shows(pose, animal, seconds) {
       _ = @in_view_since.swap_remove(animal.species)
