@@ -2,6 +2,7 @@ import test_tabs { BrowserTab, TestColor, css, wait }
 import ./player { hold, set_out }
 import ./rules/growth
 import ./rules/outing { Outing }
+import ./rules/walker { Intent }
 
 with test_tabs
 
@@ -31,4 +32,19 @@ test "when she turns away, a badge on the other side points back to the bird" {
   hold(tab, key, 1s)
   wait(200ms)
   expect shows_near(tab, badge, badge_x, 198.0) and not shows_near(tab, badge, other_x, 198.0)
+}
+
+test "the animal that goes into the journal is there to be seen on the canvas" {
+  tab = set_out()
+  wait(1s)
+  expect tab.texts(css(".count")) == ["1"]
+
+  var twin = Outing(growth.grow(15))
+  for _ in 0..24 { twin.advance(Intent {}, 0.05) }
+  impala = twin.notes.sightings[0].animal
+  back = Camera(twin.her.pose, 640.0, 400.0).pixel(impala.place_at(twin.seconds), height: 1.02)
+
+  // Its coat is much redder than the turf behind it.
+  coat = tab.color_at(css(".scenery"), back.x, back.y)
+  expect impala.species == :impala and coat.r > coat.g + 55
 }
