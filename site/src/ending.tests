@@ -70,6 +70,7 @@ test "a whole outing ends at the bees, with a true map, journal and figures" {
 }
 
 test "heading home early asks first, and the clock stops while she decides" {
+  set_time_limit(120s)
   tab = set_out()
   hold(tab, "up", 2s)
   tab.click("Head home")

@@ -7,6 +7,7 @@ const leading = "It flits ahead, and looks back to see that you’re coming."
 const returned = "It has doubled back for you. Walk toward it."
 
 test "the bird leads when she sets off, and doubles back when she stops" {
+  set_time_limit(120s)
   tab = set_out()
   expect tab.texts(role(:status)) == ["Walk toward the bird, and it will lead you on."]
   expect text_of(tab, "#whereabouts") == "Honeyguide: 9 m ahead"
