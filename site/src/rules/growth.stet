@@ -45,13 +45,11 @@ fn attempt(edit rng: Rng) -> Quest? {
 
   clearings = [Clearing { middle: start, radius: 9.0 }]
     + nests.map(nest => Clearing { middle: nest.tree, radius: 13.0 })
-  baobabs = nests.map(nest => Obstacle { kind: :baobab, place: nest.tree })
-  var wood = Woodland(water, baobabs + plant(edit rng, water, clearings) + hedge(edit rng), [])
-  wood.perches = find_perches(edit rng, wood, nests)
-  wood.nests = nests
+  var wood = Woodland(water, nests, plant(edit rng, water, clearings) + hedge(edit rng), [])
+  wood.perches = find_perches(edit rng, wood)
 
-  animals = settle_animals(edit rng, try Quest(wood, start, nests[0]))
-  Quest(with_glades(wood, animals), start, nests[0])
+  animals = settle_animals(edit rng, try Quest(wood, start))
+  Quest(with_glades(wood, animals), start)
 }
 
 fn between(edit rng: Rng, low: F64, high: F64) -> F64 { low + (high - low) * rng.float() }
@@ -105,10 +103,11 @@ fn likely_way(plan: Quest) -> List<Vector> {
 
 // The same woodland with animals in it, and a glade cleared round each.
 fn with_glades(wood: Woodland, animals: [Animal]) -> Woodland {
-  standing = wood.obstacles.filter(obstacle => not is_in_glade(obstacle.place, animals))
-  var cleared = Woodland(wood.river, standing, animals)
+  standing = wood.obstacles.filter(
+    obstacle => obstacle.kind != :baobab and not is_in_glade(obstacle.place, animals)
+  )
+  var cleared = Woodland(wood.river, wood.nests, standing, animals)
   cleared.perches = wood.perches.filter(perch => not is_in_glade(perch.root(), animals))
-  cleared.nests = wood.nests
   cleared
 }
 
@@ -166,7 +165,7 @@ fn hedge(edit rng: Rng) -> List<Obstacle> {
 
 // Half the trees have a low branch. Dead saplings stand everywhere, and thickest around the
 // baobabs, where the bird needs them for its short hops.
-fn find_perches(edit rng: Rng, wood: Woodland, nests: [Nest]) -> List<Perch> {
+fn find_perches(edit rng: Rng, wood: Woodland) -> List<Perch> {
   var perches = List<Perch>()
   for obstacle in wood.obstacles {
     if obstacle.kind is :msasa | :acacia and rng.chance(0.5) {
@@ -181,7 +180,7 @@ fn find_perches(edit rng: Rng, wood: Woodland, nests: [Nest]) -> List<Perch> {
     perches.push(sapling_around(edit rng, obstacle.place, 5.5, 8.0))
   }
 
-  for nest in nests {
+  for nest in wood.nests {
     for _ in 0..20 { perches.push(sapling_around(edit rng, nest.tree, 7.0, 22.0)) }
   }
 

@@ -7,6 +7,8 @@ test "a woodland has a fair walk, three nests, and one of each animal with room 
   grown = grow(each(1..=30))
   expect 2000 < (grown.length_from(grown.start) else 0) < 3200
   expect grown.wood.nests.size == 3 and grown.wood.nests.has(grown.nest)
+  expect grown.wood.obstacles.count(obstacle => obstacle.kind == :baobab) == 3
+  expect grown.wood.nests.all(nest => nest.perch.place.distance_to(nest.tree) < 5.0)
   for species in Species.all {
     expect grown.wood.animals.count(animal => animal.species == species) == 1
   }

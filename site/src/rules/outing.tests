@@ -41,11 +41,12 @@ test "the bird's hops near the nest are less than half as long as those far from
 }
 
 test "other bees don't end the search" {
-  var wood = bare_woodland()
   other = Nest { tree: spot(0.0, 7.0), perch: woodland.Perch { place: spot(4.0, 7.0) } }
-  wood.nests = [other]
-  var trip = Outing(quest_north(wood))
-  trip.advance(Intent {}, 0.05)
+  var trip = Outing(quest_north(bare_woodland(other_nests: [other])))
+  for _ in 0..20 {
+    trip.advance(Intent { turn: trip.her.pose.turn_to(other.tree) * 4.0 }, 0.05)
+  }
+
   expect trip.sees_bees_at(other) and not trip.is_nest_found
 }
 

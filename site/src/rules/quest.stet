@@ -12,11 +12,14 @@ pub type Quest {
   pub readonly routes: Routes,
 }
   claim identical(@routes.ground, @wood.ground) and @routes.goal == cell_at(@nest.perch.place)
+  // The bird's nest is one of the woodland's.
+  claim any nest in @wood.nests { identical(nest, @nest) }
 
-// This is none if she couldn't walk from the start to the nest.
-pub fn Quest.new(take wood: Woodland, start: Vector, take nest: Nest) -> Quest? {
+// The bird's nest is the woodland's first. This is none if she couldn't walk to it from the start.
+pub fn Quest.new(take wood: Woodland, start: Vector) -> Quest? {
   claim if result is some(made) { made.length_from(made.start) is not none }
 
+  nest = try wood.nests.first()
   goal = cell_at(nest.perch.place)
   if not wood.ground.is_open(goal) { return none }
   ways = Routes(wood.ground, goal)

@@ -15,9 +15,11 @@ pub fn facing_north(east: F64, north: F64) -> Pose {
 }
 
 // The river runs east through `spot(0, river_north)`, and has a ford 40 meters to each side.
+// The bird's nest is due north.
 pub fn bare_woodland(
-  take obstacles: List<Obstacle> = [],
+  obstacles: [Obstacle] = [],
   take animals: List<Animal> = [],
+  other_nests: [Nest] = [],
   river_north: F64 = 500.0,
 ) -> Woodland {
   water = River {
@@ -27,14 +29,14 @@ pub fn bare_woodland(
     fords: [-40.0, 40.0],
   }
 
-  Woodland(water, obstacles, animals)
+  tree = spot(0.0, 134.0)
+  nest = Nest { tree, perch: Perch { place: spot(0.0, 130.0), support: :branch(tree) } }
+  Woodland(water, [nest] + other_nests, obstacles, animals)
 }
 
-// She starts at `spot(0, 0)`, and the nest is due north.
-pub fn quest_north(take wood: Woodland, nest_north: F64 = 130.0) -> Quest {
-  tree = spot(0.0, nest_north + 4.0)
-  perch = Perch { place: spot(0.0, nest_north), support: :branch(tree) }
-  Quest(wood, spot(0.0, 0.0), Nest { tree, perch }) else panic("the stage has no way to its nest")
+// She starts at `spot(0, 0)`.
+pub fn quest_north(take wood: Woodland) -> Quest {
+  Quest(wood, spot(0.0, 0.0)) else panic("the stage has no way to its nest")
 }
 
 // What a trusting player does: turn to the bird, and walk straight at it.

@@ -52,24 +52,31 @@ pub type Woodland {
   pub readonly ground: Ground,
   pub readonly obstacles: List<Obstacle>,
   pub readonly animals: List<Animal>,
+  pub readonly nests: List<Nest>,
   pub perches: List<Perch> = [],
-  pub nests: List<Nest> = [],
   circles: List<Circle>,
 }
   claim @circles == @obstacles.map(obstacle => obstacle.circle())
+  // Each nest is in a baobab that really stands there.
+  claim every nest in @nests {
+    any tree in @obstacles { tree.kind == :baobab and identical(tree.place, nest.tree) }
+  }
 
-// She can walk anywhere in it but in water, in an obstacle or on an animal's patch.
+// Each nest is given its baobab. She can walk anywhere but in water, in an obstacle or on an
+// animal's patch.
 pub fn Woodland.new(
   take water: River,
-  take obstacles: List<Obstacle>,
+  take nests: List<Nest>,
+  other_obstacles: [Obstacle],
   take animals: List<Animal>,
 ) -> Woodland {
+  obstacles = nests.map(nest => Obstacle { kind: :baobab, place: nest.tree }) + other_obstacles
   var land =
     Ground(cell => cell.middle().distance_to(center) < radius and not water.is_wet(cell.middle()))
   for obstacle in obstacles { land.block(obstacle.place, obstacle.radius() + elbow_room) }
   for animal in animals { land.block(animal.home, animal.patch_radius() + elbow_room) }
   circles = obstacles.map(obstacle => obstacle.circle())
-  Woodland { river: water, ground: land, obstacles, animals, circles }
+  Woodland { river: water, ground: land, obstacles, animals, nests, circles }
 }
 
 // Whether she'd see a place if she faced it.
