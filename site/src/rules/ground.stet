@@ -1,6 +1,8 @@
 // Where a person can walk. The ground is a grid of cells a meter wide, each open or blocked.
 import ./vector { Vector }
 
+part proofs/ground
+
 pub const width = 300
 pub const cell_count = width * width
 
@@ -19,10 +21,19 @@ pub fn Cell.is_on_grid(self) -> Bool { 0 <= @x < width and 0 <= @y < width }
 pub fn Cell.index(self) -> Int { @y * width + @x }
 pub fn cell_number(index: Int) -> Cell { Cell { x: index % width, y: index / width } }
 
+// Proofs about distances need some such limit, so that rounding stays small.
+pub spec fn is_near_grid(place: Vector) -> Bool {
+  place.x.abs() <= 1000.0 and place.y.abs() <= 1000.0
+}
+
 pub type Ground { open: List<Bool> }
   claim @open.size == cell_count
 
 pub fn Ground.new(is_open: fn(Cell) -> Bool) -> Ground {
+  claim every cell: Cell {
+    result.is_open(cell) == (cell.is_on_grid() and is_open(cell))
+  }
+
   Ground { open: List.filled_by(cell_count, i => is_open(cell_number(i))) }
 }
 
@@ -30,19 +41,50 @@ pub fn Ground.is_open(self, cell: Cell) -> Bool { cell.is_on_grid() and @open[ce
 
 // Blocks every cell that a circle reaches into.
 pub fn Ground.block(edit self, center: Vector, radius: F64) {
+  claim every cell: Cell {
+    @is_open(cell) == ((old self).is_open(cell) and not reaches_into(center, radius, cell))
+  }
+
   corner = Vector { x: radius, y: radius }
   (first, last) = (cell_at(center - corner), cell_at(center + corner))
-  for y in first.y..=last.y {
-    for x in first.x..=last.x {
+  for y in first.y..last.y + 1 {
+    invariant is_blocked_up_to(Cell { x: first.x, y }, old self, self, center, radius)
+
+    for x in first.x..last.x + 1 {
+      invariant is_blocked_up_to(Cell { x, y }, old self, self, center, radius)
+
       cell = Cell { x, y }
       nearest = Vector {
         x: center.x.clamp(F64(x), F64(x + 1)),
         y: center.y.clamp(F64(y), F64(y + 1)),
       }
 
-      if cell.is_on_grid() and center.distance_to(nearest) <= radius { @open[cell.index()] = false }
+      if center.distance_to(nearest) <= radius { @close(cell) }
     }
   }
+}
+
+fn Ground.close(edit self, closed: Cell) {
+  claim every cell: Cell {
+    @is_open(cell) == ((old self).is_open(cell) and cell != closed)
+  }
+
+  if closed.is_on_grid() { @open[closed.index()] = false }
+}
+
+// Whether a cell is in a circle's bounding box, and has its nearest point in the circle.
+pub spec fn reaches_into(center: Vector, radius: F64, cell: Cell) -> Bool {
+  opaque
+
+  corner = Vector { x: radius, y: radius }
+  (first, last) = (cell_at(center - corner), cell_at(center + corner))
+  if not (first.x <= cell.x <= last.x and first.y <= cell.y <= last.y) { return false }
+  nearest = Vector {
+    x: center.x.clamp(F64(cell.x), F64(cell.x + 1)),
+    y: center.y.clamp(F64(cell.y), F64(cell.y + 1)),
+  }
+
+  center.distance_to(nearest) <= radius
 }
 
 // The one rule of walking, which both the walker and the bird's routes obey. A step stays in its

@@ -1,5 +1,6 @@
 // One outing, from her first step to the map. The page can change it only by the methods here.
 import ./bird { Bird }
+import ./ground { cell_at }
 import ./journal { Journal }
 import ./quest { Quest }
 import ./vector { Pose, Vector }
@@ -26,6 +27,8 @@ pub type Outing {
 }
   // The bird's perch was visible when it was picked, and is on a walkable route to the nest.
   claim @guide.is_honest(@plan)
+  // She's always on open ground.
+  claim @plan.wood.ground.is_open(cell_at(@her.pose.place))
   // Every animal in the journal was really in view.
   claim @notes.is_true_of(@plan.wood)
 

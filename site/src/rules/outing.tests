@@ -68,3 +68,18 @@ test "once she has found the nest, the bird stays by it in silence while she exp
   for _ in 0..600 { trip.advance(Intent { walk: -1.0 }, 0.05) }
   expect trip.guide.is_at_nest(trip.plan) and not trip.is_bird_calling()
 }
+
+// Water is judged at the middle of each cell, so she may get her feet wet at the very edge.
+test "she's led over the river at a ford, and is never a meter into the water" {
+  var trip = Outing(growth.grow(each(1..=30)))
+  follow_to_nest(edit trip)
+  (water, path) = (trip.plan.wood.river, trip.her_path)
+  expect water.lies_between(path[0], path[path.size - 1])
+  for i in 1..path.size {
+    around = List.filled_by(16, turn => path[i] + vector.along(F64(turn) * 0.4))
+    expect not around.all(place => water.is_wet(place))
+    if water.lies_between(path[i - 1], path[i]) {
+      expect water.fords.any(ford => water.place_at(ford).distance_to(path[i]) < 5.0)
+    }
+  }
+}

@@ -12,6 +12,7 @@ pub type Quest {
   pub readonly routes: Routes,
 }
   claim identical(@routes.ground, @wood.ground) and @routes.goal == cell_at(@nest.perch.place)
+  claim @wood.ground.is_open(cell_at(@start))
   // The bird's nest is one of the woodland's.
   claim any nest in @wood.nests { identical(nest, @nest) }
 

@@ -5,7 +5,7 @@ import ./ground { Cell, Ground, cell_count }
 data Signpost { next: Cell, length: u32 }
 
 pub type Routes { pub readonly ground: Ground, pub readonly goal: Cell, signposts: List<Signpost?> }
-  claim @signposts.size == cell_count
+  claim @signposts.size == cell_count and @ground.is_open(@goal)
   claim every i, entry in @signposts {
     if entry is some(post) {
       is_truthful(@ground, @goal, @signposts, ground.cell_number(i), post)

@@ -1,5 +1,5 @@
 // A woodland: what stands in it, where she can walk, and what she can see.
-import ./ground { Ground }
+import ./ground { Cell, Ground, cell_at, is_near_grid, reaches_into }
 import ./river { River }
 import ./sight { Circle, point_at }
 import ./vector { Pose, Vector }
@@ -61,6 +61,45 @@ pub type Woodland {
   claim every nest in @nests {
     any tree in @obstacles { tree.kind == :baobab and identical(tree.place, nest.tree) }
   }
+  // The open cells are just those that are dry, and clear of every obstacle and animal's patch.
+  claim every cell: Cell {
+    @ground.is_open(cell) == is_free(cell, @river, @obstacles, @animals)
+  }
+
+spec fn is_free(cell: Cell, water: River, obstacles: [Obstacle], animals: [Animal]) -> Bool {
+  cell.is_on_grid()
+    and cell.middle().distance_to(center) < radius
+    and not water.is_wet(cell.middle())
+    and (every obstacle in obstacles {
+      not reaches_into(obstacle.place, obstacle.radius() + elbow_room, cell)
+    })
+    and every animal in animals {
+      not reaches_into(animal.home, animal.patch_radius() + elbow_room, cell)
+    }
+}
+
+// Wherever in an open cell she stands, she's outside every obstacle and every animal's patch.
+pub proof fn open_ground_is_clear(wood: Woodland, place: Vector) {
+  require is_near_grid(place) and wood.ground.is_open(cell_at(place))
+  claim every obstacle in wood.obstacles {
+    if is_near_grid(obstacle.place) and 0.0 <= obstacle.radius() <= 1000.0 {
+      obstacle.place.distance_to(place) > obstacle.radius()
+    }
+  } by {
+    ground.stays_outside(obstacle.place, obstacle.radius(), obstacle.radius() + elbow_room, place)
+  }
+
+  claim every animal in wood.animals {
+    if is_near_grid(animal.home) { animal.home.distance_to(place) > animal.patch_radius() }
+  } by {
+    ground.stays_outside(
+      animal.home,
+      animal.patch_radius(),
+      animal.patch_radius() + elbow_room,
+      place,
+    )
+  }
+}
 
 // Each nest is given its baobab. She can walk anywhere but in water, in an obstacle or on an
 // animal's patch.
@@ -73,8 +112,22 @@ pub fn Woodland.new(
   obstacles = nests.map(nest => Obstacle { kind: :baobab, place: nest.tree }) + other_obstacles
   var land =
     Ground(cell => cell.middle().distance_to(center) < radius and not water.is_wet(cell.middle()))
-  for obstacle in obstacles { land.block(obstacle.place, obstacle.radius() + elbow_room) }
-  for animal in animals { land.block(animal.home, animal.patch_radius() + elbow_room) }
+  for i, obstacle in obstacles {
+    invariant every cell: Cell {
+      land.is_open(cell) == is_free(cell, water, obstacles[..i], [])
+    }
+
+    land.block(obstacle.place, obstacle.radius() + elbow_room)
+  }
+
+  for i, animal in animals {
+    invariant every cell: Cell {
+      land.is_open(cell) == is_free(cell, water, obstacles, animals[..i])
+    }
+
+    land.block(animal.home, animal.patch_radius() + elbow_room)
+  }
+
   circles = obstacles.map(obstacle => obstacle.circle())
   Woodland { river: water, ground: land, obstacles, animals, nests, circles }
 }

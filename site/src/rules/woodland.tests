@@ -1,4 +1,3 @@
-import ./ground { cell_at }
 import ./stage { bare_woodland, facing_north, spot }
 
 test "water blocks the way but not the view, and a ford blocks neither" {
