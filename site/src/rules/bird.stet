@@ -61,6 +61,9 @@ pub fn Bird.is_at_nest(self, plan: Quest) -> Bool {
 
 // A flight bows a little to the right, so the way out and the way back are different lines.
 pub fn Bird.place(self) -> Vector {
+  // It lands on the perch that it picked.
+  claim if @is_perched() { identical(result, @pick.perch.place) }
+
   if @is_perched() { return @pick.perch.place }
   course = @pick.perch.place - @takeoff.place
   @takeoff.place + course * @flown + course.turned_right() * (0.1 * (pi * @flown).sin())
@@ -68,6 +71,9 @@ pub fn Bird.place(self) -> Vector {
 
 // A honeyguide flies in bounds, as a woodpecker does.
 pub fn Bird.height(self) -> F64 {
+  claim if @is_perched() { identical(result, @pick.perch.height) }
+
+  if @is_perched() { return @pick.perch.height }
   level = @takeoff.height + (@pick.perch.height - @takeoff.height) * @flown
   level + (pi * @flown).sin() * (0.6 + 0.3 * (@flown * @flight_length() * 1.1).sin())
 }
@@ -76,7 +82,18 @@ fn Bird.flight_length(self) -> F64 { @takeoff.place.distance_to(@pick.perch.plac
 
 // Taking off and landing add a little to the time of any flight.
 pub fn Bird.fly(edit self, seconds: F64) {
+  claim flies_on(old self, self, seconds)
+
   @flown = min(@flown + seconds / (0.4 + @flight_length() / flying_speed), 1.0)
+}
+
+// Whether it has kept its course, and has landed or flown at least a tenth of the way for each
+// second. That pace is only promised for flights of up to 80 meters, and steps of a sensible
+// length.
+pub spec fn flies_on(before: Bird, after: Bird, seconds: F64) -> Bool {
+  is_usual = before.flight_length() <= 80.0 and before.flown >= 0.0 and 0.0001 <= seconds <= 1.0
+  identical(after, Bird { ..before, flown: after.flown })
+    and (not is_usual or after.is_perched() or after.flown >= before.flown + seconds / 10.0)
 }
 
 // It answers a call by coming back, as soon as it has landed.
@@ -86,6 +103,11 @@ pub fn Bird.hear_call(edit self) { @watch.is_called = true }
 pub fn Bird.check_on(edit self, plan: Quest, her: Pose, seconds: F64) {
   // Any new perch is picked for where she is at this moment.
   claim identical(@pick, old @pick) or (identical(@pick.seen_from, her.place) and @is_honest(plan))
+
+  // It never changes its mind in the air, and each flight starts from the perch that it last
+  // picked.
+  claim if not old @is_perched() { identical(self, old self) }
+  claim stays_put(old self, self) or takes_off(old self, self)
 
   // It never lures her away from the nest, and it goes no further than a hop from there allows.
   claim identical(@pick, old @pick) or perching.is_progress(plan, her.place, @pick.perch.place)
@@ -104,6 +126,14 @@ pub fn Bird.check_on(edit self, plan: Quest, her: Pose, seconds: F64) {
   } else if distance > too_far or @watch.is_out_of_patience() {
     @double_back(plan, her.place)
   }
+}
+
+pub spec fn stays_put(before: Bird, after: Bird) -> Bool {
+  identical(after, Bird { ..before, watch: after.watch })
+}
+
+pub spec fn takes_off(before: Bird, after: Bird) -> Bool {
+  identical(after.takeoff, before.pick.perch) and after.flown == 0.0
 }
 
 fn Watch.note(edit self, distance: F64, is_seen: Bool, seconds: F64) {

@@ -57,17 +57,41 @@ pub fn Outing.advance(edit self, intent: Intent, seconds: F64) {
   claim identical(@guide.pick, old @guide.pick) or identical(@guide.pick.seen_from, @her.pose.place)
   claim journal.grows_from(old @notes.sightings, @notes.sightings, @her.pose, @seconds)
 
+  // A bird in the air flies on to the perch that it picked, and lands there before it picks again.
+  // Each landing is recorded, and nothing else is.
+  claim if old @guide.is_perched() {
+    identical(@perches, old @perches)
+  } else {
+    is_still_flying(old self, self, seconds) or has_landed(old self, self)
+  }
+
   @seconds += seconds
   @her.advance(@plan.wood.ground, intent, seconds)
-  @guide.fly(seconds)
+  if not @guide.is_perched() {
+    @guide.fly(seconds)
+    if @guide.is_perched() { @perches.push(@guide.place()) }
+  }
+
   extend_path(edit @her_path, @her.pose.place)
   extend_path(edit @bird_path, @guide.place())
-  if @guide.is_perched() { extend_path(edit @perches, @guide.place()) }
 
   is_work_done = @is_nest_found and @guide.pick.perch == @plan.nest.perch
   if not is_work_done { @guide.check_on(@plan, @her.pose, seconds) }
   @notes.look(@plan.wood, @her.pose, @seconds)
   if @sees_bees_at(@plan.nest) { @is_nest_found = true }
+}
+
+spec fn is_still_flying(before: Outing, after: Outing, seconds: F64) -> Bool {
+  not after.guide.is_perched()
+    and bird.flies_on(before.guide, after.guide, seconds)
+    and identical(after.perches, before.perches)
+}
+
+// It may have taken off again at once.
+spec fn has_landed(before: Outing, after: Outing) -> Bool {
+  is_there = after.guide.is_perched() and identical(after.guide.pick, before.guide.pick)
+  (is_there or bird.takes_off(before.guide, after.guide))
+    and identical(after.perches, before.perches + [before.guide.pick.perch.place])
 }
 
 pub fn Outing.call_bird(edit self) {

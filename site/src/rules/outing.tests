@@ -83,3 +83,24 @@ test "she's led over the river at a ford, and is never a meter into the water" {
     }
   }
 }
+
+test "the bird flies to each perch that it picks within six seconds, and never jumps" {
+  number = each(1..=10)
+  var trip = Outing(growth.grow(number)), rng = random.new(number), picked_at = 0.0
+  var picked: List<Vector> = [trip.guide.place()]
+  while not trip.guide.is_at_nest(trip.plan) and trip.seconds < 300.0 {
+    before = trip.guide
+    if rng.chance(0.005) { trip.call_bird() }
+    trip.advance(following(trip), 0.05)
+    if trip.guide.pick != before.pick {
+      picked.push(trip.guide.pick.perch.place)
+      picked_at = trip.seconds
+    }
+
+    expect trip.guide.is_perched() or trip.seconds - picked_at < 6.0
+    expect trip.guide.place().distance_to(before.place()) < 0.5
+    expect trip.guide.height().is_near(before.height(), 0.4)
+  }
+
+  expect trip.guide.is_at_nest(trip.plan) and trip.perches == picked
+}
