@@ -99,6 +99,10 @@ pub spec fn flies_on(before: Bird, after: Bird, seconds: F64) -> Bool {
 // It answers a call by coming back, as soon as it has landed.
 pub fn Bird.hear_call(edit self) { @watch.is_called = true }
 
+pub spec fn hears_call(before: Bird, after: Bird) -> Bool {
+  identical(after, Bird { ..before, watch: Watch { ..before.watch, is_called: true } })
+}
+
 // A perched bird checks on her, and decides whether to wait, go on or come back.
 pub fn Bird.check_on(edit self, plan: Quest, her: Pose, seconds: F64) {
   // Any new perch is picked for where she is at this moment.
@@ -109,11 +113,12 @@ pub fn Bird.check_on(edit self, plan: Quest, her: Pose, seconds: F64) {
   claim if not old @is_perched() { identical(self, old self) }
   claim stays_put(old self, self) or takes_off(old self, self)
 
+  // It doubles back if she has fallen behind, and only then.
+  claim if old @is_perched() { looks_after(her, plan, seconds, old self, self) }
+
   // It never lures her away from the nest, and it goes no further than a hop from there allows.
   claim identical(@pick, old @pick) or perching.is_progress(plan, her.place, @pick.perch.place)
-  claim if not identical(@pick, old @pick) and plan.length_from(her.place) is some(remaining) {
-    her.place.distance_to(@pick.perch.place) <= F64(perching.longest_hop(remaining)) / 10.0
-  }
+  claim identical(@pick, old @pick) or is_within_a_hop(plan, her.place, @pick.perch.place)
 
   if not @is_perched() { return }
   distance = her.place.distance_to(@place())
@@ -121,11 +126,17 @@ pub fn Bird.check_on(edit self, plan: Quest, her: Pose, seconds: F64) {
 
   has_caught_up =
     distance < perching.shy_distance or not perching.is_progress(plan, her.place, @place())
-  if has_caught_up {
-    @lead_on(plan, her.place)
-  } else if distance > too_far or @watch.is_out_of_patience() {
+  if has_caught_up { @lead_on(plan, her.place) }
+
+  // If it couldn't lead on, she may still need it to come back, however near she is.
+  if @is_perched() and (distance > too_far or @watch.is_out_of_patience()) {
     @double_back(plan, her.place)
   }
+}
+
+spec fn is_within_a_hop(plan: Quest, her: Vector, perch: Vector) -> Bool {
+  remaining = plan.length_from(her) else return true
+  her.distance_to(perch) <= F64(perching.longest_hop(remaining)) / 10.0
 }
 
 pub spec fn stays_put(before: Bird, after: Bird) -> Bool {
@@ -133,7 +144,40 @@ pub spec fn stays_put(before: Bird, after: Bird) -> Bool {
 }
 
 pub spec fn takes_off(before: Bird, after: Bird) -> Bool {
-  identical(after.takeoff, before.pick.perch) and after.flown == 0.0
+  identical(after.takeoff, before.pick.perch)
+    and after.flown == 0.0
+    and identical(after.watch, Watch {})
+}
+
+// The brief's rule for doubling back. Its limits are written out as README.md gives them, so that
+// changing a constant can't change the rule unnoticed.
+pub spec fn looks_after(her: Pose, plan: Quest, seconds: F64, before: Bird, after: Bird) -> Bool {
+  perch = before.pick.perch.place
+  distance = her.place.distance_to(perch)
+  is_closer = distance < before.watch.closest - 0.5
+  watch = Watch {
+    unseen: if plan.wood.is_in_view(her, perch) { 0.0 } else { before.watch.unseen + seconds },
+    stalled: if is_closer { 0.0 } else { before.watch.stalled + seconds },
+    closest: if is_closer { distance } else { before.watch.closest },
+    is_called: before.watch.is_called,
+  }
+
+  if takes_off(before, after) and after.errand == :leading {
+    // It only leads on once she has come up to it, or has less left to walk than it has.
+    distance < 5.0 or not perching.is_progress(plan, her.place, perch)
+  } else if not (distance > 32.0 or watch.unseen > 4.0 or watch.stalled > 8.0 or watch.is_called) {
+    stays_put(before, after) and identical(after.watch, watch)
+  } else if distance <= 9.0 and perching.can_lead(plan, her.place, perch) {
+    stays_put(before, after) and is_fair(plan, her.place, perch)
+  } else {
+    comes_back(her.place, before, after) or perching.choose(plan, her.place, 9.0) is none
+  }
+}
+
+spec fn comes_back(her: Vector, before: Bird, after: Bird) -> Bool {
+  takes_off(before, after)
+    and her.distance_to(after.pick.perch.place) <= 9.0
+    and after.times_doubled_back == before.times_doubled_back + 1
 }
 
 fn Watch.note(edit self, distance: F64, is_seen: Bool, seconds: F64) {
@@ -150,6 +194,8 @@ fn Watch.is_out_of_patience(self) -> Bool {
 }
 
 fn Bird.lead_on(edit self, plan: Quest, her: Vector) {
+  claim identical(@pick, old @pick) or is_within_a_hop(plan, her, @pick.perch.place)
+
   remaining = plan.length_from(her) else return
   reach = F64(perching.longest_hop(remaining)) / 10.0
   perch = perching.choose(plan, her, reach) else return
@@ -163,6 +209,8 @@ fn Bird.lead_on(edit self, plan: Quest, her: Vector) {
 }
 
 fn Bird.double_back(edit self, plan: Quest, her: Vector) {
+  claim identical(@pick, old @pick) or is_within_a_hop(plan, her, @pick.perch.place)
+
   @watch = Watch {}
   is_at_hand = her.distance_to(@place()) <= return_reach and perching.can_lead(plan, her, @place())
   if is_at_hand { return }

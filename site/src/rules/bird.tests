@@ -1,4 +1,6 @@
-import ./stage { bare_woodland, facing_north, quest_north, spot }
+import ./growth
+import ./outing { Outing }
+import ./stage { bare_woodland, facing_north, following, quest_north, spot }
 import ./woodland { Obstacle }
 
 fn pass_time(edit guide: Bird, plan: Quest, her: Pose, seconds: F64) {
@@ -54,4 +56,24 @@ test "if she overtakes it, it goes on ahead and doesn't bring her back" {
   var guide = bird_ahead(plan)
   pass_time(edit guide, plan, facing_north(15.0, 50.0), 7.0)
   expect guide.place().y < spot(0.0, 60.0).y and guide.times_doubled_back == 0
+}
+
+// This near, it would rather lead on, but there may be no perch further on that she can see.
+test "it comes out to her even if she's close by, on the other side of something" {
+  var trip = Outing(growth.grow(each(1, 7, 19))), tries = 0
+  while not trip.is_nest_found {
+    landings = trip.perches.size
+    trip.advance(following(trip), 0.05)
+    if trip.perches.size == landings or not trip.guide.is_perched() { continue }
+    (plan, perch) = (trip.plan, trip.guide.place())
+    for place in List.filled_by(24, i => perch + vector.along(F64(i) * 0.26) * 4.5) {
+      if plan.length_from(place) is none or plan.wood.is_visible(place, perch) { continue }
+      var guide = copy trip.guide
+      pass_time(edit guide, plan, Pose { place, heading: 0.0 }, 4.2)
+      expect plan.wood.is_visible(place, guide.pick.perch.place)
+      tries += 1
+    }
+  }
+
+  expect tries >= 10
 }

@@ -50,8 +50,9 @@ pub fn Outing.new(take plan: Quest) -> Outing {
 }
 
 pub fn Outing.advance(edit self, intent: Intent, seconds: F64) {
-  // The bird keeps to one nest.
+  // The bird keeps to one nest, and only the sight of its bees ends the search.
   claim identical(@plan, old @plan)
+  claim @is_nest_found == (old @is_nest_found or @sees_bees_at(@plan.nest))
 
   // A new perch is picked for where she really is, and a new sighting is made from there too.
   claim identical(@guide.pick, old @guide.pick) or identical(@guide.pick.seen_from, @her.pose.place)
@@ -63,6 +64,11 @@ pub fn Outing.advance(edit self, intent: Intent, seconds: F64) {
     identical(@perches, old @perches)
   } else {
     is_still_flying(old self, self, seconds) or has_landed(old self, self)
+  }
+
+  // A perched bird doubles back if she has fallen behind, until she has found the bees.
+  claim if old @guide.is_perched() and not old @is_nest_found {
+    bird.looks_after(@her.pose, @plan, seconds, old @guide, @guide)
   }
 
   @seconds += seconds
@@ -97,6 +103,7 @@ spec fn has_landed(before: Outing, after: Outing) -> Bool {
 pub fn Outing.call_bird(edit self) {
   claim identical(self, Outing { ..old self, guide: @guide })
     and identical(@guide.pick, old @guide.pick)
+  claim bird.hears_call(old @guide, @guide)
 
   @guide.hear_call()
 }
