@@ -31,11 +31,16 @@ pub type Outing {
   claim @plan.wood.ground.is_open(cell_at(@her.pose.place))
   // Every animal in the journal was really in view.
   claim @notes.is_true_of(@plan.wood)
+  // Each path has kept up with its owner.
+  claim leads_to(@her_path, @her.pose.place) and leads_to(@bird_path, @guide.place())
 
 // She begins by facing the bird.
 pub fn Outing.new(take plan: Quest) -> Outing {
   claim identical(result.guide.pick.seen_from, result.her.pose.place)
-  claim result.notes.sightings.is_empty()
+  claim result.notes.sightings.is_empty() and not result.is_nest_found
+  claim identical(result.her_path, [result.her.pose.place])
+  claim identical(result.bird_path, [result.guide.place()])
+    and identical(result.perches, result.bird_path)
 
   guide = Bird(plan) else panic("there's a perch for every place that has a way to the nest")
   start = plan.start
@@ -71,6 +76,10 @@ pub fn Outing.advance(edit self, intent: Intent, seconds: F64) {
     bird.looks_after(@her.pose, @plan, seconds, old @guide, @guide)
   }
 
+  // The paths are where she and the bird went.
+  claim traces(old @her_path, @her_path, @her.pose.place)
+  claim traces(old @bird_path, @bird_path, @guide.place())
+
   @seconds += seconds
   @her.advance(@plan.wood.ground, intent, seconds)
   if not @guide.is_perched() {
@@ -78,11 +87,10 @@ pub fn Outing.advance(edit self, intent: Intent, seconds: F64) {
     if @guide.is_perched() { @perches.push(@guide.place()) }
   }
 
-  extend_path(edit @her_path, @her.pose.place)
-  extend_path(edit @bird_path, @guide.place())
-
   is_work_done = @is_nest_found and @guide.pick.perch == @plan.nest.perch
   if not is_work_done { @guide.check_on(@plan, @her.pose, seconds) }
+  extend_path(edit @her_path, @her.pose.place)
+  extend_path(edit @bird_path, @guide.place())
   @notes.look(@plan.wood, @her.pose, @seconds)
   if @sees_bees_at(@plan.nest) { @is_nest_found = true }
 }
@@ -117,7 +125,19 @@ pub fn Outing.sees_bees_at(self, nest: Nest) -> Bool {
 // A honeyguide chatters all the way, and falls silent at the nest.
 pub fn Outing.is_bird_calling(self) -> Bool { not @is_nest_found and not @guide.is_at_nest(@plan) }
 
+// Whether a path ends at a place, or within 75 centimeters of it.
+spec fn leads_to(path: [Vector], place: Vector) -> Bool {
+  path.last() is some(last) and (identical(last, place) or last.distance_to(place) < 0.75)
+}
+
+// Whether a path has kept all its points, and gained none but this place.
+spec fn traces(before: [Vector], after: [Vector], place: Vector) -> Bool {
+  identical(after, before) or identical(after, before + [place])
+}
+
 fn extend_path(edit path: List<Vector>, place: Vector) {
+  claim traces(old path, path, place) and leads_to(path, place)
+
   if path.last() is some(last) and last.distance_to(place) < path_spacing { return }
   path.push(place)
 }
