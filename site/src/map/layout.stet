@@ -1,5 +1,6 @@
 // Where things go on the sketch map, which is a square sheet with north at the top.
 import math { tau }
+import ../rules/journal { Sighting }
 import ../rules/outing { Outing }
 import ../rules/vector { Vector }
 import ../rules/wildlife { Species }
@@ -39,6 +40,23 @@ pub data Layout {
 }
 
 pub fn Layout.new(trip: Outing) -> Layout {
+  // Both paths and the perches are there in full, and all to one scale.
+  claim identical(result.her_path, trip.her_path.map(place => result.frame.point(place)))
+  claim identical(result.bird_path, trip.bird_path.map(place => result.frame.point(place)))
+  claim identical(result.perches, trip.perches.map(place => result.frame.point(place)))
+
+  // The bird's nest is there if she found it, and only then.
+  claim (result.nest is not none) == trip.is_nest_found
+  claim if result.nest is some(point) { identical(point, result.frame.point(trip.plan.nest.tree)) }
+
+  // It has each animal of the journal once, where she saw it, and no other.
+  claim marks(result.callouts, trip.notes.sightings, result.frame)
+  claim every later in 0..result.callouts.size {
+    every earlier in 0..later {
+      result.callouts[earlier].species != result.callouts[later].species
+    }
+  }
+
   frame = frame_round(trip)
   var sheet = Layout {
     frame,
@@ -55,6 +73,13 @@ pub fn Layout.new(trip: Outing) -> Layout {
   }
 
   sheet
+}
+
+spec fn marks(callouts: [Callout], sightings: [Sighting], frame: Frame) -> Bool {
+  callouts.size == sightings.size and every i, callout in callouts {
+    callout.species == sightings[i].animal.species
+      and identical(callout.seen_at, frame.point(sightings[i].place()))
+  }
 }
 
 fn frame_round(trip: Outing) -> Frame {

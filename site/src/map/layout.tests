@@ -1,5 +1,6 @@
 import ../rules/growth
 import ../rules/stage { bare_woodland, follow_to_nest, quest_north, spot }
+import ../rules/walker { Intent }
 import ../rules/wildlife { Animal }
 
 test "a walk due north goes up the sheet, and an animal to its east is on the right" {
@@ -31,5 +32,18 @@ test "both paths fit on the sheet, and no animal's picture covers another or her
   for i, callout in sheet.callouts {
     expect sheet.callouts[..i].all(other => other.picture_at.distance_to(callout.picture_at) > 90.0)
     expect sheet.her_path.all(point => point.distance_to(callout.picture_at) > 45.0)
+  }
+}
+
+test "the paths and the animals are on the sheet after a ramble, or after no steps at all" {
+  var trip = Outing(growth.grow(each(1..=8)))
+  for step in 0..each(0, 40, 3000) {
+    trip.advance(Intent { walk: 1.0, turn: 0.3 * (F64(step) / 90.0).sin() }, 0.05)
+  }
+
+  sheet = Layout(trip)
+  animals = sheet.callouts.flat_map(callout => [callout.seen_at, callout.picture_at])
+  for point in sheet.her_path + sheet.bird_path + sheet.perches + animals {
+    expect 80.0 < point.x < 920.0 and 140.0 < point.y < 870.0
   }
 }

@@ -14,6 +14,14 @@ const her_ink = "#24476b"
 const bird_ink = "#d2491b"
 
 pub fn draw(pen: Pen, trip: Outing, title: Str) {
+  // Each path is drawn in its owner's style.
+  claim draw_her_path(path: Layout(trip).her_path) called
+  claim draw_bird_path(path: Layout(trip).bird_path, perches: Layout(trip).perches) called
+
+  // The layout's animals are drawn once, and no others.
+  claim draw_animals(sheet: Layout(trip)) called and draw_animals.calls.size == 1
+  claim never uses menagerie.draw_portrait except [draw_animals]
+
   sheet = Layout(trip)
   density = F64(pen.canvas.width) / sheet_width
   pen.set_transform(density, 0, 0, density, 0, 0)
@@ -90,6 +98,9 @@ fn draw_ends(pen: Pen, sheet: Layout) {
 }
 
 fn draw_animals(pen: Pen, sheet: Layout) {
+  claim every callout in sheet.callouts { menagerie.draw_portrait(species: callout.species) called }
+  claim menagerie.draw_portrait.calls.size == sheet.callouts.size
+
   for callout in sheet.callouts {
     pencil.line(pen, [callout.seen_at, callout.picture_at])
     paint.fill_shape(pen, paint.blotch(callout.picture_at, 37.0, corners: 60), "#e6d29c")
