@@ -1,7 +1,7 @@
 // What the page says about an outing.
 import math { tau }
-import ./rules/journal { Sighting }
 import ./rules/outing { Outing }
+import ./rules/sighting { Sighting }
 
 const compass_points = [
   "north", "northeast", "east", "southeast", "south", "southwest", "west", "northwest",

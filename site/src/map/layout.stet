@@ -1,7 +1,7 @@
 // Where things go on the sketch map, which is a square sheet with north at the top.
 import math { tau }
-import ../rules/journal { Sighting }
 import ../rules/outing { Outing }
+import ../rules/sighting { Sighting }
 import ../rules/vector { Vector }
 import ../rules/wildlife { Species }
 

@@ -1,16 +1,11 @@
 // The animals that she has noticed.
-import ./vector { Pose, Vector }
-import ./wildlife { Animal, Species }
+import ./sighting { Sighting }
+import ./vector { Pose }
+import ./wildlife { Species }
 import ./woodland { Woodland }
 
 // An animal has to stay in view for this many seconds, so one that flashes past doesn't count.
 const time_to_notice = 0.6
-
-// A sighting keeps its evidence: where she stood, which way she faced, and when.
-pub data Sighting { animal: Animal, pose: Pose, seconds: F64 }
-
-pub fn Sighting.place(self) -> Vector { @animal.place_at(@seconds) }
-pub fn Sighting.distance(self) -> F64 { @pose.place.distance_to(@place()) }
 
 pub type Journal { pub readonly sightings: List<Sighting>, in_view_since: Map<Species, F64> }
   // No animal appears twice.
@@ -25,8 +20,7 @@ pub fn Journal.new() -> Journal { Journal { sightings: [], in_view_since: Map() 
 // Whether every animal in the journal lives in this woodland, and was really in view.
 pub spec fn Journal.is_true_of(self, wood: Woodland) -> Bool {
   every sighting in @sightings {
-    wood.shows(sighting.pose, sighting.animal, sighting.seconds)
-      and any animal in wood.animals { identical(animal, sighting.animal) }
+    sighting.is_real(wood) and any animal in wood.animals { identical(animal, sighting.animal) }
   }
 }
 
@@ -36,10 +30,11 @@ pub fn Journal.look(edit self, wood: Woodland, pose: Pose, seconds: F64) {
 
   for animal in wood.animals {
     if @sightings.any(sighting => sighting.animal.species == animal.species) { continue }
-    if not wood.shows(pose, animal, seconds) {
+    glimpse = Sighting { animal, pose, seconds }
+    if not glimpse.is_real(wood) {
       _ = @in_view_since.swap_remove(animal.species)
     } else if seconds - @in_view_since.get_or_insert(animal.species, seconds) >= time_to_notice {
-      @sightings.push(Sighting { animal, pose, seconds })
+      @sightings.push(glimpse)
     }
   }
 }

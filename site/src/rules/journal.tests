@@ -1,4 +1,5 @@
 import ./stage { bare_woodland, spot }
+import ./wildlife { Animal }
 
 fn pasture() -> Woodland {
   bare_woodland(animals: [

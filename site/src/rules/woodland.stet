@@ -145,20 +145,3 @@ pub fn Woodland.is_visible(self, eye: Vector, target: Vector) -> Bool {
 pub fn Woodland.is_in_view(self, pose: Pose, target: Vector) -> Bool {
   sight.is_ahead(pose, target) and @is_visible(pose.place, target)
 }
-
-// An animal also has to be near enough to make out, and can't be behind another one's patch.
-pub fn Woodland.shows(self, pose: Pose, animal: Animal, seconds: F64) -> Bool {
-  claim if result {
-    sight.is_ahead(pose, animal.place_at(seconds))
-      and @is_visible(pose.place, animal.place_at(seconds))
-      and pose.place.distance_to(animal.place_at(seconds)) <= animal.species.range
-  }
-
-  place = animal.place_at(seconds)
-  sight.nearest_in_view <= pose.place.distance_to(place) <= animal.species.range
-    and @is_in_view(pose, place)
-    and @animals.all(
-      other => other.species == animal.species
-        or not Circle(other.home, other.patch_radius()).hides(point_at(pose.place), point_at(place))
-    )
-}

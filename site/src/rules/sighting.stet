@@ -1,0 +1,99 @@
+// What it takes for an animal to count as seen.
+import ./sight { Circle, point_at }
+import ./vector { Pose, Vector }
+import ./wildlife { Animal }
+import ./woodland { Woodland }
+
+// An animal's length is judged in slices, each too narrow for an obstacle to fit between its edges.
+const slice_count = 8
+const most_slices_hidden = 2
+
+// A sighting keeps its evidence: where she stood, which way she faced, and when.
+pub data Sighting { animal: Animal, pose: Pose, seconds: F64 }
+
+pub fn Sighting.place(self) -> Vector { @animal.place_at(@seconds) }
+pub fn Sighting.distance(self) -> F64 { @pose.place.distance_to(@place()) }
+
+pub fn Sighting.is_real(self, wood: Woodland) -> Bool {
+  // The animal is near enough to make out, and she sees its middle.
+  claim if result {
+    @distance() <= @animal.species.range and is_seen(@place(), self, wood)
+  }
+
+  // She sees three quarters of its length, which is all but two of its eighths.
+  claim if result {
+    any first: Int {
+      any second: Int { is_seen_except(first, second, self, wood) }
+    }
+  }
+
+  // One that's in range and wholly in view always counts.
+  claim if @is_in_range() and is_seen(@place(), self, wood) and is_seen_except(-1, -1, self, wood) {
+    result
+  }
+
+  if not (@is_in_range() and @shows(wood, @place())) { return false }
+  var hidden = List<Int>()
+  for i in 0..slice_count {
+    invariant every done in 0..i { hidden.has(done) or is_eighth_seen(done, self, wood) }
+    invariant if is_seen_except(-1, -1, self, wood) { hidden.is_empty() }
+
+    if not (@shows(wood, @edge(i)) and @shows(wood, @edge(i + 1))) { hidden.push(i) }
+  }
+
+  if hidden.size > most_slices_hidden { return false }
+  prove is_seen_except(hidden.get(0) else 0, hidden.get(1) else 0, self, wood)
+  true
+}
+
+fn Sighting.is_in_range(self) -> Bool {
+  sight.nearest_in_view <= @distance() <= @animal.species.range
+}
+
+// An animal is always drawn side on, so its length lies square to the way that she faces.
+fn Sighting.edge(self, slice: Int) -> Vector {
+  claim identical(result, eighths_along(self, slice))
+
+  share = F64(slice) / F64(slice_count / 2) - 1.0
+  @place() + vector.along(@pose.heading).turned_right() * (@animal.species.reach * share)
+}
+
+fn Sighting.shows(self, wood: Woodland, point: Vector) -> Bool {
+  claim result == is_seen(point, self, wood)
+
+  wood.is_in_view(@pose, point)
+    and wood.animals.all(
+      other => other.species == @animal.species
+        or not Circle(other.home, other.patch_radius())
+          .hides(point_at(@pose.place), point_at(point))
+    )
+}
+
+// Whether a point is in front of her, and not behind an obstacle or another animal's patch.
+spec fn is_seen(point: Vector, sighting: Sighting, wood: Woodland) -> Bool {
+  (eye, target) = (point_at(sighting.pose.place), point_at(point))
+  sight.is_ahead(sighting.pose, point)
+    and wood.is_visible(sighting.pose.place, point)
+    and every other in wood.animals {
+      other.species == sighting.animal.species
+        or not Circle(other.home, other.patch_radius()).hides(eye, target)
+    }
+}
+
+spec fn is_seen_except(first: Int, second: Int, sighting: Sighting, wood: Woodland) -> Bool {
+  every i in 0..8 {
+    i == first or i == second or is_eighth_seen(i, sighting, wood)
+  }
+}
+
+spec fn is_eighth_seen(i: Int, sighting: Sighting, wood: Woodland) -> Bool {
+  opaque
+
+  is_seen(eighths_along(sighting, i), sighting, wood)
+    and is_seen(eighths_along(sighting, i + 1), sighting, wood)
+}
+
+spec fn eighths_along(sighting: Sighting, eighths: Int) -> Vector {
+  across = vector.along(sighting.pose.heading).turned_right()
+  sighting.place() + across * (sighting.animal.species.reach * (F64(eighths) / 4.0 - 1.0))
+}

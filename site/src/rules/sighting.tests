@@ -1,0 +1,72 @@
+import ./growth
+import ./outing { Outing }
+import ./stage { bare_woodland, facing_north, follow_to_nest, spot }
+import ./wildlife { Species }
+import ./woodland { Kind, Obstacle }
+
+fn sees(pose: Pose, animal: Animal, wood: Woodland) -> Bool {
+  Sighting { animal, pose, seconds: 0.0 }.is_real(wood)
+}
+
+test "an animal shows only if it's ahead and at a distance where she can make it out" {
+  zebra = Animal { species: :zebra, home: spot(0.0, 20.0) }
+  wood = bare_woodland(animals: [zebra])
+  expect sees(facing_north(0.0, 0.0), zebra, wood)
+  expect not sees(facing_north(0.0, -17.0), zebra, wood)
+  expect not sees(facing_north(0.0, 16.5), zebra, wood)
+  expect not sees(facing_north(0.0, 30.0), zebra, wood)
+  expect not sees(facing_north(10.0, 0.0), zebra, wood)
+}
+
+test "an animal doesn't show through a thicket or an elephant" {
+  zebra = Animal { species: :zebra, home: spot(0.0, 20.0) }
+  thicket = Obstacle { kind: :thicket, place: spot(0.0, 10.0) }
+  elephant = Animal { species: :elephant, home: spot(0.0, 10.0) }
+  pose = facing_north(0.0, 0.0)
+  expect not sees(pose, zebra, bare_woodland(obstacles: [thicket], animals: [zebra]))
+  expect not sees(pose, zebra, bare_woodland(animals: [zebra, elephant]))
+}
+
+test "every animal shows in the open, from close by to the end of its range" {
+  species = each(Species.all)
+  animal = Animal { species, home: spot(0.0, each(5.0, species.range)) }
+  expect sees(facing_north(0.0, 0.0), animal, bare_woodland(animals: [animal]))
+}
+
+test "an elephant counts with its ends behind trunks, but not with half of it, or through a chink" {
+  (easts, counts) =
+    each(([1.6, 9.0], true), ([1.6, -1.6], true), ([0.9, 9.0], false), ([0.8, -0.8], false))
+  elephant = Animal { species: :elephant, home: spot(0.0, 30.0) }
+  trunks = easts.map(east => Obstacle { kind: :msasa, place: spot(east, 15.0) })
+  wood = bare_woodland(obstacles: trunks, animals: [elephant])
+  expect wood.is_visible(spot(0.0, 0.0), elephant.home)
+  expect sees(facing_north(0.0, 0.0), elephant, wood) == counts
+}
+
+test "no obstacle is slim enough to stand unnoticed in one slice of an animal" {
+  slice = 2.0 * each(Species.all).reach / F64(slice_count)
+  expect 2.0 * each(Kind.all).radius * woodland.smallest_size > slice
+}
+
+// The slow way to measure a sighting, in floats: how many of 100 points along the animal are clear.
+fn percent_clear(seen: Sighting, wood: Woodland) -> Int {
+  (eye, heading) = (seen.pose.place, seen.pose.heading)
+  half = Vector { x: heading.cos(), y: heading.sin() } * seen.animal.species.reach
+  points = List.filled_by(
+    100,
+    i => (seen.place() - half).toward(seen.place() + half, (F64(i) + 0.5) / 100.0),
+  )
+  nearby = wood.obstacles.filter(obstacle => obstacle.place.distance_to(eye) < 60.0)
+  points.count(point => nearby.all(obstacle => {
+    share = (obstacle.place - eye).dot(point - eye) / (point - eye).dot(point - eye)
+    eye.toward(point, share.clamp(0.0, 1.0)).distance_to(obstacle.place) > obstacle.radius() - 0.02
+  }))
+}
+
+// When an animal counted as a point, 16 sightings in these woodlands had under 35% of it clear.
+test "three quarters of each animal in the journal was clear of obstacles" {
+  var trip = Outing(growth.grow(each(500..=579)))
+  follow_to_nest(edit trip)
+  expect trip.notes.sightings.size >= 2
+  for seen in trip.notes.sightings { expect percent_clear(seen, trip.plan.wood) >= 75 }
+}
