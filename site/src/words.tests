@@ -14,7 +14,13 @@ test "directions are given from where she stands" {
 
 test "a sighting says when it was, and how far off and which way the animal stood" {
   zebra = Animal { species: :zebra, home: spot(-20.0, 0.0) }
-  sighting = Sighting { animal: zebra, pose: facing_north(0.0, 0.0), seconds: 65.9 }
+  sighting = Sighting {
+    animal: zebra,
+    pose: facing_north(0.0, 0.0),
+    bird: spot(0.0, 9.0),
+    seconds: 65.9,
+  }
+
   expect circumstances(sighting) == "At 1:05, 20 m west"
 }
 

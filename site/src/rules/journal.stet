@@ -1,6 +1,6 @@
 // The animals that she has noticed.
 import ./sighting { Sighting }
-import ./vector { Pose }
+import ./vector { Pose, Vector }
 import ./wildlife { Species }
 import ./woodland { Woodland }
 
@@ -24,13 +24,13 @@ pub spec fn Journal.is_true_of(self, wood: Woodland) -> Bool {
   }
 }
 
-pub fn Journal.look(edit self, wood: Woodland, pose: Pose, seconds: F64) {
+pub fn Journal.look(edit self, wood: Woodland, pose: Pose, bird: Vector, seconds: F64) {
   claim if old @is_true_of(wood) { @is_true_of(wood) }
-  claim grows_from(old @sightings, @sightings, pose, seconds)
+  claim grows_from(old @sightings, @sightings, pose, bird, seconds)
 
   for animal in wood.animals {
     if @sightings.any(sighting => sighting.animal.species == animal.species) { continue }
-    glimpse = Sighting { animal, pose, seconds }
+    glimpse = Sighting { animal, pose, bird, seconds }
     if not glimpse.is_real(wood) {
       _ = @in_view_since.swap_remove(animal.species)
     } else if seconds - @in_view_since.get_or_insert(animal.species, seconds) >= time_to_notice {
@@ -39,11 +39,19 @@ pub fn Journal.look(edit self, wood: Woodland, pose: Pose, seconds: F64) {
   }
 }
 
-// Whether the old entries are untouched, and each new one was made from this pose at this time.
-pub spec fn grows_from(before: [Sighting], after: [Sighting], pose: Pose, seconds: F64) -> Bool {
+// Whether the old entries are untouched, and each new one has this moment as its evidence.
+pub spec fn grows_from(
+  before: [Sighting],
+  after: [Sighting],
+  pose: Pose,
+  bird: Vector,
+  seconds: F64,
+) -> Bool {
   before.size <= after.size
     and (every i in 0..before.size { identical(after[i], before[i]) })
     and every i in before.size..after.size {
-      identical(after[i].pose, pose) and identical(after[i].seconds, seconds)
+      identical(after[i].pose, pose)
+        and identical(after[i].bird, bird)
+        and identical(after[i].seconds, seconds)
     }
 }

@@ -61,7 +61,13 @@ pub fn Outing.advance(edit self, intent: Intent, seconds: F64) {
 
   // A new perch is picked for where she really is, and a new sighting is made from there too.
   claim identical(@guide.pick, old @guide.pick) or identical(@guide.pick.seen_from, @her.pose.place)
-  claim journal.grows_from(old @notes.sightings, @notes.sightings, @her.pose, @seconds)
+  claim journal.grows_from(
+    old @notes.sightings,
+    @notes.sightings,
+    @her.pose,
+    @guide.place(),
+    @seconds,
+  )
 
   // A bird in the air flies on to the perch that it picked, and lands there before it picks again.
   // Each landing is recorded, and nothing else is.
@@ -91,7 +97,7 @@ pub fn Outing.advance(edit self, intent: Intent, seconds: F64) {
   if not is_work_done { @guide.check_on(@plan, @her.pose, seconds) }
   extend_path(edit @her_path, @her.pose.place)
   extend_path(edit @bird_path, @guide.place())
-  @notes.look(@plan.wood, @her.pose, @seconds)
+  @notes.look(@plan.wood, @her.pose, @guide.place(), @seconds)
   if @sees_bees_at(@plan.nest) { @is_nest_found = true }
 }
 

@@ -28,6 +28,15 @@ pub fn Circle.new(center: Vector, radius: F64) -> Circle {
   Circle { center: point_at(center), radius: centimeters(radius) }
 }
 
+// The bird is drawn larger than life, and more so from afar, so it can hide even an elephant. This
+// is the greatest length that it's drawn, in meters.
+pub fn bird_length(distance: F64) -> F64 { max(0.7, distance / 8.0) }
+
+// Its tail reaches a little more than half that length from its feet.
+pub fn bird_circle(eye: Vector, bird: Vector) -> Circle {
+  Circle(bird, 0.6 * bird_length(eye.distance_to(bird)))
+}
+
 // Whether a circle holds the point that's `part / whole` of the way from the eye to the target.
 pub spec fn holds(circle: Circle, eye: Point, target: Point, part: Int, whole: Int) -> Bool {
   x = (target.x - eye.x) * part - (circle.center.x - eye.x) * whole

@@ -8,8 +8,9 @@ import ./woodland { Woodland }
 const slice_count = 8
 const most_slices_hidden = 2
 
-// A sighting keeps its evidence: where she stood, which way she faced, and when.
-pub data Sighting { animal: Animal, pose: Pose, seconds: F64 }
+// A sighting keeps its evidence: where she stood, which way she faced, where the bird was, and
+// when.
+pub data Sighting { animal: Animal, pose: Pose, bird: Vector, seconds: F64 }
 
 pub fn Sighting.place(self) -> Vector { @animal.place_at(@seconds) }
 pub fn Sighting.distance(self) -> F64 { @pose.place.distance_to(@place()) }
@@ -38,7 +39,9 @@ pub fn Sighting.is_real(self, wood: Woodland) -> Bool {
     invariant every done in 0..i { hidden.has(done) or is_eighth_seen(done, self, wood) }
     invariant if is_seen_except(-1, -1, self, wood) { hidden.is_empty() }
 
-    if not (@shows(wood, @edge(i)) and @shows(wood, @edge(i + 1))) { hidden.push(i) }
+    is_clear = @shows(wood, @edge(i)) and @shows(wood, @edge(i + 1))
+    prove is_clear == is_eighth_seen(i, self, wood)
+    if not is_clear { hidden.push(i) }
   }
 
   if hidden.size > most_slices_hidden { return false }
@@ -61,19 +64,22 @@ fn Sighting.edge(self, slice: Int) -> Vector {
 fn Sighting.shows(self, wood: Woodland, point: Vector) -> Bool {
   claim result == is_seen(point, self, wood)
 
+  (eye, target) = (point_at(@pose.place), point_at(point))
   wood.is_in_view(@pose, point)
+    and not sight.bird_circle(@pose.place, @bird).hides(eye, target)
     and wood.animals.all(
       other => other.species == @animal.species
-        or not Circle(other.home, other.patch_radius())
-          .hides(point_at(@pose.place), point_at(point))
+        or not Circle(other.home, other.patch_radius()).hides(eye, target)
     )
 }
 
-// Whether a point is in front of her, and not behind an obstacle or another animal's patch.
+// Whether a point is in front of her, and not behind an obstacle, the bird or another animal's
+// patch.
 spec fn is_seen(point: Vector, sighting: Sighting, wood: Woodland) -> Bool {
   (eye, target) = (point_at(sighting.pose.place), point_at(point))
   sight.is_ahead(sighting.pose, point)
     and wood.is_visible(sighting.pose.place, point)
+    and not sight.bird_circle(sighting.pose.place, sighting.bird).hides(eye, target)
     and every other in wood.animals {
       other.species == sighting.animal.species
         or not Circle(other.home, other.patch_radius()).hides(eye, target)

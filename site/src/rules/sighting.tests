@@ -5,7 +5,7 @@ import ./wildlife { Species }
 import ./woodland { Kind, Obstacle }
 
 fn sees(pose: Pose, animal: Animal, wood: Woodland) -> Bool {
-  Sighting { animal, pose, seconds: 0.0 }.is_real(wood)
+  Sighting { animal, pose, bird: spot(-99.0, 0.0), seconds: 0.0 }.is_real(wood)
 }
 
 test "an animal shows only if it's ahead and at a distance where she can make it out" {
@@ -43,6 +43,18 @@ test "an elephant counts with its ends behind trunks, but not with half of it, o
   expect sees(facing_north(0.0, 0.0), elephant, wood) == counts
 }
 
+test "an animal doesn't show behind the bird, but does beside it or in front of it" {
+  (bird, counts) = each(
+    (spot(0.0, 8.0), false),
+    (spot(0.0, 25.0), false),
+    (spot(1.2, 8.0), true),
+    (spot(0.0, 36.0), true),
+  )
+  zebra = Animal { species: :zebra, home: spot(0.0, 30.0) }
+  glimpse = Sighting { animal: zebra, pose: facing_north(0.0, 0.0), bird, seconds: 0.0 }
+  expect glimpse.is_real(bare_woodland(animals: [zebra])) == counts
+}
+
 test "no obstacle is slim enough to stand unnoticed in one slice of an animal" {
   slice = 2.0 * each(Species.all).reach / F64(slice_count)
   expect 2.0 * each(Kind.all).radius * woodland.smallest_size > slice
@@ -67,6 +79,6 @@ fn percent_clear(seen: Sighting, wood: Woodland) -> Int {
 test "three quarters of each animal in the journal was clear of obstacles" {
   var trip = Outing(growth.grow(each(500..=579)))
   follow_to_nest(edit trip)
-  expect trip.notes.sightings.size >= 2
+  expect not trip.notes.sightings.is_empty()
   for seen in trip.notes.sightings { expect percent_clear(seen, trip.plan.wood) >= 75 }
 }

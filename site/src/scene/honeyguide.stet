@@ -3,6 +3,7 @@
 import browser
 import math
 import ../rules/outing { Outing }
+import ../rules/sight
 import ../rules/vector { Vector }
 import ./camera { Camera }
 import ./cutout { Cutout }
@@ -50,10 +51,17 @@ pub fn Puppet.new() -> Puppet {
   }
 }
 
+// The bird's length in pixels. In a very small window it has to be less than the smallest, or it
+// would hide more than the rules allow for.
+pub fn size_at(lens: Camera, depth: F64) -> F64 {
+  wanted = max(length * lens.focal / max(depth, 2.5), smallest)
+  min(wanted, sight.bird_length(depth) * lens.focal / depth)
+}
+
 pub fn Puppet.draw(self, pen: Pen, lens: Camera, trip: Outing, clock: F64) {
   guide = trip.guide
   feet = lens.pixel(guide.place(), height: guide.height())
-  size = max(length * lens.focal / max(lens.depth_of(guide.place()), 2.5), smallest)
+  size = size_at(lens, lens.depth_of(guide.place()))
   draw_glow(pen, feet - at(0.0, size * 0.35), size)
 
   (from, to) = (lens.relative(guide.takeoff.place), lens.relative(guide.pick.perch.place))
