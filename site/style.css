@@ -141,9 +141,21 @@ button:not(.primary):enabled:hover { background: var(--rule) }
   .tools button { padding-inline: 0.55rem }
 }
 
-/* In a short window the caption is one line, so it can't cover an animal that counts as in view. */
+@media (max-height: 700px) {
+  .caption { bottom: 0.3rem; padding-block: 0.3rem; font-size: 0.95rem; line-height: 1.25 }
+}
+
+/* In a short window the caption is one row, so it can't cover an animal that counts as in view. */
 @media (max-height: 560px) {
-  .caption { bottom: 0.3rem; display: flex; gap: 0.6rem; padding: 0.2rem 0.8rem; font-size: 0.85rem }
+  .caption {
+    bottom: 0.2rem;
+    display: flex;
+    align-items: center;
+    gap: 0.6rem;
+    padding: 0.2rem 0.8rem;
+    font-size: 0.85rem;
+    line-height: 1.15;
+  }
 }
 
 .discovery {
@@ -160,8 +172,13 @@ button:not(.primary):enabled:hover { background: var(--rule) }
   text-align: center;
 }
 
-@media (max-height: 560px) {
-  .discovery { top: 4.2rem; bottom: auto; padding-block: 0.3rem; font-size: 0.85rem }
+@media (min-width: 561px), (max-height: 560px) {
+  .discovery { flex-wrap: nowrap }
+  .discovery button { flex: none }
+}
+
+@media (max-height: 700px) {
+  .discovery { top: 3.5rem; bottom: auto; padding-block: 0.25rem; font-size: 0.85rem; line-height: 1.15 }
 }
 
 /* The journal */

@@ -6,8 +6,8 @@ import ./vector { Pose, Vector }
 // screen shows more than that, whatever its shape.
 pub const view_spread = 0.45
 
-// Whatever is nearer than this may be below the bottom of the screen.
-pub const nearest_in_view = 4.0
+// Whatever is nearer than this may have its feet behind the caption.
+pub const nearest_in_view = 5.0
 
 type Centimeters = Int where -1_000 <= it <= 31_000
 

@@ -1,5 +1,7 @@
 // How the woodland looks from her eyes, as places on the screen.
+import ../rules/sight
 import ../rules/vector { Pose, Vector }
+import ../rules/woodland
 
 pub const eye_height = 1.6
 
@@ -43,6 +45,17 @@ pub fn Camera.project(self, relative: Vector, height: F64) -> Vector {
 
 pub fn Camera.pixel(self, place: Vector, height: F64 = 0.0) -> Vector {
   @project(@relative(place), height)
+}
+
+// Whatever the rules count as in view is between these two corners, as far up as the headroom. So
+// nothing may be laid over that part of the picture.
+pub fn Camera.clear_area(self) -> (Vector, Vector) {
+  depth = sight.nearest_in_view / (1.0 + sight.view_spread * sight.view_spread).sqrt()
+  across = depth * sight.view_spread
+  (
+    @project(Vector { x: -across, y: depth }, woodland.headroom),
+    @project(Vector { x: across, y: depth }, 0.0),
+  )
 }
 
 // Whether any of a circle on the ground might be in the picture.

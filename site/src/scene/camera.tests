@@ -1,6 +1,3 @@
-import ../rules/sight
-import ../rules/woodland
-
 type Pixels = Int where 100 <= it <= 8000
 
 const origin = Pose { place: Vector {}, heading: 0.0 }
@@ -16,6 +13,10 @@ test "whatever the rules count as in view stands on the screen, of any shape" (
       expect lens.takes_in(place, 0.0) and 0.0 < lens.pixel(place).x < lens.width
       expect lens.pixel(place).y < lens.height
         and lens.pixel(place, height: woodland.headroom).y > 0.0
+      (low, high) = lens.clear_area()
+      for pixel in [lens.pixel(place), lens.pixel(place, height: woodland.headroom)] {
+        expect low.x <= pixel.x <= high.x and low.y <= pixel.y <= high.y
+      }
     }
   }
 }

@@ -1,0 +1,67 @@
+// A player who steers by the keys. The same moves are made in a twin of the page's outing, which
+// tells a test where everything is, and so what the page should show.
+import test_tabs { BrowserTab, wait }
+import ./player { set_out, text_of }
+import ./rules/growth
+import ./rules/outing { Outing }
+import ./rules/vector { Vector }
+import ./rules/walker { Intent }
+import ./words
+
+// One long wait is much quicker than many short ones, so the page lags until a key changes.
+pub data Rambler { tab: BrowserTab, twin: Outing, held: List<Text> = [], lag: Duration = 0s }
+
+pub fn Rambler.new(number: Int) -> Rambler {
+  var twin = Outing(growth.grow(number))
+  pass_frame(edit twin, Intent {})
+  tab = set_out(number: number)
+  shrink(tab)
+  Rambler { tab, twin }
+}
+
+// Frames are painted fastest in a tiny window.
+fn shrink(tab: BrowserTab) { tab.resize(40, 40) }
+
+// The sight of the bees stops her, and a Rambler goes no further.
+fn pass_frame(edit trip: Outing, intent: Intent) {
+  for _ in 0..4 { trip.advance(if trip.is_nest_found { Intent {} } else { intent }, 0.05) }
+}
+
+// The way to a place, for someone whose keys are either down or up.
+pub fn heading_for(trip: Outing, place: Vector) -> Intent {
+  turn = trip.her.pose.turn_to(place)
+  Intent {
+    walk: if turn.abs() < 0.5 { 1.0 } else { 0.0 },
+    turn: if turn.abs() > 0.25 { turn.sign() } else { 0.0 },
+  }
+}
+
+pub fn Rambler.play_frame(edit self, intent: Intent) {
+  var keys = List<Text>()
+  if intent.walk > 0.0 { keys.push("up") }
+  if intent.turn != 0.0 { keys.push(if intent.turn < 0.0 { "left" } else { "right" }) }
+  if keys != @held { @hold_only(keys) }
+  @lag += 200ms
+  pass_frame(edit @twin, intent)
+}
+
+fn Rambler.hold_only(edit self, take keys: List<Text>) {
+  wait(replace(edit @lag, 0s))
+  for key in @held.filter(key => not keys.has(key)) { @tab.key_up(key) }
+  for key in keys.filter(key => not @held.has(key)) { @tab.key_down(key) }
+  @held = keys
+}
+
+// The open journal holds the outing still, while the canvas and the caption stay up behind it.
+pub fn Rambler.pause(edit self) {
+  @hold_only([])
+  @tab.press("j")
+  (walked, facing) = (words.meters(@twin.her.meters_walked), words.compass_point(@twin.her.pose.heading))
+  expect text_of(@tab, "#walked, #heading, .count") == "{walked} | facing {facing} | {@twin.notes.sightings.size}"
+}
+
+pub fn Rambler.resume(self) {
+  shrink(@tab)
+  @tab.press("escape")
+  wait(200ms)  // The first frame only starts the outing's clock.
+}
