@@ -17,6 +17,8 @@ pub const call_period = 2.4
 const length = 0.7
 const smallest = 40.0
 
+const badge_radius = 30.0
+
 pub type Puppet { body: Cutout, head: Cutout, tail: Cutout, folded_wing: Cutout, open_wing: Cutout }
 
 pub fn Puppet.new() -> Puppet {
@@ -151,10 +153,17 @@ fn draw_call(pen: Pen, middle: Vector, size: F64, clock: F64) {
 pub fn Puppet.draw_pointer(self, pen: Pen, lens: Camera, trip: Outing, clock: F64) {
   if lens.takes_in(trip.guide.place(), 0.0) { return }
   side = if lens.pose.turn_to(trip.guide.place()) < 0.0 { -1.0 } else { 1.0 }
-  middle = at(lens.width / 2.0 + side * (lens.width / 2.0 - 52.0), lens.horizon - 30.0)
+  middle = badge_middle(lens, side)
   arrow = [at(20.0 * side, -18.0), at(44.0 * side, 0.0), at(20.0 * side, 18.0)]
   paint.fill_shape(pen, arrow.map(corner => middle + corner), paint.rust)
-  paint.fill_oval(pen, middle, 30.0, 30.0, paint.rust)
+  paint.fill_oval(pen, middle, badge_radius, badge_radius, paint.rust)
   paint.fill_oval(pen, middle, 27.0, 27.0, "#f3d88f")
   @draw_perched(pen, middle + at(4.0 * side, 14.0), 42.0, side, clock)
+}
+
+// In a narrow window the badge could hide an animal on the horizon, so there it goes higher.
+fn badge_middle(lens: Camera, side: F64) -> Vector {
+  (inset, corner) = (52.0, lens.clear_area().0)
+  bottom = if inset + badge_radius <= corner.x { lens.horizon } else { corner.y }
+  at(lens.width / 2.0 + side * (lens.width / 2.0 - inset), bottom - badge_radius)
 }

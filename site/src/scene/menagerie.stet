@@ -15,6 +15,11 @@ const frames_in_stride = 16
 // How many seconds an animal's name stays over it.
 const label_time = 4.0
 
+const label_height = 28.0
+
+// In a short window, the news of the bees would hide a name that was any higher than this.
+const below_discovery = 114.0
+
 pub type Menagerie { frames: List<List<Cutout>> }
 
 pub fn Menagerie.new() -> Menagerie {
@@ -48,17 +53,23 @@ pub fn draw_labels(pen: Pen, lens: Camera, trip: Outing) {
     if age > label_time or not lens.takes_in(place, 0.0) { continue }
     species = sighting.animal.species
     top = lens.pixel(place, height: fauna.height_of(species))
-    middle = at(top.x, max(min(top.y, lens.horizon - 50.0) - 34.0, 90.0))
+    var middle = label_middle(lens, top)
+    if trip.is_nest_found { middle.y = max(middle.y, below_discovery) }
     pen.font = "italic 17px {paint.typeface}"
     pen.text_align = :center
     half = at(pen.measure_text(species.title).width / 2.0, 0.0)
     pen.global_alpha = min(age * 4.0, label_time - age).clamp(0.0, 1.0)
     paint.stroke_line(pen, [middle, top - at(0.0, 5.0)], paint.paper, 1.5)
-    paint.stroke_line(pen, [middle - half, middle + half], paint.paper, 28.0)
+    paint.stroke_line(pen, [middle - half, middle + half], paint.paper, label_height)
     pen.fill_style = paint.ink
     pen.fill_text(species.title, middle.x, middle.y + 5.5)
     pen.global_alpha = 1
   }
+}
+
+// A name stands over its animal and below the buttons, and high enough not to cover the bird.
+fn label_middle(lens: Camera, top: Vector) -> Vector {
+  at(top.x, min(max(top.y - 34.0, 90.0), lens.clear_area().0.y - label_height / 2.0))
 }
 
 // Draws an animal to fit a square of this size in pixels.
