@@ -57,11 +57,16 @@ pub fn Rambler.pause(edit self) {
   @hold_only([])
   @tab.press("j")
   (walked, facing) = (words.meters(@twin.her.meters_walked), words.compass_point(@twin.her.pose.heading))
-  expect text_of(@tab, "#walked, #heading, .count") == "{walked} | facing {facing} | {@twin.notes.sightings.size}"
+  expect text_of(@tab, "#walked, #heading") == "{walked} | facing {facing}"
 }
 
 pub fn Rambler.resume(self) {
   shrink(@tab)
   @tab.press("escape")
-  wait(200ms)  // The first frame only starts the outing's clock.
+}
+
+pub fn Rambler.call(edit self) {
+  @hold_only([])
+  @tab.press("c")
+  @twin.call_bird()
 }

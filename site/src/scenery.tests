@@ -1,8 +1,17 @@
-import test_tabs { BrowserTab, TestColor, css, wait }
+import test_tabs { BoundingBox, BrowserTab, TestColor, css, wait }
+import ./map/layout { Callout, Layout }
 import ./player { hold, set_out }
+import ./rambler { Rambler, heading_for }
 import ./rules/growth
 import ./rules/outing { Outing }
+import ./rules/sighting { Sighting }
+import ./rules/vector { Pose, Vector }
 import ./rules/walker { Intent }
+import ./rules/wildlife { Animal, Species }
+import ./scene/fauna
+import ./scene/honeyguide
+import ./scene/picture { at }
+import ./spotter { count_animal_marks, count_bird_marks }
 
 with test_tabs
 
@@ -47,4 +56,144 @@ test "the animal that goes into the journal is there to be seen on the canvas" {
   // Its coat is much redder than the turf behind it.
   coat = tab.color_at(css(".scenery"), back.x, back.y)
   expect impala.species == :impala and coat.r > coat.g + 55
+}
+
+// A desktop, a tall phone, and a phone on its side.
+const windows = [(1280, 800), (390, 800), (640, 360)]
+
+fn look_through(her: Rambler, size: (Int, Int)) -> Camera {
+  her.tab.resize(size.0, size.1)
+  wait(200ms)
+  Camera(her.twin.her.pose, F64(size.0), F64(size.1))
+}
+
+// The canvas's color at a pixel, which mustn't be under the caption or the buttons.
+fn color_seen(tab: BrowserTab, pixel: Vector) -> TestColor {
+  spot = BoundingBox { x: pixel.x, y: pixel.y, width: 1.0, height: 1.0 }
+  expect not tab.bounding_boxes(css(".paper")).any(panel => panel.overlaps(spot))
+  tab.color_at(css(".scenery"), pixel.x, pixel.y)
+}
+
+// A twig or the edge of a trunk may cross one of its three marks.
+fn is_bird_painted(her: Rambler, lens: Camera) -> Bool {
+  perch = her.twin.guide.pick.perch
+  feet = lens.pixel(perch.place, height: perch.height)
+  size = honeyguide.size_at(lens, lens.depth_of(perch.place))
+  [size, -size].any(across => {
+    count_bird_marks(point => color_seen(her.tab, feet + at(point.x * across, -point.y * size)))
+      >= 2
+  })
+}
+
+// The opacity of the patch of light round the bird, where that's in front of something.
+fn glow_over(trip: Outing, lens: Camera, pixel: Vector, depth: F64) -> F64 {
+  bird = trip.guide.place()
+  if not (camera.near < lens.depth_of(bird) < depth) { return 0.0 }
+  size = honeyguide.size_at(lens, lens.depth_of(bird))
+  middle = lens.pixel(bird, height: trip.guide.height()) - at(0.0, size * 0.35)
+  0.6 * ((1.0 - middle.distance_to(pixel) / size) / 0.7).clamp(0.0, 1.0)
+}
+
+fn is_animal_painted(her: Rambler, lens: Camera, animal: Animal) -> Bool {
+  place = animal.place_at(her.twin.seconds)
+  (feet, depth) = (lens.pixel(place), lens.depth_of(place))
+  [1.0, -1.0].any(facing => {
+    marks = count_animal_marks(animal.species, paint.haziness(depth.floor()), point => {
+      pixel = feet + at(point.x * facing, -point.y) * (lens.focal / depth)
+      spotter.under_glow(color_seen(her.tab, pixel), glow_over(her.twin, lens, pixel, depth))
+    })
+
+    marks >= 6
+  })
+}
+
+fn is_in_view(animal: Animal, trip: Outing, pose: Pose) -> Bool {
+  Sighting { animal, pose, bird: trip.guide.place(), seconds: trip.seconds }.is_real(trip.plan.wood)
+}
+
+// She follows the bird, but stops to look at any new animal that she could see by turning. She
+// looks for a second more than it takes, since the page's clock rounds differently from the twin's.
+fn sightseeing(trip: Outing) -> Intent {
+  here = trip.her.pose.place
+  for animal in trip.plan.wood.animals {
+    is_done =
+      trip.notes.sightings.any(seen => seen.animal == animal and seen.seconds + 1.0 < trip.seconds)
+    if is_done { continue }
+    place = animal.place_at(trip.seconds)
+    if is_in_view(animal, trip, Pose { place: here, heading: (place - here).bearing() }) {
+      return Intent { turn: heading_for(trip, place).turn }
+    }
+  }
+
+  heading_for(trip, trip.guide.pick.perch.place)
+}
+
+fn is_bird_on_show(trip: Outing) -> Bool {
+  trip.guide.is_perched() and trip.plan.wood.is_in_view(trip.her.pose, trip.guide.place())
+}
+
+// The journal's animals that are in view now.
+fn animals_on_show(trip: Outing) -> List<Animal> {
+  noted = trip.notes.sightings.map(seen => seen.animal)
+  noted.filter(animal => is_in_view(animal, trip, trip.her.pose))
+}
+
+fn expect_all_painted(edit her: Rambler) {
+  her.pause()
+  animals = animals_on_show(her.twin)
+  for size in windows {
+    lens = look_through(her, size)
+    if is_bird_on_show(her.twin) { expect is_bird_painted(her, lens) }
+    for animal in animals {
+      // The faint rings of the bird's call may be passing over it. Nothing solid moves meanwhile.
+      if not is_animal_painted(her, lens, animal) { wait(1s) }
+      expect is_animal_painted(her, lens, animal)
+    }
+  }
+
+  her.resume()
+}
+
+fn is_on_map(tab: BrowserTab, callout: Callout) -> Bool {
+  height = fauna.height_of(callout.species)
+  size = 58.0 / max(height, 2.0 * callout.species.reach)
+  scale = tab.bounding_box(css("#map")).width / layout.sheet_width
+  marks = count_animal_marks(callout.species, 0.0, point => {
+    pixel = (callout.picture_at + at(point.x, height / 2.0 - point.y) * size - at(0.0, 5.0)) * scale
+    tab.color_at(css("#map"), pixel.x, pixel.y)
+  })
+
+  marks >= 6
+}
+
+test "the bird is painted on perch after perch, and all ten animals in the wood and on the map" {
+  set_time_limit(10m)
+  var her = Rambler(15), perches = List<Vector>(), returns = 0, animals = Set<Species>()
+  for frame in 0..1000 {
+    if her.twin.is_nest_found { break }
+
+    // The bird doubles back twice: once when she stands about, and once when she calls.
+    if frame == 300 { her.call() }
+    is_idle = 50 <= frame < 105 or 300 <= frame < 320
+    her.play_frame(if is_idle { Intent {} } else { sightseeing(her.twin) })
+
+    checked = perches.size + animals.size
+    for animal in animals_on_show(her.twin) { animals.add(animal.species) }
+    if is_bird_on_show(her.twin) and not perches.has(her.twin.guide.place()) {
+      perches.push(her.twin.guide.place())
+      if her.twin.guide.errand == :doubling_back { returns += 1 }
+    }
+
+    if perches.size + animals.size > checked { expect_all_painted(edit her) }
+  }
+
+  expect animals.size == Species.all.size
+  expect perches.size >= 20
+  expect returns == 2
+
+  expect_all_painted(edit her)
+  her.tab.resize(1280, 800)
+  her.tab.click("Sketch the map")
+  for species in Species.all { expect her.tab.has_text(css(".sightings"), species.title) }
+  expect Layout(her.twin).callouts.count(callout => is_on_map(her.tab, callout)) == Species.all.size
 }

@@ -1,0 +1,61 @@
+// Helpers that know the bird and the animals by their colors on a canvas.
+import test_tabs { TestColor }
+import ./rules/vector { Vector }
+import ./rules/wildlife { Species }
+import ./scene/paint { Color }
+import ./scene/picture { at }
+
+// A level line along an animal's body, in meters from its feet, and the two colors that it crosses.
+data Flank { height: F64, rump: F64, chest: F64, colors: [Color; 2] }
+
+table flank_of(species: Species) -> Flank {
+  :elephant => Flank { height: 2.0, rump: -1.8, chest: 1.9, colors: [0x857d7a, 0x6d6564] }
+  :giraffe => Flank { height: 2.35, rump: -0.85, chest: 0.6, colors: [0xeed49c, 0xa85c26] }
+  :zebra => Flank { height: 1.1, rump: -0.8, chest: 0.55, colors: [0xf7f2e6, 0x221b19] }
+  :kudu => Flank { height: 1.2, rump: -0.7, chest: 0.55, colors: [0x8f7b68, 0xf7f2e6] }
+  :sable => Flank { height: 1.2, rump: -0.7, chest: 0.55, colors: [0x352a28, 0x221b19] }
+  :impala => Flank { height: 0.95, rump: -0.5, chest: 0.4, colors: [0xb9632c, 0xdb9a58] }
+  :warthog => Flank { height: 0.55, rump: -0.5, chest: 0.55, colors: [0x74645c, 0x54463f] }
+  :baboon => Flank { height: 0.68, rump: -0.38, chest: 0.32, colors: [0x84703f, 0x63522e] }
+  :hornbill => Flank { height: 0.55, rump: -0.3, chest: 0.2, colors: [0x221b19, 0x4d4645] }
+  :badger => Flank { height: 0.3, rump: -0.42, chest: 0.5, colors: [0x221b19, 0xf7f2e6] }
+}
+
+// How many of eight points along an animal's flank have its colors. `color_at` is given meters from
+// its feet, as if it faced right.
+pub fn count_animal_marks(species: Species, hazy: F64, color_at: fn(Vector) -> TestColor) -> Int {
+  flank = flank_of(species)
+  (rump, chest) = (at(flank.rump, flank.height), at(flank.chest, flank.height))
+  points = List.filled_by(8, i => rump.toward(chest, F64(i) / 7.0))
+  points.count(point => is_blend(color_at(point), flank.colors, hazy))
+}
+
+// How many of the bird's belly, crown and wing have their colors. `color_at` is given bird lengths
+// from its feet, as if it faced right.
+pub fn count_bird_marks(color_at: fn(Vector) -> TestColor) -> Int {
+  marks: List<(Vector, [Color; 2])> = [
+    (at(0.15, 0.22), [0xf1eadb, 0xf1eadb]),
+    (at(0.15, 0.66), [0x4b3c35, 0x0d0908]),
+    (at(-0.1, 0.35), [0x46372f, 0x5b4a40]),
+  ]
+  marks.count(((point, colors)) => is_blend(color_at(point), colors, 0.0))
+}
+
+// The color that lies under the bird's pale yellow glow.
+pub fn under_glow(found: TestColor, opacity: F64) -> TestColor {
+  [r, g, b] = [(found.r, 0xff), (found.g, 0xef), (found.b, 0xb8)].map(((level, glow)) => {
+    ((F64(level) - F64(glow) * opacity) / (1.0 - opacity)).round().to_int_clamped()
+  }) else panic("there are three channels")
+  TestColor { r, g, b, a: found.a }
+}
+
+// A stripe may be narrower than a pixel, so any mix of the two colors will do.
+fn is_blend(found: TestColor, colors: [Color; 2], hazy: F64) -> Bool {
+  List.filled_by(51, i => F64(i) / 50.0).any(share => {
+    [(found.r, 16), (found.g, 8), (found.b, 0)].all(((level, shift)) => {
+      levels = [colors[0], colors[1], paint.haze].map(color => F64((color >> shift) & 0xff))
+      own = levels[0] + (levels[1] - levels[0]) * share
+      (F64(level) - own - (levels[2] - own) * hazy).abs() <= 4.0
+    })
+  })
+}
