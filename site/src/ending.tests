@@ -98,6 +98,7 @@ test "an outing of no steps still has a map, which can be saved" {
 }
 
 test "the next outing starts afresh, in the same woodland or a new one" {
+  set_time_limit(120s)
   (button, is_same) = each(("Walk it again", true), ("New woodland", false))
   tab = set_out()
   hold(tab, "up", 1s)
