@@ -9,6 +9,8 @@ test "a woodland has a fair walk, three nests, and one of each animal with room 
   expect grown.wood.nests.size == 3 and grown.wood.nests.has(grown.nest)
   expect grown.wood.obstacles.count(obstacle => obstacle.kind == :baobab) == 3
   expect grown.wood.nests.all(nest => nest.perch.place.distance_to(nest.tree) < 5.0)
+  perches = grown.wood.perches + grown.wood.nests.map(nest => nest.perch)
+  expect perches.all(perch => 1.0 < perch.height <= woodland.headroom - 0.5)
   for species in Species.all {
     expect grown.wood.animals.count(animal => animal.species == species) == 1
   }

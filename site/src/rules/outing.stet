@@ -82,6 +82,9 @@ pub fn Outing.advance(edit self, intent: Intent, seconds: F64) {
     bird.looks_after(@her.pose, @plan, seconds, old @guide, @guide)
   }
 
+  // She walks on the same ground as the bird's routes.
+  claim @plan.wood.ground.can_step(cell_at(old @her.pose.place), cell_at(@her.pose.place))
+
   // The paths are where she and the bird went.
   claim traces(old @her_path, @her_path, @her.pose.place)
   claim traces(old @bird_path, @bird_path, @guide.place())

@@ -16,9 +16,9 @@ pub fn Sighting.place(self) -> Vector { @animal.place_at(@seconds) }
 pub fn Sighting.distance(self) -> F64 { @pose.place.distance_to(@place()) }
 
 pub fn Sighting.is_real(self, wood: Woodland) -> Bool {
-  // The animal is near enough to make out, and she sees its middle.
+  // The animal is at a distance where she can make it out, and she sees its middle.
   claim if result {
-    @distance() <= @animal.species.range and is_seen(@place(), self, wood)
+    sight.nearest_in_view <= @distance() <= @animal.species.range and is_seen(@place(), self, wood)
   }
 
   // She sees three quarters of its length, which is all but two of its eighths.
