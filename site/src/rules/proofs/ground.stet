@@ -76,8 +76,6 @@ proof fn is_long_if_a_part_is(offset: Vector, radius: F64) {
   require offset.x.abs() <= 3000.0 and offset.y.abs() <= 3000.0 and 0.0 <= radius <= 1000.0
   require offset.x.abs() >= radius + 0.005 or offset.y.abs() >= radius + 0.005
   claim offset.length() > radius
-
-  prove offset.length() >= offset.x.abs() - 0.001 and offset.length() >= offset.y.abs() - 0.001
 }
 
 proof fn is_long_if_a_shorter_is(short: Vector, long: Vector, radius: F64, wider: F64) {
@@ -86,6 +84,4 @@ proof fn is_long_if_a_shorter_is(short: Vector, long: Vector, radius: F64, wider
   require 0.0 <= radius <= 1000.0 and radius + 0.01 <= wider <= 2000.0
   require not (short.length() <= wider)
   claim long.length() > radius
-
-  prove short.length() <= long.length() + 0.005
 }
