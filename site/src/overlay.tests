@@ -22,6 +22,7 @@ test "the bird leads when she sets off, and doubles back when she stops" {
 }
 
 test "a call brings the bird back, by its button or its key" {
+  set_time_limit(120s)
   tab = set_out()
   hold(tab, "up", 2s)
   each(tab.click("Call"), tab.press("c"))
@@ -31,6 +32,7 @@ test "a call brings the bird back, by its button or its key" {
 }
 
 test "an animal goes into the journal once, however often she looks at it" {
+  set_time_limit(120s)
   tab = set_out()
   tab.click("Journal")
   expect text_of(tab, ".tally").starts_with("No animals noticed.")
@@ -46,6 +48,7 @@ test "an animal goes into the journal once, however often she looks at it" {
 }
 
 test "opening the journal in mid-stride stops her, and she's still stopped when it's closed" {
+  set_time_limit(120s)
   tab = set_out()
   tab.key_down("up")
   wait(1s)

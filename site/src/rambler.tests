@@ -24,7 +24,9 @@ fn shrink(tab: BrowserTab) { tab.resize(40, 40) }
 
 // The sight of the bees stops her, and a Rambler goes no further.
 fn pass_frame(edit trip: Outing, intent: Intent) {
-  for _ in 0..4 { trip.advance(if trip.is_nest_found { Intent {} } else { intent }, 0.05) }
+  for _ in 0..4 {
+    trip.advance(if trip.is_nest_found { Intent {} } else { intent }, 0.05)
+  }
 }
 
 // The way to a place, for someone whose keys are either down or up.
@@ -39,7 +41,10 @@ pub fn heading_for(trip: Outing, place: Vector) -> Intent {
 pub fn Rambler.play_frame(edit self, intent: Intent) {
   var keys = List<Text>()
   if intent.walk > 0.0 { keys.push("up") }
-  if intent.turn != 0.0 { keys.push(if intent.turn < 0.0 { "left" } else { "right" }) }
+  if intent.turn != 0.0 {
+    keys.push(if intent.turn < 0.0 { "left" } else { "right" })
+  }
+
   if keys != @held { @hold_only(keys) }
   @lag += 200ms
   pass_frame(edit @twin, intent)
@@ -56,7 +61,8 @@ fn Rambler.hold_only(edit self, take keys: List<Text>) {
 pub fn Rambler.pause(edit self) {
   @hold_only([])
   @tab.press("j")
-  (walked, facing) = (words.meters(@twin.her.meters_walked), words.compass_point(@twin.her.pose.heading))
+  (walked, facing) =
+    (words.meters(@twin.her.meters_walked), words.compass_point(@twin.her.pose.heading))
   expect text_of(@tab, "#walked, #heading") == "{walked} | facing {facing}"
 }
 

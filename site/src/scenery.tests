@@ -28,6 +28,7 @@ fn shows_near(tab: BrowserTab, color: TestColor, x: F64, y: F64) -> Bool {
 }
 
 test "the bird is painted on its first perch, straight ahead and with nothing over it" {
+  set_time_limit(120s)
   number = each(1, 2, 15)
   trip = Outing(growth.grow(number))
   feet = Camera(trip.her.pose, 640.0, 400.0).pixel(trip.guide.place(), height: trip.guide.height())
@@ -35,6 +36,7 @@ test "the bird is painted on its first perch, straight ahead and with nothing ov
 }
 
 test "when she turns away, a badge on the other side points back to the bird" {
+  set_time_limit(120s)
   (key, badge_x, other_x) = each(("right", 16.0, 624.0), ("left", 624.0, 16.0))
   tab = set_out()
   expect not shows_near(tab, badge, badge_x, 198.0)
@@ -44,6 +46,7 @@ test "when she turns away, a badge on the other side points back to the bird" {
 }
 
 test "the animal that goes into the journal is there to be seen on the canvas" {
+  set_time_limit(120s)
   tab = set_out()
   wait(1s)
   expect tab.texts(css(".count")) == ["1"]

@@ -10,15 +10,15 @@ data Flank { height: F64, rump: F64, chest: F64, colors: [Color; 2] }
 
 table flank_of(species: Species) -> Flank {
   :elephant => Flank { height: 2.0, rump: -1.8, chest: 1.9, colors: [0x857d7a, 0x6d6564] }
-  :giraffe => Flank { height: 2.35, rump: -0.85, chest: 0.6, colors: [0xeed49c, 0xa85c26] }
-  :zebra => Flank { height: 1.1, rump: -0.8, chest: 0.55, colors: [0xf7f2e6, 0x221b19] }
-  :kudu => Flank { height: 1.2, rump: -0.7, chest: 0.55, colors: [0x8f7b68, 0xf7f2e6] }
-  :sable => Flank { height: 1.2, rump: -0.7, chest: 0.55, colors: [0x352a28, 0x221b19] }
-  :impala => Flank { height: 0.95, rump: -0.5, chest: 0.4, colors: [0xb9632c, 0xdb9a58] }
-  :warthog => Flank { height: 0.55, rump: -0.5, chest: 0.55, colors: [0x74645c, 0x54463f] }
-  :baboon => Flank { height: 0.68, rump: -0.38, chest: 0.32, colors: [0x84703f, 0x63522e] }
+  :giraffe  => Flank { height: 2.35, rump: -0.85, chest: 0.6, colors: [0xeed49c, 0xa85c26] }
+  :zebra    => Flank { height: 1.1, rump: -0.8, chest: 0.55, colors: [0xf7f2e6, 0x221b19] }
+  :kudu     => Flank { height: 1.2, rump: -0.7, chest: 0.55, colors: [0x8f7b68, 0xf7f2e6] }
+  :sable    => Flank { height: 1.2, rump: -0.7, chest: 0.55, colors: [0x352a28, 0x221b19] }
+  :impala   => Flank { height: 0.95, rump: -0.5, chest: 0.4, colors: [0xb9632c, 0xdb9a58] }
+  :warthog  => Flank { height: 0.55, rump: -0.5, chest: 0.55, colors: [0x74645c, 0x54463f] }
+  :baboon   => Flank { height: 0.68, rump: -0.38, chest: 0.32, colors: [0x84703f, 0x63522e] }
   :hornbill => Flank { height: 0.55, rump: -0.3, chest: 0.2, colors: [0x221b19, 0x4d4645] }
-  :badger => Flank { height: 0.3, rump: -0.42, chest: 0.5, colors: [0x221b19, 0xf7f2e6] }
+  :badger   => Flank { height: 0.3, rump: -0.42, chest: 0.5, colors: [0x221b19, 0xf7f2e6] }
 }
 
 // How many of eight points along an animal's flank have its colors. `color_at` is given meters from
@@ -46,6 +46,7 @@ pub fn under_glow(found: TestColor, opacity: F64) -> TestColor {
   [r, g, b] = [(found.r, 0xff), (found.g, 0xef), (found.b, 0xb8)].map(((level, glow)) => {
     ((F64(level) - F64(glow) * opacity) / (1.0 - opacity)).round().to_int_clamped()
   }) else panic("there are three channels")
+
   TestColor { r, g, b, a: found.a }
 }
 
