@@ -200,3 +200,23 @@ test "the bird is painted on perch after perch, and all ten animals in the wood 
   for species in Species.all { expect her.tab.has_text(css(".sightings"), species.title) }
   expect Layout(her.twin).callouts.count(callout => is_on_map(her.tab, callout)) == Species.all.size
 }
+
+// She stops right under the bird's branch in woodland 21. In 33, she's in a corner where the only
+// perch is a grass stem at arm's length.
+test "a bird that's called into a tight corner perches where she can see it" {
+  set_time_limit(3m)
+  (number, frames_walked) = each((21, 45), (33, 22))
+  var her = Rambler(number)
+  for frame in 0..frames_walked + 5 {
+    her.play_frame(Intent { walk: if frame < frames_walked { 1.0 } else { 0.0 } })
+  }
+
+  her.call()
+  for _ in 0..30 {
+    her.play_frame(Intent { turn: heading_for(her.twin, her.twin.guide.pick.perch.place).turn })
+  }
+
+  her.pause()
+  expect is_bird_on_show(her.twin)
+  for size in windows { expect is_bird_painted(her, look_through(her, size)) }
+}
