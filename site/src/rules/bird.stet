@@ -2,6 +2,7 @@
 import math { pi }
 import ./perching { is_fair }
 import ./quest { Quest }
+import ./sight
 import ./vector { Pose, Vector }
 import ./woodland { Perch }
 
@@ -50,7 +51,7 @@ pub fn Bird.new(plan: Quest) -> Bird? {
 }
 
 pub spec fn Bird.is_honest(self, plan: Quest) -> Bool {
-  is_fair(plan, @pick.seen_from, @pick.perch.place)
+  is_fair(plan, @pick.seen_from, @pick.perch)
 }
 
 pub fn Bird.is_perched(self) -> Bool { @flown >= 1.0 }
@@ -154,9 +155,11 @@ pub spec fn takes_off(before: Bird, after: Bird) -> Bool {
 pub spec fn looks_after(her: Pose, plan: Quest, seconds: F64, before: Bird, after: Bird) -> Bool {
   perch = before.pick.perch.place
   distance = her.place.distance_to(perch)
+  is_seen =
+    plan.wood.is_in_view(her, perch) and sight.is_in_frame(distance, before.pick.perch.height)
   is_closer = distance < before.watch.closest - 0.5
   watch = Watch {
-    unseen: if plan.wood.is_in_view(her, perch) { 0.0 } else { before.watch.unseen + seconds },
+    unseen: if is_seen { 0.0 } else { before.watch.unseen + seconds },
     stalled: if is_closer { 0.0 } else { before.watch.stalled + seconds },
     closest: if is_closer { distance } else { before.watch.closest },
     is_called: before.watch.is_called,
@@ -168,7 +171,7 @@ pub spec fn looks_after(her: Pose, plan: Quest, seconds: F64, before: Bird, afte
   } else if not (distance > 32.0 or watch.unseen > 4.0 or watch.stalled > 8.0 or watch.is_called) {
     stays_put(before, after) and identical(after.watch, watch)
   } else if distance <= 9.0 and perching.can_lead(plan, her.place, perch) {
-    stays_put(before, after) and is_fair(plan, her.place, perch)
+    stays_put(before, after) and is_fair(plan, her.place, before.pick.perch)
   } else {
     comes_back(her.place, before, after) or perching.choose(plan, her.place, 9.0) is none
   }

@@ -2,6 +2,7 @@
 import math { tau }
 import ./ground { Cell, cell_at }
 import ./quest { Quest }
+import ./sight
 import ./vector { Vector }
 import ./woodland { Perch }
 
@@ -20,10 +21,12 @@ pub proof fn hops_shorten_near_the_nest(nearer: Int, further: Int) {
 }
 
 // The brief's rule: she can see the perch, and it lies along a walkable route to the nest.
-pub spec fn is_fair(plan: Quest, her: Vector, perch: Vector) -> Bool {
-  plan.wood.is_visible(her, perch)
-    and joins(plan, ground.beeline(her, perch), her, perch)
-    and joins(plan, plan.routes.route_from(cell_at(perch)), perch, plan.nest.perch.place)
+pub spec fn is_fair(plan: Quest, her: Vector, perch: Perch) -> Bool {
+  place = perch.place
+  plan.wood.is_visible(her, place)
+    and sight.is_in_frame(her.distance_to(place), perch.height)
+    and joins(plan, ground.beeline(her, place), her, place)
+    and joins(plan, plan.routes.route_from(cell_at(place)), place, plan.nest.perch.place)
 }
 
 // Whether she could walk this route from one place to the other.
@@ -42,7 +45,7 @@ pub fn is_progress(plan: Quest, from: Vector, to: Vector) -> Bool {
 
 // Picks the best perch within `reach` meters of her.
 pub fn choose(plan: Quest, her: Vector, reach: F64) -> Perch? {
-  claim if result is some(perch) { is_fair(plan, her, perch.place) }
+  claim if result is some(perch) { is_fair(plan, her, perch) }
 
   // The bird never lures her away from the nest, nor goes further than it was meant to.
   claim if result is some(perch) {

@@ -6,6 +6,14 @@ import ./vector { Pose, Vector }
 // screen shows more than that, whatever its shape.
 pub const view_spread = 0.45
 
+pub const eye_height = 1.6
+
+// She can't look up or down, so her view rises and falls by only this share of the distance.
+const view_slope = 0.27
+
+// Whatever is nearer than this is too close to her face to be drawn.
+const nearest_drawn = 0.45
+
 // Whatever is nearer than this may have its feet behind the caption.
 pub const nearest_in_view = 5.0
 
@@ -116,4 +124,9 @@ proof fn stays_positive(a: Int, b: Int, c: Int, part: Int, whole: Int) {
 pub fn is_ahead(pose: Pose, target: Vector) -> Bool {
   (offset, forward) = (target - pose.place, vector.along(pose.heading))
   offset.dot(forward.turned_right()).abs() <= offset.dot(forward) * view_spread
+}
+
+// Whether something at this distance and height is in the picture when she faces it.
+pub fn is_in_frame(distance: F64, height: F64) -> Bool {
+  distance >= nearest_drawn and (height - eye_height).abs() <= distance * view_slope
 }

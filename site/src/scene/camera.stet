@@ -1,9 +1,7 @@
 // How the woodland looks from her eyes, as places on the screen.
-import ../rules/sight
+import ../rules/sight { eye_height }
 import ../rules/vector { Pose, Vector }
 import ../rules/woodland
-
-pub const eye_height = 1.6
 
 // Nothing is drawn that's nearer or further than these, in meters.
 pub const near = 0.3

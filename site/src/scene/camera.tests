@@ -21,6 +21,23 @@ test "whatever the rules count as in view stands on the screen, of any shape" (
   }
 }
 
+test "a perch that the rules count as in the picture is drawn, and clear of the panels" (
+  width: Pixels,
+  height: Pixels,
+) {
+  lens = Camera(origin, F64(width), F64(height))
+  (low, high) = lens.clear_area()
+  for bearing in [-0.42, 0.0, 0.42] {
+    for distance in [0.1, 0.3, 0.45, 0.7, 1.0, 2.0, 5.0, 26.0] {
+      place = vector.along(bearing) * distance
+      for level in List.filled_by(61, i => woodland.headroom * F64(i) / 60.0) {
+        if not sight.is_in_frame(distance, level) { continue }
+        expect lens.depth_of(place) > near and low.y <= lens.pixel(place, height: level).y <= high.y
+      }
+    }
+  }
+}
+
 test "what's east of someone who faces north is on her right, and shrinks with distance" {
   lens = Camera(origin, 2000.0, 1000.0)
   expect lens.pixel(Vector { x: 2.0, y: -10.0 }).distance_to(Vector { x: 1170.0, y: 706.0 }) < 0.01

@@ -1,6 +1,7 @@
 // Everything that lies flat: the earth, the river and the shadows.
 import browser
 import ../rules/river { River }
+import ../rules/sight
 import ../rules/vector { Vector }
 import ../rules/woodland { Woodland }
 import ./camera { Camera }
@@ -93,7 +94,7 @@ fn add_shadow(pen: Pen, lens: Camera, owner: Vector, offset: F64, radius: F64) {
 // Each row of pixels shows ground at one depth, so a single gradient hazes all of it.
 fn draw_haze(pen: Pen, lens: Camera) {
   nearest = 5.0
-  rows = lens.focal * camera.eye_height / nearest
+  rows = lens.focal * sight.eye_height / nearest
   veil = pen.create_linear_gradient(0, lens.horizon, 0, lens.horizon + rows)
   veil.add_color_stop(0, css(paint.haze))
   for depth in [120.0, 80.0, 55.0, 40.0, 28.0, 18.0, 10.0] {
