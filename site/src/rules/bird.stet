@@ -123,7 +123,8 @@ pub fn Bird.check_on(edit self, plan: Quest, her: Pose, seconds: F64) {
 
   if not @is_perched() { return }
   distance = her.place.distance_to(@place())
-  @watch.note(distance, plan.wood.is_in_view(her, @place()), seconds)
+  is_seen = plan.wood.is_in_view(her, @place()) and sight.is_in_frame(distance, @pick.perch.height)
+  @watch.note(distance, is_seen, seconds)
 
   has_caught_up =
     distance < perching.shy_distance or not perching.is_progress(plan, her.place, @place())
@@ -170,7 +171,7 @@ pub spec fn looks_after(her: Pose, plan: Quest, seconds: F64, before: Bird, afte
     distance < 5.0 or not perching.is_progress(plan, her.place, perch)
   } else if not (distance > 32.0 or watch.unseen > 4.0 or watch.stalled > 8.0 or watch.is_called) {
     stays_put(before, after) and identical(after.watch, watch)
-  } else if distance <= 9.0 and perching.can_lead(plan, her.place, perch) {
+  } else if distance <= 9.0 and perching.can_lead(plan, her.place, before.pick.perch) {
     stays_put(before, after) and is_fair(plan, her.place, before.pick.perch)
   } else {
     comes_back(her.place, before, after) or perching.choose(plan, her.place, 9.0) is none
@@ -207,7 +208,7 @@ fn Bird.lead_on(edit self, plan: Quest, her: Vector) {
   // A short hop tells her that the nest is near. So where it's only that her view is poor, the bird
   // sits tight for as long as it can, in the hope of a longer one.
   is_cramped = perch != plan.nest.perch and her.distance_to(perch.place) < reach / 2.0
-  can_wait = her.distance_to(@place()) > 2.5 and perching.can_lead(plan, her, @place())
+  can_wait = her.distance_to(@place()) > 2.5 and perching.can_lead(plan, her, @pick.perch)
   if not (is_cramped and can_wait) { @take_off(Pick { perch, seen_from: her }, :leading) }
 }
 
@@ -215,7 +216,8 @@ fn Bird.double_back(edit self, plan: Quest, her: Vector) {
   claim identical(@pick, old @pick) or is_within_a_hop(plan, her, @pick.perch.place)
 
   @watch = Watch {}
-  is_at_hand = her.distance_to(@place()) <= return_reach and perching.can_lead(plan, her, @place())
+  is_at_hand =
+    her.distance_to(@place()) <= return_reach and perching.can_lead(plan, her, @pick.perch)
   if is_at_hand { return }
   perch = perching.choose(plan, her, return_reach) else return
   @times_doubled_back += 1

@@ -52,17 +52,17 @@ pub fn choose(plan: Quest, her: Vector, reach: F64) -> Perch? {
     is_progress(plan, her, perch.place) and her.distance_to(perch.place) <= reach
   }
 
-  candidates(plan, her, reach).first_where(
-    perch => her.distance_to(perch.place) <= reach and can_lead(plan, her, perch.place)
-  )
+  candidates(plan, her, reach)
+    .first_where(perch => her.distance_to(perch.place) <= reach and can_lead(plan, her, perch))
 }
 
 // Whether a bird on this perch would be a good guide. She has to be able to walk straight at it,
 // since that's what anyone who follows a bird will do.
-pub fn can_lead(plan: Quest, her: Vector, perch: Vector) -> Bool {
-  is_progress(plan, her, perch)
-    and plan.wood.ground.can_walk(ground.beeline(her, perch))
-    and plan.wood.is_visible(her, perch)
+pub fn can_lead(plan: Quest, her: Vector, perch: Perch) -> Bool {
+  is_progress(plan, her, perch.place)
+    and sight.is_in_frame(her.distance_to(perch.place), perch.height)
+    and plan.wood.ground.can_walk(ground.beeline(her, perch.place))
+    and plan.wood.is_visible(her, perch.place)
 }
 
 // The perches to try, best first. The one at the nest beats all the others. The last resort is the
@@ -74,7 +74,9 @@ fn candidates(plan: Quest, her: Vector, reach: F64) -> List<Perch> {
     distance > shy_distance + 1.0 and gain(plan, her, perch.place) > 0.7 * distance
   })
 
-  route = plan.routes.steps_from(cell_at(her), 6).map(cell => Perch { place: cell.middle() })
+  // These may be at arm's length, where she'd see only what's near the level of her eyes.
+  route = plan.routes.steps_from(cell_at(her), 6)
+    .map(cell => Perch { place: cell.middle(), height: sight.eye_height - 0.1 })
   [plan.nest.perch] + ahead.sorted_by(perch => -appeal(plan, her, perch)) + route.reversed()
 }
 

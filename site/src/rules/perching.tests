@@ -38,3 +38,10 @@ test "wherever she gets to, there's a perch to pick" {
     if plan.length_from(her) is not none { expect choose(plan, her, 9.0) is not none }
   }
 }
+
+test "it takes the nest's branch from close by, but not while she's standing under it" {
+  plan = growth.grow(15)
+  branch = plan.nest.perch
+  expect choose(plan, branch.place + Vector { x: 0.4 }, 9.0) is none
+  expect choose(plan, branch.place.toward(plan.nest.tree, -0.25), 9.0) == branch
+}
