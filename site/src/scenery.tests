@@ -220,3 +220,22 @@ test "a bird that's called into a tight corner perches where she can see it" {
   expect is_bird_on_show(her.twin)
   for size in windows { expect is_bird_painted(her, look_through(her, size)) }
 }
+
+// In woodland 394 she stops to look at the elephant from just behind a low branch.
+test "an animal isn't hidden by a branch as it goes into the journal" {
+  set_time_limit(3m)
+  var her = Rambler(394)
+  while not her.twin.notes.sightings.any(seen => seen.animal.species == :elephant) {
+    her.play_frame(sightseeing(her.twin))
+  }
+
+  her.pause()
+  lens = look_through(her, (1280, 800))
+  elephant = her.twin.notes.sightings[her.twin.notes.sightings.size - 1].place()
+  body = [1.4, 1.8, 2.2].flat_map(
+    height => [-15.0, 0.0, 15.0].map(aside => lens.pixel(elephant, height: height) + at(aside, 0.0))
+  )
+
+  // At this distance its hide is a pale gray, with about 170 of red. Bark has under 100.
+  expect body.count(pixel => color_seen(her.tab, pixel).r < 130) == 0
+}
