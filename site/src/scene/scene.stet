@@ -53,7 +53,7 @@ pub fn Painter.draw(self, pen: Pen, lens: Camera, trip: Outing, clock: F64) {
         shape.stand(pen, lens, obstacle.place, size: obstacle.size)
         if obstacle.kind == :baobab { hive.draw(pen, lens, obstacle.place, clock) }
       }
-      :perch(perch) => twigs.draw(pen, lens, perch, twigs.presence(perch, trip.guide))
+      :perch(perch) => twigs.draw(pen, lens, perch, trip)
       :animal(animal) => @animals.draw(pen, lens, animal, trip.seconds)
       :bird => @bird.draw(pen, lens, trip, clock)
       :tuft(tuft) => {

@@ -21,37 +21,46 @@ pub fn in_sight(lens: Camera, trip: Outing) -> List<Perch> {
     + [trip.guide.takeoff, trip.guide.pick.perch].filter(perch => perch.support == :grass)
 }
 
-// How solid a perch looks. A stem fades in as the bird flies to it, and out as it leaves.
-pub fn presence(perch: Perch, guide: Bird) -> F64 {
+// A stroke of the pen, in pixels.
+data Stick { width: F64, joints: List<Vector> }
+
+pub fn draw(pen: Pen, lens: Camera, perch: Perch, trip: Outing) {
+  hazy = paint.haziness(lens.depth_of(perch.place))
+  color = css(if perch.support == :grass { 0x8d7430 } else { 0x5f483b }, hazy: hazy)
+  pen.global_alpha = opacity(lens, perch, trip)
+  for stick in sticks(lens, perch) { stroke_line(pen, stick.joints, color, stick.width) }
+  pen.global_alpha = 1
+}
+
+// She brushes a twig aside when she's right upon it.
+fn opacity(lens: Camera, perch: Perch, trip: Outing) -> F64 {
+  depth = lens.depth_of(perch.place)
+  presence(perch, trip.guide) * min((reach - depth) / 6.0, depth - 0.8).clamp(0.0, 1.0)
+}
+
+// A stem fades in as the bird flies to it, and out as it leaves.
+fn presence(perch: Perch, guide: Bird) -> F64 {
   if perch.support != :grass { return 1.0 }
   if perch == guide.pick.perch { guide.flown } else { 1.0 - guide.flown }
 }
 
-pub fn draw(pen: Pen, lens: Camera, perch: Perch, solidity: F64) {
-  depth = lens.depth_of(perch.place)
-  (top, scale) = (lens.pixel(perch.place, height: perch.height), lens.focal / depth)
-  color =
-    css(if perch.support == :grass { 0x8d7430 } else { 0x5f483b }, hazy: paint.haziness(depth))
+fn sticks(lens: Camera, perch: Perch) -> List<Stick> {
+  top = lens.pixel(perch.place, height: perch.height)
+  scale = lens.focal / lens.depth_of(perch.place)
   side = if paint.noise(perch.place.x, perch.place.y) < 0.5 { -scale } else { scale }
-
-  // She brushes a twig aside when she's right upon it.
-  pen.global_alpha = solidity * min((reach - depth) / 6.0, depth - 0.8).clamp(0.0, 1.0)
-  for (width, joints) in strokes(perch) {
-    stroke_line(
-      pen,
-      joints.map(joint => top + at(joint.x * side, -joint.y * scale)),
-      color,
-      width * scale,
-    )
-  }
+  var found = strokes(perch).map(((width, joints)) => Stick {
+    width: width * scale,
+    joints: joints.map(joint => top + at(joint.x * side, -joint.y * scale)),
+  })
 
   if perch.support is :branch(trunk) and lens.depth_of(trunk) > 1.0 {
+    root = lens.pixel(trunk, height: perch.height - 0.65)
     elbow = lens.pixel(trunk.toward(perch.place, 0.55), height: perch.height - 0.42)
-    stroke_line(pen, [lens.pixel(trunk, height: perch.height - 0.65), elbow], color, 0.085 * scale)
-    stroke_line(pen, [elbow, top], color, 0.05 * scale)
+    found.push(Stick { width: 0.085 * scale, joints: [root, elbow] })
+    found.push(Stick { width: 0.05 * scale, joints: [elbow, top] })
   }
 
-  pen.global_alpha = 1
+  found
 }
 
 // The width and the joints of each stroke, in meters from where the bird's feet go.
