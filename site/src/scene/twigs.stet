@@ -4,12 +4,18 @@ import ../rules/bird { Bird }
 import ../rules/outing { Outing }
 import ../rules/vector { Vector }
 import ../rules/woodland { Perch }
+import ./area { Area }
 import ./camera { Camera }
+import ./fauna
+import ./honeyguide
 import ./paint { Pen, css, stroke_line }
 import ./picture { at }
 
 // Twigs fade from sight at this many meters, which is beyond any perch that the bird picks.
 const reach = 36.0
+
+// The opacity of a twig that's in front of the bird or an animal.
+const faintest = 0.2
 
 // There's grass everywhere, so a tall stem is drawn only where the bird uses one.
 pub fn in_sight(lens: Camera, trip: Outing) -> List<Perch> {
@@ -35,7 +41,38 @@ pub fn draw(pen: Pen, lens: Camera, perch: Perch, trip: Outing) {
 // She brushes a twig aside when she's right upon it.
 fn opacity(lens: Camera, perch: Perch, trip: Outing) -> F64 {
   depth = lens.depth_of(perch.place)
-  presence(perch, trip.guide) * min((reach - depth) / 6.0, depth - 0.8).clamp(0.0, 1.0)
+  nearness = min((reach - depth) / 6.0, depth - 0.8).clamp(0.0, 1.0)
+  presence(perch, trip.guide) * nearness
+    * (faintest + (1.0 - faintest) * clearance(lens, perch, trip))
+}
+
+// The rules take twigs to hide nothing, so a twig fades as it comes in front of the bird, or of an
+// animal that's in range. This runs from 0 when it's there to 1 when it's well clear.
+fn clearance(lens: Camera, perch: Perch, trip: Outing) -> F64 {
+  (depth, bird) = (lens.depth_of(perch.place), trip.guide.place())
+  twig = area.around(sticks(lens, perch).flat_map(stick => stick.joints))
+  margin = 0.04 * lens.focal
+  var least = 1.0
+  if lens.depth_of(bird) > depth {
+    feet = lens.pixel(bird, height: trip.guide.height())
+    size = honeyguide.size_at(lens, lens.depth_of(bird))
+    least = min(least, twig.gap_to(standing_on(feet, at(1.2, 0.8) * size)) / margin)
+  }
+
+  for animal in trip.plan.wood.animals {
+    (place, species) = (animal.place_at(trip.seconds), animal.species)
+    if lens.depth_of(place) <= depth { continue }
+    size = at(2.0 * species.reach, fauna.height_of(species)) * (lens.focal / lens.depth_of(place))
+    out_of_range = lens.pose.place.distance_to(place) - species.range
+    least =
+      min(least, max(twig.gap_to(standing_on(lens.pixel(place), size)) / margin, out_of_range))
+  }
+
+  max(least, 0.0)
+}
+
+fn standing_on(feet: Vector, size: Vector) -> Area {
+  Area { middle: feet - at(0.0, size.y / 2.0), half: size / 2.0 }
 }
 
 // A stem fades in as the bird flies to it, and out as it leaves.

@@ -2,8 +2,6 @@ import random
 import ../rules/growth
 import ../rules/sighting { Sighting }
 import ../rules/vector { Pose }
-import ./fauna
-import ./honeyguide
 
 fn covers(stick: Stick, pixel: Vector) -> Bool {
   List
