@@ -1,6 +1,7 @@
 import test_tabs { BrowserTab, TestColor, css, role, wait }
 import ./map/layout { Layout }
 import ./player { hold, set_out, text_of }
+import ./rambler { Rambler, heading_for }
 import ./rules/growth
 import ./rules/outing { Outing }
 import ./rules/vector { Vector }
@@ -39,8 +40,7 @@ fn play_through(tab: BrowserTab) -> Outing {
 
 // How many of these points on the map's sheet have this color.
 fn count_inked(tab: BrowserTab, points: [Vector], ink: TestColor) -> Int {
-  scale = tab.bounding_box(css("#map")).width / layout.sheet_width
-  points.count(point => tab.color_at(css("#map"), point.x * scale, point.y * scale) == ink)
+  colors_on_map(tab, points).count(color => color == ink)
 }
 
 test "a whole outing ends at the bees, with a true map, journal and figures" {
@@ -67,6 +67,48 @@ test "a whole outing ends at the bees, with a true map, journal and figures" {
   expect count_inked(tab, sheet.her_path[60..80], her_ink) >= 5
   expect count_inked(tab, sheet.bird_path[60..80], bird_ink) >= 14
   expect count_inked(tab, sheet.callouts.map(callout => callout.seen_at), pencil_ink) == seen.size
+}
+
+// Follows the bird in woodland 25, which leads north and ends at the top left of the map. She stops
+// at the bees, or after this many seconds.
+fn follow_north(seconds: F64) -> Rambler {
+  var her = Rambler(25)
+  while not her.twin.is_nest_found and her.twin.seconds < seconds {
+    her.play_frame(heading_for(her.twin, her.twin.guide.pick.perch.place))
+  }
+
+  her.pause()
+  her.resume()
+  her.tab.resize(1280, 800)
+  her
+}
+
+fn colors_on_map(tab: BrowserTab, points: [Vector]) -> List<TestColor> {
+  scale = tab.bounding_box(css("#map")).width / layout.sheet_width
+  points.map(point => tab.color_at(css("#map"), point.x * scale, point.y * scale))
+}
+
+test "nothing is written through the map's title" {
+  set_time_limit(5m)
+  tab = follow_north(200.0).tab
+  tab.click("Sketch the map")
+  between_its_lines = List.filled_by(150, i => Vector { x: 50.0 + 2.0 * F64(i), y: 92.0 })
+  expect colors_on_map(tab, between_its_lines).count(color => color.r < 150) == 0
+}
+
+test "nothing is written over the bird's path when she turns back" {
+  set_time_limit(3m)
+  her = follow_north(10.0)
+  give_up(her.tab)
+
+  // The line is broken on purpose by the ring at each perch, and by the dot where she stopped.
+  sheet = Layout(her.twin)
+  marks = sheet.perches + sheet.her_path[sheet.her_path.size - 1..]
+  line = sheet.bird_path.filter(point => marks.all(mark => mark.distance_to(point) > 9.0))
+  expect line.size > 20
+
+  // The line is thin, so a pixel may have a little of the paper's color in it.
+  expect colors_on_map(her.tab, line).filter(color => color.r < 200 or color.g > 110) == []
 }
 
 test "heading home early asks first, and the clock stops while she decides" {
