@@ -4,8 +4,10 @@ import test_tabs { BrowserTab, wait }
 import ./player { set_out, text_of }
 import ./rules/growth
 import ./rules/outing { Outing }
-import ./rules/vector { Vector }
+import ./rules/sighting { Sighting }
+import ./rules/vector { Pose, Vector }
 import ./rules/walker { Intent }
+import ./rules/wildlife { Animal }
 import ./words
 
 // One long wait is much quicker than many short ones, so the page lags until a key changes.
@@ -36,6 +38,27 @@ pub fn heading_for(trip: Outing, place: Vector) -> Intent {
     walk: if turn.abs() < 0.5 { 1.0 } else { 0.0 },
     turn: if turn.abs() > 0.25 { turn.sign() } else { 0.0 },
   }
+}
+
+pub fn is_in_view(animal: Animal, trip: Outing, pose: Pose) -> Bool {
+  Sighting { animal, pose, bird: trip.guide.place(), seconds: trip.seconds }.is_real(trip.plan.wood)
+}
+
+// She follows the bird, but stops to look at any new animal that she could see by turning. She
+// looks for a second more than it takes, since the page's clock rounds differently from the twin's.
+pub fn sightseeing(trip: Outing) -> Intent {
+  here = trip.her.pose.place
+  for animal in trip.plan.wood.animals {
+    is_done =
+      trip.notes.sightings.any(seen => seen.animal == animal and seen.seconds + 1.0 < trip.seconds)
+    if is_done { continue }
+    place = animal.place_at(trip.seconds)
+    if is_in_view(animal, trip, Pose { place: here, heading: (place - here).bearing() }) {
+      return Intent { turn: heading_for(trip, place).turn }
+    }
+  }
+
+  heading_for(trip, trip.guide.pick.perch.place)
 }
 
 pub fn Rambler.play_frame(edit self, intent: Intent) {

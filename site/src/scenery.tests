@@ -1,11 +1,10 @@
 import test_tabs { BoundingBox, BrowserTab, TestColor, css, wait }
 import ./map/layout { Callout, Layout }
 import ./player { hold, set_out }
-import ./rambler { Rambler, heading_for }
+import ./rambler { Rambler, heading_for, is_in_view, sightseeing }
 import ./rules/growth
 import ./rules/outing { Outing }
-import ./rules/sighting { Sighting }
-import ./rules/vector { Pose, Vector }
+import ./rules/vector { Vector }
 import ./rules/walker { Intent }
 import ./rules/wildlife { Animal, Species }
 import ./scene/fauna
@@ -108,27 +107,6 @@ fn is_animal_painted(her: Rambler, lens: Camera, animal: Animal) -> Bool {
 
     marks >= 6
   })
-}
-
-fn is_in_view(animal: Animal, trip: Outing, pose: Pose) -> Bool {
-  Sighting { animal, pose, bird: trip.guide.place(), seconds: trip.seconds }.is_real(trip.plan.wood)
-}
-
-// She follows the bird, but stops to look at any new animal that she could see by turning. She
-// looks for a second more than it takes, since the page's clock rounds differently from the twin's.
-fn sightseeing(trip: Outing) -> Intent {
-  here = trip.her.pose.place
-  for animal in trip.plan.wood.animals {
-    is_done =
-      trip.notes.sightings.any(seen => seen.animal == animal and seen.seconds + 1.0 < trip.seconds)
-    if is_done { continue }
-    place = animal.place_at(trip.seconds)
-    if is_in_view(animal, trip, Pose { place: here, heading: (place - here).bearing() }) {
-      return Intent { turn: heading_for(trip, place).turn }
-    }
-  }
-
-  heading_for(trip, trip.guide.pick.perch.place)
 }
 
 fn is_bird_on_show(trip: Outing) -> Bool {

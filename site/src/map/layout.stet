@@ -4,6 +4,8 @@ import ../rules/outing { Outing }
 import ../rules/sighting { Sighting }
 import ../rules/vector { Vector }
 import ../rules/wildlife { Species }
+import ../scene/area { Area }
+import ../scene/picture { at }
 
 pub const sheet_width = 1000.0
 
@@ -14,6 +16,13 @@ const inner_width = 680.0
 const least_span = 70.0
 
 const sheet_middle = Vector { x: 500.0, y: 505.0 }
+
+// What every sheet has: its title, its compass, and its key with the scale.
+const furniture = [
+  Area { middle: at(450.0, 84.0), half: at(400.0, 35.0) },
+  Area { middle: at(920.0, 82.0), half: at(14.0, 38.0) },
+  Area { middle: at(415.0, 938.0), half: at(360.0, 16.0) },
+]
 
 // `scale` is how many units of the sheet stand for a meter.
 pub data Frame { middle: Vector, scale: F64 }
@@ -28,6 +37,27 @@ pub fn Frame.bar_meters(self) -> F64 {
 // An animal is marked at `seen_at`, and its picture goes wherever there's room nearby.
 pub data Callout { species: Species, seen_at: Vector, picture_at: Vector }
 
+// The picture, with the animal's name under it.
+pub fn Callout.area(self) -> Area {
+  Area {
+    middle: @picture_at,
+    half: at(max(text_width(@species.title, name_size) / 2.0, 46.0), 46.0),
+  }
+}
+
+// The words that name a place on the map.
+pub data Label { text: Text, middle: Vector }
+
+pub fn Label.area(self) -> Area {
+  Area { middle: @middle, half: at(text_width(@text, label_size) / 2.0, 13.0) }
+}
+
+pub const name_size = 17
+pub const label_size = 22
+
+// The room that some words are given. In a wider typeface, they're squeezed to fit.
+pub fn text_width(text: Str, size: Int) -> F64 { 0.5 * F64(text.char_count() * size) }
+
 // All of these are points on the sheet.
 pub data Layout {
   frame: Frame,
@@ -36,7 +66,18 @@ pub data Layout {
   perches: List<Vector>,
   // She can't map a nest that she didn't find.
   nest: Vector?,
+  labels: List<Label> = [],
   callouts: List<Callout> = [],
+}
+
+// The room that's taken by all but the paths. The nest's baobab comes first, if it's there.
+pub fn Layout.areas(self) -> List<Area> {
+  var taken = List<Area>()
+  if @nest is some(nest) {
+    taken.push(Area { middle: nest - at(0.0, 12.0), half: at(36.0, 32.0) })
+  }
+
+  taken + furniture + @labels.map(label => label.area()) + @callouts.map(callout => callout.area())
 }
 
 pub fn Layout.new(trip: Outing) -> Layout {
@@ -66,6 +107,7 @@ pub fn Layout.new(trip: Outing) -> Layout {
     nest: if trip.is_nest_found { frame.point(trip.plan.nest.tree) } else { none },
   }
 
+  sheet.labels = sheet.labels_for_ends()
   for sighting in trip.notes.sightings {
     seen_at = frame.point(sighting.place())
     picture_at = sheet.room_near(seen_at)
@@ -91,6 +133,28 @@ fn frame_round(trip: Outing) -> Frame {
 
   span = max(max(high.x - low.x, high.y - low.y), least_span)
   Frame { middle: low.toward(high, 0.5), scale: inner_width / span }
+}
+
+// Each label goes on the side that's away from the rest of the walk.
+fn Layout.labels_for_ends(self) -> List<Label> {
+  (start, end) = (@her_path[0], @her_path[@her_path.size - 1])
+  is_northward = end.y < start.y
+  var labels: List<Label> = [
+    Label { text: "Set out", middle: start + at(0.0, if is_northward { 24.0 } else { -22.0 }) },
+  ]
+  if @nest is some(nest) {
+    labels.push(Label {
+      text: "The bees!",
+      middle: nest + at(0.0, if is_northward { -60.0 } else { 38.0 }),
+    })
+  } else if end.distance_to(start) > 60.0 {
+    labels.push(Label {
+      text: "Turned back",
+      middle: end + at(0.0, if is_northward { -22.0 } else { 24.0 }),
+    })
+  }
+
+  labels
 }
 
 fn Layout.room_near(self, point: Vector) -> Vector {

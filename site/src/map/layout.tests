@@ -1,3 +1,4 @@
+import ../rambler { heading_for, sightseeing }
 import ../rules/growth
 import ../rules/stage { bare_woodland, follow_to_nest, quest_north, spot }
 import ../rules/walker { Intent }
@@ -45,5 +46,35 @@ test "the paths and the animals are on the sheet after a ramble, or after no ste
   animals = sheet.callouts.flat_map(callout => [callout.seen_at, callout.picture_at])
   for point in sheet.her_path + sheet.bird_path + sheet.perches + animals {
     expect 80.0 < point.x < 920.0 and 140.0 < point.y < 870.0
+  }
+}
+
+type Walk = to_the_nest | turning_back | there_and_back
+
+fn outing_in(number: Int, walk: Walk) -> Outing {
+  var trip = Outing(growth.grow(number))
+  deadline = if walk == :turning_back { F64(5 + number * 3) } else { 200.0 }
+  while not trip.is_nest_found and trip.seconds < deadline { trip.advance(sightseeing(trip), 0.1) }
+  if walk == :there_and_back {
+    for _ in 0..300 { trip.advance(heading_for(trip, trip.plan.start), 0.1) }
+  }
+
+  trip
+}
+
+test "no words or pictures lie over each other, a path, or the spot where an animal was seen" {
+  set_time_limit(3m)
+  sheet = Layout(outing_in(each(1..=30), each(Walk.all)))
+  areas = sheet.areas()
+  for i, taken in areas {
+    expect areas[..i].all(other => other.gap_to(taken) >= 0.0)
+    offset = taken.middle - at(500.0, 500.0)
+    expect offset.x.abs() + taken.half.x < 476.0 and offset.y.abs() + taken.half.y < 476.0
+  }
+
+  // The paths do lead up to the baobab.
+  lettered = sheet.labels.map(label => label.area()) + sheet.callouts.map(callout => callout.area())
+  for point in sheet.her_path + sheet.bird_path + sheet.callouts.map(callout => callout.seen_at) {
+    expect lettered.all(taken => taken.gap_to(Area { middle: point }) > 0.0)
   }
 }

@@ -3,6 +3,7 @@ import browser
 import ../rules/vector { Vector }
 import ../scene/paint { Pen, noise }
 import ../scene/picture { at }
+import ./layout
 
 // Draws a slightly unsteady line through the points.
 pub fn line(pen: Pen, points: [Vector], color: Str = paint.ink, width: F64 = 1.4) {
@@ -24,7 +25,8 @@ pub fn write(pen: Pen, text: Str, place: Vector, size: Int = 19, align: CanvasTe
   pen.text_align = align
   pen.stroke_style = paint.paper
   pen.line_width = 6
-  pen.stroke_text(text, place.x, place.y)
+  room = layout.text_width(text, size)
+  pen.stroke_text(text, place.x, place.y, max_width: room)
   pen.fill_style = paint.ink
-  pen.fill_text(text, place.x, place.y)
+  pen.fill_text(text, place.x, place.y, max_width: room)
 }

@@ -7,7 +7,7 @@ import ../scene/paint { Pen, fill_oval, noise }
 import ../scene/picture { at }
 import ../words
 import ./landmarks
-import ./layout { Frame, Layout, sheet_width }
+import ./layout { Frame, Label, Layout, sheet_width }
 import ./pencil { write }
 
 const her_ink = "#24476b"
@@ -22,6 +22,10 @@ pub fn draw(pen: Pen, trip: Outing, title: Str) {
   claim draw_animals(sheet: Layout(trip)) called and draw_animals.calls.size == 1
   claim never uses menagerie.draw_portrait except [draw_animals]
 
+  // However crowded the sheet is, no animal or label is drawn over a path.
+  claim before draw_animals(_, _) { draw_her_path never called and draw_bird_path never called }
+  claim before draw_labels(_, _) { draw_her_path never called and draw_bird_path never called }
+
   sheet = Layout(trip)
   density = F64(pen.canvas.width) / sheet_width
   pen.set_transform(density, 0, 0, density, 0, 0)
@@ -35,7 +39,8 @@ pub fn draw(pen: Pen, trip: Outing, title: Str) {
   draw_her_path(pen, sheet.her_path)
   draw_bird_path(pen, sheet.bird_path, sheet.perches)
   draw_animals(pen, sheet)
-  draw_ends(pen, sheet)
+  draw_ends(pen, sheet.her_path)
+  draw_labels(pen, sheet.labels)
 
   write(pen, title, at(56.0, 84.0), size: 38, align: :left)
   write(pen, "as the honeyguide showed it to me", at(58.0, 113.0), align: :left)
@@ -83,18 +88,12 @@ fn draw_nest(pen: Pen, middle: Vector) {
   fill_oval(pen, middle, 4.0, 6.0, "#f6bd3c")
 }
 
-fn draw_ends(pen: Pen, sheet: Layout) {
-  (start, end) = (sheet.her_path[0], sheet.her_path[sheet.her_path.size - 1])
-  for point in [start, end] { fill_oval(pen, point, 6.5, 6.5, her_ink) }
+fn draw_ends(pen: Pen, path: [Vector]) {
+  for point in [path[0], path[path.size - 1]] { fill_oval(pen, point, 6.5, 6.5, her_ink) }
+}
 
-  // Each label goes on the side that's away from the rest of the walk.
-  is_northward = end.y < start.y
-  write(pen, "Set out", start + at(0.0, if is_northward { 30.0 } else { -16.0 }), size: 22)
-  if sheet.nest is some(nest) {
-    write(pen, "The bees!", nest + at(0.0, if is_northward { -54.0 } else { 44.0 }), size: 24)
-  } else if end.distance_to(start) > 60.0 {
-    write(pen, "Turned back", end + at(0.0, if is_northward { -16.0 } else { 30.0 }), size: 22)
-  }
+fn draw_labels(pen: Pen, labels: [Label]) {
+  for label in labels { write(pen, label.text, label.middle + at(0.0, 6.0), size: layout.label_size) }
 }
 
 fn draw_animals(pen: Pen, sheet: Layout) {
@@ -108,7 +107,7 @@ fn draw_animals(pen: Pen, sheet: Layout) {
 
   for callout in sheet.callouts {
     menagerie.draw_portrait(pen, callout.species, callout.picture_at - at(0.0, 5.0), 58.0)
-    write(pen, callout.species.title, callout.picture_at + at(0.0, 40.0), size: 17)
+    write(pen, callout.species.title, callout.picture_at + at(0.0, 40.0), size: layout.name_size)
     fill_oval(pen, callout.seen_at, 3.5, 3.5, paint.ink)
   }
 }
