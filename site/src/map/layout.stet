@@ -56,7 +56,7 @@ pub const name_size = 17
 pub const label_size = 22
 
 // The room that some words are given. In a wider typeface, they're squeezed to fit.
-pub fn text_width(text: Str, size: Int) -> F64 { 0.5 * F64(text.char_count() * size) }
+pub fn text_width(text: Str, size: Int) -> F64 { F64((text.char_count() + 1) * size) / 2.0 }
 
 // All of these are points on the sheet.
 pub data Layout {
@@ -70,7 +70,7 @@ pub data Layout {
   callouts: List<Callout> = [],
 }
 
-// The room that's taken by all but the paths. The nest's baobab comes first, if it's there.
+// The room that's taken by all but the paths.
 pub fn Layout.areas(self) -> List<Area> {
   var taken = List<Area>()
   if @nest is some(nest) {
@@ -107,11 +107,19 @@ pub fn Layout.new(trip: Outing) -> Layout {
     nest: if trip.is_nest_found { frame.point(trip.plan.nest.tree) } else { none },
   }
 
-  sheet.labels = sheet.labels_for_ends()
+  spots =
+    sheet.her_path + sheet.bird_path + trip.notes.sightings.map(seen => frame.point(seen.place()))
+  for label in sheet.named_places() {
+    // A label has no line to lead to its place, so it has to stay close.
+    middle = sheet.room_for(label.area(), spots, 120.0)
+    sheet.labels.push(Label { text: label.text, middle })
+  }
+
   for sighting in trip.notes.sightings {
     seen_at = frame.point(sighting.place())
-    picture_at = sheet.room_near(seen_at)
-    sheet.callouts.push(Callout { species: sighting.animal.species, seen_at, picture_at })
+    callout = Callout { species: sighting.animal.species, seen_at, picture_at: seen_at }
+    picture_at = sheet.room_for(callout.area(), spots, 360.0)
+    sheet.callouts.push(Callout { ..callout, picture_at })
   }
 
   sheet
@@ -125,57 +133,49 @@ spec fn marks(callouts: [Callout], sightings: [Sighting], frame: Frame) -> Bool 
 }
 
 fn frame_round(trip: Outing) -> Frame {
-  var low = trip.plan.start, high = trip.plan.start
-  for place in trip.her_path + trip.bird_path + trip.notes.sightings.map(seen => seen.place()) {
-    low = Vector { x: min(low.x, place.x), y: min(low.y, place.y) }
-    high = Vector { x: max(high.x, place.x), y: max(high.y, place.y) }
-  }
-
-  span = max(max(high.x - low.x, high.y - low.y), least_span)
-  Frame { middle: low.toward(high, 0.5), scale: inner_width / span }
+  var places = trip.her_path + trip.bird_path + trip.notes.sightings.map(seen => seen.place())
+  if trip.is_nest_found { places.push(trip.plan.nest.tree) }
+  bounds = area.around(places)
+  span = max(2.0 * max(bounds.half.x, bounds.half.y), least_span)
+  Frame { middle: bounds.middle, scale: inner_width / span }
 }
 
-// Each label goes on the side that's away from the rest of the walk.
-fn Layout.labels_for_ends(self) -> List<Label> {
+// The places that get a label, and their words.
+fn Layout.named_places(self) -> List<Label> {
   (start, end) = (@her_path[0], @her_path[@her_path.size - 1])
-  is_northward = end.y < start.y
-  var labels: List<Label> = [
-    Label { text: "Set out", middle: start + at(0.0, if is_northward { 24.0 } else { -22.0 }) },
-  ]
+  var named: List<Label> = [Label { text: "Set out", middle: start }]
   if @nest is some(nest) {
-    labels.push(Label {
-      text: "The bees!",
-      middle: nest + at(0.0, if is_northward { -60.0 } else { 38.0 }),
-    })
+    named.push(Label { text: "The bees!", middle: nest })
   } else if end.distance_to(start) > 60.0 {
-    labels.push(Label {
-      text: "Turned back",
-      middle: end + at(0.0, if is_northward { -22.0 } else { 24.0 }),
-    })
+    named.push(Label { text: "Turned back", middle: end })
   }
 
-  labels
+  named
 }
 
-fn Layout.room_near(self, point: Vector) -> Vector {
-  choices = [58.0, 85.0, 120.0, 160.0].flat_map(
-    radius => List.filled_by(16, i => point + vector.along(tau * F64(i) / 16.0) * radius)
+// The nearest place to move an area to, where it covers as little as can be. `spots` are the points
+// to keep clear.
+fn Layout.room_for(self, wanted: Area, spots: [Vector], furthest: F64) -> Vector {
+  taken = @areas()
+  radii = List.filled_by(20, i => 25.0 * 1.15.powi(i))
+  choices = radii
+    .filter(radius => radius <= furthest)
+    .flat_map(
+      radius => List.filled_by(16, i => wanted.middle + vector.along(tau * F64(i) / 16.0) * radius)
+    )
+  best = choices.min_by(
+    middle => 1000.0 * crowding(Area { ..wanted, middle }, taken, spots)
+      + middle.distance_to(wanted.middle)
   )
-  choices.min_by(choice => 10.0 * @crowding(choice) + choice.distance_to(point)) else point
+  best else panic("there's always a choice")
 }
 
-// How far a picture here would intrude on the paths, the other pictures and the margins.
-fn Layout.crowding(self, point: Vector) -> F64 {
-  pictures = @callouts.map(callout => callout.picture_at) + [@her_path[0], @nest else @her_path[0]]
-  offset = point - sheet_middle
-  intrusion(point, @her_path, 58.0)
-    + intrusion(point, @bird_path, 58.0)
-    + intrusion(point, pictures, 110.0)
-    + max(offset.x.abs() - 400.0, 0.0)
-    + max(offset.y.abs() - 340.0, 0.0)
-}
-
-fn intrusion(point: Vector, others: [Vector], room: F64) -> F64 {
-  nearest = others.map(other => other.distance_to(point)).min() else room
-  max(room - nearest, 0.0)
+// How far an area would intrude on the other areas, the spots and the margins.
+fn crowding(choice: Area, taken: [Area], spots: [Vector]) -> F64 {
+  nearest_spot = spots.map(spot => choice.gap_to(Area { middle: spot })).min() else 0.0
+  offset = choice.middle - sheet_middle
+  taken.sum(other => max(2.0 - choice.gap_to(other), 0.0))
+    + max(8.0 - nearest_spot, 0.0)
+    + max(offset.x.abs() + choice.half.x - 450.0, 0.0)
+    + max(offset.y.abs() + choice.half.y - 400.0, 0.0)
 }

@@ -11,12 +11,12 @@ test "a walk due north goes up the sheet, and an animal to its east is on the ri
   follow_to_nest(edit trip)
   sheet = Layout(trip)
 
-  // The bird's last perch is 130 meters from her start, and that fills 680 units.
-  expect sheet.frame.scale.is_near(5.23, 0.04) and sheet.frame.bar_meters() == 20.0
-  expect sheet.her_path[0].y.is_near(845.0, 0.1) and sheet.perches[0].y.is_near(800.0, 1.0)
-  expect (sheet.nest?.y else 0.0).is_near(144.0, 5.0)
+  // The nest is 134 meters from her start, and that fills 680 units.
+  expect sheet.frame.scale.is_near(5.07, 0.04) and sheet.frame.bar_meters() == 20.0
+  expect sheet.her_path[0].y.is_near(845.0, 0.1) and sheet.perches[0].y.is_near(801.6, 1.0)
+  expect (sheet.nest?.y else 0.0).is_near(165.0, 0.1)
   expect sheet.callouts.map(callout => callout.species) == [Species.zebra]
-  expect (sheet.callouts[0].seen_at - sheet.her_path[0]).distance_to(Vector { x: 52.0, y: -314.0 })
+  expect (sheet.callouts[0].seen_at - sheet.her_path[0]).distance_to(Vector { x: 51.0, y: -304.0 })
     < 8.0
 }
 
@@ -64,7 +64,10 @@ fn outing_in(number: Int, walk: Walk) -> Outing {
 
 test "no words or pictures lie over each other, a path, or the spot where an animal was seen" {
   set_time_limit(3m)
-  sheet = Layout(outing_in(each(1..=30), each(Walk.all)))
+
+  // In the last three woodlands, the tenth animal or the nest's label is short of room.
+  numbers = List.filled_by(30, i => i + 1) + [78, 143, 354]
+  sheet = Layout(outing_in(each(numbers), each(Walk.all)))
   areas = sheet.areas()
   for i, taken in areas {
     expect areas[..i].all(other => other.gap_to(taken) >= 0.0)

@@ -36,11 +36,11 @@ pub fn draw(pen: Pen, trip: Outing, title: Str) {
   landmarks.draw(pen, trip, sheet.frame)
   if sheet.nest is some(nest) { draw_nest(pen, nest) }
   paint.stroke_line(pen, sheet.her_path, paint.paper, 11.0)
+  draw_animals(pen, sheet)
+  draw_labels(pen, sheet.labels)
   draw_her_path(pen, sheet.her_path)
   draw_bird_path(pen, sheet.bird_path, sheet.perches)
-  draw_animals(pen, sheet)
   draw_ends(pen, sheet.her_path)
-  draw_labels(pen, sheet.labels)
 
   write(pen, title, at(56.0, 84.0), size: 38, align: :left)
   write(pen, "as the honeyguide showed it to me", at(58.0, 113.0), align: :left)
