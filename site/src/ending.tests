@@ -153,3 +153,11 @@ test "the next outing starts afresh, in the same woodland or a new one" {
   wait(600ms)
   expect text_of(tab, "#walked") == "3 m"
 }
+
+test "on a phone that's held sideways, the outing ends with its map on the screen" {
+  tab = set_out()
+  tab.resize(844, 390)
+  give_up(tab)
+  map = tab.bounding_box(css("#map"))
+  expect map.y >= 0.0 and map.y + map.height <= 390.0
+}
