@@ -1,6 +1,6 @@
 import test_tabs { BrowserTab, TestColor, css, role, wait }
 import ./map/layout { Layout }
-import ./player { hold, set_out, text_of }
+import ./player { hold, set_out, text_of, window_sizes }
 import ./rambler { Rambler, heading_for }
 import ./rules/growth
 import ./rules/outing { Outing }
@@ -160,4 +160,18 @@ test "on a phone that's held sideways, the outing ends with its map on the scree
   give_up(tab)
   map = tab.bounding_box(css("#map"))
   expect map.y >= 0.0 and map.y + map.height <= 390.0
+}
+
+test "the whole map and the heading fit in any window, with no scrolling" {
+  set_time_limit(5m)
+  tab = follow_north(200.0).tab
+  tab.click("Sketch the map")
+  too_small = window_sizes().filter(((width, height)) => {
+    tab.resize(width, height)
+    tab.overflows_horizontally(css("html, .report"))
+      or tab.bounding_boxes(css("#map, h1"))
+        .any(box => box.y < 0.0 or box.y + box.height > F64(height))
+  })
+
+  expect too_small == []
 }

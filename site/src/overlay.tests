@@ -1,5 +1,5 @@
 import test_tabs { BoundingBox, BrowserTab, css, role, wait }
-import ./player { hold, set_out, text_of }
+import ./player { hold, set_out, text_of, window_sizes }
 import ./rambler { Rambler, heading_for }
 import ./rules/stage { facing_north }
 import ./scene/camera { Camera }
@@ -68,23 +68,16 @@ test "the sound is turned off by its button and on again by its key" {
   expect tab.is_visible("Mute")
 }
 
-// The windows in which a panel lies over the part of the picture that counts as in view. They run
-// from a small phone, held either way, to a large screen, by each side of the style sheet's limits.
+// The windows in which a panel lies over the part of the picture that counts as in view.
 fn covered_windows(tab: BrowserTab) -> List<(Int, Int)> {
-  var covered = List<(Int, Int)>()
-  for width in [320, 390, 480, 560, 561, 640, 760, 900, 1280, 1920] {
-    for height in [320, 360, 400, 480, 560, 561, 600, 700, 701, 800, 1080] {
-      if max(width, height) < 560 { continue }
-      tab.resize(width, height)
-      (low, high) = Camera(facing_north(0.0, 0.0), F64(width), F64(height)).clear_area()
-      area = BoundingBox { x: low.x, y: low.y, width: high.x - low.x, height: high.y - low.y }
-      panels = tab.bounding_boxes(css(".paper"))
-      expect panels.size == 3
-      if panels.any(panel => panel.overlaps(area)) { covered.push((width, height)) }
-    }
-  }
-
-  covered
+  window_sizes().filter(((width, height)) => {
+    tab.resize(width, height)
+    (low, high) = Camera(facing_north(0.0, 0.0), F64(width), F64(height)).clear_area()
+    area = BoundingBox { x: low.x, y: low.y, width: high.x - low.x, height: high.y - low.y }
+    panels = tab.bounding_boxes(css(".paper"))
+    expect panels.size == 3
+    panels.any(panel => panel.overlaps(area))
+  })
 }
 
 test "the buttons and the longest caption cover nothing that's in view, and nor does the last" {

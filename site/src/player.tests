@@ -19,3 +19,12 @@ pub fn hold(tab: BrowserTab, key: Str, time: Duration) {
 }
 
 pub fn text_of(tab: BrowserTab, selector: Str) -> Text { tab.texts(css(selector)).join(" | ") }
+
+// These run from a small phone, held either way, to a large screen, by each side of the style
+// sheet's limits.
+pub fn window_sizes() -> List<(Int, Int)> {
+  heights = [320, 360, 400, 480, 560, 561, 600, 700, 701, 800, 1080]
+  [320, 390, 480, 560, 561, 640, 760, 900, 1280, 1920]
+    .flat_map(width => heights.map(height => (width, height)))
+    .filter(((width, height)) => max(width, height) >= 560)
+}
