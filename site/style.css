@@ -236,12 +236,20 @@ dialog { background: var(--paper); color: var(--ink) }
 .figures dt { color: var(--faded-ink); font-size: 0.8rem }
 .figures dd { margin: 0; font-size: 1.25rem }
 
+/* In a small window the report goes under the map, which leaves room for its heading. The zoom
+   buttons get a strip of their own, or they'd cover the map's scale. */
 @media (max-width: 900px), (max-height: 560px) {
   .ending { grid-template-columns: minmax(0, 44rem); gap: 0.75rem; padding: 0.75rem }
+  .map { justify-self: center; width: min(100%, 100dvh - 11rem) }
+  .map canvas { padding-bottom: 2.6rem; background: var(--paper) }
   .report { max-height: none; padding: 1rem }
 }
 
-/* On a phone, the zoom buttons get a strip of their own, or they'd cover the map's scale. */
-@media (max-width: 640px) {
-  .map canvas { padding-bottom: 2.6rem; background: var(--paper) }
+/* If it's also wide, the report goes beside the map, and scrolls by itself. */
+@media (min-aspect-ratio: 4/3) and (max-width: 900px), (min-aspect-ratio: 4/3) and (max-height: 560px) {
+  .ending { grid-template-columns: min(100dvh - 4.1rem, 50vw) minmax(0, 27rem) }
+  .map { width: 100% }
+  .report { max-height: calc(100dvh - 1.5rem); overflow-y: auto }
+  .report .sightings { overflow-y: visible }
+  .report .row { position: sticky; bottom: -1rem; margin-bottom: -1rem; padding-block: 0.5rem; background: var(--paper) }
 }
