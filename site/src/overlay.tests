@@ -68,6 +68,14 @@ test "the sound is turned off by its button and on again by its key" {
   expect tab.is_visible("Mute")
 }
 
+test "holding M turns the sound off, and leaves it off" {
+  tab = set_out()
+  tab.key_down("m")
+  tab.key_repeat("m")
+  tab.key_up("m")
+  expect tab.is_visible("Unmute")
+}
+
 // The windows in which a panel lies over the part of the picture that counts as in view.
 fn covered_windows(tab: BrowserTab) -> List<(Int, Int)> {
   window_sizes().filter(((width, height)) => {
