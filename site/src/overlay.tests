@@ -76,6 +76,24 @@ test "holding M turns the sound off, and leaves it off" {
   expect tab.is_visible("Unmute")
 }
 
+// What the page shows after a key has been down for three seconds.
+fn after_holding(key: Str, repeats: Int) -> Text {
+  tab = set_out()
+  tab.key_down(key)
+  wait(3s)
+  for _ in 0..repeats { tab.key_repeat(key) }
+  tab.key_up(key)
+  shown = tab.screen()
+  tab.close()
+  shown
+}
+
+test "a key's repeats add nothing to its first press" {
+  set_time_limit(3m)
+  key = each("c", "j", "m", "up")
+  expect after_holding(key, 3) == after_holding(key, 0)
+}
+
 // The windows in which a panel lies over the part of the picture that counts as in view.
 fn covered_windows(tab: BrowserTab) -> List<(Int, Int)> {
   window_sizes().filter(((width, height)) => {
