@@ -22,6 +22,8 @@ live commands = [
 var listener = shortcuts.Listener()
 
 fn press_key(event: KeyEvent) {
+  // A command runs once for each press, however long its key is held.
+  if event.repeat { return steering.press_key(event) }
   match @listener.press(event, @commands) {
     some(:call) => session.call_bird()
     some(:read_journal) => session.enter(:reading_journal)
