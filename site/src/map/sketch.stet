@@ -93,7 +93,9 @@ fn draw_ends(pen: Pen, path: [Vector]) {
 }
 
 fn draw_labels(pen: Pen, labels: [Label]) {
-  for label in labels { write(pen, label.text, label.middle + at(0.0, 6.0), size: layout.label_size) }
+  for label in labels {
+    write(pen, label.text, label.middle + at(0.0, 6.0), size: layout.label_size)
+  }
 }
 
 fn draw_animals(pen: Pen, sheet: Layout) {
