@@ -1,6 +1,6 @@
 import test_tabs { BrowserTab, TestColor, css, role, wait }
 import ./map/layout { Layout }
-import ./player { hold, set_out, text_of, window_sizes }
+import ./player { hold, set_out, small_window, text_of, window_sizes }
 import ./rambler { Rambler, heading_for }
 import ./rules/growth
 import ./rules/outing { Outing }
@@ -17,7 +17,7 @@ const pencil_ink = TestColor { r: 0x3d, g: 0x2c, b: 0x22, a: 255 }
 // which tells the test where the bird is, and afterward what the page should show.
 fn play_through(tab: BrowserTab) -> Outing {
   var twin = Outing(growth.grow(15))
-  for _ in 0..4 { twin.advance(Intent {}, 0.05) }
+  for _ in 0..4 { twin.advance(Intent {}, small_window, 0.05) }
   tab.point_at(css(".scenery"), 320.0, 200.0)
   tab.pointer_down()
   while not twin.is_nest_found and twin.seconds < 200.0 {
@@ -27,13 +27,13 @@ fn play_through(tab: BrowserTab) -> Outing {
     wait(1s)
     for _ in 0..20 {
       intent = Intent { walk: 1.0, turn: pixels / 320.0 }
-      twin.advance(if twin.is_nest_found { Intent {} } else { intent }, 0.05)
+      twin.advance(if twin.is_nest_found { Intent {} } else { intent }, small_window, 0.05)
     }
   }
 
   // She has stopped at the sight of the bees, though the button is still down.
   wait(1s)
-  for _ in 0..20 { twin.advance(Intent {}, 0.05) }
+  for _ in 0..20 { twin.advance(Intent {}, small_window, 0.05) }
   tab.pointer_up()
   twin
 }

@@ -2,7 +2,7 @@ import test_tabs { BoundingBox, BrowserTab, css, role, wait }
 import ./player { hold, set_out, text_of, window_sizes }
 import ./rambler { Rambler, heading_for }
 import ./rules/stage { facing_north }
-import ./scene/camera { Camera }
+import ./rules/camera { Camera }
 
 with test_tabs
 

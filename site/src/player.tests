@@ -1,10 +1,17 @@
 // Helpers that use the page as a player would.
 import test_tabs { BrowserTab, css, open_blank_tab, wait }
+import ./rules/camera { Screen }
+
+pub const small_window = Screen { width: 640.0, height: 400.0 }
+
+pub fn show_in(tab: BrowserTab, screen: Screen) {
+  tab.resize(screen.width.to_int_clamped(), screen.height.to_int_clamped())
+}
 
 // A small window and few frames keep the tests quick. In woodland 15, she starts out facing west.
 pub fn set_out(number: Int = 15) -> BrowserTab {
   tab = open_blank_tab()
-  tab.resize(640, 400)
+  show_in(tab, small_window)
   tab.visit("/?woodland={number}")
   tab.set_frame_rate(5)
   tab.click("Follow the bird")

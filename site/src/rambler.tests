@@ -1,7 +1,8 @@
 // A player who steers by the keys. The same moves are made in a twin of the page's outing, which
 // tells a test where everything is, and so what the page should show.
 import test_tabs { BrowserTab, wait }
-import ./player { set_out, text_of }
+import ./player { set_out, show_in, small_window, text_of }
+import ./rules/camera { Screen }
 import ./rules/growth
 import ./rules/outing { Outing }
 import ./rules/sighting { Sighting }
@@ -15,19 +16,19 @@ pub data Rambler { tab: BrowserTab, twin: Outing, held: List<Text> = [], lag: Du
 
 pub fn Rambler.new(number: Int) -> Rambler {
   var twin = Outing(growth.grow(number))
-  pass_frame(edit twin, Intent {})
+  pass_frame(edit twin, Intent {}, small_window)
   tab = set_out(number: number)
-  shrink(tab)
+  show_in(tab, tiny_window)
   Rambler { tab, twin }
 }
 
 // Frames are painted fastest in a tiny window.
-fn shrink(tab: BrowserTab) { tab.resize(40, 40) }
+const tiny_window = Screen { width: 40.0, height: 40.0 }
 
 // The sight of the bees stops her, and a Rambler goes no further.
-fn pass_frame(edit trip: Outing, intent: Intent) {
+fn pass_frame(edit trip: Outing, intent: Intent, screen: Screen) {
   for _ in 0..4 {
-    trip.advance(if trip.is_nest_found { Intent {} } else { intent }, 0.05)
+    trip.advance(if trip.is_nest_found { Intent {} } else { intent }, screen, 0.05)
   }
 }
 
@@ -70,7 +71,7 @@ pub fn Rambler.play_frame(edit self, intent: Intent) {
 
   if keys != @held { @hold_only(keys) }
   @lag += 200ms
-  pass_frame(edit @twin, intent)
+  pass_frame(edit @twin, intent, tiny_window)
 }
 
 fn Rambler.hold_only(edit self, take keys: List<Text>) {
@@ -90,7 +91,7 @@ pub fn Rambler.pause(edit self) {
 }
 
 pub fn Rambler.resume(self) {
-  shrink(@tab)
+  show_in(@tab, tiny_window)
   @tab.press("escape")
 }
 

@@ -1,6 +1,6 @@
 // The canvas that shows what she sees.
 import browser
-import ./scene/camera { Camera }
+import ./rules/camera { Camera }
 import ./scene/paint { Pen }
 import ./scene/scene { Painter }
 import ./session

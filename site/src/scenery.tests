@@ -1,6 +1,6 @@
 import test_tabs { BoundingBox, BrowserTab, TestColor, css, wait }
 import ./map/layout { Callout, Layout }
-import ./player { hold, set_out }
+import ./player { hold, set_out, small_window }
 import ./rambler { Rambler, heading_for, is_in_view, sightseeing }
 import ./rules/growth
 import ./rules/outing { Outing }
@@ -8,7 +8,6 @@ import ./rules/vector { Vector }
 import ./rules/walker { Intent }
 import ./rules/wildlife { Animal, Species }
 import ./scene/fauna
-import ./scene/honeyguide
 import ./scene/picture { at }
 import ./spotter { count_animal_marks, count_bird_marks }
 
@@ -51,7 +50,7 @@ test "the animal that goes into the journal is there to be seen on the canvas" {
   expect tab.texts(css(".count")) == ["1"]
 
   var twin = Outing(growth.grow(15))
-  for _ in 0..24 { twin.advance(Intent {}, 0.05) }
+  for _ in 0..24 { twin.advance(Intent {}, small_window, 0.05) }
   impala = twin.notes.sightings[0].animal
   back = Camera(twin.her.pose, 640.0, 400.0).pixel(impala.place_at(twin.seconds), height: 1.02)
 
@@ -80,7 +79,7 @@ fn color_seen(tab: BrowserTab, pixel: Vector) -> TestColor {
 fn is_bird_painted(her: Rambler, lens: Camera) -> Bool {
   perch = her.twin.guide.pick.perch
   feet = lens.pixel(perch.place, height: perch.height)
-  size = honeyguide.size_at(lens, lens.depth_of(perch.place))
+  size = lens.bird_size(lens.depth_of(perch.place))
   [size, -size].any(across => {
     count_bird_marks(point => color_seen(her.tab, feet + at(point.x * across, -point.y * size)))
       >= 2
@@ -91,7 +90,7 @@ fn is_bird_painted(her: Rambler, lens: Camera) -> Bool {
 fn glow_over(trip: Outing, lens: Camera, pixel: Vector, depth: F64) -> F64 {
   bird = trip.guide.place()
   if not (camera.near < lens.depth_of(bird) < depth) { return 0.0 }
-  size = honeyguide.size_at(lens, lens.depth_of(bird))
+  size = lens.bird_size(lens.depth_of(bird))
   middle = lens.pixel(bird, height: trip.guide.height()) - at(0.0, size * 0.35)
   0.6 * ((1.0 - middle.distance_to(pixel) / size) / 0.7).clamp(0.0, 1.0)
 }

@@ -1,6 +1,7 @@
 // The page's state: which woodland this is, and how the outing in it is going.
 import router
 import widgets/dialog
+import ./rules/camera { Screen }
 import ./rules/growth
 import ./rules/outing { Outing }
 import ./scene/honeyguide
@@ -18,7 +19,15 @@ pub var phase = Phase.welcome
 pub var number = (router.query("woodland") else "").to_int() else any_number()
 pub var trip = Outing(growth.grow(@number))
 
+// The picture fills the window, whose size is read afresh for each frame of the walk.
+pub var screen = measure_window()
+
 fn any_number() -> Int { 1 + Random.below(9999) }
+
+fn measure_window() -> Screen {
+  (width, height) = Window.size()
+  Screen { width: F64(width), height: F64(height) }
+}
 
 // The outing stands still in every phase but `walking`.
 pub fn enter(next: Phase) {
@@ -75,6 +84,7 @@ task walk {
   var last_frame = await Window.next_frame()
   loop {
     now = await Window.next_frame()
+    @screen = measure_window()
 
     // A hidden tab gets no frames, so a long gap counts as a short one.
     pass_time(((now - last_frame) / 1000.0).clamp(0.0, 0.25))
@@ -90,7 +100,7 @@ fn pass_time(seconds: F64) {
 
 fn step(seconds: F64) {
   (was_found, noticed) = (@trip.is_nest_found, @trip.notes.sightings.size)
-  @trip.advance(steering.intent(), seconds)
+  @trip.advance(steering.intent(), @screen, seconds)
   if @trip.notes.sightings.size > noticed { sound.chime([587.0, 880.0]) }
 
   // The sight of the bees stops her in her tracks, before she walks into their tree.

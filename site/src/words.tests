@@ -1,5 +1,5 @@
 import ./rules/growth
-import ./rules/stage { facing_north, following, spot }
+import ./rules/stage { facing_north, following, phone, spot }
 import ./rules/wildlife { Animal }
 
 test "a bearing is named for the nearest point of the compass" {
@@ -28,7 +28,7 @@ test "the story of a good outing goes by the ford to the short hops" {
   var trip = Outing(growth.grow(15)), told = List<Text>()
   while not trip.is_nest_found {
     if told.last() != story(trip) { told.push(story(trip)) }
-    trip.advance(following(trip), 0.05)
+    trip.advance(following(trip), phone, 0.05)
   }
 
   expect told == [

@@ -1,6 +1,6 @@
 import ../rambler { heading_for, sightseeing }
 import ../rules/growth
-import ../rules/stage { bare_woodland, follow_to_nest, quest_north, spot }
+import ../rules/stage { bare_woodland, follow_to_nest, phone, quest_north, spot }
 import ../rules/walker { Intent }
 import ../rules/wildlife { Animal }
 
@@ -39,7 +39,7 @@ test "both paths fit on the sheet, and no animal's picture covers another or her
 test "the paths and the animals are on the sheet after a ramble, or after no steps at all" {
   var trip = Outing(growth.grow(each(1..=8)))
   for step in 0..each(0, 40, 3000) {
-    trip.advance(Intent { walk: 1.0, turn: 0.3 * (F64(step) / 90.0).sin() }, 0.05)
+    trip.advance(Intent { walk: 1.0, turn: 0.3 * (F64(step) / 90.0).sin() }, phone, 0.05)
   }
 
   sheet = Layout(trip)
@@ -54,9 +54,12 @@ type Walk = to_the_nest | turning_back | there_and_back
 fn outing_in(number: Int, walk: Walk) -> Outing {
   var trip = Outing(growth.grow(number))
   deadline = if walk == :turning_back { F64(5 + number * 3) } else { 200.0 }
-  while not trip.is_nest_found and trip.seconds < deadline { trip.advance(sightseeing(trip), 0.1) }
+  while not trip.is_nest_found and trip.seconds < deadline {
+    trip.advance(sightseeing(trip), phone, 0.1)
+  }
+
   if walk == :there_and_back {
-    for _ in 0..300 { trip.advance(heading_for(trip, trip.plan.start), 0.1) }
+    for _ in 0..300 { trip.advance(heading_for(trip, trip.plan.start), phone, 0.1) }
   }
 
   trip

@@ -1,5 +1,6 @@
 // The honeyguide, which leads, waits, and comes back for her.
 import math { pi }
+import ./camera { Screen }
 import ./perching { is_fair }
 import ./quest { Quest }
 import ./sight
@@ -105,7 +106,7 @@ pub spec fn hears_call(before: Bird, after: Bird) -> Bool {
 }
 
 // A perched bird checks on her, and decides whether to wait, go on or come back.
-pub fn Bird.check_on(edit self, plan: Quest, her: Pose, seconds: F64) {
+pub fn Bird.check_on(edit self, plan: Quest, her: Pose, screen: Screen, seconds: F64) {
   // Any new perch is picked for where she is at this moment.
   claim identical(@pick, old @pick) or (identical(@pick.seen_from, her.place) and @is_honest(plan))
 
@@ -115,7 +116,14 @@ pub fn Bird.check_on(edit self, plan: Quest, her: Pose, seconds: F64) {
   claim stays_put(old self, self) or takes_off(old self, self)
 
   // It doubles back if she has fallen behind, and only then.
-  claim if old @is_perched() { looks_after(her, plan, seconds, old self, self) }
+  claim if old @is_perched() { looks_after(her, screen, plan, seconds, old self, self) }
+
+  // While she can see it, it comes back only if she's far off, has stalled or has called.
+  claim if is_on_show(plan, her, screen, old @pick.perch) and has_come_back(old self, self) {
+    her.place.distance_to(old @pick.perch.place) > 32.0
+      or old @watch.stalled + seconds > 8.0
+      or old @watch.is_called
+  }
 
   // It never lures her away from the nest, and it goes no further than a hop from there allows.
   claim identical(@pick, old @pick) or perching.is_progress(plan, her.place, @pick.perch.place)
@@ -153,11 +161,17 @@ pub spec fn takes_off(before: Bird, after: Bird) -> Bool {
 
 // The brief's rule for doubling back. Its limits are written out as README.md gives them, so that
 // changing a constant can't change the rule unnoticed.
-pub spec fn looks_after(her: Pose, plan: Quest, seconds: F64, before: Bird, after: Bird) -> Bool {
+pub spec fn looks_after(
+  her: Pose,
+  screen: Screen,
+  plan: Quest,
+  seconds: F64,
+  before: Bird,
+  after: Bird,
+) -> Bool {
   perch = before.pick.perch.place
   distance = her.place.distance_to(perch)
-  is_seen =
-    plan.wood.is_in_view(her, perch) and sight.is_in_frame(distance, before.pick.perch.height)
+  is_seen = is_on_show(plan, her, screen, before.pick.perch)
   is_closer = distance < before.watch.closest - 0.5
   watch = Watch {
     unseen: if is_seen { 0.0 } else { before.watch.unseen + seconds },
@@ -176,6 +190,17 @@ pub spec fn looks_after(her: Pose, plan: Quest, seconds: F64, before: Bird, afte
   } else {
     comes_back(her.place, before, after) or perching.choose(plan, her.place, 9.0) is none
   }
+}
+
+// Whether a bird on this perch has its middle in the picture, and isn't hidden.
+spec fn is_on_show(plan: Quest, her: Pose, screen: Screen, perch: Perch) -> Bool {
+  middle = screen.camera(her).bird_middle(perch.place, perch.height)
+  camera.is_in_picture(screen, her, perch.place, middle)
+    and plan.wood.is_visible(her.place, perch.place)
+}
+
+spec fn has_come_back(before: Bird, after: Bird) -> Bool {
+  after.times_doubled_back != before.times_doubled_back
 }
 
 spec fn comes_back(her: Vector, before: Bird, after: Bird) -> Bool {

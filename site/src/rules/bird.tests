@@ -1,12 +1,13 @@
+import random
 import ./growth
 import ./outing { Outing }
-import ./stage { bare_woodland, facing_north, following, quest_north, spot }
+import ./stage { bare_woodland, facing_north, following, phone, quest_north, spot }
 import ./woodland { Obstacle }
 
-fn pass_time(edit guide: Bird, plan: Quest, her: Pose, seconds: F64) {
+fn pass_time(edit guide: Bird, plan: Quest, her: Pose, seconds: F64, screen: Screen = phone) {
   for _ in 0..(seconds * 10.0).round().to_int_clamped() {
     guide.fly(0.1)
-    guide.check_on(plan, her, 0.1)
+    guide.check_on(plan, her, screen, 0.1)
   }
 }
 
@@ -43,6 +44,25 @@ test "it doubles back if she dawdles, looks away, is hidden or strays, and no so
   expect guide.times_doubled_back == 1 and guide.place().distance_to(her.place) <= 9.0
 }
 
+// She stands to the south of the bird, facing anywhere, in a window of any shape.
+test "it gives her up for lost if its middle is off the screen, and only then" {
+  plan = quest_north(bare_woodland())
+  perched = bird_ahead(plan)
+  var rng = random.new(0), waits = 0
+  for _ in 0..600 {
+    screen = Screen { width: 320.0 + 2200.0 * rng.float(), height: 320.0 + 900.0 * rng.float() }
+    her = Pose { place: spot(0.0, 4.0 + 12.0 * rng.float()), heading: 4.0 * rng.float() - 2.0 }
+    var guide = copy perched
+    pass_time(edit guide, plan, her, 4.5, screen: screen)
+
+    half_angle = (screen.width / 2.0 / screen.camera(her).focal).atan()
+    expect (guide.times_doubled_back == 0) == (her.turn_to(perched.place()).abs() < half_angle)
+    if guide.times_doubled_back == 0 { waits += 1 }
+  }
+
+  expect 150 < waits < 450
+}
+
 test "it comes back at once when she calls" {
   plan = quest_north(bare_woodland())
   var guide = bird_ahead(plan)
@@ -63,7 +83,7 @@ test "it comes out to her even if she's close by, on the other side of something
   var trip = Outing(growth.grow(each(1, 7, 19))), tries = 0
   while not trip.is_nest_found {
     landings = trip.perches.size
-    trip.advance(following(trip), 0.05)
+    trip.advance(following(trip), phone, 0.05)
     if trip.perches.size == landings or not trip.guide.is_perched() { continue }
     (plan, perch) = (trip.plan, trip.guide.place())
     for place in List.filled_by(24, i => perch + vector.along(F64(i) * 0.26) * 4.5) {

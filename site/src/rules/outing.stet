@@ -1,5 +1,6 @@
 // One outing, from her first step to the map. The page can change it only by the methods here.
 import ./bird { Bird }
+import ./camera { Screen }
 import ./ground { cell_at }
 import ./journal { Journal }
 import ./quest { Quest }
@@ -54,7 +55,8 @@ pub fn Outing.new(take plan: Quest) -> Outing {
   }
 }
 
-pub fn Outing.advance(edit self, intent: Intent, seconds: F64) {
+// `screen` is the window as it is at this moment.
+pub fn Outing.advance(edit self, intent: Intent, screen: Screen, seconds: F64) {
   // The bird keeps to one nest, and only the sight of its bees ends the search.
   claim identical(@plan, old @plan)
   claim @is_nest_found == (old @is_nest_found or @sees_bees_at(@plan.nest))
@@ -79,7 +81,7 @@ pub fn Outing.advance(edit self, intent: Intent, seconds: F64) {
 
   // A perched bird doubles back if she has fallen behind, until she has found the bees.
   claim if old @guide.is_perched() and not old @is_nest_found {
-    bird.looks_after(@her.pose, @plan, seconds, old @guide, @guide)
+    bird.looks_after(@her.pose, screen, @plan, seconds, old @guide, @guide)
   }
 
   // She walks on the same ground as the bird's routes.
@@ -97,7 +99,7 @@ pub fn Outing.advance(edit self, intent: Intent, seconds: F64) {
   }
 
   is_work_done = @is_nest_found and @guide.pick.perch == @plan.nest.perch
-  if not is_work_done { @guide.check_on(@plan, @her.pose, seconds) }
+  if not is_work_done { @guide.check_on(@plan, @her.pose, screen, seconds) }
   extend_path(edit @her_path, @her.pose.place)
   extend_path(edit @bird_path, @guide.place())
   @notes.look(@plan.wood, @her.pose, @guide.place(), @seconds)

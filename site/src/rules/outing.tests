@@ -1,6 +1,6 @@
 import random
 import ./growth
-import ./stage { bare_woodland, follow_to_nest, following, quest_north, spot }
+import ./stage { bare_woodland, follow_to_nest, following, phone, quest_north, spot }
 
 test "someone who just follows the bird finds the nest, with the bird beside it" {
   var trip = Outing(growth.grow(each(1..=60)))
@@ -16,7 +16,7 @@ test "the bird brings her to the same nest however she has wandered" {
   tree = trip.plan.nest.tree
   for _ in 0..60 {
     whim = Intent { walk: rng.float() * 3.0 - 0.5, turn: rng.normal() * 0.25 }
-    for _ in 0..50 { trip.advance(whim, 0.05) }
+    for _ in 0..50 { trip.advance(whim, phone, 0.05) }
     if rng.chance(0.1) { trip.call_bird() }
     expect trip.is_nest_found or trip.her.pose.place.distance_to(trip.guide.place()) < 40.0
   }
@@ -30,7 +30,7 @@ test "the bird's hops near the nest are less than half as long as those far from
   var near = List<F64>(), far = List<F64>()
   while not trip.is_nest_found and trip.seconds < 300.0 {
     before = trip.guide.pick.perch.place
-    trip.advance(following(trip), 0.05)
+    trip.advance(following(trip), phone, 0.05)
     hop = before.distance_to(trip.guide.pick.perch.place)
     remaining = before.distance_to(trip.plan.nest.tree)
     if hop > 0.0 and remaining < 25.0 { near.push(hop) }
@@ -44,7 +44,7 @@ test "other bees don't end the search" {
   other = Nest { tree: spot(0.0, 7.0), perch: woodland.Perch { place: spot(4.0, 7.0) } }
   var trip = Outing(quest_north(bare_woodland(other_nests: [other])))
   for _ in 0..20 {
-    trip.advance(Intent { turn: trip.her.pose.turn_to(other.tree) * 4.0 }, 0.05)
+    trip.advance(Intent { turn: trip.her.pose.turn_to(other.tree) * 4.0 }, phone, 0.05)
   }
 
   expect trip.sees_bees_at(other) and not trip.is_nest_found
@@ -64,8 +64,8 @@ test "each path runs without a gap from where its owner began to where they are"
 test "once she has found the nest, the bird stays by it in silence while she explores" {
   var trip = Outing(growth.grow(each(1..=10)))
   follow_to_nest(edit trip)
-  for _ in 0..100 { trip.advance(following(trip), 0.05) }
-  for _ in 0..600 { trip.advance(Intent { walk: -1.0 }, 0.05) }
+  for _ in 0..100 { trip.advance(following(trip), phone, 0.05) }
+  for _ in 0..600 { trip.advance(Intent { walk: -1.0 }, phone, 0.05) }
   expect trip.guide.is_at_nest(trip.plan) and not trip.is_bird_calling()
 }
 
@@ -91,7 +91,7 @@ test "the bird flies to each perch that it picks within six seconds, and never j
   while not trip.guide.is_at_nest(trip.plan) and trip.seconds < 300.0 {
     before = trip.guide
     if rng.chance(0.005) { trip.call_bird() }
-    trip.advance(following(trip), 0.05)
+    trip.advance(following(trip), phone, 0.05)
     if trip.guide.pick != before.pick {
       picked.push(trip.guide.pick.perch.place)
       picked_at = trip.seconds

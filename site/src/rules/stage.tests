@@ -1,4 +1,5 @@
 // Helpers for setting a scene by hand, in the middle of a woodland that's otherwise bare.
+import ./camera { Screen }
 import ./outing { Outing }
 import ./quest { Quest }
 import ./river { River }
@@ -6,6 +7,9 @@ import ./vector { Pose, Vector }
 import ./walker { Intent }
 import ./wildlife { Animal }
 import ./woodland { Nest, Obstacle, Perch, Woodland }
+
+pub const desktop = Screen { width: 1280.0, height: 800.0 }
+pub const phone = Screen { width: 390.0, height: 800.0 }
 
 // The place that's so many meters east and north of the woodland's center.
 pub fn spot(east: F64, north: F64) -> Vector { woodland.center + Vector { x: east, y: -north } }
@@ -53,5 +57,7 @@ pub fn following(trip: Outing) -> Intent {
 
 pub fn follow_to_nest(edit trip: Outing) {
   deadline = trip.seconds + 300.0
-  while not trip.is_nest_found and trip.seconds < deadline { trip.advance(following(trip), 0.05) }
+  while not trip.is_nest_found and trip.seconds < deadline {
+    trip.advance(following(trip), phone, 0.05)
+  }
 }

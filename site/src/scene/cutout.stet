@@ -1,7 +1,7 @@
 // A cutout is a picture that's been made ready for the canvas. It stands upright, facing her.
 import browser
 import ../rules/vector { Vector }
-import ./camera { Camera }
+import ../rules/camera { Camera }
 import ./paint { Pen }
 import ./picture { Layer, Shape }
 

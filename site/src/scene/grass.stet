@@ -2,7 +2,7 @@
 import ../rules/river
 import ../rules/vector { Vector }
 import ../rules/woodland { Woodland }
-import ./camera { Camera }
+import ../rules/camera { Camera }
 import ./paint { noise }
 
 // Grass is slow to paint, so it thins out with distance, and there's none beyond this many meters.

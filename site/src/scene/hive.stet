@@ -1,7 +1,7 @@
 // The hollow in a baobab, with its comb and its bees.
 import browser
 import ../rules/vector { Vector }
-import ./camera { Camera }
+import ../rules/camera { Camera }
 import ./paint { Pen, css, fill_oval, noise }
 import ./picture { at }
 

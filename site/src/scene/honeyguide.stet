@@ -3,19 +3,14 @@
 import browser
 import math
 import ../rules/outing { Outing }
-import ../rules/sight
 import ../rules/vector { Vector }
-import ./camera { Camera }
+import ../rules/camera { Camera }
 import ./cutout { Cutout }
 import ./paint { Pen, css }
 import ./picture { at, dots, lines, patch }
 
 // The bird chatters once in this many seconds.
 pub const call_period = 2.4
-
-// It's drawn larger than life, and never below a size in pixels at which it can be followed.
-const length = 0.7
-const smallest = 40.0
 
 const badge_radius = 30.0
 
@@ -53,18 +48,12 @@ pub fn Puppet.new() -> Puppet {
   }
 }
 
-// The bird's length in pixels. In a very small window it has to be less than the smallest, or it
-// would hide more than the rules allow for.
-pub fn size_at(lens: Camera, depth: F64) -> F64 {
-  wanted = max(length * lens.focal / max(depth, 2.5), smallest)
-  min(wanted, sight.bird_length(depth) * lens.focal / depth)
-}
-
 pub fn Puppet.draw(self, pen: Pen, lens: Camera, trip: Outing, clock: F64) {
   guide = trip.guide
   feet = lens.pixel(guide.place(), height: guide.height())
-  size = size_at(lens, lens.depth_of(guide.place()))
-  draw_glow(pen, feet - at(0.0, size * 0.35), size)
+  size = lens.bird_size(lens.depth_of(guide.place()))
+  middle = lens.bird_middle(guide.place(), guide.height())
+  draw_glow(pen, middle, size)
 
   (from, to) = (lens.relative(guide.takeoff.place), lens.relative(guide.pick.perch.place))
   if not guide.is_perched() {
@@ -77,7 +66,7 @@ pub fn Puppet.draw(self, pen: Pen, lens: Camera, trip: Outing, clock: F64) {
     )
   }
 
-  if trip.is_bird_calling() { draw_call(pen, feet - at(0.0, size * 0.35), size, clock) }
+  if trip.is_bird_calling() { draw_call(pen, middle, size, clock) }
   facing = if paint.noise(guide.place().y, guide.place().x) < 0.5 { -1.0 } else { 1.0 }
   @draw_perched(pen, feet, size, facing, if trip.is_bird_calling() { clock } else { 0.0 })
 }

@@ -14,14 +14,3 @@ test "the badge covers nothing that's in view, and its middle is below the butto
     expect gap > badge_radius - 0.01 and middle.y > 60.0
   }
 }
-
-test "the bird is big enough to follow, and no bigger than the rules allow for" (
-  width: Pixels,
-  height: Pixels,
-) {
-  lens = Camera(facing_north(0.0, 0.0), F64(width), F64(height))
-  for depth in [0.5, 2.0, 5.0, 9.0, 26.0, 60.0] {
-    expect size_at(lens, depth) > 33.0
-    expect size_at(lens, depth) / lens.focal * depth < sight.bird_length(depth) + 0.001
-  }
-}

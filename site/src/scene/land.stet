@@ -4,7 +4,7 @@ import ../rules/river { River }
 import ../rules/sight
 import ../rules/vector { Vector }
 import ../rules/woodland { Woodland }
-import ./camera { Camera }
+import ../rules/camera { Camera }
 import ./paint { Pen, blotch, css, noise }
 import ./sky
 

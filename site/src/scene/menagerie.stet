@@ -4,7 +4,7 @@ import math { tau }
 import ../rules/outing { Outing }
 import ../rules/vector { Vector }
 import ../rules/wildlife { Animal, Species }
-import ./camera { Camera }
+import ../rules/camera { Camera }
 import ./cutout { Cutout }
 import ./fauna
 import ./paint { Pen }

@@ -4,7 +4,7 @@ import ../rules/outing { Outing }
 import ../rules/vector { Vector }
 import ../rules/wildlife { Animal }
 import ../rules/woodland { Kind, Obstacle, Perch }
-import ./camera { Camera }
+import ../rules/camera { Camera }
 import ./cutout { Cutout }
 import ./flora
 import ./grass { Tuft }

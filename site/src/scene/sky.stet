@@ -2,7 +2,7 @@
 import browser
 import math { tau }
 import ../rules/vector { Vector }
-import ./camera { Camera }
+import ../rules/camera { Camera }
 import ./paint { Pen, css, noise }
 
 // It's morning, and the sun is in the east.

@@ -5,9 +5,8 @@ import ../rules/outing { Outing }
 import ../rules/vector { Vector }
 import ../rules/woodland { Perch }
 import ./area { Area }
-import ./camera { Camera }
+import ../rules/camera { Camera }
 import ./fauna
-import ./honeyguide
 import ./paint { Pen, css, stroke_line }
 import ./picture { at }
 
@@ -55,7 +54,7 @@ fn clearance(lens: Camera, perch: Perch, trip: Outing) -> F64 {
   var least = 1.0
   if lens.depth_of(bird) > depth {
     feet = lens.pixel(bird, height: trip.guide.height())
-    size = honeyguide.size_at(lens, lens.depth_of(bird))
+    size = lens.bird_size(lens.depth_of(bird))
     least = min(least, twig.gap_to(standing_on(feet, at(1.2, 0.8) * size)) / margin)
   }
 

@@ -75,7 +75,7 @@ test "the bird shows through any twigs in front of it" {
   place = trip.guide.place()
   shares = views_past_twigs(trip, place, 26.0).map(lens => {
     (depth, feet) = (lens.depth_of(place), lens.pixel(place, height: trip.guide.height()))
-    size = at(1.0, 0.75) * honeyguide.size_at(lens, depth)
+    size = at(1.0, 0.75) * lens.bird_size(depth)
     share_showing(lens, trip, depth, feet, size)
   })
 

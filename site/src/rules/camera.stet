@@ -1,11 +1,21 @@
-// How the woodland looks from her eyes, as places on the screen.
-import ../rules/sight { eye_height }
-import ../rules/vector { Pose, Vector }
-import ../rules/woodland
+// How the woodland looks from her eyes, as places on the screen. The scene is painted through this
+// camera, and the rules ask it what's in the picture.
+import ./sight { eye_height }
+import ./vector { Pose, Vector }
+import ./woodland
 
 // Nothing is drawn that's nearer or further than these, in meters.
 pub const near = 0.3
 pub const far = 72.0
+
+// The bird is drawn larger than life, and never below a size in pixels at which it can be followed.
+const bird_meters = 0.7
+const least_bird_pixels = 40.0
+
+// The size of the window, in CSS pixels.
+pub data Screen { width: F64, height: F64 }
+
+pub fn Screen.camera(self, pose: Pose) -> Camera { Camera(pose, @width, @height) }
 
 pub data Camera {
   pose: Pose,
@@ -43,6 +53,25 @@ pub fn Camera.project(self, relative: Vector, height: F64) -> Vector {
 
 pub fn Camera.pixel(self, place: Vector, height: F64 = 0.0) -> Vector {
   @project(@relative(place), height)
+}
+
+// The bird's length in pixels. In a very small window it has to be less than the least, or it
+// would hide more than the rules allow for.
+pub fn Camera.bird_size(self, depth: F64) -> F64 {
+  wanted = max(bird_meters * @focal / max(depth, 2.5), least_bird_pixels)
+  min(wanted, sight.bird_length(depth) * @focal / depth)
+}
+
+// The pixel at the middle of a bird whose feet are at this place and height.
+pub fn Camera.bird_middle(self, place: Vector, height: F64) -> Vector {
+  @pixel(place, height: height) - Vector { y: 0.35 * @bird_size(@depth_of(place)) }
+}
+
+// Whether something that stands at `place` is drawn, with this pixel of it on the screen.
+pub spec fn is_in_picture(screen: Screen, her: Pose, place: Vector, pixel: Vector) -> Bool {
+  screen.camera(her).depth_of(place) > near
+    and 0.0 <= pixel.x <= screen.width
+    and 0.0 <= pixel.y <= screen.height
 }
 
 // Whatever the rules count as in view is between these two corners, as far up as the headroom. So

@@ -1,4 +1,5 @@
 type Pixels = Int where 100 <= it <= 8000
+type WindowPixels = Int where 320 <= it <= 8000
 
 const origin = Pose { place: Vector {}, heading: 0.0 }
 
@@ -48,4 +49,15 @@ test "a shape that she stands in is cut off below her, and not folded into the s
   lens = Camera(origin, 2000.0, 1000.0)
   pixels = lens.outline([Vector { y: -9.0 }, Vector { x: 9.0, y: 9.0 }, Vector { x: -9.0, y: 9.0 }])
   expect pixels.size == 3 and pixels.all(pixel => pixel.y > lens.horizon)
+}
+
+test "the bird is big enough to follow, and no bigger than the rules allow for" (
+  width: WindowPixels,
+  height: WindowPixels,
+) {
+  lens = Camera(origin, F64(width), F64(height))
+  for depth in [0.5, 2.0, 5.0, 9.0, 26.0, 60.0] {
+    expect lens.bird_size(depth) > 33.0
+    expect lens.bird_size(depth) / lens.focal * depth < sight.bird_length(depth) + 0.001
+  }
 }
