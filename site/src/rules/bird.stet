@@ -3,7 +3,6 @@ import math { pi }
 import ./camera { Screen }
 import ./perching { is_fair }
 import ./quest { Quest }
-import ./sight
 import ./vector { Pose, Vector }
 import ./woodland { Perch }
 
@@ -131,8 +130,7 @@ pub fn Bird.check_on(edit self, plan: Quest, her: Pose, screen: Screen, seconds:
 
   if not @is_perched() { return }
   distance = her.place.distance_to(@place())
-  is_seen = plan.wood.is_in_view(her, @place()) and sight.is_in_frame(distance, @pick.perch.height)
-  @watch.note(distance, is_seen, seconds)
+  @watch.note(distance, is_seen_on(@pick.perch, plan, her, screen), seconds)
 
   has_caught_up =
     distance < perching.shy_distance or not perching.is_progress(plan, her.place, @place())
@@ -142,6 +140,14 @@ pub fn Bird.check_on(edit self, plan: Quest, her: Pose, screen: Screen, seconds:
   if @is_perched() and (distance > too_far or @watch.is_out_of_patience()) {
     @double_back(plan, her.place)
   }
+}
+
+fn is_seen_on(perch: Perch, plan: Quest, her: Pose, screen: Screen) -> Bool {
+  claim result == is_on_show(plan, her, screen, perch)
+
+  lens = screen.camera(her)
+  lens.shows(perch.place, lens.bird_middle(perch.place, perch.height))
+    and plan.wood.is_visible(her.place, perch.place)
 }
 
 spec fn is_within_a_hop(plan: Quest, her: Vector, perch: Vector) -> Bool {
@@ -194,6 +200,8 @@ pub spec fn looks_after(
 
 // Whether a bird on this perch has its middle in the picture, and isn't hidden.
 spec fn is_on_show(plan: Quest, her: Pose, screen: Screen, perch: Perch) -> Bool {
+  opaque
+
   middle = screen.camera(her).bird_middle(perch.place, perch.height)
   camera.is_in_picture(screen, her, perch.place, middle)
     and plan.wood.is_visible(her.place, perch.place)

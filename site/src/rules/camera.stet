@@ -68,6 +68,11 @@ pub fn Camera.bird_middle(self, place: Vector, height: F64) -> Vector {
 }
 
 // Whether something that stands at `place` is drawn, with this pixel of it on the screen.
+pub fn Camera.shows(self, place: Vector, pixel: Vector) -> Bool {
+  @depth_of(place) > near and 0.0 <= pixel.x <= @width and 0.0 <= pixel.y <= @height
+}
+
+// The same for the claims, which go by the window's own size.
 pub spec fn is_in_picture(screen: Screen, her: Pose, place: Vector, pixel: Vector) -> Bool {
   screen.camera(her).depth_of(place) > near
     and 0.0 <= pixel.x <= screen.width

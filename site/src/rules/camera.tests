@@ -61,3 +61,13 @@ test "the bird is big enough to follow, and no bigger than the rules allow for" 
     expect lens.bird_size(depth) / lens.focal * depth < sight.bird_length(depth) + 0.001
   }
 }
+
+// The top of this picture is 0.67 m above her eyes for each meter of depth, and the bird's middle
+// is 0.1 m above its feet.
+test "a bird that's overhead is in the picture for as long as its middle is" {
+  lens = Camera(origin, 1280.0, 800.0)
+  place = Vector { y: -1.0 }
+  shown = [0.95, 1.05, 2.15, 2.2].map(level => lens.shows(place, lens.bird_middle(place, level)))
+  expect shown == [false, true, true, false]
+  expect not lens.shows(Vector { y: 1.0 }, lens.bird_middle(Vector { y: 1.0 }, eye_height))
+}

@@ -141,7 +141,7 @@ pub fn Woodland.is_visible(self, eye: Vector, target: Vector) -> Bool {
   @circles.all(circle => not circle.hides(from, to))
 }
 
-// Whether she sees a place now.
+// Whether she's looking at a place, which has to be in the middle of the picture.
 pub fn Woodland.is_in_view(self, pose: Pose, target: Vector) -> Bool {
   sight.is_ahead(pose, target) and @is_visible(pose.place, target)
 }
