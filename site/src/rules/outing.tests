@@ -1,6 +1,6 @@
 import random
 import ./growth
-import ./stage { bare_woodland, follow_to_nest, following, phone, quest_north, spot }
+import ./stage { bare_woodland, desktop, follow_to_nest, following, phone, quest_north, spot }
 
 test "someone who just follows the bird finds the nest, with the bird beside it" {
   var trip = Outing(growth.grow(each(1..=60)))
@@ -38,6 +38,26 @@ test "the bird's hops near the nest are less than half as long as those far from
   }
 
   expect near.sum() / F64(near.size) < far.sum() / F64(far.size) / 2.0
+}
+
+// She walks all the time, and steers straight at the bird.
+fn hurry_to_nest(number: Int, screen: Screen) -> Outing {
+  var trip = Outing(growth.grow(number))
+  while not trip.is_nest_found and trip.seconds < 300.0 {
+    turn = trip.her.pose.turn_to(trip.guide.place())
+    trip.advance(Intent { walk: 1.0, turn: turn * 4.0 }, screen, 0.05)
+  }
+
+  trip
+}
+
+test "she finds bees at the side of the picture as she comes in range, and turns to face them" {
+  screen = each(desktop, phone)
+  var trip = hurry_to_nest(each(46, 4242), screen)
+  tree = trip.plan.nest.tree
+  expect 8.0 <= trip.her.pose.place.distance_to(tree) <= 8.5
+  for _ in 0..20 { trip.advance(Intent {}, screen, 0.05) }
+  expect trip.her.pose.turn_to(tree).abs().to_degrees() < 3.0
 }
 
 test "other bees don't end the search" {
