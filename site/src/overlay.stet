@@ -75,7 +75,7 @@ view Discovery() {
 }
 
 view Caption() {
-  live story = words.story(session.trip)
+  live story = words.story(session.trip, session.screen)
   live whereabouts = words.whereabouts(session.trip)
 
   <footer class="paper caption">

@@ -23,7 +23,7 @@ pub fn Rambler.new(number: Int) -> Rambler {
 }
 
 // Frames are painted fastest in a tiny window.
-const tiny_window = Screen { width: 40.0, height: 40.0 }
+pub const tiny_window = Screen { width: 40.0, height: 40.0 }
 
 // The sight of the bees stops her, and a Rambler goes no further.
 fn pass_frame(edit trip: Outing, intent: Intent, screen: Screen) {

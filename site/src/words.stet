@@ -1,5 +1,6 @@
 // What the page says about an outing.
 import math { tau }
+import ./rules/camera { Screen }
 import ./rules/outing { Outing }
 import ./rules/sighting { Sighting }
 
@@ -19,10 +20,10 @@ pub fn minutes_and_seconds(seconds: F64) -> Text {
 }
 
 // What's going on. A screen reader speaks this, so it changes seldom.
-pub fn story(trip: Outing) -> Text {
+pub fn story(trip: Outing, screen: Screen) -> Text {
   (plan, place) = (trip.plan, trip.her.pose.place)
   if trip.guide.is_at_nest(plan) { return "The bird has fallen silent. Walk up to the baobab." }
-  if plan.wood.nests.any(nest => nest != plan.nest and trip.sees_bees_at(nest)) {
+  if plan.wood.nests.any(nest => nest != plan.nest and trip.sees_bees_at(nest, screen)) {
     return "There are bees here too, but the bird has another nest in mind."
   }
 

@@ -27,7 +27,7 @@ test "a sighting says when it was, and how far off and which way the animal stoo
 test "the story of a good outing goes by the ford to the short hops" {
   var trip = Outing(growth.grow(15)), told = List<Text>()
   while not trip.is_nest_found {
-    if told.last() != story(trip) { told.push(story(trip)) }
+    if told.last() != story(trip, phone) { told.push(story(trip, phone)) }
     trip.advance(following(trip), phone, 0.05)
   }
 

@@ -59,7 +59,8 @@ pub fn Outing.new(take plan: Quest) -> Outing {
 pub fn Outing.advance(edit self, intent: Intent, screen: Screen, seconds: F64) {
   // The bird keeps to one nest, and only the sight of its bees ends the search.
   claim identical(@plan, old @plan)
-  claim @is_nest_found == (old @is_nest_found or @sees_bees_at(@plan.nest))
+  claim @is_nest_found
+    == (old @is_nest_found or are_bees_on_show(@plan, @plan.nest, @her.pose, screen))
 
   // A new perch is picked for where she really is, and a new sighting is made from there too.
   claim identical(@guide.pick, old @guide.pick) or identical(@guide.pick.seen_from, @her.pose.place)
@@ -103,7 +104,7 @@ pub fn Outing.advance(edit self, intent: Intent, screen: Screen, seconds: F64) {
   extend_path(edit @her_path, @her.pose.place)
   extend_path(edit @bird_path, @guide.place())
   @notes.look(@plan.wood, @her.pose, @guide.place(), @seconds)
-  if @sees_bees_at(@plan.nest) { @is_nest_found = true }
+  if @sees_bees_at(@plan.nest, screen) { @is_nest_found = true }
 }
 
 spec fn is_still_flying(before: Outing, after: Outing, seconds: F64) -> Bool {
@@ -127,10 +128,25 @@ pub fn Outing.call_bird(edit self) {
   @guide.hear_call()
 }
 
-pub fn Outing.sees_bees_at(self, nest: Nest) -> Bool {
+pub fn Outing.sees_bees_at(self, nest: Nest, screen: Screen) -> Bool {
+  claim result == are_bees_on_show(@plan, nest, @her.pose, screen)
+
   distance = @her.pose.place.distance_to(nest.tree)
   near_side = nest.tree.toward(@her.pose.place, (Kind.baobab.radius + 0.1) / distance)
   distance <= bee_range and @plan.wood.is_in_view(@her.pose, near_side)
+}
+
+// Whether she's within 8.5 meters of a nest's tree, has the nest's middle in the picture, and has a
+// clear line to the bark in front of it.
+spec fn are_bees_on_show(plan: Quest, nest: Nest, her: Pose, screen: Screen) -> Bool {
+  opaque
+
+  distance = her.place.distance_to(nest.tree)
+  middle = screen.camera(her).pixel(nest.tree, height: woodland.nest_height)
+  bark = nest.tree.toward(her.place, (Kind.baobab.radius + 0.1) / distance)
+  distance <= 8.5
+    and camera.is_in_picture(screen, her, nest.tree, middle)
+    and plan.wood.is_visible(her.place, bark)
 }
 
 // A honeyguide chatters all the way, and falls silent at the nest.

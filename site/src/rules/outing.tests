@@ -60,6 +60,59 @@ test "she finds bees at the side of the picture as she comes in range, and turns
   expect trip.her.pose.turn_to(tree).abs().to_degrees() < 3.0
 }
 
+// She's set down near the nest of a bare woodland, facing anywhere and on the move, in a window of
+// any shape up to eight times as wide as it's high.
+fn dropped_near_nest(plan: Quest, edit rng: random.Rng) -> (Outing, Screen) {
+  var trip = Outing(plan)
+  place = plan.nest.tree + vector.along(2.0 + 2.3 * rng.float()) * (4.3 + 5.0 * rng.float())
+  heading = (plan.nest.tree - place).bearing() + 3.2 * (rng.float() - 0.5)
+  trip.her = Walker { pose: Pose { place, heading }, speed: 2.8, spin: 3.0 * rng.float() - 1.5 }
+  trip.her_path.push(place)
+  (trip, Screen { width: 320.0 + 2240.0 * rng.float(), height: 320.0 + 700.0 * rng.float() })
+}
+
+test "the bees are found just when they're near and on the screen, and she then turns to them" {
+  set_time_limit(120s)
+  plan = quest_north(bare_woodland())
+  var rng = random.new(each(1..=4)), finds = 0
+  for _ in 0..100 {
+    (dropped, screen) = dropped_near_nest(plan, edit rng)
+    var trip = copy dropped
+    trip.advance(Intent {}, screen, 0.02)
+
+    // The nest is 1.3 m above her eyes, and 57% of the screen is above the horizon.
+    (aside, distance) =
+      (trip.her.pose.turn_to(plan.nest.tree), trip.her.pose.place.distance_to(plan.nest.tree))
+    focal = screen.camera(trip.her.pose).focal
+    is_on_screen = aside.abs() < (screen.width / 2.0 / focal).atan()
+      and 1.3 * focal < 0.57 * screen.height * distance * aside.cos()
+    expect trip.is_nest_found == (distance <= 8.5 and is_on_screen)
+    if not trip.is_nest_found { continue }
+    finds += 1
+
+    // She never turns by more than a twentieth of a radian in a sixtieth of a second.
+    for _ in 0..60 {
+      ahead = vector.along(trip.her.pose.heading)
+      trip.advance(Intent {}, screen, 1.0 / 60.0)
+      expect ahead.distance_to(vector.along(trip.her.pose.heading)) < 0.05
+    }
+
+    expect trip.her.pose.turn_to(plan.nest.tree).abs().to_degrees() < 0.1
+  }
+
+  expect 20 < finds < 80
+}
+
+test "bees that are behind a trunk aren't found" {
+  (trunk_east, is_found) = each((0.0, false), (2.0, true))
+  trunk = woodland.Obstacle { kind: :msasa, place: spot(trunk_east, 128.0) }
+  plan = Quest(bare_woodland(obstacles: [trunk]), spot(0.0, 126.0)) else panic("it has no way")
+  var trip = Outing(plan)
+  trip.her.pose.heading = 0.0
+  trip.advance(Intent {}, desktop, 0.05)
+  expect trip.is_nest_found == is_found
+}
+
 test "other bees don't end the search" {
   other = Nest { tree: spot(0.0, 7.0), perch: woodland.Perch { place: spot(4.0, 7.0) } }
   var trip = Outing(quest_north(bare_woodland(other_nests: [other])))
@@ -67,7 +120,7 @@ test "other bees don't end the search" {
     trip.advance(Intent { turn: trip.her.pose.turn_to(other.tree) * 4.0 }, phone, 0.05)
   }
 
-  expect trip.sees_bees_at(other) and not trip.is_nest_found
+  expect trip.sees_bees_at(other, phone) and not trip.is_nest_found
 }
 
 test "each path runs without a gap from where its owner began to where they are" {

@@ -47,6 +47,9 @@ pub fn Perch.root(self) -> Vector {
 // Bees nest in a baobab, and the bird shows which by settling on its low branch.
 pub data Nest { tree: Vector, perch: Perch }
 
+// A nest is drawn on whichever side of the trunk faces her, with its middle this many meters up.
+pub const nest_height = 2.9
+
 pub type Woodland {
   pub readonly river: River,
   pub readonly ground: Ground,

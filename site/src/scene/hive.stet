@@ -2,12 +2,13 @@
 import browser
 import ../rules/vector { Vector }
 import ../rules/camera { Camera }
+import ../rules/woodland { nest_height }
 import ./paint { Pen, css, fill_oval, noise }
 import ./picture { at }
 
 pub fn draw(pen: Pen, lens: Camera, tree: Vector, clock: F64) {
   depth = lens.depth_of(tree)
-  (middle, scale, hazy) = (lens.pixel(tree, height: 2.9), lens.focal / depth, paint.haziness(depth))
+  (middle, scale, hazy) = (lens.pixel(tree, height: nest_height), lens.focal / depth, paint.haziness(depth))
   pen.save()
   pen.transform(scale, 0, 0, -scale, middle.x, middle.y)
 
