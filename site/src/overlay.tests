@@ -1,6 +1,6 @@
 import test_tabs { BoundingBox, BrowserTab, css, role, wait }
 import ./player { hold, set_out, text_of, window_sizes }
-import ./rambler { Rambler, heading_for, tiny_window }
+import ./rambler { Rambler, heading_for }
 import ./rules/stage { facing_north }
 import ./rules/camera { Camera }
 
@@ -131,7 +131,7 @@ test "the buttons and the longest caption cover nothing that's in view, and nor 
   (nest_number, caption) = each((2, "There are bees here too"), (0, "You found the bees!"))
   var her = Rambler(12)
   nest = her.twin.plan.wood.nests[nest_number]
-  while not her.twin.sees_bees_at(nest, tiny_window) and her.twin.seconds < 200.0 {
+  while not her.twin.sees_bees_at(nest, her.screen) and her.twin.seconds < 200.0 {
     goal = if nest == her.twin.plan.nest { her.twin.guide.pick.perch.place } else { nest.tree }
     her.play_frame(heading_for(her.twin, goal))
   }

@@ -12,7 +12,13 @@ import ./rules/wildlife { Animal }
 import ./words
 
 // One long wait is much quicker than many short ones, so the page lags until a key changes.
-pub data Rambler { tab: BrowserTab, twin: Outing, held: List<Text> = [], lag: Duration = 0s }
+pub data Rambler {
+  tab: BrowserTab,
+  twin: Outing,
+  screen: Screen = tiny_window,
+  held: List<Text> = [],
+  lag: Duration = 0s,
+}
 
 pub fn Rambler.new(number: Int) -> Rambler {
   var twin = Outing(growth.grow(number))
@@ -23,7 +29,7 @@ pub fn Rambler.new(number: Int) -> Rambler {
 }
 
 // Frames are painted fastest in a tiny window.
-pub const tiny_window = Screen { width: 40.0, height: 40.0 }
+const tiny_window = Screen { width: 40.0, height: 40.0 }
 
 // The sight of the bees stops her, and a Rambler goes no further.
 fn pass_frame(edit trip: Outing, intent: Intent, screen: Screen) {
@@ -71,11 +77,19 @@ pub fn Rambler.play_frame(edit self, intent: Intent) {
 
   if keys != @held { @hold_only(keys) }
   @lag += 200ms
-  pass_frame(edit @twin, intent, tiny_window)
+  pass_frame(edit @twin, intent, @screen)
+}
+
+pub fn Rambler.catch_up(edit self) { wait(replace(edit @lag, 0s)) }
+
+pub fn Rambler.walk_on_in(edit self, screen: Screen) {
+  @catch_up()
+  @screen = screen
+  show_in(@tab, screen)
 }
 
 fn Rambler.hold_only(edit self, take keys: List<Text>) {
-  wait(replace(edit @lag, 0s))
+  @catch_up()
   for key in @held.filter(key => not keys.has(key)) { @tab.key_up(key) }
   for key in keys.filter(key => not @held.has(key)) { @tab.key_down(key) }
   @held = keys
@@ -91,7 +105,7 @@ pub fn Rambler.pause(edit self) {
 }
 
 pub fn Rambler.resume(self) {
-  show_in(@tab, tiny_window)
+  show_in(@tab, @screen)
   @tab.press("escape")
 }
 

@@ -4,9 +4,11 @@ import ./player { hold, set_out, small_window }
 import ./rambler { Rambler, heading_for, is_in_view, sightseeing }
 import ./rules/growth
 import ./rules/outing { Outing }
+import ./rules/stage { desktop }
 import ./rules/vector { Vector }
 import ./rules/walker { Intent }
 import ./rules/wildlife { Animal, Species }
+import ./rules/woodland { nest_height }
 import ./scene/fauna
 import ./scene/picture { at }
 import ./spotter { count_animal_marks, count_bird_marks }
@@ -215,4 +217,33 @@ test "an animal isn't hidden by a branch as it goes into the journal" {
 
   // At this distance its hide is a pale gray, with about 170 of red. Bark has under 100.
   expect body.count(pixel => color_seen(her.tab, pixel).r < 130) == 0
+}
+
+// In woodland 46 the tree is well to one side of the bird. Up is still down after the find. Keys
+// can't steer straight enough to keep that tree on a phone's screen, so outing.tests has the phone.
+test "she finds the bees as they come in range, and turns to them unless she's steered afresh" {
+  set_time_limit(5m)
+  is_steered = each(false, true)
+  var her = Rambler(46)
+  tree = her.twin.plan.nest.tree
+  while not her.twin.is_nest_found {
+    if her.twin.her.pose.place.distance_to(tree) < 11.0 {
+      her.walk_on_in(desktop)
+      expect not her.tab.is_visible("Sketch the map")
+    }
+
+    her.play_frame(Intent { ..heading_for(her.twin, her.twin.guide.place()), walk: 1.0 })
+  }
+
+  her.catch_up()
+  expect her.tab.is_visible("Sketch the map")
+  expect her.twin.her.pose.place.distance_to(tree) > 7.7
+  if is_steered { hold(her.tab, "w", 200ms) }
+  for _ in 0..5 { her.play_frame(Intent { walk: 1.0 }) }
+  her.catch_up()
+
+  // The comb is yellow and the bark is gray. A bee may be passing in front of either.
+  level = desktop.camera(her.twin.her.pose).pixel(tree, height: nest_height).y
+  ahead = List.filled_by(9, i => color_seen(her.tab, at(640.0, level - 2.0 * F64(i))))
+  expect (ahead.count(color => color.r > color.b + 130) >= 5) == not is_steered
 }

@@ -103,7 +103,8 @@ fn step(seconds: F64) {
   @trip.advance(steering.intent(), @screen, seconds)
   if @trip.notes.sightings.size > noticed { sound.chime([587.0, 880.0]) }
 
-  // The sight of the bees stops her in her tracks, before she walks into their tree.
+  // The sight of the bees stops her in her tracks, before she walks into their tree. So any
+  // steering after this is fresh, and ends her turn toward them.
   if @trip.is_nest_found and not was_found {
     steering.release_all()
     sound.chime([440.0, 587.0, 740.0, 880.0, 1175.0])

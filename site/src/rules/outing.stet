@@ -62,6 +62,13 @@ pub fn Outing.advance(edit self, intent: Intent, screen: Screen, seconds: F64) {
   claim @is_nest_found
     == (old @is_nest_found or are_bees_on_show(@plan, @plan.nest, @her.pose, screen))
 
+  // She turns by herself only at the find, toward that nest, and any steering ends the turn.
+  claim if @is_nest_found and not old @is_nest_found {
+    @her.own_turn is some(turn) and identical(turn.target, @plan.nest.tree)
+  } else if old @her.own_turn is none or intent != Intent {} {
+    @her.own_turn is none
+  }
+
   // A new perch is picked for where she really is, and a new sighting is made from there too.
   claim identical(@guide.pick, old @guide.pick) or identical(@guide.pick.seen_from, @her.pose.place)
   claim journal.grows_from(
@@ -104,7 +111,10 @@ pub fn Outing.advance(edit self, intent: Intent, screen: Screen, seconds: F64) {
   extend_path(edit @her_path, @her.pose.place)
   extend_path(edit @bird_path, @guide.place())
   @notes.look(@plan.wood, @her.pose, @guide.place(), @seconds)
-  if @sees_bees_at(@plan.nest, screen) { @is_nest_found = true }
+  if not @is_nest_found and @sees_bees_at(@plan.nest, screen) {
+    @is_nest_found = true
+    @her.begin_turn_to(@plan.nest.tree)
+  }
 }
 
 spec fn is_still_flying(before: Outing, after: Outing, seconds: F64) -> Bool {
@@ -133,7 +143,10 @@ pub fn Outing.sees_bees_at(self, nest: Nest, screen: Screen) -> Bool {
 
   distance = @her.pose.place.distance_to(nest.tree)
   near_side = nest.tree.toward(@her.pose.place, (Kind.baobab.radius + 0.1) / distance)
-  distance <= bee_range and @plan.wood.is_in_view(@her.pose, near_side)
+  lens = screen.camera(@her.pose)
+  distance <= bee_range
+    and lens.shows(nest.tree, lens.pixel(nest.tree, height: woodland.nest_height))
+    and @plan.wood.is_visible(@her.pose.place, near_side)
 }
 
 // Whether she's within 8.5 meters of a nest's tree, has the nest's middle in the picture, and has a

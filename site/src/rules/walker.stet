@@ -1,11 +1,14 @@
 // The person who follows the bird.
 import math { tau }
 import ./ground { Ground, cell_at }
-import ./vector { Pose }
+import ./vector { Pose, Vector }
 
 // In meters and radians a second.
 const top_speed = 2.8
 const turning_speed = 1.5
+
+// A turn that she makes by herself takes this many seconds, however far it is.
+const own_turn_time = 0.8
 
 // When something's in her way, she tries each of these turns to edge round it. She looks this many
 // meters ahead, or she'd be caught in the corners of the cells round a thicket.
@@ -18,19 +21,29 @@ const foresight = 1.1
 // What the player asks of her. Each is from -1 to 1, where 1 is forward or to the right.
 pub data Intent { walk: F64 = 0.0, turn: F64 = 0.0 }
 
+// A turn that she makes by herself, to face something that has caught her eye.
+pub data OwnTurn { target: Vector, seconds_left: F64 = own_turn_time }
+
 pub data Walker {
   pose: Pose,
   speed: F64 = 0.0,
   spin: F64 = 0.0,
   last_sidestep: F64 = 0.0,
   meters_walked: F64 = 0.0,
+  own_turn: OwnTurn? = none,
 }
+
+pub fn Walker.begin_turn_to(edit self, target: Vector) { @own_turn = OwnTurn { target } }
 
 pub fn Walker.advance(edit self, land: Ground, intent: Intent, seconds: F64) {
   // She obeys the same rule as the bird's routes, so she never passes through anything.
   claim identical(@pose.place, old @pose.place)
     or land.can_step(cell_at(old @pose.place), cell_at(@pose.place))
 
+  // Any steering ends a turn of her own.
+  claim if old @own_turn is none or intent != Intent {} { @own_turn is none }
+
+  if intent == Intent {} { @go_on_turning(seconds) } else { @own_turn = none }
   easing = min(seconds * 9.0, 1.0)
   @spin += (intent.turn.clamp(-1.0, 1.0) * turning_speed - @spin) * easing
   @speed += (intent.walk.clamp(-0.6, 1.0) * top_speed - @speed) * easing
@@ -50,4 +63,20 @@ pub fn Walker.advance(edit self, land: Ground, intent: Intent, seconds: F64) {
       return
     }
   }
+}
+
+// Each step takes its share of the angle that's left, so she ends up facing the target even if she
+// was still moving when she began.
+fn Walker.go_on_turning(edit self, seconds: F64) {
+  turn = @own_turn else return
+  seconds_left = max(turn.seconds_left - seconds, 0.0)
+  share = 1.0 - share_to_turn(seconds_left) / share_to_turn(turn.seconds_left)
+  @pose.heading += @pose.turn_to(turn.target) * share
+  @own_turn = if seconds_left > 0.0 { OwnTurn { target: turn.target, seconds_left } } else { none }
+}
+
+// This falls from 1 to 0 in the course of a turn, and gently at both ends.
+fn share_to_turn(seconds_left: F64) -> F64 {
+  time = seconds_left / own_turn_time
+  time * time * (3.0 - 2.0 * time)
 }

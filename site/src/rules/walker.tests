@@ -31,3 +31,22 @@ test "she follows the bank, and never crosses the water" {
   expect 3.0 < wood.river.distance_to(place) < 6.0
     and not wood.river.lies_between(spot(0.0, 0.0), place)
 }
+
+test "any steering ends a turn of her own, for good" {
+  (intent, heading) = each(
+    (Intent {}, 1.57),
+    (Intent { walk: 1.0 }, 0.79),
+    (Intent { walk: -1.0 }, 0.79),
+    (Intent { turn: -1.0 }, 0.76),
+  )
+  land = bare_woodland().ground
+  var her = Walker { pose: Pose { place: spot(0.0, 0.0), heading: 0.0 } }
+  her.begin_turn_to(spot(8.0, 0.0))
+
+  // She's steered for one step, when she's half way round.
+  for step in 0..100 {
+    her.advance(land, if step == 20 { intent } else { Intent {} }, 0.02)
+  }
+
+  expect her.pose.heading.is_near(heading, 0.01)
+}
