@@ -31,3 +31,7 @@ test "clicking and pressing at random breaks nothing" {
   set_time_limit(5m)
   expect set_out().run_random_steps(25) succeeds
 }
+
+test "the welcome card says how an animal is noted" {
+  expect open_tab("/").has_text(css(".welcome"), "To note an animal, turn to face it.")
+}

@@ -140,3 +140,20 @@ test "the buttons and the longest caption cover nothing that's in view, and nor 
   expect her.tab.has_text(css("footer"), caption)
   expect covered_windows(her.tab) == []
 }
+
+// The turns are 10.3 and 24.9 degrees, which leave the giraffe 33 and then 8 degrees to her right.
+test "an animal at the side of a wide picture isn't noted until she turns to face it" {
+  set_time_limit(120s)
+  tab = set_out(number: 4242)
+  tab.resize(1280, 800)
+  for (turning, noted) in [(120ms, ""), (290ms, "1. Giraffe")] {
+    tab.set_frame_rate(100)
+    wait(200ms)
+    hold(tab, "right", turning)
+    tab.set_frame_rate(5)
+    wait(3s)
+    tab.click("Journal")
+    expect text_of(tab, ".sightings strong") == noted
+    tab.click("Walk on")
+  }
+}

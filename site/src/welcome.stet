@@ -9,7 +9,7 @@ pub view Welcome() {
       "In parts of Africa, a wild bird leads people to bees’ nests. They take the honey, and it "
       "gets the wax. One is chattering at you now."
     </p>
-    <p>"Keep it in sight, and look around as you go. You aren’t alone out here."</p>
+    <p>"Keep it in sight, and look around. To note an animal, turn to face it."</p>
     <Instructions/>
     <button class="primary" autofocus on.click={session.enter(:walking)}>"Follow the bird"</button>
   </section>
