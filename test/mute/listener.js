@@ -72,11 +72,36 @@ async function play() {
   document.querySelector(".welcome button").click();
   await frame();
 
-  // In woodland 15, this leaves her about 10 m from the nest.
-  while (parseInt(textOf("#walked")) < 233) await follow();
+  // She notes an impala at once, and its chime has a second note to come.
+  while (textOf(".count") === "0") await frame();
+  await frame(0.1);
+  await mute("an animal's chime", 0.2);
+
+  // The grunt that ends her call isn't due until after she has unmuted.
+  press("KeyC");
+  await frame();
+  await mute("her call", 0.2);
+
+  // On the way, she cuts off the chatter at various points, and for various times. In woodland 15,
+  // 233 m leaves her about 10 m from the nest.
+  for (let i = 0, heard = tones.length; parseInt(textOf("#walked")) < 233; ) {
+    await follow();
+    if (tones.length < heard + 20) continue;
+    await frame(0.02 + 0.04 * (i % 5));
+    await mute("the chatter", [0.02, 0.12, 0.2][i++ % 3]);
+    heard = tones.length;
+  }
+
   await stand(6);
   await mute("the hum", 0.5);
   await stand(6);
+  await mute("the hum", 5);
+  await stand(3);
+
+  while (!textOf(".discovery")) await follow();
+  await frame();
+  await mute("the chime for the bees", 0.2);
+  await stand(3);
 }
 
 function faultsIn(buffer) {
@@ -84,7 +109,7 @@ function faultsIn(buffer) {
     buffer.getChannelData(channel).subarray(from * sampleRate, to * sampleRate).some((level) => level !== 0));
 
   return mutings.flatMap(({ sound, off, on }) => {
-    const next = Math.min(...tones.filter((tone) => tone.made > off).map((tone) => tone.start));
+    const next = Math.min(...tones.filter((tone) => tone.made > on).map((tone) => tone.start));
     return [
       [!isSounding(off - 0.1, off), "wasn't sounding, so it wasn't tested"],
       [isSounding(off + 0.1, on), "went on after Mute"],
