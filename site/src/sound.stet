@@ -1,16 +1,37 @@
 // The sounds, which are all made from plain tones. Each is short and stops by itself.
 import browser
 
+// Muting fades the sound over this many seconds, since a dead stop would click.
+const fade_time = 0.03
+
 pub var is_on = true
 
 var audio: AudioContext? = none
+
+// Every tone since the sound was last turned on goes out through this.
+var outlet: GainNode? = none
 
 // A browser allows sound only once this has been called for a click or a key press.
 pub fn wake() {
   if @audio is none and window.supports("AudioContext") { @audio = AudioContext() }
 }
 
-pub fn toggle() { @is_on = not @is_on }
+// An outlet that's been shut is never used again, so the tones that were cut off can't come back.
+pub fn toggle() {
+  @is_on = not @is_on
+  shut = @outlet.take() else return
+  now = shut.context.current_time
+  shut.gain.set_value_at_time(1, now)
+  shut.gain.linear_ramp_to_value_at_time(0, now + fade_time)
+}
+
+fn open_outlet(context: AudioContext) -> GainNode {
+  if @outlet is some(open) { return open }
+  made = GainNode(context)
+  made.connect(context.destination)
+  @outlet = made
+  made
+}
 
 // Times are in seconds. The pitch slides between two frequencies, and `pan` runs from -1 on the
 // left to 1 on the right.
@@ -90,7 +111,7 @@ fn play(tone: Tone) {
   panner = StereoPannerNode(context, pan: tone.pan)
   source.connect(envelope)
   envelope.connect(panner)
-  panner.connect(context.destination)
+  panner.connect(open_outlet(context))
   source.start(start)
   source.stop(start + tone.length)
 }

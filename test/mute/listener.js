@@ -6,11 +6,11 @@ const sampleRate = 12800;
 const recorder = new OfflineAudioContext(2, 130 * sampleRate, sampleRate);
 window.AudioContext = function () { return recorder; };
 
-// When each tone was made, and when it was set to start.
+// When each tone was set to start, in the order that they were made.
 const tones = [];
 const startTone = OscillatorNode.prototype.start;
 OscillatorNode.prototype.start = function (start) {
-  tones.push({ made: recorder.currentTime, start });
+  tones.push(start);
   startTone.call(this, start);
 };
 
@@ -64,7 +64,7 @@ async function mute(sound, seconds) {
   press("KeyM");
   await frame(seconds);
   press("KeyM");
-  mutings.push({ sound, off, on: recorder.currentTime });
+  mutings.push({ sound, off, on: recorder.currentTime, oldTones: tones.length });
 }
 
 async function play() {
@@ -108,8 +108,8 @@ function faultsIn(buffer) {
   const isSounding = (from, to) => [0, 1].some((channel) =>
     buffer.getChannelData(channel).subarray(from * sampleRate, to * sampleRate).some((level) => level !== 0));
 
-  return mutings.flatMap(({ sound, off, on }) => {
-    const next = Math.min(...tones.filter((tone) => tone.made > on).map((tone) => tone.start));
+  return mutings.flatMap(({ sound, off, on, oldTones }) => {
+    const next = Math.min(...tones.slice(oldTones));
     return [
       [!isSounding(off - 0.1, off), "wasn't sounding, so it wasn't tested"],
       [isSounding(off + 0.1, on), "went on after Mute"],

@@ -8,7 +8,8 @@ import ./picture { at }
 
 pub fn draw(pen: Pen, lens: Camera, tree: Vector, clock: F64) {
   depth = lens.depth_of(tree)
-  (middle, scale, hazy) = (lens.pixel(tree, height: nest_height), lens.focal / depth, paint.haziness(depth))
+  (middle, scale, hazy) =
+    (lens.pixel(tree, height: nest_height), lens.focal / depth, paint.haziness(depth))
   pen.save()
   pen.transform(scale, 0, 0, -scale, middle.x, middle.y)
 
