@@ -1,11 +1,12 @@
 import test_tabs { BrowserTab, TestColor, css, role, wait }
-import ./map/layout { Layout }
+import ./map/layout { Callout, Layout }
 import ./player { hold, set_out, small_window, text_of, window_sizes }
 import ./rambler { Rambler, heading_for }
 import ./rules/growth
 import ./rules/outing { Outing }
 import ./rules/vector { Vector }
 import ./rules/walker { Intent }
+import ./scene/area { Area }
 
 with test_tabs
 
@@ -69,10 +70,9 @@ test "a whole outing ends at the bees, with a true map, journal and figures" {
   expect count_inked(tab, sheet.callouts.map(callout => callout.seen_at), pencil_ink) == seen.size
 }
 
-// Follows the bird in woodland 25, which leads north and ends at the top left of the map. She stops
-// at the bees, or after this many seconds.
-fn follow_north(seconds: F64) -> Rambler {
-  var her = Rambler(25)
+// Follows the bird, and stops at the bees or after this many seconds.
+fn follow(number: Int, seconds: F64 = 200.0) -> Rambler {
+  var her = Rambler(number)
   while not her.twin.is_nest_found and her.twin.seconds < seconds {
     her.play_frame(heading_for(her.twin, her.twin.guide.pick.perch.place))
   }
@@ -82,6 +82,9 @@ fn follow_north(seconds: F64) -> Rambler {
   her.tab.resize(1280, 800)
   her
 }
+
+// Woodland 25 leads north, and ends at the top left of the map.
+fn follow_north(seconds: F64) -> Rambler { follow(25, seconds: seconds) }
 
 fn colors_on_map(tab: BrowserTab, points: [Vector]) -> List<TestColor> {
   scale = tab.bounding_box(css("#map")).width / layout.sheet_width
@@ -174,4 +177,44 @@ test "the whole map and the heading fit in any window, with no scrolling" {
   })
 
   expect too_small == []
+}
+
+// How many pixels of the screen lie between the top and the bottom of the writing in an area.
+fn ink_height(tab: BrowserTab, writing: Area) -> F64 {
+  scale = tab.bounding_box(css("#map")).width / layout.sheet_width
+  corner = writing.middle - writing.half
+  columns = List.filled_by((writing.half.x / 1.5).to_int_clamped(), i => corner.x + 3.0 * F64(i))
+  rows = List.filled_by((2.0 * writing.half.y).to_int_clamped(), i => corner.y + F64(i))
+  [top, bottom] = [rows, rows.reversed()].map(inward => {
+    inked = inward.first_where(
+      y => columns.any(x => tab.color_at(css("#map"), x * scale, y * scale).r < 120)
+    )
+    inked else panic("nothing is written there")
+  }) else panic("there are two ways to look")
+
+  (bottom - top + 1.0) * scale
+}
+
+// The part of an animal's area that's under its picture.
+fn name_of(callout: Callout) -> Area {
+  whole = callout.area()
+  area.around([
+    whole.middle + whole.half,
+    callout.picture_at + Vector { x: -whole.half.x, y: 26.0 },
+  ])
+}
+
+// In type of 10 pixels, a capital or a digit is about 6.5 high.
+test "on a phone, the map's words for the start, the bees and the animals are big enough to read" {
+  set_time_limit(5m)
+  her = follow(77)
+  her.tab.resize(390, 800)
+  her.tab.click("Sketch the map")
+  sheet = Layout(her.twin)
+  expect sheet.labels.map(label => label.text) == ["Set out", "The bees!"]
+  expect sheet.callouts.size == 3
+  for writing in sheet.labels.map(label => label.area())
+      + sheet.callouts.map(seen => name_of(seen)) {
+    expect ink_height(her.tab, writing) > 6.2
+  }
 }
