@@ -52,7 +52,7 @@ fn paint_map(canvas: HTMLCanvasElement) {
   canvas.width = pixels
   canvas.height = pixels
   pen = canvas.get_context("2d") else return
-  sketch.draw(pen, session.trip, "Woodland no. {session.number}")
+  sketch.draw(pen, session.trip, "Woodland no. {session.number}", max(canvas.client_width, 1))
 }
 
 fn save_map() {

@@ -1,6 +1,6 @@
 import test_tabs { BrowserTab, TestColor, css, role, wait }
-import ./map/layout { Callout, Layout }
-import ./player { hold, set_out, small_window, text_of, window_sizes }
+import ./map/layout { Callout }
+import ./player { hold, map_of, set_out, small_window, text_of, window_sizes }
 import ./rambler { Rambler, heading_for }
 import ./rules/growth
 import ./rules/outing { Outing }
@@ -64,7 +64,7 @@ test "a whole outing ends at the bees, with a true map, journal and figures" {
     == List.filled_by(seen.size, i => "{i + 1}. {seen[i].title}")
 
   // Her path is dashed and the bird's crosses it, so not every point of either has its own ink.
-  sheet = Layout(twin)
+  sheet = map_of(tab, twin)
   expect count_inked(tab, sheet.her_path[60..80], her_ink) >= 5
   expect count_inked(tab, sheet.bird_path[60..80], bird_ink) >= 14
   expect count_inked(tab, sheet.callouts.map(callout => callout.seen_at), pencil_ink) == seen.size
@@ -105,7 +105,7 @@ test "nothing is written over the bird's path when she turns back" {
   give_up(her.tab)
 
   // The line is broken on purpose by the ring at each perch, and by the dot where she stopped.
-  sheet = Layout(her.twin)
+  sheet = map_of(her.tab, her.twin)
   marks = sheet.perches + sheet.her_path[sheet.her_path.size - 1..]
   line = sheet.bird_path.filter(point => marks.all(mark => mark.distance_to(point) > 9.0))
   expect line.size > 20
@@ -210,7 +210,7 @@ test "on a phone, the map's words for the start, the bees and the animals are bi
   her = follow(77)
   her.tab.resize(390, 800)
   her.tab.click("Sketch the map")
-  sheet = Layout(her.twin)
+  sheet = map_of(her.tab, her.twin)
   expect sheet.labels.map(label => label.text) == ["Set out", "The bees!"]
   expect sheet.callouts.size == 3
   for writing in sheet.labels.map(label => label.area())

@@ -1,6 +1,8 @@
 // Helpers that use the page as a player would.
 import test_tabs { BrowserTab, css, open_blank_tab, wait }
+import ./map/layout { Layout }
 import ./rules/camera { Screen }
+import ./rules/outing { Outing }
 
 pub const small_window = Screen { width: 640.0, height: 400.0 }
 
@@ -23,6 +25,11 @@ pub fn hold(tab: BrowserTab, key: Str, time: Duration) {
   tab.key_down(key)
   wait(time)
   tab.key_up(key)
+}
+
+// The layout of the map that the tab is showing, for a twin of its outing.
+pub fn map_of(tab: BrowserTab, twin: Outing) -> Layout {
+  Layout(twin, tab.bounding_box(css("#map")).width.round().to_int_clamped())
 }
 
 pub fn text_of(tab: BrowserTab, selector: Str) -> Text { tab.texts(css(selector)).join(" | ") }

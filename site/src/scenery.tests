@@ -1,6 +1,6 @@
 import test_tabs { BoundingBox, BrowserTab, TestColor, css, wait }
-import ./map/layout { Callout, Layout }
-import ./player { hold, set_out, small_window }
+import ./map/layout { Callout }
+import ./player { hold, map_of, set_out, small_window }
 import ./rambler { Rambler, heading_for, is_in_view, sightseeing }
 import ./rules/growth
 import ./rules/outing { Outing }
@@ -177,7 +177,8 @@ test "the bird is painted on perch after perch, and all ten animals in the wood 
   her.tab.resize(1280, 800)
   her.tab.click("Sketch the map")
   for species in Species.all { expect her.tab.has_text(css(".sightings"), species.title) }
-  expect Layout(her.twin).callouts.count(callout => is_on_map(her.tab, callout)) == Species.all.size
+  expect map_of(her.tab, her.twin).callouts.count(callout => is_on_map(her.tab, callout))
+    == Species.all.size
 }
 
 // She stops right under the bird's branch in woodland 21. In 33, she's in a corner where the only

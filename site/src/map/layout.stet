@@ -9,6 +9,9 @@ import ../scene/picture { at }
 
 pub const sheet_width = 1000.0
 
+// How many pixels wide the sheet is shown.
+pub type Pixels = Int where it >= 1
+
 // The outing fits in a square this wide, which leaves room for the title and the key.
 const inner_width = 680.0
 
@@ -35,25 +38,31 @@ pub fn Frame.bar_meters(self) -> F64 {
 }
 
 // An animal is marked at `seen_at`, and its picture goes wherever there's room nearby.
-pub data Callout { species: Species, seen_at: Vector, picture_at: Vector }
+pub data Callout { species: Species, text: Text, size: Int, seen_at: Vector, picture_at: Vector }
 
-// The picture, with the animal's name under it.
+// The picture, with its text under it. Larger type makes it deeper.
 pub fn Callout.area(self) -> Area {
+  extra = F64(@size - name_size) / 2.0
   Area {
-    middle: @picture_at,
-    half: at(max(text_width(@species.title, name_size) / 2.0, 46.0), 46.0),
+    middle: @picture_at + at(0.0, extra),
+    half: at(max(text_width(@text, @size) / 2.0, 46.0), 46.0 + extra),
   }
 }
 
+pub fn Callout.baseline(self) -> Vector { @picture_at + at(0.0, 27.25 + 0.75 * F64(@size)) }
+
 // The words that name a place on the map.
-pub data Label { text: Text, middle: Vector }
+pub data Label { text: Text, size: Int, middle: Vector }
 
 pub fn Label.area(self) -> Area {
-  Area { middle: @middle, half: at(text_width(@text, label_size) / 2.0, 13.0) }
+  Area { middle: @middle, half: at(text_width(@text, @size) / 2.0, F64(@size) / 2.0 + 2.0) }
 }
 
-pub const name_size = 17
-pub const label_size = 22
+pub fn Label.baseline(self) -> Vector { @middle + at(0.0, F64(@size) / 4.0 + 0.5) }
+
+// The sizes of type on a large sheet, in its units.
+const name_size = 17
+const label_size = 22
 
 // The room that some words are given. In a wider typeface, they're squeezed to fit.
 pub fn text_width(text: Str, size: Int) -> F64 { F64((text.char_count() + 1) * size) / 2.0 }
@@ -80,7 +89,7 @@ pub fn Layout.areas(self) -> List<Area> {
   taken + furniture + @labels.map(label => label.area()) + @callouts.map(callout => callout.area())
 }
 
-pub fn Layout.new(trip: Outing) -> Layout {
+pub fn Layout.new(trip: Outing, shown: Pixels) -> Layout {
   // Both paths and the perches are there in full, and all to one scale.
   claim identical(result.her_path, trip.her_path.map(place => result.frame.point(place)))
   claim identical(result.bird_path, trip.bird_path.map(place => result.frame.point(place)))
@@ -98,6 +107,15 @@ pub fn Layout.new(trip: Outing) -> Layout {
     }
   }
 
+  // Whatever names a place or an animal is in type of at least 10 pixels.
+  claim every label in result.labels { is_legible(label.size, shown) }
+  claim every callout in result.callouts { is_legible(callout.size, shown) }
+
+  // Each animal has its name, or on a sheet of under 600 pixels, its number from the journal.
+  claim every i, callout in result.callouts {
+    callout.text == callout.species.title or (shown < 600 and callout.text == "{i + 1}")
+  }
+
   frame = frame_round(trip)
   var sheet = Layout {
     frame,
@@ -112,18 +130,28 @@ pub fn Layout.new(trip: Outing) -> Layout {
   for label in sheet.named_places() {
     // A label has no line to lead to its place, so it has to stay close.
     middle = sheet.room_for(label.area(), spots, 120.0)
-    sheet.labels.push(Label { text: label.text, middle })
+    sheet.labels.push(Label { ..label, middle })
   }
 
   for sighting in trip.notes.sightings {
-    seen_at = frame.point(sighting.place())
-    callout = Callout { species: sighting.animal.species, seen_at, picture_at: seen_at }
+    (species, seen_at) = (sighting.animal.species, frame.point(sighting.place()))
+    callout = Callout {
+      species,
+      text: species.title,
+      size: name_size,
+      seen_at,
+      picture_at: seen_at,
+    }
+
     picture_at = sheet.room_for(callout.area(), spots, 360.0)
     sheet.callouts.push(Callout { ..callout, picture_at })
   }
 
   sheet
 }
+
+// The sheet is a thousand units wide.
+spec fn is_legible(size: Int, shown: Int) -> Bool { size * shown >= 10 * 1000 }
 
 spec fn marks(callouts: [Callout], sightings: [Sighting], frame: Frame) -> Bool {
   callouts.size == sightings.size and every i, callout in callouts {
@@ -143,11 +171,11 @@ fn frame_round(trip: Outing) -> Frame {
 // The places that get a label, and their words.
 fn Layout.named_places(self) -> List<Label> {
   (start, end) = (@her_path[0], @her_path[@her_path.size - 1])
-  var named: List<Label> = [Label { text: "Set out", middle: start }]
+  var named: List<Label> = [Label { text: "Set out", size: label_size, middle: start }]
   if @nest is some(nest) {
-    named.push(Label { text: "The bees!", middle: nest })
+    named.push(Label { text: "The bees!", size: label_size, middle: nest })
   } else if end.distance_to(start) > 60.0 {
-    named.push(Label { text: "Turned back", middle: end })
+    named.push(Label { text: "Turned back", size: label_size, middle: end })
   }
 
   named

@@ -4,12 +4,15 @@ import ../rules/stage { bare_woodland, follow_to_nest, phone, quest_north, spot 
 import ../rules/walker { Intent }
 import ../rules/wildlife { Animal }
 
+// The sheet's width in pixels on a desktop.
+const large = 700
+
 test "a walk due north goes up the sheet, and an animal to its east is on the right" {
   zebra = Animal { species: :zebra, home: spot(10.0, 60.0) }
   var trip = Outing(quest_north(bare_woodland(animals: [zebra])))
-  expect Layout(trip).nest is none
+  expect Layout(trip, large).nest is none
   follow_to_nest(edit trip)
-  sheet = Layout(trip)
+  sheet = Layout(trip, large)
 
   // The nest is 134 meters from her start, and that fills 680 units.
   expect sheet.frame.scale.is_near(5.07, 0.04) and sheet.frame.bar_meters() == 20.0
@@ -23,7 +26,7 @@ test "a walk due north goes up the sheet, and an animal to its east is on the ri
 test "both paths fit on the sheet, and no animal's picture covers another or her path" {
   var trip = Outing(growth.grow(each(1..=30)))
   follow_to_nest(edit trip)
-  sheet = Layout(trip)
+  sheet = Layout(trip, large)
   for point in sheet.her_path
       + sheet.bird_path
       + sheet.callouts.map(callout => callout.picture_at) {
@@ -42,7 +45,7 @@ test "the paths and the animals are on the sheet after a ramble, or after no ste
     trip.advance(Intent { walk: 1.0, turn: 0.3 * (F64(step) / 90.0).sin() }, phone, 0.05)
   }
 
-  sheet = Layout(trip)
+  sheet = Layout(trip, large)
   animals = sheet.callouts.flat_map(callout => [callout.seen_at, callout.picture_at])
   for point in sheet.her_path + sheet.bird_path + sheet.perches + animals {
     expect 80.0 < point.x < 920.0 and 140.0 < point.y < 870.0
@@ -65,12 +68,21 @@ fn outing_in(number: Int, walk: Walk) -> Outing {
   trip
 }
 
-test "no words or pictures lie over each other, a path, or the spot where an animal was seen" {
+test "at any size, words can be read, and keep off each other, the paths and the animals' spots" {
   set_time_limit(3m)
 
   // In the last three woodlands, the tenth animal or the nest's label is short of room.
   numbers = List.filled_by(30, i => i + 1) + [78, 143, 354]
-  sheet = Layout(outing_in(each(numbers), each(Walk.all)))
+  trip = outing_in(each(numbers), each(Walk.all))
+
+  // These run from a desktop to a small phone on its side.
+  for shown in [large, 480, 366, 254] { expect_readable(Layout(trip, shown), shown) }
+}
+
+fn expect_readable(sheet: Layout, shown: Pixels) {
+  sizes = sheet.labels.map(label => label.size) + sheet.callouts.map(callout => callout.size)
+  expect sizes.all(size => F64(size * shown) / sheet_width >= 10.0)
+
   areas = sheet.areas()
   for i, taken in areas {
     expect areas[..i].all(other => other.gap_to(taken) >= 0.0)

@@ -7,26 +7,29 @@ import ../scene/paint { Pen, fill_oval, noise }
 import ../scene/picture { at }
 import ../words
 import ./landmarks
-import ./layout { Frame, Label, Layout, sheet_width }
+import ./layout { Frame, Label, Layout, Pixels, sheet_width }
 import ./pencil { write }
 
 const her_ink = "#24476b"
 const bird_ink = "#d2491b"
 
-pub fn draw(pen: Pen, trip: Outing, title: Str) {
+pub fn draw(pen: Pen, trip: Outing, title: Str, shown: Pixels) {
   // Each path is drawn in its owner's style.
-  claim draw_her_path(path: Layout(trip).her_path) called
-  claim draw_bird_path(path: Layout(trip).bird_path, perches: Layout(trip).perches) called
+  claim draw_her_path(path: Layout(trip, shown).her_path) called
+  claim draw_bird_path(
+    path: Layout(trip, shown).bird_path,
+    perches: Layout(trip, shown).perches,
+  ) called
 
   // The layout's animals are drawn once, and no others.
-  claim draw_animals(sheet: Layout(trip)) called and draw_animals.calls.size == 1
+  claim draw_animals(sheet: Layout(trip, shown)) called and draw_animals.calls.size == 1
   claim never uses menagerie.draw_portrait except [draw_animals]
 
   // However crowded the sheet is, no animal or label is drawn over a path.
   claim before draw_animals(_, _) { draw_her_path never called and draw_bird_path never called }
   claim before draw_labels(_, _) { draw_her_path never called and draw_bird_path never called }
 
-  sheet = Layout(trip)
+  sheet = Layout(trip, shown)
   density = F64(pen.canvas.width) / sheet_width
   pen.set_transform(density, 0, 0, density, 0, 0)
   pen.line_cap = :round
@@ -93,14 +96,15 @@ fn draw_ends(pen: Pen, path: [Vector]) {
 }
 
 fn draw_labels(pen: Pen, labels: [Label]) {
-  for label in labels {
-    write(pen, label.text, label.middle + at(0.0, 6.0), size: layout.label_size)
-  }
+  claim every label in labels { write(text: label.text, size: label.size) called }
+
+  for label in labels { write(pen, label.text, label.baseline(), size: label.size) }
 }
 
 fn draw_animals(pen: Pen, sheet: Layout) {
   claim every callout in sheet.callouts { menagerie.draw_portrait(species: callout.species) called }
   claim menagerie.draw_portrait.calls.size == sheet.callouts.size
+  claim every callout in sheet.callouts { write(text: callout.text, size: callout.size) called }
 
   for callout in sheet.callouts {
     pencil.line(pen, [callout.seen_at, callout.picture_at])
@@ -109,7 +113,7 @@ fn draw_animals(pen: Pen, sheet: Layout) {
 
   for callout in sheet.callouts {
     menagerie.draw_portrait(pen, callout.species, callout.picture_at - at(0.0, 5.0), 58.0)
-    write(pen, callout.species.title, callout.picture_at + at(0.0, 40.0), size: layout.name_size)
+    write(pen, callout.text, callout.baseline(), size: callout.size)
     fill_oval(pen, callout.seen_at, 3.5, 3.5, paint.ink)
   }
 }
