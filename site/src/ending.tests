@@ -134,11 +134,22 @@ fn give_up(tab: BrowserTab) {
   tab.click("Draw the map")
 }
 
+// Chromium makes the file in real time, and one long wait on the page's clock takes none of that.
+fn save_from(tab: BrowserTab) {
+  saved = tab.downloads().size
+  tab.click("Save map")
+  for _ in 0..5000 {
+    if tab.downloads().size > saved { break }
+    wait(1ms)
+  }
+
+  expect tab.downloads().size == saved + 1
+}
+
 test "an outing of no steps still has a map, which can be saved" {
   tab = set_out()
   give_up(tab)
-  tab.click("Save map")
-  expect test_tabs.becomes_true(5s, () => tab.downloads().size == 1)
+  save_from(tab)
   expect tab.downloads()[0].name == "honeyguide-15.png"
 }
 
@@ -208,8 +219,12 @@ fn name_of(callout: Callout) -> Area {
 test "on a phone, the map's words for the start, the bees and the animals are big enough to read" {
   set_time_limit(5m)
   her = follow(77)
-  her.tab.resize(390, 800)
+
+  // The map may have been drawn before the window was narrowed.
+  is_narrowed_later = each(false, true)
+  if not is_narrowed_later { her.tab.resize(390, 800) }
   her.tab.click("Sketch the map")
+  her.tab.resize(390, 800)
   sheet = map_of(her.tab, her.twin)
   expect sheet.labels.map(label => label.text) == ["Set out", "The bees!"]
   expect sheet.callouts.size == 3
@@ -217,4 +232,20 @@ test "on a phone, the map's words for the start, the bees and the animals are bi
       + sheet.callouts.map(seen => name_of(seen)) {
     expect ink_height(her.tab, writing) > 6.2
   }
+}
+
+test "a map that's saved on a phone is the same as one that's saved on a desktop" {
+  set_time_limit(3m)
+  tab = set_out()
+  hold(tab, "up", 2s)
+  give_up(tab)
+
+  // Each screen is sharp enough to be given the largest picture.
+  for width in [390, 1280] {
+    tab.resize(width, 800, pixel_ratio: 4.0)
+    save_from(tab)
+  }
+
+  expect tab.downloads()[0].body.size > 100_000
+  expect tab.downloads()[0].body == tab.downloads()[1].body
 }

@@ -29,7 +29,7 @@ pub fn hold(tab: BrowserTab, key: Str, time: Duration) {
 
 // The layout of the map that the tab is showing, for a twin of its outing.
 pub fn map_of(tab: BrowserTab, twin: Outing) -> Layout {
-  Layout(twin, tab.bounding_box(css("#map")).width.round().to_int_clamped())
+  Layout(twin, tab.bounding_box(css("#map")).width.to_int_clamped())
 }
 
 pub fn text_of(tab: BrowserTab, selector: Str) -> Text { tab.texts(css(selector)).join(" | ") }

@@ -64,6 +64,9 @@ pub fn Label.baseline(self) -> Vector { @middle + at(0.0, F64(@size) / 4.0 + 0.5
 const name_size = 17
 const label_size = 22
 
+// On a small sheet they grow, so that they're never under this many pixels.
+const least_type_pixels = 10
+
 // The room that some words are given. In a wider typeface, they're squeezed to fit.
 pub fn text_width(text: Str, size: Int) -> F64 { F64((text.char_count() + 1) * size) / 2.0 }
 
@@ -127,27 +130,52 @@ pub fn Layout.new(trip: Outing, shown: Pixels) -> Layout {
 
   spots =
     sheet.her_path + sheet.bird_path + trip.notes.sightings.map(seen => frame.point(seen.place()))
-  for label in sheet.named_places() {
-    // A label has no line to lead to its place, so it has to stay close.
-    middle = sheet.room_for(label.area(), spots, 120.0)
-    sheet.labels.push(Label { ..label, middle })
-  }
+  size = smallest_type(shown)
+  sheet.add_labels(max(label_size, size), spots)
 
-  for sighting in trip.notes.sightings {
-    (species, seen_at) = (sighting.animal.species, frame.point(sighting.place()))
-    callout = Callout {
-      species,
-      text: species.title,
-      size: name_size,
-      seen_at,
-      picture_at: seen_at,
-    }
-
-    picture_at = sheet.room_for(callout.area(), spots, 360.0)
-    sheet.callouts.push(Callout { ..callout, picture_at })
-  }
-
+  // Names are tried first. If it's larger type that leaves them no room, numbers take their place.
+  var named = copy sheet
+  has_room = named.add_callouts(trip.notes.sightings, :name, size, spots)
+  if has_room or size == name_size { return named }
+  _ = sheet.add_callouts(trip.notes.sightings, :number, size, spots)
   sheet
+}
+
+// The size of the animals' names. The sheet's width affects its layout only by way of this.
+pub fn smallest_type(shown: Pixels) -> Int {
+  max(name_size, (least_type_pixels * sheet_width.to_int_clamped()).ceil_div(shown))
+}
+
+fn Layout.add_labels(edit self, size: Int, spots: [Vector]) {
+  // A label has no line to lead to its place, so it has to stay close.
+  furthest = 120.0 * F64(size) / F64(label_size)
+  for label in @named_places(size) {
+    @labels.push(Label { ..label, middle: @room_for(label.area(), spots, furthest) })
+  }
+}
+
+type Naming = name | number
+
+// Returns false if any of them found no clear room.
+fn Layout.add_callouts(
+  edit self,
+  sightings: [Sighting],
+  naming: Naming,
+  size: Int,
+  spots: [Vector],
+) -> Bool {
+  var has_room = true
+  for i, sighting in sightings {
+    (species, seen_at) = (sighting.animal.species, @frame.point(sighting.place()))
+    text: Text = if naming == :name { species.title } else { "{i + 1}" }
+    callout = Callout { species, text, size, seen_at, picture_at: seen_at }
+    wanted = callout.area()
+    middle = @room_for(wanted, spots, 360.0)
+    if crowding(Area { ..wanted, middle }, @areas(), spots) > 0.0 { has_room = false }
+    @callouts.push(Callout { ..callout, picture_at: middle - (wanted.middle - seen_at) })
+  }
+
+  has_room
 }
 
 // The sheet is a thousand units wide.
@@ -169,13 +197,13 @@ fn frame_round(trip: Outing) -> Frame {
 }
 
 // The places that get a label, and their words.
-fn Layout.named_places(self) -> List<Label> {
+fn Layout.named_places(self, size: Int) -> List<Label> {
   (start, end) = (@her_path[0], @her_path[@her_path.size - 1])
-  var named: List<Label> = [Label { text: "Set out", size: label_size, middle: start }]
+  var named: List<Label> = [Label { text: "Set out", size, middle: start }]
   if @nest is some(nest) {
-    named.push(Label { text: "The bees!", size: label_size, middle: nest })
+    named.push(Label { text: "The bees!", size, middle: nest })
   } else if end.distance_to(start) > 60.0 {
-    named.push(Label { text: "Turned back", size: label_size, middle: end })
+    named.push(Label { text: "Turned back", size, middle: end })
   }
 
   named

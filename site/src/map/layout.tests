@@ -96,3 +96,10 @@ fn expect_readable(sheet: Layout, shown: Pixels) {
     expect lettered.all(taken => taken.gap_to(Area { middle: point }) > 0.0)
   }
 }
+
+test "the animals keep their names where there's room, and else have their numbers" {
+  trip = outing_in(15, :to_the_nest)
+  names = trip.notes.sightings.map(seen => seen.animal.species.title).join(", ")
+  (shown, texts) = each((1000, names), (366, names), (254, "1, 2, 3, 4, 5, 6, 7, 8, 9, 10"))
+  expect Layout(trip, shown).callouts.map(callout => callout.text).join(", ") == texts
+}

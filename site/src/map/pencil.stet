@@ -24,7 +24,7 @@ pub fn write(pen: Pen, text: Str, place: Vector, size: Int = 19, align: CanvasTe
   pen.font = "italic {size}px {paint.typeface}"
   pen.text_align = align
   pen.stroke_style = paint.paper
-  pen.line_width = 6
+  pen.line_width = max(6, size / 2 - 5)
   room = layout.text_width(text, size)
   pen.stroke_text(text, place.x, place.y, max_width: room)
   pen.fill_style = paint.ink
