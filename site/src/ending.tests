@@ -1,4 +1,4 @@
-import test_tabs { BrowserTab, TestColor, css, role, wait }
+import test_tabs { BoundingBox, BrowserTab, TestColor, css, role, wait }
 import ./map/layout { Callout }
 import ./player { hold, map_of, set_out, small_window, text_of, window_sizes }
 import ./rambler { Rambler, heading_for }
@@ -248,4 +248,19 @@ test "a map that's saved on a phone is the same as one that's saved on a desktop
 
   expect tab.downloads()[0].body.size > 100_000
   expect tab.downloads()[0].body == tab.downloads()[1].body
+}
+
+// The sheet is the square at the top of its canvas.
+fn are_zoom_buttons_on_sheet(tab: BrowserTab) -> Bool {
+  map = tab.bounding_box(css("#map"))
+  buttons = tab.bounding_boxes(css(".map button"))
+  expect buttons.size == 3
+  buttons.any(button => button.overlaps(BoundingBox { ..map, height: map.width }))
+}
+
+test "on a desktop, the zoom buttons keep off the finished map" {
+  set_time_limit(5m)
+  tab = follow(4242).tab
+  tab.click("Sketch the map")
+  expect not are_zoom_buttons_on_sheet(tab)
 }
