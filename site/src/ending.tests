@@ -264,3 +264,15 @@ test "on a desktop, the zoom buttons keep off the finished map" {
   tab.click("Sketch the map")
   expect not are_zoom_buttons_on_sheet(tab)
 }
+
+test "the zoom buttons keep off the map in any window, with a mouse or a touch screen" {
+  set_time_limit(5m)
+  tab = set_out(has_touch: each(false, true))
+  give_up(tab)
+  covered = (window_sizes() + [(901, 561), (901, 1080), (2560, 1440)]).filter(((width, height)) => {
+    tab.resize(width, height)
+    are_zoom_buttons_on_sheet(tab)
+  })
+
+  expect covered == []
+}

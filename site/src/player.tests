@@ -11,8 +11,9 @@ pub fn show_in(tab: BrowserTab, screen: Screen) {
 }
 
 // A small window and few frames keep the tests quick. In woodland 15, she starts out facing west.
-pub fn set_out(number: Int = 15) -> BrowserTab {
+pub fn set_out(number: Int = 15, has_touch: Bool = false) -> BrowserTab {
   tab = open_blank_tab()
+  if has_touch { tab.add_touch_screen() }
   show_in(tab, small_window)
   tab.visit("/?woodland={number}")
   tab.set_frame_rate(5)
