@@ -197,8 +197,9 @@ dialog { background: var(--paper); color: var(--ink) }
 /* The ending */
 
 .ending {
+  --zoom-strip: 2.6rem;
   display: grid;
-  grid-template-columns: minmax(0, calc(100dvh - 3rem)) 27rem;
+  grid-template-columns: minmax(0, calc(100dvh - 3rem - var(--zoom-strip))) 27rem;
   justify-content: center;
   align-content: center;
   align-items: center;
@@ -209,7 +210,9 @@ dialog { background: var(--paper); color: var(--ink) }
 }
 
 .map { box-shadow: 0 8px 30px rgb(0 0 0 / 0.4) }
-.map canvas { display: block; width: 100%; height: auto }
+
+/* The zoom buttons get a strip of their own under the sheet, so they cover none of its ink. */
+.map canvas { display: block; width: 100%; height: auto; padding-bottom: var(--zoom-strip); background: var(--paper) }
 
 .report {
   display: flex;
@@ -236,18 +239,16 @@ dialog { background: var(--paper); color: var(--ink) }
 .figures dt { color: var(--faded-ink); font-size: 0.8rem }
 .figures dd { margin: 0; font-size: 1.25rem }
 
-/* In a small window the report goes under the map, which leaves room for its heading. The zoom
-   buttons get a strip of their own, or they'd cover the map's scale. */
+/* In a small window the report goes under the map, which leaves room for its heading. */
 @media (max-width: 900px), (max-height: 560px) {
   .ending { grid-template-columns: minmax(0, 44rem); gap: 0.75rem; padding: 0.75rem }
   .map { justify-self: center; width: min(100%, 100dvh - 11rem) }
-  .map canvas { padding-bottom: 2.6rem; background: var(--paper) }
   .report { max-height: none; padding: 1rem }
 }
 
 /* If it's also wide, the report goes beside the map, and scrolls by itself. */
 @media (min-aspect-ratio: 4/3) and (max-width: 900px), (min-aspect-ratio: 4/3) and (max-height: 560px) {
-  .ending { grid-template-columns: min(100dvh - 4.1rem, 50vw) minmax(0, 27rem) }
+  .ending { grid-template-columns: min(100dvh - 1.5rem - var(--zoom-strip), 50vw) minmax(0, 27rem) }
   .map { width: 100% }
   .report { max-height: calc(100dvh - 1.5rem); overflow-y: auto }
   .report .sightings { overflow-y: visible }
