@@ -47,6 +47,12 @@ pub fn heading_for(trip: Outing, place: Vector) -> Intent {
   }
 }
 
+// The same for someone who walks there backward.
+pub fn backing_toward(trip: Outing, place: Vector) -> Intent {
+  away = heading_for(trip, place.toward(trip.her.pose.place, 2.0))
+  Intent { walk: -away.walk, turn: away.turn }
+}
+
 pub fn is_in_view(animal: Animal, trip: Outing, pose: Pose) -> Bool {
   Sighting { animal, pose, bird: trip.guide.place(), seconds: trip.seconds }.is_real(trip.plan.wood)
 }
@@ -70,7 +76,7 @@ pub fn sightseeing(trip: Outing) -> Intent {
 
 pub fn Rambler.play_frame(edit self, intent: Intent) {
   var keys = List<Text>()
-  if intent.walk > 0.0 { keys.push("up") }
+  if intent.walk != 0.0 { keys.push(if intent.walk < 0.0 { "down" } else { "up" }) }
   if intent.turn != 0.0 {
     keys.push(if intent.turn < 0.0 { "left" } else { "right" })
   }

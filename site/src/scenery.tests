@@ -1,7 +1,7 @@
 import test_tabs { BoundingBox, BrowserTab, TestColor, css, wait }
 import ./map/layout { Callout }
 import ./player { hold, map_of, set_out, small_window }
-import ./rambler { Rambler, heading_for, is_in_view, sightseeing }
+import ./rambler { Rambler, backing_toward, heading_for, is_in_view, sightseeing }
 import ./rules/growth
 import ./rules/outing { Outing }
 import ./rules/stage { desktop }
@@ -198,6 +198,30 @@ test "a bird that's called into a tight corner perches where she can see it" {
 
   her.pause()
   expect is_bird_on_show(her.twin)
+  for size in windows { expect is_bird_painted(her, look_through(her, size)) }
+}
+
+test "a bird that's called while she's right under the nest's branch perches where she can see it" {
+  set_time_limit(5m)
+  var her = Rambler(15)
+  nest = her.twin.plan.nest
+  while her.twin.her.pose.place.distance_to(nest.tree) > 10.0 {
+    her.play_frame(heading_for(her.twin, her.twin.guide.pick.perch.place))
+  }
+
+  while her.twin.her.pose.place.distance_to(nest.perch.place) > 0.4 {
+    her.play_frame(backing_toward(her.twin, nest.perch.place))
+  }
+
+  for _ in 0..3 { her.play_frame(Intent {}) }
+  expect not her.twin.is_nest_found and her.twin.guide.place().distance_to(nest.perch.place) == 0.0
+  her.call()
+  for _ in 0..25 {
+    her.play_frame(Intent { turn: heading_for(her.twin, her.twin.guide.pick.perch.place).turn })
+  }
+
+  her.pause()
+  expect 2.0 < her.twin.her.pose.place.distance_to(her.twin.guide.place()) <= 9.0
   for size in windows { expect is_bird_painted(her, look_through(her, size)) }
 }
 
