@@ -3,6 +3,8 @@ import ./growth
 import ./outing { Outing }
 import ./stage { bare_woodland, facing_north, following, phone, quest_north, spot }
 import ./woodland { Obstacle }
+import ./sight
+import ./ground
 
 fn pass_time(edit guide: Bird, plan: Quest, her: Pose, seconds: F64, screen: Screen = phone) {
   for _ in 0..(seconds * 10.0).round().to_int_clamped() {
@@ -96,4 +98,49 @@ test "it comes out to her even if she's close by, on the other side of something
   }
 
   expect tries >= 10
+}
+
+// Places all over the woodland, and many more round the nest's branch, where her route runs out.
+fn places_to_stand(plan: Quest, edit rng: random.Rng) -> List<Vector> {
+  anywhere = List.filled_by(150, _ => Vector { x: rng.float(), y: rng.float() } * 300.0)
+  by_branch = List.filled_by(
+    150,
+    _ => plan.nest.perch.place + vector.along(6.3 * rng.float()) * (1.5 * rng.float()),
+  )
+  (anywhere + by_branch).filter(place => plan.length_from(place) is not none)
+}
+
+test "wherever she calls from, it perches in her sight, and is back on the branch once she steps off" {
+  set_time_limit(120s)
+  number = each(1..=20)
+  plan = growth.grow(number)
+  branch = plan.nest.perch
+  var rng = random.new(number)
+  for her in places_to_stand(plan, edit rng) {
+    start = if rng.chance(0.5) { branch } else { plan.wood.perches[rng.below(100)] }
+    var guide = Bird { pick: Pick { perch: start, seen_from: plan.start }, takeoff: start }
+    guide.hear_call()
+    guide.check_on(plan, Pose { place: her, heading: 0.0 }, phone, 0.1)
+
+    perch = guide.pick.perch
+    expect sight.is_in_frame(her.distance_to(perch.place), perch.height)
+    expect plan.wood.is_visible(her, perch.place) and plan.length_from(perch.place) is not none
+    expect plan.wood.ground.can_walk(ground.beeline(her, perch.place))
+
+    // The branch is 20 cm above her eyes, and so is out of the picture from within 74 cm.
+    if her.distance_to(branch.place) > 0.741 {
+      expect perching.is_progress(plan, her, perch.place)
+      continue
+    }
+
+    // It settles there, until she steps away from the tree.
+    expect her.distance_to(perch.place) <= 9.0
+    guide.fly(60.0)
+    pass_time(edit guide, plan, Pose { place: her, heading: 0.0 }, 10.0)
+    expect guide.pick.perch == perch
+    away = (branch.place - plan.nest.tree).bearing() + 2.0 * rng.float() - 1.0
+    further = branch.place + vector.along(away) * (0.75 + 7.0 * rng.float())
+    guide.check_on(plan, Pose { place: further, heading: 0.0 }, phone, 0.1)
+    expect guide.pick.perch == branch
+  }
 }
