@@ -3,6 +3,7 @@ import math { pi }
 import ./camera { Screen }
 import ./perching { is_fair }
 import ./quest { Quest }
+import ./sight
 import ./vector { Pose, Vector }
 import ./woodland { Perch }
 
@@ -21,6 +22,18 @@ pub type Errand = leading | doubling_back
 
 // A perch that the bird has picked, and where she stood when it did.
 pub data Pick { perch: Perch, seen_from: Vector }
+
+// Whether it was picked only because she was too close to see the nest's branch.
+fn Pick.is_stopgap(self, plan: Quest) -> Bool { perching.is_under_branch(plan, @seen_from) }
+
+// Whether a bird on this perch may wait there for her, if it's near enough.
+fn Pick.still_serves(self, plan: Quest, her: Vector) -> Bool {
+  if @is_stopgap(plan) and perching.is_under_branch(plan, her) {
+    perching.can_follow(plan, her, @perch)
+  } else {
+    perching.can_lead(plan, her, @perch)
+  }
+}
 
 // What the bird has noticed about her since it landed.
 data Watch {
@@ -124,11 +137,24 @@ pub fn Bird.check_on(edit self, plan: Quest, her: Pose, screen: Screen, seconds:
       or old @watch.is_called
   }
 
-  // It never lures her away from the nest, and it goes no further than a hop from there allows.
-  claim identical(@pick, old @pick) or perching.is_progress(plan, her.place, @pick.perch.place)
+  // It never lures her away from the nest, except by up to 9 meters while she's too close to see
+  // the nest's branch. And it goes no further than a hop from there allows.
+  claim identical(@pick, old @pick)
+    or perching.is_progress(plan, her.place, @pick.perch.place)
+    or (perching.is_under_branch(plan, her.place)
+      and her.place.distance_to(@pick.perch.place) <= 9.0)
   claim identical(@pick, old @pick) or is_within_a_hop(plan, her.place, @pick.perch.place)
 
+  // It goes back to that branch once she could see it there.
+  claim if old @is_perched() and is_due_back(plan, her.place, old @pick) {
+    takes_off(old self, self) and identical(@pick.perch, plan.nest.perch)
+  }
+
   if not @is_perched() { return }
+  if @can_return_to_branch(plan, her.place) {
+    return @take_off(Pick { perch: plan.nest.perch, seen_from: her.place }, :leading)
+  }
+
   distance = her.place.distance_to(@place())
   @watch.note(distance, is_seen_on(@pick.perch, plan, her, screen), seconds)
 
@@ -140,6 +166,21 @@ pub fn Bird.check_on(edit self, plan: Quest, her: Pose, screen: Screen, seconds:
   if @is_perched() and (distance > too_far or @watch.is_out_of_patience()) {
     @double_back(plan, her.place)
   }
+}
+
+fn Bird.can_return_to_branch(self, plan: Quest, her: Vector) -> Bool {
+  @pick.is_stopgap(plan)
+    and her.distance_to(plan.nest.perch.place) <= return_reach
+    and perching.can_lead(plan, her, plan.nest.perch)
+}
+
+// Whether its perch was picked while she was under the nest's branch, and she's now within 9 meters
+// of that branch, and could see it and walk to it.
+spec fn is_due_back(plan: Quest, her: Vector, pick: Pick) -> Bool {
+  branch = plan.nest.perch
+  not sight.is_in_frame(pick.seen_from.distance_to(branch.place), branch.height)
+    and her.distance_to(branch.place) <= 9.0
+    and perching.can_lead(plan, her, branch)
 }
 
 fn is_seen_on(perch: Perch, plan: Quest, her: Pose, screen: Screen) -> Bool {
@@ -187,14 +228,17 @@ pub spec fn looks_after(
   }
 
   if takes_off(before, after) and after.errand == :leading {
-    // It only leads on once she has come up to it, or has less left to walk than it has.
-    distance < 5.0 or not perching.is_progress(plan, her.place, perch)
+    // It only leads on once she has come up to it, has less left to walk than it has, or has
+    // stepped out from under the nest's branch.
+    distance < 5.0
+      or not perching.is_progress(plan, her.place, perch)
+      or is_due_back(plan, her.place, before.pick)
   } else if not (distance > 32.0 or watch.unseen > 4.0 or watch.stalled > 8.0 or watch.is_called) {
     stays_put(before, after) and identical(after.watch, watch)
-  } else if distance <= 9.0 and perching.can_lead(plan, her.place, before.pick.perch) {
+  } else if distance <= 9.0 and before.pick.still_serves(plan, her.place) {
     stays_put(before, after) and is_fair(plan, her.place, before.pick.perch)
   } else {
-    comes_back(her.place, before, after) or perching.choose(plan, her.place, 9.0) is none
+    comes_back(her.place, before, after) or perching.choose_at_hand(plan, her.place, 9.0) is none
   }
 }
 
@@ -233,6 +277,7 @@ fn Watch.is_out_of_patience(self) -> Bool {
 fn Bird.lead_on(edit self, plan: Quest, her: Vector) {
   claim identical(@pick, old @pick) or is_within_a_hop(plan, her, @pick.perch.place)
 
+  if perching.is_under_branch(plan, her) { return }
   remaining = plan.length_from(her) else return
   reach = F64(perching.longest_hop(remaining)) / 10.0
   perch = perching.choose(plan, her, reach) else return
@@ -249,10 +294,9 @@ fn Bird.double_back(edit self, plan: Quest, her: Vector) {
   claim identical(@pick, old @pick) or is_within_a_hop(plan, her, @pick.perch.place)
 
   @watch = Watch {}
-  is_at_hand =
-    her.distance_to(@place()) <= return_reach and perching.can_lead(plan, her, @pick.perch)
+  is_at_hand = her.distance_to(@place()) <= return_reach and @pick.still_serves(plan, her)
   if is_at_hand { return }
-  perch = perching.choose(plan, her, return_reach) else return
+  perch = perching.choose_at_hand(plan, her, return_reach) else return
   @times_doubled_back += 1
   @take_off(Pick { perch, seen_from: her }, :doubling_back)
 }

@@ -140,6 +140,7 @@ test "wherever she calls from, it perches in her sight, and is back on the branc
     expect guide.pick.perch == perch
     away = (branch.place - plan.nest.tree).bearing() + 2.0 * rng.float() - 1.0
     further = branch.place + vector.along(away) * (0.75 + 7.0 * rng.float())
+    if not plan.wood.ground.can_walk(ground.beeline(further, branch.place)) { continue }
     guide.check_on(plan, Pose { place: further, heading: 0.0 }, phone, 0.1)
     expect guide.pick.perch == branch
   }

@@ -56,10 +56,35 @@ pub fn choose(plan: Quest, her: Vector, reach: F64) -> Perch? {
     .first_where(perch => her.distance_to(perch.place) <= reach and can_lead(plan, her, perch))
 }
 
-// Whether a bird on this perch would be a good guide. She has to be able to walk straight at it,
-// since that's what anyone who follows a bird will do.
+// Whether she's too close to the nest's branch to see a bird on it.
+pub fn is_under_branch(plan: Quest, her: Vector) -> Bool {
+  not sight.is_in_frame(her.distance_to(plan.nest.perch.place), plan.nest.perch.height)
+}
+
+// Picks a perch to come back to. Under the nest's branch there's nowhere left to lead her, so it's
+// enough that she can see it.
+pub fn choose_at_hand(plan: Quest, her: Vector, reach: F64) -> Perch? {
+  claim if result is some(perch) {
+    is_fair(plan, her, perch)
+      and her.distance_to(perch.place) <= reach
+      and (is_progress(plan, her, perch.place) or is_under_branch(plan, her))
+  }
+
+  if not is_under_branch(plan, her) { return choose(plan, her, reach) }
+  (plan.wood.perches + stems_around(her, reach).reversed()).first_where(
+    perch => her.distance_to(perch.place) <= reach and can_follow(plan, her, perch)
+  )
+}
+
+// Whether a bird on this perch would be a good guide.
 pub fn can_lead(plan: Quest, her: Vector, perch: Perch) -> Bool {
-  is_progress(plan, her, perch.place)
+  is_progress(plan, her, perch.place) and can_follow(plan, her, perch)
+}
+
+// She has to be able to see the bird and walk straight at it, since that's what anyone who follows
+// a bird will do.
+pub fn can_follow(plan: Quest, her: Vector, perch: Perch) -> Bool {
+  plan.length_from(perch.place) is not none
     and sight.is_in_frame(her.distance_to(perch.place), perch.height)
     and plan.wood.ground.can_walk(ground.beeline(her, perch.place))
     and plan.wood.is_visible(her, perch.place)

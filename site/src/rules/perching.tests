@@ -35,13 +35,14 @@ test "wherever she gets to, there's a perch to pick" {
   var rng = random.new(number)
   for _ in 0..1500 {
     her = Vector { x: rng.float(), y: rng.float() } * F64(ground.width)
-    if plan.length_from(her) is not none { expect choose(plan, her, 9.0) is not none }
+    if plan.length_from(her) is not none { expect choose_at_hand(plan, her, 9.0) is not none }
   }
 }
 
 test "it takes the nest's branch from close by, but not while she's standing under it" {
   plan = growth.grow(15)
   branch = plan.nest.perch
-  expect choose(plan, branch.place + Vector { x: 0.4 }, 9.0) is none
-  expect choose(plan, branch.place.toward(plan.nest.tree, -0.25), 9.0) == branch
+  aside = choose_at_hand(plan, branch.place + Vector { x: 0.4 }, 9.0) else panic("it found none")
+  expect aside.place.distance_to(branch.place) > 2.0
+  expect choose_at_hand(plan, branch.place.toward(plan.nest.tree, -0.25), 9.0) == branch
 }
