@@ -76,7 +76,10 @@ pub fn sightseeing(trip: Outing) -> Intent {
 
 pub fn Rambler.play_frame(edit self, intent: Intent) {
   var keys = List<Text>()
-  if intent.walk != 0.0 { keys.push(if intent.walk < 0.0 { "down" } else { "up" }) }
+  if intent.walk != 0.0 {
+    keys.push(if intent.walk < 0.0 { "down" } else { "up" })
+  }
+
   if intent.turn != 0.0 {
     keys.push(if intent.turn < 0.0 { "left" } else { "right" })
   }

@@ -176,7 +176,7 @@ fn Bird.can_return_to_branch(self, plan: Quest, her: Vector) -> Bool {
 
 // Whether its perch was picked while she was under the nest's branch, and she's now within 9 meters
 // of that branch, and could see it and walk to it.
-spec fn is_due_back(plan: Quest, her: Vector, pick: Pick) -> Bool {
+pub spec fn is_due_back(plan: Quest, her: Vector, pick: Pick) -> Bool {
   branch = plan.nest.perch
   not sight.is_in_frame(pick.seen_from.distance_to(branch.place), branch.height)
     and her.distance_to(branch.place) <= 9.0

@@ -92,6 +92,11 @@ pub fn Outing.advance(edit self, intent: Intent, screen: Screen, seconds: F64) {
     bird.looks_after(@her.pose, screen, @plan, seconds, old @guide, @guide)
   }
 
+  // It goes back to the nest's branch once she has stepped out from under it, bees or no bees.
+  claim if old @guide.is_perched() and bird.is_due_back(@plan, @her.pose.place, old @guide.pick) {
+    @guide.pick.perch == @plan.nest.perch or identical(@guide.pick.perch, @plan.nest.perch)
+  }
+
   // She walks on the same ground as the bird's routes.
   claim @plan.wood.ground.can_step(cell_at(old @her.pose.place), cell_at(@her.pose.place))
 
