@@ -2,6 +2,7 @@
 import ./bird { Bird }
 import ./camera { Screen }
 import ./ground { cell_at }
+import ./harvest { Harvest, NestSize }
 import ./journal { Journal }
 import ./quest { Quest }
 import ./vector { Pose, Vector }
@@ -11,8 +12,13 @@ import ./woodland { Kind, Nest }
 // She can see bees from this many meters from the middle of their tree.
 const bee_range = 8.5
 
+// She can work at the nest from this many.
+pub const work_range = 5.0
+
 // A path gets a new point whenever its owner has gone this many meters from the last.
 const path_spacing = 0.75
+
+pub type Chore = puff | cut
 
 pub type Outing {
   pub readonly plan: Frozen<Quest>,
@@ -25,6 +31,7 @@ pub type Outing {
   // Everywhere that the bird has perched, in order.
   pub readonly perches: List<Vector>,
   pub readonly is_nest_found: Bool = false,
+  pub readonly haul: Harvest,
 }
   // The bird's perch was visible when it was picked, and is on a walkable route to the nest.
   claim @guide.is_honest(@plan)
@@ -34,9 +41,12 @@ pub type Outing {
   claim @notes.is_true_of(@plan.wood)
   // Each path has kept up with its owner.
   claim leads_to(@her_path, @her.pose.place) and leads_to(@bird_path, @guide.place())
+  // Nothing happens at the nest until she has found it.
+  claim @is_nest_found or @haul.is_untouched()
 
 // She begins by facing the bird.
-pub fn Outing.new(take plan: Quest) -> Outing {
+pub fn Outing.new(take plan: Quest, combs: NestSize = harvest.first_nest) -> Outing {
+  claim result.haul.in_nest == combs
   claim identical(result.guide.pick.seen_from, result.her.pose.place)
   claim result.notes.sightings.is_empty() and not result.is_nest_found
   claim identical(result.her_path, [result.her.pose.place])
@@ -52,6 +62,7 @@ pub fn Outing.new(take plan: Quest) -> Outing {
     her_path: [start],
     bird_path: [guide.place()],
     perches: [guide.place()],
+    haul: Harvest(combs),
   }
 }
 
@@ -104,8 +115,17 @@ pub fn Outing.advance(edit self, intent: Intent, screen: Screen, seconds: F64) {
   claim traces(old @her_path, @her_path, @her.pose.place)
   claim traces(old @bird_path, @bird_path, @guide.place())
 
+  // A cut keeps to the outing's clock, and goes on only while she's in position.
+  claim harvest.works_on(
+    old @haul,
+    @haul,
+    milliseconds(@seconds),
+    is_at_work(@plan, @her.pose, screen),
+  )
+
   @seconds += seconds
   @her.advance(@plan.wood.ground, intent, seconds)
+  @haul.advance_to(milliseconds(@seconds), is_in_position(@plan, @her.pose, screen))
   if not @guide.is_perched() {
     @guide.fly(seconds)
     if @guide.is_perched() { @perches.push(@guide.place()) }
@@ -141,6 +161,57 @@ pub fn Outing.call_bird(edit self) {
   claim bird.hears_call(old @guide, @guide)
 
   @guide.hear_call()
+}
+
+// It's the whole time that's rounded, and not each step, so the errors don't add up.
+fn milliseconds(seconds: F64) -> Int { (seconds * 1000.0).round().to_int_clamped() }
+
+pub fn Outing.can_do(self, chore: Chore, screen: Screen) -> Bool {
+  spec can_work = @is_nest_found and is_at_work(@plan, @her.pose, screen)
+  claim result == match chore {
+    :puff => can_work and @haul.can_puff()
+    :cut => can_work and @haul.can_cut()
+  }
+
+  @is_nest_found and match chore {
+    :puff => @haul.can_puff() and is_in_position(@plan, @her.pose, screen)
+    :cut => @haul.can_cut() and is_in_position(@plan, @her.pose, screen)
+  }
+}
+
+pub fn Outing.do(edit self, chore: Chore, screen: Screen) {
+  // A chore does nothing just when `can_do` says so, and never touches anything but the harvest.
+  claim identical(@haul, old @haul) == not old @can_do(chore, screen)
+  claim identical(self, Outing { ..old self, haul: @haul })
+  claim if old @can_do(chore, screen) {
+    match chore {
+      :puff => harvest.puffs_smoke(old @haul, @haul)
+      :cut => harvest.begins_cut(old @haul, @haul)
+    }
+  }
+
+  if not @can_do(chore, screen) { return }
+  match chore {
+    :puff => @haul.puff()
+    :cut => @haul.begin_cut()
+  }
+}
+
+pub fn is_in_position(plan: Quest, her: Pose, screen: Screen) -> Bool {
+  claim result == is_at_work(plan, her, screen)
+
+  (tree, lens) = (plan.nest.tree, screen.camera(her))
+  her.place.distance_to(tree) <= work_range
+    and lens.shows(tree, lens.pixel(tree, height: woodland.nest_height))
+}
+
+// Whether she's within 5 meters of the bird's own tree, with its nest's middle in the picture.
+spec fn is_at_work(plan: Quest, her: Pose, screen: Screen) -> Bool {
+  opaque
+
+  tree = plan.nest.tree
+  middle = screen.camera(her).pixel(tree, height: woodland.nest_height)
+  her.place.distance_to(tree) <= 5.0 and camera.is_in_picture(screen, her, tree, middle)
 }
 
 pub fn Outing.sees_bees_at(self, nest: Nest, screen: Screen) -> Bool {

@@ -177,3 +177,14 @@ test "the bird flies to each perch that it picks within six seconds, and never j
 
   expect trip.guide.is_at_nest(trip.plan) and trip.perches == picked
 }
+
+test "she can't work at another nest, before or after she has found the bird's" {
+  var trip = each(Outing(growth.grow(4242)), stage.at_the_find())
+  other = trip.plan.wood.nests[each(1, 2)]
+  place = other.tree.toward(other.perch.place, 4.8 / other.tree.distance_to(other.perch.place))
+  trip.her = Walker { pose: Pose { place, heading: (other.tree - place).bearing() } }
+  trip.her_path.push(place)
+  stage.stand(edit trip, 1.0)
+  expect trip.sees_bees_at(other, desktop)
+  stage.expect_nothing_to_do(trip)
+}

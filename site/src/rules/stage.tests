@@ -1,6 +1,8 @@
 // Helpers for setting a scene by hand, in the middle of a woodland that's otherwise bare.
 import ./camera { Screen }
-import ./outing { Outing }
+import ./growth
+import ./harvest { NestSize }
+import ./outing { Chore, Outing }
 import ./quest { Quest }
 import ./river { River }
 import ./vector { Pose, Vector }
@@ -59,5 +61,45 @@ pub fn follow_to_nest(edit trip: Outing) {
   deadline = trip.seconds + 300.0
   while not trip.is_nest_found and trip.seconds < deadline {
     trip.advance(following(trip), phone, 0.05)
+  }
+}
+
+pub fn stand(edit trip: Outing, seconds: F64) {
+  for _ in 0..(seconds * 20.0).round().to_int_clamped() { trip.advance(Intent {}, desktop, 0.05) }
+}
+
+// She walks straight ahead or straight back, slowly enough to stop at this distance from a place.
+pub fn walk_until(edit trip: Outing, place: Vector, meters: F64) {
+  facing = if trip.her.pose.turn_to(place).abs() < 1.5 { 1.0 } else { -1.0 }
+  for _ in 0..2000 {
+    gap = trip.her.pose.place.distance_to(place) - meters
+    if gap.abs() < 0.02 { return }
+    trip.advance(Intent { walk: (gap * 0.7).clamp(-1.0, 1.0) * facing }, desktop, 0.05)
+  }
+
+  panic("she never got there")
+}
+
+// She has followed the bird to the bees, and has turned to face them.
+pub fn at_the_find(number: Int = 4242, combs: NestSize = 4) -> Outing {
+  var trip = Outing(growth.grow(number), combs: combs)
+  while not trip.is_nest_found { trip.advance(following(trip), desktop, 0.05) }
+  stand(edit trip, 1.0)
+  trip
+}
+
+pub fn at_the_nest(number: Int = 4242, combs: NestSize = 4) -> Outing {
+  var trip = at_the_find(number: number, combs: combs)
+  tree = trip.plan.nest.tree
+  walk_until(edit trip, tree, 4.8)
+  stand(edit trip, 1.0)
+  trip
+}
+
+pub fn expect_nothing_to_do(trip: Outing) {
+  for chore in Chore.all {
+    var tried = copy trip
+    tried.do(chore, desktop)
+    expect not trip.can_do(chore, desktop) and tried.haul == trip.haul
   }
 }
