@@ -18,7 +18,12 @@ const too_long_stalled = 8.0
 // When it doubles back, it perches within this many meters of her.
 const return_reach = 9.0
 
-pub type Errand = leading | doubling_back
+// It comes down to the wax while she's between these many meters from it.
+pub const nearest_wait = 6.0
+pub const furthest_wait = 9.0
+
+// Once it has been down to the wax, it's only ever feeding or resting.
+pub type Errand = leading | doubling_back | feeding | resting
 
 // A perch that the bird has picked, and where she stood when it did.
 pub data Pick { perch: Perch, seen_from: Vector }
@@ -181,6 +186,67 @@ pub spec fn is_due_back(plan: Quest, her: Vector, pick: Pick) -> Bool {
   not sight.is_in_frame(pick.seen_from.distance_to(branch.place), branch.height)
     and her.distance_to(branch.place) <= 9.0
     and perching.can_lead(plan, her, branch)
+}
+
+pub fn would_come_down(plan: Quest, her: Vector, wax: Vector) -> Bool {
+  claim result == is_invited(plan, her, wax)
+
+  nearest_wait <= her.distance_to(wax) <= furthest_wait
+    and perching.can_follow(plan, her, perching.on_ground(wax))
+}
+
+// Whether she's 6 to 9 meters from the wax, and could see a bird on it and walk straight there.
+pub spec fn is_invited(plan: Quest, her: Vector, wax: Vector) -> Bool {
+  6.0 <= her.distance_to(wax) <= 9.0 and perching.can_follow(plan, her, perching.on_ground(wax))
+}
+
+pub fn Bird.come_down(edit self, plan: Quest, her: Vector, wax: Vector) {
+  proved require is_invited(plan, her, wax)
+  claim @is_honest(plan) and comes_down(her, wax, old self, self)
+
+  @take_off(Pick { perch: perching.on_ground(wax), seen_from: her }, :feeding)
+}
+
+pub spec fn comes_down(her: Vector, wax: Vector, before: Bird, after: Bird) -> Bool {
+  takes_off(before, after)
+    and identical(after.pick, Pick { perch: perching.on_ground(wax), seen_from: her })
+    and after.errand == :feeding
+    and not has_come_back(before, after)
+}
+
+// A bird that has been fed or frightened has nowhere left to lead her. It gets off the ground, and
+// then waits until she could see it on the nest's branch.
+pub fn Bird.rest(edit self, plan: Quest, her: Vector) {
+  claim identical(@pick, old @pick) or (identical(@pick.seen_from, her) and @is_honest(plan))
+  claim rests(plan, her, old self, self)
+
+  @errand = :resting
+  branch = plan.nest.perch
+  if @pick.perch == branch { return }
+  if her.distance_to(branch.place) <= return_reach and perching.can_follow(plan, her, branch) {
+    return @take_off(Pick { perch: branch, seen_from: her }, :resting)
+  }
+
+  if @pick.perch.support != :ground { return }
+  perch = perching.choose_refuge(plan, her, @pick.perch.place, return_reach) else return
+  @take_off(Pick { perch, seen_from: her }, :resting)
+}
+
+pub spec fn rests(plan: Quest, her: Vector, before: Bird, after: Bird) -> Bool {
+  (perch, branch) = (before.pick.perch, plan.nest.perch)
+  stays = identical(after, Bird { ..before, errand: :resting })
+  is_right = if perch == branch {
+    stays
+  } else if her.distance_to(branch.place) <= 9.0 and perching.can_follow(plan, her, branch) {
+    takes_off(before, after) and identical(after.pick.perch, branch)
+  } else if perch.support == :ground
+      and perching.choose_refuge(plan, her, perch.place, 9.0) is not none {
+    takes_off(before, after) and her.distance_to(after.pick.perch.place) <= 9.0
+  } else {
+    stays
+  }
+
+  is_right and after.errand == :resting and not has_come_back(before, after)
 }
 
 fn is_seen_on(perch: Perch, plan: Quest, her: Pose, screen: Screen) -> Bool {

@@ -1,5 +1,6 @@
 // Her work at the bird's nest, and where its combs have gone. Times are whole milliseconds on the
 // outing's clock, so that a tie really is one.
+import ./vector { Vector }
 
 pub const calm_time = 8000
 pub const cut_time = 3000
@@ -16,6 +17,9 @@ pub type Harvest {
   pub readonly nest_size: NestSize,
   pub readonly in_nest: Size,
   pub readonly in_bag: Size = 0,
+  // Where the comb on the ground lies, and where the bird ate each of the others.
+  pub readonly wax: Vector? = none,
+  pub readonly meals: List<Vector> = [],
   pub readonly now: Int = 0,
   // When each puff and each sting came, and when each cut that gave a comb began.
   pub readonly puffs: List<Int> = [],
@@ -25,7 +29,7 @@ pub type Harvest {
   pub readonly cut: Int? = none,
 }
   // Each comb is in exactly one place.
-  claim @in_nest + @in_bag == @nest_size
+  claim @in_nest + @in_bag + (if @wax is none { 0 } else { 1 }) + @meals.size == @nest_size
   // Each comb that has left the nest had 3 seconds of cutting to itself, with the bees calm for
   // every moment of them.
   claim @in_nest + @whole_cuts.size == @nest_size
@@ -113,6 +117,29 @@ pub spec fn begins_cut(before: Harvest, after: Harvest) -> Bool {
     after.stings == before.stings + [before.now]
       and identical(after, Harvest { ..before, stings: after.stings })
   }
+}
+
+pub fn Harvest.can_leave_wax(self) -> Bool {
+  claim result == (@in_bag > 0 and @wax is none)
+
+  @in_bag > 0 and @wax is none
+}
+
+pub fn Harvest.leave_wax(edit self, place: Vector) {
+  proved require @can_leave_wax()
+  claim leaves_wax(old self, self, place)
+
+  @in_bag -= 1
+  @wax = place
+}
+
+pub spec fn leaves_wax(before: Harvest, after: Harvest, place: Vector) -> Bool {
+  after.in_bag == before.in_bag - 1
+    and identical(after, Harvest { ..before, in_bag: after.in_bag, wax: place })
+}
+
+pub fn Harvest.feed_bird(edit self) {
+  if @wax.take() is some(place) { @meals.push(place) }
 }
 
 pub fn Harvest.advance_to(edit self, now: Int, is_in_position: Bool) {

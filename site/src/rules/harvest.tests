@@ -89,7 +89,7 @@ test "three puffs are enough for the largest nest" {
   cuts = List.filled_by(7, i => (0.1 + 3.1 * F64(i), Chore.cut))
   expect play(edit trip, puffs + cuts, 21.8).ends_with("comb at 18.6, comb at 21.7")
   expect tally(trip.haul) == "nest 0, bag 7, puffs 0, stings 0" and trip.haul.is_calm()
-  expect_nothing_to_do(trip)
+  expect not trip.can_do(:cut, desktop)
 }
 
 type Move = puff | cut | step_out | wait(tenths: u8)

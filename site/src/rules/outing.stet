@@ -4,6 +4,7 @@ import ./camera { Screen }
 import ./ground { cell_at }
 import ./harvest { Harvest, NestSize }
 import ./journal { Journal }
+import ./perching
 import ./quest { Quest }
 import ./vector { Pose, Vector }
 import ./walker { Intent, Walker }
@@ -12,13 +13,18 @@ import ./woodland { Kind, Nest }
 // She can see bees from this many meters from the middle of their tree.
 const bee_range = 8.5
 
-// She can work at the nest from this many.
+// She can work at the nest from this many, and leave wax within this many.
 pub const work_range = 5.0
+const wax_range = 15.0
+
+// The bird takes this many milliseconds to eat a comb, unless she comes within this many meters.
+pub const meal_time = 4000
+const fright_distance = 3.0
 
 // A path gets a new point whenever its owner has gone this many meters from the last.
 const path_spacing = 0.75
 
-pub type Chore = puff | cut
+pub type Chore = puff | cut | leave_wax
 
 pub type Outing {
   pub readonly plan: Frozen<Quest>,
@@ -30,6 +36,8 @@ pub type Outing {
   pub readonly bird_path: List<Vector>,
   // Everywhere that the bird has perched, in order.
   pub readonly perches: List<Vector>,
+  // When it last landed, in milliseconds.
+  pub readonly landed_at: Int = 0,
   pub readonly is_nest_found: Bool = false,
   pub readonly haul: Harvest,
 }
@@ -42,7 +50,11 @@ pub type Outing {
   // Each path has kept up with its owner.
   claim leads_to(@her_path, @her.pose.place) and leads_to(@bird_path, @guide.place())
   // Nothing happens at the nest until she has found it.
-  claim @is_nest_found or @haul.is_untouched()
+  claim @is_nest_found or (@haul.is_untouched() and @guide.errand is :leading | :doubling_back)
+  // A feeding bird is on the wax, or on its way there.
+  claim if @guide.errand == :feeding {
+    @haul.wax is some(wax) and identical(@guide.pick.perch, perching.on_ground(wax))
+  }
 
 // She begins by facing the bird.
 pub fn Outing.new(take plan: Quest, combs: NestSize = harvest.first_nest) -> Outing {
@@ -93,7 +105,7 @@ pub fn Outing.advance(edit self, intent: Intent, screen: Screen, seconds: F64) {
   // A bird in the air flies on to the perch that it picked, and lands there before it picks again.
   // Each landing is recorded, and nothing else is.
   claim if old @guide.is_perched() {
-    identical(@perches, old @perches)
+    identical(@perches, old @perches) and @landed_at == old @landed_at
   } else {
     is_still_flying(old self, self, seconds) or has_landed(old self, self)
   }
@@ -103,9 +115,26 @@ pub fn Outing.advance(edit self, intent: Intent, screen: Screen, seconds: F64) {
     bird.looks_after(@her.pose, screen, @plan, seconds, old @guide, @guide)
   }
 
-  // It goes back to the nest's branch once she has stepped out from under it, bees or no bees.
-  claim if old @guide.is_perched() and bird.is_due_back(@plan, @her.pose.place, old @guide.pick) {
+  // It goes back to the nest's branch once she has stepped out from under it, bees or no bees. Only
+  // the wax comes first.
+  claim if old @guide.is_perched()
+      and bird.is_due_back(@plan, @her.pose.place, old @guide.pick)
+      and @guide.errand != :feeding {
     @guide.pick.perch == @plan.nest.perch or identical(@guide.pick.perch, @plan.nest.perch)
+  }
+
+  // It comes down to the wax, eats it or takes fright, and flies up again, each just when it
+  // should.
+  claim if old @guide.is_perched() {
+    minds_wax(old self, self)
+  } else {
+    identical(@haul.wax, old @haul.wax) and identical(@haul.meals, old @haul.meals)
+  }
+
+  // From its first flight to the wax, it never doubles back again.
+  claim if old @guide.errand is :feeding | :resting {
+    @guide.errand is :feeding | :resting
+      and @guide.times_doubled_back == old @guide.times_doubled_back
   }
 
   // She walks on the same ground as the bird's routes.
@@ -128,11 +157,28 @@ pub fn Outing.advance(edit self, intent: Intent, screen: Screen, seconds: F64) {
   @haul.advance_to(milliseconds(@seconds), is_in_position(@plan, @her.pose, screen))
   if not @guide.is_perched() {
     @guide.fly(seconds)
-    if @guide.is_perched() { @perches.push(@guide.place()) }
+    if @guide.is_perched() {
+      @perches.push(@guide.place())
+      @landed_at = @haul.now
+    }
   }
 
-  is_work_done = @is_nest_found and @guide.pick.perch == @plan.nest.perch
-  if not is_work_done { @guide.check_on(@plan, @her.pose, screen, seconds) }
+  if @guide.is_perched() {
+    her = @her.pose.place
+    if @guide.errand == :feeding {
+      is_frightened = her.distance_to(@guide.place()) <= fright_distance
+      is_fed = not is_frightened and @haul.now - @landed_at >= meal_time
+      if is_fed { @haul.feed_bird() }
+      if is_fed or is_frightened { @guide.rest(@plan, her) }
+    } else if @haul.wax is some(wax) and bird.would_come_down(@plan, her, wax) {
+      @guide.come_down(@plan, her, wax)
+    } else if @guide.errand == :resting {
+      @guide.rest(@plan, her)
+    } else if not (@is_nest_found and @guide.pick.perch == @plan.nest.perch) {
+      @guide.check_on(@plan, @her.pose, screen, seconds)
+    }
+  }
+
   extend_path(edit @her_path, @her.pose.place)
   extend_path(edit @bird_path, @guide.place())
   @notes.look(@plan.wood, @her.pose, @guide.place(), @seconds)
@@ -153,6 +199,32 @@ spec fn has_landed(before: Outing, after: Outing) -> Bool {
   is_there = after.guide.is_perched() and identical(after.guide.pick, before.guide.pick)
   (is_there or bird.takes_off(before.guide, after.guide))
     and identical(after.perches, before.perches + [before.guide.pick.perch.place])
+    and after.landed_at == after.haul.now
+}
+
+// What a perched bird does about the wax. The limits are written out as README.md gives them.
+spec fn minds_wax(before: Outing, after: Outing) -> Bool {
+  (plan, her) = (before.plan, after.her.pose.place)
+  is_uneaten =
+    identical(after.haul.wax, before.haul.wax) and identical(after.haul.meals, before.haul.meals)
+  if before.guide.errand == :feeding {
+    wax = before.haul.wax else return false
+    if her.distance_to(wax) <= 3.0 {
+      is_uneaten and bird.rests(plan, her, before.guide, after.guide)
+    } else if after.haul.now >= before.landed_at + 4000 {
+      after.haul.wax is none
+        and identical(after.haul.meals, before.haul.meals + [wax])
+        and bird.rests(plan, her, before.guide, after.guide)
+    } else {
+      is_uneaten and identical(after.guide, before.guide)
+    }
+  } else if before.haul.wax is some(wax) and bird.is_invited(plan, her, wax) {
+    is_uneaten and bird.comes_down(her, wax, before.guide, after.guide)
+  } else if before.guide.errand == :resting {
+    is_uneaten and bird.rests(plan, her, before.guide, after.guide)
+  } else {
+    is_uneaten and after.guide.errand != :feeding
+  }
 }
 
 pub fn Outing.call_bird(edit self) {
@@ -171,11 +243,14 @@ pub fn Outing.can_do(self, chore: Chore, screen: Screen) -> Bool {
   claim result == match chore {
     :puff => can_work and @haul.can_puff()
     :cut => can_work and @haul.can_cut()
+    :leave_wax => @haul.can_leave_wax() and @her.pose.place.distance_to(@plan.nest.tree) <= 15.0
   }
 
   @is_nest_found and match chore {
     :puff => @haul.can_puff() and is_in_position(@plan, @her.pose, screen)
     :cut => @haul.can_cut() and is_in_position(@plan, @her.pose, screen)
+    :leave_wax =>
+      @haul.can_leave_wax() and @her.pose.place.distance_to(@plan.nest.tree) <= wax_range
   }
 }
 
@@ -187,6 +262,7 @@ pub fn Outing.do(edit self, chore: Chore, screen: Screen) {
     match chore {
       :puff => harvest.puffs_smoke(old @haul, @haul)
       :cut => harvest.begins_cut(old @haul, @haul)
+      :leave_wax => harvest.leaves_wax(old @haul, @haul, @her.pose.place)
     }
   }
 
@@ -194,6 +270,7 @@ pub fn Outing.do(edit self, chore: Chore, screen: Screen) {
   match chore {
     :puff => @haul.puff()
     :cut => @haul.begin_cut()
+    :leave_wax => @haul.leave_wax(@her.pose.place)
   }
 }
 

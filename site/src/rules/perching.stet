@@ -76,6 +76,23 @@ pub fn choose_at_hand(plan: Quest, her: Vector, reach: F64) -> Perch? {
   )
 }
 
+// The perch of a bird that's eating a comb.
+pub fn on_ground(wax: Vector) -> Perch { Perch { place: wax, height: 0.0, support: :ground } }
+
+// Picks a perch to fly up to from the wax, which needn't be any nearer to the nest. One that's
+// close to the wax is likely to be in her picture already.
+pub fn choose_refuge(plan: Quest, her: Vector, wax: Vector, reach: F64) -> Perch? {
+  claim if result is some(perch) {
+    is_fair(plan, her, perch) and her.distance_to(perch.place) <= reach
+  }
+
+  woody = plan.wood.perches.filter(perch => her.distance_to(perch.place) <= reach)
+  best = (woody + stems_around(her, reach))
+    .sorted_by(perch => (her.distance_to(perch.place) < shy_distance, wax.distance_to(perch.place)))
+    .first_where(perch => her.distance_to(perch.place) <= reach and can_follow(plan, her, perch))
+  if best is none { choose_at_hand(plan, her, reach) } else { best }
+}
+
 // Whether a bird on this perch would be a good guide.
 pub fn can_lead(plan: Quest, her: Vector, perch: Perch) -> Bool {
   is_progress(plan, her, perch.place) and can_follow(plan, her, perch)

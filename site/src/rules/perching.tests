@@ -46,3 +46,15 @@ test "it takes the nest's branch from close by, but not while she's standing und
   expect aside.place.distance_to(branch.place) > 2.0
   expect choose_at_hand(plan, branch.place.toward(plan.nest.tree, -0.25), 9.0) == branch
 }
+
+test "wherever she is when the bird leaves the wax, there's a perch off the ground to pick" {
+  number = each(1..=12)
+  plan = growth.grow(number)
+  var rng = random.new(number)
+  for _ in 0..400 {
+    her = plan.nest.tree + vector.along(6.3 * rng.float()) * (40.0 * rng.float())
+    if plan.length_from(her) is none { continue }
+    perch = choose_refuge(plan, her, plan.nest.perch.place, 9.0) else panic("it found none")
+    expect perch.height > 1.0
+  }
+}

@@ -103,3 +103,15 @@ pub fn expect_nothing_to_do(trip: Outing) {
     expect not trip.can_do(chore, desktop) and tried.haul == trip.haul
   }
 }
+
+// She has cut two combs, and the bees have just stung her for starting on a third.
+pub fn with_two_combs(number: Int = 4242) -> Outing {
+  var trip = at_the_nest(number: number)
+  trip.do(:puff, desktop)
+  for _ in 0..3 {
+    trip.do(:cut, desktop)
+    stand(edit trip, 3.0)
+  }
+
+  trip
+}

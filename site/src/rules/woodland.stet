@@ -35,7 +35,7 @@ pub fn Obstacle.radius(self) -> F64 { @kind.radius * @size }
 pub fn Obstacle.circle(self) -> Circle { Circle(@place, @radius()) }
 
 // What holds a perch up. None of these is thick enough to hide anything or to block the way.
-pub type Support = branch(trunk: Vector) | sapling | grass
+pub type Support = branch(trunk: Vector) | sapling | grass | ground
 
 pub data Perch { place: Vector, height: F64 = 1.1, support: Support = :grass }
 

@@ -116,5 +116,6 @@ fn strokes(perch: Perch) -> List<(F64, List<Vector>)> {
       (0.015, [at(-0.32, drop), at(-0.4, -0.6), at(-0.56, -0.35)]),
       (0.015, [at(-0.28, drop), at(-0.16, -0.7), at(0.04, -0.52)]),
     ]
+    :ground => []
   }
 }
