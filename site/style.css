@@ -133,6 +133,7 @@ button:not(.primary):enabled:hover { background: var(--rule) }
   pointer-events: none;
 }
 
+#supplies { font-size: 0.85rem; font-variant-numeric: tabular-nums }
 #whereabouts { color: var(--faded-ink); font-size: 0.85rem; font-style: italic }
 
 @media (max-width: 560px) {
@@ -158,27 +159,40 @@ button:not(.primary):enabled:hover { background: var(--rule) }
   }
 }
 
-.discovery {
+/* At the nest, the buttons go in the top corners, to leave the nest and the ground in the clear. */
+
+.chores {
   position: fixed;
-  inset: auto 0.75rem 1rem;
+  inset: 3.9rem 0.75rem auto;
   display: flex;
-  flex-wrap: wrap;
-  align-items: center;
-  justify-content: center;
-  gap: 0.5rem 1rem;
-  width: fit-content;
-  margin: auto;
-  padding: 0.6rem 1rem;
-  text-align: center;
+  gap: 0.3rem;
 }
 
-@media (min-width: 561px), (max-height: 560px) {
-  .discovery { flex-wrap: nowrap }
-  .discovery button { flex: none }
+.chores button { gap: 0.3rem; padding-inline: 0.55rem; font-size: 0.85rem; white-space: nowrap; pointer-events: auto }
+.chores button:nth-child(3) { margin-left: auto }
+.chores button:disabled { opacity: 0.55 }
+.chores kbd { border-color: var(--faded-ink); color: var(--ink) }
+
+/* A touch screen has taller buttons, but they can't come more than 30% of the way down. */
+@media (pointer: coarse) {
+  .chores { top: 4.2rem }
+  .chores button { min-height: min(2.75rem, 30.5dvh - 4.2rem); padding-block: 0 }
 }
 
-@media (max-height: 700px) {
-  .discovery { top: 3.5rem; bottom: auto; padding-block: 0.25rem; font-size: 0.85rem; line-height: 1.15 }
+@media (max-width: 440px) {
+  .chores kbd { display: none }
+}
+
+/* Where there's room under the picture, they go with the caption, and stay put as its words change. */
+@media (min-height: 701px) and (min-width: 900px), (min-height: 640px) and (max-aspect-ratio: 2/3) {
+  .discovery { display: flex; align-items: center; gap: 0.4rem 1rem; width: auto; max-width: 54rem; padding-inline: 0.7rem }
+  .discovery > :first-child { flex: auto }
+  .chores { position: static }
+  .chores button { flex: auto; font-size: 0.95rem }
+}
+
+@media (min-height: 640px) and (max-aspect-ratio: 2/3) {
+  .discovery { flex-direction: column; align-items: stretch; max-width: 30rem; font-size: 0.95rem; line-height: 1.25 }
 }
 
 /* The journal */

@@ -5,19 +5,26 @@ import widgets/tooltips
 import ./ending { Ending }
 import ./notebook { JournalSheet }
 import ./overlay { Overlay }
+import ./rules/outing { Chore }
 import ./scenery { Scenery }
 import ./session
 import ./sound
 import ./steering
 import ./welcome { Welcome }
 
-type Action = call | read_journal | toggle_sound
+type Action = call | read_journal | toggle_sound | work(Chore)
 
-live commands = [
+const everyday_commands = [
   Command { id: Action.call, label: "Call the bird", keys: "c" },
   Command { id: Action.read_journal, label: "Open the journal", keys: "j" },
   Command { id: Action.toggle_sound, label: "Turn the sound on or off", keys: "m" },
 ]
+
+// A chore claims its key only while it can be done, since some layouts have E where D would be.
+live commands = everyday_commands + Chore.all.filter(chore => session.can_do(chore)).map(chore => {
+  (label, key) = overlay.control_for(chore)
+  Command { id: Action.work(chore), label, keys: key.lower_ascii() }
+})
 
 var listener = shortcuts.Listener()
 
@@ -28,6 +35,7 @@ fn press_key(event: KeyEvent) {
     some(:call) => session.call_bird()
     some(:read_journal) => session.enter(:reading_journal)
     some(:toggle_sound) => sound.toggle()
+    some(:work(chore)) => session.do(chore)
     none => steering.press_key(event)
   }
 }

@@ -1,5 +1,6 @@
 // What's laid over the picture while she walks.
 import icons { Icon }
+import ./rules/outing { Chore }
 import ./session
 import ./sound
 import ./words
@@ -63,14 +64,33 @@ view Tools() {
   </div>
 }
 
-// She's free to go on exploring before she ends the outing.
+// The words on a chore's button, and its key.
+pub table control_for(chore: Chore) -> (Text, Text) {
+  :puff => ("Smoke", "F")
+  :cut => ("Cut", "E")
+  :leave_wax => ("Leave", "L")
+}
+
+// She's free to harvest, or to go on exploring, before she ends the outing.
 view Discovery() {
-  <footer class="paper discovery">
-    <p role="alert">
-      <strong>"You found the bees!"</strong>
-      " Take some honey, and leave the wax for your guide."
-    </p>
-    <button class="primary" autofocus on.click={session.head_home()}>"Sketch the map"</button>
+  live news = words.news(session.trip)
+  live advice = words.advice(session.trip, session.screen)
+  live supplies = words.supplies(session.trip.haul)
+
+  <footer class="paper caption discovery">
+    <div>
+      <p role="alert"><strong>{@news}</strong>" {@advice}"</p>
+      <p id="supplies">{@supplies}</p>
+    </div>
+    <div class="chores">
+      for chore in Chore.all {
+        (label, key) = control_for(chore)
+        <button aria-label={label} aria-keyshortcuts={key} disabled={not session.can_do(chore)} on.click={session.do(chore)}>
+          {label}<kbd class="for-keys">{key}</kbd>
+        </button>
+      }
+      <button class="primary" autofocus on.click={session.head_home()}>"Sketch the map"</button>
+    </div>
   </footer>
 }
 

@@ -122,7 +122,7 @@ fn covered_windows(tab: BrowserTab) -> List<(Int, Int)> {
     area = BoundingBox { x: low.x, y: low.y, width: high.x - low.x, height: high.y - low.y }
     panels = tab.bounding_boxes(css(".paper"))
     expect panels.size == 3
-    panels.any(panel => panel.overlaps(area))
+    (panels + tab.bounding_boxes(css("button:not(dialog *)"))).any(panel => panel.overlaps(area))
   })
 }
 

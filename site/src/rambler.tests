@@ -4,7 +4,8 @@ import test_tabs { BrowserTab, wait }
 import ./player { set_out, show_in, small_window, text_of }
 import ./rules/camera { Screen }
 import ./rules/growth
-import ./rules/outing { Outing }
+import ./rules/harvest { NestSize }
+import ./rules/outing { Chore, Outing }
 import ./rules/sighting { Sighting }
 import ./rules/vector { Pose, Vector }
 import ./rules/walker { Intent }
@@ -18,23 +19,26 @@ pub data Rambler {
   screen: Screen = tiny_window,
   held: List<Text> = [],
   lag: Duration = 0s,
+  has_walked_on: Bool = false,
 }
 
-pub fn Rambler.new(number: Int) -> Rambler {
-  var twin = Outing(growth.grow(number))
+pub fn Rambler.new(number: Int) -> Rambler { ramble_in(set_out(number: number), number) }
+
+// Takes over a tab that has just set out.
+pub fn ramble_in(tab: BrowserTab, number: Int, combs: NestSize = 4) -> Rambler {
+  var twin = Outing(growth.grow(number), combs: combs)
   pass_frame(edit twin, Intent {}, small_window)
-  tab = set_out(number: number)
   show_in(tab, tiny_window)
   Rambler { tab, twin }
 }
 
 // Frames are painted fastest in a tiny window.
-const tiny_window = Screen { width: 40.0, height: 40.0 }
+pub const tiny_window = Screen { width: 40.0, height: 40.0 }
 
-// The sight of the bees stops her, and a Rambler goes no further.
-fn pass_frame(edit trip: Outing, intent: Intent, screen: Screen) {
+// The sight of the bees stops her, and a Rambler goes no further until she lets go of her keys.
+fn pass_frame(edit trip: Outing, intent: Intent, screen: Screen, has_walked_on: Bool = false) {
   for _ in 0..4 {
-    trip.advance(if trip.is_nest_found { Intent {} } else { intent }, screen, 0.05)
+    trip.advance(if trip.is_nest_found and not has_walked_on { Intent {} } else { intent }, screen, 0.05)
   }
 }
 
@@ -86,7 +90,7 @@ pub fn Rambler.play_frame(edit self, intent: Intent) {
 
   if keys != @held { @hold_only(keys) }
   @lag += 200ms
-  pass_frame(edit @twin, intent, @screen)
+  pass_frame(edit @twin, intent, @screen, has_walked_on: @has_walked_on)
 }
 
 pub fn Rambler.catch_up(edit self) { wait(replace(edit @lag, 0s)) }
@@ -122,4 +126,45 @@ pub fn Rambler.call(edit self) {
   @hold_only([])
   @tab.press("c")
   @twin.call_bird()
+}
+
+pub fn Rambler.stand(edit self, seconds: F64) {
+  for _ in 0..(seconds * 5.0).round().to_int_clamped() { @play_frame(Intent {}) }
+  @catch_up()
+}
+
+pub fn Rambler.find_bees(edit self) {
+  while not @twin.is_nest_found { @play_frame(heading_for(@twin, @twin.guide.pick.perch.place)) }
+  @stand(1.0)
+  @has_walked_on = true
+}
+
+// She walks straight ahead or straight back, to within about 30 cm of this far from a place.
+pub fn Rambler.walk_until(edit self, place: Vector, meters: F64) {
+  is_nearing = @twin.her.pose.place.distance_to(place) > meters
+  walk = if is_nearing == (@twin.her.pose.turn_to(place).abs() < 1.5) { 1.0 } else { -1.0 }
+  margin = if is_nearing { 0.5 } else { -0.3 }
+  while (@twin.her.pose.place.distance_to(place) > meters + margin) == is_nearing {
+    @play_frame(Intent { walk })
+  }
+
+  @stand(0.6)
+}
+
+pub fn Rambler.reach_nest(edit self) {
+  @find_bees()
+  tree = @twin.plan.nest.tree
+  @walk_until(tree, 4.7)
+}
+
+pub fn Rambler.press(edit self, key: Str) {
+  @catch_up()
+  @tab.press(key)
+  @twin.do(chore_for(key), @screen)
+}
+
+table chore_for(key: Str) -> Chore {
+  "f"  => Chore.puff
+  "e"  => Chore.cut
+  else => Chore.leave_wax
 }

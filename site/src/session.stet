@@ -3,7 +3,7 @@ import router
 import widgets/dialog
 import ./rules/camera { Screen }
 import ./rules/growth
-import ./rules/outing { Outing }
+import ./rules/outing { Chore, Outing }
 import ./scene/honeyguide
 import ./sound
 import ./steering
@@ -43,6 +43,12 @@ pub action call_bird() {
   @trip.call_bird()
   sound.call()
   await sleep(1200ms)
+}
+
+pub fn can_do(chore: Chore) -> Bool { @phase == :walking and @trip.can_do(chore, @screen) }
+
+pub fn do(chore: Chore) {
+  if can_do(chore) { @trip.do(chore, @screen) }
 }
 
 // Ends the outing. If she hasn't found the nest, it asks first.

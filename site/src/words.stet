@@ -1,8 +1,14 @@
 // What the page says about an outing.
 import math { tau }
+import ./rules/bird
 import ./rules/camera { Screen }
+import ./rules/harvest { Harvest }
 import ./rules/outing { Outing }
 import ./rules/sighting { Sighting }
+import ./rules/vector { Vector }
+
+// A sting or a meal is news for this many milliseconds.
+const news_time = 3000
 
 const compass_points = [
   "north", "northeast", "east", "southeast", "south", "southwest", "west", "northwest",
@@ -56,6 +62,91 @@ fn direction(turn: F64) -> Text {
     40..=134 => "to your {side}"
     else => "behind you"
   }
+}
+
+// What has just happened at the nest, if anything.
+pub fn news(trip: Outing) -> Str {
+  haul = trip.haul
+  if haul.is_untouched() { return "You found the bees!" }
+  if haul.stings.last() is some(sting) and haul.now - sting < news_time { return "Stung!" }
+  is_flying_up = not trip.guide.is_perched() and trip.guide.takeoff.support == :ground
+  if not is_flying_up { return "" }
+  if haul.wax == trip.guide.takeoff.place { "It took fright." } else { "All eaten!" }
+}
+
+// What to do next, once she has found the bees.
+pub fn advice(trip: Outing, screen: Screen) -> Text {
+  haul = trip.haul
+  if haul.cut is some(began) {
+    if haul.is_calm_at(began + harvest.cut_time) { return "Cutting. Stay where you are." }
+    return if haul.can_puff() {
+      "The calm won’t last. Puff again!"
+    } else {
+      "The calm won’t last. Back away!"
+    }
+  }
+
+  if haul.wax is some(wax) { return advice_on_wax(trip, wax) }
+  is_owed = haul.in_bag > 0 and haul.meals.is_empty()
+  if next_cut(trip, screen) is some(step) {
+    return if is_owed and trip.can_do(:leave_wax, screen) {
+      "{step}, or leave wax for the bird."
+    } else {
+      "{step}."
+    }
+  }
+
+  reason = if haul.in_nest == 0 {
+    "The nest is empty"
+  } else if haul.is_too_sore() {
+    "You’re too sore to cut"
+  } else {
+    "The smoke is spent"
+  }
+
+  if not is_owed { return "{reason}. Sketch the map." }
+  if trip.can_do(:leave_wax, screen) {
+    "{reason}. Leave the bird a comb."
+  } else {
+    "Go back toward the tree, to leave the bird a comb."
+  }
+}
+
+// The next step toward another comb, if she can still have one without a sting.
+fn next_cut(trip: Outing, screen: Screen) -> Str? {
+  haul = trip.haul
+  has_time = haul.is_calm_at(haul.now + harvest.cut_time)
+  if not (haul.can_cut() and (has_time or haul.can_puff())) { return none }
+  if trip.her.pose.place.distance_to(trip.plan.nest.tree) > outing.work_range {
+    return "Walk up to the tree"
+  }
+
+  if not trip.can_do(:cut, screen) { return "Face the nest" }
+  if has_time { "Cut a comb" } else { "Smoke the bees" }
+}
+
+fn advice_on_wax(trip: Outing, wax: Vector) -> Str {
+  her = trip.her.pose.place
+  if trip.guide.errand == :feeding {
+    if not trip.guide.is_perched() { return "Here it comes. Face the comb, and wait." }
+    return "It’s eating. Keep more than 3 m away."
+  }
+
+  if her.distance_to(wax) < bird.nearest_wait { return "Move 6 to 9 m away from the comb." }
+  if her.distance_to(wax) > bird.furthest_wait { return "Come back to within 9 m of the comb." }
+  if bird.would_come_down(trip.plan, her, wax) {
+    "Wait here for the bird."
+  } else {
+    "Find a clear way straight to the comb."
+  }
+}
+
+pub fn combs(count: Int) -> Text { count.with_noun("comb", "combs") }
+
+pub fn supplies(haul: Harvest) -> Text {
+  puffs = haul.puffs_left().with_noun("puff", "puffs")
+  stings = haul.stings.size.with_noun("sting", "stings")
+  "{combs(haul.in_bag)} · {puffs} · {haul.calm_left().ceil_div(1000)} s of calm · {stings}"
 }
 
 // When and where she noticed an animal.

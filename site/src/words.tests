@@ -1,5 +1,6 @@
 import ./rules/growth
-import ./rules/stage { facing_north, following, phone, spot }
+import ./rules/stage { desktop, facing_north, following, phone, spot }
+import ./rules/walker { Intent }
 import ./rules/wildlife { Animal }
 
 test "a bearing is named for the nearest point of the compass" {
@@ -38,5 +39,45 @@ test "the story of a good outing goes by the ford to the short hops" {
     "It flits ahead, and looks back to see that you’re coming.",
     "Its hops are getting shorter. The nest must be near.",
     "The bird has fallen silent. Walk up to the baobab.",
+  ]
+}
+
+fn caption(trip: Outing) -> Text { "{news(trip)} {advice(trip, desktop)}".trim() }
+
+test "the caption says what to do about a nest that's out of the picture, or a calm that won't last" {
+  var trip = stage.at_the_nest()
+  for _ in 0..3 { trip.do(:puff, desktop) }
+  stage.stand(edit trip, 5.0)
+  expect caption(trip) == "Cut a comb."
+  stage.stand(edit trip, 0.05)
+  expect caption(trip) == "The smoke is spent. Sketch the map."
+  trip.do(:cut, desktop)
+  expect caption(trip) == "The calm won’t last. Back away!"
+  var fresh = stage.at_the_nest()
+  for _ in 0..16 { fresh.advance(Intent { turn: 1.0 }, desktop, 0.05) }
+  expect caption(fresh) == "You found the bees! Face the nest."
+}
+
+test "the caption follows the bird down to the wax and up again" {
+  var trip = stage.with_two_combs(), told = List<Text>()
+  stage.stand(edit trip, 3.0)
+  trip.do(:leave_wax, desktop)
+  for (walk, seconds) in [(-1.0, 4), (0.0, 1), (1.0, 2), (-1.0, 4), (0.0, 8)] {
+    for _ in 0..20 * seconds {
+      if told.last() != caption(trip) { told.push(caption(trip)) }
+      trip.advance(Intent { walk }, desktop, 0.05)
+    }
+  }
+
+  expect told == [
+    "Move 6 to 9 m away from the comb.",
+    "Here it comes. Face the comb, and wait.",
+    "It’s eating. Keep more than 3 m away.",
+    "It took fright. Move 6 to 9 m away from the comb.",
+    "Move 6 to 9 m away from the comb.",
+    "Here it comes. Face the comb, and wait.",
+    "It’s eating. Keep more than 3 m away.",
+    "All eaten! Walk up to the tree.",
+    "Walk up to the tree.",
   ]
 }

@@ -76,6 +76,12 @@ pub fn Harvest.is_calm_at(self, moment: Int) -> Bool {
 
 pub fn Harvest.is_calm(self) -> Bool { @is_calm_at(@now) }
 
+// How much longer they'll be calm.
+pub fn Harvest.calm_left(self) -> Int {
+  puff = @puffs.last() else return 0
+  max(puff + calm_time - @now, 0)
+}
+
 pub fn Harvest.is_too_sore(self) -> Bool { @stings.size >= most_stings }
 
 pub fn Harvest.can_puff(self) -> Bool {

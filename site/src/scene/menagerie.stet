@@ -17,7 +17,7 @@ const label_time = 4.0
 
 const label_height = 28.0
 
-// In a short window, the news of the bees would hide a name that was any higher than this.
+// In a short window, the buttons for the harvest would hide a name that was any higher than this.
 const below_discovery = 114.0
 
 pub type Menagerie { frames: List<List<Cutout>> }

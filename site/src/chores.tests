@@ -1,0 +1,157 @@
+// The harvest as it's played on the page, by its keys, its buttons and its caption.
+import test_tabs { BoundingBox, BrowserTab, css, role, wait }
+import ./player { hold, set_out, text_of, window_sizes }
+import ./rambler { Rambler, ramble_in }
+import ./rules/camera { Camera }
+import ./rules/vector { Vector }
+import ./rules/woodland { nest_height }
+
+with test_tabs
+
+fn enabled_buttons(tab: BrowserTab) -> Text {
+  ["Smoke", "Cut", "Leave"].filter(label => tab.is_enabled(label)).join(" ")
+}
+
+fn caption(tab: BrowserTab) -> Text { text_of(tab, ".discovery p") }
+
+test "the keys, the buttons and the caption go through two cuts, a sting and a meal" {
+  set_time_limit(5m)
+  var her = Rambler(4242)
+  (tab, tree) = (her.tab, her.twin.plan.nest.tree)
+  her.find_bees()
+  for key in ["f", "e", "l"] { her.press(key) }
+  expect enabled_buttons(tab) == ""
+  expect caption(tab)
+    == "You found the bees! Walk up to the tree. | 0 combs · 3 puffs · 0 s of calm · 0 stings"
+
+  her.walk_until(tree, 4.7)
+  expect enabled_buttons(tab) == "Smoke Cut"
+  expect tab.texts(role(:alert)) == ["You found the bees! Smoke the bees."]
+  her.press("f")
+  expect caption(tab) == "Cut a comb. | 0 combs · 2 puffs · 8 s of calm · 0 stings"
+  for pause in [0.2, 0.8] {
+    her.stand(pause)
+    her.press("e")
+  }
+
+  her.stand(2.0)
+  expect enabled_buttons(tab) == "Smoke"
+  expect caption(tab) == "Cutting. Stay where you are. | 0 combs · 2 puffs · 5 s of calm · 0 stings"
+  her.stand(0.2)
+  expect enabled_buttons(tab) == "Smoke Cut Leave"
+  expect caption(tab)
+    == "Cut a comb, or leave wax for the bird. | 1 comb · 2 puffs · 5 s of calm · 0 stings"
+  for pause in [0.4, 3.4] {
+    her.stand(pause)
+    her.press("e")
+  }
+
+  expect caption(tab)
+    == "The calm won’t last. Puff again! | 2 combs · 2 puffs · 1 s of calm · 0 stings"
+  her.stand(1.2)
+  expect caption(tab)
+    == "Stung! Smoke the bees, or leave wax for the bird. | 2 combs · 2 puffs · 0 s of calm · 1 sting"
+
+  for _ in 0..2 { her.press("l") }
+  wax = her.twin.her.pose.place
+  her.walk_until(tree, 10.2)
+  expect enabled_buttons(tab) == ""
+  expect caption(tab)
+    == "Move 6 to 9 m away from the comb. | 1 comb · 2 puffs · 0 s of calm · 1 sting"
+  her.walk_until(wax, 6.5)
+  her.stand(1.0)
+  expect tab.texts(role(:alert)) == ["It’s eating. Keep more than 3 m away."]
+  her.stand(4.0)
+  expect enabled_buttons(tab) == "Leave" and tab.has_text(role(:alert), "Walk up to the tree.")
+}
+
+test "the journal pauses a cut and the calm, and the keys still work after a button is pressed" {
+  set_time_limit(5m)
+  var her = Rambler(4242)
+  her.reach_nest()
+  tab = her.tab
+  tab.resize(640, 400)
+  tab.click("Smoke")
+  wait(5s)
+  tab.click("Smoke")
+  wait(2s)
+  tab.click("Cut")
+  wait(1s)
+
+  tab.press("j")
+  tab.set_frame_rate(1)
+  wait(30s)
+  tab.press("f")
+  expect tab.count(css(".chores button:disabled")) == 3
+  wait(30s)
+  tab.set_frame_rate(5)
+  tab.press("escape")
+
+  wait(1800ms)
+  expect text_of(tab, "#supplies") == "0 combs · 1 puff · 4 s of calm · 0 stings"
+  wait(200ms)
+  expect text_of(tab, "#supplies") == "1 comb · 1 puff · 3 s of calm · 0 stings"
+  wait(1s)
+  tab.press("e")
+  wait(2200ms)
+  expect text_of(tab, "#supplies") == "1 comb · 1 puff · 0 s of calm · 1 sting"
+
+  tab.click("Smoke")
+  tab.click("Cut")
+  hold(tab, "down", 1400ms)
+  wait(8s)
+  expect caption(tab)
+    == "The smoke is spent. Leave the bird a comb. | 1 comb · 0 puffs · 0 s of calm · 1 sting"
+}
+
+test "after three stings, the keys and the buttons do nothing" {
+  set_time_limit(5m)
+  var her = Rambler(4242)
+  her.reach_nest()
+  for key in ["e", "e", "e", "f", "e"] {
+    her.press(key)
+    her.stand(1.0)
+  }
+
+  expect enabled_buttons(her.tab) == ""
+  expect caption(her.tab)
+    == "You’re too sore to cut. Sketch the map. | 0 combs · 3 puffs · 0 s of calm · 3 stings"
+}
+
+fn box_between(low: Vector, high: Vector) -> BoundingBox {
+  BoundingBox { x: low.x, y: low.y, width: high.x - low.x, height: high.y - low.y }
+}
+
+// The dark hollow that the combs hang in.
+fn nest_box(lens: Camera, tree: Vector) -> BoundingBox {
+  middle = lens.pixel(tree, height: nest_height)
+  half = Vector { x: 0.48, y: 0.76 } * (lens.focal / lens.depth_of(tree))
+  box_between(middle - half, middle + half)
+}
+
+test "in any window, the buttons and a long caption keep off the nest, the view and each other" {
+  set_time_limit(5m)
+  var her = ramble_in(set_out(number: 4242, has_touch: each(false, true)), 4242)
+  her.reach_nest()
+  for (key, pause) in [("e", 0.2), ("e", 0.2), ("f", 0.0), ("e", 7.0), ("e", 1.2)] {
+    her.press(key)
+    her.stand(pause)
+  }
+
+  her.pause()
+  expect her.tab.has_text(css("footer"), "Stung! You’re too sore to cut. Leave the bird a comb.")
+  crowded = window_sizes().filter(((width, height)) => {
+    her.tab.resize(width, height)
+    lens = Camera(her.twin.her.pose, F64(width), F64(height))
+    (low, high) = lens.clear_area()
+    clear = [box_between(low, high), nest_box(lens, her.twin.plan.nest.tree)]
+    parts = her.tab.bounding_boxes(css(".bar .paper, .chores button, .discovery p"))
+    (parts + [her.tab.bounding_box(css("footer"))]).any(
+      part => part.x < 0.0
+        or part.x + part.width > lens.width
+        or clear.any(box => box.overlaps(part))
+    ) or parts.any(part => parts.count(other => other.overlaps(part)) > 1)
+  })
+
+  expect crowded == []
+}
