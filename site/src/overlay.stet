@@ -66,8 +66,8 @@ view Tools() {
 
 // The words on a chore's button, and its key.
 pub table control_for(chore: Chore) -> (Text, Text) {
-  :puff => ("Smoke", "F")
-  :cut => ("Cut", "E")
+  :puff      => ("Smoke", "F")
+  :cut       => ("Cut", "E")
   :leave_wax => ("Leave", "L")
 }
 
@@ -85,7 +85,12 @@ view Discovery() {
     <div class="chores">
       for chore in Chore.all {
         (label, key) = control_for(chore)
-        <button aria-label={label} aria-keyshortcuts={key} disabled={not session.can_do(chore)} on.click={session.do(chore)}>
+        <button
+          aria-label={label}
+          aria-keyshortcuts={key}
+          disabled={not session.can_do(chore)}
+          on.click={session.do(chore)}
+        >
           {label}<kbd class="for-keys">{key}</kbd>
         </button>
       }

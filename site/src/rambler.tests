@@ -38,7 +38,11 @@ pub const tiny_window = Screen { width: 40.0, height: 40.0 }
 // The sight of the bees stops her, and a Rambler goes no further until she lets go of her keys.
 fn pass_frame(edit trip: Outing, intent: Intent, screen: Screen, has_walked_on: Bool = false) {
   for _ in 0..4 {
-    trip.advance(if trip.is_nest_found and not has_walked_on { Intent {} } else { intent }, screen, 0.05)
+    trip.advance(
+      if trip.is_nest_found and not has_walked_on { Intent {} } else { intent },
+      screen,
+      0.05,
+    )
   }
 }
 
@@ -134,7 +138,10 @@ pub fn Rambler.stand(edit self, seconds: F64) {
 }
 
 pub fn Rambler.find_bees(edit self) {
-  while not @twin.is_nest_found { @play_frame(heading_for(@twin, @twin.guide.pick.perch.place)) }
+  while not @twin.is_nest_found {
+    @play_frame(heading_for(@twin, @twin.guide.pick.perch.place))
+  }
+
   @stand(1.0)
   @has_walked_on = true
 }

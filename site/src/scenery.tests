@@ -1,3 +1,4 @@
+import math
 import test_tabs { BoundingBox, BrowserTab, TestColor, css, wait }
 import ./map/layout { Callout }
 import ./player { hold, map_of, set_out, small_window }
@@ -12,6 +13,7 @@ import ./rules/woodland { nest_height }
 import ./scene/fauna
 import ./scene/picture { at }
 import ./spotter { count_animal_marks, count_bird_marks }
+import ./words
 
 with test_tabs
 
@@ -271,4 +273,46 @@ test "she finds the bees as they come in range, and turns to them unless she's s
   level = desktop.camera(her.twin.her.pose).pixel(tree, height: nest_height).y
   ahead = List.filled_by(9, i => color_seen(her.tab, at(640.0, level - 2.0 * F64(i))))
   expect (ahead.count(color => color.r > color.b + 130) >= 5) == not is_steered
+}
+
+// What's painted at the bird's nest while the journal holds everything still.
+fn sights_at_nest(edit her: Rambler) -> Text {
+  her.pause()
+  (lens, tree) = (look_through(her, (1280, 800)), her.twin.plan.nest.tree)
+  around = List.filled_by(400, i => vector.along(F64(i) * 2.4) * (1.1 + 0.5 * F64(i) / 400.0))
+  bark = spotter.colors_at_nest(her.tab, lens, tree, around)
+  ring = List
+    .filled_by(12, i => vector.along(math.tau * (F64(i) + 0.5) / 12.0))
+    .map(point => at(0.66 * point.x, -0.96 * point.y))
+  cut = spotter.colors_at_nest(her.tab, lens, tree, ring).count(color => color.g > color.r + 60)
+  corner = her.tab.color_at(css(".scenery"), 2.0, 2.0)
+  sights = [
+    (true, words.combs(spotter.count_combs(her.tab, lens, tree))),
+    (bark.count(color => color.b > 160) > 60, "smoke"),
+    (bark.any(color => color.r > 200 and color.g < 60), "angry bees"),
+    (cut > 0, "{cut}/12 cut"),
+    (corner.r > corner.b + 60, "a sting"),
+  ]
+  her.resume()
+  sights.filter(sight => sight.0).map(sight => sight.1).join(", ")
+}
+
+test "the nest shows its combs, the smoke, the bees' mood, a cut's progress and a sting" {
+  set_time_limit(5m)
+  var her = Rambler(4242)
+  her.reach_nest()
+  expect sights_at_nest(edit her) == "4 combs, angry bees"
+  for (key, seconds, sights) in [
+    ("f", 1.0, "4 combs, smoke"),
+    ("e", 1.0, "4 combs, smoke, 4/12 cut"),
+    ("e", 1.0, "4 combs, smoke, 8/12 cut"),
+    ("e", 1.0, "3 combs, smoke"),
+    ("e", 3.0, "2 combs, smoke"),
+    ("e", 1.2, "2 combs, angry bees, a sting"),
+    ("l", 2.0, "2 combs, angry bees"),
+  ] {
+    her.press(key)
+    her.stand(seconds)
+    expect sights_at_nest(edit her) == sights
+  }
 }

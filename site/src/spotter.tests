@@ -1,7 +1,9 @@
 // Helpers that know the bird and the animals by their colors on a canvas.
-import test_tabs { TestColor }
+import test_tabs { BrowserTab, TestColor, css }
+import ./rules/camera { Camera }
 import ./rules/vector { Vector }
 import ./rules/wildlife { Species }
+import ./rules/woodland { nest_height }
 import ./scene/paint { Color }
 import ./scene/picture { at }
 
@@ -58,5 +60,29 @@ fn is_blend(found: TestColor, colors: [Color; 2], hazy: F64) -> Bool {
       own = levels[0] + (levels[1] - levels[0]) * share
       (F64(level) - own - (levels[2] - own) * hazy).abs() <= 4.0
     })
+  })
+}
+
+// The colors at some points round a nest, which are in meters from its middle.
+pub fn colors_at_nest(
+  tab: BrowserTab,
+  lens: Camera,
+  tree: Vector,
+  points: [Vector],
+) -> List<TestColor> {
+  (middle, scale) = (lens.pixel(tree, height: nest_height), lens.focal / lens.depth_of(tree))
+  points.map(
+    point => tab.color_at(css(".scenery"), middle.x + point.x * scale, middle.y - point.y * scale)
+  )
+}
+
+pub fn is_honey(color: TestColor) -> Bool { color.r > 190 and color.g > 120 and color.b < 80 }
+
+// Combs hang in three columns. A bee may be in front of part of one, or of an empty place.
+pub fn count_combs(tab: BrowserTab, lens: Camera, tree: Vector) -> Int {
+  sides = [-0.28, 0.28].flat_map(x => [at(x, 0.22), at(x, -0.25)])
+  (sides + [at(0.0, 0.47), at(0.0, 0.0), at(0.0, -0.47)]).count(place => {
+    points = List.filled_by(7, i => place + at(0.0, 0.05 * F64(i - 3)))
+    colors_at_nest(tab, lens, tree, points).count(color => is_honey(color)) >= 4
   })
 }

@@ -7,7 +7,7 @@ import ./rules/outing { Outing }
 import ./rules/sighting { Sighting }
 import ./rules/vector { Vector }
 
-// A sting or a meal is news for this many milliseconds.
+// A sting is news for this many milliseconds.
 const news_time = 3000
 
 const compass_points = [
@@ -68,7 +68,8 @@ fn direction(turn: F64) -> Text {
 pub fn news(trip: Outing) -> Str {
   haul = trip.haul
   if haul.is_untouched() { return "You found the bees!" }
-  if haul.stings.last() is some(sting) and haul.now - sting < news_time { return "Stung!" }
+  is_smarting = haul.stings.last() is some(sting) and haul.now - sting < news_time
+  if is_smarting and not haul.is_calm() { return "Stung!" }
   is_flying_up = not trip.guide.is_perched() and trip.guide.takeoff.support == :ground
   if not is_flying_up { return "" }
   if haul.wax == trip.guide.takeoff.place { "It took fright." } else { "All eaten!" }

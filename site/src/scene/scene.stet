@@ -51,7 +51,7 @@ pub fn Painter.draw(self, pen: Pen, lens: Camera, trip: Outing, clock: F64) {
       :obstacle(obstacle) => {
         shape = @obstacles[Int(obstacle.kind)][Int(obstacle.look) % flora.variety]
         shape.stand(pen, lens, obstacle.place, size: obstacle.size)
-        if obstacle.kind == :baobab { hive.draw(pen, lens, obstacle.place, clock) }
+        if obstacle.kind == :baobab { hive.draw(pen, lens, obstacle.place, trip, clock) }
       }
       :perch(perch) => twigs.draw(pen, lens, perch, trip)
       :animal(animal) => @animals.draw(pen, lens, animal, trip.seconds)
@@ -63,6 +63,7 @@ pub fn Painter.draw(self, pen: Pen, lens: Camera, trip: Outing, clock: F64) {
     }
   }
 
+  hive.draw_sting(pen, lens, trip.haul)
   menagerie.draw_labels(pen, lens, trip)
   if not trip.is_nest_found { @bird.draw_pointer(pen, lens, trip, clock) }
 }
