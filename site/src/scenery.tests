@@ -297,7 +297,7 @@ fn sights_at_nest(edit her: Rambler) -> Text {
   sights.filter(sight => sight.0).map(sight => sight.1).join(", ")
 }
 
-test "the nest shows its combs, the smoke, the bees' mood, a cut's progress and a sting" {
+test "the picture shows the combs, smoke, the bees' mood, a cut, a sting, the wax and the bird on it" {
   set_time_limit(5m)
   var her = Rambler(4242)
   her.reach_nest()
@@ -314,5 +314,17 @@ test "the nest shows its combs, the smoke, the bees' mood, a cut's progress and 
     her.press(key)
     her.stand(seconds)
     expect sights_at_nest(edit her) == sights
+  }
+
+  wax = her.twin.her.pose.place
+  for (meters, seconds, sights) in [(5.4, 1.0, "comb"), (6.5, 1.0, "comb, bird"), (7.0, 5.0, "")] {
+    her.walk_until(wax, meters)
+    her.stand(seconds)
+    her.pause()
+    for size in windows {
+      expect spotter.sights_on_ground(her.tab, look_through(her, size), wax) == sights
+    }
+
+    her.resume()
   }
 }

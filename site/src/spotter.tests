@@ -86,3 +86,17 @@ pub fn count_combs(tab: BrowserTab, lens: Camera, tree: Vector) -> Int {
     colors_at_nest(tab, lens, tree, points).count(color => is_honey(color)) >= 4
   })
 }
+
+// What's painted at a place on the ground, where there may be a comb and a feeding bird.
+pub fn sights_on_ground(tab: BrowserTab, lens: Camera, place: Vector) -> Text {
+  (feet, size) = (lens.pixel(place), lens.bird_size(lens.depth_of(place)))
+  colors_along = [0.12, -0.25].map(down => List.filled_by(25, i => {
+    tab.color_at(css(".scenery"), feet.x + size * F64(i - 12) / 22.0, feet.y + size * down)
+  }))
+
+  [low, high] = colors_along else panic("there are two lines")
+  is_on_leaf = [low[0], low[24]].all(color => color.g > color.r)
+  has_comb = is_on_leaf and low.count(color => color.r > 230 and color.b < 140) >= 8
+  has_bird = high.any(color => color == TestColor { r: 0xf1, g: 0xea, b: 0xdb, a: 255 })
+  [(has_comb, "comb"), (has_bird, "bird")].filter(sight => sight.0).map(sight => sight.1).join(", ")
+}

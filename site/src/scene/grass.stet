@@ -1,16 +1,22 @@
 // Where the tufts of grass are. They're only decoration, so they're found afresh for each frame.
+import ../rules/outing { Outing }
 import ../rules/river
 import ../rules/vector { Vector }
-import ../rules/woodland { Woodland }
 import ../rules/camera { Camera }
 import ./paint { noise }
+import ./wax
+import ./area { Area }
 
 // Grass is slow to paint, so it thins out with distance, and there's none beyond this many meters.
 const reach = 26
 
+// No tuft of size 1 is taller than this many meters, or reaches further to either side.
+const tuft_extent = 0.55
+
 pub data Tuft { place: Vector, size: F64, look: Int }
 
-pub fn in_sight(lens: Camera, wood: Woodland) -> List<Tuft> {
+pub fn in_sight(lens: Camera, trip: Outing) -> List<Tuft> {
+  wood = trip.plan.wood
   var tufts = List<Tuft>()
   for row in -reach..=reach {
     for column in -reach..=reach {
@@ -23,9 +29,20 @@ pub fn in_sight(lens: Camera, wood: Woodland) -> List<Tuft> {
       if size <= 0.0 or wood.river.distance_to(place) < river.bed_reach { continue }
       is_grazed = wood.animals.any(animal => animal.has_in_glade(place))
       look = (noise(x, y + 0.7) * 100.0).to_int_clamped()
-      tufts.push(Tuft { place, size: if is_grazed { size * 0.35 } else { size }, look })
+      var tuft = Tuft { place, size: if is_grazed { size * 0.35 } else { size }, look }
+      if trip.haul.wax is some(comb) { tuft.size = min(tuft.size, room_before(lens, place, comb)) }
+      tufts.push(tuft)
     }
   }
 
   tufts
+}
+
+// The largest size at which a tuft here would cover none of the wax. The rules take grass to hide
+// nothing, so it lies low as it comes in front.
+fn room_before(lens: Camera, place: Vector, comb: Vector) -> F64 {
+  depth = lens.depth_of(place)
+  if not (camera.near < depth < lens.depth_of(comb)) { return F64.infinity() }
+  gap = wax.area_of(lens, comb).gap_to(Area { middle: lens.pixel(place) })
+  max(gap, 0.0) * depth / lens.focal / tuft_extent
 }

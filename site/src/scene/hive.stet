@@ -6,6 +6,7 @@ import ../rules/outing { Outing }
 import ../rules/vector { Vector }
 import ../rules/camera { Camera }
 import ../rules/woodland { nest_height }
+import ./area { Area }
 import ./paint { Pen, css, fill_oval, noise, stroke_line }
 import ./picture { at }
 
@@ -51,6 +52,14 @@ pub fn draw(pen: Pen, lens: Camera, tree: Vector, trip: Outing, clock: F64) {
   }
 
   pen.restore()
+}
+
+// The part of the picture that has the combs in it.
+pub fn area_of(lens: Camera, tree: Vector) -> Area {
+  Area {
+    middle: lens.pixel(tree, height: nest_height),
+    half: at(0.4, 0.68) * (lens.focal / lens.depth_of(tree)),
+  }
 }
 
 fn mood_of(trip: Outing) -> Mood {

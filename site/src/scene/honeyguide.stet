@@ -5,7 +5,9 @@ import math
 import ../rules/outing { Outing }
 import ../rules/vector { Vector }
 import ../rules/camera { Camera }
+import ./area { Area }
 import ./cutout { Cutout }
+import ./hive
 import ./paint { Pen, css }
 import ./picture { at, dots, lines, patch }
 
@@ -13,6 +15,9 @@ import ./picture { at, dots, lines, patch }
 pub const call_period = 2.4
 
 const badge_radius = 30.0
+
+// Its opacity when it's between her and her work.
+const faintest = 0.35
 
 pub type Puppet { body: Cutout, head: Cutout, tail: Cutout, folded_wing: Cutout, open_wing: Cutout }
 
@@ -49,6 +54,28 @@ pub fn Puppet.new() -> Puppet {
 }
 
 pub fn Puppet.draw(self, pen: Pen, lens: Camera, trip: Outing, clock: F64) {
+  pen.global_alpha = opacity(lens, trip)
+  @draw_posed(pen, lens, trip, clock)
+  pen.global_alpha = 1
+}
+
+// She may have to work right behind the bird's branch, so there it fades as it comes over the
+// combs.
+fn opacity(lens: Camera, trip: Outing) -> F64 {
+  (guide, tree) = (trip.guide, trip.plan.nest.tree)
+  depth = lens.depth_of(guide.place())
+  if not (trip.is_nest_found and depth < lens.depth_of(tree)) { return 1.0 }
+  body = Area {
+    middle: lens.bird_middle(guide.place(), guide.height()),
+    half: at(0.35, 0.3) * lens.bird_size(depth),
+  }
+
+  out_of_range = lens.pose.place.distance_to(tree) - outing.work_range
+  clearance = max(body.gap_to(hive.area_of(lens, tree)) / (0.04 * lens.focal), 2.0 * out_of_range)
+  faintest + (1.0 - faintest) * clearance.clamp(0.0, 1.0)
+}
+
+fn Puppet.draw_posed(self, pen: Pen, lens: Camera, trip: Outing, clock: F64) {
   guide = trip.guide
   feet = lens.pixel(guide.place(), height: guide.height())
   size = lens.bird_size(lens.depth_of(guide.place()))
@@ -68,6 +95,7 @@ pub fn Puppet.draw(self, pen: Pen, lens: Camera, trip: Outing, clock: F64) {
 
   if trip.is_bird_calling() { draw_call(pen, middle, size, clock) }
   facing = if paint.noise(guide.place().y, guide.place().x) < 0.5 { -1.0 } else { 1.0 }
+  if guide.errand == :feeding { return @draw_feeding(pen, feet, size, facing, trip.seconds) }
   @draw_perched(pen, feet, size, facing, if trip.is_bird_calling() { clock } else { 0.0 })
 }
 
@@ -87,6 +115,25 @@ pub fn Puppet.draw_perched(self, pen: Pen, feet: Vector, size: F64, facing: F64,
     turn: 0.1 * flick,
     stretch: at(if 1.3 < since_call < 2.1 { -1.0 } else { 1.0 }, 1.0),
   )
+  pen.restore()
+}
+
+// It tips forward to peck, and crumbs fly up. `seconds` stops while the outing is paused.
+fn Puppet.draw_feeding(self, pen: Pen, feet: Vector, size: F64, facing: F64, seconds: F64) {
+  pen.save()
+  pen.transform(size * facing, 0, 0, -size, feet.x, feet.y)
+  for crumb in 0..5 {
+    age = (1.6 * seconds + F64(crumb) / 5.0).floor_mod(1.0)
+    place = at(0.4 + age * (0.1 + 0.08 * F64(crumb)), 1.4 * age * (1.0 - age))
+    paint.fill_oval(pen, place, 0.025, 0.025, "#fff3c4")
+  }
+
+  pen.translate(-0.2, 0.0)
+  pen.rotate(-0.62 - 0.28 * (seconds * 10.0).sin())
+  attach(pen, @tail, at(-0.22, 0.17), turn: 0.5)
+  @body.draw(pen)
+  @folded_wing.draw(pen)
+  attach(pen, @head, at(0.17, 0.5), turn: -0.2)
   pen.restore()
 }
 

@@ -14,3 +14,13 @@ test "the badge covers nothing that's in view, and its middle is below the butto
     expect gap > badge_radius - 0.01 and middle.y > 60.0
   }
 }
+
+// In woodland 37, her way to the nest passes right under the bird.
+test "the bird fades only where it would hide the combs that she's working on" {
+  (trip, wanted) = each(
+    (stage.at_the_nest(number: 37), faintest),
+    (stage.at_the_find(number: 37), 1.0),
+    (stage.at_the_nest(number: 4242), 1.0),
+  )
+  expect opacity(stage.desktop.camera(trip.her.pose), trip) == wanted
+}

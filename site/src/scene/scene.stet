@@ -15,6 +15,7 @@ import ./menagerie { Menagerie }
 import ./paint { Pen }
 import ./sky
 import ./twigs
+import ./wax
 
 // How many meters a tree's boughs may reach from its trunk.
 const widest_crown = 6.0
@@ -37,7 +38,7 @@ pub fn Painter.new() -> Painter {
   }
 }
 
-type Subject = obstacle(Obstacle) | tuft(Tuft) | perch(Perch) | animal(Animal) | bird
+type Subject = obstacle(Obstacle) | tuft(Tuft) | perch(Perch) | animal(Animal) | wax | bird
 
 // Something that stands up from the ground, and so may cover what's behind it.
 data Figure { place: Vector, subject: Subject }
@@ -55,6 +56,7 @@ pub fn Painter.draw(self, pen: Pen, lens: Camera, trip: Outing, clock: F64) {
       }
       :perch(perch) => twigs.draw(pen, lens, perch, trip)
       :animal(animal) => @animals.draw(pen, lens, animal, trip.seconds)
+      :wax => wax.draw(pen, lens, figure.place)
       :bird => @bird.draw(pen, lens, trip, clock)
       :tuft(tuft) => {
         wind = 0.12 * (clock * 1.7 + tuft.place.x * 0.5 + tuft.place.y * 0.3).sin()
@@ -72,7 +74,7 @@ pub fn Painter.draw(self, pen: Pen, lens: Camera, trip: Outing, clock: F64) {
 fn figures(lens: Camera, trip: Outing) -> List<Figure> {
   wood = trip.plan.wood
   var found =
-    grass.in_sight(lens, wood).map(tuft => Figure { place: tuft.place, subject: :tuft(tuft) })
+    grass.in_sight(lens, trip).map(tuft => Figure { place: tuft.place, subject: :tuft(tuft) })
   for obstacle in wood.obstacles {
     if lens.takes_in(obstacle.place, widest_crown) {
       found.push(Figure { place: obstacle.place, subject: :obstacle(obstacle) })
@@ -90,6 +92,7 @@ fn figures(lens: Camera, trip: Outing) -> List<Figure> {
     found.push(Figure { place: perch.place, subject: :perch(perch) })
   }
 
+  if trip.haul.wax is some(place) { found.push(Figure { place, subject: :wax }) }
   found.push(Figure { place: trip.guide.place(), subject: :bird })
   found.retain(figure => lens.depth_of(figure.place) > camera.near)
   found.sort_by(figure => -lens.depth_of(figure.place))

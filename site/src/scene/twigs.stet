@@ -9,6 +9,7 @@ import ../rules/camera { Camera }
 import ./fauna
 import ./paint { Pen, css, stroke_line }
 import ./picture { at }
+import ./wax
 
 // Twigs fade from sight at this many meters, which is beyond any perch that the bird picks.
 const reach = 36.0
@@ -45,8 +46,8 @@ fn opacity(lens: Camera, perch: Perch, trip: Outing) -> F64 {
     * (faintest + (1.0 - faintest) * clearance(lens, perch, trip))
 }
 
-// The rules take twigs to hide nothing, so a twig fades as it comes in front of the bird, or of an
-// animal that's in range. This runs from 0 when it's there to 1 when it's well clear.
+// The rules take twigs to hide nothing, so a twig fades as it comes in front of the bird, the wax,
+// or an animal that's in range. This runs from 0 when it's there to 1 when it's well clear.
 fn clearance(lens: Camera, perch: Perch, trip: Outing) -> F64 {
   (depth, bird) = (lens.depth_of(perch.place), trip.guide.place())
   twig = area.around(sticks(lens, perch).flat_map(stick => stick.joints))
@@ -56,6 +57,10 @@ fn clearance(lens: Camera, perch: Perch, trip: Outing) -> F64 {
     feet = lens.pixel(bird, height: trip.guide.height())
     size = lens.bird_size(lens.depth_of(bird))
     least = min(least, twig.gap_to(standing_on(feet, at(1.2, 0.8) * size)) / margin)
+  }
+
+  if trip.haul.wax is some(comb) and lens.depth_of(comb) > depth {
+    least = min(least, twig.gap_to(wax.area_of(lens, comb)) / margin)
   }
 
   for animal in trip.plan.wood.animals {
