@@ -241,7 +241,7 @@ dialog { background: var(--paper); color: var(--ink) }
 .report .row { --gap: 0.4rem; margin-top: 0.3rem }
 .report .row button { flex: auto; padding-inline: 0.6rem }
 
-.figures {
+.haul, .figures {
   display: flex;
   justify-content: space-between;
   gap: 0.5rem;
@@ -250,8 +250,9 @@ dialog { background: var(--paper); color: var(--ink) }
   border-block: 1px solid var(--rule);
 }
 
-.figures dt { color: var(--faded-ink); font-size: 0.8rem }
-.figures dd { margin: 0; font-size: 1.25rem }
+.haul { padding-bottom: 0; border-bottom: none }
+.haul dt, .figures dt { color: var(--faded-ink); font-size: 0.8rem }
+.haul dd, .figures dd { margin: 0; font-size: 1.25rem }
 
 /* In a small window the report goes under the map, which leaves room for its heading. */
 @media (max-width: 900px), (max-height: 560px) {

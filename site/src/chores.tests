@@ -1,8 +1,10 @@
 // The harvest as it's played on the page, by its keys, its buttons and its caption.
-import test_tabs { BoundingBox, BrowserTab, css, role, wait }
-import ./player { hold, set_out, text_of, window_sizes }
+import test_tabs { BoundingBox, BrowserTab, TestColor, css, role, wait }
+import ./map/layout
+import ./player { hold, map_of, set_out, text_of, window_sizes }
 import ./rambler { Rambler, ramble_in }
 import ./rules/camera { Camera }
+import ./rules/outing { Outing }
 import ./rules/vector { Vector }
 import ./rules/woodland { nest_height }
 
@@ -14,11 +16,25 @@ fn enabled_buttons(tab: BrowserTab) -> Text {
 
 fn caption(tab: BrowserTab) -> Text { text_of(tab, ".discovery p") }
 
+fn outcome(tab: BrowserTab) -> Text { text_of(tab, "h1, .haul dd") }
+
+// The paths cross the mark, so only some of it shows.
+fn is_meal_marked(tab: BrowserTab, twin: Outing) -> Bool {
+  scale = tab.bounding_box(css("#map")).width / layout.sheet_width
+  meal = map_of(tab, twin).meals[0]
+  points = List.filled_by(12, i => (meal + vector.along(F64(i) * 0.52) * 7.0) * scale)
+  points.count(
+    point => tab.color_at(css("#map"), point.x, point.y)
+      == TestColor { r: 0xff, g: 0xd2, b: 0x1f, a: 255 }
+  ) >= 3
+}
+
 test "the keys, the buttons and the caption go through two cuts, a sting and a meal" {
   set_time_limit(5m)
   var her = Rambler(4242)
   (tab, tree) = (her.tab, her.twin.plan.nest.tree)
   her.find_bees()
+  returns = her.twin.guide.times_doubled_back
   for key in ["f", "e", "l"] { her.press(key) }
   expect enabled_buttons(tab) == ""
   expect caption(tab)
@@ -63,6 +79,12 @@ test "the keys, the buttons and the caption go through two cuts, a sting and a m
   expect tab.texts(role(:alert)) == ["It’s eating. Keep more than 3 m away."]
   her.stand(4.0)
   expect enabled_buttons(tab) == "Leave" and tab.has_text(role(:alert), "Walk up to the tree.")
+
+  tab.resize(1280, 800)
+  tab.click("Sketch the map")
+  expect outcome(tab) == "Honey for you, wax for the bird | 1 comb | 1 comb | 1"
+  expect tab.texts(css(".figures dd")).last() == returns.with_noun("time", "times")
+  expect is_meal_marked(tab, her.twin)
 }
 
 test "the journal pauses a cut and the calm, and the keys still work after a button is pressed" {
@@ -116,6 +138,39 @@ test "after three stings, the keys and the buttons do nothing" {
   expect enabled_buttons(her.tab) == ""
   expect caption(her.tab)
     == "You’re too sore to cut. Sketch the map. | 0 combs · 3 puffs · 0 s of calm · 3 stings"
+  her.tab.resize(640, 400)
+  her.tab.click("Sketch the map")
+  expect outcome(her.tab) == "You found the bees | 0 combs | 0 combs | 3"
+}
+
+test "a bird that's frightened off has had nothing, and that heading fits in any window" {
+  set_time_limit(5m)
+  var her = Rambler(4242)
+  her.reach_nest()
+  for (key, pause) in [("f", 0.0), ("e", 3.0), ("e", 3.0), ("l", 0.0)] {
+    her.press(key)
+    her.stand(pause)
+  }
+
+  (tab, wax) = (her.tab, her.twin.her.pose.place)
+  her.walk_until(wax, 6.5)
+  her.stand(1.0)
+  expect tab.has_text(role(:alert), "It’s eating.")
+  her.walk_until(wax, 2.2)
+  expect her.twin.her.pose.place.distance_to(wax) < 3.0
+  her.stand(5.0)
+  expect tab.texts(role(:alert)) == ["Move 6 to 9 m away from the comb."]
+
+  tab.resize(1280, 800)
+  tab.click("Sketch the map")
+  expect outcome(tab) == "Honey for you, nothing for the bird | 1 comb | 0 combs | 0"
+  too_small = window_sizes().filter(((width, height)) => {
+    tab.resize(width, height)
+    heading = tab.bounding_box(css("h1"))
+    tab.overflows_horizontally(css("html, .report")) or heading.y + heading.height > F64(height)
+  })
+
+  expect too_small == []
 }
 
 fn box_between(low: Vector, high: Vector) -> BoundingBox {

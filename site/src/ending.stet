@@ -14,13 +14,12 @@ pub view Ending() {
     </div>
     <section class="paper report">
       <p class="eyebrow">"Woodland no. {session.number}"</p>
-      <h1 tabindex="-1" autofocus>
-        if session.trip.is_nest_found {
-          "Honey for you, wax for the bird"
-        } else {
-          "The bees can wait"
-        }
-      </h1>
+      <h1 tabindex="-1" autofocus>{words.verdict(session.trip)}</h1>
+      <dl class="haul">
+        <div><dt>"Brought home"</dt><dd>{words.combs(session.trip.haul.in_bag)}</dd></div>
+        <div><dt>"The bird ate"</dt><dd>{words.combs(session.trip.haul.meals.size)}</dd></div>
+        <div><dt>"Stings"</dt><dd>"{session.trip.haul.stings.size}"</dd></div>
+      </dl>
       <dl class="figures">
         <div><dt>"Time"</dt><dd>{words.minutes_and_seconds(session.trip.seconds)}</dd></div>
         <div><dt>"You walked"</dt><dd>{words.meters(session.trip.her.meters_walked)}</dd></div>
@@ -56,7 +55,7 @@ view SketchMap() {
     width="1000"
     height="1000"
     role="img"
-    aria-label="Your path, the bird’s path, and the animals that you noticed"
+    aria-label="Your path, the bird’s path, anywhere that it fed, and the animals that you noticed"
     on.mount={ResizeObserver(seen => fit(element, seen[0].content_rect.width)).observe(element)}
   ></canvas>
 }

@@ -51,7 +51,8 @@ test "a whole outing ends at the bees, with a true map, journal and figures" {
   expect tab.has_text(role(:alert), "You found the bees!") and tab.is_disabled("Call")
   tab.click("Sketch the map")
 
-  expect text_of(tab, "h1") == "Honey for you, wax for the bird"
+  expect text_of(tab, "h1") == "You found the bees"
+  expect text_of(tab, ".haul dd") == "0 combs | 0 combs | 0"
   expect tab.texts(css(".figures dd")) == [
     words.minutes_and_seconds(twin.seconds),
     "{twin.her.meters_walked.to_fixed(0)} m",

@@ -146,7 +146,7 @@ pub fn Rambler.find_bees(edit self) {
   @has_walked_on = true
 }
 
-// She walks straight ahead or straight back, to within about 30 cm of this far from a place.
+// She walks straight ahead or straight back, to within about half a meter of this far from a place.
 pub fn Rambler.walk_until(edit self, place: Vector, meters: F64) {
   is_nearing = @twin.her.pose.place.distance_to(place) > meters
   walk = if is_nearing == (@twin.her.pose.turn_to(place).abs() < 1.5) { 1.0 } else { -1.0 }

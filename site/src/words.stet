@@ -150,6 +150,18 @@ pub fn supplies(haul: Harvest) -> Text {
   "{combs(haul.in_bag)} · {puffs} · {haul.calm_left().ceil_div(1000)} s of calm · {stings}"
 }
 
+pub fn verdict(trip: Outing) -> Str {
+  if not trip.is_nest_found { return "The bees can wait" }
+  verdict_on(trip.haul.in_bag > 0, not trip.haul.meals.is_empty())
+}
+
+table verdict_on(has_honey: Bool, is_bird_fed: Bool) -> Str {
+  true  | true  => "Honey for you, wax for the bird"
+  true  | false => "Honey for you, nothing for the bird"
+  false | true  => "All of it for the bird"
+  false | false => "You found the bees"
+}
+
 // When and where she noticed an animal.
 pub fn circumstances(sighting: Sighting) -> Text {
   bearing = (sighting.place() - sighting.pose.place).bearing()

@@ -81,3 +81,18 @@ test "the caption follows the bird down to the wax and up again" {
     "Walk up to the tree.",
   ]
 }
+
+test "the heading says who got any comb, and one that's left on the ground is nobody's" {
+  var trip = stage.with_two_combs()
+  expect verdict(Outing(growth.grow(15))) == "The bees can wait"
+  expect verdict(stage.at_the_find()) == "You found the bees"
+  expect verdict(trip) == "Honey for you, nothing for the bird"
+
+  var left = copy trip
+  left.do(:leave_wax, desktop)
+  expect verdict(left) == "Honey for you, nothing for the bird"
+  stage.feed_bird(edit trip)
+  expect verdict(trip) == "Honey for you, wax for the bird"
+  trip.do(:leave_wax, desktop)
+  expect verdict(trip) == "All of it for the bird"
+}

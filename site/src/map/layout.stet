@@ -20,6 +20,9 @@ const least_span = 70.0
 
 const sheet_middle = Vector { x: 500.0, y: 505.0 }
 
+// The size of the mark where the bird fed.
+pub const meal_radius = 12.0
+
 // What every sheet has: its title, its compass, and its key with the scale.
 const furniture = [
   Area { middle: at(450.0, 84.0), half: at(400.0, 35.0) },
@@ -76,6 +79,8 @@ pub data Layout {
   her_path: List<Vector>,
   bird_path: List<Vector>,
   perches: List<Vector>,
+  // Where the bird ate each comb.
+  meals: List<Vector>,
   // She can't map a nest that she didn't find.
   nest: Vector?,
   labels: List<Label> = [],
@@ -89,6 +94,7 @@ pub fn Layout.areas(self) -> List<Area> {
     taken.push(Area { middle: nest - at(0.0, 12.0), half: at(36.0, 32.0) })
   }
 
+  taken.append(@meals.map(meal => Area { middle: meal, half: at(meal_radius, meal_radius) }))
   taken + furniture + @labels.map(label => label.area()) + @callouts.map(callout => callout.area())
 }
 
@@ -97,6 +103,9 @@ pub fn Layout.new(trip: Outing, shown: Pixels) -> Layout {
   claim identical(result.her_path, trip.her_path.map(place => result.frame.point(place)))
   claim identical(result.bird_path, trip.bird_path.map(place => result.frame.point(place)))
   claim identical(result.perches, trip.perches.map(place => result.frame.point(place)))
+
+  // So is each place where the bird fed.
+  claim identical(result.meals, trip.haul.meals.map(place => result.frame.point(place)))
 
   // The bird's nest is there if she found it, and only then.
   claim (result.nest is not none) == trip.is_nest_found
@@ -125,6 +134,7 @@ pub fn Layout.new(trip: Outing, shown: Pixels) -> Layout {
     her_path: trip.her_path.map(place => frame.point(place)),
     bird_path: trip.bird_path.map(place => frame.point(place)),
     perches: trip.perches.map(place => frame.point(place)),
+    meals: trip.haul.meals.map(place => frame.point(place)),
     nest: if trip.is_nest_found { frame.point(trip.plan.nest.tree) } else { none },
   }
 
@@ -204,6 +214,10 @@ fn Layout.named_places(self, size: Int) -> List<Label> {
     named.push(Label { text: "The bees!", size, middle: nest })
   } else if end.distance_to(start) > 60.0 {
     named.push(Label { text: "Turned back", size, middle: end })
+  }
+
+  if @meals.last() is some(meal) {
+    named.push(Label { text: "Fed the bird", size, middle: meal })
   }
 
   named

@@ -103,3 +103,18 @@ test "the animals keep their names where there's room, and else have their numbe
   (shown, texts) = each((1000, names), (366, names), (254, "1, 2, 3, 4, 5, 6, 7, 8, 9, 10"))
   expect Layout(trip, shown).callouts.map(callout => callout.text).join(", ") == texts
 }
+
+test "each place where the bird fed is marked, and its words find room at any size" {
+  set_time_limit(3m)
+  var trip = stage.with_two_combs(number: each(1..=20))
+  expect Layout(trip, large).meals.is_empty()
+  stage.feed_bird(edit trip)
+  for shown in [large, 480, 366, 254] {
+    sheet = Layout(trip, shown)
+    expect sheet.meals == [sheet.perches[sheet.perches.size - 2]]
+    expect sheet.labels.map(label => label.text) == ["Set out", "The bees!", "Fed the bird"]
+    expect_readable(Layout { ..sheet, meals: [] }, shown)
+    mark = Area { middle: sheet.meals[0], half: at(meal_radius, meal_radius) }
+    expect sheet.labels.all(label => label.area().gap_to(mark) >= 0.0)
+  }
+}

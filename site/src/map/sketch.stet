@@ -1,5 +1,6 @@
 // Draws the sketch map of an outing.
 import browser
+import math { tau }
 import ../rules/outing { Outing }
 import ../rules/vector { Vector }
 import ../scene/menagerie
@@ -21,6 +22,9 @@ pub fn draw(pen: Pen, trip: Outing, title: Str, shown: Pixels) {
     perches: Layout(trip, shown).perches,
   ) called
 
+  // Each place where the bird fed is marked.
+  claim draw_meals(meals: Layout(trip, shown).meals) called
+
   // The layout's animals are drawn once, and no others.
   claim draw_animals(sheet: Layout(trip, shown)) called and draw_animals.calls.size == 1
   claim never uses menagerie.draw_portrait except [draw_animals]
@@ -40,6 +44,7 @@ pub fn draw(pen: Pen, trip: Outing, title: Str, shown: Pixels) {
   if sheet.nest is some(nest) { draw_nest(pen, nest) }
   paint.stroke_line(pen, sheet.her_path, paint.paper, 11.0)
   draw_animals(pen, sheet)
+  draw_meals(pen, sheet.meals)
   draw_labels(pen, sheet.labels)
   draw_her_path(pen, sheet.her_path)
   draw_bird_path(pen, sheet.bird_path, sheet.perches)
@@ -49,6 +54,7 @@ pub fn draw(pen: Pen, trip: Outing, title: Str, shown: Pixels) {
   write(pen, "as the honeyguide showed it to me", at(58.0, 113.0), align: :left)
   draw_compass(pen, at(920.0, 96.0))
   draw_key(pen, at(60.0, 940.0))
+  if not sheet.meals.is_empty() { draw_key_to_meals(pen, at(812.0, 940.0)) }
   draw_scale(pen, at(770.0, 946.0), sheet.frame)
 }
 
@@ -89,6 +95,14 @@ fn draw_nest(pen: Pen, middle: Vector) {
   )
   landmarks.draw_baobab(pen, middle + at(0.0, 18.0), 5.0)
   fill_oval(pen, middle, 4.0, 6.0, "#f6bd3c")
+}
+
+// Each is a cell of comb, and the ring of the bird's perch goes in its middle.
+fn draw_meals(pen: Pen, meals: [Vector]) {
+  for meal in meals {
+    corners = List.filled_by(6, i => meal + vector.along(tau * F64(i) / 6.0) * layout.meal_radius)
+    pencil.washed_shape(pen, corners, "#ffd21f", width: 2.2)
+  }
 }
 
 fn draw_ends(pen: Pen, path: [Vector]) {
@@ -133,6 +147,11 @@ fn draw_key(pen: Pen, left: Vector) {
   hop = [left + at(165.0, 0.0), left + at(210.0, 0.0)]
   draw_bird_path(pen, hop, hop)
   write(pen, "the bird’s, and its perches", left + at(224.0, 6.0), align: :left)
+}
+
+fn draw_key_to_meals(pen: Pen, left: Vector) {
+  draw_meals(pen, [left])
+  write(pen, "where it fed", left + at(20.0, 6.0), align: :left)
 }
 
 fn draw_scale(pen: Pen, right: Vector, frame: Frame) {

@@ -3,24 +3,13 @@ import random
 import ./ground
 import ./outing { Chore, Outing }
 import ./sight
-import ./stage { at_the_nest, desktop, stand, walk_until, with_two_combs }
+import ./stage { desktop, lure, stand, walk_until, with_two_combs }
 import ./vector { Vector }
 import ./walker { Intent }
 
 fn leave_wax(edit trip: Outing) -> Vector {
   trip.do(:leave_wax, desktop)
   trip.haul.wax else panic("she couldn't leave any")
-}
-
-// She backs away until the bird has landed on the wax.
-fn lure(edit trip: Outing, wax: Vector) {
-  for _ in 0..400 {
-    if trip.guide.errand == :feeding and trip.guide.is_perched() { return }
-    gap = trip.her.pose.place.distance_to(wax) - 6.5
-    trip.advance(Intent { walk: gap.clamp(-1.0, 0.0) }, desktop, 0.05)
-  }
-
-  panic("it never came")
 }
 
 fn expect_eaten_in_four_seconds(edit trip: Outing, wax: Vector) {

@@ -115,3 +115,22 @@ pub fn with_two_combs(number: Int = 4242) -> Outing {
 
   trip
 }
+
+// She backs away until the bird has landed on the wax.
+pub fn lure(edit trip: Outing, wax: Vector) {
+  for _ in 0..400 {
+    if trip.guide.errand == :feeding and trip.guide.is_perched() { return }
+    gap = trip.her.pose.place.distance_to(wax) - 6.5
+    trip.advance(Intent { walk: gap.clamp(-1.0, 0.0) }, desktop, 0.05)
+  }
+
+  panic("it never came")
+}
+
+// She leaves a comb where she stands, and waits until it has been eaten.
+pub fn feed_bird(edit trip: Outing) {
+  trip.do(:leave_wax, desktop)
+  wax = trip.her.pose.place
+  lure(edit trip, wax)
+  stand(edit trip, 6.0)
+}
