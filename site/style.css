@@ -33,6 +33,8 @@ button:not(.primary):enabled:hover { background: var(--rule) }
   text-transform: uppercase;
 }
 
+#memory { color: var(--rust); font-style: italic }
+
 /* The picture */
 
 .scenery {

@@ -29,6 +29,7 @@ pub view Ending() {
           <dd>{session.trip.guide.times_doubled_back.with_noun("time", "times")}</dd>
         </div>
       </dl>
+      <p id="memory">{words.standing(session.remembered)}</p>
       <Sightings/>
       <div class="row">
         <button class="primary" on.click={session.begin_elsewhere()}>"New woodland"</button>

@@ -1,9 +1,12 @@
 // The page's state: which woodland this is, and how the outing in it is going.
 import router
+import storage
 import widgets/dialog
 import ./rules/camera { Screen }
 import ./rules/growth
+import ./rules/memory
 import ./rules/outing { Chore, Outing }
+import ./rules/quest { Quest }
 import ./scene/honeyguide
 import ./sound
 import ./steering
@@ -14,6 +17,9 @@ const longest_step = 0.05
 pub type Phase = welcome | walking | reading_journal | deciding | ended
 
 pub var phase = Phase.welcome
+
+live record = storage.slot("honeyguide", memory.newcomer, shows_notice: false)
+pub live remembered = @record.value
 
 // An address such as "?woodland=12" names a woodland, so that one can be shared.
 pub var number = (router.query("woodland") else "").to_int() else any_number()
@@ -55,7 +61,7 @@ pub fn do(chore: Chore) {
 pub action head_home() {
   skip if running
 
-  if @trip.is_nest_found { return enter(:ended) }
+  if @trip.is_nest_found { return draw_map() }
   enter(:deciding)
   is_sure = await dialog.confirm(
     "Head home without the honey?",
@@ -63,13 +69,29 @@ pub action head_home() {
     accept: "Draw the map",
     decline: "Keep following",
   )
-  enter(if is_sure { :ended } else { :walking })
+  if is_sure { draw_map() } else { enter(:walking) }
 }
+
+// An outing counts once, on top of whatever is recorded by now.
+fn draw_map() {
+  if @phase == :ended { return }
+  haul = @trip.haul
+  @record.change(it => it.count(haul))
+  enter(:ended)
+}
+
+// The nest is stocked only now, since another tab may have changed the record meanwhile.
+fn set_out_on(take plan: Quest) {
+  @record.read_again()
+  @trip = Outing(plan, combs: @remembered.next_nest)
+  enter(:walking)
+}
+
+pub fn set_out() { set_out_on(@trip.plan.value) }
 
 pub fn begin(woodland_number: Int) {
   @number = woodland_number
-  @trip = Outing(growth.grow(woodland_number))
-  enter(:walking)
+  set_out_on(growth.grow(woodland_number))
 }
 
 pub fn begin_elsewhere() {

@@ -1,5 +1,6 @@
 // The card that introduces the outing.
 import ./session
+import ./words
 
 pub view Welcome() {
   <section class="paper welcome">
@@ -10,8 +11,9 @@ pub view Welcome() {
       "gets the wax. One is chattering at you now."
     </p>
     <p>"Keep it in sight, and look around. To note an animal, turn to face it."</p>
+    <p id="memory">{words.standing(session.remembered)}</p>
     <Instructions/>
-    <button class="primary" autofocus on.click={session.enter(:walking)}>"Follow the bird"</button>
+    <button class="primary" autofocus on.click={session.set_out()}>"Follow the bird"</button>
   </section>
 }
 

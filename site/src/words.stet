@@ -3,6 +3,7 @@ import math { tau }
 import ./rules/bird
 import ./rules/camera { Screen }
 import ./rules/harvest { Harvest }
+import ./rules/memory { Memory }
 import ./rules/outing { Outing }
 import ./rules/sighting { Sighting }
 import ./rules/vector { Vector }
@@ -160,6 +161,10 @@ table verdict_on(has_honey: Bool, is_bird_fed: Bool) -> Str {
   true  | false => "Honey for you, nothing for the bird"
   false | true  => "All of it for the bird"
   false | false => "You found the bees"
+}
+
+pub fn standing(remembered: Memory) -> Text {
+  "Your next nest has {combs(remembered.next_nest)}. You’ve brought home {remembered.total.with_commas()} in all."
 }
 
 // When and where she noticed an animal.

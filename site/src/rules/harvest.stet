@@ -9,8 +9,10 @@ const puffs_carried = 3
 const most_stings = 3
 
 // How many combs a nest has to begin with.
-pub type NestSize = Int where 2 <= it <= 7
+pub type NestSize = Int where smallest_nest <= it <= largest_nest
 
+pub const smallest_nest = 2
+pub const largest_nest = 7
 pub const first_nest: NestSize = 4
 
 pub type Harvest {
