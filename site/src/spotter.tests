@@ -90,7 +90,7 @@ pub fn count_combs(tab: BrowserTab, lens: Camera, tree: Vector) -> Int {
 // What's painted at a place on the ground, where there may be a comb and a feeding bird.
 pub fn sights_on_ground(tab: BrowserTab, lens: Camera, place: Vector) -> Text {
   (feet, size) = (lens.pixel(place), lens.bird_size(lens.depth_of(place)))
-  colors_along = [0.12, -0.25].map(down => List.filled_by(25, i => {
+  colors_along = [0.12, -0.12].map(down => List.filled_by(25, i => {
     tab.color_at(css(".scenery"), feet.x + size * F64(i - 12) / 22.0, feet.y + size * down)
   }))
 

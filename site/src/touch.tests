@@ -1,0 +1,103 @@
+// A whole harvest on a phone, with nothing but a finger. A twin of the outing makes the same moves.
+import test_tabs { BoundingBox, BrowserTab, css, open_blank_tab, role, wait }
+import ./player { show_in, text_of }
+import ./rules/growth
+import ./rules/outing { Chore, Outing }
+import ./rules/stage { phone }
+import ./rules/vector { Vector }
+import ./rules/walker { Intent }
+import ./scene/area { Area }
+import ./scene/hive
+import ./scene/wax
+import ./spotter
+
+with test_tabs
+
+data Thumb { tab: BrowserTab, twin: Outing }
+
+fn Thumb.pass(edit self, frames: Int, intent: Intent = Intent {}) {
+  wait(200ms * frames)
+  was_found = @twin.is_nest_found
+  for _ in 0..4 * frames {
+    @twin.advance(if @twin.is_nest_found == was_found { intent } else { Intent {} }, phone, 0.05)
+  }
+}
+
+// Holds the picture this many pixels to the right of its middle. From 156 she turns on the spot.
+fn Thumb.hold(edit self, pixels: F64, frames: Int) {
+  across = pixels.round() / 195.0
+  @tab.finger_down(css(".scenery"), 195.0 + pixels.round(), 400.0)
+  @pass(frames, intent: Intent { walk: ((0.8 - across.abs()) * 4.0).clamp(0.0, 1.0), turn: across })
+  @tab.finger_up()
+}
+
+fn Thumb.face(edit self, place: Vector) {
+  while @twin.her.pose.turn_to(place).abs() > 0.35 {
+    @hold(190.0 * @twin.her.pose.turn_to(place).sign(), 1)
+  }
+
+  @pass(1)
+}
+
+fn Thumb.tap(edit self, label: Str, chore: Chore) {
+  @tab.tap(label)
+  @twin.do(chore, phone)
+}
+
+fn Thumb.expect_uncovered(self, wanted: Area) {
+  (corner, size) = (wanted.middle - wanted.half, wanted.half * 2.0)
+  box = BoundingBox { x: corner.x, y: corner.y, width: size.x, height: size.y }
+  expect box.x > 0.0 and box.x + box.width < phone.width
+  expect not @tab.bounding_boxes(css(".paper, button, .floating-panel"))
+    .any(part => part.overlaps(box))
+}
+
+test "by touch alone she can cut a comb and watch the bird eat it, with nothing in the way" {
+  set_time_limit(10m)
+  tab = open_blank_tab()
+  tab.add_touch_screen()
+  show_in(tab, phone)
+  tab.visit("/?woodland=77")
+  tab.set_frame_rate(5)
+  tab.tap("Follow the bird")
+  wait(200ms)
+  var her = Thumb { tab, twin: Outing(growth.grow(77)) }
+  her.pass(1)
+  tree = her.twin.plan.nest.tree
+  while not her.twin.is_nest_found and her.twin.seconds < 200.0 {
+    her.hold(
+      (her.twin.her.pose.turn_to(her.twin.guide.pick.perch.place) * 128.0).clamp(-104.0, 104.0),
+      5,
+    )
+  }
+
+  her.pass(5)
+  while her.twin.her.pose.place.distance_to(tree) > 5.1 { her.hold(0.0, 1) }
+  her.pass(3)
+  her.tap("Smoke", :puff)
+  her.tap("Cut", :cut)
+  her.pass(15)
+  expect spotter.count_combs(tab, phone.camera(her.twin.her.pose), tree) == 3
+  her.expect_uncovered(hive.area_of(phone.camera(her.twin.her.pose), tree))
+
+  // A finger can't walk her backward, so she turns round, walks off and turns again.
+  her.tap("Leave", :leave_wax)
+  comb = her.twin.her.pose.place
+  her.face(tree.toward(comb, 3.0))
+  while not tab.has_text(role(:alert), "Here it comes.") { her.hold(0.0, 1) }
+  her.face(comb)
+  lens = phone.camera(her.twin.her.pose)
+  expect spotter.sights_on_ground(tab, lens, comb) == "comb, bird"
+  size = lens.bird_size(lens.depth_of(comb))
+  her.expect_uncovered(wax.area_of(lens, comb))
+  her.expect_uncovered(Area {
+    middle: lens.bird_middle(comb, 0.0),
+    half: Vector { x: size, y: size } * 0.7,
+  })
+
+
+  her.pass(20)
+  tab.tap("Sketch the map")
+  expect text_of(tab, "h1, .haul dd") == "All of it for the bird | 0 combs | 1 comb | 0"
+  expect text_of(tab, "#memory") == "Your next nest has 5 combs. You’ve brought home 0 in all."
+}
