@@ -62,7 +62,7 @@ button:not(.primary):enabled:hover { background: var(--rule) }
 }
 
 .welcome h1 { font-size: 2.9rem; line-height: 1 }
-.welcome button { margin-top: 0.25rem }
+.welcome button { position: sticky; bottom: 0; margin-top: 0.25rem }
 
 .instructions {
   display: grid;

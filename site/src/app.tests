@@ -35,3 +35,10 @@ test "clicking and pressing at random breaks nothing" {
 test "the welcome card says how an animal is noted" {
   expect open_tab("/").has_text(css(".welcome"), "To note an animal, turn to face it.")
 }
+
+test "the welcome card's button shows without scrolling, on a phone that's held sideways" {
+  tab = open_tab("/")
+  tab.resize(844, 390)
+  (card, button) = (tab.bounding_box(css(".welcome")), tab.bounding_box("Follow the bird"))
+  expect button.y + button.height <= card.y + card.height
+}
