@@ -95,7 +95,6 @@ test "by touch alone she can cut a comb and watch the bird eat it, with nothing 
     half: Vector { x: size, y: size } * 0.7,
   })
 
-
   her.pass(20)
   tab.tap("Sketch the map")
   expect text_of(tab, "h1, .haul dd") == "All of it for the bird | 0 combs | 1 comb | 0"

@@ -132,6 +132,9 @@ pub fn Bird.check_on(edit self, plan: Quest, her: Pose, screen: Screen, seconds:
   claim if not old @is_perched() { identical(self, old self) }
   claim stays_put(old self, self) or takes_off(old self, self)
 
+  // It's never this that sends it to the wax.
+  claim @errand == old @errand or @errand is :leading | :doubling_back
+
   // It doubles back if she has fallen behind, and only then.
   claim if old @is_perched() { looks_after(her, screen, plan, seconds, old self, self) }
 
@@ -197,6 +200,8 @@ pub fn would_come_down(plan: Quest, her: Vector, wax: Vector) -> Bool {
 
 // Whether she's 6 to 9 meters from the wax, and could see a bird on it and walk straight there.
 pub spec fn is_invited(plan: Quest, her: Vector, wax: Vector) -> Bool {
+  opaque
+
   6.0 <= her.distance_to(wax) <= 9.0 and perching.can_follow(plan, her, perching.on_ground(wax))
 }
 
@@ -233,6 +238,8 @@ pub fn Bird.rest(edit self, plan: Quest, her: Vector) {
 }
 
 pub spec fn rests(plan: Quest, her: Vector, before: Bird, after: Bird) -> Bool {
+  opaque
+
   (perch, branch) = (before.pick.perch, plan.nest.perch)
   stays = identical(after, Bird { ..before, errand: :resting })
   is_right = if perch == branch {

@@ -51,9 +51,12 @@ pub type Outing {
   claim leads_to(@her_path, @her.pose.place) and leads_to(@bird_path, @guide.place())
   // Nothing happens at the nest until she has found it.
   claim @is_nest_found or (@haul.is_untouched() and @guide.errand is :leading | :doubling_back)
-  // A feeding bird is on the wax, or on its way there.
+  // A feeding bird is on the wax or on its way there, and set off while she was 6 to 9 meters from
+  // it.
   claim if @guide.errand == :feeding {
-    @haul.wax is some(wax) and identical(@guide.pick.perch, perching.on_ground(wax))
+    @haul.wax is some(wax)
+      and identical(@guide.pick.perch, perching.on_ground(wax))
+      and 6.0 <= @guide.pick.seen_from.distance_to(wax) <= 9.0
   }
 
 // She begins by facing the bird.
@@ -132,10 +135,14 @@ pub fn Outing.advance(edit self, intent: Intent, screen: Screen, seconds: F64) {
   }
 
   // From its first flight to the wax, it never doubles back again.
-  claim if old @guide.errand is :feeding | :resting {
-    @guide.errand is :feeding | :resting
-      and @guide.times_doubled_back == old @guide.times_doubled_back
+  claim if old @guide.errand is :feeding | :resting { @guide.errand is :feeding | :resting }
+  claim if @guide.errand is :feeding | :resting {
+    @guide.times_doubled_back == old @guide.times_doubled_back
   }
+
+  // Time alone never takes a comb from her bag, and never stings her unless she's cutting.
+  claim @haul.in_bag >= old @haul.in_bag
+  claim if old @haul.cut is none { @haul.stings.size == old @haul.stings.size }
 
   // She walks on the same ground as the bird's routes.
   claim @plan.wood.ground.can_step(cell_at(old @her.pose.place), cell_at(@her.pose.place))

@@ -77,7 +77,11 @@ pub fn choose_at_hand(plan: Quest, her: Vector, reach: F64) -> Perch? {
 }
 
 // The perch of a bird that's eating a comb.
-pub fn on_ground(wax: Vector) -> Perch { Perch { place: wax, height: 0.0, support: :ground } }
+pub fn on_ground(wax: Vector) -> Perch {
+  claim identical(result.place, wax) and result.height == 0.0 and result.support == :ground
+
+  Perch { place: wax, height: 0.0, support: :ground }
+}
 
 // Picks a perch to fly up to from the wax, which needn't be any nearer to the nest. One that's
 // close to the wax is likely to be in her picture already.
