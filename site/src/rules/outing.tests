@@ -188,3 +188,32 @@ test "she can't work at another nest, before or after she has found the bird's" 
   expect trip.sees_bees_at(other, desktop)
   stage.expect_nothing_to_do(trip)
 }
+
+// The wax is 4.8 m from the tree's middle, so from 8.5 m the other way it's behind the trunk.
+test "the bird doesn't come down while she's too far from the wax, or has the tree in between" {
+  (meters, does_come) = each((8.9, true), (9.1, false), (-8.5, false))
+  var trip = stage.with_two_combs()
+  trip.do(:leave_wax, desktop)
+  (wax, tree) = (trip.her.pose.place, trip.plan.nest.tree)
+  place = wax.toward(tree, -meters / wax.distance_to(tree))
+  expect trip.plan.length_from(place) is not none
+  trip.her.pose.place = place
+  trip.her_path.push(place)
+  stage.stand(edit trip, 10.0)
+  expect trip.haul.meals.size == if does_come { 1 } else { 0 }
+}
+
+test "a bird that came down while she was under the branch finishes its meal when she steps off" {
+  var trip = stage.with_two_combs()
+  (tree, branch) = (trip.plan.nest.tree, trip.plan.nest.perch.place)
+  for place in [tree.toward(branch, 2.8), branch, tree.toward(branch, 1.3)] {
+    trip.her.pose.place = place
+    trip.her_path.push(place)
+    trip.do(:leave_wax, desktop)
+    stage.stand(edit trip, 2.0)
+  }
+
+  expect trip.guide.errand == :feeding and trip.guide.pick.seen_from == branch
+  stage.stand(edit trip, 4.0)
+  expect trip.haul.meals.size == 1 and trip.guide.is_at_nest(trip.plan)
+}
