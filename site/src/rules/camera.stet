@@ -34,7 +34,7 @@ pub fn Camera.new(pose: Pose, width: F64, height: F64) -> Camera {
     width,
     height,
     horizon: height * 0.57,
-    focal: min(width * 0.95, height * 0.85),
+    focal: min(width * 0.95, height * 0.85) * pose.optics.power,
   }
 }
 

@@ -51,6 +51,8 @@ pub type Outing {
   claim leads_to(@her_path, @her.pose.place) and leads_to(@bird_path, @guide.place())
   // Nothing happens at the nest until she has found it.
   claim @is_nest_found or (@haul.is_untouched() and @guide.errand is :leading | :doubling_back)
+  // The binoculars take both hands, and she doesn't turn by herself while they're up.
+  claim if @her.pose.has_binoculars_up() { @haul.cut is none and @her.own_turn is none }
   // A feeding bird is on the wax or on its way there, and set off while she was 6 to 9 meters from
   // it.
   claim if @guide.errand == :feeding {
@@ -61,7 +63,7 @@ pub type Outing {
 
 // She begins by facing the bird.
 pub fn Outing.new(take plan: Quest, combs: NestSize = harvest.first_nest) -> Outing {
-  claim result.haul.in_nest == combs
+  claim result.haul.in_nest == combs and not result.her.pose.has_binoculars_up()
   claim identical(result.guide.pick.seen_from, result.her.pose.place)
   claim result.notes.sightings.is_empty() and not result.is_nest_found
   claim identical(result.her_path, [result.her.pose.place])
@@ -86,7 +88,13 @@ pub fn Outing.advance(edit self, intent: Intent, screen: Screen, seconds: F64) {
   // The bird keeps to one nest, and only the sight of its bees ends the search.
   claim identical(@plan, old @plan)
   claim @is_nest_found
-    == (old @is_nest_found or are_bees_on_show(@plan, @plan.nest, @her.pose, screen))
+    == (old @is_nest_found or are_bees_on_show(@plan, @plan.nest, gaze(old @her, @her), screen))
+
+  // She never walks while the binoculars are up. Only the find lowers them, and nothing raises
+  // them.
+  claim if old @her.pose.has_binoculars_up() { walker.stands_still(old @her, @her) }
+  claim @her.pose.has_binoculars_up()
+    == (old @her.pose.has_binoculars_up() and @is_nest_found == old @is_nest_found)
 
   // She turns by herself only at the find, toward that nest, and any steering ends the turn.
   claim if @is_nest_found and not old @is_nest_found {
@@ -100,7 +108,7 @@ pub fn Outing.advance(edit self, intent: Intent, screen: Screen, seconds: F64) {
   claim journal.grows_from(
     old @notes.sightings,
     @notes.sightings,
-    @her.pose,
+    gaze(old @her, @her),
     @guide.place(),
     @seconds,
   )
@@ -115,7 +123,7 @@ pub fn Outing.advance(edit self, intent: Intent, screen: Screen, seconds: F64) {
 
   // A perched bird doubles back if she has fallen behind, until she has found the bees.
   claim if old @guide.is_perched() and not old @is_nest_found {
-    bird.looks_after(@her.pose, screen, @plan, seconds, old @guide, @guide)
+    bird.looks_after(gaze(old @her, @her), screen, @plan, seconds, old @guide, @guide)
   }
 
   // It goes back to the nest's branch once she has stepped out from under it, bees or no bees. Only
@@ -156,7 +164,7 @@ pub fn Outing.advance(edit self, intent: Intent, screen: Screen, seconds: F64) {
     old @haul,
     @haul,
     milliseconds(@seconds),
-    is_at_work(@plan, @her.pose, screen),
+    is_at_work(@plan, gaze(old @her, @her), screen),
   )
 
   @seconds += seconds
@@ -191,8 +199,15 @@ pub fn Outing.advance(edit self, intent: Intent, screen: Screen, seconds: F64) {
   @notes.look(@plan.wood, @her.pose, @guide.place(), @seconds)
   if not @is_nest_found and @sees_bees_at(@plan.nest, screen) {
     @is_nest_found = true
+    @her.lower_binoculars()
     @her.begin_turn_to(@plan.nest.tree)
   }
+}
+
+// She sees from where a step ends, but through what she began it with, since a find lowers the
+// binoculars.
+spec fn gaze(before: Walker, after: Walker) -> Pose {
+  Pose { ..after.pose, optics: before.pose.optics }
 }
 
 spec fn is_still_flying(before: Outing, after: Outing, seconds: F64) -> Bool {
@@ -242,18 +257,36 @@ pub fn Outing.call_bird(edit self) {
   @guide.hear_call()
 }
 
+pub fn Outing.can_use_binoculars(self) -> Bool { @haul.cut is none }
+
+pub fn Outing.toggle_binoculars(edit self) {
+  // She can always lower them, and can raise them unless she's cutting.
+  claim @her.pose.has_binoculars_up()
+    == (not old @her.pose.has_binoculars_up() and old @haul.cut is none)
+  claim if old @haul.cut is not none { identical(self, old self) }
+
+  // Raising them stops her where she is, and nothing but she is changed.
+  claim if @her.pose.has_binoculars_up() { @her.speed == 0.0 and @her.spin == 0.0 }
+  claim walker.stands_still(old @her, @her) and identical(@her.pose.heading, old @her.pose.heading)
+  claim identical(self, Outing { ..old self, her: @her })
+
+  if not @can_use_binoculars() { return }
+  if @her.pose.has_binoculars_up() { @her.lower_binoculars() } else { @her.raise_binoculars() }
+}
+
 // It's the whole time that's rounded, and not each step, so the errors don't add up.
 fn milliseconds(seconds: F64) -> Int { (seconds * 1000.0).round().to_int_clamped() }
 
 pub fn Outing.can_do(self, chore: Chore, screen: Screen) -> Bool {
   spec can_work = @is_nest_found and is_at_work(@plan, @her.pose, screen)
-  claim result == match chore {
-    :puff => can_work and @haul.can_puff()
-    :cut => can_work and @haul.can_cut()
-    :leave_wax => @haul.can_leave_wax() and @her.pose.place.distance_to(@plan.nest.tree) <= 15.0
-  }
+  claim result
+    == (@her.pose.optics == :eyes and match chore {
+      :puff => can_work and @haul.can_puff()
+      :cut => can_work and @haul.can_cut()
+      :leave_wax => @haul.can_leave_wax() and @her.pose.place.distance_to(@plan.nest.tree) <= 15.0
+    })
 
-  @is_nest_found and match chore {
+  @is_nest_found and not @her.pose.has_binoculars_up() and match chore {
     :puff => @haul.can_puff() and is_in_position(@plan, @her.pose, screen)
     :cut => @haul.can_cut() and is_in_position(@plan, @her.pose, screen)
     :leave_wax =>

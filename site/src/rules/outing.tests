@@ -113,6 +113,24 @@ test "bees that are behind a trunk aren't found" {
   expect trip.is_nest_found == is_found
 }
 
+// Through binoculars a desktop's picture takes in 17 degrees to each side, and the nest is above it
+// from nearer than about 6 m.
+test "binoculars show bees from no further off, and only in their picture, and the find lowers them" {
+  (meters, heading, is_found) = each(
+    (8.4, 0.0, true),
+    (8.4, 0.25, true),
+    (8.6, 0.0, false),
+    (8.4, 0.4, false),
+    (5.5, 0.0, false),
+  )
+  plan = Quest(bare_woodland(), spot(0.0, 134.0 - meters)) else panic("it has no way")
+  var trip = Outing(plan)
+  trip.toggle_binoculars()
+  trip.her.pose.heading = heading
+  stage.stand(edit trip, 1.0)
+  expect trip.is_nest_found == is_found and trip.her.pose.has_binoculars_up() == not is_found
+}
+
 test "other bees don't end the search" {
   other = Nest { tree: spot(0.0, 7.0), perch: woodland.Perch { place: spot(4.0, 7.0) } }
   var trip = Outing(quest_north(bare_woodland(other_nests: [other])))

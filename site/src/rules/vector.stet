@@ -1,4 +1,5 @@
 import math { pi, tau }
+import ./optics { Optics }
 
 // A place or an offset on the ground, in meters. As on a map, x runs east and y runs south.
 pub data Vector { x: F64 = 0.0, y: F64 = 0.0 }
@@ -14,8 +15,10 @@ pub fn Vector.distance_to(self, other: Vector) -> F64 { (other - self).length() 
 pub fn Vector.turned_right(self) -> Vector { Vector { x: -@y, y: @x } }
 pub fn Vector.toward(self, other: Vector, share: F64) -> Vector { self + (other - self) * share }
 
-// Where someone stands, and the bearing that she faces.
-pub data Pose { place: Vector, heading: F64 }
+// Where someone stands, the bearing that she faces, and what she's looking through.
+pub data Pose { place: Vector, heading: F64, optics: Optics = :eyes }
+
+pub fn Pose.has_binoculars_up(self) -> Bool { @optics == :binoculars }
 
 // How far she'd have to turn to face a place, from -pi to pi. A turn to the right is positive.
 pub fn Pose.turn_to(self, target: Vector) -> F64 {

@@ -35,6 +35,15 @@ pub data Walker {
 
 pub fn Walker.begin_turn_to(edit self, target: Vector) { @own_turn = OwnTurn { target } }
 
+pub fn Walker.raise_binoculars(edit self) {
+  @pose.optics = :binoculars
+  @speed = 0.0
+  @spin = 0.0
+  @own_turn = none
+}
+
+pub fn Walker.lower_binoculars(edit self) { @pose.optics = :eyes }
+
 pub fn Walker.advance(edit self, land: Ground, intent: Intent, seconds: F64) {
   // She obeys the same rule as the bird's routes, so she never passes through anything.
   claim identical(@pose.place, old @pose.place)
@@ -43,11 +52,16 @@ pub fn Walker.advance(edit self, land: Ground, intent: Intent, seconds: F64) {
   // Any steering ends a turn of her own.
   claim if old @own_turn is none or intent != Intent {} { @own_turn is none }
 
+  // She never walks while the binoculars are up.
+  claim @pose.optics == old @pose.optics
+  claim if @pose.has_binoculars_up() { stands_still(old self, self) }
+
   if intent == Intent {} { @go_on_turning(seconds) } else { @own_turn = none }
   easing = min(seconds * 9.0, 1.0)
-  @spin += (intent.turn.clamp(-1.0, 1.0) * turning_speed - @spin) * easing
-  @speed += (intent.walk.clamp(-0.6, 1.0) * top_speed - @speed) * easing
+  @spin += (intent.turn.clamp(-1.0, 1.0) * turning_speed / @pose.optics.power - @spin) * easing
   @pose.heading = (@pose.heading + @spin * seconds).floor_mod(tau)
+  if @pose.has_binoculars_up() { return }
+  @speed += (intent.walk.clamp(-0.6, 1.0) * top_speed - @speed) * easing
 
   // Once she has started round one side she prefers it, so that she doesn't dither.
   turns = sidesteps.sorted_by(sidestep => sidestep * @last_sidestep < 0.0)
@@ -63,6 +77,11 @@ pub fn Walker.advance(edit self, land: Ground, intent: Intent, seconds: F64) {
       return
     }
   }
+}
+
+pub spec fn stands_still(before: Walker, after: Walker) -> Bool {
+  identical(after.pose.place, before.pose.place)
+    and identical(after.meters_walked, before.meters_walked)
 }
 
 // Each step takes its share of the angle that's left, so she ends up facing the target even if she

@@ -1,0 +1,123 @@
+// The binoculars, in a whole outing.
+import random
+import ./camera { Screen }
+import ./growth
+import ./outing { Chore, Outing }
+import ./stage { desktop, following, phone, stand }
+import ./walker { Intent }
+
+fn steer(edit trip: Outing, intent: Intent, seconds: Int) {
+  for _ in 0..20 * seconds { trip.advance(intent, desktop, 0.05) }
+}
+
+// How many degrees she turns in 3 seconds, once she has come to rest.
+fn degrees_turned(take trip: Outing) -> F64 {
+  before = trip.her.pose.heading
+  steer(edit trip, Intent { turn: 1.0 }, 3)
+  stand(edit trip, 1.0)
+  (trip.her.pose.heading - before).to_degrees().floor_mod(360.0)
+}
+
+test "raising them stops her in mid-stride, and she can't walk until they're down" {
+  var trip = Outing(growth.grow(4242))
+  steer(edit trip, Intent { walk: 1.0 }, 1)
+  before = trip.her
+  trip.toggle_binoculars()
+  for walk in [1.0, -1.0] {
+    steer(edit trip, Intent { walk }, 3)
+    expect trip.her.pose.place == before.pose.place
+      and trip.her.meters_walked == before.meters_walked
+  }
+
+  trip.toggle_binoculars()
+  stand(edit trip, 1.0)
+  expect trip.her.pose == before.pose
+  steer(edit trip, Intent { walk: 1.0 }, 1)
+  expect trip.her.pose.place.distance_to(before.pose.place).is_near(2.6, 0.1)
+}
+
+test "she turns at a third of her usual speed, from the moment that they're up" {
+  var trip = Outing(growth.grow(4242))
+  expect degrees_turned(trip).is_near(258.0, 0.5)
+  steer(edit trip, Intent { turn: 1.0 }, 1)
+  trip.toggle_binoculars()
+  expect degrees_turned(trip).is_near(86.0, 0.5)
+}
+
+test "she can't raise them during a cut, and can do no chore until they're down" {
+  var trip = stage.at_the_nest()
+  for chore in [Chore.puff, Chore.cut] { trip.do(chore, desktop) }
+  stand(edit trip, 2.95)
+  trip.toggle_binoculars()
+  expect not trip.can_use_binoculars() and not trip.her.pose.has_binoculars_up()
+  stand(edit trip, 0.05)
+  trip.toggle_binoculars()
+  expect trip.haul.in_bag == 1 and trip.her.pose.has_binoculars_up()
+
+  // On a phone, the nest is still in the picture through them.
+  expect outing.is_in_position(trip.plan, trip.her.pose, phone)
+  expect not Chore.all.any(chore => trip.can_do(chore, phone))
+  stage.expect_nothing_to_do(trip)
+  trip.toggle_binoculars()
+  expect Chore.all.all(chore => trip.can_do(chore, desktop))
+}
+
+test "time goes on while they're up, so a call is answered and a meal is finished" {
+  var walk = Outing(growth.grow(15))
+  steer(edit walk, Intent { walk: 1.0 }, 2)
+  walk.toggle_binoculars()
+  walk.call_bird()
+  stand(edit walk, 3.0)
+  expect walk.guide.times_doubled_back == 1
+
+  var meal = stage.with_two_combs()
+  meal.do(:leave_wax, desktop)
+  wax = meal.her.pose.place
+  stage.lure(edit meal, wax)
+  meal.toggle_binoculars()
+  stand(edit meal, 4.0)
+  expect meal.haul.meals == [wax] and meal.her.pose.has_binoculars_up()
+}
+
+test "raising them ends her turn toward the bees" {
+  var trip = Outing(growth.grow(46))
+  while not trip.is_nest_found { trip.advance(following(trip), desktop, 0.05) }
+  heading = trip.her.pose.heading
+  trip.toggle_binoculars()
+  stand(edit trip, 1.0)
+  expect trip.her.pose.heading == heading and trip.her.pose.has_binoculars_up()
+}
+
+// She follows the bird by fits and starts for five minutes, and tries every chore.
+fn summary_of_ramble(number: Int, screen: Screen) -> Text {
+  var trip = Outing(growth.grow(number)), rng = random.new(number)
+  for _ in 0..300 {
+    whim = Intent { walk: rng.float() * 3.0 - 1.0, turn: rng.normal() }
+    is_idle = rng.chance(0.3)
+    for _ in 0..20 {
+      trip.advance(if is_idle { whim } else { following(trip) }, screen, 0.05)
+    }
+
+    if rng.chance(0.02) { trip.call_bird() }
+    trip.do(Chore.all[rng.below(3)], screen)
+  }
+
+  (place, haul) = (trip.her.pose.place, trip.haul)
+  noted = trip.notes.sightings.map(seen => "{seen.animal.species.name} {seen.seconds.to_fixed(2)}")
+  "{trip.her.meters_walked.to_fixed(2)} m to {place.x.to_fixed(2)},{place.y.to_fixed(2)}; "
+    + "{trip.perches.size} perches, {trip.guide.times_doubled_back} returns; "
+    + "{haul.in_nest} combs left, {haul.stings.size} stings; {noted.join(", ")}"
+}
+
+// These answers were recorded before she had binoculars.
+test "an outing on which she never raises them goes exactly as it used to" {
+  expect summary_of_ramble(7, phone)
+    == "502.48 m to 39.10,157.70; 28 perches, 2 returns; 4 combs left, 3 stings; sable 35.70, "
+      + "warthog 62.85, baboon 75.15, zebra 103.85, giraffe 104.85, impala 128.75, elephant 132.35"
+  expect summary_of_ramble(20, desktop)
+    == "496.34 m to 38.82,160.24; 24 perches, 2 returns; 4 combs left, 3 stings; warthog 9.15, "
+      + "kudu 39.70, hornbill 46.65, sable 101.30, baboon 121.80, elephant 131.20, giraffe 289.35"
+  expect summary_of_ramble(4242, desktop)
+    == "507.04 m to 42.80,114.90; 33 perches, 5 returns; 2 combs left, 3 stings; zebra 34.00, "
+      + "badger 55.45, hornbill 66.55, kudu 83.10, warthog 109.10"
+}
