@@ -10,7 +10,6 @@ import ./rules/vector { Vector }
 import ./rules/walker { Intent }
 import ./rules/wildlife { Animal, Species }
 import ./rules/woodland { nest_height }
-import ./scene/fauna
 import ./scene/picture { at }
 import ./spotter { count_animal_marks, count_bird_marks }
 import ./words
@@ -139,7 +138,7 @@ fn expect_all_painted(edit her: Rambler) {
 }
 
 fn is_on_map(tab: BrowserTab, callout: Callout) -> Bool {
-  height = fauna.height_of(callout.species)
+  height = wildlife.height_of(callout.species)
   size = 58.0 / max(height, 2.0 * callout.species.reach)
   scale = tab.bounding_box(css("#map")).width / layout.sheet_width
   marks = count_animal_marks(callout.species, 0.0, point => {

@@ -167,8 +167,10 @@ pub fn standing(remembered: Memory) -> Text {
   "Your next nest has {combs(remembered.next_nest)}. You’ve brought home {remembered.total.with_commas()} in all."
 }
 
-// When and where she noticed an animal.
+// When, where and how she noticed an animal.
 pub fn circumstances(sighting: Sighting) -> Text {
   bearing = (sighting.place() - sighting.pose.place).bearing()
-  "At {minutes_and_seconds(sighting.seconds)}, {meters(sighting.distance())} {compass_point(bearing)}"
+  position = "{meters(sighting.distance())} {compass_point(bearing)}"
+  means = if sighting.pose.has_binoculars_up() { ", through binoculars" } else { "" }
+  "At {minutes_and_seconds(sighting.seconds)}, {position}{means}"
 }

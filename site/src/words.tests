@@ -23,6 +23,10 @@ test "a sighting says when it was, and how far off and which way the animal stoo
   }
 
   expect circumstances(sighting) == "At 1:05, 20 m west"
+
+  var magnified = copy sighting
+  magnified.pose.optics = :binoculars
+  expect circumstances(magnified) == "At 1:05, 20 m west, through binoculars"
 }
 
 test "the story of a good outing goes by the ford to the short hops" {

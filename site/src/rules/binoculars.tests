@@ -3,8 +3,10 @@ import random
 import ./camera { Screen }
 import ./growth
 import ./outing { Chore, Outing }
+import ./sighting { Sighting }
 import ./stage { desktop, following, phone, stand }
 import ./walker { Intent }
+import ./wildlife { Species }
 
 fn steer(edit trip: Outing, intent: Intent, seconds: Int) {
   for _ in 0..20 * seconds { trip.advance(intent, desktop, 0.05) }
@@ -77,6 +79,58 @@ test "time goes on while they're up, so a call is answered and a meal is finishe
   meal.toggle_binoculars()
   stand(edit meal, 4.0)
   expect meal.haul.meals == [wax] and meal.her.pose.has_binoculars_up()
+}
+
+// She stays where she sets out, and turns until an animal is in the middle of the picture.
+fn facing(number: Int, species: Species) -> Outing {
+  var trip = Outing(growth.grow(number))
+  animal = stage.animal_in(trip, species)
+  for _ in 0..40 {
+    turn = trip.her.pose.turn_to(animal.place_at(trip.seconds))
+    trip.advance(Intent { turn: turn * 2.0 }, desktop, 0.05)
+  }
+
+  trip
+}
+
+fn entry_for(trip: Outing, species: Species) -> Sighting? {
+  trip.notes.sightings.first_where(seen => seen.animal.species == species)
+}
+
+test "an animal that's too far off for her eyes is noted through them, at its true distance" {
+  (number, species, meters) = each((20, Species.warthog, 37.0), (7, Species.badger, 25.0))
+  var trip = facing(number, species)
+  stand(edit trip, 5.0)
+  expect entry_for(trip, species) is none
+  trip.toggle_binoculars()
+  stand(edit trip, 1.0)
+  trip.toggle_binoculars()
+  seen = entry_for(trip, species) else panic("it wasn't noted")
+  expect seen.pose.has_binoculars_up() and seen.distance().is_near(meters, 1.5)
+}
+
+test "one that's in the open beyond twice its usual distance isn't noted" {
+  var trip = facing(28, :hornbill)
+  hornbill = stage.animal_in(trip, :hornbill)
+
+  // It ambles up to 1.2 m from its home, so it never comes within 48.
+  expect trip.her.pose.place.distance_to(hornbill.home).is_near(51.0, 0.5)
+  trip.toggle_binoculars()
+  stand(edit trip, 10.0)
+  expect trip.plan.wood.is_in_view(trip.her.pose, hornbill.place_at(trip.seconds))
+  expect entry_for(trip, :hornbill) is none
+}
+
+test "an entry is through binoculars just if they were up, even for an animal that's in plain sight" {
+  is_up = each(false, true)
+  var trip = Outing(growth.grow(15))
+  if is_up { trip.toggle_binoculars() }
+  impala = stage.animal_in(trip, :impala)
+  for _ in 0..100 {
+    trip.advance(Intent { turn: trip.her.pose.turn_to(impala.home) * 4.0 }, desktop, 0.05)
+  }
+
+  expect entry_for(trip, :impala)?.pose.has_binoculars_up() == is_up
 }
 
 test "raising them ends her turn toward the bees" {

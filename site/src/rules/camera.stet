@@ -80,13 +80,13 @@ pub spec fn is_in_picture(screen: Screen, her: Pose, place: Vector, pixel: Vecto
 }
 
 // Whatever the rules count as in view is between these two corners, as far up as the headroom. So
-// nothing may be laid over that part of the picture.
+// nothing may be laid over that part of the picture. It's the same part through binoculars.
 pub fn Camera.clear_area(self) -> (Vector, Vector) {
   depth = sight.nearest_in_view / (1.0 + sight.view_spread * sight.view_spread).sqrt()
-  across = depth * sight.view_spread
+  (across, seen_depth) = (depth * sight.view_spread, depth * @pose.optics.power)
   (
-    @project(Vector { x: -across, y: depth }, woodland.headroom),
-    @project(Vector { x: across, y: depth }, 0.0),
+    @project(Vector { x: -across, y: seen_depth }, woodland.headroom),
+    @project(Vector { x: across, y: seen_depth }, 0.0),
   )
 }
 

@@ -39,6 +39,29 @@ test "a perch that the rules count as in the picture is drawn, and clear of the 
   }
 }
 
+test "whatever the rules count as in view through binoculars is in the same part of the screen" (
+  width: Pixels,
+  height: Pixels,
+) {
+  gazing = Pose { ..origin, optics: :binoculars }
+  lens = Camera(gazing, F64(width), F64(height))
+  (low, high) = Camera(origin, F64(width), F64(height)).clear_area()
+  expect lens.clear_area().0.distance_to(low) + lens.clear_area().1.distance_to(high) < 0.001
+  for degrees in -30..=30 {
+    for distance in [5.0, 8.0, 11.0, 15.0, 90.0] {
+      place = vector.along(F64(degrees).to_radians()) * distance
+      for level in List.filled_by(31, i => F64(i) / 10.0) {
+        if not (sight.is_ahead(gazing, place) and sight.is_in_frame(distance / 3.0, level)) {
+          continue
+        }
+
+        pixel = lens.pixel(place, height: level)
+        expect low.x <= pixel.x <= high.x and low.y <= pixel.y <= high.y
+      }
+    }
+  }
+}
+
 test "what's east of someone who faces north is on her right, and shrinks with distance" {
   lens = Camera(origin, 2000.0, 1000.0)
   expect lens.pixel(Vector { x: 2.0, y: -10.0 }).distance_to(Vector { x: 1170.0, y: 706.0 }) < 0.01

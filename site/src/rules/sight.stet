@@ -120,10 +120,11 @@ proof fn stays_positive(a: Int, b: Int, c: Int, part: Int, whole: Int) {
   }
 }
 
-// Whether a place is in the wedge in front of her, leaving aside what may stand in the way.
+// Whether a place is in the wedge in front of her, leaving aside what may stand in the way. The
+// binoculars narrow the wedge, so that it takes up the same part of the picture.
 pub fn is_ahead(pose: Pose, target: Vector) -> Bool {
   (offset, forward) = (target - pose.place, vector.along(pose.heading))
-  offset.dot(forward.turned_right()).abs() <= offset.dot(forward) * view_spread
+  offset.dot(forward.turned_right()).abs() * pose.optics.power <= offset.dot(forward) * view_spread
 }
 
 // Whether something at this distance and height is in the picture when she faces it.

@@ -8,8 +8,8 @@ import ./woodland { Woodland }
 const slice_count = 8
 const most_slices_hidden = 2
 
-// A sighting keeps its evidence: where she stood, which way she faced, where the bird was, and
-// when.
+// A sighting keeps its evidence: where she stood, which way she faced and through what, where the
+// bird was, and when.
 pub data Sighting { animal: Animal, pose: Pose, bird: Vector, seconds: F64 }
 
 pub fn Sighting.place(self) -> Vector { @animal.place_at(@seconds) }
@@ -17,9 +17,7 @@ pub fn Sighting.distance(self) -> F64 { @pose.place.distance_to(@place()) }
 
 pub fn Sighting.is_real(self, wood: Woodland) -> Bool {
   // The animal is at a distance where she can make it out, and she sees its middle.
-  claim if result {
-    sight.nearest_in_view <= @distance() <= @animal.species.range and is_seen(@place(), self, wood)
-  }
+  claim if result { can_make_out(self) and is_seen(@place(), self, wood) }
 
   // She sees three quarters of its length, which is all but two of its eighths.
   claim if result {
@@ -29,7 +27,9 @@ pub fn Sighting.is_real(self, wood: Woodland) -> Bool {
   }
 
   // One that's in range and wholly in view always counts.
-  claim if @is_in_range() and is_seen(@place(), self, wood) and is_seen_except(-1, -1, self, wood) {
+  claim if can_make_out(self)
+      and is_seen(@place(), self, wood)
+      and is_seen_except(-1, -1, self, wood) {
     result
   }
 
@@ -49,8 +49,26 @@ pub fn Sighting.is_real(self, wood: Woodland) -> Bool {
   true
 }
 
+// A small animal that's close by is below the picture through binoculars, and a giraffe is above
+// it.
 fn Sighting.is_in_range(self) -> Bool {
-  sight.nearest_in_view <= @distance() <= @animal.species.range
+  claim result == can_make_out(self)
+
+  (species, lenses) = (@animal.species, @pose.optics)
+  sight.nearest_in_view <= @distance() <= species.range * lenses.range
+    and (lenses == :eyes
+      or sight.is_in_frame(@distance() / lenses.power, wildlife.height_of(species) / 2.0))
+}
+
+// The limits are written out as README.md gives them.
+spec fn can_make_out(sighting: Sighting) -> Bool {
+  (species, distance) = (sighting.animal.species, sighting.distance())
+  if sighting.pose.optics == :binoculars {
+    5.0 <= distance <= species.range * 2.0
+      and sight.is_in_frame(distance / 3.0, wildlife.height_of(species) / 2.0)
+  } else {
+    5.0 <= distance <= species.range
+  }
 }
 
 // An animal is always drawn side on, so its length lies square to the way that she faces.

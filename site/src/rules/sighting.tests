@@ -33,6 +33,39 @@ test "every animal shows in the open, from close by to the end of its range" {
   expect sees(facing_north(0.0, 0.0), animal, bare_woodland(animals: [animal]))
 }
 
+fn sees_through_binoculars(species: Species, east: F64, north: F64) -> Bool {
+  animal = Animal { species, home: spot(east, north) }
+  pose = Pose { ..facing_north(0.0, 0.0), optics: :binoculars }
+  sees(pose, animal, bare_woodland(animals: [animal]))
+}
+
+test "through binoculars, every animal shows from 15 meters to twice its range, and no further" {
+  species = each(Species.all)
+  distances = [15.0, species.range, 2.0 * species.range, 2.0 * species.range + 0.1]
+  expect distances.map(north => sees_through_binoculars(species, 0.0, north))
+    == [true, true, true, false]
+}
+
+test "through binoculars, an animal doesn't count if it's off to the side, or too near to fit" {
+  (species, east, north, counts) = each(
+    (Species.zebra, 4.5, 40.0, true),
+    (Species.zebra, 6.5, 40.0, false),
+    (Species.zebra, 0.0, 8.0, true),
+    (Species.zebra, 0.0, 7.0, false),
+    (Species.warthog, 0.0, 11.0, true),
+    (Species.warthog, 0.0, 10.0, false),
+    (Species.badger, 0.0, 8.0, false),
+  )
+  expect sees_through_binoculars(species, east, north) == counts
+}
+
+test "binoculars don't see through a thicket" {
+  zebra = Animal { species: :zebra, home: spot(0.0, 60.0) }
+  thicket = Obstacle { kind: :thicket, place: spot(0.0, 50.0) }
+  pose = Pose { ..facing_north(0.0, 0.0), optics: :binoculars }
+  expect not sees(pose, zebra, bare_woodland(obstacles: [thicket], animals: [zebra]))
+}
+
 test "an elephant counts with its ends behind trunks, but not with half of it, or through a chink" {
   (easts, counts) =
     each(([1.6, 9.0], true), ([1.6, -1.6], true), ([0.9, 9.0], false), ([0.8, -0.8], false))

@@ -7,7 +7,7 @@ import ./quest { Quest }
 import ./river { River }
 import ./vector { Pose, Vector }
 import ./walker { Intent }
-import ./wildlife { Animal }
+import ./wildlife { Animal, Species }
 import ./woodland { Nest, Obstacle, Perch, Woodland }
 
 pub const desktop = Screen { width: 1280.0, height: 800.0 }
@@ -66,6 +66,10 @@ pub fn follow_to_nest(edit trip: Outing) {
 
 pub fn stand(edit trip: Outing, seconds: F64) {
   for _ in 0..(seconds * 20.0).round().to_int_clamped() { trip.advance(Intent {}, desktop, 0.05) }
+}
+
+pub fn animal_in(trip: Outing, species: Species) -> Animal {
+  trip.plan.wood.animals.first_where(animal => animal.species == species) else panic("it has none")
 }
 
 // She walks straight ahead or straight back, slowly enough to stop at this distance from a place.

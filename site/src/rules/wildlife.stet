@@ -15,6 +15,17 @@ pub table Species | title: Str        | reach: F64 | range: F64 | note: Str {
   badger          | "Honey badger"    | 0.8        | 20.0       | "Someone else who’s fond of honey."
 }
 
+// How many meters tall the picture is, with any horns.
+pub table height_of(species: Species) -> F64 {
+  :elephant                        => 3.3
+  :giraffe                         => 5.2
+  :zebra                           => 2.1
+  :kudu or :sable                  => 2.9
+  :impala                          => 2.2
+  :warthog or :baboon or :hornbill => 1.3
+  :badger                          => 0.65
+}
+
 // How far an animal strays from the middle of its patch.
 const roaming = 1.2
 

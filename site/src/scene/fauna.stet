@@ -22,17 +22,6 @@ pub fn picture_of(species: Species, stride: F64) -> List<Layer> {
   }
 }
 
-// How many meters tall the picture is, with any horns.
-pub table height_of(species: Species) -> F64 {
-  :elephant                        => 3.3
-  :giraffe                         => 5.2
-  :zebra                           => 2.1
-  :kudu or :sable                  => 2.9
-  :impala                          => 2.2
-  :warthog or :baboon or :hornbill => 1.3
-  :badger                          => 0.65
-}
-
 // A pair of legs under each hip. Those on the far side are darker, and swing the other way.
 fn legs(
   hips: [F64],

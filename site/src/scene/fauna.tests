@@ -7,7 +7,8 @@ test "no animal's picture is longer than its reach, or taller than its height" {
       for word in path.split(' ') {
         (x, some(y)) = word.cut(',') else continue
         expect (x.to_float() else panic("not a number")).abs() <= species.reach * 100.0
-        expect (y.to_float() else panic("not a number")) <= height_of(species) * 100.0 + 5.0
+        expect (y.to_float() else panic("not a number"))
+          <= wildlife.height_of(species) * 100.0 + 5.0
       }
     }
   }

@@ -52,7 +52,7 @@ pub fn draw_labels(pen: Pen, lens: Camera, trip: Outing) {
     (age, place) = (trip.seconds - sighting.seconds, sighting.animal.place_at(trip.seconds))
     if age > label_time or not lens.takes_in(place, 0.0) { continue }
     species = sighting.animal.species
-    top = lens.pixel(place, height: fauna.height_of(species))
+    top = lens.pixel(place, height: wildlife.height_of(species))
     var middle = label_middle(lens, top)
     if trip.is_nest_found { middle.y = max(middle.y, below_discovery) }
     pen.font = "italic 17px {paint.typeface}"
@@ -74,7 +74,7 @@ fn label_middle(lens: Camera, top: Vector) -> Vector {
 
 // Draws an animal to fit a square of this size in pixels.
 pub fn draw_portrait(pen: Pen, species: Species, middle: Vector, size: F64) {
-  height = fauna.height_of(species)
+  height = wildlife.height_of(species)
   scale = size / max(height, 2.0 * species.reach)
   pen.save()
   pen.transform(scale, 0, 0, -scale, middle.x, middle.y + scale * height / 2.0)

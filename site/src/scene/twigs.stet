@@ -6,10 +6,10 @@ import ../rules/vector { Vector }
 import ../rules/woodland { Perch }
 import ./area { Area }
 import ../rules/camera { Camera }
-import ./fauna
 import ./paint { Pen, css, stroke_line }
 import ./picture { at }
 import ./wax
+import ../rules/wildlife
 
 // Twigs fade from sight at this many meters, which is beyond any perch that the bird picks.
 const reach = 36.0
@@ -66,7 +66,8 @@ fn clearance(lens: Camera, perch: Perch, trip: Outing) -> F64 {
   for animal in trip.plan.wood.animals {
     (place, species) = (animal.place_at(trip.seconds), animal.species)
     if lens.depth_of(place) <= depth { continue }
-    size = at(2.0 * species.reach, fauna.height_of(species)) * (lens.focal / lens.depth_of(place))
+    size =
+      at(2.0 * species.reach, wildlife.height_of(species)) * (lens.focal / lens.depth_of(place))
     out_of_range = lens.pose.place.distance_to(place) - species.range
     least =
       min(least, max(twig.gap_to(standing_on(lens.pixel(place), size)) / margin, out_of_range))

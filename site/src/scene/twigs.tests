@@ -2,6 +2,7 @@ import random
 import ../rules/growth
 import ../rules/sighting { Sighting }
 import ../rules/vector { Pose }
+import ../rules/wildlife
 
 fn covers(stick: Stick, pixel: Vector) -> Bool {
   List
@@ -60,7 +61,7 @@ test "an animal that counts as in view shows through any twigs in front of it" {
       glimpse = Sighting { animal, pose: lens.pose, bird: trip.guide.place(), seconds: 0.0 }
       if not glimpse.is_real(trip.plan.wood) { continue }
       depth = lens.depth_of(place)
-      size = at(2.0 * species.reach, fauna.height_of(species)) * (lens.focal / depth)
+      size = at(2.0 * species.reach, wildlife.height_of(species)) * (lens.focal / depth)
       shares.push(share_showing(lens, trip, depth, lens.pixel(place), size))
     }
   }
