@@ -92,6 +92,10 @@ button:not(.primary):enabled:hover { background: var(--rule) }
   .welcome { inset: 0.75rem 0.75rem auto; width: auto; max-width: 36rem; margin: auto }
 }
 
+@media (orientation: portrait) and (max-height: 700px) {
+  .welcome { gap: 0.3rem; padding-block: 0.7rem }
+}
+
 /* The overlay lets presses through to the picture, except on its buttons. */
 
 .bar {
@@ -108,6 +112,7 @@ button:not(.primary):enabled:hover { background: var(--rule) }
 
 .tools { display: flex; align-items: center; padding: 0.25rem; pointer-events: auto }
 .tools button { color: var(--ink) }
+.tools button[aria-pressed="true"], .tools button[aria-pressed="true"]:enabled:hover { background: var(--rust); color: var(--paper) }
 
 .count {
   min-width: 1.5em;
@@ -138,10 +143,21 @@ button:not(.primary):enabled:hover { background: var(--rule) }
 #supplies { font-size: 0.85rem; font-variant-numeric: tabular-nums }
 #whereabouts { color: var(--faded-ink); font-size: 0.85rem; font-style: italic }
 
+/* Five buttons have to fit beside the distance. */
+@media (max-width: 800px) {
+  .tools .wide-only { display: none }
+}
+
 @media (max-width: 560px) {
   .progress { flex-direction: column; align-items: start; justify-content: center; line-height: 1.1 }
   .progress span { font-size: 0.8rem }
   .tools button { padding-inline: 0.55rem }
+}
+
+@media (max-width: 359px) {
+  .bar { gap: 0.25rem }
+  .progress { padding-inline: 0.45rem }
+  .tools button { gap: 0.2rem; padding-inline: 0.36rem }
 }
 
 @media (max-height: 700px) {

@@ -12,10 +12,11 @@ import ./sound
 import ./steering
 import ./welcome { Welcome }
 
-type Action = call | read_journal | toggle_sound | work(Chore)
+type Action = call | toggle_binoculars | read_journal | toggle_sound | work(Chore)
 
 const everyday_commands = [
   Command { id: Action.call, label: "Call the bird", keys: "c" },
+  Command { id: Action.toggle_binoculars, label: "Raise or lower the binoculars", keys: "b" },
   Command { id: Action.read_journal, label: "Open the journal", keys: "j" },
   Command { id: Action.toggle_sound, label: "Turn the sound on or off", keys: "m" },
 ]
@@ -33,6 +34,7 @@ fn press_key(event: KeyEvent) {
   if event.repeat { return steering.press_key(event) }
   match @listener.press(event, @commands) {
     some(:call) => session.call_bird()
+    some(:toggle_binoculars) => session.toggle_binoculars()
     some(:read_journal) => session.enter(:reading_journal)
     some(:toggle_sound) => sound.toggle()
     some(:work(chore)) => session.do(chore)

@@ -32,8 +32,10 @@ test "clicking and pressing at random breaks nothing" {
   expect set_out().run_random_steps(25) succeeds
 }
 
-test "the welcome card says how an animal is noted" {
-  expect open_tab("/").has_text(css(".welcome"), "To note an animal, turn to face it.")
+test "the welcome card says how an animal is noted, and mentions the binoculars" {
+  tab = open_tab("/")
+  expect tab.has_text(css(".welcome"), "To note an animal, turn to face it.")
+  expect tab.has_text(css(".welcome"), "Binoculars B bring far-off animals closer.")
 }
 
 test "the welcome card's button shows without scrolling, on a phone that's held sideways" {

@@ -36,6 +36,17 @@ view Tools() {
     </button>
     <button
       class="ghost"
+      aria-label="Binoculars"
+      aria-pressed={session.trip.her.pose.has_binoculars_up()}
+      data-tip="Raise or lower the binoculars"
+      data-tip-keys="B"
+      disabled={not session.can_use_binoculars()}
+      on.click={session.toggle_binoculars()}
+    >
+      <Icon name={icons.binoculars}/><span class="wide-only">"Binoculars"</span>
+    </button>
+    <button
+      class="ghost"
       aria-label="Journal"
       data-tip="See what you’ve noticed"
       data-tip-keys="J"

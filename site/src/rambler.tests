@@ -167,7 +167,7 @@ pub fn Rambler.reach_nest(edit self) {
 pub fn Rambler.press(edit self, key: Str) {
   @catch_up()
   @tab.press(key)
-  @twin.do(chore_for(key), @screen)
+  if key == "b" { @twin.toggle_binoculars() } else { @twin.do(chore_for(key), @screen) }
 }
 
 table chore_for(key: Str) -> Chore {

@@ -1,6 +1,5 @@
 import math
 import test_tabs { BoundingBox, BrowserTab, TestColor, css, wait }
-import ./map/layout { Callout }
 import ./player { hold, map_of, set_out, small_window }
 import ./rambler { Rambler, backing_toward, heading_for, is_in_view, sightseeing }
 import ./rules/growth
@@ -11,7 +10,7 @@ import ./rules/walker { Intent }
 import ./rules/wildlife { Animal, Species }
 import ./rules/woodland { nest_height }
 import ./scene/picture { at }
-import ./spotter { count_animal_marks, count_bird_marks }
+import ./spotter { count_animal_marks, count_bird_marks, is_on_map }
 import ./words
 
 with test_tabs
@@ -135,18 +134,6 @@ fn expect_all_painted(edit her: Rambler) {
   }
 
   her.resume()
-}
-
-fn is_on_map(tab: BrowserTab, callout: Callout) -> Bool {
-  height = wildlife.height_of(callout.species)
-  size = 58.0 / max(height, 2.0 * callout.species.reach)
-  scale = tab.bounding_box(css("#map")).width / layout.sheet_width
-  marks = count_animal_marks(callout.species, 0.0, point => {
-    pixel = (callout.picture_at + at(point.x, height / 2.0 - point.y) * size - at(0.0, 5.0)) * scale
-    tab.color_at(css("#map"), pixel.x, pixel.y)
-  })
-
-  marks >= 6
 }
 
 test "the bird is painted on perch after perch, and all ten animals in the wood and on the map" {

@@ -57,6 +57,12 @@ pub fn do(chore: Chore) {
   if can_do(chore) { @trip.do(chore, @screen) }
 }
 
+pub fn can_use_binoculars() -> Bool { @phase == :walking and @trip.can_use_binoculars() }
+
+pub fn toggle_binoculars() {
+  if can_use_binoculars() { @trip.toggle_binoculars() }
+}
+
 // Ends the outing. If she hasn't found the nest, it asks first.
 pub action head_home() {
   skip if running

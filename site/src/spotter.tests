@@ -1,5 +1,6 @@
 // Helpers that know the bird and the animals by their colors on a canvas.
 import test_tabs { BrowserTab, TestColor, css }
+import ./map/layout { Callout }
 import ./rules/camera { Camera }
 import ./rules/vector { Vector }
 import ./rules/wildlife { Species }
@@ -30,6 +31,33 @@ pub fn count_animal_marks(species: Species, hazy: F64, color_at: fn(Vector) -> T
   (rump, chest) = (at(flank.rump, flank.height), at(flank.chest, flank.height))
   points = List.filled_by(8, i => rump.toward(chest, F64(i) / 7.0))
   points.count(point => is_blend(color_at(point), flank.colors, hazy))
+}
+
+pub fn is_on_map(tab: BrowserTab, callout: Callout) -> Bool {
+  height = wildlife.height_of(callout.species)
+  size = 58.0 / max(height, 2.0 * callout.species.reach)
+  scale = tab.bounding_box(css("#map")).width / layout.sheet_width
+  marks = count_animal_marks(callout.species, 0.0, point => {
+    pixel = (callout.picture_at + at(point.x, height / 2.0 - point.y) * size - at(0.0, 5.0)) * scale
+    tab.color_at(css("#map"), pixel.x, pixel.y)
+  })
+
+  marks >= 6
+}
+
+// How many pixels an animal's colors run for along its flank, up to 60 to each side of its middle.
+// A boulder nearby may be the same gray, so it's the longest run that counts.
+pub fn flank_length(tab: BrowserTab, lens: Camera, species: Species, place: Vector) -> Int {
+  (flank, hazy) = (flank_of(species), paint.haziness(lens.seeming(lens.depth_of(place)).floor()))
+  middle = lens.pixel(place, height: flank.height)
+  var run = 0, longest = 0
+  for offset in -60..=60 {
+    color = tab.color_at(css(".scenery"), middle.x + F64(offset), middle.y)
+    run = if is_blend(color, flank.colors, hazy) { run + 1 } else { 0 }
+    longest = max(longest, run)
+  }
+
+  longest
 }
 
 // How many of the bird's belly, crown and wing have their colors. `color_at` is given bird lengths

@@ -23,5 +23,6 @@ view Instructions() {
       <kbd>"↑"</kbd> <kbd>"↓"</kbd> " walk, " <kbd>"←"</kbd> <kbd>"→"</kbd> " turn. WASD works too."
     </li>
     <li>"Hold the picture to walk, or its edge to turn."</li>
+    <li>"Binoculars " <kbd class="for-keys">"B"</kbd> " bring far-off animals closer."</li>
   </ul>
 }

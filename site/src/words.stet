@@ -88,6 +88,10 @@ pub fn advice(trip: Outing, screen: Screen) -> Text {
     }
   }
 
+  if trip.her.pose.has_binoculars_up() and trip.guide.errand != :feeding {
+    return "Lower the binoculars to walk or work."
+  }
+
   if haul.wax is some(wax) { return advice_on_wax(trip, wax) }
   is_owed = haul.in_bag > 0 and haul.meals.is_empty()
   if next_cut(trip, screen) is some(step) {

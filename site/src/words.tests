@@ -86,6 +86,19 @@ test "the caption follows the bird down to the wax and up again" {
   ]
 }
 
+test "while the binoculars are up, the caption asks for nothing that she can't do" {
+  var trip = stage.with_two_combs()
+  stage.stand(edit trip, 3.0)
+  trip.toggle_binoculars()
+  expect caption(trip) == "Lower the binoculars to walk or work."
+  trip.toggle_binoculars()
+  trip.do(:leave_wax, desktop)
+  wax = trip.her.pose.place
+  stage.lure(edit trip, wax)
+  trip.toggle_binoculars()
+  expect caption(trip) == "It’s eating. Keep more than 3 m away."
+}
+
 test "the heading says who got any comb, and one that's left on the ground is nobody's" {
   var trip = stage.with_two_combs()
   expect verdict(Outing(growth.grow(15))) == "The bees can wait"

@@ -4,13 +4,19 @@ import ./sight { eye_height }
 import ./vector { Pose, Vector }
 import ./woodland
 
-// Nothing is drawn that's nearer or further than these, in meters.
+// Nothing is drawn that's nearer than the first of these, or that seems further than the second, in
+// meters.
 pub const near = 0.3
 pub const far = 72.0
 
 // The bird is drawn larger than life, and never below a size in pixels at which it can be followed.
 const bird_meters = 0.7
 const least_bird_pixels = 40.0
+
+// The width of the binoculars' rim and the radius of its corners, as shares of the picture's
+// shorter side.
+const rim_share = 0.03
+const corner_share = 0.24
 
 // The size of the window, in CSS pixels.
 pub data Screen { width: F64, height: F64 }
@@ -46,6 +52,10 @@ pub fn Camera.relative(self, place: Vector) -> Vector {
 
 pub fn Camera.depth_of(self, place: Vector) -> F64 { @relative(place).y }
 
+// How far off something at this depth seems, for the haze and for how much of the woodland is
+// drawn.
+pub fn Camera.seeming(self, depth: F64) -> F64 { depth / @pose.optics.range }
+
 pub fn Camera.project(self, relative: Vector, height: F64) -> Vector {
   scale = @focal / max(relative.y, near)
   Vector { x: @width / 2.0 + relative.x * scale, y: @horizon + (eye_height - height) * scale }
@@ -58,7 +68,7 @@ pub fn Camera.pixel(self, place: Vector, height: F64 = 0.0) -> Vector {
 // The bird's length in pixels. In a very small window it has to be less than the least, or it
 // would hide more than the rules allow for.
 pub fn Camera.bird_size(self, depth: F64) -> F64 {
-  wanted = max(bird_meters * @focal / max(depth, 2.5), least_bird_pixels)
+  wanted = max(bird_meters * @focal / max(depth, 2.5), least_bird_pixels * @pose.optics.power)
   min(wanted, sight.bird_length(depth) * @focal / depth)
 }
 
@@ -67,9 +77,32 @@ pub fn Camera.bird_middle(self, place: Vector, height: F64) -> Vector {
   @pixel(place, height: height) - Vector { y: 0.35 * @bird_size(@depth_of(place)) }
 }
 
+// What the binoculars' rim leaves of the picture. It's a rectangle with round corners, in the
+// middle.
+pub data Opening { inset: F64, radius: F64 }
+
+pub fn Camera.opening(self) -> Opening {
+  side = min(@width, @height)
+  Opening { inset: rim_share * side, radius: corner_share * side }
+}
+
+pub fn Camera.is_behind_rim(self, pixel: Vector) -> Bool {
+  if not @pose.has_binoculars_up() { return false }
+  Opening { inset, radius } = @opening()
+  past_corner = Vector {
+    x: max(inset + radius - min(pixel.x, @width - pixel.x), 0.0),
+    y: max(inset + radius - min(pixel.y, @height - pixel.y), 0.0),
+  }
+
+  past_corner.length() > radius
+}
+
 // Whether something that stands at `place` is drawn, with this pixel of it on the screen.
 pub fn Camera.shows(self, place: Vector, pixel: Vector) -> Bool {
-  @depth_of(place) > near and 0.0 <= pixel.x <= @width and 0.0 <= pixel.y <= @height
+  @depth_of(place) > near
+    and 0.0 <= pixel.x <= @width
+    and 0.0 <= pixel.y <= @height
+    and not @is_behind_rim(pixel)
 }
 
 // The same for the claims, which go by the window's own size.
@@ -77,6 +110,7 @@ pub spec fn is_in_picture(screen: Screen, her: Pose, place: Vector, pixel: Vecto
   screen.camera(her).depth_of(place) > near
     and 0.0 <= pixel.x <= screen.width
     and 0.0 <= pixel.y <= screen.height
+    and (her.optics == :eyes or not screen.camera(her).is_behind_rim(pixel))
 }
 
 // Whatever the rules count as in view is between these two corners, as far up as the headroom. So
@@ -93,7 +127,9 @@ pub fn Camera.clear_area(self) -> (Vector, Vector) {
 // Whether any of a circle on the ground might be in the picture.
 pub fn Camera.takes_in(self, place: Vector, radius: F64) -> Bool {
   seen = @relative(place)
-  near - radius < seen.y < far and seen.x.abs() - radius < (seen.y + radius) * @width / 2.0 / @focal
+  near - radius < seen.y
+    and @seeming(seen.y) < far
+    and seen.x.abs() - radius < (seen.y + radius) * @width / 2.0 / @focal
 }
 
 // The pixels at the corners of a shape that lies on the ground, leaving out what's behind her.

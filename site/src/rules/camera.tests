@@ -60,6 +60,34 @@ test "whatever the rules count as in view through binoculars is in the same part
       }
     }
   }
+
+  for corner in [low, high, Vector { x: low.x, y: high.y }, Vector { x: high.x, y: low.y }] {
+    expect not lens.is_behind_rim(corner)
+  }
+}
+
+test "binoculars magnify everything three times about the middle of the horizon" (
+  width: Pixels,
+  height: Pixels,
+) {
+  plain = Camera(origin, F64(width), F64(height))
+  lens = Camera(Pose { ..origin, optics: :binoculars }, F64(width), F64(height))
+  middle = Vector { x: F64(width) / 2.0, y: plain.horizon }
+  for depth in [1.0, 9.0, 26.0, 70.0] {
+    place = Vector { x: 2.0, y: -depth }
+    wanted = middle.toward(plain.pixel(place, height: 0.5), 3.0)
+    expect lens.pixel(place, height: 0.5).distance_to(wanted) < 0.001
+    expect lens.bird_size(depth).is_near(3.0 * plain.bird_size(depth), 0.001)
+  }
+}
+
+test "what's behind the binoculars' rim isn't in the picture" {
+  lens = Camera(Pose { ..origin, optics: :binoculars }, 1280.0, 800.0)
+  pixels = [
+    (23.0, 400.0), (25.0, 400.0), (640.0, 777.0), (640.0, 775.0), (1205.0, 75.0), (1195.0, 85.0),
+  ]
+  expect pixels.map(((x, y)) => lens.shows(Vector { y: -9.0 }, Vector { x, y }))
+    == [false, true, false, true, false, true]
 }
 
 test "what's east of someone who faces north is on her right, and shrinks with distance" {

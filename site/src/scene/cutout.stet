@@ -62,8 +62,8 @@ pub fn Cutout.stand(
   scale = size * lens.focal / depth
   pen.save()
   pen.transform(facing * scale, 0, lean * scale, -scale, foot.x, foot.y)
-  pen.global_alpha = ((camera.far - depth) / 10.0).clamp(0.0, 1.0)
-  @draw(pen, depth: depth)
+  pen.global_alpha = ((camera.far - lens.seeming(depth)) / 10.0).clamp(0.0, 1.0)
+  @draw(pen, depth: lens.seeming(depth))
   pen.restore()
 }
 

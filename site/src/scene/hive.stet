@@ -30,11 +30,11 @@ type Mood = busy | calm | angry
 pub fn draw(pen: Pen, lens: Camera, tree: Vector, trip: Outing, clock: F64) {
   depth = lens.depth_of(tree)
   (middle, scale, hazy) =
-    (lens.pixel(tree, height: nest_height), lens.focal / depth, paint.haziness(depth))
+    (lens.pixel(tree, height: nest_height), lens.focal / depth, paint.haziness(lens.seeming(depth)))
   pen.save()
   pen.transform(scale, 0, 0, -scale, middle.x, middle.y)
 
-  // The bees don't give their tree away from far off.
+  // The bees don't give their tree away from far off, even through binoculars.
   pen.global_alpha = ((30.0 - depth) / 10.0).clamp(0.0, 1.0)
   if tree == trip.plan.nest.tree {
     haul = trip.haul

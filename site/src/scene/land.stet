@@ -20,7 +20,8 @@ pub fn draw(pen: Pen, lens: Camera, wood: Woodland, seconds: F64) {
 // There's red earth or leaf litter round whatever stands, and green turf where an animal grazes.
 fn draw_patches(pen: Pen, lens: Camera, wood: Woodland) {
   for obstacle in wood.obstacles {
-    if not lens.takes_in(obstacle.place, 5.0) or lens.depth_of(obstacle.place) > 50.0 { continue }
+    depth = lens.seeming(lens.depth_of(obstacle.place))
+    if not lens.takes_in(obstacle.place, 5.0) or depth > 50.0 { continue }
     color = match obstacle.kind {
       :msasa | :boulder => "#c9924a"
       :mound | :baobab => "#c58049"
@@ -45,7 +46,7 @@ fn draw_patches(pen: Pen, lens: Camera, wood: Woodland) {
 }
 
 fn draw_river(pen: Pen, lens: Camera, water: River, seconds: F64) {
-  if water.distance_to(lens.pose.place) > camera.far + 30.0 { return }
+  if lens.seeming(water.distance_to(lens.pose.place)) > camera.far + 30.0 { return }
   paint.fill_shape(pen, lens.outline(water.banks(_ => river.bed_reach)), "#ecd39a")
   paint.fill_shape(
     pen,
@@ -69,7 +70,8 @@ fn draw_river(pen: Pen, lens: Camera, water: River, seconds: F64) {
 fn draw_shadows(pen: Pen, lens: Camera, wood: Woodland, seconds: F64) {
   pen.begin_path()
   for obstacle in wood.obstacles {
-    if not lens.takes_in(obstacle.place, 9.0) or lens.depth_of(obstacle.place) > 60.0 { continue }
+    depth = lens.seeming(lens.depth_of(obstacle.place))
+    if not lens.takes_in(obstacle.place, 9.0) or depth > 60.0 { continue }
     add_shadow(pen, lens, obstacle.place, obstacle.radius() * 0.3, obstacle.radius() * 1.05)
     if obstacle.kind is :msasa | :acacia | :baobab {
       add_shadow(pen, lens, obstacle.place, 2.8 * obstacle.size, 2.5 * obstacle.size)
@@ -94,7 +96,7 @@ fn add_shadow(pen: Pen, lens: Camera, owner: Vector, offset: F64, radius: F64) {
 // Each row of pixels shows ground at one depth, so a single gradient hazes all of it.
 fn draw_haze(pen: Pen, lens: Camera) {
   nearest = 5.0
-  rows = lens.focal * sight.eye_height / nearest
+  rows = lens.focal * sight.eye_height / (nearest * lens.pose.optics.range)
   veil = pen.create_linear_gradient(0, lens.horizon, 0, lens.horizon + rows)
   veil.add_color_stop(0, css(paint.haze))
   for depth in [120.0, 80.0, 55.0, 40.0, 28.0, 18.0, 10.0] {

@@ -13,6 +13,7 @@ import ./honeyguide { Puppet }
 import ./land
 import ./menagerie { Menagerie }
 import ./paint { Pen }
+import ./rim
 import ./sky
 import ./twigs
 import ./wax
@@ -65,6 +66,7 @@ pub fn Painter.draw(self, pen: Pen, lens: Camera, trip: Outing, clock: F64) {
     }
   }
 
+  if lens.pose.has_binoculars_up() { rim.draw(pen, lens) }
   hive.draw_sting(pen, lens, trip.haul)
   menagerie.draw_labels(pen, lens, trip)
   if not trip.is_nest_found { @bird.draw_pointer(pen, lens, trip, clock) }

@@ -12,7 +12,12 @@ pub const sun_bearing = 1.45
 const skyline = 1000.0
 
 pub fn draw(pen: Pen, lens: Camera, seconds: F64) {
-  air = pen.create_linear_gradient(0, 0, 0, lens.horizon)
+  air = pen.create_linear_gradient(
+    0,
+    lens.horizon * (1.0 - lens.pose.optics.power),
+    0,
+    lens.horizon,
+  )
   air.add_color_stop(0, "#6fb0c8")
   air.add_color_stop(0.55, "#bfdcd6")
   air.add_color_stop(0.9, "#f8ecc8")

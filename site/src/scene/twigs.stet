@@ -31,7 +31,7 @@ pub fn in_sight(lens: Camera, trip: Outing) -> List<Perch> {
 data Stick { width: F64, joints: List<Vector> }
 
 pub fn draw(pen: Pen, lens: Camera, perch: Perch, trip: Outing) {
-  hazy = paint.haziness(lens.depth_of(perch.place))
+  hazy = paint.haziness(lens.seeming(lens.depth_of(perch.place)))
   color = css(if perch.support == :grass { 0x8d7430 } else { 0x5f483b }, hazy: hazy)
   pen.global_alpha = opacity(lens, perch, trip)
   for stick in sticks(lens, perch) { stroke_line(pen, stick.joints, color, stick.width) }
@@ -68,7 +68,7 @@ fn clearance(lens: Camera, perch: Perch, trip: Outing) -> F64 {
     if lens.depth_of(place) <= depth { continue }
     size =
       at(2.0 * species.reach, wildlife.height_of(species)) * (lens.focal / lens.depth_of(place))
-    out_of_range = lens.pose.place.distance_to(place) - species.range
+    out_of_range = lens.pose.place.distance_to(place) - species.range * lens.pose.optics.range
     least =
       min(least, max(twig.gap_to(standing_on(lens.pixel(place), size)) / margin, out_of_range))
   }

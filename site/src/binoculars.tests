@@ -1,0 +1,142 @@
+// The binoculars as they're used on the page.
+import test_tabs { BrowserTab, css, wait }
+import ./player { hold, map_of, set_out, text_of }
+import ./rambler { Rambler }
+import ./rules/stage { animal_in, desktop }
+import ./rules/vector { Vector }
+import ./rules/walker { Intent }
+import ./rules/wildlife { Species }
+import ./spotter
+
+with test_tabs
+
+fn is_dark(tab: BrowserTab, x: F64, y: F64) -> Bool {
+  color = tab.color_at(css(".scenery"), x, y)
+  color.r + color.g + color.b < 60
+}
+
+// The button and the picture have to agree.
+fn are_up(tab: BrowserTab) -> Bool {
+  wait(200ms)
+  is_pressed = tab.attribute(css("[aria-label=Binoculars]"), "aria-pressed") == "true"
+  expect is_dark(tab, 1.0, 1.0) == is_pressed
+  is_pressed
+}
+
+// The warthog's length on the canvas, and the journal's entries, while that holds everything still.
+fn look_at_warthog(edit her: Rambler) -> (Int, Text) {
+  her.pause()
+  wait(200ms)
+  place = animal_in(her.twin, :warthog).place_at(her.twin.seconds)
+  length = spotter.flank_length(her.tab, desktop.camera(her.twin.her.pose), :warthog, place)
+  entries = text_of(her.tab, ".sightings strong, .sightings small")
+  her.resume()
+  (length, entries)
+}
+
+test "a far-off warthog is drawn three times as long through them, and is noted and mapped" {
+  set_time_limit(3m)
+  var her = Rambler(20)
+  her.play_frame(Intent { turn: -1.0 })
+  her.stand(5.0)
+  her.walk_on_in(desktop)
+  (speck, nothing) = look_at_warthog(edit her)
+  expect nothing == ""
+
+  sizes = her.tab.bounding_boxes(css(".paper, button"))
+  her.press("b")
+  expect her.tab.bounding_boxes(css(".paper, button")) == sizes
+  her.stand(1.0)
+  (length, entries) = look_at_warthog(edit her)
+  expect entries == "1. Warthog | At 0:06, 38 m west, through binoculars"
+  expect speck > 20 and (length - 3 * speck).abs() <= 3
+
+  her.tab.click("Head home")
+  her.tab.click("Draw the map")
+  expect text_of(her.tab, ".sightings strong, .sightings small") == entries
+  expect spotter.is_on_map(her.tab, map_of(her.tab, her.twin).callouts[0])
+}
+
+test "the rim is painted just where the rules take it to be" {
+  set_time_limit(3m)
+  screen = each(desktop, stage.phone)
+  var her = Rambler(15)
+  her.press("b")
+  her.walk_on_in(screen)
+  her.stand(0.2)
+  lens = screen.camera(her.twin.her.pose)
+  middle = Vector { x: screen.width, y: screen.height } / 2.0
+  for (x, y) in [
+    (0.0, 0.0), (0.5, 0.0), (1.0, 0.1), (1.0, 0.5), (1.0, 1.0), (0.5, 1.0), (0.0, 0.9),
+  ] {
+    ray = List.filled_by(
+      400,
+      i => Vector { x: x * screen.width, y: y * screen.height }.toward(middle, F64(i) / 400.0),
+    )
+    edge = ray.find_where(pixel => not lens.is_behind_rim(pixel)) else panic("it's all rim")
+    expect is_dark(her.tab, ray[edge - 4].x, ray[edge - 4].y)
+    expect not is_dark(her.tab, ray[edge + 4].x, ray[edge + 4].y)
+  }
+}
+
+test "B stops her, she then turns slowly, and the journal leaves them up" {
+  set_time_limit(3m)
+  tab = set_out(number: 4242)
+  expect not are_up(tab)
+  tab.key_down("up")
+  wait(1s)
+  tab.press("b")
+  start = text_of(tab, "#walked, #heading")
+  wait(3s)
+  tab.key_up("up")
+  hold(tab, "down", 3s)
+  expect start == "3 m | facing west" and text_of(tab, "#walked, #heading") == start
+  hold(tab, "right", 3s)
+  expect text_of(tab, "#walked, #heading") == "3 m | facing north"
+
+  for key in ["j", "b", "escape"] { tab.press(key) }
+  expect are_up(tab)
+  tab.press("b")
+  hold(tab, "up", 1s)
+  expect not are_up(tab) and text_of(tab, "#walked") == "5 m"
+}
+
+test "they wait for a cut, the chores wait for them, and the next outing begins with them down" {
+  set_time_limit(5m)
+  var her = Rambler(4242)
+  her.reach_nest()
+  tab = her.tab
+  for key in ["f", "e", "b"] { her.press(key) }
+  her.stand(2.8)
+  expect tab.is_disabled("Binoculars") and not is_dark(tab, 0.0, 0.0)
+  her.stand(0.2)
+  expect tab.is_enabled("Binoculars") and tab.count(css(".chores button:disabled")) == 0
+
+  for key in ["b", "f", "e", "l"] { her.press(key) }
+  her.stand(4.0)
+  expect are_up(tab) and ["Smoke", "Cut", "Leave"].all(label => tab.is_disabled(label))
+  expect text_of(tab, ".discovery p")
+    == "Lower the binoculars to walk or work. | 1 comb · 2 puffs · 1 s of calm · 0 stings"
+
+  tab.resize(640, 400)
+  tab.click("Sketch the map")
+  entries = tab.texts(css(".sightings small"))
+  expect entries.size >= 2 and not entries.any(entry => entry.contains("binoculars"))
+  tab.click("Walk it again")
+  expect not are_up(tab)
+}
+
+test "all five buttons fit beside the longest heading, at any width" {
+  set_time_limit(3m)
+  tab = set_out(has_touch: each(false, true))
+  hold(tab, "right", 600ms)
+  tab.press("j")
+  expect text_of(tab, "#heading") == "facing northwest"
+  crowded = [320, 359, 360, 390, 560, 561, 800, 801, 1280].filter(width => {
+    tab.resize(width, 600)
+    tab.overflows_horizontally(css(".bar, .bar .paper"))
+      or tab.bounding_box(css(".bar")).height > 56.0
+  })
+
+  expect crowded == []
+}
