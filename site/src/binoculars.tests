@@ -7,6 +7,7 @@ import ./rules/vector { Vector }
 import ./rules/walker { Intent }
 import ./rules/wildlife { Species }
 import ./spotter
+import ./scene/paint
 
 with test_tabs
 
@@ -55,6 +56,33 @@ test "a far-off warthog is drawn three times as long through them, and is noted 
   her.tab.click("Draw the map")
   expect text_of(her.tab, ".sightings strong, .sightings small") == entries
   expect spotter.is_on_map(her.tab, map_of(her.tab, her.twin).callouts[0])
+}
+
+// Without them nothing is drawn beyond 72 m, and haze has taken three quarters of its color by
+// then.
+test "a giraffe that's noted from 73 m is there to be seen on the canvas" {
+  set_time_limit(3m)
+  var her = Rambler(81)
+  her.play_frame(Intent { turn: -1.0 })
+  her.stand(0.6)
+  her.press("b")
+  her.stand(1.0)
+  her.walk_on_in(desktop)
+  her.pause()
+  wait(200ms)
+  expect her.tab.has_text(css(".sightings"), "Giraffe")
+  (lens, place) =
+    (desktop.camera(her.twin.her.pose), animal_in(her.twin, :giraffe).place_at(her.twin.seconds))
+  (feet, depth) = (lens.pixel(place), lens.depth_of(place))
+  expect depth > 72.0
+  expect [1.0, -1.0].any(facing => {
+    marks = spotter.count_animal_marks(:giraffe, paint.haziness((depth / 2.0).floor()), point => {
+      pixel = feet + Vector { x: point.x * facing, y: -point.y } * (2040.0 / depth)
+      her.tab.color_at(css(".scenery"), pixel.x, pixel.y)
+    })
+
+    marks >= 6
+  })
 }
 
 test "the rim is painted just where the rules take it to be" {

@@ -79,6 +79,12 @@ test "at any size, words can be read, and keep off each other, the paths and the
   for shown in [large, 480, 366, 254] { expect_readable(Layout(trip, shown), shown) }
 }
 
+test "animals that were noted from far off are on the sheet too, and their words find room" {
+  set_time_limit(3m)
+  trip = stage.scanning_outing(each(1..=10))
+  for shown in [large, 480, 366, 254] { expect_readable(Layout(trip, shown), shown) }
+}
+
 fn expect_readable(sheet: Layout, shown: Pixels) {
   sizes = sheet.labels.map(label => label.size) + sheet.callouts.map(callout => callout.size)
   expect sizes.all(size => F64(size * shown) / sheet_width >= 10.0)

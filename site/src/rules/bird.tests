@@ -65,6 +65,15 @@ test "it gives her up for lost if its middle is off the screen, and only then" {
   expect 150 < waits < 450
 }
 
+test "it takes her to have lost it if it's outside the binoculars' picture" {
+  (heading, returns) = each((0.25, 0), (0.35, 1))
+  plan = quest_north(bare_woodland())
+  var guide = bird_ahead(plan)
+  her = Pose { place: spot(0.0, 4.0), heading, optics: :binoculars }
+  pass_time(edit guide, plan, her, 4.5, screen: stage.desktop)
+  expect guide.times_doubled_back == returns
+}
+
 test "it comes back at once when she calls" {
   plan = quest_north(bare_woodland())
   var guide = bird_ahead(plan)

@@ -1,3 +1,6 @@
+import ./wildlife
+import ./optics
+
 type Pixels = Int where 100 <= it <= 8000
 type WindowPixels = Int where 320 <= it <= 8000
 
@@ -79,6 +82,12 @@ test "binoculars magnify everything three times about the middle of the horizon"
     expect lens.pixel(place, height: 0.5).distance_to(wanted) < 0.001
     expect lens.bird_size(depth).is_near(3.0 * plain.bird_size(depth), 0.001)
   }
+}
+
+test "an animal at the end of its range is drawn, and hasn't begun to fade" {
+  (species, lenses) = (each(wildlife.Species.all), each(optics.Optics.all))
+  lens = Camera(Pose { ..origin, optics: lenses }, 1280.0, 800.0)
+  expect lens.takes_in(Vector { y: -species.range * lenses.range - 10.0 }, 0.0)
 }
 
 test "what's behind the binoculars' rim isn't in the picture" {

@@ -101,7 +101,7 @@ fn percent_clear(seen: Sighting, wood: Woodland) -> Int {
     100,
     i => (seen.place() - half).toward(seen.place() + half, (F64(i) + 0.5) / 100.0),
   )
-  nearby = wood.obstacles.filter(obstacle => obstacle.place.distance_to(eye) < 60.0)
+  nearby = wood.obstacles.filter(obstacle => obstacle.place.distance_to(eye) < 100.0)
   points.count(point => nearby.all(obstacle => {
     share = (obstacle.place - eye).dot(point - eye) / (point - eye).dot(point - eye)
     eye.toward(point, share.clamp(0.0, 1.0)).distance_to(obstacle.place) > obstacle.radius() - 0.02
@@ -114,4 +114,18 @@ test "three quarters of each animal in the journal was clear of obstacles" {
   follow_to_nest(edit trip)
   expect not trip.notes.sightings.is_empty()
   for seen in trip.notes.sightings { expect percent_clear(seen, trip.plan.wood) >= 75 }
+}
+
+test "the same goes for what she notes through binoculars, from up to 90 meters" {
+  set_time_limit(120s)
+  var far_off = 0
+  for number in 500..510 {
+    trip = stage.scanning_outing(number)
+    for seen in trip.notes.sightings {
+      expect percent_clear(seen, trip.plan.wood) >= 75
+      if seen.distance() > seen.animal.species.range { far_off += 1 }
+    }
+  }
+
+  expect far_off >= 30
 }

@@ -64,6 +64,22 @@ pub fn follow_to_nest(edit trip: Outing) {
   }
 }
 
+// She follows the bird to the nest, and every 10 seconds looks slowly round through binoculars.
+pub fn scanning_outing(number: Int) -> Outing {
+  var trip = Outing(growth.grow(number))
+  while not trip.is_nest_found and trip.seconds < 900.0 {
+    trip.toggle_binoculars()
+    for _ in 0..252 { trip.advance(Intent { turn: 0.5 }, phone, 0.1) }
+    if trip.her.pose.has_binoculars_up() { trip.toggle_binoculars() }
+    for _ in 0..200 {
+      if not trip.is_nest_found { trip.advance(following(trip), phone, 0.05) }
+    }
+  }
+
+  expect trip.is_nest_found
+  trip
+}
+
 pub fn stand(edit trip: Outing, seconds: F64) {
   for _ in 0..(seconds * 20.0).round().to_int_clamped() { trip.advance(Intent {}, desktop, 0.05) }
 }

@@ -33,9 +33,7 @@ pub fn draw(pen: Pen, lens: Camera, tree: Vector, trip: Outing, clock: F64) {
     (lens.pixel(tree, height: nest_height), lens.focal / depth, paint.haziness(lens.seeming(depth)))
   pen.save()
   pen.transform(scale, 0, 0, -scale, middle.x, middle.y)
-
-  // The bees don't give their tree away from far off, even through binoculars.
-  pen.global_alpha = ((30.0 - depth) / 10.0).clamp(0.0, 1.0)
+  pen.global_alpha = opacity(lens, tree)
   if tree == trip.plan.nest.tree {
     haul = trip.haul
     for puff in haul.puffs { draw_smoke(pen, haul.now - puff) }
@@ -52,6 +50,11 @@ pub fn draw(pen: Pen, lens: Camera, tree: Vector, trip: Outing, clock: F64) {
   }
 
   pen.restore()
+}
+
+// The bees don't give their tree away from far off, even through binoculars.
+fn opacity(lens: Camera, tree: Vector) -> F64 {
+  ((30.0 - lens.depth_of(tree)) / 10.0).clamp(0.0, 1.0)
 }
 
 // The part of the picture that has the combs in it.

@@ -1,3 +1,7 @@
+import ../rules/optics { Optics }
+import ../rules/stage { desktop, spot }
+import ../rules/vector { Pose }
+
 // The trunk's picture is at least 1.78 m to each side of its middle, from the ground up to 5.4 m.
 test "smoke stays within the trunk's outline, and is there for as long as the bees are calm" {
   for age in 0..8000 by 20 {
@@ -9,4 +13,10 @@ test "smoke stays within the trunk's outline, and is there for as long as the be
   }
 
   expect billows(8000).is_empty()
+}
+
+test "a nest fades from sight between 20 and 30 meters, with or without binoculars" {
+  lens = desktop.camera(Pose { place: spot(0.0, 0.0), heading: 0.0, optics: each(Optics.all) })
+  expect [20.0, 25.0, 30.0, 50.0].map(north => opacity(lens, spot(0.0, north)))
+    == [1.0, 0.5, 0.0, 0.0]
 }

@@ -1,5 +1,6 @@
 import random
 import ../rules/growth
+import ../rules/optics { Optics }
 import ../rules/sighting { Sighting }
 import ../rules/vector { Pose }
 import ../rules/wildlife
@@ -35,14 +36,15 @@ fn share_showing(lens: Camera, trip: Outing, depth: F64, feet: Vector, size: Vec
 }
 
 // Places from which she'd look at a target past a nearby twig, in windows of various shapes.
-fn views_past_twigs(trip: Outing, target: Vector, range: F64) -> List<Camera> {
+fn views_past_twigs(trip: Outing, target: Vector, range: F64, lenses: Optics) -> List<Camera> {
   var rng = random.new(0), views = List<Camera>()
   for perch in trip.plan.wood.perches.filter(perch => perch.place.distance_to(target) < range) {
     for _ in 0..6 {
       twig = perch.root().toward(perch.place, rng.float()) + at(rng.normal(), rng.normal()) * 0.2
       place = twig.toward(target, -(1.0 + 3.0 * rng.float()) / twig.distance_to(target))
       if trip.plan.length_from(place) is none { continue }
-      pose = Pose { place, heading: (target - place).bearing() + 0.8 * (rng.float() - 0.5) }
+      aside = 0.8 * (rng.float() - 0.5) / lenses.power
+      pose = Pose { place, heading: (target - place).bearing() + aside, optics: lenses }
       views.push(Camera(pose, 320.0 + 1600.0 * rng.float(), 320.0 + 800.0 * rng.float()))
     }
   }
@@ -54,10 +56,11 @@ fn views_past_twigs(trip: Outing, target: Vector, range: F64) -> List<Camera> {
 test "an animal that counts as in view shows through any twigs in front of it" {
   set_time_limit(120s)
   trip = Outing(growth.grow(each(1..=4)))
+  lenses = each(Optics.all)
   var shares = List<F64>()
   for animal in trip.plan.wood.animals {
     (place, species) = (animal.place_at(0.0), animal.species)
-    for lens in views_past_twigs(trip, place, species.range) {
+    for lens in views_past_twigs(trip, place, species.range * lenses.range, lenses) {
       glimpse = Sighting { animal, pose: lens.pose, bird: trip.guide.place(), seconds: 0.0 }
       if not glimpse.is_real(trip.plan.wood) { continue }
       depth = lens.depth_of(place)
@@ -74,7 +77,7 @@ test "the bird shows through any twigs in front of it" {
   set_time_limit(120s)
   trip = Outing(growth.grow(each(1..=12)))
   place = trip.guide.place()
-  shares = views_past_twigs(trip, place, 26.0).map(lens => {
+  shares = views_past_twigs(trip, place, 26.0, each(Optics.all)).map(lens => {
     (depth, feet) = (lens.depth_of(place), lens.pixel(place, height: trip.guide.height()))
     size = at(1.0, 0.75) * lens.bird_size(depth)
     share_showing(lens, trip, depth, feet, size)
