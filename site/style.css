@@ -189,6 +189,7 @@ button:not(.primary):enabled:hover { background: var(--rule) }
 .chores button { gap: 0.3rem; padding-inline: 0.55rem; font-size: 0.85rem; white-space: nowrap; pointer-events: auto }
 .chores button:nth-child(3) { margin-left: auto }
 .chores button:disabled { opacity: 0.55 }
+.chores .back { touch-action: none; -webkit-touch-callout: none; -webkit-user-select: none; user-select: none }
 .chores kbd { border-color: var(--faded-ink); color: var(--ink) }
 
 /* A touch screen has taller buttons, but they can't come more than 30% of the way down. */

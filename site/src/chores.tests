@@ -1,17 +1,21 @@
 // The harvest as it's played on the page, by its keys, its buttons and its caption.
 import test_tabs { BoundingBox, BrowserTab, TestColor, css, role, wait }
 import ./map/layout
-import ./player { hold, map_of, set_out, text_of, window_sizes }
+import ./player { hold, map_of, set_out, small_window, text_of, window_sizes }
 import ./rambler { Rambler, ramble_in }
 import ./rules/camera { Camera }
 import ./rules/outing { Outing }
 import ./rules/vector { Vector }
+import ./rules/walker { Intent }
 import ./rules/woodland { nest_height }
+import ./words
 
 with test_tabs
 
 fn enabled_buttons(tab: BrowserTab) -> Text {
-  ["Smoke", "Cut", "Leave"].filter(label => tab.is_enabled(label)).join(" ")
+  ["Smoke", "Cut", "Leave", "Back"]
+    .filter(label => tab.count(css("[aria-label={label}]:enabled")) == 1)
+    .join(" ")
 }
 
 fn caption(tab: BrowserTab) -> Text { text_of(tab, ".discovery p") }
@@ -71,7 +75,7 @@ test "the keys, the buttons and the caption go through two cuts, a sting and a m
   for _ in 0..2 { her.press("l") }
   wax = her.twin.her.pose.place
   her.walk_until(tree, 10.2)
-  expect enabled_buttons(tab) == ""
+  expect enabled_buttons(tab) == "Back"
   expect caption(tab)
     == "Move 6 to 9 m away from the comb. | 1 comb · 2 puffs · 0 s of calm · 1 sting"
   her.walk_until(wax, 6.5)
@@ -209,4 +213,80 @@ test "in any window, the buttons and a long caption keep off the nest, the view 
   })
 
   expect crowded == []
+}
+
+type Presser = finger | mouse | space_bar | enter_key
+
+fn press_back(tab: BrowserTab, presser: Presser) {
+  match presser {
+    :finger => tab.finger_down("Back", 20.0, 15.0)
+    :mouse => {
+      tab.hover("Back")
+      tab.pointer_down()
+    }
+    :space_bar | :enter_key => {
+      tab.focus("Back")
+      tab.key_down(if presser == :space_bar { "space" } else { "enter" })
+    }
+  }
+}
+
+fn let_go(tab: BrowserTab, presser: Presser) {
+  match presser {
+    :finger => tab.finger_up()
+    :mouse => tab.pointer_up()
+    :space_bar | :enter_key => {
+      key = if presser == :space_bar { "space" } else { "enter" }
+      tab.key_repeat(key)
+      tab.key_up(key)
+    }
+  }
+}
+
+// The twin takes the down arrow for as long as Back should be working.
+fn back_up(edit her: Rambler, frames: Int) {
+  wait(200ms * frames)
+  for _ in 0..4 * frames { her.twin.advance(Intent { walk: -1.0 }, her.screen, 0.05) }
+}
+
+fn expect_in_step(edit her: Rambler) {
+  her.stand(1.0)
+  expect text_of(her.tab, "#walked") == words.meters(her.twin.her.meters_walked)
+}
+
+test "however Back is held it's the down arrow, and letting go as the comb goes leaves no other" {
+  set_time_limit(10m)
+  presser = each(Presser.all)
+  var her = Rambler(4242)
+  her.reach_nest()
+  for (key, pause) in [("f", 0.0), ("e", 3.0), ("e", 3.0), ("l", 0.0), ("b", 0.0)] {
+    her.press(key)
+    her.stand(pause)
+  }
+
+  tab = her.tab
+  her.walk_on_in(small_window)
+  expect enabled_buttons(tab) == ""
+  her.press("b")
+  press_back(tab, presser)
+  back_up(edit her, 19)
+  if presser == :mouse { tab.point_at(css(".scenery"), 320.0, 250.0) }
+  let_go(tab, presser)
+  expect_in_step(edit her)
+  while her.twin.haul.now - her.twin.landed_at < 3800 { her.stand(0.2) }
+
+  // This press is short enough to count as a tap.
+  expect tab.has_text(role(:alert), "It’s eating.")
+  press_back(tab, presser)
+  back_up(edit her, 1)
+  expect enabled_buttons(tab) == "Leave"
+  let_go(tab, presser)
+  expect_in_step(edit her)
+  expect enabled_buttons(tab) == "Leave" and text_of(tab, "#supplies").starts_with("1 comb ")
+
+  // Back is no longer held when there's another comb to back away from.
+  tab.press_in("Leave", "enter")
+  her.stand(2.0)
+  expect_in_step(edit her)
+  expect enabled_buttons(tab) == "Back"
 }

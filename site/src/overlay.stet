@@ -3,6 +3,7 @@ import icons { Icon }
 import ./rules/outing { Chore }
 import ./session
 import ./sound
+import ./steering
 import ./words
 
 pub view Overlay() {
@@ -94,20 +95,54 @@ view Discovery() {
       <p id="supplies">{@supplies}</p>
     </div>
     <div class="chores">
-      for chore in Chore.all {
-        (label, key) = control_for(chore)
-        <button
-          aria-label={label}
-          aria-keyshortcuts={key}
-          disabled={not session.can_do(chore)}
-          on.click={session.do(chore)}
-        >
-          {label}<kbd class="for-keys">{key}</kbd>
-        </button>
+      for chore in [Chore.puff, Chore.cut] {
+        <ChoreButton chore={chore} on.click={session.do(chore)}/>
       }
+      <LeaveOrBack/>
       <button class="primary" autofocus on.click={session.head_home()}>"Sketch the map"</button>
     </div>
   </footer>
+}
+
+view ChoreButton(chore: Chore, ...button) {
+  (label, key) = control_for(chore)
+  <button aria-label={label} aria-keyshortcuts={key} disabled={not session.can_do(chore)} ...>
+    {label}<kbd class="for-keys">{key}</kbd>
+  </button>
+}
+
+view LeaveOrBack() {
+  // A finger's click goes to whatever is under it as it lifts, which is Leave if the comb has gone.
+  var was_back_touched = false
+
+  if session.trip.haul.wax is none {
+    <ChoreButton
+      chore={:leave_wax}
+      on.pointerdown={@was_back_touched = false}
+      on.click={if event.click_count == 0 or not @was_back_touched { session.do(:leave_wax) }}
+    />
+  } else {
+    <button
+      class="back"
+      aria-label="Back"
+      aria-keyshortcuts="ArrowDown"
+      disabled={not session.can_go_back()}
+      on.pointerdown={
+        @was_back_touched = true
+        if event.button == 0 and session.can_go_back() { steering.press_back() }
+      }
+      // With this it follows a pointer that slips off it.
+      on.pointermove={}
+      on.pointerup={steering.release_back()}
+      on.pointercancel={steering.release_back()}
+      on.keydown={if event.key is " " | "Enter" and not event.repeat { steering.press_back() }}
+      on.keyup={if event.key is " " | "Enter" { steering.release_back() }}
+      on.blur={steering.release_back()}
+      on.contextmenu={event.prevent_default()}
+    >
+      "Back"<kbd class="for-keys">"↓"</kbd>
+    </button>
+  }
 }
 
 view Caption() {

@@ -57,6 +57,10 @@ pub fn do(chore: Chore) {
   if can_do(chore) { @trip.do(chore, @screen) }
 }
 
+pub fn can_go_back() -> Bool {
+  @phase == :walking and @trip.haul.wax is not none and not @trip.her.pose.has_binoculars_up()
+}
+
 pub fn can_use_binoculars() -> Bool { @phase == :walking and @trip.can_use_binoculars() }
 
 pub fn toggle_binoculars() {
@@ -136,6 +140,9 @@ fn step(seconds: F64) {
   (was_found, noticed) = (@trip.is_nest_found, @trip.notes.sightings.size)
   @trip.advance(steering.intent(), @screen, seconds)
   if @trip.notes.sightings.size > noticed { sound.chime([587.0, 880.0]) }
+
+  // A button that has gone, or is disabled, never hears that it's let go.
+  if not can_go_back() { steering.release_back() }
 
   // The sight of the bees stops her in her tracks, before she walks into their tree. So any
   // steering after this is fresh, and ends her turn toward them.

@@ -1,6 +1,9 @@
 // Turns held keys and a held pointer into what she's asked to do.
 import ./rules/walker { Intent }
 
+// No key has this code.
+const back_button = "Back button"
+
 type Move = forward | back | left | right
 
 // Keys go by their place on the keyboard, so W, A, S and D work in any layout.
@@ -42,6 +45,11 @@ pub fn press_key(event: KeyEvent) {
 }
 
 pub fn release_key(event: KeyEvent) { _ = @held_keys.swap_remove(event.code) }
+
+// The Back button is held as if it were another down arrow.
+pub fn press_back() { @held_keys[back_button] = :back }
+
+pub fn release_back() { _ = @held_keys.swap_remove(back_button) }
 
 pub fn press_pointer(event: PointerEvent) {
   if event.button == 0 and @pointer is none { @pointer = pointer_of(event) }

@@ -10,6 +10,7 @@ import ./scene/area { Area }
 import ./scene/hive
 import ./scene/wax
 import ./spotter
+import ./words
 
 with test_tabs
 
@@ -31,14 +32,6 @@ fn Thumb.hold(edit self, pixels: F64, frames: Int) {
   @tab.finger_up()
 }
 
-fn Thumb.face(edit self, place: Vector) {
-  while @twin.her.pose.turn_to(place).abs() > 0.35 {
-    @hold(190.0 * @twin.her.pose.turn_to(place).sign(), 1)
-  }
-
-  @pass(1)
-}
-
 fn Thumb.tap(edit self, label: Str, chore: Chore) {
   @tab.tap(label)
   @twin.do(chore, phone)
@@ -52,17 +45,46 @@ fn Thumb.expect_uncovered(self, wanted: Area) {
     .any(part => part.overlaps(box))
 }
 
-test "by touch alone she can cut a comb and watch the bird eat it, with nothing in the way" {
-  set_time_limit(10m)
+fn Thumb.new(number: Int) -> Thumb {
   tab = open_blank_tab()
   tab.add_touch_screen()
   show_in(tab, phone)
-  tab.visit("/?woodland=77")
+  tab.visit("/?woodland={number}")
   tab.set_frame_rate(5)
   tab.tap("Follow the bird")
   wait(200ms)
-  var her = Thumb { tab, twin: Outing(growth.grow(77)) }
+  var her = Thumb { tab, twin: Outing(growth.grow(number)) }
   her.pass(1)
+  her
+}
+
+test "by touch alone she can note a badger through the binoculars, and can't walk until they're down" {
+  set_time_limit(3m)
+  var her = Thumb(7)
+  tab = her.tab
+  her.hold(190.0, 2)
+  her.pass(10)
+  expect text_of(tab, ".count") == "0"
+  tab.tap("Binoculars")
+  wait(1s)
+  expect text_of(tab, ".count") == "1"
+  for walked in ["0 m", "5 m"] {
+    tab.finger_down(css(".scenery"), 195.0, 400.0)
+    wait(2s)
+    tab.finger_up()
+    expect text_of(tab, "#walked") == walked
+    tab.tap("Binoculars")
+  }
+
+  tab.tap("Journal")
+  expect text_of(tab, ".sightings strong, .sightings small")
+    == "1. Honey badger | At 0:03, 24 m northwest, through binoculars"
+}
+
+test "by touch alone she can cut comb, back away and watch the bird eat it, with nothing in the way" {
+  set_time_limit(10m)
+  var her = Thumb(77)
+  tab = her.tab
   tree = her.twin.plan.nest.tree
   while not her.twin.is_nest_found and her.twin.seconds < 200.0 {
     her.hold(
@@ -80,12 +102,19 @@ test "by touch alone she can cut a comb and watch the bird eat it, with nothing 
   expect spotter.count_combs(tab, phone.camera(her.twin.her.pose), tree) == 3
   her.expect_uncovered(hive.area_of(phone.camera(her.twin.her.pose), tree))
 
-  // A finger can't walk her backward, so she turns round, walks off and turns again.
+  her.tap("Cut", :cut)
+  her.pass(15)
   her.tap("Leave", :leave_wax)
-  comb = her.twin.her.pose.place
-  her.face(tree.toward(comb, 3.0))
-  while not tab.has_text(role(:alert), "Here it comes.") { her.hold(0.0, 1) }
-  her.face(comb)
+  (comb, left_at) = (her.twin.her.pose.place, her.twin.seconds)
+  expect tab.texts(css(".chores button")) == ["Smoke", "Cut", "Back", "Sketch the map"]
+  tab.finger_down("Back", 20.0, 15.0)
+  while not tab.has_text(role(:alert), "Here it comes.") {
+    her.pass(1, intent: Intent { walk: -1.0 })
+  }
+
+  tab.finger_up()
+  expect (her.twin.seconds - left_at).is_near(4.0, 0.5)
+  while not tab.has_text(role(:alert), "It’s eating.") { her.pass(1) }
   lens = phone.camera(her.twin.her.pose)
   expect spotter.sights_on_ground(tab, lens, comb) == "comb, bird"
   size = lens.bird_size(lens.depth_of(comb))
@@ -95,7 +124,21 @@ test "by touch alone she can cut a comb and watch the bird eat it, with nothing 
     half: Vector { x: size, y: size } * 0.7,
   })
 
-  her.pass(20)
+  // She holds Back for the last second of the meal, and for two seconds after it.
+  her.pass(15)
+  tab.finger_down("Back", 20.0, 15.0)
+  before = her.twin.her.meters_walked
+  while her.twin.haul.wax is not none { her.pass(1, intent: Intent { walk: -1.0 }) }
+  her.pass(10)
+  tab.finger_up()
+  her.pass(2)
+  expect her.twin.her.meters_walked > before + 1.0
+  expect text_of(tab, "#walked") == words.meters(her.twin.her.meters_walked)
+  expect tab.is_enabled("Leave") and text_of(tab, "#supplies").starts_with("1 comb ")
+
+  // A fresh tap does leave the other.
+  her.tap("Leave", :leave_wax)
+  expect tab.is_enabled("Back")
   tab.tap("Sketch the map")
   expect text_of(tab, "h1, .haul dd") == "All of it for the bird | 0 combs | 1 comb | 0"
   expect text_of(tab, "#memory") == "Your next nest has 5 combs. You’ve brought home 0 in all."
