@@ -112,7 +112,8 @@ view ChoreButton(chore: Chore, ...button) {
 }
 
 view LeaveOrBack() {
-  // A finger's click goes to whatever is under it as it lifts, which is Leave if the comb has gone.
+  // A browser may send a finger's click to whatever is under it as it lifts, which is Leave if the
+  // comb has gone meanwhile. A key's click has a count of 0.
   var was_back_touched = false
 
   if session.trip.haul.wax is none {

@@ -1,4 +1,5 @@
 // What it takes for an animal to count as seen.
+import ./optics { Optics }
 import ./sight { Circle, point_at }
 import ./vector { Pose, Vector }
 import ./wildlife { Animal }
@@ -54,10 +55,10 @@ pub fn Sighting.is_real(self, wood: Woodland) -> Bool {
 fn Sighting.is_in_range(self) -> Bool {
   claim result == can_make_out(self)
 
-  (species, lenses) = (@animal.species, @pose.optics)
-  sight.nearest_in_view <= @distance() <= species.range * lenses.range
-    and (lenses == :eyes
-      or sight.is_in_frame(@distance() / lenses.power, wildlife.height_of(species) / 2.0))
+  (species, distance) = (@animal.species, @distance())
+  if not @pose.has_binoculars_up() { return sight.nearest_in_view <= distance <= species.range }
+  sight.nearest_in_view <= distance <= species.range * Optics.binoculars.range
+    and sight.is_in_frame(distance / Optics.binoculars.power, wildlife.height_of(species) / 2.0)
 }
 
 // The limits are written out as README.md gives them.
