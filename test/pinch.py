@@ -1,0 +1,192 @@
+#!/usr/bin/env python3
+"""Pinches the built page in a Chromium that behaves as a phone's does.
+
+A page test has a desktop's window, which a pinch doesn't zoom, so this is the test of that.
+"""
+import functools
+import http.server
+import json
+import os
+import subprocess
+import sys
+import tempfile
+import threading
+import time
+
+WIDTH, HEIGHT = 390, 800
+
+
+class Handler(http.server.SimpleHTTPRequestHandler):
+    def log_message(self, *args):
+        pass
+
+
+class Phone:
+    """Drives Chromium by the DevTools protocol, which it reads from file 3 and writes to file 4."""
+
+    def __init__(self, profile):
+        self.browser = subprocess.Popen(
+            [
+                "sh", "-c", 'exec "$@" 3<&0 4>&1 </dev/null >/dev/null 2>&1', "sh",
+                os.environ.get("CHROME_PATH") or os.environ.get("CHROME") or "chromium",
+                "--headless",
+                # Chromium won't start as root with its sandbox on.
+                *(["--no-sandbox"] if os.geteuid() == 0 else []),
+                "--disable-background-networking",
+                "--disable-gpu",
+                "--remote-debugging-pipe",
+                f"--user-data-dir={profile}",
+            ],
+            stdin=subprocess.PIPE,
+            stdout=subprocess.PIPE,
+        )
+        self.sent, self.unread, self.tab, self.session = 0, b"", None, {}
+
+    def send(self, method, **params):
+        self.sent += 1
+        message = {"id": self.sent, "method": method, "params": params, **self.session}
+        self.browser.stdin.write(json.dumps(message).encode() + b"\0")
+        self.browser.stdin.flush()
+        while True:
+            while b"\0" not in self.unread:
+                self.unread += self.browser.stdout.read1() or sys.exit("Chromium has gone.")
+            text, self.unread = self.unread.split(b"\0", 1)
+            reply = json.loads(text)
+            if reply.get("id") == self.sent:
+                assert "result" in reply, reply
+                return reply["result"]
+
+    def open(self, address):
+        self.session = {}
+        if self.tab:
+            self.send("Target.closeTarget", targetId=self.tab)
+        self.tab = self.send("Target.createTarget", url="about:blank")["targetId"]
+        self.session = self.send("Target.attachToTarget", targetId=self.tab, flatten=True)
+        self.send("Emulation.setDeviceMetricsOverride", width=WIDTH, height=HEIGHT, deviceScaleFactor=1, mobile=True)
+        self.send("Emulation.setTouchEmulationEnabled", enabled=True, maxTouchPoints=5)
+        self.send("Page.navigate", url=address)
+        self.wait_until("document.querySelector('.welcome button')")
+
+    def ask(self, expression):
+        answer = self.send("Runtime.evaluate", expression=expression, returnByValue=True, awaitPromise=True)
+        assert "exceptionDetails" not in answer, answer
+        return answer["result"].get("value")
+
+    def wait_until(self, condition):
+        deadline = time.monotonic() + 60
+        while not self.ask(f"!!({condition})"):
+            assert time.monotonic() < deadline, f"it never came true that {condition}"
+            time.sleep(0.05)
+
+    def pass_time(self, seconds):
+        """Counts time as the page does, so that a slow machine only takes longer."""
+        self.ask(f"""(async () => {{
+          let last = await new Promise(requestAnimationFrame);
+          for (let passed = 0; passed < {seconds * 1000}; ) {{
+            const now = await new Promise(requestAnimationFrame);
+            passed += Math.min(now - last, 250);
+            last = now;
+          }}
+        }})()""")
+
+    def touch(self, kind, *points):
+        fingers = [{"id": i, "x": x, "y": y} for i, (x, y) in enumerate(points)]
+        self.send("Input.dispatchTouchEvent", type=kind, touchPoints=fingers)
+
+    def pinch(self, x, y, first_gap, last_gap):
+        for step in range(9):
+            half = (first_gap + (last_gap - first_gap) * step / 8) / 2
+            self.touch("touchMove" if step else "touchStart", (x - half, y), (x + half, y))
+        self.touch("touchEnd")
+        self.pass_time(0.3)
+
+    def middle_of(self, element):
+        """Pans to an element, as she would, and says where it then is on the screen."""
+        self.wait_until(element)
+        self.pass_time(0.5)
+        self.ask(f"{element}.scrollIntoView({{ block: 'nearest', inline: 'nearest', behavior: 'instant' }})")
+        self.pass_time(0.1)
+        return self.ask(f"""(() => {{
+          const box = {element}.getBoundingClientRect(), seen = visualViewport;
+          const middle = (from, to, start, size) => (Math.max(from - start, 0) + Math.min(to - start, size)) / 2;
+          return [
+            middle(box.left, box.right, seen.offsetLeft, seen.width),
+            middle(box.top, box.bottom, seen.offsetTop, seen.height),
+          ];
+        }})()""")
+
+    def spread_on(self, selector):
+        x, y = self.middle_of(f"document.querySelector('{selector}')")
+        self.pinch(min(max(x, 90), WIDTH - 90), y, 60, 170)
+
+    def tap(self, label):
+        button = f"[...document.querySelectorAll('button')].find(it => (it.ariaLabel ?? it.textContent) === '{label}')"
+        self.touch("touchStart", self.middle_of(button))
+        self.touch("touchEnd")
+
+    def off_screen(self, selector):
+        return self.ask(f"""[...document.querySelectorAll('{selector}')].filter(element => {{
+          const box = element.getBoundingClientRect(), seen = visualViewport;
+          return box.left < seen.offsetLeft - 1 || box.right > seen.offsetLeft + seen.width + 1
+            || box.top < seen.offsetTop - 1 || box.bottom > seen.offsetTop + seen.height + 1;
+        }}).map(element => element.ariaLabel ?? element.textContent)""")
+
+    def is_walk_running(self):
+        """Holds the up arrow for long enough to walk a few meters, and to note woodland 15's impala."""
+        figures = "[...document.querySelectorAll('#walked, .count')].map(it => it.textContent)"
+        before = self.ask(figures)
+        self.send("Input.dispatchKeyEvent", type="keyDown", key="ArrowUp", code="ArrowUp")
+        self.pass_time(1.2)
+        self.send("Input.dispatchKeyEvent", type="keyUp", key="ArrowUp", code="ArrowUp")
+        return self.ask(figures) != before
+
+
+def on_welcome_card(phone):
+    phone.spread_on(".welcome h1")
+    phone.tap("Follow the bird")
+
+
+def on_journal(phone):
+    phone.tap("Follow the bird")
+    phone.tap("Journal")
+    phone.spread_on(".tally")
+    phone.tap("Walk on")
+
+
+def on_report(phone):
+    for label in ["Follow the bird", "Head home", "Draw the map"]:
+        phone.tap(label)
+    phone.spread_on(".figures")
+    phone.tap("Walk it again")
+
+
+def check(phone, zoom_in):
+    zoom_in(phone)
+    phone.wait_until("document.querySelector('.tools') && !document.querySelector('dialog[open]')")
+    phone.pass_time(0.3)
+    if lost := phone.off_screen(".scenery, .tools button"):
+        assert not phone.is_walk_running(), f"the walk ran with these off the screen: {lost}"
+        phone.pinch(WIDTH / 2, HEIGHT / 2, 340, 40)
+    assert phone.off_screen(".scenery, .tools button") == [], "pinching back didn't show the whole picture"
+    assert phone.is_walk_running(), "the walk didn't go on"
+    phone.wait_until("document.querySelector('.count').textContent === '1'")
+
+
+server = http.server.ThreadingHTTPServer(("127.0.0.1", 0), functools.partial(Handler, directory=os.environ["SITE"]))
+threading.Thread(target=server.serve_forever, daemon=True).start()
+faults = []
+with tempfile.TemporaryDirectory(ignore_cleanup_errors=True) as profile:
+    phone = Phone(profile)
+    try:
+        for zoom_in in [on_welcome_card, on_journal, on_report]:
+            phone.open(f"http://127.0.0.1:{server.server_port}/?woodland=15")
+            try:
+                check(phone, zoom_in)
+            except AssertionError as fault:
+                faults.append(f"{zoom_in.__name__}: {fault}")
+    finally:
+        phone.browser.terminate()
+        phone.browser.wait()
+
+print("\n".join(faults) or "The walk never ran zoomed in.")
+sys.exit(1 if faults else 0)
