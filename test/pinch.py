@@ -141,27 +141,33 @@ class Phone:
         return self.ask(figures) != before
 
 
-def on_welcome_card(phone):
-    phone.spread_on(".welcome h1")
-    phone.tap("Follow the bird")
+# Everywhere that she can be: the buttons that lead there, what there is to pinch, and the button
+# that goes on to the walk.
+PLACES = {
+    "the welcome card": ([], ".welcome h1", "Follow the bird"),
+    "the walk's buttons": (["Follow the bird"], ".tools", None),
+    "the journal": (["Follow the bird", "Journal"], ".tally", "Walk on"),
+    "the question": (["Follow the bird", "Head home"], "dialog[open] p", "Keep following"),
+    "the report": (["Follow the bird", "Head home", "Draw the map"], ".figures", "Walk it again"),
+}
 
 
-def on_journal(phone):
-    phone.tap("Follow the bird")
-    phone.tap("Journal")
-    phone.spread_on(".tally")
-    phone.tap("Walk on")
+def by_fingers(phone, selector):
+    phone.spread_on(selector)
 
 
-def on_report(phone):
-    for label in ["Follow the bird", "Head home", "Draw the map"]:
+def by_browser(phone, _):
+    """No style can refuse a trackpad's pinch, or a zoom that a reload restores."""
+    phone.send("Emulation.setPageScaleFactor", pageScaleFactor=1.3)
+
+
+def check_walk(phone, zoom_in, way_there, selector, way_on):
+    """However the page was zoomed, the walk runs only when it's all on the screen, and can be made to."""
+    for label in way_there:
         phone.tap(label)
-    phone.spread_on(".figures")
-    phone.tap("Walk it again")
-
-
-def check(phone, zoom_in):
-    zoom_in(phone)
+    zoom_in(phone, selector)
+    if way_on:
+        phone.tap(way_on)
     phone.wait_until("document.querySelector('.tools') && !document.querySelector('dialog[open]')")
     phone.pass_time(0.3)
     if lost := phone.off_screen(".scenery, .tools button"):
@@ -172,18 +178,32 @@ def check(phone, zoom_in):
     phone.wait_until("document.querySelector('.count').textContent === '1'")
 
 
+def check_map(phone):
+    for label in PLACES["the report"][0]:
+        phone.tap(label)
+    phone.spread_on("#map")
+    assert phone.off_screen(".map") == [], "the page was zoomed"
+    assert phone.ask("document.querySelector('#map').getBoundingClientRect().width") > 2 * WIDTH, "it wasn't zoomed"
+
+
+checks = [("the map's own zoom", check_map, [])] + [
+    (f"{place}, {zoom_in.__name__}", check_walk, [zoom_in, *route])
+    for place, route in PLACES.items()
+    for zoom_in in [by_fingers, by_browser]
+]
+
 server = http.server.ThreadingHTTPServer(("127.0.0.1", 0), functools.partial(Handler, directory=os.environ["SITE"]))
 threading.Thread(target=server.serve_forever, daemon=True).start()
 faults = []
 with tempfile.TemporaryDirectory(ignore_cleanup_errors=True) as profile:
     phone = Phone(profile)
     try:
-        for zoom_in in [on_welcome_card, on_journal, on_report]:
+        for name, check, arguments in checks:
             phone.open(f"http://127.0.0.1:{server.server_port}/?woodland=15")
             try:
-                check(phone, zoom_in)
+                check(phone, *arguments)
             except AssertionError as fault:
-                faults.append(f"{zoom_in.__name__}: {fault}")
+                faults.append(f"{name}: {fault}")
     finally:
         phone.browser.terminate()
         phone.browser.wait()
