@@ -47,6 +47,17 @@ button:not(.primary):enabled:hover { background: var(--rule) }
   user-select: none;
 }
 
+/* While the page is zoomed in, a finger on the picture has to be able to zoom it back out. */
+.scenery.pinched { touch-action: auto }
+
+.pinch-notice {
+  position: fixed;
+  translate: -50% -50%;
+  padding: 0.7rem 1.2rem;
+  white-space: nowrap;
+  pointer-events: none;
+}
+
 /* The welcome card keeps clear of the middle of the picture, where the bird is. */
 
 .welcome {

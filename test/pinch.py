@@ -172,6 +172,8 @@ def check_walk(phone, zoom_in, way_there, selector, way_on):
     phone.pass_time(0.3)
     if lost := phone.off_screen(".scenery, .tools button"):
         assert not phone.is_walk_running(), f"the walk ran with these off the screen: {lost}"
+        assert "Pinch" in phone.ask("document.body.innerText"), "nothing said why the walk had stopped"
+        assert phone.off_screen(".pinch-notice") == [], "the notice was off the screen"
         phone.pinch(WIDTH / 2, HEIGHT / 2, 340, 40)
     assert phone.off_screen(".scenery, .tools button") == [], "pinching back didn't show the whole picture"
     assert phone.is_walk_running(), "the walk didn't go on"

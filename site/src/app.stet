@@ -45,7 +45,7 @@ fn press_key(event: KeyEvent) {
 view Page() {
   <main
     class="light"
-    on.keydown={if session.phase == :walking { press_key(event) }}
+    on.keydown={if session.is_running { press_key(event) }}
     on.keyup={steering.release_key(event)}
   >
     if session.phase != :ended { <Scenery/> }

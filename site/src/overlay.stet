@@ -19,6 +19,17 @@ pub view Overlay() {
     <Tools/>
   </header>
   if session.trip.is_nest_found { <Discovery/> } else { <Caption/> }
+  if session.phase == :walking and session.pinch is some(shown) {
+    <p
+      class="paper pinch-notice"
+      role="alert"
+      style.left="{shown.x}px"
+      style.top="{shown.y}px"
+      style.scale="{shown.share}"
+    >
+      "Paused. Pinch to zoom back out."
+    </p>
+  }
 }
 
 view Tools() {

@@ -15,6 +15,7 @@ const slow_frame = 36.0
 pub view Scenery() {
   <canvas
     class="scenery"
+    class.pinched={session.pinch is not none}
     role="img"
     aria-label="The woodland ahead"
     on.pointerdown={steering.press_pointer(event)}

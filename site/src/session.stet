@@ -10,6 +10,7 @@ import ./rules/quest { Quest }
 import ./scene/honeyguide
 import ./sound
 import ./steering
+import ./zoom { Zoom }
 
 // The outing moves on by at most this many seconds at a time, however slow the frames are.
 const longest_step = 0.05
@@ -28,6 +29,10 @@ pub var trip = Outing(growth.grow(@number))
 // The picture fills the window, whose size is read afresh for each frame of the walk.
 pub var screen = measure_window()
 
+// So is the browser's zoom. The walk waits while that keeps any of the picture off the screen.
+pub var pinch: Zoom? = none
+pub live is_running = @phase == :walking and @pinch is none
+
 fn any_number() -> Int { 1 + Random.below(9999) }
 
 fn measure_window() -> Screen {
@@ -39,6 +44,7 @@ fn measure_window() -> Screen {
 pub fn enter(next: Phase) {
   steering.release_all()
   sound.wake()
+  @pinch = zoom.measure()
   @phase = next
 }
 
@@ -51,17 +57,17 @@ pub action call_bird() {
   await sleep(1200ms)
 }
 
-pub fn can_do(chore: Chore) -> Bool { @phase == :walking and @trip.can_do(chore, @screen) }
+pub fn can_do(chore: Chore) -> Bool { @is_running and @trip.can_do(chore, @screen) }
 
 pub fn do(chore: Chore) {
   if can_do(chore) { @trip.do(chore, @screen) }
 }
 
 pub fn can_go_back() -> Bool {
-  @phase == :walking and @trip.haul.wax is not none and not @trip.her.pose.has_binoculars_up()
+  @is_running and @trip.haul.wax is not none and not @trip.her.pose.has_binoculars_up()
 }
 
-pub fn can_use_binoculars() -> Bool { @phase == :walking and @trip.can_use_binoculars() }
+pub fn can_use_binoculars() -> Bool { @is_running and @trip.can_use_binoculars() }
 
 pub fn toggle_binoculars() {
   if can_use_binoculars() { @trip.toggle_binoculars() }
@@ -123,10 +129,15 @@ task walk {
   loop {
     now = await Window.next_frame()
     @screen = measure_window()
+    @pinch = zoom.measure()
+    if @is_running {
+      // A hidden tab gets no frames, so a long gap counts as a short one.
+      pass_time(((now - last_frame) / 1000.0).clamp(0.0, 0.25))
+      if calls_by(now) != calls_by(last_frame) { sound_the_woodland() }
+    } else {
+      steering.release_all()
+    }
 
-    // A hidden tab gets no frames, so a long gap counts as a short one.
-    pass_time(((now - last_frame) / 1000.0).clamp(0.0, 0.25))
-    if calls_by(now) != calls_by(last_frame) { sound_the_woodland() }
     last_frame = now
   }
 }
