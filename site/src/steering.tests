@@ -1,5 +1,7 @@
 import test_tabs { css, wait }
 import ./player { hold, set_out, text_of }
+import ./rambler { Rambler }
+import ./rules/walker { Intent }
 
 with test_tabs
 
@@ -44,4 +46,19 @@ test "a second finger doesn't take over, and an interrupted touch stops her" {
   tab.cancel_touch()
   wait(2s)
   expect text_of(tab, "#walked, #heading") == "6 m | facing west"
+}
+
+test "the distance stops when she's caught beside the giraffe, and steering away frees her" {
+  set_time_limit(3m)
+  var her = Rambler(148)
+  for _ in 0..5 * 90 { her.play_frame(Intent { walk: 1.0 }) }
+  her.pause()
+  caught = her.twin.her
+  expect 48.0 < caught.meters_walked < 60.0
+
+  her.resume()
+  for _ in 0..5 { her.play_frame(Intent { turn: 1.0 }) }
+  for _ in 0..15 { her.play_frame(Intent { walk: 1.0 }) }
+  her.pause()
+  expect her.twin.her.pose.place.distance_to(caught.pose.place) > 4.0
 }
