@@ -1,3 +1,5 @@
+import ./growth
+import ./outing { Outing }
 import ./stage { bare_woodland, spot }
 import ./woodland { Obstacle }
 
@@ -49,4 +51,50 @@ test "any steering ends a turn of her own, for good" {
   }
 
   expect her.pose.heading.is_near(heading, 0.01)
+}
+
+// Where she is and how far she has walked, at each half second of holding an arrow.
+fn hold_arrow(
+  edit her: Walker,
+  land: Ground,
+  walk: F64,
+  seconds: Int,
+  rate: Int,
+) -> List<(Vector, F64)> {
+  var log = List<(Vector, F64)>()
+  for _ in 0..2 * seconds {
+    for _ in 0..rate / 2 { her.advance(land, Intent { walk }, 1.0 / F64(rate)) }
+    log.push((her.pose.place, her.meters_walked))
+  }
+
+  log
+}
+
+// Any places that are within 2 meters of one spot are within 4 of each other.
+test "whenever she stays near one spot for 20 seconds, the last 10 add at most 4 meters" {
+  set_time_limit(3m)
+  trip = Outing(growth.grow(each(1..=200)))
+  var her = copy trip.her
+  log = hold_arrow(edit her, trip.plan.wood.ground, 1.0, 120, each(20, 60))
+  for end in 40..log.size {
+    stay = log[end - 40..end + 1]
+    if stay.all(one => stay.all(other => one.0.distance_to(other.0) <= 4.0)) {
+      expect log[end].1 - log[end - 20].1 <= 4.0
+    }
+  }
+}
+
+// The woodland is 280 meters across, so there's nowhere left to get to.
+test "an arrow that's held for long enough brings her to rest, and turning round frees her" {
+  set_time_limit(3m)
+  trip = Outing(growth.grow(each(1..=40)))
+  (land, walk) = (trip.plan.wood.ground, each(1.0, -1.0))
+  var her = copy trip.her
+  log = hold_arrow(edit her, land, walk, 900, 20)
+  expect log[log.size - 120] == log[log.size - 1]
+
+  resting_place = her.pose.place
+  for _ in 0..42 { her.advance(land, Intent { turn: 1.0 }, 0.05) }
+  expect hold_arrow(edit her, land, walk, 3, 20)
+    .any(step => step.0.distance_to(resting_place) > 1.0)
 }
