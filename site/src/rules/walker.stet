@@ -18,11 +18,28 @@ const sidesteps = [
 
 const foresight = 1.1
 
+// She's getting nowhere if she has walked this many meters on one course, and this many more for
+// each meter across the ground that they covered. She then stands still rather than take a wide
+// sidestep. The others all gain ground, so they can't keep her shuffling.
+const least_shuffle = 5.0
+const shuffle_per_meter = 2.25
+const wide_sidestep = 1.1
+
+// A turn of this many radians is a new course.
+const new_course = 0.5
+
+// Her trail gets a footprint each time that she has walked this many meters.
+const footprint_spacing = 0.25
+
 // What the player asks of her. Each is from -1 to 1, where 1 is forward or to the right.
 pub data Intent { walk: F64 = 0.0, turn: F64 = 0.0 }
 
 // A turn that she makes by herself, to face something that has caught her eye.
 pub data OwnTurn { target: Vector, seconds_left: F64 = own_turn_time }
+
+// Where she has walked since she last changed course.
+pub data Trail { course: Vector = Vector {}, footprints: List<Footprint> = [] }
+pub data Footprint { place: Vector, meters_walked: F64 }
 
 pub data Walker {
   pose: Pose,
@@ -30,6 +47,7 @@ pub data Walker {
   spin: F64 = 0.0,
   last_sidestep: F64 = 0.0,
   meters_walked: F64 = 0.0,
+  trail: Trail = Trail {},
   own_turn: OwnTurn? = none,
 }
 
@@ -63,6 +81,11 @@ pub fn Walker.advance(edit self, land: Ground, intent: Intent, seconds: F64) {
   if @pose.has_binoculars_up() { return }
   @speed += (intent.walk.clamp(-0.6, 1.0) * top_speed - @speed) * easing
 
+  @trail.follow(vector.along(@pose.heading) * @speed.sign(), Footprint {
+    place: @pose.place,
+    meters_walked: @meters_walked,
+  })
+
   // Once she has started round one side she prefers it, so that she doesn't dither.
   turns = sidesteps.sorted_by(sidestep => sidestep * @last_sidestep < 0.0)
   for sidestep in turns {
@@ -71,12 +94,39 @@ pub fn Walker.advance(edit self, land: Ground, intent: Intent, seconds: F64) {
     next = @pose.place + course * stride
     way = ground.beeline(@pose.place, @pose.place + course * (foresight * @speed.sign()))
     if land.can_step(cell_at(@pose.place), cell_at(next)) and land.can_walk(way) {
+      if sidestep.abs() >= wide_sidestep and @trail.is_getting_nowhere() { return }
       @pose.place = next
       @last_sidestep = sidestep
       @meters_walked += stride.abs()
       return
     }
   }
+}
+
+fn Trail.follow(edit self, course: Vector, here: Footprint) {
+  if course.dot(@course) < new_course.cos() { self = Trail { course } }
+  if @footprints.last() is some(last)
+      and here.meters_walked - last.meters_walked < footprint_spacing {
+    return
+  }
+
+  @footprints.push(here)
+}
+
+// This tries every stretch that ends where she is, so it finds pacing as well as shuffling.
+fn Trail.is_getting_nowhere(self) -> Bool {
+  last = @footprints.last() else return false
+  var low = last.place, high = last.place
+  for Footprint { place, meters_walked } in reverse @footprints {
+    low = Vector { x: min(low.x, place.x), y: min(low.y, place.y) }
+    high = Vector { x: max(high.x, place.x), y: max(high.y, place.y) }
+    if last.meters_walked - meters_walked
+        > least_shuffle + shuffle_per_meter * low.distance_to(high) {
+      return true
+    }
+  }
+
+  false
 }
 
 pub spec fn stands_still(before: Walker, after: Walker) -> Bool {
