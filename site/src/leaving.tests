@@ -1,0 +1,76 @@
+// Ending the outing after the find, and the question that may come first.
+import test_tabs { BrowserTab, css, role, wait }
+import ./player { set_out, show_in, small_window, text_of }
+import ./rambler { Rambler, ramble_in }
+import ./rules/stage { phone }
+
+with test_tabs
+
+fn is_asking(tab: BrowserTab) -> Bool { tab.count(css("dialog.confirm")) == 1 }
+
+fn is_uncounted(tab: BrowserTab) -> Bool {
+  tab.count(css(".ending")) == 0 and tab.stored(:local, "honeyguide") is none
+}
+
+fn expect_ending(tab: BrowserTab, heading: Str, next_nest: Int, total: Int) {
+  expect text_of(tab, "h1, #memory")
+    == "{heading} | Your next nest has {next_nest} combs. You’ve brought home {total} in all."
+}
+
+fn tap_at(tab: BrowserTab, x: F64, y: F64) {
+  tab.finger_down(css("html"), x, y)
+  tab.finger_up()
+  wait(600ms)
+}
+
+test "at the find, neither Space twice nor two taps on one spot ends the outing" {
+  set_time_limit(5m)
+  var her = ramble_in(set_out(number: 77, has_touch: true), 77)
+  her.find_bees()
+  her.walk_on_in(phone)
+  tab = her.tab
+  for _ in 0..2 {
+    tab.press("space")
+    expect is_uncounted(tab)
+  }
+
+  button = tab.bounding_box("Sketch the map")
+  for _ in 0..2 {
+    tap_at(tab, button.x + button.width / 2.0, button.y + button.height / 2.0)
+    expect is_uncounted(tab) and is_asking(tab)
+  }
+
+  tab.tap("Draw the map")
+  expect_ending(tab, "You found the bees", 4, 0)
+}
+
+test "sketching the map during the bird's meal asks first, and the meal waits for her answer" {
+  set_time_limit(5m)
+  var her = Rambler(77)
+  her.reach_nest()
+  for (key, pause) in [("f", 0.0), ("e", 3.0), ("e", 3.0), ("l", 0.0)] {
+    her.press(key)
+    her.stand(pause)
+  }
+
+  (tab, wax) = (her.tab, her.twin.her.pose.place)
+  her.walk_until(wax, 6.5)
+  her.stand(1.0)
+  show_in(tab, small_window)
+  expect tab.has_text(role(:alert), "It’s eating.")
+  tab.click("Sketch the map")
+  expect is_uncounted(tab) and is_asking(tab)
+  wait(10s)
+  tab.click("Stay")
+  wait(600ms)
+  expect tab.has_text(role(:alert), "It’s eating.")
+
+  if each(true, false) {
+    wait(4s)
+    tab.click("Sketch the map")
+    expect_ending(tab, "Honey for you, wax for the bird", 5, 1)
+  } else {
+    for button in ["Sketch the map", "Draw the map"] { tab.click(button) }
+    expect_ending(tab, "Honey for you, nothing for the bird", 3, 1)
+  }
+}
