@@ -12,6 +12,15 @@ import ./sound
 import ./steering
 import ./welcome { Welcome }
 
+// The outing ends unasked only once she has smoked or begun a cut, and with no comb on the ground.
+// A cut that's begun without smoke is a sting.
+claim before session.draw_map(haul) {
+  dialog.confirm returned true or (haul.puffs.size + haul.stings.size > 0 and haul.wax is none)
+}
+
+// Nothing else changes the record.
+claim never uses Storage.set except [session.draw_map]
+
 type Action = call | toggle_binoculars | read_journal | toggle_sound | work(Chore)
 
 const everyday_commands = [

@@ -4,6 +4,7 @@ import storage
 import widgets/dialog
 import ./rules/camera { Screen }
 import ./rules/growth
+import ./rules/harvest { Harvest }
 import ./rules/memory
 import ./rules/outing { Chore, Outing }
 import ./rules/quest { Quest }
@@ -77,7 +78,7 @@ pub fn toggle_binoculars() {
 pub action head_home() {
   skip if running
 
-  if @trip.is_nest_found { return draw_map() }
+  if @trip.is_nest_found { return draw_map(@trip.haul) }
   enter(:deciding)
   is_sure = await dialog.confirm(
     "Head home without the honey?",
@@ -85,13 +86,12 @@ pub action head_home() {
     accept: "Draw the map",
     decline: "Keep following",
   )
-  if is_sure { draw_map() } else { enter(:walking) }
+  if is_sure { draw_map(@trip.haul) } else { enter(:walking) }
 }
 
 // An outing counts once, on top of whatever is recorded by now.
-fn draw_map() {
+fn draw_map(take haul: Harvest) {
   if @phase == :ended { return }
-  haul = @trip.haul
   @record.change(it => it.count(haul))
   enter(:ended)
 }
