@@ -1,7 +1,7 @@
 // The harvest as it's played on the page, by its keys, its buttons and its caption.
 import test_tabs { BoundingBox, BrowserTab, TestColor, css, role, wait }
 import ./map/layout
-import ./player { hold, map_of, set_out, small_window, text_of, window_sizes }
+import ./player { hold, map_of, set_out, sketch_anyway, small_window, text_of, window_sizes }
 import ./rambler { Rambler, ramble_in }
 import ./rules/camera { Camera }
 import ./rules/outing { Outing }
@@ -166,7 +166,7 @@ test "a bird that's frightened off has had nothing, and that heading fits in any
   expect tab.texts(role(:alert)) == ["Move 6 to 9 m away from the comb."]
 
   tab.resize(1280, 800)
-  tab.click("Sketch the map")
+  sketch_anyway(tab)
   expect outcome(tab) == "Honey for you, nothing for the bird | 1 comb | 0 combs | 0"
   too_small = window_sizes().filter(((width, height)) => {
     tab.resize(width, height)

@@ -1,6 +1,6 @@
 import test_tabs { BoundingBox, BrowserTab, TestColor, css, role, wait }
 import ./map/layout { Callout }
-import ./player { hold, map_of, set_out, small_window, text_of, window_sizes }
+import ./player { hold, map_of, set_out, small_window, text_of, window_sizes, sketch_anyway }
 import ./rambler { Rambler, heading_for }
 import ./rules/growth
 import ./rules/outing { Outing }
@@ -49,7 +49,7 @@ test "a whole outing ends at the bees, with a true map, journal and figures" {
   tab = set_out()
   twin = play_through(tab)
   expect tab.has_text(role(:alert), "You found the bees!") and tab.is_disabled("Call")
-  tab.click("Sketch the map")
+  sketch_anyway(tab)
 
   expect text_of(tab, "h1") == "You found the bees"
   expect text_of(tab, ".haul dd") == "0 combs | 0 combs | 0"
@@ -95,7 +95,7 @@ fn colors_on_map(tab: BrowserTab, points: [Vector]) -> List<TestColor> {
 test "nothing is written through the map's title" {
   set_time_limit(5m)
   tab = follow_north(200.0).tab
-  tab.click("Sketch the map")
+  sketch_anyway(tab)
   between_its_lines = List.filled_by(150, i => Vector { x: 50.0 + 2.0 * F64(i), y: 92.0 })
   expect colors_on_map(tab, between_its_lines).count(color => color.r < 150) == 0
 }
@@ -180,7 +180,7 @@ test "on a phone that's held sideways, the outing ends with its map on the scree
 test "the whole map and the heading fit in any window, with no scrolling" {
   set_time_limit(5m)
   tab = follow_north(200.0).tab
-  tab.click("Sketch the map")
+  sketch_anyway(tab)
   too_small = window_sizes().filter(((width, height)) => {
     tab.resize(width, height)
     tab.overflows_horizontally(css("html, .report"))
@@ -224,7 +224,7 @@ test "on a phone, the map's words for the start, the bees and the animals are bi
   // The map may have been drawn before the window was narrowed.
   is_narrowed_later = each(false, true)
   if not is_narrowed_later { her.tab.resize(390, 800) }
-  her.tab.click("Sketch the map")
+  sketch_anyway(her.tab)
   her.tab.resize(390, 800)
   sheet = map_of(her.tab, her.twin)
   expect sheet.labels.map(label => label.text) == ["Set out", "The bees!"]
@@ -262,7 +262,7 @@ fn are_zoom_buttons_on_sheet(tab: BrowserTab) -> Bool {
 test "on a desktop, the zoom buttons keep off the finished map" {
   set_time_limit(5m)
   tab = follow(4242).tab
-  tab.click("Sketch the map")
+  sketch_anyway(tab)
   expect not are_zoom_buttons_on_sheet(tab)
 }
 

@@ -1,6 +1,6 @@
 // Ending the outing after the find, and the question that may come first.
 import test_tabs { BrowserTab, css, role, wait }
-import ./player { set_out, show_in, small_window, text_of }
+import ./player { set_out, show_in, sketch_anyway, small_window, text_of, window_sizes }
 import ./rambler { Rambler, ramble_in }
 import ./rules/stage { phone }
 
@@ -18,7 +18,10 @@ fn expect_ending(tab: BrowserTab, heading: Str, next_nest: Int, total: Int) {
 }
 
 fn tap_at(tab: BrowserTab, x: F64, y: F64) {
-  tab.finger_down(css("html"), x, y)
+  // A step can't name anything that's behind a dialog.
+  layer = css(if is_asking(tab) { "dialog" } else { "html" })
+  corner = tab.bounding_box(layer)
+  tab.finger_down(layer, x - corner.x, y - corner.y)
   tab.finger_up()
   wait(600ms)
 }
@@ -60,6 +63,7 @@ test "sketching the map during the bird's meal asks first, and the meal waits fo
   expect tab.has_text(role(:alert), "It’s eating.")
   tab.click("Sketch the map")
   expect is_uncounted(tab) and is_asking(tab)
+  expect tab.has_text(css("dialog"), "your next nest will have 3 combs instead of 5.")
   wait(10s)
   tab.click("Stay")
   wait(600ms)
@@ -70,7 +74,49 @@ test "sketching the map during the bird's meal asks first, and the meal waits fo
     tab.click("Sketch the map")
     expect_ending(tab, "Honey for you, wax for the bird", 5, 1)
   } else {
-    for button in ["Sketch the map", "Draw the map"] { tab.click(button) }
+    sketch_anyway(tab)
     expect_ending(tab, "Honey for you, nothing for the bird", 3, 1)
+  }
+}
+
+// The windows in which the button that confirms is off the screen, or lies over one that asks.
+fn unsafe_windows(tab: BrowserTab) -> List<(Int, Int)> {
+  window_sizes().filter(((width, height)) => {
+    tab.resize(width, height)
+    yes = tab.bounding_box("Draw the map")
+    askers = tab.bounding_boxes(css("[aria-label='Head home'], .chores .primary"))
+    expect askers.size == 2
+    yes.y + yes.height > F64(height) or askers.any(asker => asker.overlaps(yes))
+  })
+}
+
+test "no repeated press answers either question, by either button, in any window" {
+  set_time_limit(10m)
+  var her = ramble_in(set_out(number: 77, has_touch: each(false, true)), 77)
+  her.reach_nest()
+  tab = her.tab
+  for chores in [List<Text>(), ["f", "e", "l"]] {
+    for key in chores {
+      her.press(key)
+      her.stand(3.0)
+    }
+
+    show_in(tab, small_window)
+    for button in ["Sketch the map", "Head home"] {
+      for key in ["space", "enter"] {
+        tab.focus(button)
+        for _ in 0..4 { tab.press(key) }
+        tab.key_down(key)
+        for _ in 0..3 { tab.key_repeat(key) }
+        tab.key_up(key)
+        expect is_uncounted(tab) and is_asking(tab)
+        tab.press("escape")
+      }
+    }
+
+    tab.double_click("Head home")
+    expect is_uncounted(tab) and unsafe_windows(tab) == []
+    tab.press("escape")
+    show_in(tab, her.screen)
   }
 }

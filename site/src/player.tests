@@ -28,6 +28,12 @@ pub fn hold(tab: BrowserTab, key: Str, time: Duration) {
   tab.key_up(key)
 }
 
+// Ends an outing on which she has something to lose, such as the honey of an untouched nest.
+pub fn sketch_anyway(tab: BrowserTab) {
+  tab.click("Sketch the map")
+  tab.click("Draw the map")
+}
+
 // The layout of the map that the tab is showing, for a twin of its outing.
 pub fn map_of(tab: BrowserTab, twin: Outing) -> Layout {
   Layout(twin, tab.bounding_box(css("#map")).width.to_int_clamped())

@@ -1,6 +1,6 @@
 import math
 import test_tabs { BoundingBox, BrowserTab, TestColor, css, wait }
-import ./player { hold, map_of, set_out, small_window }
+import ./player { hold, map_of, set_out, small_window, sketch_anyway }
 import ./rambler { Rambler, backing_toward, heading_for, is_in_view, sightseeing }
 import ./rules/growth
 import ./rules/outing { Outing }
@@ -163,7 +163,7 @@ test "the bird is painted on perch after perch, and all ten animals in the wood 
 
   expect_all_painted(edit her)
   her.tab.resize(1280, 800)
-  her.tab.click("Sketch the map")
+  sketch_anyway(her.tab)
   for species in Species.all { expect her.tab.has_text(css(".sightings"), species.title) }
   expect map_of(her.tab, her.twin).callouts.count(callout => is_on_map(her.tab, callout))
     == Species.all.size

@@ -11,6 +11,7 @@ import ./rules/quest { Quest }
 import ./scene/honeyguide
 import ./sound
 import ./steering
+import ./words { Question }
 import ./zoom { Zoom }
 
 // The outing moves on by at most this many seconds at a time, however slow the frames are.
@@ -74,18 +75,14 @@ pub fn toggle_binoculars() {
   if can_use_binoculars() { @trip.toggle_binoculars() }
 }
 
-// Ends the outing. If she hasn't found the nest, it asks first.
+// Ends the outing, but asks first if she has something to lose.
 pub action head_home() {
   skip if running
 
-  if @trip.is_nest_found { return draw_map(@trip.haul) }
+  Question { title, detail, decline } =
+    words.last_question(@trip, @remembered) else return draw_map(@trip.haul)
   enter(:deciding)
-  is_sure = await dialog.confirm(
-    "Head home without the honey?",
-    detail: "You’ll still get a map of how far you came.",
-    accept: "Draw the map",
-    decline: "Keep following",
-  )
+  is_sure = await dialog.confirm(title, detail: detail, accept: "Draw the map", decline: decline)
   if is_sure { draw_map(@trip.haul) } else { enter(:walking) }
 }
 

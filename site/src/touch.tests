@@ -139,7 +139,7 @@ test "by touch alone she can cut comb, back away and watch the bird eat it, with
   // A fresh tap does leave the other.
   her.tap("Leave", :leave_wax)
   expect tab.is_enabled("Back")
-  tab.tap("Sketch the map")
+  for button in ["Sketch the map", "Draw the map"] { tab.tap(button) }
   expect text_of(tab, "h1, .haul dd") == "All of it for the bird | 0 combs | 1 comb | 0"
   expect text_of(tab, "#memory") == "Your next nest has 5 combs. You’ve brought home 0 in all."
 }

@@ -155,6 +155,48 @@ pub fn supplies(haul: Harvest) -> Text {
   "{combs(haul.in_bag)} · {puffs} · {haul.calm_left().ceil_div(1000)} s of calm · {stings}"
 }
 
+pub data Question { title: Text, detail: Text, decline: Text }
+
+// What she's asked before the outing ends. This is none if she has nothing to lose by it.
+pub fn last_question(trip: Outing, remembered: Memory) -> Question? {
+  claim (result is none)
+    == (trip.haul.puffs.size + trip.haul.stings.size > 0 and trip.haul.wax is none)
+
+  haul = trip.haul
+  if not trip.is_nest_found {
+    return Question {
+      title: "Head home without the honey?",
+      detail: "You’ll still get a map of how far you came.",
+      decline: "Keep following",
+    }
+  }
+
+  if haul.is_untouched() {
+    return Question {
+      title: "Head home without the honey?",
+      detail: "You haven’t touched the nest, and will leave its {combs(haul.in_nest)} behind.",
+      decline: "Stay",
+    }
+  }
+
+  if haul.wax is none { return none }
+  Question {
+    title: "Go before the bird has eaten?",
+    detail: cost_of_meal(haul, remembered),
+    decline: "Stay",
+  }
+}
+
+fn cost_of_meal(haul: Harvest, remembered: Memory) -> Text {
+  var fed = copy haul, if_gone = copy remembered, if_fed = copy remembered
+  fed.feed_bird()
+  if_gone.count(haul)
+  if_fed.count(fed)
+  loss = "The comb on the ground will be lost"
+  if if_gone.next_nest == if_fed.next_nest { return "{loss}." }
+  "{loss}, and your next nest will have {combs(if_gone.next_nest)} instead of {if_fed.next_nest}."
+}
+
 pub fn verdict(trip: Outing) -> Str {
   if not trip.is_nest_found { return "The bees can wait" }
   verdict_on(trip.haul.in_bag > 0, not trip.haul.meals.is_empty())

@@ -1,4 +1,6 @@
 import ./rules/growth
+import ./rules/harvest { NestSize }
+import ./rules/outing { Chore }
 import ./rules/stage { desktop, facing_north, following, phone, spot }
 import ./rules/walker { Intent }
 import ./rules/wildlife { Animal }
@@ -112,4 +114,28 @@ test "the heading says who got any comb, and one that's left on the ground is no
   expect verdict(trip) == "Honey for you, wax for the bird"
   trip.do(:leave_wax, desktop)
   expect verdict(trip) == "All of it for the bird"
+}
+
+fn warning(trip: Outing, next_nest: NestSize = 4) -> Text? {
+  last_question(trip, Memory { next_nest, total: 0 })?.detail
+}
+
+test "the last question says what she'd lose, and isn't asked once she has smoked or been stung" {
+  var trip = stage.at_the_nest(combs: 6)
+  expect warning(trip) == "You haven’t touched the nest, and will leave its 6 combs behind."
+  trip.do(each(Chore.puff, Chore.cut), desktop)
+  expect warning(trip) is none
+}
+
+test "a comb on the ground is said to cost her the next nest only if it would" {
+  lost = "The comb on the ground will be lost"
+  var trip = stage.with_two_combs()
+  var left = copy trip
+  left.do(:leave_wax, desktop)
+  expect warning(left) == "{lost}, and your next nest will have 3 combs instead of 5."
+  expect warning(left, next_nest: 2) == "{lost}, and your next nest will have 2 combs instead of 3."
+  stage.feed_bird(edit trip)
+  expect warning(trip) is none
+  trip.do(:leave_wax, desktop)
+  expect warning(trip) == "{lost}."
 }
