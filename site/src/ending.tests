@@ -1,6 +1,8 @@
 import test_tabs { BoundingBox, BrowserTab, TestColor, css, role, wait }
 import ./map/layout { Callout }
-import ./player { hold, map_of, set_out, small_window, text_of, window_sizes, sketch_anyway }
+import ./player {
+  hold, map_of, set_out, show_in, small_window, text_of, window_sizes, sketch_anyway,
+}
 import ./rambler { Rambler, heading_for }
 import ./rules/growth
 import ./rules/outing { Outing }
@@ -276,4 +278,27 @@ test "the zoom buttons keep off the map in any window, with a mouse or a touch s
   })
 
   expect covered == []
+}
+
+// She leaves the bird for the tree, and so finds the bees before it's on their branch.
+test "a bird that's off its branch at the find doesn't come after her when she backs away" {
+  set_time_limit(10m)
+  var her = Rambler(each(72, 86, 90, 132))
+  tree = her.twin.plan.nest.tree
+  while not her.twin.is_nest_found {
+    is_near = her.twin.her.pose.place.distance_to(tree) < 25.0
+    her.play_frame(
+      heading_for(her.twin, if is_near { tree } else { her.twin.guide.pick.perch.place })
+    )
+  }
+
+  her.stand(2.0)
+  her.has_walked_on = true
+  for _ in 0..5 * 60 { her.play_frame(Intent { walk: -1.0 }) }
+  her.pause()
+  her.resume()
+  show_in(her.tab, small_window)
+  sketch_anyway(her.tab)
+  expect her.tab.texts(css(".figures dd"))[2..] == ["{her.twin.perches.size}", "0 times"]
+  expect her.twin.guide.place().distance_to(tree) <= 15.0
 }
