@@ -269,6 +269,14 @@ spec fn is_within_a_hop(plan: Quest, her: Vector, perch: Vector) -> Bool {
   her.distance_to(perch) <= F64(perching.longest_hop(remaining)) / 10.0
 }
 
+// Whether it has kept its perch, or is leading on to the nest's branch or to one that's nearer.
+pub spec fn keeps_on(plan: Quest, before: Bird, after: Bird) -> Bool {
+  perch = after.pick.perch
+  is_onward = identical(perch, plan.nest.perch)
+    or perching.is_progress(plan, before.pick.perch.place, perch.place)
+  identical(after.pick, before.pick) or (after.errand == :leading and is_onward)
+}
+
 pub spec fn stays_put(before: Bird, after: Bird) -> Bool {
   identical(after, Bird { ..before, watch: after.watch })
 }

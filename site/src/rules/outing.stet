@@ -126,6 +126,12 @@ pub fn Outing.advance(edit self, intent: Intent, screen: Screen, seconds: F64) {
     bird.looks_after(gaze(old @her, @her), screen, @plan, seconds, old @guide, @guide)
   }
 
+  // From then on it never does, and so never trails her away from the nest.
+  claim if old @is_nest_found {
+    @guide.times_doubled_back == old @guide.times_doubled_back
+      and (@guide.errand is :feeding | :resting or bird.keeps_on(@plan, old @guide, @guide))
+  }
+
   // It goes back to the nest's branch once she has stepped out from under it, bees or no bees. Only
   // the wax comes first.
   claim if old @guide.is_perched()
