@@ -159,21 +159,38 @@ pub fn Bird.check_on(edit self, plan: Quest, her: Pose, screen: Screen, seconds:
   }
 
   if not @is_perched() { return }
-  if @can_return_to_branch(plan, her.place) {
-    return @take_off(Pick { perch: plan.nest.perch, seen_from: her.place }, :leading)
-  }
-
   distance = her.place.distance_to(@place())
   @watch.note(distance, is_seen_on(@pick.perch, plan, her, screen), seconds)
-
-  has_caught_up =
-    distance < perching.shy_distance or not perching.is_progress(plan, her.place, @place())
-  if has_caught_up { @lead_on(plan, her.place) }
+  @carry_on(plan, her.place)
 
   // If it couldn't lead on, she may still need it to come back, however near she is.
   if @is_perched() and (distance > too_far or @watch.is_out_of_patience()) {
     @double_back(plan, her.place)
   }
+}
+
+// A perched bird goes back to the nest's branch, or leads on if she has caught up. Once she has
+// found the bees, that's all that it does.
+pub fn Bird.carry_on(edit self, plan: Quest, her: Vector) {
+  proved require @is_perched()
+  claim if old @is_honest(plan) { @is_honest(plan) }
+  claim keeps_on(plan, old self, self) and not has_come_back(old self, self)
+  claim identical(self, old self)
+    or (takes_off(old self, self)
+      and @errand == :leading
+      and identical(@pick.seen_from, her)
+      and @is_honest(plan))
+  claim if is_due_back(plan, her, old @pick) {
+    takes_off(old self, self) and identical(@pick.perch, plan.nest.perch)
+  }
+
+  if @can_return_to_branch(plan, her) {
+    return @take_off(Pick { perch: plan.nest.perch, seen_from: her }, :leading)
+  }
+
+  has_caught_up = her.distance_to(@place()) < perching.shy_distance
+    or not perching.is_progress(plan, her, @place())
+  if has_caught_up { @lead_on(plan, her) }
 }
 
 fn Bird.can_return_to_branch(self, plan: Quest, her: Vector) -> Bool {

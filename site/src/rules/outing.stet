@@ -195,8 +195,10 @@ pub fn Outing.advance(edit self, intent: Intent, screen: Screen, seconds: F64) {
       @guide.come_down(@plan, her, wax)
     } else if @guide.errand == :resting {
       @guide.rest(@plan, her)
-    } else if not (@is_nest_found and @guide.pick.perch == @plan.nest.perch) {
+    } else if not @is_nest_found {
       @guide.check_on(@plan, @her.pose, screen, seconds)
+    } else if @guide.pick.perch != @plan.nest.perch {
+      @guide.carry_on(@plan, her)
     }
   }
 
