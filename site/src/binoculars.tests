@@ -1,5 +1,5 @@
 // The binoculars as they're used on the page.
-import test_tabs { BrowserTab, css, wait }
+import test_tabs { BrowserTab, css, role, wait }
 import ./player { hold, map_of, set_out, text_of }
 import ./rambler { Rambler }
 import ./rules/stage { animal_in, desktop }
@@ -127,6 +127,15 @@ test "B stops her, she then turns slowly, and the journal leaves them up" {
   tab.press("b")
   hold(tab, "up", 1s)
   expect not are_up(tab) and text_of(tab, "#walked") == "5 m"
+}
+
+test "the caption asks her to lower them, and not to walk, until they're down" {
+  set_time_limit(3m)
+  tab = set_out(number: 20)
+  tab.press("b")
+  expect tab.texts(role(:status)) == ["Lower the binoculars to walk."]
+  tab.press("b")
+  expect tab.texts(role(:status)) == ["Walk toward the bird, and it will lead you on."]
 }
 
 test "they wait for a cut, the chores wait for them, and the next outing begins with them down" {
