@@ -139,3 +139,35 @@ test "a comb on the ground is said to cost her the next nest only if it would" {
   trip.do(:leave_wax, desktop)
   expect warning(trip) == "{lost}."
 }
+
+// She dawdles for 10 seconds in every 30, so that the bird doubles back.
+test "before the find, the binoculars replace each sentence that tells her to walk, and no other" {
+  var told = Set<Text>()
+  for number in [12, 15, 20] {
+    var trip = Outing(growth.grow(number))
+    while not trip.is_nest_found {
+      var gazing = copy trip
+      gazing.toggle_binoculars()
+      sentences = story(trip, phone).split_text(". ").list().map(sentence => {
+        if sentence.lower_ascii().contains("walk") {
+          Text("Lower the binoculars to walk.")
+        } else {
+          Text(sentence)
+        }
+      })
+
+      expect story(gazing, phone) == sentences.join(". ")
+      told.add(story(gazing, phone))
+      for _ in 0..5 {
+        trip.advance(
+          if trip.seconds % 30.0 > 20.0 { Intent {} } else { following(trip) },
+          phone,
+          0.05,
+        )
+      }
+    }
+  }
+
+  expect told.has("It has doubled back for you. Lower the binoculars to walk.")
+  expect told.has("The bird has fallen silent. Lower the binoculars to walk.")
+}
