@@ -29,13 +29,22 @@ pub fn minutes_and_seconds(seconds: F64) -> Text {
 // What's going on. A screen reader speaks this, so it changes seldom.
 pub fn story(trip: Outing, screen: Screen) -> Text {
   (plan, place) = (trip.plan, trip.her.pose.place)
-  if trip.guide.is_at_nest(plan) { return "The bird has fallen silent. Walk up to the baobab." }
+  if trip.guide.is_at_nest(plan) {
+    return "The bird has fallen silent. {on_foot(trip, "Walk up to the baobab.")}"
+  }
+
   if plan.wood.nests.any(nest => nest != plan.nest and trip.sees_bees_at(nest, screen)) {
     return "There are bees here too, but the bird has another nest in mind."
   }
 
-  if trip.guide.errand == :doubling_back { return "It has doubled back for you. Walk toward it." }
-  if trip.her.meters_walked < 3.0 { return "Walk toward the bird, and it will lead you on." }
+  if trip.guide.errand == :doubling_back {
+    return "It has doubled back for you. {on_foot(trip, "Walk toward it.")}"
+  }
+
+  if trip.her.meters_walked < 3.0 {
+    return on_foot(trip, "Walk toward the bird, and it will lead you on.")
+  }
+
   if plan.length_from(place) is some(decimeters) and decimeters < 450 {
     return "Its hops are getting shorter. The nest must be near."
   }
@@ -46,6 +55,11 @@ pub fn story(trip: Outing, screen: Screen) -> Text {
   }
 
   "It flits ahead, and looks back to see that you’re coming."
+}
+
+// A sentence that tells her to walk gives way while she can't.
+fn on_foot(trip: Outing, sentence: Str) -> Text {
+  if trip.her.pose.has_binoculars_up() { "Lower the binoculars to walk." } else { sentence }
 }
 
 // Where the bird is, in enough detail to follow it without the picture.
