@@ -1,7 +1,8 @@
 // The binoculars as they're used on the page.
 import test_tabs { BrowserTab, css, role, wait }
 import ./player { hold, map_of, set_out, text_of }
-import ./rambler { Rambler }
+import ./rambler { Rambler, backing_toward }
+import ./rules/camera { Screen }
 import ./rules/stage { animal_in, desktop }
 import ./rules/vector { Vector }
 import ./rules/walker { Intent }
@@ -83,6 +84,54 @@ test "a giraffe that's noted from 73 m is there to be seen on the canvas" {
 
     marks >= 6
   })
+}
+
+// She backs up to the badger, so as not to note it on the way, and then faces it through them.
+fn watch_badger(meters: F64, screen: Screen) -> Rambler {
+  var her = Rambler(7)
+  badger = animal_in(her.twin, :badger)
+  while her.twin.her.pose.place.distance_to(badger.home) > meters + 0.3 {
+    her.play_frame(backing_toward(her.twin, badger.home))
+  }
+
+  her.stand(0.6)
+  her.press("b")
+  while her.twin.her.pose.turn_to(badger.place_at(her.twin.seconds)).abs() > 0.5 {
+    her.play_frame(Intent { turn: 1.0 })
+  }
+
+  her.walk_on_in(screen)
+  for _ in 0..20 {
+    turn = her.twin.her.pose.turn_to(badger.place_at(her.twin.seconds))
+    her.play_frame(Intent { turn: if turn.abs() > 0.08 { turn.sign() } else { 0.0 } })
+  }
+
+  her
+}
+
+fn badger_entry(edit her: Rambler) -> Text? {
+  her.pause()
+  entries = her.tab.texts(css(".sightings li"))
+  her.resume()
+  entries.first_where(entry => entry.contains("Honey badger"))
+}
+
+test "a near badger that's wholly in their picture is noted" {
+  set_time_limit(5m)
+  (meters, screen) = each((13, desktop), (13, stage.phone), (11, stage.phone))
+  var her = watch_badger(F64(meters), screen)
+  entry = badger_entry(edit her) else "nothing"
+  expect entry.contains(" {meters} m ") and entry.contains("through binoculars")
+}
+
+test "one that's below their picture isn't noted until she lowers them" {
+  set_time_limit(5m)
+  var her = watch_badger(6.0, desktop)
+  place = animal_in(her.twin, :badger).place_at(her.twin.seconds)
+  expect 5.0 < her.twin.her.pose.place.distance_to(place) < 7.0 and badger_entry(edit her) is none
+  her.press("b")
+  her.stand(1.0)
+  expect badger_entry(edit her)?.contains("binoculars") == false
 }
 
 test "the rim is painted just where the rules take it to be" {
