@@ -1,6 +1,7 @@
 import random
 import ./growth
 import ./stage { bare_woodland, desktop, follow_to_nest, following, phone, quest_north, spot }
+import ./wildlife
 
 test "someone who just follows the bird finds the nest, with the bird beside it" {
   var trip = Outing(growth.grow(each(1..=60)))
@@ -234,4 +235,44 @@ test "a bird that came down while she was under the branch finishes its meal whe
   expect trip.guide.errand == :feeding and trip.guide.pick.seen_from == branch
   stage.stand(edit trip, 4.0)
   expect trip.haul.meals.size == 1 and trip.guide.is_at_nest(trip.plan)
+}
+
+// Each animal is faced from 5 to 20 meters, in windows of many shapes, while it stands still. The
+// caption is allowed the bottom 150 pixels.
+test "through binoculars, what's wholly in the picture is noted, and nothing whose middle is hidden" {
+  set_time_limit(3m)
+  species = each(wildlife.Species.all)
+  animal = wildlife.Animal { species, home: spot(0.0, -8.0), bearing: 0.2 }
+  (place, height) = (animal.place_at(0.0), wildlife.height_of(species))
+  start = Outing(quest_north(bare_woodland(animals: [animal])))
+  var rng = random.new(Int(species)), wholes = 0
+  for _ in 0..400 {
+    screen = Screen { width: 320.0 + 1600.0 * rng.float(), height: 320.0 + 900.0 * rng.float() }
+    stand_at = place + Vector { y: 5.0 + 15.0 * rng.float() }
+    pose = Pose { place: stand_at, heading: 0.08 * (rng.float() - 0.5), optics: :binoculars }
+    var trip = copy start
+    trip.her = Walker { pose }
+    trip.her_path.push(stand_at)
+    for _ in 0..14 { trip.advance(Intent {}, screen, 0.05) }
+
+    lens = screen.camera(pose)
+    middle = lens.pixel(place, height: height / 2.0)
+    half = Vector { x: species.reach, y: height / 2.0 } * (lens.focal / lens.depth_of(place))
+    corners = [
+      half,
+      half * -1.0,
+      Vector { x: half.x, y: -half.y },
+      Vector { x: -half.x, y: half.y },
+    ]
+    is_clear =
+      lens.shows(place, middle) and middle.y <= max(screen.height - 150.0, lens.clear_area().1.y)
+    if not is_clear {
+      expect trip.notes.sightings.is_empty()
+    } else if corners.all(corner => lens.shows(place, middle + corner)) {
+      expect trip.notes.sightings.size == 1
+      wholes += 1
+    }
+  }
+
+  expect wholes >= 40
 }
