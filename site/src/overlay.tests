@@ -1,6 +1,6 @@
 import test_tabs { BoundingBox, BrowserTab, css, role, wait }
 import ./player { hold, set_out, text_of, window_sizes }
-import ./rambler { Rambler, heading_for }
+import ./rambler { heading_for, ramble_in }
 import ./rules/stage { facing_north }
 import ./rules/camera { Camera }
 
@@ -114,28 +114,36 @@ test "a key's repeats add nothing to its first press" {
   expect after_holding(key, 3) == after_holding(key, 0)
 }
 
-// The windows in which a panel lies over the part of the picture that counts as in view.
+// The windows in which a panel lies over the part of the picture that counts as in view, or the
+// caption is higher than the rules allow for.
 fn covered_windows(tab: BrowserTab) -> List<(Int, Int)> {
   window_sizes().filter(((width, height)) => {
     tab.resize(width, height)
-    (low, high) = Camera(facing_north(0.0, 0.0), F64(width), F64(height)).clear_area()
+    lens = Camera(facing_north(0.0, 0.0), F64(width), F64(height))
+    (low, high) = lens.clear_area()
     area = BoundingBox { x: low.x, y: low.y, width: high.x - low.x, height: high.y - low.y }
     panels = tab.bounding_boxes(css(".paper"))
     expect panels.size == 3
     (panels + tab.bounding_boxes(css("button:not(dialog *)"))).any(panel => panel.overlaps(area))
+      or tab.bounding_box(css("footer")).y < lens.caption_limit()
   })
 }
 
 test "the buttons and the longest caption cover nothing that's in view, and nor does the last" {
   set_time_limit(5m)
-  (nest_number, caption) = each((2, "There are bees here too"), (0, "You found the bees!"))
-  var her = Rambler(12)
+  (nest_number, caption, has_touch) = each(
+    (2, "There are bees here too", false),
+    (0, "You found the bees!", false),
+    (0, "You found the bees! Lower the binoculars to walk or work.", true),
+  )
+  var her = ramble_in(set_out(number: 12, has_touch: has_touch), 12)
   nest = her.twin.plan.wood.nests[nest_number]
   while not her.twin.sees_bees_at(nest, her.screen) and her.twin.seconds < 200.0 {
     goal = if nest == her.twin.plan.nest { her.twin.guide.pick.perch.place } else { nest.tree }
     her.play_frame(heading_for(her.twin, goal))
   }
 
+  if caption.contains("binoculars") { her.press("b") }
   her.pause()
   expect her.tab.has_text(css("footer"), caption)
   expect covered_windows(her.tab) == []

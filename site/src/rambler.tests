@@ -62,7 +62,13 @@ pub fn backing_toward(trip: Outing, place: Vector) -> Intent {
 }
 
 pub fn is_in_view(animal: Animal, trip: Outing, pose: Pose) -> Bool {
-  Sighting { animal, pose, bird: trip.guide.place(), seconds: trip.seconds }.is_real(trip.plan.wood)
+  Sighting {
+    animal,
+    pose,
+    screen: tiny_window,
+    bird: trip.guide.place(),
+    seconds: trip.seconds,
+  }.is_real(trip.plan.wood)
 }
 
 // She follows the bird, but stops to look at any new animal that she could see by turning. She

@@ -111,7 +111,7 @@ fn is_animal_painted(her: Rambler, lens: Camera, animal: Animal) -> Bool {
 }
 
 fn is_bird_on_show(trip: Outing) -> Bool {
-  trip.guide.is_perched() and trip.plan.wood.is_in_view(trip.her.pose, trip.guide.place())
+  trip.guide.is_perched() and stage.is_in_sight(trip, trip.guide.place())
 }
 
 // The journal's animals that are in view now.

@@ -20,6 +20,7 @@ test "a sighting says when it was, and how far off and which way the animal stoo
   sighting = Sighting {
     animal: zebra,
     pose: facing_north(0.0, 0.0),
+    screen: phone,
     bird: spot(0.0, 9.0),
     seconds: 65.9,
   }

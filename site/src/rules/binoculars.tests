@@ -117,7 +117,7 @@ test "one that's in the open beyond twice its usual distance isn't noted" {
   expect trip.her.pose.place.distance_to(hornbill.home).is_near(51.0, 0.5)
   trip.toggle_binoculars()
   stand(edit trip, 10.0)
-  expect trip.plan.wood.is_in_view(trip.her.pose, hornbill.place_at(trip.seconds))
+  expect stage.is_in_sight(trip, hornbill.place_at(trip.seconds))
   expect entry_for(trip, :hornbill) is none
 }
 

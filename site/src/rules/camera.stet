@@ -18,6 +18,9 @@ const least_bird_pixels = 40.0
 const rim_share = 0.03
 const corner_share = 0.24
 
+// The caption and its buttons take up no more than this many pixels at the bottom of any window.
+const caption_margin = 150.0
+
 // The size of the window, in CSS pixels.
 pub data Screen { width: F64, height: F64 }
 
@@ -123,6 +126,9 @@ pub fn Camera.clear_area(self) -> (Vector, Vector) {
     @project(Vector { x: across, y: seen_depth }, 0.0),
   )
 }
+
+// The caption is always below this row of pixels.
+pub fn Camera.caption_limit(self) -> F64 { max(@height - caption_margin, @clear_area().1.y) }
 
 // Whether any of a circle on the ground might be in the picture.
 pub fn Camera.takes_in(self, place: Vector, radius: F64) -> Bool {

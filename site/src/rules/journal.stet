@@ -1,4 +1,5 @@
 // The animals that she has noticed.
+import ./camera { Screen }
 import ./sighting { Sighting }
 import ./vector { Pose, Vector }
 import ./wildlife { Species }
@@ -24,13 +25,20 @@ pub spec fn Journal.is_true_of(self, wood: Woodland) -> Bool {
   }
 }
 
-pub fn Journal.look(edit self, wood: Woodland, pose: Pose, bird: Vector, seconds: F64) {
+pub fn Journal.look(
+  edit self,
+  wood: Woodland,
+  pose: Pose,
+  screen: Screen,
+  bird: Vector,
+  seconds: F64,
+) {
   claim if old @is_true_of(wood) { @is_true_of(wood) }
-  claim grows_from(old @sightings, @sightings, pose, bird, seconds)
+  claim grows_from(old @sightings, @sightings, pose, screen, bird, seconds)
 
   for animal in wood.animals {
     if @sightings.any(sighting => sighting.animal.species == animal.species) { continue }
-    glimpse = Sighting { animal, pose, bird, seconds }
+    glimpse = Sighting { animal, pose, screen, bird, seconds }
     if not glimpse.is_real(wood) {
       _ = @in_view_since.swap_remove(animal.species)
     } else if seconds - @in_view_since.get_or_insert(animal.species, seconds) >= time_to_notice {
@@ -44,6 +52,7 @@ pub spec fn grows_from(
   before: [Sighting],
   after: [Sighting],
   pose: Pose,
+  screen: Screen,
   bird: Vector,
   seconds: F64,
 ) -> Bool {
@@ -51,6 +60,7 @@ pub spec fn grows_from(
     and (every i in 0..before.size { identical(after[i], before[i]) })
     and every i in before.size..after.size {
       identical(after[i].pose, pose)
+        and identical(after[i].screen, screen)
         and identical(after[i].bird, bird)
         and identical(after[i].seconds, seconds)
     }

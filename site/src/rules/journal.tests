@@ -13,7 +13,13 @@ fn noticed(headings: [F64]) -> List<Species> {
   wood = pasture()
   var notes = Journal()
   for i, heading in headings {
-    notes.look(wood, Pose { place: spot(0.0, 0.0), heading }, spot(-9.0, 0.0), F64(i) / 4.0)
+    notes.look(
+      wood,
+      Pose { place: spot(0.0, 0.0), heading },
+      stage.desktop,
+      spot(-9.0, 0.0),
+      F64(i) / 4.0,
+    )
   }
 
   notes.sightings.map(sighting => sighting.animal.species)

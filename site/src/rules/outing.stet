@@ -109,6 +109,7 @@ pub fn Outing.advance(edit self, intent: Intent, screen: Screen, seconds: F64) {
     old @notes.sightings,
     @notes.sightings,
     gaze(old @her, @her),
+    screen,
     @guide.place(),
     @seconds,
   )
@@ -204,7 +205,7 @@ pub fn Outing.advance(edit self, intent: Intent, screen: Screen, seconds: F64) {
 
   extend_path(edit @her_path, @her.pose.place)
   extend_path(edit @bird_path, @guide.place())
-  @notes.look(@plan.wood, @her.pose, @guide.place(), @seconds)
+  @notes.look(@plan.wood, @her.pose, screen, @guide.place(), @seconds)
   if not @is_nest_found and @sees_bees_at(@plan.nest, screen) {
     @is_nest_found = true
     @her.lower_binoculars()

@@ -1,4 +1,5 @@
 // What it takes for an animal to count as seen.
+import ./camera { Screen }
 import ./optics { Optics }
 import ./sight { Circle, point_at }
 import ./vector { Pose, Vector }
@@ -9,9 +10,9 @@ import ./woodland { Woodland }
 const slice_count = 8
 const most_slices_hidden = 2
 
-// A sighting keeps its evidence: where she stood, which way she faced and through what, where the
-// bird was, and when.
-pub data Sighting { animal: Animal, pose: Pose, bird: Vector, seconds: F64 }
+// A sighting keeps its evidence: where she stood, which way she faced and through what, the size of
+// the window, where the bird was, and when.
+pub data Sighting { animal: Animal, pose: Pose, screen: Screen, bird: Vector, seconds: F64 }
 
 pub fn Sighting.place(self) -> Vector { @animal.place_at(@seconds) }
 pub fn Sighting.distance(self) -> F64 { @pose.place.distance_to(@place()) }
@@ -50,23 +51,52 @@ pub fn Sighting.is_real(self, wood: Woodland) -> Bool {
   true
 }
 
-// A small animal that's close by is below the picture through binoculars, and a giraffe is above
-// it.
+// Through binoculars, an animal that's close by may be below the picture or above it. It has to be
+// nearly level with her eyes, or else all there.
 fn Sighting.is_in_range(self) -> Bool {
   claim result == can_make_out(self)
 
   (species, distance) = (@animal.species, @distance())
   if not @pose.has_binoculars_up() { return sight.nearest_in_view <= distance <= species.range }
   sight.nearest_in_view <= distance <= species.range * Optics.binoculars.range
-    and sight.is_in_frame(distance / Optics.binoculars.power, wildlife.height_of(species) / 2.0)
+    and @is_middle_uncovered()
+    and (sight.is_in_frame(distance / Optics.binoculars.power, wildlife.height_of(species) / 2.0)
+      or @is_whole())
+}
+
+fn Sighting.is_middle_uncovered(self) -> Bool {
+  lens = @screen.camera(@pose)
+  middle = lens.pixel(@place(), height: wildlife.height_of(@animal.species) / 2.0)
+  lens.shows(@place(), middle) and middle.y <= lens.caption_limit()
+}
+
+// Whether all of the animal is in the picture.
+fn Sighting.is_whole(self) -> Bool {
+  lens = @screen.camera(@pose)
+  [@edge(0), @edge(slice_count)].all(end => {
+    lens.shows(end, lens.pixel(end))
+      and lens.shows(end, lens.pixel(end, height: wildlife.height_of(@animal.species)))
+  })
+}
+
+// A near elephant fits in the binoculars' picture, but is longer than their wedge is wide. So for
+// an animal that's all there, the wedge is never narrower than it is long.
+fn Sighting.is_in_wider_wedge(self, point: Vector) -> Bool {
+  @pose.has_binoculars_up()
+    and @screen.camera(@pose).relative(point).x.abs() <= @animal.species.reach
+    and @is_whole()
 }
 
 // The limits are written out as README.md gives them.
 spec fn can_make_out(sighting: Sighting) -> Bool {
   (species, distance) = (sighting.animal.species, sighting.distance())
   if sighting.pose.optics == :binoculars {
+    (screen, pose, level) = (sighting.screen, sighting.pose, wildlife.height_of(species) / 2.0)
+    middle = screen.camera(pose).pixel(sighting.place(), height: level)
     5.0 <= distance <= species.range * 2.0
-      and sight.is_in_frame(distance / 3.0, wildlife.height_of(species) / 2.0)
+      and camera.is_in_picture(screen, pose, sighting.place(), middle)
+      and middle.y <= max(screen.height - 150.0, screen.camera(pose).clear_area().1.y)
+      and (sight.is_in_frame(distance / 3.0, level) or sighting.is_whole())
   } else {
     5.0 <= distance <= species.range
   }
@@ -84,7 +114,8 @@ fn Sighting.shows(self, wood: Woodland, point: Vector) -> Bool {
   claim result == is_seen(point, self, wood)
 
   (eye, target) = (point_at(@pose.place), point_at(point))
-  wood.is_in_view(@pose, point)
+  (sight.is_ahead(@pose, point) or @is_in_wider_wedge(point))
+    and wood.is_visible(@pose.place, point)
     and not sight.bird_circle(@pose.place, @bird).hides(eye, target)
     and wood.animals.all(
       other => other.species == @animal.species
@@ -96,7 +127,7 @@ fn Sighting.shows(self, wood: Woodland, point: Vector) -> Bool {
 // patch.
 spec fn is_seen(point: Vector, sighting: Sighting, wood: Woodland) -> Bool {
   (eye, target) = (point_at(sighting.pose.place), point_at(point))
-  sight.is_ahead(sighting.pose, point)
+  (sight.is_ahead(sighting.pose, point) or sighting.is_in_wider_wedge(point))
     and wood.is_visible(sighting.pose.place, point)
     and not sight.bird_circle(sighting.pose.place, sighting.bird).hides(eye, target)
     and every other in wood.animals {

@@ -5,7 +5,9 @@ import ./wildlife { Species }
 import ./woodland { Kind, Obstacle }
 
 fn sees(pose: Pose, animal: Animal, wood: Woodland) -> Bool {
-  Sighting { animal, pose, bird: spot(-99.0, 0.0), seconds: 0.0 }.is_real(wood)
+  Sighting { animal, pose, screen: stage.desktop, bird: spot(-99.0, 0.0), seconds: 0.0 }.is_real(
+    wood
+  )
 }
 
 test "an animal shows only if it's ahead and at a distance where she can make it out" {
@@ -84,7 +86,14 @@ test "an animal doesn't show behind the bird, but does beside it or in front of 
     (spot(0.0, 36.0), true),
   )
   zebra = Animal { species: :zebra, home: spot(0.0, 30.0) }
-  glimpse = Sighting { animal: zebra, pose: facing_north(0.0, 0.0), bird, seconds: 0.0 }
+  glimpse = Sighting {
+    animal: zebra,
+    pose: facing_north(0.0, 0.0),
+    screen: stage.desktop,
+    bird,
+    seconds: 0.0,
+  }
+
   expect glimpse.is_real(bare_woodland(animals: [zebra])) == counts
 }
 

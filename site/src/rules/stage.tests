@@ -5,6 +5,7 @@ import ./harvest { NestSize }
 import ./outing { Chore, Outing }
 import ./quest { Quest }
 import ./river { River }
+import ./sight
 import ./vector { Pose, Vector }
 import ./walker { Intent }
 import ./wildlife { Animal, Species }
@@ -86,6 +87,11 @@ pub fn stand(edit trip: Outing, seconds: F64) {
 
 pub fn animal_in(trip: Outing, species: Species) -> Animal {
   trip.plan.wood.animals.first_where(animal => animal.species == species) else panic("it has none")
+}
+
+// Whether a place is in front of her, and not behind an obstacle.
+pub fn is_in_sight(trip: Outing, place: Vector) -> Bool {
+  sight.is_ahead(trip.her.pose, place) and trip.plan.wood.is_visible(trip.her.pose.place, place)
 }
 
 // She walks straight ahead or straight back, slowly enough to stop at this distance from a place.

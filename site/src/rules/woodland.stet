@@ -2,7 +2,7 @@
 import ./ground { Cell, Ground, cell_at, is_near_grid, reaches_into }
 import ./river { River }
 import ./sight { Circle, point_at }
-import ./vector { Pose, Vector }
+import ./vector { Vector }
 import ./wildlife { Animal }
 
 // The woodland is round, and thickets close it in.
@@ -142,9 +142,4 @@ pub fn Woodland.is_visible(self, eye: Vector, target: Vector) -> Bool {
 
   (from, to) = (point_at(eye), point_at(target))
   @circles.all(circle => not circle.hides(from, to))
-}
-
-// Whether she's looking at a place, which has to be in the middle of the picture.
-pub fn Woodland.is_in_view(self, pose: Pose, target: Vector) -> Bool {
-  sight.is_ahead(pose, target) and @is_visible(pose.place, target)
 }

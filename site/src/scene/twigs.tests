@@ -61,7 +61,14 @@ test "an animal that counts as in view shows through any twigs in front of it" {
   for animal in trip.plan.wood.animals {
     (place, species) = (animal.place_at(0.0), animal.species)
     for lens in views_past_twigs(trip, place, species.range * lenses.range, lenses) {
-      glimpse = Sighting { animal, pose: lens.pose, bird: trip.guide.place(), seconds: 0.0 }
+      glimpse = Sighting {
+        animal,
+        pose: lens.pose,
+        screen: camera.Screen { width: lens.width, height: lens.height },
+        bird: trip.guide.place(),
+        seconds: 0.0,
+      }
+
       if not glimpse.is_real(trip.plan.wood) { continue }
       depth = lens.depth_of(place)
       size = at(2.0 * species.reach, wildlife.height_of(species)) * (lens.focal / depth)
