@@ -3,6 +3,7 @@
 
 A page test has a desktop's window, which a pinch doesn't zoom, so this is the test of that.
 """
+import concurrent.futures
 import functools
 import http.server
 import json
@@ -40,7 +41,7 @@ class Phone:
             stdin=subprocess.PIPE,
             stdout=subprocess.PIPE,
         )
-        self.sent, self.unread, self.tab, self.session = 0, b"", None, {}
+        self.sent, self.unread, self.session = 0, b"", {}
 
     def send(self, method, **params):
         self.sent += 1
@@ -49,7 +50,9 @@ class Phone:
         self.browser.stdin.flush()
         while True:
             while b"\0" not in self.unread:
-                self.unread += self.browser.stdout.read1() or sys.exit("Chromium has gone.")
+                more = self.browser.stdout.read1()
+                assert more, "Chromium has gone"
+                self.unread += more
             text, self.unread = self.unread.split(b"\0", 1)
             reply = json.loads(text)
             if reply.get("id") == self.sent:
@@ -57,11 +60,8 @@ class Phone:
                 return reply["result"]
 
     def open(self, address):
-        self.session = {}
-        if self.tab:
-            self.send("Target.closeTarget", targetId=self.tab)
-        self.tab = self.send("Target.createTarget", url="about:blank")["targetId"]
-        self.session = self.send("Target.attachToTarget", targetId=self.tab, flatten=True)
+        tab = self.send("Target.createTarget", url="about:blank")["targetId"]
+        self.session = self.send("Target.attachToTarget", targetId=tab, flatten=True)
         self.send("Emulation.setDeviceMetricsOverride", width=WIDTH, height=HEIGHT, deviceScaleFactor=1, mobile=True)
         self.send("Emulation.setTouchEmulationEnabled", enabled=True, maxTouchPoints=5)
         self.send("Page.navigate", url=address)
@@ -188,27 +188,30 @@ def check_map(phone):
     assert phone.ask("document.querySelector('#map').getBoundingClientRect().width") > 2 * WIDTH, "it wasn't zoomed"
 
 
-checks = [("the map's own zoom", check_map, [])] + [
-    (f"{place}, {zoom_in.__name__}", check_walk, [zoom_in, *route])
+def run(name, check, *arguments):
+    """Returns the fault, if there is one."""
+    with tempfile.TemporaryDirectory(ignore_cleanup_errors=True) as profile:
+        phone = Phone(profile)
+        try:
+            phone.open(f"http://127.0.0.1:{server.server_port}/?woodland=15")
+            check(phone, *arguments)
+        except AssertionError as fault:
+            return f"{name}: {fault}"
+        finally:
+            phone.browser.terminate()
+            phone.browser.wait()
+
+
+checks = [("the map's own zoom", check_map)] + [
+    (f"{place}, {zoom_in.__name__}", check_walk, zoom_in, *route)
     for place, route in PLACES.items()
     for zoom_in in [by_fingers, by_browser]
 ]
 
 server = http.server.ThreadingHTTPServer(("127.0.0.1", 0), functools.partial(Handler, directory=os.environ["SITE"]))
 threading.Thread(target=server.serve_forever, daemon=True).start()
-faults = []
-with tempfile.TemporaryDirectory(ignore_cleanup_errors=True) as profile:
-    phone = Phone(profile)
-    try:
-        for name, check, arguments in checks:
-            phone.open(f"http://127.0.0.1:{server.server_port}/?woodland=15")
-            try:
-                check(phone, *arguments)
-            except AssertionError as fault:
-                faults.append(f"{name}: {fault}")
-    finally:
-        phone.browser.terminate()
-        phone.browser.wait()
+with concurrent.futures.ThreadPoolExecutor(3) as pool:
+    faults = [fault for fault in pool.map(lambda check: run(*check), checks) if fault]
 
 print("\n".join(faults) or "The walk never ran zoomed in.")
 sys.exit(1 if faults else 0)
