@@ -1,5 +1,7 @@
 # Reviews
 
+The four bugs below have since been fixed, and "Sketch the map" now asks first.
+
 ## 2027-01-08, of 9a11d74
 
 Two bugs, both seen on the page in Chromium. Neither loses anything that's saved.
