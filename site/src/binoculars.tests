@@ -45,9 +45,13 @@ test "a far-off warthog is drawn three times as long through them, and is noted 
   (speck, nothing) = look_at_warthog(edit her)
   expect nothing == ""
 
-  sizes = her.tab.bounding_boxes(css(".paper, button"))
+  // The panels aren't magnified. The caption's words change, and so does its width.
+  (panels, caption) = (css(".paper:not(footer), button"), css("footer"))
+  (sizes, before) = (her.tab.bounding_boxes(panels), her.tab.bounding_box(caption))
   her.press("b")
-  expect her.tab.bounding_boxes(css(".paper, button")) == sizes
+  after = her.tab.bounding_box(caption)
+  expect her.tab.bounding_boxes(panels) == sizes
+  expect after.y == before.y and after.height == before.height
   her.stand(1.0)
   (length, entries) = look_at_warthog(edit her)
   expect entries == "1. Warthog | At 0:06, 38 m west, through binoculars"
