@@ -1,11 +1,11 @@
 // The binoculars, in a whole outing.
-import random
-import ./camera { Screen }
 import ./growth
-import ./outing { Chore, Outing }
+import ./outing { Chore, Outing, set_down }
+import ./quest { Quest }
 import ./sighting { Sighting }
-import ./stage { desktop, following, phone, stand }
-import ./walker { Intent }
+import ./stage { bare_woodland, desktop, following, phone, spot, stand }
+import ./vector { Pose }
+import ./walker { Intent, Walker }
 import ./wildlife { Species }
 
 fn steer(edit trip: Outing, intent: Intent, seconds: Int) {
@@ -133,6 +133,24 @@ test "an entry is through binoculars just if they were up, even for an animal th
   expect entry_for(trip, :impala)?.pose.has_binoculars_up() == is_up
 }
 
+// Through binoculars a desktop's picture takes in 17 degrees to each side, and the nest is above it
+// from nearer than about 6 m.
+test "binoculars show bees from no further off, and only in their picture, and the find lowers them" {
+  (meters, heading, is_found) = each(
+    (8.4, 0.0, true),
+    (8.4, 0.25, true),
+    (8.6, 0.0, false),
+    (8.4, 0.4, false),
+    (5.5, 0.0, false),
+  )
+  plan = Quest(bare_woodland(), spot(0.0, 134.0 - meters)) else panic("it has no way")
+  var trip = Outing(plan)
+  set_down(edit trip, Walker { pose: Pose { place: plan.start, heading } })
+  trip.toggle_binoculars()
+  stand(edit trip, 1.0)
+  expect trip.is_nest_found == is_found and trip.her.pose.has_binoculars_up() == not is_found
+}
+
 test "raising them ends her turn toward the bees" {
   var trip = Outing(growth.grow(46))
   while not trip.is_nest_found { trip.advance(following(trip), desktop, 0.05) }
@@ -140,38 +158,4 @@ test "raising them ends her turn toward the bees" {
   trip.toggle_binoculars()
   stand(edit trip, 1.0)
   expect trip.her.pose.heading == heading and trip.her.pose.has_binoculars_up()
-}
-
-// She follows the bird by fits and starts for five minutes, and tries every chore.
-fn summary_of_ramble(number: Int, screen: Screen) -> Text {
-  var trip = Outing(growth.grow(number)), rng = random.new(number)
-  for _ in 0..300 {
-    whim = Intent { walk: rng.float() * 3.0 - 1.0, turn: rng.normal() }
-    is_idle = rng.chance(0.3)
-    for _ in 0..20 {
-      trip.advance(if is_idle { whim } else { following(trip) }, screen, 0.05)
-    }
-
-    if rng.chance(0.02) { trip.call_bird() }
-    trip.do(Chore.all[rng.below(3)], screen)
-  }
-
-  (place, haul) = (trip.her.pose.place, trip.haul)
-  noted = trip.notes.sightings.map(seen => "{seen.animal.species.name} {seen.seconds.to_fixed(2)}")
-  "{trip.her.meters_walked.to_fixed(2)} m to {place.x.to_fixed(2)},{place.y.to_fixed(2)}; "
-    + "{trip.perches.size} perches, {trip.guide.times_doubled_back} returns; "
-    + "{haul.in_nest} combs left, {haul.stings.size} stings; {noted.join(", ")}"
-}
-
-// These answers were recorded before she had binoculars.
-test "an outing on which she never raises them goes exactly as it used to" {
-  expect summary_of_ramble(7, phone)
-    == "502.48 m to 39.10,157.70; 28 perches, 2 returns; 4 combs left, 3 stings; sable 35.70, "
-      + "warthog 62.85, baboon 75.15, zebra 103.85, giraffe 104.85, impala 128.75, elephant 132.35"
-  expect summary_of_ramble(20, desktop)
-    == "496.34 m to 38.82,160.24; 24 perches, 2 returns; 4 combs left, 3 stings; warthog 9.15, "
-      + "kudu 39.70, hornbill 46.65, sable 101.30, baboon 121.80, elephant 131.20, giraffe 289.35"
-  expect summary_of_ramble(4242, desktop)
-    == "507.04 m to 42.80,114.90; 33 perches, 5 returns; 2 combs left, 3 stings; zebra 34.00, "
-      + "badger 55.45, hornbill 66.55, kudu 83.10, warthog 109.10"
 }

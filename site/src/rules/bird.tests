@@ -1,7 +1,8 @@
 import random
 import ./growth
 import ./outing { Outing }
-import ./stage { bare_woodland, facing_north, following, phone, quest_north, spot }
+import ./stage { bare_woodland, facing_north, follow_to_nest, following, phone, quest_north, spot }
+import ./walker { Intent }
 import ./woodland { Obstacle }
 import ./sight
 import ./ground
@@ -153,4 +154,48 @@ test "wherever she calls from, it perches in her sight, and is back on the branc
     guide.check_on(plan, Pose { place: further, heading: 0.0 }, phone, 0.1)
     expect guide.pick.perch == branch
   }
+}
+
+test "the bird's hops near the nest are less than half as long as those far from it" {
+  var trip = Outing(growth.grow(each(1..=30)))
+  var near = List<F64>(), far = List<F64>()
+  while not trip.is_nest_found and trip.seconds < 300.0 {
+    before = trip.guide.pick.perch.place
+    trip.advance(following(trip), phone, 0.05)
+    hop = before.distance_to(trip.guide.pick.perch.place)
+    remaining = before.distance_to(trip.plan.nest.tree)
+    if hop > 0.0 and remaining < 25.0 { near.push(hop) }
+    if hop > 0.0 and remaining > 100.0 { far.push(hop) }
+  }
+
+  expect near.sum() / F64(near.size) < far.sum() / F64(far.size) / 2.0
+}
+
+test "the bird flies to each perch that it picks within six seconds, and never jumps" {
+  number = each(1..=10)
+  var trip = Outing(growth.grow(number)), rng = random.new(number), picked_at = 0.0
+  var picked: List<Vector> = [trip.guide.place()]
+  while not trip.guide.is_at_nest(trip.plan) and trip.seconds < 300.0 {
+    before = trip.guide
+    if rng.chance(0.005) { trip.call_bird() }
+    trip.advance(following(trip), phone, 0.05)
+    if trip.guide.pick != before.pick {
+      picked.push(trip.guide.pick.perch.place)
+      picked_at = trip.seconds
+    }
+
+    expect trip.guide.is_perched() or trip.seconds - picked_at < 6.0
+    expect trip.guide.place().distance_to(before.place()) < 0.5
+    expect trip.guide.height().is_near(before.height(), 0.4)
+  }
+
+  expect trip.guide.is_at_nest(trip.plan) and trip.perches == picked
+}
+
+test "once she has found the nest, the bird stays by it in silence while she explores" {
+  var trip = Outing(growth.grow(each(1..=10)))
+  follow_to_nest(edit trip)
+  for _ in 0..100 { trip.advance(following(trip), phone, 0.05) }
+  for _ in 0..600 { trip.advance(Intent { walk: -1.0 }, phone, 0.05) }
+  expect trip.guide.is_at_nest(trip.plan) and not trip.is_bird_calling()
 }

@@ -1,7 +1,7 @@
 // The wax, and what the bird does about it, in a whole outing.
 import random
 import ./ground
-import ./outing { Chore, Outing }
+import ./outing { Chore, Outing, move_her }
 import ./sight
 import ./stage { desktop, lure, stand, walk_until, with_two_combs }
 import ./vector { Vector }
@@ -81,6 +81,33 @@ test "fed far from the branch, it waits near her without doubling back until she
   walk_until(edit trip, tree, 8.0)
   stand(edit trip, 3.0)
   expect trip.guide.is_at_nest(trip.plan) and trip.guide.times_doubled_back == returns
+}
+
+// The wax is 4.8 m from the tree's middle, so from 8.5 m the other way it's behind the trunk.
+test "the bird doesn't come down while she's too far from the wax, or has the tree in between" {
+  (meters, does_come) = each((8.9, true), (9.1, false), (-8.5, false))
+  var trip = with_two_combs()
+  trip.do(:leave_wax, desktop)
+  (wax, tree) = (trip.her.pose.place, trip.plan.nest.tree)
+  place = wax.toward(tree, -meters / wax.distance_to(tree))
+  expect trip.plan.length_from(place) is not none
+  move_her(edit trip, place)
+  stand(edit trip, 10.0)
+  expect trip.haul.meals.size == if does_come { 1 } else { 0 }
+}
+
+test "a bird that came down while she was under the branch finishes its meal when she steps off" {
+  var trip = with_two_combs()
+  (tree, branch) = (trip.plan.nest.tree, trip.plan.nest.perch.place)
+  for place in [tree.toward(branch, 2.8), branch, tree.toward(branch, 1.3)] {
+    move_her(edit trip, place)
+    trip.do(:leave_wax, desktop)
+    stand(edit trip, 2.0)
+  }
+
+  expect trip.guide.errand == :feeding and trip.guide.pick.seen_from == branch
+  stand(edit trip, 4.0)
+  expect trip.haul.meals.size == 1 and trip.guide.is_at_nest(trip.plan)
 }
 
 test "however she blunders about, the bird keeps in her sight and never doubles back" {

@@ -1,6 +1,8 @@
-import ./outing { Chore, Outing }
+import ./growth
+import ./outing { Chore, Outing, set_down }
 import ./stage { at_the_find, at_the_nest, desktop, expect_nothing_to_do, stand, walk_until }
-import ./walker { Intent }
+import ./vector { Pose }
+import ./walker { Intent, Walker }
 
 // Does each chore at its second, and says when each comb and each sting came.
 fn play(edit trip: Outing, script: [(F64, Chore)], seconds: F64, rate: F64 = 100.0) -> Text {
@@ -26,6 +28,16 @@ fn tally(haul: Harvest) -> Text {
 test "at the find she's too far off to do anything" {
   trip = at_the_find()
   expect 8.0 < trip.her.pose.place.distance_to(trip.plan.nest.tree) < 8.5
+  expect_nothing_to_do(trip)
+}
+
+test "she can't work at another nest, before or after she has found the bird's" {
+  var trip = each(Outing(growth.grow(4242)), at_the_find())
+  other = trip.plan.wood.nests[each(1, 2)]
+  place = other.tree.toward(other.perch.place, 4.8 / other.tree.distance_to(other.perch.place))
+  set_down(edit trip, Walker { pose: Pose { place, heading: (other.tree - place).bearing() } })
+  stand(edit trip, 1.0)
+  expect trip.sees_bees_at(other, desktop)
   expect_nothing_to_do(trip)
 }
 

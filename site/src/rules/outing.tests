@@ -1,7 +1,18 @@
 import random
 import ./growth
 import ./stage { bare_woodland, desktop, follow_to_nest, following, phone, quest_north, spot }
-import ./wildlife
+
+// Puts her somewhere that she didn't walk to. Only this file can write an outing's fields, so other
+// tests import this from ./outing.
+pub fn set_down(edit trip: Outing, take her: Walker) {
+  trip.her_path.push(her.pose.place)
+  trip.her = her
+}
+
+// The same, but she keeps her heading and all else.
+pub fn move_her(edit trip: Outing, place: Vector) {
+  set_down(edit trip, Walker { ..trip.her, pose: Pose { ..trip.her.pose, place } })
+}
 
 test "someone who just follows the bird finds the nest, with the bird beside it" {
   var trip = Outing(growth.grow(each(1..=60)))
@@ -24,21 +35,6 @@ test "the bird brings her to the same nest however she has wandered" {
 
   follow_to_nest(edit trip)
   expect trip.is_nest_found and trip.her_path.any(place => place.distance_to(tree) < 10.0)
-}
-
-test "the bird's hops near the nest are less than half as long as those far from it" {
-  var trip = Outing(growth.grow(each(1..=30)))
-  var near = List<F64>(), far = List<F64>()
-  while not trip.is_nest_found and trip.seconds < 300.0 {
-    before = trip.guide.pick.perch.place
-    trip.advance(following(trip), phone, 0.05)
-    hop = before.distance_to(trip.guide.pick.perch.place)
-    remaining = before.distance_to(trip.plan.nest.tree)
-    if hop > 0.0 and remaining < 25.0 { near.push(hop) }
-    if hop > 0.0 and remaining > 100.0 { far.push(hop) }
-  }
-
-  expect near.sum() / F64(near.size) < far.sum() / F64(far.size) / 2.0
 }
 
 // She walks all the time, and steers straight at the bird.
@@ -67,8 +63,8 @@ fn dropped_near_nest(plan: Quest, edit rng: random.Rng) -> (Outing, Screen) {
   var trip = Outing(plan)
   place = plan.nest.tree + vector.along(2.0 + 2.3 * rng.float()) * (4.3 + 5.0 * rng.float())
   heading = (plan.nest.tree - place).bearing() + 3.2 * (rng.float() - 0.5)
-  trip.her = Walker { pose: Pose { place, heading }, speed: 2.8, spin: 3.0 * rng.float() - 1.5 }
-  trip.her_path.push(place)
+  spin = 3.0 * rng.float() - 1.5
+  set_down(edit trip, Walker { pose: Pose { place, heading }, speed: 2.8, spin })
   (trip, Screen { width: 320.0 + 2240.0 * rng.float(), height: 320.0 + 700.0 * rng.float() })
 }
 
@@ -114,24 +110,6 @@ test "bees that are behind a trunk aren't found" {
   expect trip.is_nest_found == is_found
 }
 
-// Through binoculars a desktop's picture takes in 17 degrees to each side, and the nest is above it
-// from nearer than about 6 m.
-test "binoculars show bees from no further off, and only in their picture, and the find lowers them" {
-  (meters, heading, is_found) = each(
-    (8.4, 0.0, true),
-    (8.4, 0.25, true),
-    (8.6, 0.0, false),
-    (8.4, 0.4, false),
-    (5.5, 0.0, false),
-  )
-  plan = Quest(bare_woodland(), spot(0.0, 134.0 - meters)) else panic("it has no way")
-  var trip = Outing(plan)
-  trip.toggle_binoculars()
-  trip.her.pose.heading = heading
-  stage.stand(edit trip, 1.0)
-  expect trip.is_nest_found == is_found and trip.her.pose.has_binoculars_up() == not is_found
-}
-
 test "other bees don't end the search" {
   other = Nest { tree: spot(0.0, 7.0), perch: woodland.Perch { place: spot(4.0, 7.0) } }
   var trip = Outing(quest_north(bare_woodland(other_nests: [other])))
@@ -153,14 +131,6 @@ test "each path runs without a gap from where its owner began to where they are"
   for i in 1..path.size { expect path[i - 1].distance_to(path[i]) < 1.5 }
 }
 
-test "once she has found the nest, the bird stays by it in silence while she explores" {
-  var trip = Outing(growth.grow(each(1..=10)))
-  follow_to_nest(edit trip)
-  for _ in 0..100 { trip.advance(following(trip), phone, 0.05) }
-  for _ in 0..600 { trip.advance(Intent { walk: -1.0 }, phone, 0.05) }
-  expect trip.guide.is_at_nest(trip.plan) and not trip.is_bird_calling()
-}
-
 // Water is judged at the middle of each cell, so she may get her feet wet at the very edge.
 test "she's led over the river at a ford, and is never a meter into the water" {
   var trip = Outing(growth.grow(each(1..=30)))
@@ -176,103 +146,36 @@ test "she's led over the river at a ford, and is never a meter into the water" {
   }
 }
 
-test "the bird flies to each perch that it picks within six seconds, and never jumps" {
-  number = each(1..=10)
-  var trip = Outing(growth.grow(number)), rng = random.new(number), picked_at = 0.0
-  var picked: List<Vector> = [trip.guide.place()]
-  while not trip.guide.is_at_nest(trip.plan) and trip.seconds < 300.0 {
-    before = trip.guide
-    if rng.chance(0.005) { trip.call_bird() }
-    trip.advance(following(trip), phone, 0.05)
-    if trip.guide.pick != before.pick {
-      picked.push(trip.guide.pick.perch.place)
-      picked_at = trip.seconds
+// She follows the bird by fits and starts for five minutes, and tries every chore.
+fn summary_of_ramble(number: Int, screen: Screen) -> Text {
+  var trip = Outing(growth.grow(number)), rng = random.new(number)
+  for _ in 0..300 {
+    whim = Intent { walk: rng.float() * 3.0 - 1.0, turn: rng.normal() }
+    is_idle = rng.chance(0.3)
+    for _ in 0..20 {
+      trip.advance(if is_idle { whim } else { following(trip) }, screen, 0.05)
     }
 
-    expect trip.guide.is_perched() or trip.seconds - picked_at < 6.0
-    expect trip.guide.place().distance_to(before.place()) < 0.5
-    expect trip.guide.height().is_near(before.height(), 0.4)
+    if rng.chance(0.02) { trip.call_bird() }
+    trip.do(Chore.all[rng.below(3)], screen)
   }
 
-  expect trip.guide.is_at_nest(trip.plan) and trip.perches == picked
+  (place, haul) = (trip.her.pose.place, trip.haul)
+  noted = trip.notes.sightings.map(seen => "{seen.animal.species.name} {seen.seconds.to_fixed(2)}")
+  "{trip.her.meters_walked.to_fixed(2)} m to {place.x.to_fixed(2)},{place.y.to_fixed(2)}; "
+    + "{trip.perches.size} perches, {trip.guide.times_doubled_back} returns; "
+    + "{haul.in_nest} combs left, {haul.stings.size} stings; {noted.join(", ")}"
 }
 
-test "she can't work at another nest, before or after she has found the bird's" {
-  var trip = each(Outing(growth.grow(4242)), stage.at_the_find())
-  other = trip.plan.wood.nests[each(1, 2)]
-  place = other.tree.toward(other.perch.place, 4.8 / other.tree.distance_to(other.perch.place))
-  trip.her = Walker { pose: Pose { place, heading: (other.tree - place).bearing() } }
-  trip.her_path.push(place)
-  stage.stand(edit trip, 1.0)
-  expect trip.sees_bees_at(other, desktop)
-  stage.expect_nothing_to_do(trip)
-}
-
-// The wax is 4.8 m from the tree's middle, so from 8.5 m the other way it's behind the trunk.
-test "the bird doesn't come down while she's too far from the wax, or has the tree in between" {
-  (meters, does_come) = each((8.9, true), (9.1, false), (-8.5, false))
-  var trip = stage.with_two_combs()
-  trip.do(:leave_wax, desktop)
-  (wax, tree) = (trip.her.pose.place, trip.plan.nest.tree)
-  place = wax.toward(tree, -meters / wax.distance_to(tree))
-  expect trip.plan.length_from(place) is not none
-  trip.her.pose.place = place
-  trip.her_path.push(place)
-  stage.stand(edit trip, 10.0)
-  expect trip.haul.meals.size == if does_come { 1 } else { 0 }
-}
-
-test "a bird that came down while she was under the branch finishes its meal when she steps off" {
-  var trip = stage.with_two_combs()
-  (tree, branch) = (trip.plan.nest.tree, trip.plan.nest.perch.place)
-  for place in [tree.toward(branch, 2.8), branch, tree.toward(branch, 1.3)] {
-    trip.her.pose.place = place
-    trip.her_path.push(place)
-    trip.do(:leave_wax, desktop)
-    stage.stand(edit trip, 2.0)
-  }
-
-  expect trip.guide.errand == :feeding and trip.guide.pick.seen_from == branch
-  stage.stand(edit trip, 4.0)
-  expect trip.haul.meals.size == 1 and trip.guide.is_at_nest(trip.plan)
-}
-
-// Each animal is faced from 5 to 20 meters, in windows of many shapes, while it stands still. The
-// caption is allowed the bottom 150 pixels.
-test "through binoculars, what's wholly in the picture is noted, and nothing whose middle is hidden" {
-  set_time_limit(3m)
-  species = each(wildlife.Species.all)
-  animal = wildlife.Animal { species, home: spot(0.0, -8.0), bearing: 0.2 }
-  (place, height) = (animal.place_at(0.0), wildlife.height_of(species))
-  start = Outing(quest_north(bare_woodland(animals: [animal])))
-  var rng = random.new(Int(species)), wholes = 0
-  for _ in 0..400 {
-    screen = Screen { width: 320.0 + 1600.0 * rng.float(), height: 320.0 + 900.0 * rng.float() }
-    stand_at = place + Vector { y: 5.0 + 15.0 * rng.float() }
-    pose = Pose { place: stand_at, heading: 0.08 * (rng.float() - 0.5), optics: :binoculars }
-    var trip = copy start
-    trip.her = Walker { pose }
-    trip.her_path.push(stand_at)
-    for _ in 0..14 { trip.advance(Intent {}, screen, 0.05) }
-
-    lens = screen.camera(pose)
-    middle = lens.pixel(place, height: height / 2.0)
-    half = Vector { x: species.reach, y: height / 2.0 } * (lens.focal / lens.depth_of(place))
-    corners = [
-      half,
-      half * -1.0,
-      Vector { x: half.x, y: -half.y },
-      Vector { x: -half.x, y: half.y },
-    ]
-    is_clear =
-      lens.shows(place, middle) and middle.y <= max(screen.height - 150.0, lens.clear_area().1.y)
-    if not is_clear {
-      expect trip.notes.sightings.is_empty()
-    } else if corners.all(corner => lens.shows(place, middle + corner)) {
-      expect trip.notes.sightings.size == 1
-      wholes += 1
-    }
-  }
-
-  expect wholes >= 40
+// These answers were recorded before she had binoculars.
+test "three long outings without binoculars go exactly as they were recorded" {
+  expect summary_of_ramble(7, phone)
+    == "502.48 m to 39.10,157.70; 28 perches, 2 returns; 4 combs left, 3 stings; sable 35.70, "
+      + "warthog 62.85, baboon 75.15, zebra 103.85, giraffe 104.85, impala 128.75, elephant 132.35"
+  expect summary_of_ramble(20, desktop)
+    == "496.34 m to 38.82,160.24; 24 perches, 2 returns; 4 combs left, 3 stings; warthog 9.15, "
+      + "kudu 39.70, hornbill 46.65, sable 101.30, baboon 121.80, elephant 131.20, giraffe 289.35"
+  expect summary_of_ramble(4242, desktop)
+    == "507.04 m to 42.80,114.90; 33 perches, 5 returns; 2 combs left, 3 stings; zebra 34.00, "
+      + "badger 55.45, hornbill 66.55, kudu 83.10, warthog 109.10"
 }

@@ -1,6 +1,8 @@
+import random
 import ./growth
-import ./outing { Outing }
-import ./stage { bare_woodland, facing_north, follow_to_nest, spot }
+import ./outing { Outing, set_down }
+import ./stage { bare_woodland, facing_north, follow_to_nest, quest_north, spot }
+import ./walker { Intent, Walker }
 import ./wildlife { Species }
 import ./woodland { Kind, Obstacle }
 
@@ -59,6 +61,45 @@ test "through binoculars, an animal doesn't count if it's off to the side, or to
     (Species.badger, 0.0, 8.0, false),
   )
   expect sees_through_binoculars(species, east, north) == counts
+}
+
+// Each animal is faced from 5 to 20 meters, in windows of many shapes, while it stands still. The
+// caption is allowed the bottom 150 pixels.
+test "through binoculars, what's wholly in the picture is noted, and nothing whose middle is hidden" {
+  set_time_limit(3m)
+  species = each(Species.all)
+  animal = Animal { species, home: spot(0.0, -8.0), bearing: 0.2 }
+  (place, height) = (animal.place_at(0.0), wildlife.height_of(species))
+  start = Outing(quest_north(bare_woodland(animals: [animal])))
+  var rng = random.new(Int(species)), wholes = 0
+  for _ in 0..400 {
+    screen = Screen { width: 320.0 + 1600.0 * rng.float(), height: 320.0 + 900.0 * rng.float() }
+    stand_at = place + Vector { y: 5.0 + 15.0 * rng.float() }
+    pose = Pose { place: stand_at, heading: 0.08 * (rng.float() - 0.5), optics: :binoculars }
+    var trip = copy start
+    set_down(edit trip, Walker { pose })
+    for _ in 0..14 { trip.advance(Intent {}, screen, 0.05) }
+
+    lens = screen.camera(pose)
+    middle = lens.pixel(place, height: height / 2.0)
+    half = Vector { x: species.reach, y: height / 2.0 } * (lens.focal / lens.depth_of(place))
+    corners = [
+      half,
+      half * -1.0,
+      Vector { x: half.x, y: -half.y },
+      Vector { x: -half.x, y: half.y },
+    ]
+    is_clear =
+      lens.shows(place, middle) and middle.y <= max(screen.height - 150.0, lens.clear_area().1.y)
+    if not is_clear {
+      expect trip.notes.sightings.is_empty()
+    } else if corners.all(corner => lens.shows(place, middle + corner)) {
+      expect trip.notes.sightings.size == 1
+      wholes += 1
+    }
+  }
+
+  expect wholes >= 40
 }
 
 test "binoculars don't see through a thicket" {
