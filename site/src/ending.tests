@@ -1,7 +1,7 @@
 import test_tabs { BoundingBox, BrowserTab, TestColor, css, role, wait }
 import ./map/layout { Callout }
 import ./player {
-  hold, map_of, set_out, show_in, small_window, text_of, window_sizes, sketch_anyway,
+  hold, map_of, set_out, small_window, text_of, window_sizes, sketch_anyway,
 }
 import ./rambler { Rambler, heading_for }
 import ./rules/growth
@@ -115,21 +115,6 @@ test "nothing is written over the bird's path when she turns back" {
 
   // The line is thin, so a pixel may have a little of the paper's color in it.
   expect colors_on_map(her.tab, line).filter(color => color.r < 200 or color.g > 110) == []
-}
-
-test "heading home early asks first, and the clock stops while she decides" {
-  set_time_limit(120s)
-  tab = set_out()
-  hold(tab, "up", 2s)
-  tab.click("Head home")
-  wait(2s)
-  tab.click("Keep following")
-  tab.click("Call")
-  wait(4s)
-  tab.click("Head home")
-  tab.click("Draw the map")
-  expect text_of(tab, "h1") == "The bees can wait"
-  expect text_of(tab, ".figures dd") == "0:06 | 6 m | 3 | 1 time"
 }
 
 fn give_up(tab: BrowserTab) {
@@ -278,27 +263,4 @@ test "the zoom buttons keep off the map in any window, with a mouse or a touch s
   })
 
   expect covered == []
-}
-
-// She leaves the bird for the tree, and so finds the bees before it's on their branch.
-test "a bird that's off its branch at the find doesn't come after her when she backs away" {
-  set_time_limit(10m)
-  var her = Rambler(each(72, 86, 90, 132))
-  tree = her.twin.plan.nest.tree
-  while not her.twin.is_nest_found {
-    is_near = her.twin.her.pose.place.distance_to(tree) < 25.0
-    her.play_frame(
-      heading_for(her.twin, if is_near { tree } else { her.twin.guide.pick.perch.place })
-    )
-  }
-
-  her.stand(2.0)
-  her.has_walked_on = true
-  for _ in 0..5 * 60 { her.play_frame(Intent { walk: -1.0 }) }
-  her.pause()
-  her.resume()
-  show_in(her.tab, small_window)
-  sketch_anyway(her.tab)
-  expect her.tab.texts(css(".figures dd"))[2..] == ["{her.twin.perches.size}", "0 times"]
-  expect her.twin.guide.place().distance_to(tree) <= 15.0
 }

@@ -1,6 +1,6 @@
-// Ending the outing after the find, and the question that may come first.
+// Ending the outing, and the question that may come first.
 import test_tabs { BrowserTab, css, role, wait }
-import ./player { set_out, show_in, sketch_anyway, small_window, text_of, window_sizes }
+import ./player { hold, set_out, show_in, sketch_anyway, small_window, text_of, window_sizes }
 import ./rambler { Rambler, ramble_in }
 import ./rules/stage { phone }
 
@@ -24,6 +24,21 @@ fn tap_at(tab: BrowserTab, x: F64, y: F64) {
   tab.finger_down(layer, x - corner.x, y - corner.y)
   tab.finger_up()
   wait(600ms)
+}
+
+test "heading home early asks first, and the clock stops while she decides" {
+  set_time_limit(120s)
+  tab = set_out()
+  hold(tab, "up", 2s)
+  tab.click("Head home")
+  wait(2s)
+  tab.click("Keep following")
+  tab.click("Call")
+  wait(4s)
+  tab.click("Head home")
+  tab.click("Draw the map")
+  expect text_of(tab, "h1") == "The bees can wait"
+  expect text_of(tab, ".figures dd") == "0:06 | 6 m | 3 | 1 time"
 }
 
 test "at the find, neither Space twice nor two taps on one spot ends the outing" {

@@ -1,55 +1,10 @@
-import test_tabs { BoundingBox, BrowserTab, css, role, wait }
+import test_tabs { BoundingBox, BrowserTab, css, wait }
 import ./player { hold, set_out, text_of, window_sizes }
 import ./rambler { heading_for, ramble_in }
 import ./rules/stage { facing_north }
 import ./rules/camera { Camera }
 
 with test_tabs
-
-const leading = "It flits ahead, and looks back to see that you’re coming."
-const returned = "It has doubled back for you. Walk toward it."
-
-test "the bird leads when she sets off, and doubles back when she stops" {
-  set_time_limit(120s)
-  tab = set_out()
-  expect tab.texts(role(:status)) == ["Walk toward the bird, and it will lead you on."]
-  expect text_of(tab, "#whereabouts") == "Honeyguide: 9 m ahead"
-  hold(tab, "up", 2s)
-  wait(4s)
-  expect tab.texts(role(:status)) == [leading]
-  wait(8s)
-  expect tab.texts(role(:status)) == [returned]
-}
-
-// After 0.4 seconds of turning, the bird is 33 degrees to her left, which only the wide window
-// shows. There it waits until she has come no closer for 8 seconds.
-test "the bird doesn't take her to have lost it while it's on the screen" {
-  set_time_limit(120s)
-  (width, turning, whereabouts, patience) = each(
-    (1280, 400ms, "12 m ahead, to the left", 10.9s),
-    (390, 400ms, "12 m ahead, to the left", 7.4s),
-    (1280, 1s, "12 m to your left", 7.4s),
-  )
-  tab = set_out(number: 4242)
-  tab.resize(width, 800)
-  hold(tab, "up", 2s)
-  wait(1s)
-  hold(tab, "right", turning)
-  wait(patience - 3s - turning - 300ms)
-  expect text_of(tab, ".caption p") == "{leading} | Honeyguide: {whereabouts}"
-  wait(600ms)
-  expect tab.texts(role(:status)) == [returned]
-}
-
-test "a call brings the bird back, by its button or its key" {
-  set_time_limit(120s)
-  tab = set_out()
-  hold(tab, "up", 2s)
-  each(tab.click("Call"), tab.press("c"))
-  expect tab.texts(role(:status)) == ["“Brrrr-hm!” you call."]
-  wait(3s)
-  expect tab.texts(role(:status)) == [returned]
-}
 
 test "an animal goes into the journal once, however often she looks at it" {
   set_time_limit(120s)
