@@ -41,7 +41,7 @@ test "a far-off warthog is drawn three times as long through them, and is noted 
   var her = Rambler(20)
   her.play_frame(Intent { turn: -1.0 })
   her.stand(5.0)
-  her.walk_on_in(desktop)
+  her.resize_window(desktop)
   (speck, nothing) = look_at_warthog(edit her)
   expect nothing == ""
 
@@ -72,7 +72,7 @@ test "a giraffe that's noted from 73 m is there to be seen on the canvas" {
   her.stand(0.6)
   her.press("b")
   her.stand(1.0)
-  her.walk_on_in(desktop)
+  her.resize_window(desktop)
   her.pause()
   wait(200ms)
   expect her.tab.has_text(css(".sightings"), "Giraffe")
@@ -104,7 +104,7 @@ fn watch_badger(meters: F64, screen: Screen) -> Rambler {
     her.play_frame(Intent { turn: 1.0 })
   }
 
-  her.walk_on_in(screen)
+  her.resize_window(screen)
   for _ in 0..20 {
     turn = her.twin.her.pose.turn_to(badger.place_at(her.twin.seconds))
     her.play_frame(Intent { turn: if turn.abs() > 0.08 { turn.sign() } else { 0.0 } })
@@ -143,7 +143,7 @@ test "the rim is painted just where the rules take it to be" {
   screen = each(desktop, stage.phone)
   var her = Rambler(15)
   her.press("b")
-  her.walk_on_in(screen)
+  her.resize_window(screen)
   her.stand(0.2)
   lens = screen.camera(her.twin.her.pose)
   middle = Vector { x: screen.width, y: screen.height } / 2.0

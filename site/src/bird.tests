@@ -64,7 +64,6 @@ test "a bird that's off its branch at the find doesn't come after her when she b
   }
 
   her.stand(2.0)
-  her.has_walked_on = true
   for _ in 0..5 * 60 { her.play_frame(Intent { walk: -1.0 }) }
   her.pause()
   her.resume()

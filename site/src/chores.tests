@@ -1,8 +1,8 @@
 // The harvest as it's played on the page, by its keys, its buttons and its caption.
 import test_tabs { BoundingBox, BrowserTab, TestColor, css, role, wait }
 import ./map/layout
-import ./player { hold, map_of, set_out, sketch_anyway, small_window, text_of, window_sizes }
-import ./rambler { Rambler, ramble_in }
+import ./player { hold, map_of, sketch_anyway, small_window, text_of, window_sizes }
+import ./rambler { Rambler }
 import ./rules/camera { Camera }
 import ./rules/outing { Outing }
 import ./rules/vector { Vector }
@@ -190,7 +190,7 @@ fn nest_box(lens: Camera, tree: Vector) -> BoundingBox {
 
 test "in any window, the buttons and a long caption keep off the nest, the view and each other" {
   set_time_limit(5m)
-  var her = ramble_in(set_out(number: 4242, has_touch: each(false, true)), 4242)
+  var her = Rambler(4242, has_touch: each(false, true))
   her.reach_nest()
   for (key, pause) in [("e", 0.2), ("e", 0.2), ("f", 0.0), ("e", 7.0), ("e", 1.2)] {
     her.press(key)
@@ -243,12 +243,6 @@ fn let_go(tab: BrowserTab, presser: Presser) {
   }
 }
 
-// The twin takes the down arrow for as long as Back should be working.
-fn back_up(edit her: Rambler, frames: Int) {
-  wait(200ms * frames)
-  for _ in 0..4 * frames { her.twin.advance(Intent { walk: -1.0 }, her.screen, 0.05) }
-}
-
 fn expect_in_step(edit her: Rambler) {
   her.stand(1.0)
   expect text_of(her.tab, "#walked") == words.meters(her.twin.her.meters_walked)
@@ -265,11 +259,11 @@ test "however Back is held it's the down arrow, and letting go as the comb goes 
   }
 
   tab = her.tab
-  her.walk_on_in(small_window)
+  her.resize_window(small_window)
   expect enabled_buttons(tab) == ""
   her.press("b")
   press_back(tab, presser)
-  back_up(edit her, 19)
+  her.pass_frames(19, Intent { walk: -1.0 })
   if presser == :mouse { tab.point_at(css(".scenery"), 320.0, 250.0) }
   let_go(tab, presser)
   expect_in_step(edit her)
@@ -278,7 +272,7 @@ test "however Back is held it's the down arrow, and letting go as the comb goes 
   // This press is short enough to count as a tap.
   expect tab.has_text(role(:alert), "It’s eating.")
   press_back(tab, presser)
-  back_up(edit her, 1)
+  her.pass_frames(1, Intent { walk: -1.0 })
   expect enabled_buttons(tab) == "Leave"
   let_go(tab, presser)
   expect_in_step(edit her)

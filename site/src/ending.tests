@@ -1,13 +1,8 @@
 import test_tabs { BoundingBox, BrowserTab, TestColor, css, role, wait }
 import ./map/layout { Callout }
-import ./player {
-  hold, map_of, set_out, small_window, text_of, window_sizes, sketch_anyway,
-}
-import ./rambler { Rambler, heading_for }
-import ./rules/growth
-import ./rules/outing { Outing }
+import ./player { hold, map_of, set_out, text_of, window_sizes, sketch_anyway }
+import ./rambler { Rambler, heading_for, ramble_in }
 import ./rules/vector { Vector }
-import ./rules/walker { Intent }
 import ./scene/area { Area }
 
 with test_tabs
@@ -16,29 +11,20 @@ const her_ink = TestColor { r: 0x24, g: 0x47, b: 0x6b, a: 255 }
 const bird_ink = TestColor { r: 0xd2, g: 0x49, b: 0x1b, a: 255 }
 const pencil_ink = TestColor { r: 0x3d, g: 0x2c, b: 0x22, a: 255 }
 
-// Steers after the bird with the mouse. The same moves are made in an outing that has no page,
-// which tells the test where the bird is, and afterward what the page should show.
-fn play_through(tab: BrowserTab) -> Outing {
-  var twin = Outing(growth.grow(15))
-  for _ in 0..4 { twin.advance(Intent {}, small_window, 0.05) }
-  tab.point_at(css(".scenery"), 320.0, 200.0)
-  tab.pointer_down()
-  while not twin.is_nest_found and twin.seconds < 200.0 {
-    pixels =
-      (twin.her.pose.turn_to(twin.guide.pick.perch.place) * 210.0).round().clamp(-170.0, 170.0)
-    tab.point_at(css(".scenery"), 320.0 + pixels, 200.0)
-    wait(1s)
-    for _ in 0..20 {
-      intent = Intent { walk: 1.0, turn: pixels / 320.0 }
-      twin.advance(if twin.is_nest_found { Intent {} } else { intent }, small_window, 0.05)
-    }
+// Steers after the bird with the mouse, until she finds the bees.
+fn follow_by_mouse(edit her: Rambler) {
+  her.tab.point_at(css(".scenery"), 320.0, 200.0)
+  her.tab.pointer_down()
+  while not her.twin.is_nest_found and her.twin.seconds < 200.0 {
+    turn = her.twin.her.pose.turn_to(her.twin.guide.pick.perch.place)
+    pixels = (turn * 210.0).round().clamp(-170.0, 170.0)
+    her.tab.point_at(css(".scenery"), 320.0 + pixels, 200.0)
+    her.pass_frames(5, her.pointing(pixels))
   }
 
   // She has stopped at the sight of the bees, though the button is still down.
-  wait(1s)
-  for _ in 0..20 { twin.advance(Intent {}, small_window, 0.05) }
-  tab.pointer_up()
-  twin
+  her.stand(1.0)
+  her.tab.pointer_up()
 }
 
 // How many of these points on the map's sheet have this color.
@@ -48,8 +34,9 @@ fn count_inked(tab: BrowserTab, points: [Vector], ink: TestColor) -> Int {
 
 test "a whole outing ends at the bees, with a true map, journal and figures" {
   set_time_limit(10m)
-  tab = set_out()
-  twin = play_through(tab)
+  var her = ramble_in(set_out(number: 15), 15)
+  follow_by_mouse(edit her)
+  (tab, twin) = (her.tab, her.twin)
   expect tab.has_text(role(:alert), "You found the bees!") and tab.is_disabled("Call")
   sketch_anyway(tab)
 

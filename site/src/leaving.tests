@@ -1,7 +1,7 @@
 // Ending the outing, and the question that may come first.
 import test_tabs { BrowserTab, css, role, wait }
 import ./player { hold, set_out, show_in, sketch_anyway, small_window, text_of, window_sizes }
-import ./rambler { Rambler, ramble_in }
+import ./rambler { Rambler }
 import ./rules/stage { phone }
 
 with test_tabs
@@ -43,9 +43,9 @@ test "heading home early asks first, and the clock stops while she decides" {
 
 test "at the find, neither Space twice nor two taps on one spot ends the outing" {
   set_time_limit(5m)
-  var her = ramble_in(set_out(number: 77, has_touch: true), 77)
+  var her = Rambler(77, has_touch: true)
   her.find_bees()
-  her.walk_on_in(phone)
+  her.resize_window(phone)
   tab = her.tab
   for _ in 0..2 {
     tab.press("space")
@@ -107,7 +107,7 @@ fn unsafe_windows(tab: BrowserTab) -> List<(Int, Int)> {
 
 test "no repeated press answers either question, by either button, in any window" {
   set_time_limit(10m)
-  var her = ramble_in(set_out(number: 77, has_touch: each(false, true)), 77)
+  var her = Rambler(77, has_touch: each(false, true))
   her.reach_nest()
   tab = her.tab
   for chores in [List<Text>(), ["f", "e", "l"]] {

@@ -1,6 +1,6 @@
 import test_tabs { BoundingBox, BrowserTab, css, wait }
 import ./player { hold, set_out, text_of, window_sizes }
-import ./rambler { heading_for, ramble_in }
+import ./rambler { Rambler, heading_for }
 import ./rules/stage { facing_north }
 import ./rules/camera { Camera }
 
@@ -91,7 +91,7 @@ test "the buttons and the longest caption cover nothing that's in view, and nor 
     (0, "You found the bees!", false),
     (0, "You found the bees! Lower the binoculars to walk or work.", true),
   )
-  var her = ramble_in(set_out(number: 12, has_touch: has_touch), 12)
+  var her = Rambler(12, has_touch: has_touch)
   nest = her.twin.plan.wood.nests[nest_number]
   while not her.twin.sees_bees_at(nest, her.screen) and her.twin.seconds < 200.0 {
     goal = if nest == her.twin.plan.nest { her.twin.guide.pick.perch.place } else { nest.tree }

@@ -10,15 +10,41 @@ pub fn show_in(tab: BrowserTab, screen: Screen) {
   tab.resize(screen.width.to_int_clamped(), screen.height.to_int_clamped())
 }
 
-// A small window and few frames keep the tests quick. In woodland 15, she starts out facing west.
-pub fn set_out(number: Int = 15, has_touch: Bool = false) -> BrowserTab {
+// Opens the page at its welcome card. A small window and few frames keep the tests quick.
+pub fn open_page(
+  number: Int,
+  screen: Screen = small_window,
+  has_touch: Bool = false,
+  record: Str? = none,
+) -> BrowserTab {
   tab = open_blank_tab()
   if has_touch { tab.add_touch_screen() }
-  show_in(tab, small_window)
+  tab.store(:local, "honeyguide", record)
+  show_in(tab, screen)
   tab.visit("/?woodland={number}")
   tab.set_frame_rate(5)
-  tab.click("Follow the bird")
+  tab
+}
+
+fn press_button(tab: BrowserTab, label: Str, by_touch: Bool) {
+  if by_touch { tab.tap(label) } else { tab.click(label) }
+}
+
+// Presses a button that starts an outing. The page's first frame only sets its clock, so this
+// leaves the outing one frame old.
+pub fn start_outing(tab: BrowserTab, button: Str, by_touch: Bool = false) {
+  press_button(tab, button, by_touch)
   wait(400ms)
+}
+
+// In woodland 15, she starts out facing west.
+pub fn set_out(
+  number: Int = 15,
+  screen: Screen = small_window,
+  has_touch: Bool = false,
+) -> BrowserTab {
+  tab = open_page(number, screen: screen, has_touch: has_touch)
+  start_outing(tab, "Follow the bird", by_touch: has_touch)
   tab
 }
 

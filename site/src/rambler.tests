@@ -1,48 +1,58 @@
-// A player who steers by the keys. The same moves are made in a twin of the page's outing, which
-// tells a test where everything is, and so what the page should show.
-import test_tabs { BrowserTab, wait }
+// The one player of the page tests, who steers by the keys, the mouse or a finger. The same moves
+// are made in a twin of the page's outing, which tells a test where everything is, and so what the
+// page should show.
+import test_tabs { BrowserTab, css, wait }
 import ./player { set_out, show_in, small_window, text_of }
 import ./rules/camera { Screen }
 import ./rules/growth
 import ./rules/harvest { NestSize }
-import ./rules/outing { Chore, Outing }
+import ./rules/outing { Outing }
 import ./rules/sighting { Sighting }
 import ./rules/vector { Pose, Vector }
 import ./rules/walker { Intent }
 import ./rules/wildlife { Animal }
 import ./words
 
-// One long wait is much quicker than many short ones, so the page lags until a key changes.
+// Frames are painted fastest in a tiny window.
+const tiny_window = Screen { width: 40.0, height: 40.0 }
+
 pub data Rambler {
   tab: BrowserTab,
   twin: Outing,
-  screen: Screen = tiny_window,
-  held: List<Text> = [],
+  screen: Screen,
+  held_keys: List<Text> = [],
+  // How far the page is behind the twin. One long wait is much quicker than many short ones, so it
+  // lags until a key changes.
   lag: Duration = 0s,
-  has_walked_on: Bool = false,
+  // The sight of the bees stops her, and she goes no further until she has let go of everything.
+  is_stopped_by_find: Bool = false,
 }
 
-pub fn Rambler.new(number: Int) -> Rambler { ramble_in(set_out(number: number), number) }
-
-// Takes over a tab that has just set out.
-pub fn ramble_in(tab: BrowserTab, number: Int, combs: NestSize = 4) -> Rambler {
-  var twin = Outing(growth.grow(number), combs: combs)
-  pass_frame(edit twin, Intent {}, small_window)
-  show_in(tab, tiny_window)
-  Rambler { tab, twin }
+// She sets out, and walks in a tiny window.
+pub fn Rambler.new(number: Int, has_touch: Bool = false) -> Rambler {
+  var her = ramble_in(set_out(number: number, has_touch: has_touch), number)
+  her.shrink_window()
+  her
 }
 
-// Frames are painted fastest in a tiny window.
-pub const tiny_window = Screen { width: 40.0, height: 40.0 }
+// Takes over a tab that has just set out, in a window of this size.
+pub fn ramble_in(
+  tab: BrowserTab,
+  number: Int,
+  screen: Screen = small_window,
+  combs: NestSize = 4,
+) -> Rambler {
+  var her = Rambler { tab, twin: Outing(growth.grow(number), combs: combs), screen }
+  her.step_twin(Intent {})
+  her
+}
 
-// The sight of the bees stops her, and a Rambler goes no further until she lets go of her keys.
-fn pass_frame(edit trip: Outing, intent: Intent, screen: Screen, has_walked_on: Bool = false) {
+// The page takes four steps in each frame, which is a fifth of a second.
+fn Rambler.step_twin(edit self, intent: Intent) {
   for _ in 0..4 {
-    trip.advance(
-      if trip.is_nest_found and not has_walked_on { Intent {} } else { intent },
-      screen,
-      0.05,
-    )
+    was_found = @twin.is_nest_found
+    @twin.advance(if @is_stopped_by_find { Intent {} } else { intent }, @screen, 0.05)
+    if @twin.is_nest_found and not was_found { @is_stopped_by_find = true }
   }
 }
 
@@ -88,6 +98,7 @@ pub fn sightseeing(trip: Outing) -> Intent {
   heading_for(trip, trip.guide.pick.perch.place)
 }
 
+// She holds the arrow keys that this calls for, for one frame.
 pub fn Rambler.play_frame(edit self, intent: Intent) {
   var keys = List<Text>()
   if intent.walk != 0.0 {
@@ -98,24 +109,49 @@ pub fn Rambler.play_frame(edit self, intent: Intent) {
     keys.push(if intent.turn < 0.0 { "left" } else { "right" })
   }
 
-  if keys != @held { @hold_only(keys) }
+  if keys != @held_keys { @hold_only(keys) }
   @lag += 200ms
-  pass_frame(edit @twin, intent, @screen, has_walked_on: @has_walked_on)
+  @step_twin(intent)
+}
+
+// Lets some frames pass, while something other than an arrow key is asking this of her.
+pub fn Rambler.pass_frames(edit self, frames: Int, intent: Intent) {
+  for _ in 0..frames { @step_twin(intent) }
+  @lag += 200ms * frames
+  @catch_up()
+}
+
+// What a pointer asks of her when it's held this many pixels to the right of the picture's middle.
+pub fn Rambler.pointing(self, pixels: F64) -> Intent {
+  across = pixels / (@screen.width / 2.0)
+  Intent { walk: ((0.8 - across.abs()) * 4.0).clamp(0.0, 1.0), turn: across }
+}
+
+// Holds a finger there for some frames.
+pub fn Rambler.touch_picture(edit self, pixels: F64, frames: Int) {
+  @catch_up()
+  @tab.finger_down(css(".scenery"), @screen.width / 2.0 + pixels, @screen.height / 2.0)
+  @pass_frames(frames, @pointing(pixels))
+  @tab.finger_up()
+  @is_stopped_by_find = false
 }
 
 pub fn Rambler.catch_up(edit self) { wait(replace(edit @lag, 0s)) }
 
-pub fn Rambler.walk_on_in(edit self, screen: Screen) {
+pub fn Rambler.resize_window(edit self, screen: Screen) {
   @catch_up()
   @screen = screen
   show_in(@tab, screen)
 }
 
+pub fn Rambler.shrink_window(edit self) { @resize_window(tiny_window) }
+
 fn Rambler.hold_only(edit self, take keys: List<Text>) {
   @catch_up()
-  for key in @held.filter(key => not keys.has(key)) { @tab.key_up(key) }
-  for key in keys.filter(key => not @held.has(key)) { @tab.key_down(key) }
-  @held = keys
+  for key in @held_keys.filter(key => not keys.has(key)) { @tab.key_up(key) }
+  for key in keys.filter(key => not @held_keys.has(key)) { @tab.key_down(key) }
+  if keys.is_empty() { @is_stopped_by_find = false }
+  @held_keys = keys
 }
 
 // The open journal holds the outing still, while the canvas and the caption stay up behind it.
@@ -149,7 +185,6 @@ pub fn Rambler.find_bees(edit self) {
   }
 
   @stand(1.0)
-  @has_walked_on = true
 }
 
 // She walks straight ahead or straight back, to within about half a meter of this far from a place.
@@ -173,11 +208,21 @@ pub fn Rambler.reach_nest(edit self) {
 pub fn Rambler.press(edit self, key: Str) {
   @catch_up()
   @tab.press(key)
-  if key == "b" { @twin.toggle_binoculars() } else { @twin.do(chore_for(key), @screen) }
+  @work_twin(key)
 }
 
-table chore_for(key: Str) -> Chore {
-  "f"  => Chore.puff
-  "e"  => Chore.cut
-  else => Chore.leave_wax
+pub fn Rambler.tap(edit self, button: Str) {
+  @catch_up()
+  @tab.tap(button)
+  @work_twin(button)
+}
+
+fn Rambler.work_twin(edit self, control: Str) {
+  match control {
+    "b" => @twin.toggle_binoculars()
+    "f" | "Smoke" => @twin.do(:puff, @screen)
+    "e" | "Cut" => @twin.do(:cut, @screen)
+    "l" | "Leave" => @twin.do(:leave_wax, @screen)
+    else => panic("the twin has no such key or button")
+  }
 }

@@ -1,7 +1,7 @@
 import math
 import test_tabs { BoundingBox, BrowserTab, TestColor, css, wait }
-import ./player { hold, map_of, set_out, small_window, sketch_anyway }
-import ./rambler { Rambler, backing_toward, heading_for, is_in_view, sightseeing }
+import ./player { hold, map_of, set_out, sketch_anyway }
+import ./rambler { Rambler, backing_toward, heading_for, is_in_view, ramble_in, sightseeing }
 import ./rules/growth
 import ./rules/outing { Outing }
 import ./rules/stage { desktop }
@@ -47,12 +47,11 @@ test "when she turns away, a badge on the other side points back to the bird" {
 
 test "the animal that goes into the journal is there to be seen on the canvas" {
   set_time_limit(120s)
-  tab = set_out()
-  wait(1s)
+  var her = ramble_in(set_out(number: 15), 15)
+  her.stand(1.0)
+  (tab, twin) = (her.tab, her.twin)
   expect tab.texts(css(".count")) == ["1"]
 
-  var twin = Outing(growth.grow(15))
-  for _ in 0..24 { twin.advance(Intent {}, small_window, 0.05) }
   impala = twin.notes.sightings[0].animal
   back = Camera(twin.her.pose, 640.0, 400.0).pixel(impala.place_at(twin.seconds), height: 1.02)
 
@@ -241,7 +240,7 @@ test "she finds the bees as they come in range, and turns to them unless she's s
   tree = her.twin.plan.nest.tree
   while not her.twin.is_nest_found {
     if her.twin.her.pose.place.distance_to(tree) < 11.0 {
-      her.walk_on_in(desktop)
+      her.resize_window(desktop)
       expect not her.tab.is_visible("Sketch the map")
     }
 

@@ -1,6 +1,6 @@
 // What the browser remembers, from one outing to the next.
-import test_tabs { BrowserTab, css, open_blank_tab, wait }
-import ./player { show_in, small_window, text_of }
+import test_tabs { BrowserTab, css, wait }
+import ./player { open_page, show_in, small_window, start_outing, text_of }
 import ./rambler { Rambler, ramble_in }
 import ./rules/harvest { NestSize }
 import ./spotter
@@ -15,20 +15,11 @@ fn expect_standing(tab: BrowserTab, next_nest: Int, total: Int) {
     == "Your next nest has {next_nest} combs. You’ve brought home {total} in all."
 }
 
-fn open_with(saved: Str?) -> BrowserTab {
-  tab = open_blank_tab()
-  tab.store(:local, "honeyguide", saved)
-  show_in(tab, small_window)
-  tab.visit("/?woodland=4242")
-  tab.set_frame_rate(5)
-  tab
-}
-
 // Presses a button that starts an outing, and follows the bird to a nest that has this many combs.
 fn go_to_nest(tab: BrowserTab, button: Str, combs: NestSize, number: Int = 4242) -> Rambler {
-  tab.click(button)
-  wait(400ms)
+  start_outing(tab, button)
   var her = ramble_in(tab, number, combs: combs)
+  her.shrink_window()
   her.reach_nest()
   expect_combs(edit her, combs)
   her
@@ -68,7 +59,7 @@ fn sketch_map(tab: BrowserTab) {
 
 test "a missing or damaged record makes her a newcomer" {
   set_time_limit(3m)
-  tab = open_with(none)
+  tab = open_page(4242)
   expect_standing(tab, 4, 0)
   damaged = [
     "nonsense", "", "null", "[5, 1]", "\{}", `{"total":9}`, `{"next_nest":5}`,
@@ -83,7 +74,7 @@ test "a missing or damaged record makes her a newcomer" {
 
 test "a bird that was fed remembers it after a reload, and in another woodland" {
   set_time_limit(5m)
-  tab = open_with("nonsense")
+  tab = open_page(4242, record: "nonsense")
   var her = go_to_nest(tab, "Follow the bird", 4)
   cut(edit her, 2)
   feed_bird(edit her)
@@ -104,7 +95,7 @@ test "a bird that was fed remembers it after a reload, and in another woodland" 
 
 test "the largest nest can be emptied, and grows no larger" {
   set_time_limit(5m)
-  tab = open_with(written(7, 20))
+  tab = open_page(4242, record: written(7, 20))
   expect_standing(tab, 7, 20)
   var her = go_to_nest(tab, "Follow the bird", 7)
   cut(edit her, 7)
@@ -116,7 +107,7 @@ test "the largest nest can be emptied, and grows no larger" {
 }
 
 test "heading home without finding the bees changes neither number" {
-  tab = open_with(written(6, 20))
+  tab = open_page(4242, record: written(6, 20))
   for button in ["Follow the bird", "Head home", "Draw the map"] { tab.click(button) }
   expect_standing(tab, 6, 20)
   expect tab.stored(:local, "honeyguide") == written(6, 20)
@@ -124,7 +115,7 @@ test "heading home without finding the bees changes neither number" {
 
 test "an outing goes by another tab's record as it starts, and counts once on top of a later one" {
   set_time_limit(5m)
-  tab = open_with(none)
+  tab = open_page(4242)
   tab.store(:local, "honeyguide", written(2, 10), is_heard: false)
   var her = go_to_nest(tab, "Follow the bird", 2)
   cut(edit her, 2)
@@ -140,7 +131,7 @@ test "an outing goes by another tab's record as it starts, and counts once on to
 
 test "if nothing can be stored, the numbers add up until the page closes" {
   set_time_limit(5m)
-  tab = open_with(written(5, 10))
+  tab = open_page(4242, record: written(5, 10))
   tab.set_storage_full(true)
   for (button, combs, total) in [
     ("Follow the bird", NestSize(5), 11), ("Walk it again", NestSize(4), 12),
