@@ -1,5 +1,5 @@
 import test_tabs { css, open_tab, wait }
-import ./player { set_out, text_of }
+import ./player { end_outing, set_out, text_of }
 
 with test_tabs
 
@@ -22,8 +22,7 @@ test "the walk's buttons and the ending fit on a small phone" {
   tab.resize(340, 600)
   tools = tab.bounding_box(css(".tools"))
   expect tools.x + tools.width <= 340.0 and not tools.overlaps(tab.bounding_box(css(".progress")))
-  tab.click("Head home")
-  tab.click("Draw the map")
+  end_outing(tab, "Head home")
   expect not tab.overflows_horizontally(css("html"))
 }
 

@@ -1,6 +1,6 @@
 // The binoculars as they're used on the page.
 import test_tabs { BrowserTab, css, role, wait }
-import ./player { hold, map_of, set_out, text_of }
+import ./player { end_outing, hold, map_of, set_out, text_of }
 import ./rambler { Rambler, backing_toward }
 import ./rules/camera { Screen }
 import ./rules/stage { animal_in, desktop }
@@ -57,8 +57,7 @@ test "a far-off warthog is drawn three times as long through them, and is noted 
   expect entries == "1. Warthog | At 0:06, 38 m west, through binoculars"
   expect speck > 20 and (length - 3 * speck).abs() <= 3
 
-  her.tab.click("Head home")
-  her.tab.click("Draw the map")
+  end_outing(her.tab, "Head home")
   expect text_of(her.tab, ".sightings strong, .sightings small") == entries
   expect spotter.is_on_map(her.tab, map_of(her.tab, her.twin).callouts[0])
 }
@@ -209,7 +208,7 @@ test "they wait for a cut, the chores wait for them, and the next outing begins 
     == "Lower the binoculars to walk or work. | 1 comb · 2 puffs · 1 s of calm · 0 stings"
 
   tab.resize(640, 400)
-  tab.click("Sketch the map")
+  end_outing(tab, "Sketch the map", is_asked: false)
   entries = tab.texts(css(".sightings small"))
   expect entries.size >= 2 and not entries.any(entry => entry.contains("binoculars"))
   tab.click("Walk it again")

@@ -1,6 +1,6 @@
 // The bird as it behaves on the page.
 import test_tabs { css, role, wait }
-import ./player { hold, set_out, show_in, sketch_anyway, small_window, text_of }
+import ./player { end_outing, hold, set_out, show_in, small_window, text_of }
 import ./rambler { Rambler, heading_for }
 import ./rules/walker { Intent }
 
@@ -56,19 +56,14 @@ test "a bird that's off its branch at the find doesn't come after her when she b
   set_time_limit(10m)
   var her = Rambler(each(72, 86, 90, 132))
   tree = her.twin.plan.nest.tree
-  while not her.twin.is_nest_found {
-    is_near = her.twin.her.pose.place.distance_to(tree) < 25.0
-    her.play_frame(
-      heading_for(her.twin, if is_near { tree } else { her.twin.guide.pick.perch.place })
-    )
-  }
-
+  her.follow_bird(until_within: 25.0)
+  while not her.twin.is_nest_found { her.play_frame(heading_for(her.twin, tree)) }
   her.stand(2.0)
   for _ in 0..5 * 60 { her.play_frame(Intent { walk: -1.0 }) }
   her.pause()
   her.resume()
   show_in(her.tab, small_window)
-  sketch_anyway(her.tab)
+  end_outing(her.tab, "Sketch the map")
   expect her.tab.texts(css(".figures dd"))[2..] == ["{her.twin.perches.size}", "0 times"]
   expect her.twin.guide.place().distance_to(tree) <= 15.0
 }

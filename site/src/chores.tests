@@ -1,7 +1,7 @@
 // The harvest as it's played on the page, by its keys, its buttons and its caption.
 import test_tabs { BoundingBox, BrowserTab, TestColor, css, role, wait }
 import ./map/layout
-import ./player { hold, map_of, sketch_anyway, small_window, text_of, window_sizes }
+import ./player { end_outing, hold, map_of, small_window, text_of, window_sizes }
 import ./rambler { Rambler }
 import ./rules/camera { Camera }
 import ./rules/outing { Outing }
@@ -73,19 +73,17 @@ test "the keys, the buttons and the caption go through two cuts, a sting and a m
     == "Stung! Smoke the bees, or leave wax for the bird. | 2 combs · 2 puffs · 0 s of calm · 1 sting"
 
   for _ in 0..2 { her.press("l") }
-  wax = her.twin.her.pose.place
   her.walk_until(tree, 10.2)
   expect enabled_buttons(tab) == "Back"
   expect caption(tab)
     == "Move 6 to 9 m away from the comb. | 1 comb · 2 puffs · 0 s of calm · 1 sting"
-  her.walk_until(wax, 6.5)
-  her.stand(1.0)
+  her.lure_bird()
   expect tab.texts(role(:alert)) == ["It’s eating. Keep more than 3 m away."]
   her.stand(4.0)
   expect enabled_buttons(tab) == "Leave" and tab.has_text(role(:alert), "Walk up to the tree.")
 
   tab.resize(1280, 800)
-  tab.click("Sketch the map")
+  end_outing(tab, "Sketch the map", is_asked: false)
   expect outcome(tab) == "Honey for you, wax for the bird | 1 comb | 1 comb | 1"
   expect tab.texts(css(".figures dd")).last() == returns.with_noun("time", "times")
   expect is_meal_marked(tab, her.twin)
@@ -134,16 +132,12 @@ test "after three stings, the keys and the buttons do nothing" {
   set_time_limit(5m)
   var her = Rambler(4242)
   her.reach_nest()
-  for key in ["e", "e", "e", "f", "e"] {
-    her.press(key)
-    her.stand(1.0)
-  }
-
+  her.press_each([("e", 1.0), ("e", 1.0), ("e", 1.0), ("f", 1.0), ("e", 1.0)])
   expect enabled_buttons(her.tab) == ""
   expect caption(her.tab)
     == "You’re too sore to cut. Sketch the map. | 0 combs · 3 puffs · 0 s of calm · 3 stings"
   her.tab.resize(640, 400)
-  her.tab.click("Sketch the map")
+  end_outing(her.tab, "Sketch the map", is_asked: false)
   expect outcome(her.tab) == "You found the bees | 0 combs | 0 combs | 3"
 }
 
@@ -151,14 +145,9 @@ test "a bird that's frightened off has had nothing, and that heading fits in any
   set_time_limit(5m)
   var her = Rambler(4242)
   her.reach_nest()
-  for (key, pause) in [("f", 0.0), ("e", 3.0), ("e", 3.0), ("l", 0.0)] {
-    her.press(key)
-    her.stand(pause)
-  }
-
+  her.cut_two_and_leave_one()
   (tab, wax) = (her.tab, her.twin.her.pose.place)
-  her.walk_until(wax, 6.5)
-  her.stand(1.0)
+  her.lure_bird()
   expect tab.has_text(role(:alert), "It’s eating.")
   her.walk_until(wax, 2.2)
   expect her.twin.her.pose.place.distance_to(wax) < 3.0
@@ -166,7 +155,7 @@ test "a bird that's frightened off has had nothing, and that heading fits in any
   expect tab.texts(role(:alert)) == ["Move 6 to 9 m away from the comb."]
 
   tab.resize(1280, 800)
-  sketch_anyway(tab)
+  end_outing(tab, "Sketch the map")
   expect outcome(tab) == "Honey for you, nothing for the bird | 1 comb | 0 combs | 0"
   too_small = window_sizes().filter(((width, height)) => {
     tab.resize(width, height)
@@ -192,11 +181,7 @@ test "in any window, the buttons and a long caption keep off the nest, the view 
   set_time_limit(5m)
   var her = Rambler(4242, has_touch: each(false, true))
   her.reach_nest()
-  for (key, pause) in [("e", 0.2), ("e", 0.2), ("f", 0.0), ("e", 7.0), ("e", 1.2)] {
-    her.press(key)
-    her.stand(pause)
-  }
-
+  her.press_each([("e", 0.2), ("e", 0.2), ("f", 0.0), ("e", 7.0), ("e", 1.2)])
   her.pause()
   expect her.tab.has_text(css("footer"), "Stung! You’re too sore to cut. Leave the bird a comb.")
   crowded = window_sizes().filter(((width, height)) => {
@@ -253,11 +238,8 @@ test "however Back is held it's the down arrow, and letting go as the comb goes 
   presser = each(Presser.all)
   var her = Rambler(4242)
   her.reach_nest()
-  for (key, pause) in [("f", 0.0), ("e", 3.0), ("e", 3.0), ("l", 0.0), ("b", 0.0)] {
-    her.press(key)
-    her.stand(pause)
-  }
-
+  her.cut_two_and_leave_one()
+  her.press("b")
   tab = her.tab
   her.resize_window(small_window)
   expect enabled_buttons(tab) == ""

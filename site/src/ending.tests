@@ -1,7 +1,7 @@
 import test_tabs { BoundingBox, BrowserTab, TestColor, css, role, wait }
 import ./map/layout { Callout }
-import ./player { hold, map_of, set_out, text_of, window_sizes, sketch_anyway }
-import ./rambler { Rambler, heading_for, ramble_in }
+import ./player { end_outing, hold, map_of, set_out, text_of, window_sizes }
+import ./rambler { Rambler, ramble_in }
 import ./rules/vector { Vector }
 import ./scene/area { Area }
 
@@ -38,7 +38,7 @@ test "a whole outing ends at the bees, with a true map, journal and figures" {
   follow_by_mouse(edit her)
   (tab, twin) = (her.tab, her.twin)
   expect tab.has_text(role(:alert), "You found the bees!") and tab.is_disabled("Call")
-  sketch_anyway(tab)
+  end_outing(tab, "Sketch the map")
 
   expect text_of(tab, "h1") == "You found the bees"
   expect text_of(tab, ".haul dd") == "0 combs | 0 combs | 0"
@@ -60,21 +60,18 @@ test "a whole outing ends at the bees, with a true map, journal and figures" {
   expect count_inked(tab, sheet.callouts.map(callout => callout.seen_at), pencil_ink) == seen.size
 }
 
-// Follows the bird, and stops at the bees or after this many seconds.
-fn follow(number: Int, seconds: F64 = 200.0) -> Rambler {
+// She has followed the bird to the bees or for this many seconds, and has a desktop's window.
+fn after_following(number: Int, seconds: F64 = 200.0) -> Rambler {
   var her = Rambler(number)
-  while not her.twin.is_nest_found and her.twin.seconds < seconds {
-    her.play_frame(heading_for(her.twin, her.twin.guide.pick.perch.place))
-  }
-
+  her.follow_bird(until_seconds: seconds)
   her.pause()
   her.resume()
   her.tab.resize(1280, 800)
   her
 }
 
-// Woodland 25 leads north, and ends at the top left of the map.
-fn follow_north(seconds: F64) -> Rambler { follow(25, seconds: seconds) }
+// This one leads north, and ends at the top left of the map.
+const northern_woodland = 25
 
 fn colors_on_map(tab: BrowserTab, points: [Vector]) -> List<TestColor> {
   scale = tab.bounding_box(css("#map")).width / layout.sheet_width
@@ -83,16 +80,16 @@ fn colors_on_map(tab: BrowserTab, points: [Vector]) -> List<TestColor> {
 
 test "nothing is written through the map's title" {
   set_time_limit(5m)
-  tab = follow_north(200.0).tab
-  sketch_anyway(tab)
+  tab = after_following(northern_woodland).tab
+  end_outing(tab, "Sketch the map")
   between_its_lines = List.filled_by(150, i => Vector { x: 50.0 + 2.0 * F64(i), y: 92.0 })
   expect colors_on_map(tab, between_its_lines).count(color => color.r < 150) == 0
 }
 
 test "nothing is written over the bird's path when she turns back" {
   set_time_limit(3m)
-  her = follow_north(10.0)
-  give_up(her.tab)
+  her = after_following(northern_woodland, seconds: 10.0)
+  end_outing(her.tab, "Head home")
 
   // The line is broken on purpose by the ring at each perch, and by the dot where she stopped.
   sheet = map_of(her.tab, her.twin)
@@ -102,11 +99,6 @@ test "nothing is written over the bird's path when she turns back" {
 
   // The line is thin, so a pixel may have a little of the paper's color in it.
   expect colors_on_map(her.tab, line).filter(color => color.r < 200 or color.g > 110) == []
-}
-
-fn give_up(tab: BrowserTab) {
-  tab.click("Head home")
-  tab.click("Draw the map")
 }
 
 // Chromium makes the file in real time, and one long wait on the page's clock takes none of that.
@@ -123,7 +115,7 @@ fn save_from(tab: BrowserTab) {
 
 test "an outing of no steps still has a map, which can be saved" {
   tab = set_out()
-  give_up(tab)
+  end_outing(tab, "Head home")
   save_from(tab)
   expect tab.downloads()[0].name == "honeyguide-15.png"
 }
@@ -134,7 +126,7 @@ test "the next outing starts afresh, in the same woodland or a new one" {
   tab = set_out()
   hold(tab, "up", 1s)
   expect text_of(tab, ".count") == "1"
-  give_up(tab)
+  end_outing(tab, "Head home")
   tab.click(button)
   expect text_of(tab, "#walked, .count") == "0 m | 0"
   expect (tab.address() == "/?woodland=15") == is_same
@@ -146,15 +138,15 @@ test "the next outing starts afresh, in the same woodland or a new one" {
 test "on a phone that's held sideways, the outing ends with its map on the screen" {
   tab = set_out()
   tab.resize(844, 390)
-  give_up(tab)
+  end_outing(tab, "Head home")
   map = tab.bounding_box(css("#map"))
   expect map.y >= 0.0 and map.y + map.height <= 390.0
 }
 
 test "the whole map and the heading fit in any window, with no scrolling" {
   set_time_limit(5m)
-  tab = follow_north(200.0).tab
-  sketch_anyway(tab)
+  tab = after_following(northern_woodland).tab
+  end_outing(tab, "Sketch the map")
   too_small = window_sizes().filter(((width, height)) => {
     tab.resize(width, height)
     tab.overflows_horizontally(css("html, .report"))
@@ -193,12 +185,12 @@ fn name_of(callout: Callout) -> Area {
 // In type of 10 pixels, a capital or a digit is about 6.5 high.
 test "on a phone, the map's words for the start, the bees and the animals are big enough to read" {
   set_time_limit(5m)
-  her = follow(77)
+  her = after_following(77)
 
   // The map may have been drawn before the window was narrowed.
   is_narrowed_later = each(false, true)
   if not is_narrowed_later { her.tab.resize(390, 800) }
-  sketch_anyway(her.tab)
+  end_outing(her.tab, "Sketch the map")
   her.tab.resize(390, 800)
   sheet = map_of(her.tab, her.twin)
   expect sheet.labels.map(label => label.text) == ["Set out", "The bees!"]
@@ -213,7 +205,7 @@ test "a map that's saved on a phone is the same as one that's saved on a desktop
   set_time_limit(3m)
   tab = set_out()
   hold(tab, "up", 2s)
-  give_up(tab)
+  end_outing(tab, "Head home")
 
   // Each screen is sharp enough to be given the largest picture.
   for width in [390, 1280] {
@@ -235,15 +227,15 @@ fn are_zoom_buttons_on_sheet(tab: BrowserTab) -> Bool {
 
 test "on a desktop, the zoom buttons keep off the finished map" {
   set_time_limit(5m)
-  tab = follow(4242).tab
-  sketch_anyway(tab)
+  tab = after_following(4242).tab
+  end_outing(tab, "Sketch the map")
   expect not are_zoom_buttons_on_sheet(tab)
 }
 
 test "the zoom buttons keep off the map in any window, with a mouse or a touch screen" {
   set_time_limit(5m)
   tab = set_out(has_touch: each(false, true))
-  give_up(tab)
+  end_outing(tab, "Head home")
   covered = (window_sizes() + [(901, 561), (901, 1080), (2560, 1440)]).filter(((width, height)) => {
     tab.resize(width, height)
     are_zoom_buttons_on_sheet(tab)

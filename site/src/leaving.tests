@@ -1,6 +1,6 @@
 // Ending the outing, and the question that may come first.
 import test_tabs { BrowserTab, css, role, wait }
-import ./player { hold, set_out, show_in, sketch_anyway, small_window, text_of, window_sizes }
+import ./player { end_outing, hold, set_out, show_in, small_window, text_of, window_sizes }
 import ./rambler { Rambler }
 import ./rules/stage { phone }
 
@@ -35,8 +35,7 @@ test "heading home early asks first, and the clock stops while she decides" {
   tab.click("Keep following")
   tab.click("Call")
   wait(4s)
-  tab.click("Head home")
-  tab.click("Draw the map")
+  end_outing(tab, "Head home")
   expect text_of(tab, "h1") == "The bees can wait"
   expect text_of(tab, ".figures dd") == "0:06 | 6 m | 3 | 1 time"
 }
@@ -66,14 +65,9 @@ test "sketching the map during the bird's meal asks first, and the meal waits fo
   set_time_limit(5m)
   var her = Rambler(77)
   her.reach_nest()
-  for (key, pause) in [("f", 0.0), ("e", 3.0), ("e", 3.0), ("l", 0.0)] {
-    her.press(key)
-    her.stand(pause)
-  }
-
-  (tab, wax) = (her.tab, her.twin.her.pose.place)
-  her.walk_until(wax, 6.5)
-  her.stand(1.0)
+  her.cut_two_and_leave_one()
+  her.lure_bird()
+  tab = her.tab
   show_in(tab, small_window)
   expect tab.has_text(role(:alert), "It’s eating.")
   tab.click("Sketch the map")
@@ -86,10 +80,10 @@ test "sketching the map during the bird's meal asks first, and the meal waits fo
 
   if each(true, false) {
     wait(4s)
-    tab.click("Sketch the map")
+    end_outing(tab, "Sketch the map", is_asked: false)
     expect_ending(tab, "Honey for you, wax for the bird", 5, 1)
   } else {
-    sketch_anyway(tab)
+    end_outing(tab, "Sketch the map")
     expect_ending(tab, "Honey for you, nothing for the bird", 3, 1)
   }
 }
@@ -111,11 +105,7 @@ test "no repeated press answers either question, by either button, in any window
   her.reach_nest()
   tab = her.tab
   for chores in [List<Text>(), ["f", "e", "l"]] {
-    for key in chores {
-      her.press(key)
-      her.stand(3.0)
-    }
-
+    for key in chores { her.press_each([(key, 3.0)]) }
     show_in(tab, small_window)
     for button in ["Sketch the map", "Head home"] {
       for key in ["space", "enter"] {

@@ -93,9 +93,9 @@ test "the buttons and the longest caption cover nothing that's in view, and nor 
   )
   var her = Rambler(12, has_touch: has_touch)
   nest = her.twin.plan.wood.nests[nest_number]
+  if nest == her.twin.plan.nest { her.follow_bird() }
   while not her.twin.sees_bees_at(nest, her.screen) and her.twin.seconds < 200.0 {
-    goal = if nest == her.twin.plan.nest { her.twin.guide.pick.perch.place } else { nest.tree }
-    her.play_frame(heading_for(her.twin, goal))
+    her.play_frame(heading_for(her.twin, nest.tree))
   }
 
   if caption.contains("binoculars") { her.press("b") }

@@ -54,10 +54,12 @@ pub fn hold(tab: BrowserTab, key: Str, time: Duration) {
   tab.key_up(key)
 }
 
-// Ends an outing on which she has something to lose, such as the honey of an untouched nest.
-pub fn sketch_anyway(tab: BrowserTab) {
-  tab.click("Sketch the map")
-  tab.click("Draw the map")
+// Ends the outing by this button. `is_asked` says whether the page should ask first, as it does
+// while she has something to lose.
+pub fn end_outing(tab: BrowserTab, button: Str, is_asked: Bool = true, by_touch: Bool = false) {
+  press_button(tab, button, by_touch)
+  if is_asked { press_button(tab, "Draw the map", by_touch) }
+  expect tab.count(css(".ending")) == 1
 }
 
 // The layout of the map that the tab is showing, for a twin of its outing.

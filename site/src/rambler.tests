@@ -179,11 +179,19 @@ pub fn Rambler.stand(edit self, seconds: F64) {
   @catch_up()
 }
 
-pub fn Rambler.find_bees(edit self) {
-  while not @twin.is_nest_found {
+// She follows the bird until she finds the bees. She may stop sooner, at a time on the outing's
+// clock or within some meters of their tree.
+pub fn Rambler.follow_bird(edit self, until_seconds: F64 = 200.0, until_within: F64 = 0.0) {
+  while not @twin.is_nest_found
+      and @twin.seconds < until_seconds
+      and @twin.her.pose.place.distance_to(@twin.plan.nest.tree) > until_within {
     @play_frame(heading_for(@twin, @twin.guide.pick.perch.place))
   }
+}
 
+pub fn Rambler.find_bees(edit self) {
+  @follow_bird()
+  expect @twin.is_nest_found
   @stand(1.0)
 }
 
@@ -209,6 +217,25 @@ pub fn Rambler.press(edit self, key: Str) {
   @catch_up()
   @tab.press(key)
   @work_twin(key)
+}
+
+// Presses each key in turn, and then stands for its seconds.
+pub fn Rambler.press_each(edit self, keys: [(Str, F64)]) {
+  for (key, seconds) in keys {
+    @press(key)
+    @stand(seconds)
+  }
+}
+
+pub fn Rambler.cut_two_and_leave_one(edit self) {
+  @press_each([("f", 0.0), ("e", 3.0), ("e", 3.0), ("l", 0.0)])
+}
+
+// She backs away from the comb that she has left, until the bird has come down to it.
+pub fn Rambler.lure_bird(edit self) {
+  wax = @twin.haul.wax else panic("she has left none")
+  @walk_until(wax, 6.5)
+  @stand(1.0)
 }
 
 pub fn Rambler.tap(edit self, button: Str) {

@@ -1,6 +1,6 @@
 import math
 import test_tabs { BoundingBox, BrowserTab, TestColor, css, wait }
-import ./player { hold, map_of, set_out, sketch_anyway }
+import ./player { end_outing, hold, map_of, set_out }
 import ./rambler { Rambler, backing_toward, heading_for, is_in_view, ramble_in, sightseeing }
 import ./rules/growth
 import ./rules/outing { Outing }
@@ -162,7 +162,7 @@ test "the bird is painted on perch after perch, and all ten animals in the wood 
 
   expect_all_painted(edit her)
   her.tab.resize(1280, 800)
-  sketch_anyway(her.tab)
+  end_outing(her.tab, "Sketch the map")
   for species in Species.all { expect her.tab.has_text(css(".sightings"), species.title) }
   expect map_of(her.tab, her.twin).callouts.count(callout => is_on_map(her.tab, callout))
     == Species.all.size
@@ -192,10 +192,7 @@ test "a bird that's called while she's right under the nest's branch perches whe
   set_time_limit(5m)
   var her = Rambler(15)
   nest = her.twin.plan.nest
-  while her.twin.her.pose.place.distance_to(nest.tree) > 10.0 {
-    her.play_frame(heading_for(her.twin, her.twin.guide.pick.perch.place))
-  }
-
+  her.follow_bird(until_within: 10.0)
   while her.twin.her.pose.place.distance_to(nest.perch.place) > 0.4 {
     her.play_frame(backing_toward(her.twin, nest.perch.place))
   }

@@ -1,6 +1,6 @@
 // What the browser remembers, from one outing to the next.
 import test_tabs { BrowserTab, css, wait }
-import ./player { open_page, show_in, small_window, start_outing, text_of }
+import ./player { end_outing, open_page, show_in, small_window, start_outing, text_of }
 import ./rambler { Rambler, ramble_in }
 import ./rules/harvest { NestSize }
 import ./spotter
@@ -47,14 +47,8 @@ fn cut(edit her: Rambler, combs: Int) {
 
 fn feed_bird(edit her: Rambler) {
   her.press("l")
-  wax = her.twin.her.pose.place
-  her.walk_until(wax, 6.5)
-  her.stand(6.0)
-}
-
-fn sketch_map(tab: BrowserTab) {
-  show_in(tab, small_window)
-  tab.click("Sketch the map")
+  her.lure_bird()
+  her.stand(5.0)
 }
 
 test "a missing or damaged record makes her a newcomer" {
@@ -78,7 +72,8 @@ test "a bird that was fed remembers it after a reload, and in another woodland" 
   var her = go_to_nest(tab, "Follow the bird", 4)
   cut(edit her, 2)
   feed_bird(edit her)
-  sketch_map(tab)
+  her.resize_window(small_window)
+  end_outing(tab, "Sketch the map", is_asked: false)
   expect_standing(tab, 5, 1)
   tab.reload()
   expect_standing(tab, 5, 1)
@@ -102,13 +97,15 @@ test "the largest nest can be emptied, and grows no larger" {
   expect_combs(edit her, 0)
   expect tab.is_disabled("Cut") and tab.has_text(css("footer"), "The nest is empty.")
   feed_bird(edit her)
-  sketch_map(tab)
+  her.resize_window(small_window)
+  end_outing(tab, "Sketch the map", is_asked: false)
   expect_standing(tab, 7, 26)
 }
 
 test "heading home without finding the bees changes neither number" {
   tab = open_page(4242, record: written(6, 20))
-  for button in ["Follow the bird", "Head home", "Draw the map"] { tab.click(button) }
+  tab.click("Follow the bird")
+  end_outing(tab, "Head home")
   expect_standing(tab, 6, 20)
   expect tab.stored(:local, "honeyguide") == written(6, 20)
 }
@@ -138,7 +135,8 @@ test "if nothing can be stored, the numbers add up until the page closes" {
   ] {
     var her = go_to_nest(tab, button, combs)
     cut(edit her, 1)
-    sketch_map(tab)
+    her.resize_window(small_window)
+    end_outing(tab, "Sketch the map", is_asked: false)
     expect_standing(tab, combs - 1, total)
   }
 

@@ -1,6 +1,6 @@
 // A whole harvest on a phone, with nothing but a finger.
 import test_tabs { BoundingBox, BrowserTab, css, role, wait }
-import ./player { set_out, text_of }
+import ./player { end_outing, set_out, text_of }
 import ./rambler { Rambler, ramble_in }
 import ./rules/stage { phone }
 import ./rules/vector { Vector }
@@ -104,7 +104,7 @@ test "by touch alone she can cut comb, back away and watch the bird eat it, with
   // A fresh tap does leave the other.
   her.tap("Leave")
   expect tab.is_enabled("Back")
-  for button in ["Sketch the map", "Draw the map"] { tab.tap(button) }
+  end_outing(tab, "Sketch the map", by_touch: true)
   expect text_of(tab, "h1, .haul dd") == "All of it for the bird | 0 combs | 1 comb | 0"
   expect text_of(tab, "#memory") == "Your next nest has 5 combs. You’ve brought home 0 in all."
 }

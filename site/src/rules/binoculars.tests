@@ -3,7 +3,7 @@ import ./growth
 import ./outing { Chore, Outing, set_down }
 import ./quest { Quest }
 import ./sighting { Sighting }
-import ./stage { bare_woodland, desktop, following, phone, spot, stand }
+import ./stage { bare_woodland, desktop, phone, spot, stand }
 import ./vector { Pose }
 import ./walker { Intent, Walker }
 import ./wildlife { Species }
@@ -153,7 +153,8 @@ test "binoculars show bees from no further off, and only in their picture, and t
 
 test "raising them ends her turn toward the bees" {
   var trip = Outing(growth.grow(46))
-  while not trip.is_nest_found { trip.advance(following(trip), desktop, 0.05) }
+  stage.follow_to_nest(edit trip, screen: desktop)
+  expect trip.is_nest_found
   heading = trip.her.pose.heading
   trip.toggle_binoculars()
   stand(edit trip, 1.0)

@@ -58,10 +58,10 @@ pub fn following(trip: Outing) -> Intent {
   Intent { walk: if turn.abs() < 0.4 { 1.0 } else { 0.0 }, turn: turn * 4.0 }
 }
 
-pub fn follow_to_nest(edit trip: Outing) {
+pub fn follow_to_nest(edit trip: Outing, screen: Screen = phone) {
   deadline = trip.seconds + 300.0
   while not trip.is_nest_found and trip.seconds < deadline {
-    trip.advance(following(trip), phone, 0.05)
+    trip.advance(following(trip), screen, 0.05)
   }
 }
 
@@ -109,7 +109,8 @@ pub fn walk_until(edit trip: Outing, place: Vector, meters: F64) {
 // She has followed the bird to the bees, and has turned to face them.
 pub fn at_the_find(number: Int = 4242, combs: NestSize = 4) -> Outing {
   var trip = Outing(growth.grow(number), combs: combs)
-  while not trip.is_nest_found { trip.advance(following(trip), desktop, 0.05) }
+  follow_to_nest(edit trip, screen: desktop)
+  expect trip.is_nest_found
   stand(edit trip, 1.0)
   trip
 }
