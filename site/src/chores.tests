@@ -1,13 +1,15 @@
 // The harvest as it's played on the page, by its keys, its buttons and its caption.
 import test_tabs { BoundingBox, BrowserTab, TestColor, css, role, wait }
-import ./map/layout
-import ./player { end_outing, hold, map_of, small_window, text_of, window_sizes }
+import ./player {
+  box_of, clear_box, colors_on_map, end_outing, hold, map_of, small_window, text_of, window_sizes,
+}
 import ./rambler { Rambler }
 import ./rules/camera { Camera }
 import ./rules/outing { Outing }
 import ./rules/vector { Vector }
 import ./rules/walker { Intent }
 import ./rules/woodland { nest_height }
+import ./scene/area { Area }
 import ./words
 
 with test_tabs
@@ -24,13 +26,10 @@ fn outcome(tab: BrowserTab) -> Text { text_of(tab, "h1, .haul dd") }
 
 // The paths cross the mark, so only some of it shows.
 fn is_meal_marked(tab: BrowserTab, twin: Outing) -> Bool {
-  scale = tab.bounding_box(css("#map")).width / layout.sheet_width
   meal = map_of(tab, twin).meals[0]
-  points = List.filled_by(12, i => (meal + vector.along(F64(i) * 0.52) * 7.0) * scale)
-  points.count(
-    point => tab.color_at(css("#map"), point.x, point.y)
-      == TestColor { r: 0xff, g: 0xd2, b: 0x1f, a: 255 }
-  ) >= 3
+  points = List.filled_by(12, i => meal + vector.along(F64(i) * 0.52) * 7.0)
+  yellow = TestColor { r: 0xff, g: 0xd2, b: 0x1f, a: 255 }
+  colors_on_map(tab, points).count(color => color == yellow) >= 3
 }
 
 test "the keys, the buttons and the caption go through two cuts, a sting and a meal" {
@@ -166,15 +165,11 @@ test "a bird that's frightened off has had nothing, and that heading fits in any
   expect too_small == []
 }
 
-fn box_between(low: Vector, high: Vector) -> BoundingBox {
-  BoundingBox { x: low.x, y: low.y, width: high.x - low.x, height: high.y - low.y }
-}
-
 // The dark hollow that the combs hang in.
 fn nest_box(lens: Camera, tree: Vector) -> BoundingBox {
   middle = lens.pixel(tree, height: nest_height)
   half = Vector { x: 0.48, y: 0.76 } * (lens.focal / lens.depth_of(tree))
-  box_between(middle - half, middle + half)
+  box_of(Area { middle, half })
 }
 
 test "in any window, the buttons and a long caption keep off the nest, the view and each other" {
@@ -187,8 +182,7 @@ test "in any window, the buttons and a long caption keep off the nest, the view 
   crowded = window_sizes().filter(((width, height)) => {
     her.tab.resize(width, height)
     lens = Camera(her.twin.her.pose, F64(width), F64(height))
-    (low, high) = lens.clear_area()
-    clear = [box_between(low, high), nest_box(lens, her.twin.plan.nest.tree)]
+    clear = [clear_box(lens), nest_box(lens, her.twin.plan.nest.tree)]
     parts = her.tab.bounding_boxes(css(".bar .paper, .chores button, .discovery p"))
     (parts + [her.tab.bounding_box(css("footer"))]).any(
       part => part.x < 0.0

@@ -1,6 +1,8 @@
 import test_tabs { BoundingBox, BrowserTab, TestColor, css, role, wait }
 import ./map/layout { Callout }
-import ./player { end_outing, hold, map_of, set_out, text_of, window_sizes }
+import ./player {
+  MapCanvas, colors_on_map, end_outing, hold, map_of, set_out, text_of, window_sizes,
+}
 import ./rambler { Rambler, ramble_in }
 import ./rules/vector { Vector }
 import ./scene/area { Area }
@@ -72,11 +74,6 @@ fn after_following(number: Int, seconds: F64 = 200.0) -> Rambler {
 
 // This one leads north, and ends at the top left of the map.
 const northern_woodland = 25
-
-fn colors_on_map(tab: BrowserTab, points: [Vector]) -> List<TestColor> {
-  scale = tab.bounding_box(css("#map")).width / layout.sheet_width
-  points.map(point => tab.color_at(css("#map"), point.x * scale, point.y * scale))
-}
 
 test "nothing is written through the map's title" {
   set_time_limit(5m)
@@ -159,18 +156,16 @@ test "the whole map and the heading fit in any window, with no scrolling" {
 
 // How many pixels of the screen lie between the top and the bottom of the writing in an area.
 fn ink_height(tab: BrowserTab, writing: Area) -> F64 {
-  scale = tab.bounding_box(css("#map")).width / layout.sheet_width
+  canvas = MapCanvas(tab)
   corner = writing.middle - writing.half
   columns = List.filled_by((writing.half.x / 1.5).to_int_clamped(), i => corner.x + 3.0 * F64(i))
   rows = List.filled_by((2.0 * writing.half.y).to_int_clamped(), i => corner.y + F64(i))
   [top, bottom] = [rows, rows.reversed()].map(inward => {
-    inked = inward.first_where(
-      y => columns.any(x => tab.color_at(css("#map"), x * scale, y * scale).r < 120)
-    )
+    inked = inward.first_where(y => columns.any(x => canvas.color_at(Vector { x, y }).r < 120))
     inked else panic("nothing is written there")
   }) else panic("there are two ways to look")
 
-  (bottom - top + 1.0) * scale
+  (bottom - top + 1.0) * canvas.scale
 }
 
 // The part of an animal's area that's under its picture.

@@ -1,5 +1,5 @@
-import test_tabs { BoundingBox, BrowserTab, css, wait }
-import ./player { hold, set_out, text_of, window_sizes }
+import test_tabs { BrowserTab, css, wait }
+import ./player { clear_box, hold, set_out, text_of, window_sizes }
 import ./rambler { Rambler, heading_for }
 import ./rules/stage { facing_north }
 import ./rules/camera { Camera }
@@ -75,11 +75,10 @@ fn covered_windows(tab: BrowserTab) -> List<(Int, Int)> {
   window_sizes().filter(((width, height)) => {
     tab.resize(width, height)
     lens = Camera(facing_north(0.0, 0.0), F64(width), F64(height))
-    (low, high) = lens.clear_area()
-    area = BoundingBox { x: low.x, y: low.y, width: high.x - low.x, height: high.y - low.y }
+    clear = clear_box(lens)
     panels = tab.bounding_boxes(css(".paper"))
     expect panels.size == 3
-    (panels + tab.bounding_boxes(css("button:not(dialog *)"))).any(panel => panel.overlaps(area))
+    (panels + tab.bounding_boxes(css("button:not(dialog *)"))).any(panel => panel.overlaps(clear))
       or tab.bounding_box(css("footer")).y < lens.caption_limit()
   })
 }

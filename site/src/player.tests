@@ -1,8 +1,10 @@
 // Helpers that use the page as a player would.
-import test_tabs { BrowserTab, css, open_blank_tab, wait }
+import test_tabs { BoundingBox, BrowserTab, TestColor, css, open_blank_tab, wait }
 import ./map/layout { Layout }
-import ./rules/camera { Screen }
+import ./rules/camera { Camera, Screen }
 import ./rules/outing { Outing }
+import ./rules/vector { Vector }
+import ./scene/area { Area }
 
 pub const small_window = Screen { width: 640.0, height: 400.0 }
 
@@ -65,6 +67,33 @@ pub fn end_outing(tab: BrowserTab, button: Str, is_asked: Bool = true, by_touch:
 // The layout of the map that the tab is showing, for a twin of its outing.
 pub fn map_of(tab: BrowserTab, twin: Outing) -> Layout {
   Layout(twin, tab.bounding_box(css("#map")).width.to_int_clamped())
+}
+
+// The map on the page, which is read by points on its sheet. `scale` is the pixels to each unit.
+pub data MapCanvas { tab: BrowserTab, scale: F64 }
+
+pub fn MapCanvas.new(tab: BrowserTab) -> MapCanvas {
+  MapCanvas { tab, scale: tab.bounding_box(css("#map")).width / layout.sheet_width }
+}
+
+pub fn MapCanvas.color_at(self, point: Vector) -> TestColor {
+  @tab.color_at(css("#map"), point.x * @scale, point.y * @scale)
+}
+
+pub fn colors_on_map(tab: BrowserTab, points: [Vector]) -> List<TestColor> {
+  canvas = MapCanvas(tab)
+  points.map(point => canvas.color_at(point))
+}
+
+pub fn box_of(part: Area) -> BoundingBox {
+  (corner, size) = (part.middle - part.half, part.half * 2.0)
+  BoundingBox { x: corner.x, y: corner.y, width: size.x, height: size.y }
+}
+
+// The part of the picture that nothing may be laid over.
+pub fn clear_box(lens: Camera) -> BoundingBox {
+  (low, high) = lens.clear_area()
+  box_of(area.around([low, high]))
 }
 
 pub fn text_of(tab: BrowserTab, selector: Str) -> Text { tab.texts(css(selector)).join(" | ") }

@@ -1,6 +1,7 @@
 // Helpers that know the bird and the animals by their colors on a canvas.
 import test_tabs { BrowserTab, TestColor, css }
 import ./map/layout { Callout }
+import ./player { MapCanvas }
 import ./rules/camera { Camera }
 import ./rules/vector { Vector }
 import ./rules/wildlife { Species }
@@ -36,10 +37,9 @@ pub fn count_animal_marks(species: Species, hazy: F64, color_at: fn(Vector) -> T
 pub fn is_on_map(tab: BrowserTab, callout: Callout) -> Bool {
   height = wildlife.height_of(callout.species)
   size = 58.0 / max(height, 2.0 * callout.species.reach)
-  scale = tab.bounding_box(css("#map")).width / layout.sheet_width
+  canvas = MapCanvas(tab)
   marks = count_animal_marks(callout.species, 0.0, point => {
-    pixel = (callout.picture_at + at(point.x, height / 2.0 - point.y) * size - at(0.0, 5.0)) * scale
-    tab.color_at(css("#map"), pixel.x, pixel.y)
+    canvas.color_at(callout.picture_at + at(point.x, height / 2.0 - point.y) * size - at(0.0, 5.0))
   })
 
   marks >= 6

@@ -1,6 +1,6 @@
 // A whole harvest on a phone, with nothing but a finger.
-import test_tabs { BoundingBox, BrowserTab, css, role, wait }
-import ./player { end_outing, set_out, text_of }
+import test_tabs { BrowserTab, css, role, wait }
+import ./player { box_of, end_outing, set_out, text_of }
 import ./rambler { Rambler, ramble_in }
 import ./rules/stage { phone }
 import ./rules/vector { Vector }
@@ -14,8 +14,7 @@ import ./words
 with test_tabs
 
 fn expect_uncovered(tab: BrowserTab, wanted: Area) {
-  (corner, size) = (wanted.middle - wanted.half, wanted.half * 2.0)
-  box = BoundingBox { x: corner.x, y: corner.y, width: size.x, height: size.y }
+  box = box_of(wanted)
   expect box.x > 0.0 and box.x + box.width < phone.width
   expect not tab.bounding_boxes(css(".paper, button, .floating-panel"))
     .any(part => part.overlaps(box))
