@@ -1,5 +1,6 @@
-import test_tabs { css, open_tab, wait }
-import ./player { end_outing, set_out, text_of }
+import test_tabs { css, open_tab, role, wait }
+import ./player { end_outing, open_page, set_out, start_outing, text_of }
+import ./rambler { ramble_in }
 
 with test_tabs
 
@@ -15,6 +16,20 @@ test "an address that names no woodland is given one" {
   tab = open_tab(each("/", "/?woodland=oak"))
   number = tab.address().strip_prefix("/?woodland=")?.to_int() else panic("it has no number")
   expect text_of(tab, ".eyebrow").lower_ascii() == "woodland no. {number}"
+}
+
+test "a woodland's number can be zero or negative, and the bird still leads to its bees" {
+  set_time_limit(5m)
+  number = each(0, -3)
+  tab = open_page(number)
+  expect tab.address() == "/?woodland={number}"
+  expect text_of(tab, ".welcome .eyebrow").lower_ascii() == "woodland no. {number}"
+  start_outing(tab, "Follow the bird")
+  var her = ramble_in(tab, number)
+  her.shrink_window()
+  her.find_bees()
+  expect tab.has_text(role(:alert), "You found the bees!")
+    and tab.address() == "/?woodland={number}"
 }
 
 test "the walk's buttons and the ending fit on a small phone" {

@@ -40,6 +40,18 @@ test "heading home early asks first, and the clock stops while she decides" {
   expect text_of(tab, ".figures dd") == "0:06 | 6 m | 3 | 1 time"
 }
 
+test "Escape declines to head home, so nothing is stored and she can walk on" {
+  tab = set_out(number: 15)
+  tab.click("Head home")
+  expect tab.is_visible("Head home without the honey?")
+  expect tab.is_visible("You’ll still get a map of how far you came.")
+  tab.press("escape")
+  expect is_uncounted(tab) and not is_asking(tab)
+  hold(tab, "up", 1s)
+  wait(600ms)
+  expect text_of(tab, "#walked") == "3 m"
+}
+
 test "at the find, neither Space twice nor two taps on one spot ends the outing" {
   set_time_limit(5m)
   var her = Rambler(77, has_touch: true)

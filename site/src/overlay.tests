@@ -6,6 +6,13 @@ import ./rules/camera { Camera }
 
 with test_tabs
 
+test "the line under the caption says where the bird is, and that it's hidden" {
+  set_time_limit(120s)
+  tab = set_out(number: 7)
+  hold(tab, "up", 7s)
+  expect text_of(tab, "#whereabouts") == "Honeyguide: 14 m to your left, hidden"
+}
+
 test "an animal goes into the journal once, however often she looks at it" {
   set_time_limit(120s)
   tab = set_out()

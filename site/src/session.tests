@@ -51,6 +51,12 @@ fn feed_bird(edit her: Rambler) {
   her.stand(5.0)
 }
 
+test "the welcome card gives the record, with a comma in a large total" {
+  tab = open_page(4242, record: written(6, 1234))
+  expect text_of(tab, ".welcome #memory")
+    == "Your next nest has 6 combs. You’ve brought home 1,234 in all."
+}
+
 test "a missing or damaged record makes her a newcomer" {
   set_time_limit(3m)
   tab = open_page(4242)

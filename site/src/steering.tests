@@ -23,6 +23,24 @@ test "a second's turn is about a quarter of a circle, either way" {
   expect text_of(tab, "#walked, #heading") == "0 m | facing south"
 }
 
+test "S backs her up, and D turns her to the right" {
+  tab = set_out(number: 15)
+  hold(tab, "s", 2s)
+  wait(1s)
+  hold(tab, "d", 1s)
+  wait(1s)
+  expect text_of(tab, "#walked, #heading") == "3 m | facing north"
+}
+
+test "pressing Ctrl stops her, though the arrow is still down" {
+  tab = set_out(number: 15)
+  tab.key_down("up")
+  wait(1s)
+  tab.press("ctrl")
+  wait(3s)
+  expect text_of(tab, "#walked") == "3 m"
+}
+
 test "a pointer held at the edge turns her, and one in the middle walks her" {
   tab = set_out()
   tab.point_at(css(".scenery"), 635.0, 200.0)

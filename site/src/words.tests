@@ -1,6 +1,6 @@
 import ./rules/growth
 import ./rules/harvest { NestSize }
-import ./rules/outing { Chore }
+import ./rules/outing { Chore, move_her }
 import ./rules/stage { desktop, facing_north, following, phone, spot }
 import ./rules/walker { Intent }
 import ./rules/wildlife { Animal }
@@ -87,6 +87,36 @@ test "the caption follows the bird down to the wax and up again" {
     "All eaten! Walk up to the tree.",
     "Walk up to the tree.",
   ]
+}
+
+// The comb is 4.8 m from the tree's middle, so from 8.5 m the other way it's behind the trunk.
+test "the caption says why the bird isn't coming down to the wax" {
+  (meters, wanted) = each(
+    (9.1, "Come back to within 9 m of the comb."),
+    (-8.5, "Find a clear way straight to the comb."),
+  )
+  var trip = stage.with_two_combs(number: 4242)
+  trip.do(:leave_wax, desktop)
+  (wax, tree) = (trip.her.pose.place, trip.plan.nest.tree)
+  expect wax.distance_to(tree).is_near(4.8, 0.05)
+  move_her(edit trip, wax.toward(tree, -meters / wax.distance_to(tree)))
+  stage.stand(edit trip, 3.0)
+  expect trip.guide.is_at_nest(trip.plan) and caption(trip) == wanted
+}
+
+test "once the nest is empty, the caption has her leave a comb, from near enough to the tree" {
+  var trip = stage.at_the_nest(number: 4242, combs: 2)
+  trip.do(:puff, desktop)
+  for _ in 0..2 {
+    trip.do(:cut, desktop)
+    stage.stand(edit trip, 3.0)
+  }
+
+  tree = trip.plan.nest.tree
+  stage.walk_until(edit trip, tree, 14.0)
+  expect caption(trip) == "The nest is empty. Leave the bird a comb."
+  stage.walk_until(edit trip, tree, 16.0)
+  expect caption(trip) == "Go back toward the tree, to leave the bird a comb."
 }
 
 test "while the binoculars are up, the caption asks for nothing that she can't do" {

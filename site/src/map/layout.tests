@@ -52,6 +52,13 @@ test "the paths and the animals are on the sheet after a ramble, or after no ste
   }
 }
 
+test "the place where she turned back has a label only if it's clear of the start" {
+  (seconds, labels) = each((0, "Set out"), (1, "Set out"), (4, "Set out, Turned back"))
+  var trip = Outing(growth.grow(15))
+  for _ in 0..20 * seconds { trip.advance(Intent { walk: 1.0 }, phone, 0.05) }
+  expect Layout(trip, 700).labels.map(label => label.text).join(", ") == labels
+}
+
 type Walk = to_the_nest | turning_back | there_and_back
 
 fn outing_in(number: Int, walk: Walk) -> Outing {
