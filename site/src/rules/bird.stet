@@ -22,6 +22,10 @@ const return_reach = 9.0
 pub const nearest_wait = 6.0
 pub const furthest_wait = 9.0
 
+// It takes this many milliseconds to eat a comb, unless she comes within this many meters.
+const meal_time = 4000
+const fright_distance = 3.0
+
 // Once it has been down to the wax, it's only ever feeding or resting.
 pub type Errand = leading | doubling_back | feeding | resting
 
@@ -122,8 +126,80 @@ pub spec fn hears_call(before: Bird, after: Bird) -> Bool {
   identical(after, Bird { ..before, watch: Watch { ..before.watch, is_called: true } })
 }
 
-// A perched bird checks on her, and decides whether to wait, go on or come back.
-pub fn Bird.check_on(edit self, plan: Quest, her: Pose, screen: Screen, seconds: F64) {
+// All that a perched bird does next is decided here. `wax` is the comb on the ground, if any.
+pub fn Bird.decide(
+  edit self,
+  plan: Quest,
+  her: Pose,
+  screen: Screen,
+  seconds: F64,
+  wax: Vector?,
+  is_nest_found: Bool,
+) {
+  proved require @is_perched()
+  claim identical(@pick, old @pick) or (identical(@pick.seen_from, her.place) and @is_honest(plan))
+
+  // It feeds only while there's wax, and sets off for it only when it's invited.
+  claim if @errand == :feeding {
+    wax is some(comb)
+      and (identical(self, old self)
+        or (is_invited(plan, her.place, comb) and comes_down(her.place, comb, old self, self)))
+  }
+
+  if @errand == :feeding {
+    // The wax goes only by being eaten.
+    if wax is none or @is_frightened(her.place) { @rest(plan, her.place) }
+  } else if wax is some(comb) and would_come_down(plan, her.place, comb) {
+    @come_down(plan, her.place, comb)
+  } else if @errand == :resting {
+    @rest(plan, her.place)
+  } else if not is_nest_found {
+    @lead_or_double_back(plan, her, screen, seconds)
+  } else if @pick.perch != plan.nest.perch {
+    @lead(plan, her.place)
+  }
+}
+
+// What the bird does about her in one step of the outing. `is_nest_found` is as the step began.
+pub spec fn guides(
+  plan: Quest,
+  her: Pose,
+  screen: Screen,
+  seconds: F64,
+  is_nest_found: Bool,
+  before: Bird,
+  after: Bird,
+) -> Bool {
+  // A new perch is picked for where she really is.
+  is_picked_for_her =
+    identical(after.pick, before.pick) or identical(after.pick.seen_from, her.place)
+
+  // Until she has found the bees, a perched bird doubles back if she has fallen behind. From then
+  // on it never does, wax or no wax, and so never trails her away from the nest.
+  doubles_back_rightly = if is_nest_found {
+    not has_come_back(before, after)
+      and (after.errand is :feeding | :resting or keeps_on(plan, before, after))
+  } else {
+    after.errand is :leading | :doubling_back
+      and if before.is_perched() { looks_after(her, screen, plan, seconds, before, after) }
+  }
+
+  // It goes back to the nest's branch once she has stepped out from under it, bees or no bees. Only
+  // the wax comes first.
+  returns_to_branch = if before.is_perched()
+      and is_due_back(plan, her.place, before.pick)
+      and after.errand != :feeding {
+    after.pick.perch == plan.nest.perch or identical(after.pick.perch, plan.nest.perch)
+  }
+
+  // From its first flight to the wax, it never leads again.
+  stays_retired = if before.errand is :feeding | :resting { after.errand is :feeding | :resting }
+
+  is_picked_for_her and doubles_back_rightly and returns_to_branch and stays_retired
+}
+
+// Until she has found the bees, it watches her as it leads, and comes back if she falls behind.
+fn Bird.lead_or_double_back(edit self, plan: Quest, her: Pose, screen: Screen, seconds: F64) {
   // Any new perch is picked for where she is at this moment.
   claim identical(@pick, old @pick) or (identical(@pick.seen_from, her.place) and @is_honest(plan))
 
@@ -161,7 +237,7 @@ pub fn Bird.check_on(edit self, plan: Quest, her: Pose, screen: Screen, seconds:
   if not @is_perched() { return }
   distance = her.place.distance_to(@place())
   @watch.note(distance, is_seen_on(@pick.perch, plan, her, screen), seconds)
-  @carry_on(plan, her.place)
+  @lead(plan, her.place)
 
   // If it couldn't lead on, she may still need it to come back, however near she is.
   if @is_perched() and (distance > too_far or @watch.is_out_of_patience()) {
@@ -169,9 +245,8 @@ pub fn Bird.check_on(edit self, plan: Quest, her: Pose, screen: Screen, seconds:
   }
 }
 
-// A perched bird goes back to the nest's branch, or leads on if she has caught up. Once she has
-// found the bees, that's all that it does.
-pub fn Bird.carry_on(edit self, plan: Quest, her: Vector) {
+// It goes back to the nest's branch, or hops ahead if she has caught up. This never doubles back.
+fn Bird.lead(edit self, plan: Quest, her: Vector) {
   proved require @is_perched()
   claim if old @is_honest(plan) { @is_honest(plan) }
   claim keeps_on(plan, old self, self) and not has_come_back(old self, self)
@@ -190,7 +265,7 @@ pub fn Bird.carry_on(edit self, plan: Quest, her: Vector) {
 
   has_caught_up = her.distance_to(@place()) < perching.shy_distance
     or not perching.is_progress(plan, her, @place())
-  if has_caught_up { @lead_on(plan, her) }
+  if has_caught_up { @hop_ahead(plan, her) }
 }
 
 fn Bird.can_return_to_branch(self, plan: Quest, her: Vector) -> Bool {
@@ -201,7 +276,7 @@ fn Bird.can_return_to_branch(self, plan: Quest, her: Vector) -> Bool {
 
 // Whether its perch was picked while she was under the nest's branch, and she's now within 9 meters
 // of that branch, and could see it and walk to it.
-pub spec fn is_due_back(plan: Quest, her: Vector, pick: Pick) -> Bool {
+spec fn is_due_back(plan: Quest, her: Vector, pick: Pick) -> Bool {
   branch = plan.nest.perch
   not sight.is_in_frame(pick.seen_from.distance_to(branch.place), branch.height)
     and her.distance_to(branch.place) <= 9.0
@@ -222,7 +297,7 @@ pub spec fn is_invited(plan: Quest, her: Vector, wax: Vector) -> Bool {
   6.0 <= her.distance_to(wax) <= 9.0 and perching.can_follow(plan, her, perching.on_ground(wax))
 }
 
-pub fn Bird.come_down(edit self, plan: Quest, her: Vector, wax: Vector) {
+fn Bird.come_down(edit self, plan: Quest, her: Vector, wax: Vector) {
   proved require is_invited(plan, her, wax)
   claim @is_honest(plan) and comes_down(her, wax, old self, self)
 
@@ -236,9 +311,16 @@ pub spec fn comes_down(her: Vector, wax: Vector, before: Bird, after: Bird) -> B
     and not has_come_back(before, after)
 }
 
+fn Bird.is_frightened(self, her: Vector) -> Bool { her.distance_to(@place()) <= fright_distance }
+
+// Whether it has eaten the wax, this many milliseconds after it last landed.
+pub fn Bird.has_eaten(self, her: Vector, since_landing: Int) -> Bool {
+  @is_perched() and @errand == :feeding and not @is_frightened(her) and since_landing >= meal_time
+}
+
 // A bird that has been fed or frightened has nowhere left to lead her. It gets off the ground, and
 // then waits until she could see it on the nest's branch.
-pub fn Bird.rest(edit self, plan: Quest, her: Vector) {
+fn Bird.rest(edit self, plan: Quest, her: Vector) {
   claim identical(@pick, old @pick) or (identical(@pick.seen_from, her) and @is_honest(plan))
   claim rests(plan, her, old self, self)
 
@@ -287,7 +369,7 @@ spec fn is_within_a_hop(plan: Quest, her: Vector, perch: Vector) -> Bool {
 }
 
 // Whether it has kept its perch, or is leading on to the nest's branch or to one that's nearer.
-pub spec fn keeps_on(plan: Quest, before: Bird, after: Bird) -> Bool {
+spec fn keeps_on(plan: Quest, before: Bird, after: Bird) -> Bool {
   perch = after.pick.perch
   is_onward = identical(perch, plan.nest.perch)
     or perching.is_progress(plan, before.pick.perch.place, perch.place)
@@ -306,7 +388,7 @@ pub spec fn takes_off(before: Bird, after: Bird) -> Bool {
 
 // The brief's rule for doubling back. Its limits are written out as README.md gives them, so that
 // changing a constant can't change the rule unnoticed.
-pub spec fn looks_after(
+spec fn looks_after(
   her: Pose,
   screen: Screen,
   plan: Quest,
@@ -372,7 +454,7 @@ fn Watch.is_out_of_patience(self) -> Bool {
   @is_called or @unseen > too_long_unseen or @stalled > too_long_stalled
 }
 
-fn Bird.lead_on(edit self, plan: Quest, her: Vector) {
+fn Bird.hop_ahead(edit self, plan: Quest, her: Vector) {
   claim identical(@pick, old @pick) or is_within_a_hop(plan, her, @pick.perch.place)
 
   if perching.is_under_branch(plan, her) { return }

@@ -10,7 +10,7 @@ import ./ground
 fn pass_time(edit guide: Bird, plan: Quest, her: Pose, seconds: F64, screen: Screen = phone) {
   for _ in 0..(seconds * 10.0).round().to_int_clamped() {
     guide.fly(0.1)
-    guide.check_on(plan, her, screen, 0.1)
+    guide.lead_or_double_back(plan, her, screen, 0.1)
   }
 }
 
@@ -130,7 +130,7 @@ test "wherever she calls from, it perches in her sight, and is back on the branc
     start = if rng.chance(0.5) { branch } else { plan.wood.perches[rng.below(100)] }
     var guide = Bird { pick: Pick { perch: start, seen_from: plan.start }, takeoff: start }
     guide.hear_call()
-    guide.check_on(plan, Pose { place: her, heading: 0.0 }, phone, 0.1)
+    guide.lead_or_double_back(plan, Pose { place: her, heading: 0.0 }, phone, 0.1)
 
     perch = guide.pick.perch
     expect sight.is_in_frame(her.distance_to(perch.place), perch.height)
@@ -151,7 +151,7 @@ test "wherever she calls from, it perches in her sight, and is back on the branc
     away = (branch.place - plan.nest.tree).bearing() + 2.0 * rng.float() - 1.0
     further = branch.place + vector.along(away) * (0.75 + 7.0 * rng.float())
     if not plan.wood.ground.can_walk(ground.beeline(further, branch.place)) { continue }
-    guide.check_on(plan, Pose { place: further, heading: 0.0 }, phone, 0.1)
+    guide.lead_or_double_back(plan, Pose { place: further, heading: 0.0 }, phone, 0.1)
     expect guide.pick.perch == branch
   }
 }

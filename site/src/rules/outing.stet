@@ -17,10 +17,6 @@ const bee_range = 8.5
 pub const work_range = 5.0
 const wax_range = 15.0
 
-// The bird takes this many milliseconds to eat a comb, unless she comes within this many meters.
-pub const meal_time = 4000
-const fright_distance = 3.0
-
 // A path gets a new point whenever its owner has gone this many meters from the last.
 const path_spacing = 0.75
 
@@ -83,100 +79,74 @@ pub fn Outing.new(take plan: Quest, combs: NestSize = harvest.first_nest) -> Out
   }
 }
 
-// `screen` is the window as it is at this moment.
+// One step of the outing. `screen` is the window as it is at this moment. Each of its parts is
+// below, followed by the rule that's claimed of it here.
 pub fn Outing.advance(edit self, intent: Intent, screen: Screen, seconds: F64) {
-  // The bird keeps to one nest, and only the sight of its bees ends the search.
+  // The bird keeps to one nest.
   claim identical(@plan, old @plan)
-  claim @is_nest_found
-    == (old @is_nest_found or are_bees_on_show(@plan, @plan.nest, gaze(old @her, @her), screen))
 
-  // She never walks while the binoculars are up. Only the find lowers them, and nothing raises
-  // them.
-  claim if old @her.pose.has_binoculars_up() { walker.stands_still(old @her, @her) }
-  claim @her.pose.has_binoculars_up()
-    == (old @her.pose.has_binoculars_up() and @is_nest_found == old @is_nest_found)
-
-  // She turns by herself only at the find, toward that nest, and any steering ends the turn.
-  claim if @is_nest_found and not old @is_nest_found {
-    @her.own_turn is some(turn) and identical(turn.target, @plan.nest.tree)
-  } else if old @her.own_turn is none or intent != Intent {} {
-    @her.own_turn is none
-  }
-
-  // A new perch is picked for where she really is, and a new sighting is made from there too.
-  claim identical(@guide.pick, old @guide.pick) or identical(@guide.pick.seen_from, @her.pose.place)
-  claim journal.grows_from(
-    old @notes.sightings,
-    @notes.sightings,
-    gaze(old @her, @her),
+  claim walks_on(old self, self)
+  claim cuts_on(old self, self, screen)
+  claim keeps_course(old self, self, seconds)
+  claim minds_wax(old self, self)
+  claim bird.guides(
+    @plan,
+    gaze(old self, self),
     screen,
-    @guide.place(),
-    @seconds,
+    seconds,
+    old @is_nest_found,
+    old @guide,
+    @guide,
   )
-
-  // A bird in the air flies on to the perch that it picked, and lands there before it picks again.
-  // Each landing is recorded, and nothing else is.
-  claim if old @guide.is_perched() {
-    identical(@perches, old @perches) and @landed_at == old @landed_at
-  } else {
-    is_still_flying(old self, self, seconds) or has_landed(old self, self)
-  }
-
-  // A perched bird doubles back if she has fallen behind, until she has found the bees.
-  claim if old @guide.is_perched() and not old @is_nest_found {
-    bird.looks_after(gaze(old @her, @her), screen, @plan, seconds, old @guide, @guide)
-  }
-
-  // From then on it never does, and so never trails her away from the nest.
-  claim if old @is_nest_found {
-    @guide.times_doubled_back == old @guide.times_doubled_back
-      and (@guide.errand is :feeding | :resting or bird.keeps_on(@plan, old @guide, @guide))
-  }
-
-  // It goes back to the nest's branch once she has stepped out from under it, bees or no bees. Only
-  // the wax comes first.
-  claim if old @guide.is_perched()
-      and bird.is_due_back(@plan, @her.pose.place, old @guide.pick)
-      and @guide.errand != :feeding {
-    @guide.pick.perch == @plan.nest.perch or identical(@guide.pick.perch, @plan.nest.perch)
-  }
-
-  // It comes down to the wax, eats it or takes fright, and flies up again, each just when it
-  // should.
-  claim if old @guide.is_perched() {
-    minds_wax(old self, self)
-  } else {
-    identical(@haul.wax, old @haul.wax) and identical(@haul.meals, old @haul.meals)
-  }
-
-  // From its first flight to the wax, it never doubles back again.
-  claim if old @guide.errand is :feeding | :resting { @guide.errand is :feeding | :resting }
-  claim if @guide.errand is :feeding | :resting {
-    @guide.times_doubled_back == old @guide.times_doubled_back
-  }
-
-  // Time alone never takes a comb from her bag, and never stings her unless she's cutting.
-  claim @haul.in_bag >= old @haul.in_bag
-  claim if old @haul.cut is none { @haul.stings.size == old @haul.stings.size }
-
-  // She walks on the same ground as the bird's routes.
-  claim @plan.wood.ground.can_step(cell_at(old @her.pose.place), cell_at(@her.pose.place))
-
-  // The paths are where she and the bird went.
-  claim traces(old @her_path, @her_path, @her.pose.place)
-  claim traces(old @bird_path, @bird_path, @guide.place())
-
-  // A cut keeps to the outing's clock, and goes on only while she's in position.
-  claim harvest.works_on(
-    old @haul,
-    @haul,
-    milliseconds(@seconds),
-    is_at_work(@plan, gaze(old @her, @her), screen),
-  )
+  claim notes_from_here(old self, self, screen)
+  claim finds_bees(old self, self, intent, screen)
 
   @seconds += seconds
+  @walk(intent, seconds)
+  @go_on_cutting(screen)
+  @move_bird(screen, seconds)
+  @look_for_animals(screen)
+  @look_for_bees(screen)
+}
+
+// She sees from where a step ends, but through what she began it with, since a find lowers the
+// binoculars.
+spec fn gaze(before: Outing, after: Outing) -> Pose {
+  Pose { ..after.her.pose, optics: before.her.pose.optics }
+}
+
+fn Outing.walk(edit self, intent: Intent, seconds: F64) {
   @her.advance(@plan.wood.ground, intent, seconds)
+  extend_path(edit @her_path, @her.pose.place)
+}
+
+// She walks on the same ground as the bird's routes, and never while the binoculars are up. Her
+// path is where she went.
+spec fn walks_on(before: Outing, after: Outing) -> Bool {
+  (from, to) = (before.her.pose.place, after.her.pose.place)
+  after.plan.wood.ground.can_step(cell_at(from), cell_at(to))
+    and traces(before.her_path, after.her_path, to)
+    and if before.her.pose.has_binoculars_up() { walker.stands_still(before.her, after.her) }
+}
+
+fn Outing.go_on_cutting(edit self, screen: Screen) {
   @haul.advance_to(milliseconds(@seconds), is_in_position(@plan, @her.pose, screen))
+}
+
+// It's the whole time that's rounded, and not each step, so the errors don't add up.
+fn milliseconds(seconds: F64) -> Int { (seconds * 1000.0).round().to_int_clamped() }
+
+// A cut keeps to the outing's clock, and goes on only while she's in position. Time alone never
+// takes a comb from her bag, and never stings her unless she's cutting.
+spec fn cuts_on(before: Outing, after: Outing, screen: Screen) -> Bool {
+  is_working = is_at_work(after.plan, gaze(before, after), screen)
+  harvest.works_on(before.haul, after.haul, milliseconds(after.seconds), is_working)
+    and after.haul.in_bag >= before.haul.in_bag
+    and if before.haul.cut is none { after.haul.stings.size == before.haul.stings.size }
+}
+
+// The bird makes its own choices, in `Bird.decide`. This keeps the record of them.
+fn Outing.move_bird(edit self, screen: Screen, seconds: F64) {
   if not @guide.is_perched() {
     @guide.fly(seconds)
     if @guide.is_perched() {
@@ -185,38 +155,24 @@ pub fn Outing.advance(edit self, intent: Intent, screen: Screen, seconds: F64) {
     }
   }
 
+  if @guide.has_eaten(@her.pose.place, @haul.now - @landed_at) { @haul.feed_bird() }
   if @guide.is_perched() {
-    her = @her.pose.place
-    if @guide.errand == :feeding {
-      is_frightened = her.distance_to(@guide.place()) <= fright_distance
-      is_fed = not is_frightened and @haul.now - @landed_at >= meal_time
-      if is_fed { @haul.feed_bird() }
-      if is_fed or is_frightened { @guide.rest(@plan, her) }
-    } else if @haul.wax is some(wax) and bird.would_come_down(@plan, her, wax) {
-      @guide.come_down(@plan, her, wax)
-    } else if @guide.errand == :resting {
-      @guide.rest(@plan, her)
-    } else if not @is_nest_found {
-      @guide.check_on(@plan, @her.pose, screen, seconds)
-    } else if @guide.pick.perch != @plan.nest.perch {
-      @guide.carry_on(@plan, her)
-    }
+    @guide.decide(@plan, @her.pose, screen, seconds, @haul.wax, @is_nest_found)
   }
 
-  extend_path(edit @her_path, @her.pose.place)
   extend_path(edit @bird_path, @guide.place())
-  @notes.look(@plan.wood, @her.pose, screen, @guide.place(), @seconds)
-  if not @is_nest_found and @sees_bees_at(@plan.nest, screen) {
-    @is_nest_found = true
-    @her.lower_binoculars()
-    @her.begin_turn_to(@plan.nest.tree)
-  }
 }
 
-// She sees from where a step ends, but through what she began it with, since a find lowers the
-// binoculars.
-spec fn gaze(before: Walker, after: Walker) -> Pose {
-  Pose { ..after.pose, optics: before.pose.optics }
+// A bird in the air flies on to the perch that it picked, and lands there before it picks again.
+// Each landing is recorded, and nothing else is. Its path is where it went.
+spec fn keeps_course(before: Outing, after: Outing, seconds: F64) -> Bool {
+  is_recorded = if before.guide.is_perched() {
+    identical(after.perches, before.perches) and after.landed_at == before.landed_at
+  } else {
+    is_still_flying(before, after, seconds) or has_landed(before, after)
+  }
+
+  is_recorded and traces(before.bird_path, after.bird_path, after.guide.place())
 }
 
 spec fn is_still_flying(before: Outing, after: Outing, seconds: F64) -> Bool {
@@ -233,12 +189,15 @@ spec fn has_landed(before: Outing, after: Outing) -> Bool {
     and after.landed_at == after.haul.now
 }
 
-// What a perched bird does about the wax. The limits are written out as README.md gives them.
+// It comes down to the wax, eats it or takes fright, and flies up again, each just when it should.
+// The limits are written out as README.md gives them.
 spec fn minds_wax(before: Outing, after: Outing) -> Bool {
   (plan, her) = (before.plan, after.her.pose.place)
   is_uneaten =
     identical(after.haul.wax, before.haul.wax) and identical(after.haul.meals, before.haul.meals)
-  if before.guide.errand == :feeding {
+  if not before.guide.is_perched() {
+    is_uneaten
+  } else if before.guide.errand == :feeding {
     wax = before.haul.wax else return false
     if her.distance_to(wax) <= 3.0 {
       is_uneaten and bird.rests(plan, her, before.guide, after.guide)
@@ -256,6 +215,69 @@ spec fn minds_wax(before: Outing, after: Outing) -> Bool {
   } else {
     is_uneaten and after.guide.errand != :feeding
   }
+}
+
+fn Outing.look_for_animals(edit self, screen: Screen) {
+  @notes.look(@plan.wood, @her.pose, screen, @guide.place(), @seconds)
+}
+
+// A new sighting is made from where she really is, and the old ones are untouched.
+spec fn notes_from_here(before: Outing, after: Outing, screen: Screen) -> Bool {
+  (earlier, later, her) = (before.notes.sightings, after.notes.sightings, gaze(before, after))
+  journal.grows_from(earlier, later, her, screen, after.guide.place(), after.seconds)
+}
+
+fn Outing.look_for_bees(edit self, screen: Screen) {
+  if @is_nest_found or not @sees_bees_at(@plan.nest, screen) { return }
+  @is_nest_found = true
+  @her.lower_binoculars()
+  @her.begin_turn_to(@plan.nest.tree)
+}
+
+spec fn finds_bees(before: Outing, after: Outing, intent: Intent, screen: Screen) -> Bool {
+  (plan, her) = (after.plan, gaze(before, after))
+
+  // Only the sight of the bird's own bees ends the search.
+  are_found = before.is_nest_found or are_bees_on_show(plan, plan.nest, her, screen)
+  is_the_find = are_found and not before.is_nest_found
+
+  // Only the find lowers the binoculars, and nothing raises them.
+  are_up = before.her.pose.has_binoculars_up() and not is_the_find
+
+  // She turns by herself only at the find, toward that nest, and any steering ends the turn.
+  is_turn_right = if is_the_find {
+    after.her.own_turn is some(turn) and identical(turn.target, plan.nest.tree)
+  } else if before.her.own_turn is none or intent != Intent {} {
+    after.her.own_turn is none
+  }
+
+  after.is_nest_found == are_found
+    and after.her.pose.has_binoculars_up() == are_up
+    and is_turn_right
+}
+
+pub fn Outing.sees_bees_at(self, nest: Nest, screen: Screen) -> Bool {
+  claim result == are_bees_on_show(@plan, nest, @her.pose, screen)
+
+  distance = @her.pose.place.distance_to(nest.tree)
+  near_side = nest.tree.toward(@her.pose.place, (Kind.baobab.radius + 0.1) / distance)
+  lens = screen.camera(@her.pose)
+  distance <= bee_range
+    and lens.shows(nest.tree, lens.pixel(nest.tree, height: woodland.nest_height))
+    and @plan.wood.is_visible(@her.pose.place, near_side)
+}
+
+// Whether she's within 8.5 meters of a nest's tree, has the nest's middle in the picture, and has a
+// clear line to the bark in front of it.
+spec fn are_bees_on_show(plan: Quest, nest: Nest, her: Pose, screen: Screen) -> Bool {
+  opaque
+
+  distance = her.place.distance_to(nest.tree)
+  middle = screen.camera(her).pixel(nest.tree, height: woodland.nest_height)
+  bark = nest.tree.toward(her.place, (Kind.baobab.radius + 0.1) / distance)
+  distance <= 8.5
+    and camera.is_in_picture(screen, her, nest.tree, middle)
+    and plan.wood.is_visible(her.place, bark)
 }
 
 pub fn Outing.call_bird(edit self) {
@@ -282,9 +304,6 @@ pub fn Outing.toggle_binoculars(edit self) {
   if not @can_use_binoculars() { return }
   if @her.pose.has_binoculars_up() { @her.lower_binoculars() } else { @her.raise_binoculars() }
 }
-
-// It's the whole time that's rounded, and not each step, so the errors don't add up.
-fn milliseconds(seconds: F64) -> Int { (seconds * 1000.0).round().to_int_clamped() }
 
 pub fn Outing.can_do(self, chore: Chore, screen: Screen) -> Bool {
   spec can_work = @is_nest_found and is_at_work(@plan, @her.pose, screen)
@@ -338,30 +357,6 @@ spec fn is_at_work(plan: Quest, her: Pose, screen: Screen) -> Bool {
   tree = plan.nest.tree
   middle = screen.camera(her).pixel(tree, height: woodland.nest_height)
   her.place.distance_to(tree) <= 5.0 and camera.is_in_picture(screen, her, tree, middle)
-}
-
-pub fn Outing.sees_bees_at(self, nest: Nest, screen: Screen) -> Bool {
-  claim result == are_bees_on_show(@plan, nest, @her.pose, screen)
-
-  distance = @her.pose.place.distance_to(nest.tree)
-  near_side = nest.tree.toward(@her.pose.place, (Kind.baobab.radius + 0.1) / distance)
-  lens = screen.camera(@her.pose)
-  distance <= bee_range
-    and lens.shows(nest.tree, lens.pixel(nest.tree, height: woodland.nest_height))
-    and @plan.wood.is_visible(@her.pose.place, near_side)
-}
-
-// Whether she's within 8.5 meters of a nest's tree, has the nest's middle in the picture, and has a
-// clear line to the bark in front of it.
-spec fn are_bees_on_show(plan: Quest, nest: Nest, her: Pose, screen: Screen) -> Bool {
-  opaque
-
-  distance = her.place.distance_to(nest.tree)
-  middle = screen.camera(her).pixel(nest.tree, height: woodland.nest_height)
-  bark = nest.tree.toward(her.place, (Kind.baobab.radius + 0.1) / distance)
-  distance <= 8.5
-    and camera.is_in_picture(screen, her, nest.tree, middle)
-    and plan.wood.is_visible(her.place, bark)
 }
 
 // A honeyguide chatters all the way, and falls silent at the nest.
