@@ -76,8 +76,8 @@ test "a key's repeats add nothing to its first press" {
   expect after_holding(key, 3) == after_holding(key, 0)
 }
 
-// The windows in which a panel lies over the part of the picture that counts as in view, or the
-// caption is higher than the rules allow for.
+// The windows in which a panel lies over the camera's clear area, or the caption is higher than the
+// rules allow for.
 fn covered_windows(tab: BrowserTab) -> List<(Int, Int)> {
   window_sizes().filter(((width, height)) => {
     tab.resize(width, height)
@@ -90,7 +90,7 @@ fn covered_windows(tab: BrowserTab) -> List<(Int, Int)> {
   })
 }
 
-test "the buttons and the longest caption cover nothing that's in view, and nor does the last" {
+test "the buttons and the longest caption keep off the clear area, and so does the last" {
   set_time_limit(5m)
   (nest_number, caption, has_touch) = each(
     (2, "There are bees here too", false),

@@ -1,7 +1,7 @@
 // Helpers that use the page as a player would.
 import test_tabs { BoundingBox, BrowserTab, TestColor, css, open_blank_tab, wait }
 import ./map/layout { Layout }
-import ./rules/camera { Camera, Screen }
+import ./rules/camera { Camera, ClearArea, Screen }
 import ./rules/outing { Outing }
 import ./rules/vector { Vector }
 import ./scene/area { Area }
@@ -92,8 +92,8 @@ pub fn box_of(part: Area) -> BoundingBox {
 
 // The part of the picture that nothing may be laid over.
 pub fn clear_box(lens: Camera) -> BoundingBox {
-  (low, high) = lens.clear_area()
-  box_of(area.around([low, high]))
+  ClearArea { left, top, right, bottom } = lens.clear_area()
+  BoundingBox { x: left, y: top, width: right - left, height: bottom - top }
 }
 
 pub fn text_of(tab: BrowserTab, selector: Str) -> Text { tab.texts(css(selector)).join(" | ") }

@@ -278,7 +278,7 @@ fn Bird.can_return_to_branch(self, plan: Quest, her: Vector) -> Bool {
 // of that branch, and could see it and walk to it.
 spec fn is_due_back(plan: Quest, her: Vector, pick: Pick) -> Bool {
   branch = plan.nest.perch
-  not sight.is_in_frame(pick.seen_from.distance_to(branch.place), branch.height)
+  not sight.fits_if_faced(pick.seen_from.distance_to(branch.place), branch.height)
     and her.distance_to(branch.place) <= 9.0
     and perching.can_lead(plan, her, branch)
 }

@@ -133,7 +133,7 @@ test "wherever she calls from, it perches in her sight, and is back on the branc
     guide.lead_or_double_back(plan, Pose { place: her, heading: 0.0 }, phone, 0.1)
 
     perch = guide.pick.perch
-    expect sight.is_in_frame(her.distance_to(perch.place), perch.height)
+    expect sight.fits_if_faced(her.distance_to(perch.place), perch.height)
     expect plan.wood.is_visible(her, perch.place) and plan.length_from(perch.place) is not none
     expect plan.wood.ground.can_walk(ground.beeline(her, perch.place))
 

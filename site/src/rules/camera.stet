@@ -1,5 +1,13 @@
 // How the woodland looks from her eyes, as places on the screen. The scene is painted through this
 // camera, and the rules ask it what's in the picture.
+//
+// There are three ways to ask that:
+// - `Camera.shows` is exact, for this window and the way that she faces now. Use it in a rule about
+//   what she's looking at.
+// - `sight.fits_if_faced` needs no camera, and holds in every window once she turns that way. Use
+//   it to choose a place for her to look, such as a perch.
+// - `Camera.might_show` is rough, and errs toward yes. Use it only in painting.
+// None of them knows what stands in the way, which is for `Woodland.is_visible`.
 import ./sight { eye_height }
 import ./vector { Pose, Vector }
 import ./woodland
@@ -116,27 +124,30 @@ pub spec fn is_in_picture(screen: Screen, her: Pose, place: Vector, pixel: Vecto
     and (her.optics == :eyes or not screen.camera(her).is_behind_rim(pixel))
 }
 
-// Whatever the rules count as in view is between these two corners, as far up as the headroom. So
-// nothing may be laid over that part of the picture. It's the same part through binoculars.
-pub fn Camera.clear_area(self) -> (Vector, Vector) {
-  depth = sight.nearest_in_view / (1.0 + sight.view_spread * sight.view_spread).sqrt()
-  (across, seen_depth) = (depth * sight.view_spread, depth * @pose.optics.power)
-  (
-    @project(Vector { x: -across, y: seen_depth }, woodland.headroom),
-    @project(Vector { x: across, y: seen_depth }, 0.0),
-  )
-}
-
-// The caption is always below this row of pixels.
-pub fn Camera.caption_limit(self) -> F64 { max(@height - caption_margin, @clear_area().1.y) }
-
-// Whether any of a circle on the ground might be in the picture.
-pub fn Camera.takes_in(self, place: Vector, radius: F64) -> Bool {
+// Whether any of a circle on the ground might be in the picture. It ignores height and the rim.
+pub fn Camera.might_show(self, place: Vector, radius: F64) -> Bool {
   seen = @relative(place)
   near - radius < seen.y
     and @seeming(seen.y) < far
     and seen.x.abs() - radius < (seen.y + radius) * @width / 2.0 / @focal
 }
+
+// The part of the picture that nothing may be laid over, by its edges in pixels.
+pub data ClearArea { left: F64, top: F64, right: F64, bottom: F64 }
+
+// Whatever counts as in view to her naked eye is in here, as far up as the headroom. Through
+// binoculars it's the same part of the screen, but there a near animal can also count outside it,
+// by being wholly in the picture. See sighting.stet.
+pub fn Camera.clear_area(self) -> ClearArea {
+  depth = sight.nearest_in_view / (1.0 + sight.view_spread * sight.view_spread).sqrt()
+  (across, seen_depth) = (depth * sight.view_spread, depth * @pose.optics.power)
+  top_left = @project(Vector { x: -across, y: seen_depth }, woodland.headroom)
+  bottom_right = @project(Vector { x: across, y: seen_depth }, 0.0)
+  ClearArea { left: top_left.x, top: top_left.y, right: bottom_right.x, bottom: bottom_right.y }
+}
+
+// The caption is always below this row of pixels.
+pub fn Camera.caption_limit(self) -> F64 { max(@height - caption_margin, @clear_area().bottom) }
 
 // The pixels at the corners of a shape that lies on the ground, leaving out what's behind her.
 pub fn Camera.outline(self, corners: [Vector]) -> List<Vector> {

@@ -6,7 +6,7 @@ type WindowPixels = Int where 320 <= it <= 8000
 
 const origin = Pose { place: Vector {}, heading: 0.0 }
 
-test "whatever the rules count as in view stands on the screen, of any shape" (
+test "whatever counts as in view to her naked eye stands on the screen, of any shape" (
   width: Pixels,
   height: Pixels,
 ) {
@@ -14,12 +14,12 @@ test "whatever the rules count as in view stands on the screen, of any shape" (
   for degrees in -180..180 {
     place = vector.along(F64(degrees).to_radians()) * sight.nearest_in_view
     if sight.is_ahead(origin, place) {
-      expect lens.takes_in(place, 0.0) and 0.0 < lens.pixel(place).x < lens.width
+      expect lens.might_show(place, 0.0) and 0.0 < lens.pixel(place).x < lens.width
       expect lens.pixel(place).y < lens.height
         and lens.pixel(place, height: woodland.headroom).y > 0.0
-      (low, high) = lens.clear_area()
+      clear = lens.clear_area()
       for pixel in [lens.pixel(place), lens.pixel(place, height: woodland.headroom)] {
-        expect low.x <= pixel.x <= high.x and low.y <= pixel.y <= high.y
+        expect clear.left <= pixel.x <= clear.right and clear.top <= pixel.y <= clear.bottom
       }
     }
   }
@@ -30,43 +30,48 @@ test "a perch that the rules count as in the picture is drawn, and clear of the 
   height: Pixels,
 ) {
   lens = Camera(origin, F64(width), F64(height))
-  (low, high) = lens.clear_area()
+  clear = lens.clear_area()
   for bearing in [-0.42, 0.0, 0.42] {
     for distance in [0.1, 0.3, 0.45, 0.7, 1.0, 2.0, 5.0, 26.0] {
       place = vector.along(bearing) * distance
       for level in List.filled_by(61, i => woodland.headroom * F64(i) / 60.0) {
-        if not sight.is_in_frame(distance, level) { continue }
-        expect lens.depth_of(place) > near and low.y <= lens.pixel(place, height: level).y <= high.y
+        if not sight.fits_if_faced(distance, level) { continue }
+        expect lens.depth_of(place) > near
+          and clear.top <= lens.pixel(place, height: level).y <= clear.bottom
       }
     }
   }
 }
 
-test "whatever the rules count as in view through binoculars is in the same part of the screen" (
+fn corners_of(clear: ClearArea) -> List<Vector> {
+  [clear.top, clear.bottom].flat_map(y => [clear.left, clear.right].map(x => Vector { x, y }))
+}
+
+test "through binoculars, what's ahead and nearly level is in the same clear area, inside the rim" (
   width: Pixels,
   height: Pixels,
 ) {
   gazing = Pose { ..origin, optics: :binoculars }
   lens = Camera(gazing, F64(width), F64(height))
-  (low, high) = Camera(origin, F64(width), F64(height)).clear_area()
-  expect lens.clear_area().0.distance_to(low) + lens.clear_area().1.distance_to(high) < 0.001
+  clear = Camera(origin, F64(width), F64(height)).clear_area()
+  corners = corners_of(clear)
+  magnified = corners_of(lens.clear_area())
+  expect magnified[0].distance_to(corners[0]) + magnified[3].distance_to(corners[3]) < 0.001
   for degrees in -30..=30 {
     for distance in [5.0, 8.0, 11.0, 15.0, 90.0] {
       place = vector.along(F64(degrees).to_radians()) * distance
       for level in List.filled_by(31, i => F64(i) / 10.0) {
-        if not (sight.is_ahead(gazing, place) and sight.is_in_frame(distance / 3.0, level)) {
+        if not (sight.is_ahead(gazing, place) and sight.fits_if_faced(distance / 3.0, level)) {
           continue
         }
 
         pixel = lens.pixel(place, height: level)
-        expect low.x <= pixel.x <= high.x and low.y <= pixel.y <= high.y
+        expect clear.left <= pixel.x <= clear.right and clear.top <= pixel.y <= clear.bottom
       }
     }
   }
 
-  for corner in [low, high, Vector { x: low.x, y: high.y }, Vector { x: high.x, y: low.y }] {
-    expect not lens.is_behind_rim(corner)
-  }
+  for corner in corners { expect not lens.is_behind_rim(corner) }
 }
 
 test "binoculars magnify everything three times about the middle of the horizon" (
@@ -87,7 +92,7 @@ test "binoculars magnify everything three times about the middle of the horizon"
 test "an animal at the end of its range is drawn, and hasn't begun to fade" {
   (species, lenses) = (each(wildlife.Species.all), each(optics.Optics.all))
   lens = Camera(Pose { ..origin, optics: lenses }, 1280.0, 800.0)
-  expect lens.takes_in(Vector { y: -species.range * lenses.range - 10.0 }, 0.0)
+  expect lens.might_show(Vector { y: -species.range * lenses.range - 10.0 }, 0.0)
 }
 
 test "what's behind the binoculars' rim isn't in the picture" {

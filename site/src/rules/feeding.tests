@@ -128,7 +128,7 @@ test "however she blunders about, the bird keeps in her sight and never doubles 
         expect perch.support != :ground or trip.guide.errand == :feeding
         if trip.guide.pick == before.pick { continue }
         distance = her.distance_to(perch.place)
-        expect distance <= 9.0 and sight.is_in_frame(distance, perch.height)
+        expect distance <= 9.0 and sight.fits_if_faced(distance, perch.height)
         expect plan.wood.is_visible(her, perch.place)
         expect plan.wood.ground.can_walk(ground.beeline(her, perch.place))
         if before.errand == :feeding and trip.haul.wax is not none { frights += 1 }

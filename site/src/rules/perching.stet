@@ -24,7 +24,7 @@ pub proof fn hops_shorten_near_the_nest(nearer: Int, further: Int) {
 pub spec fn is_fair(plan: Quest, her: Vector, perch: Perch) -> Bool {
   place = perch.place
   plan.wood.is_visible(her, place)
-    and sight.is_in_frame(her.distance_to(place), perch.height)
+    and sight.fits_if_faced(her.distance_to(place), perch.height)
     and joins(plan, ground.beeline(her, place), her, place)
     and joins(plan, plan.routes.route_from(cell_at(place)), place, plan.nest.perch.place)
 }
@@ -58,7 +58,7 @@ pub fn choose(plan: Quest, her: Vector, reach: F64) -> Perch? {
 
 // Whether she's too close to the nest's branch to see a bird on it.
 pub fn is_under_branch(plan: Quest, her: Vector) -> Bool {
-  not sight.is_in_frame(her.distance_to(plan.nest.perch.place), plan.nest.perch.height)
+  not sight.fits_if_faced(her.distance_to(plan.nest.perch.place), plan.nest.perch.height)
 }
 
 // Picks a perch to come back to. Under the nest's branch there's nowhere left to lead her, so it's
@@ -106,7 +106,7 @@ pub fn can_lead(plan: Quest, her: Vector, perch: Perch) -> Bool {
 // a bird will do.
 pub fn can_follow(plan: Quest, her: Vector, perch: Perch) -> Bool {
   plan.length_from(perch.place) is not none
-    and sight.is_in_frame(her.distance_to(perch.place), perch.height)
+    and sight.fits_if_faced(her.distance_to(perch.place), perch.height)
     and plan.wood.ground.can_walk(ground.beeline(her, perch.place))
     and plan.wood.is_visible(her, perch.place)
 }

@@ -127,7 +127,8 @@ pub fn is_ahead(pose: Pose, target: Vector) -> Bool {
   offset.dot(forward.turned_right()).abs() * pose.optics.power <= offset.dot(forward) * view_spread
 }
 
-// Whether something at this distance and height is in the picture when she faces it.
-pub fn is_in_frame(distance: F64, height: F64) -> Bool {
+// Whether something at this distance and height would be in the picture if she faced it with her
+// naked eye, in any window. camera.stet says when to ask this, and when to ask a camera.
+pub fn fits_if_faced(distance: F64, height: F64) -> Bool {
   distance >= nearest_drawn and (height - eye_height).abs() <= distance * view_slope
 }

@@ -60,7 +60,7 @@ fn Sighting.is_in_range(self) -> Bool {
   if not @pose.has_binoculars_up() { return sight.nearest_in_view <= distance <= species.range }
   sight.nearest_in_view <= distance <= species.range * Optics.binoculars.range
     and @is_middle_uncovered()
-    and (sight.is_in_frame(distance / Optics.binoculars.power, wildlife.height_of(species) / 2.0)
+    and (sight.fits_if_faced(distance / Optics.binoculars.power, wildlife.height_of(species) / 2.0)
       or @is_whole())
 }
 
@@ -95,8 +95,8 @@ spec fn can_make_out(sighting: Sighting) -> Bool {
     middle = screen.camera(pose).pixel(sighting.place(), height: level)
     5.0 <= distance <= species.range * 2.0
       and camera.is_in_picture(screen, pose, sighting.place(), middle)
-      and middle.y <= max(screen.height - 150.0, screen.camera(pose).clear_area().1.y)
-      and (sight.is_in_frame(distance / 3.0, level) or sighting.is_whole())
+      and middle.y <= max(screen.height - 150.0, screen.camera(pose).clear_area().bottom)
+      and (sight.fits_if_faced(distance / 3.0, level) or sighting.is_whole())
   } else {
     5.0 <= distance <= species.range
   }

@@ -90,7 +90,7 @@ test "through binoculars, what's wholly in the picture is noted, and nothing who
       Vector { x: -half.x, y: half.y },
     ]
     is_clear =
-      lens.shows(place, middle) and middle.y <= max(screen.height - 150.0, lens.clear_area().1.y)
+      lens.shows(place, middle) and middle.y <= max(screen.height - 150.0, lens.clear_area().bottom)
     if not is_clear {
       expect trip.notes.sightings.is_empty()
     } else if corners.all(corner => lens.shows(place, middle + corner)) {

@@ -21,7 +21,7 @@ pub fn in_sight(lens: Camera, trip: Outing) -> List<Tuft> {
   for row in -reach..=reach {
     for column in -reach..=reach {
       (x, y) = (lens.pose.place.x.floor() + F64(column), lens.pose.place.y.floor() + F64(row))
-      if not lens.takes_in(Vector { x, y }, 1.5) { continue }
+      if not lens.might_show(Vector { x, y }, 1.5) { continue }
       place = Vector { x: x + noise(x, y), y: y + noise(y, x + 0.5) }
       range = F64(reach) * (0.45 + 0.55 * noise(y + 0.9, x).powi(2))
       size =

@@ -187,7 +187,7 @@ fn draw_call(pen: Pen, middle: Vector, size: F64, clock: F64) {
 
 // When the bird is out of the picture, a badge at that side shows which way its call comes from.
 pub fn Puppet.draw_pointer(self, pen: Pen, lens: Camera, trip: Outing, clock: F64) {
-  if lens.takes_in(trip.guide.place(), 0.0) { return }
+  if lens.might_show(trip.guide.place(), 0.0) { return }
   side = if lens.pose.turn_to(trip.guide.place()) < 0.0 { -1.0 } else { 1.0 }
   middle = badge_middle(lens, side)
   arrow = [at(20.0 * side, -18.0), at(44.0 * side, 0.0), at(20.0 * side, 18.0)]
@@ -199,7 +199,7 @@ pub fn Puppet.draw_pointer(self, pen: Pen, lens: Camera, trip: Outing, clock: F6
 
 // In a narrow window the badge could hide an animal on the horizon, so there it goes higher.
 fn badge_middle(lens: Camera, side: F64) -> Vector {
-  (inset, corner) = (52.0, lens.clear_area().0)
-  bottom = if inset + badge_radius <= corner.x { lens.horizon } else { corner.y }
+  (inset, clear) = (52.0, lens.clear_area())
+  bottom = if inset + badge_radius <= clear.left { lens.horizon } else { clear.top }
   at(lens.width / 2.0 + side * (lens.width / 2.0 - inset), bottom - badge_radius)
 }

@@ -21,7 +21,7 @@ pub fn draw(pen: Pen, lens: Camera, wood: Woodland, seconds: F64) {
 fn draw_patches(pen: Pen, lens: Camera, wood: Woodland) {
   for obstacle in wood.obstacles {
     depth = lens.seeming(lens.depth_of(obstacle.place))
-    if not lens.takes_in(obstacle.place, 5.0) or depth > 50.0 { continue }
+    if not lens.might_show(obstacle.place, 5.0) or depth > 50.0 { continue }
     color = match obstacle.kind {
       :msasa | :boulder => "#c9924a"
       :mound | :baobab => "#c58049"
@@ -36,7 +36,7 @@ fn draw_patches(pen: Pen, lens: Camera, wood: Woodland) {
   }
 
   for animal in wood.animals {
-    if not lens.takes_in(animal.home, 9.0) { continue }
+    if not lens.might_show(animal.home, 9.0) { continue }
     paint.fill_shape(
       pen,
       lens.outline(blotch(animal.home, animal.patch_radius() + 2.5, corners: 40)),
@@ -60,7 +60,7 @@ fn draw_river(pen: Pen, lens: Camera, water: River, seconds: F64) {
     station = F64(i) * 0.7
     reach = water.water_reach_at(station) - 1.0
     place = water.place_at(station, aside: reach * (2.0 * noise(station, 2.0) - 1.0))
-    if reach < 0.0 or not lens.takes_in(place, 0.0) { continue }
+    if reach < 0.0 or not lens.might_show(place, 0.0) { continue }
     glint = lens.focal / lens.depth_of(place) * 0.4 * (seconds * 0.9 + F64(i * i)).sin().abs()
     paint.fill_oval(pen, lens.pixel(place), glint, glint * 0.035, "#dcefe6")
   }
@@ -71,7 +71,7 @@ fn draw_shadows(pen: Pen, lens: Camera, wood: Woodland, seconds: F64) {
   pen.begin_path()
   for obstacle in wood.obstacles {
     depth = lens.seeming(lens.depth_of(obstacle.place))
-    if not lens.takes_in(obstacle.place, 9.0) or depth > 60.0 { continue }
+    if not lens.might_show(obstacle.place, 9.0) or depth > 60.0 { continue }
     add_shadow(pen, lens, obstacle.place, obstacle.radius() * 0.3, obstacle.radius() * 1.05)
     if obstacle.kind is :msasa | :acacia | :baobab {
       add_shadow(pen, lens, obstacle.place, 2.8 * obstacle.size, 2.5 * obstacle.size)

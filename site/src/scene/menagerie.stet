@@ -50,7 +50,7 @@ pub fn Menagerie.draw(self, pen: Pen, lens: Camera, animal: Animal, seconds: F64
 pub fn draw_labels(pen: Pen, lens: Camera, trip: Outing) {
   for sighting in trip.notes.sightings {
     (age, place) = (trip.seconds - sighting.seconds, sighting.animal.place_at(trip.seconds))
-    if age > label_time or not lens.takes_in(place, 0.0) { continue }
+    if age > label_time or not lens.might_show(place, 0.0) { continue }
     species = sighting.animal.species
     top = lens.pixel(place, height: wildlife.height_of(species))
     var middle = label_middle(lens, top)
@@ -69,7 +69,7 @@ pub fn draw_labels(pen: Pen, lens: Camera, trip: Outing) {
 
 // A name stands over its animal and below the buttons, and high enough not to cover the bird.
 fn label_middle(lens: Camera, top: Vector) -> Vector {
-  at(top.x, min(max(top.y - 34.0, 90.0), lens.clear_area().0.y - label_height / 2.0))
+  at(top.x, min(max(top.y - 34.0, 90.0), lens.clear_area().top - label_height / 2.0))
 }
 
 // Draws an animal to fit a square of this size in pixels.

@@ -78,14 +78,14 @@ fn figures(lens: Camera, trip: Outing) -> List<Figure> {
   var found =
     grass.in_sight(lens, trip).map(tuft => Figure { place: tuft.place, subject: :tuft(tuft) })
   for obstacle in wood.obstacles {
-    if lens.takes_in(obstacle.place, widest_crown) {
+    if lens.might_show(obstacle.place, widest_crown) {
       found.push(Figure { place: obstacle.place, subject: :obstacle(obstacle) })
     }
   }
 
   for animal in wood.animals {
     place = animal.place_at(trip.seconds)
-    if lens.takes_in(place, animal.species.reach) {
+    if lens.might_show(place, animal.species.reach) {
       found.push(Figure { place, subject: :animal(animal) })
     }
   }

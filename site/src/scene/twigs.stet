@@ -21,7 +21,7 @@ const faintest = 0.2
 pub fn in_sight(lens: Camera, trip: Outing) -> List<Perch> {
   wood = trip.plan.wood
   wood.perches.filter(
-    perch => lens.depth_of(perch.place) < reach and lens.takes_in(perch.place, 2.0)
+    perch => lens.depth_of(perch.place) < reach and lens.might_show(perch.place, 2.0)
   )
     + wood.nests.map(nest => nest.perch)
     + [trip.guide.takeoff, trip.guide.pick.perch].filter(perch => perch.support == :grass)
