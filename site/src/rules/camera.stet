@@ -137,7 +137,7 @@ pub data ClearArea { left: F64, top: F64, right: F64, bottom: F64 }
 
 // Whatever counts as in view to her naked eye is in here, as far up as the headroom. Through
 // binoculars it's the same part of the screen, but there a near animal can also count outside it,
-// by being wholly in the picture. See sighting.stet.
+// by being wholly in the picture. See `Sighting.framing`.
 pub fn Camera.clear_area(self) -> ClearArea {
   depth = sight.nearest_in_view / (1.0 + sight.view_spread * sight.view_spread).sqrt()
   (across, seen_depth) = (depth * sight.view_spread, depth * @pose.optics.power)

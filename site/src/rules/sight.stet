@@ -127,6 +127,11 @@ pub fn is_ahead(pose: Pose, target: Vector) -> Bool {
   offset.dot(forward.turned_right()).abs() * pose.optics.power <= offset.dot(forward) * view_spread
 }
 
+// How many meters a place is to either side of the line that she faces along.
+pub fn aside(pose: Pose, target: Vector) -> F64 {
+  (target - pose.place).dot(vector.along(pose.heading).turned_right()).abs()
+}
+
 // Whether something at this distance and height would be in the picture if she faced it with her
 // naked eye, in any window. camera.stet says when to ask this, and when to ask a camera.
 pub fn fits_if_faced(distance: F64, height: F64) -> Bool {

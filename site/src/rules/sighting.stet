@@ -35,13 +35,15 @@ pub fn Sighting.is_real(self, wood: Woodland) -> Bool {
     result
   }
 
-  if not (@is_in_range() and @shows(wood, @place())) { return false }
+  if not @is_in_range() { return false }
+  framing = @framing() else return false
+  if not @sees(@place(), framing, wood) { return false }
   var hidden = List<Int>()
   for i in 0..slice_count {
     invariant every done in 0..i { hidden.has(done) or is_eighth_seen(done, self, wood) }
     invariant if is_seen_except(-1, -1, self, wood) { hidden.is_empty() }
 
-    is_clear = @shows(wood, @edge(i)) and @shows(wood, @edge(i + 1))
+    is_clear = @sees(@edge(i), framing, wood) and @sees(@edge(i + 1), framing, wood)
     prove is_clear == is_eighth_seen(i, self, wood)
     if not is_clear { hidden.push(i) }
   }
@@ -51,55 +53,38 @@ pub fn Sighting.is_real(self, wood: Woodland) -> Bool {
   true
 }
 
-// Through binoculars, an animal that's close by may be below the picture or above it. It has to be
-// nearly level with her eyes, or else all there.
 fn Sighting.is_in_range(self) -> Bool {
-  claim result == can_make_out(self)
+  claim result == is_at_fair_distance(self)
 
-  (species, distance) = (@animal.species, @distance())
-  if not @pose.has_binoculars_up() { return sight.nearest_in_view <= distance <= species.range }
-  sight.nearest_in_view <= distance <= species.range * Optics.binoculars.range
-    and @is_middle_uncovered()
-    and (sight.fits_if_faced(distance / Optics.binoculars.power, wildlife.height_of(species) / 2.0)
-      or @is_whole())
+  (range, distance) = (@animal.species.range, @distance())
+  if not @pose.has_binoculars_up() { return sight.nearest_in_view <= distance <= range }
+  sight.nearest_in_view <= distance <= range * Optics.binoculars.range
 }
 
-fn Sighting.is_middle_uncovered(self) -> Bool {
-  lens = @screen.camera(@pose)
-  middle = lens.pixel(@place(), height: wildlife.height_of(@animal.species) / 2.0)
-  lens.shows(@place(), middle) and middle.y <= lens.caption_limit()
-}
+// How an animal sits in the picture. `whole` is only for one that the binoculars show all of.
+type Framing = usual | whole
 
-// Whether all of the animal is in the picture.
-fn Sighting.is_whole(self) -> Bool {
-  lens = @screen.camera(@pose)
-  [@edge(0), @edge(slice_count)].all(end => {
-    lens.shows(end, lens.pixel(end))
-      and lens.shows(end, lens.pixel(end, height: wildlife.height_of(@animal.species)))
-  })
-}
+// Her naked eye takes in any animal that's in range. But she can't look up or down, so through
+// binoculars a near one may be above or below the picture, and then this is none. Its middle has to
+// be inside the rim and above the caption, and it has to be all there, or else nearly level with
+// her eyes.
+fn Sighting.framing(self) -> Framing? {
+  claim (result is not none) == is_framed(self)
+  claim if result is some(found) { (found == :whole) == is_whole_in_binoculars(self) }
 
-// A near elephant fits in the binoculars' picture, but is longer than their wedge is wide. So for
-// an animal that's all there, the wedge is never narrower than it is long.
-fn Sighting.is_in_wider_wedge(self, point: Vector) -> Bool {
-  @pose.has_binoculars_up()
-    and @screen.camera(@pose).relative(point).x.abs() <= @animal.species.reach
-    and @is_whole()
-}
+  if not @pose.has_binoculars_up() { return Framing.usual }
+  (lens, place, height) = (@screen.camera(@pose), @place(), wildlife.height_of(@animal.species))
+  middle = lens.pixel(place, height: height / 2.0)
+  if not (lens.shows(place, middle) and middle.y <= lens.caption_limit()) { return none }
 
-// The limits are written out as README.md gives them.
-spec fn can_make_out(sighting: Sighting) -> Bool {
-  (species, distance) = (sighting.animal.species, sighting.distance())
-  if sighting.pose.optics == :binoculars {
-    (screen, pose, level) = (sighting.screen, sighting.pose, wildlife.height_of(species) / 2.0)
-    middle = screen.camera(pose).pixel(sighting.place(), height: level)
-    5.0 <= distance <= species.range * 2.0
-      and camera.is_in_picture(screen, pose, sighting.place(), middle)
-      and middle.y <= max(screen.height - 150.0, screen.camera(pose).clear_area().bottom)
-      and (sight.fits_if_faced(distance / 3.0, level) or sighting.is_whole())
-  } else {
-    5.0 <= distance <= species.range
-  }
+  is_whole = [@edge(0), @edge(slice_count)].all(
+    end => lens.shows(end, lens.pixel(end)) and lens.shows(end, lens.pixel(end, height: height))
+  )
+  if is_whole { return Framing.whole }
+
+  // It stands in their picture as it would to her naked eye from a third of the distance.
+  is_level = sight.fits_if_faced(@distance() / Optics.binoculars.power, height / 2.0)
+  if is_level { Framing.usual } else { none }
 }
 
 // An animal is always drawn side on, so its length lies square to the way that she faces.
@@ -110,11 +95,17 @@ fn Sighting.edge(self, slice: Int) -> Vector {
   @place() + vector.along(@pose.heading).turned_right() * (@animal.species.reach * share)
 }
 
-fn Sighting.shows(self, wood: Woodland, point: Vector) -> Bool {
+// Whether she sees one point of the animal.
+fn Sighting.sees(self, point: Vector, framing: Framing, wood: Woodland) -> Bool {
+  proved require (framing == :whole) == is_whole_in_binoculars(self)
   claim result == is_seen(point, self, wood)
 
+  // A near elephant fits in the binoculars' picture, but is longer than their wedge is wide. So for
+  // an animal that's all there, the wedge is never narrower than it is long.
+  is_in_wedge = sight.is_ahead(@pose, point)
+    or (framing == :whole and sight.aside(@pose, point) <= @animal.species.reach)
   (eye, target) = (point_at(@pose.place), point_at(point))
-  (sight.is_ahead(@pose, point) or @is_in_wider_wedge(point))
+  is_in_wedge
     and wood.is_visible(@pose.place, point)
     and not sight.bird_circle(@pose.place, @bird).hides(eye, target)
     and wood.animals.all(
@@ -123,11 +114,58 @@ fn Sighting.shows(self, wood: Woodland, point: Vector) -> Bool {
     )
 }
 
+// The limits in these are written out as README.md gives them.
+spec fn can_make_out(sighting: Sighting) -> Bool {
+  is_at_fair_distance(sighting) and is_framed(sighting)
+}
+
+spec fn is_at_fair_distance(sighting: Sighting) -> Bool {
+  (range, distance) = (sighting.animal.species.range, sighting.distance())
+  if sighting.pose.optics == :binoculars {
+    5.0 <= distance <= range * 2.0
+  } else {
+    5.0 <= distance <= range
+  }
+}
+
+spec fn is_framed(sighting: Sighting) -> Bool {
+  opaque
+
+  (screen, pose, place) = (sighting.screen, sighting.pose, sighting.place())
+  level = wildlife.height_of(sighting.animal.species) / 2.0
+  middle = screen.camera(pose).pixel(place, height: level)
+  if pose.optics == :binoculars {
+    camera.is_in_picture(screen, pose, place, middle)
+      and middle.y <= max(screen.height - 150.0, screen.camera(pose).clear_area().bottom)
+      and (sight.fits_if_faced(sighting.distance() / 3.0, level)
+        or is_whole_in_binoculars(sighting))
+  }
+}
+
+// Whether they're up, and the animal's four corners are in their picture.
+spec fn is_whole_in_binoculars(sighting: Sighting) -> Bool {
+  opaque
+
+  (screen, pose) = (sighting.screen, sighting.pose)
+  (lens, height) = (screen.camera(pose), wildlife.height_of(sighting.animal.species))
+  (left, right) = (eighths_along(sighting, 0), eighths_along(sighting, 8))
+  pose.optics == :binoculars
+    and camera.is_in_picture(screen, pose, left, lens.pixel(left))
+    and camera.is_in_picture(screen, pose, left, lens.pixel(left, height: height))
+    and camera.is_in_picture(screen, pose, right, lens.pixel(right))
+    and camera.is_in_picture(screen, pose, right, lens.pixel(right, height: height))
+}
+
 // Whether a point is in front of her, and not behind an obstacle, the bird or another animal's
 // patch.
 spec fn is_seen(point: Vector, sighting: Sighting, wood: Woodland) -> Bool {
+  opaque
+
   (eye, target) = (point_at(sighting.pose.place), point_at(point))
-  (sight.is_ahead(sighting.pose, point) or sighting.is_in_wider_wedge(point))
+  is_in_wider_wedge = is_whole_in_binoculars(sighting)
+    and sighting.screen.camera(sighting.pose).relative(point).x.abs()
+      <= sighting.animal.species.reach
+  (sight.is_ahead(sighting.pose, point) or is_in_wider_wedge)
     and wood.is_visible(sighting.pose.place, point)
     and not sight.bird_circle(sighting.pose.place, sighting.bird).hides(eye, target)
     and every other in wood.animals {
