@@ -8,6 +8,7 @@ import ./rules/harvest { Harvest }
 import ./rules/memory
 import ./rules/outing { Chore, Outing }
 import ./rules/quest { Quest }
+import ./rules/stakes
 import ./scene/honeyguide
 import ./sound
 import ./steering
@@ -79,8 +80,8 @@ pub fn toggle_binoculars() {
 pub action head_home() {
   skip if running
 
-  Question { title, detail, decline } =
-    words.last_question(@trip, @remembered) else return draw_map(@trip.haul)
+  loss = stakes.loss_by_going(@trip, @remembered) else return draw_map(@trip.haul)
+  Question { title, detail, decline } = words.last_question(loss)
   enter(:deciding)
   is_sure = await dialog.confirm(title, detail: detail, accept: "Draw the map", decline: decline)
   if is_sure { draw_map(@trip.haul) } else { enter(:walking) }

@@ -6,6 +6,7 @@ import ./rules/harvest { Harvest }
 import ./rules/memory { Memory }
 import ./rules/outing { Outing }
 import ./rules/sighting { Sighting }
+import ./rules/stakes { Loss }
 import ./rules/vector { Vector }
 
 // A sting is news for this many milliseconds.
@@ -171,44 +172,31 @@ pub fn supplies(haul: Harvest) -> Text {
 
 pub data Question { title: Text, detail: Text, decline: Text }
 
-// What she's asked before the outing ends. This is none if she has nothing to lose by it.
-pub fn last_question(trip: Outing, remembered: Memory) -> Question? {
-  claim (result is none)
-    == (trip.haul.puffs.size + trip.haul.stings.size > 0 and trip.haul.wax is none)
-
-  haul = trip.haul
-  if not trip.is_nest_found {
-    return Question {
+// What she's asked before she ends an outing with something to lose.
+pub fn last_question(loss: Loss) -> Question {
+  match loss {
+    :unfound_nest => Question {
       title: "Head home without the honey?",
       detail: "You’ll still get a map of how far you came.",
       decline: "Keep following",
     }
-  }
-
-  if haul.is_untouched() {
-    return Question {
+    :untouched_nest(count) => Question {
       title: "Head home without the honey?",
-      detail: "You haven’t touched the nest, and will leave its {combs(haul.in_nest)} behind.",
+      detail: "You haven’t touched the nest, and will leave its {combs(count)} behind.",
+      decline: "Stay",
+    }
+    :comb_on_ground(if_gone, if_fed) => Question {
+      title: "Go before the bird has eaten?",
+      detail: cost_of_meal(if_gone, if_fed),
       decline: "Stay",
     }
   }
-
-  if haul.wax is none { return none }
-  Question {
-    title: "Go before the bird has eaten?",
-    detail: cost_of_meal(haul, remembered),
-    decline: "Stay",
-  }
 }
 
-fn cost_of_meal(haul: Harvest, remembered: Memory) -> Text {
-  var fed = copy haul, if_gone = copy remembered, if_fed = copy remembered
-  fed.feed_bird()
-  if_gone.count(haul)
-  if_fed.count(fed)
-  loss = "The comb on the ground will be lost"
-  if if_gone.next_nest == if_fed.next_nest { return "{loss}." }
-  "{loss}, and your next nest will have {combs(if_gone.next_nest)} instead of {if_fed.next_nest}."
+fn cost_of_meal(if_gone: Int, if_fed: Int) -> Text {
+  lost = "The comb on the ground will be lost"
+  if if_gone == if_fed { return "{lost}." }
+  "{lost}, and your next nest will have {combs(if_gone)} instead of {if_fed}."
 }
 
 pub fn verdict(trip: Outing) -> Str {

@@ -148,7 +148,8 @@ test "the heading says who got any comb, and one that's left on the ground is no
 }
 
 fn warning(trip: Outing, next_nest: NestSize = 4) -> Text? {
-  last_question(trip, Memory { next_nest, total: 0 })?.detail
+  loss = try stakes.loss_by_going(trip, Memory { next_nest, total: 0 })
+  last_question(loss).detail
 }
 
 test "the last question says what she'd lose, and isn't asked once she has smoked or been stung" {

@@ -26,9 +26,11 @@ pub fn Memory.count(edit self, haul: Harvest) {
 
   // A record can be written by hand, and no number in it may cost her the map.
   @total = @total.saturating_add(haul.in_bag)
-  if not haul.meals.is_empty() {
-    if @next_nest < harvest.largest_nest { @next_nest += 1 }
-  } else if haul.in_bag > 0 and @next_nest > harvest.smallest_nest {
-    @next_nest -= 1
-  }
+  @next_nest = @nest_after(haul.in_bag > 0, not haul.meals.is_empty())
+}
+
+// The size of the next nest, after an outing that ends like this.
+pub fn Memory.nest_after(self, has_honey: Bool, is_bird_fed: Bool) -> NestSize {
+  if is_bird_fed { return min(@next_nest + 1, harvest.largest_nest) }
+  if has_honey { max(@next_nest - 1, harvest.smallest_nest) } else { @next_nest }
 }
