@@ -1,16 +1,13 @@
-// What the page says about an outing.
+// What the page says about an outing. Which caption or question applies is decided in
+// rules/situation.stet and rules/stakes.stet, so any of this can be reworded freely.
 import math { tau }
-import ./rules/bird
 import ./rules/camera { Screen }
 import ./rules/harvest { Harvest }
 import ./rules/memory { Memory }
 import ./rules/outing { Outing }
 import ./rules/sighting { Sighting }
+import ./rules/situation { Reason, Step }
 import ./rules/stakes { Loss }
-import ./rules/vector { Vector }
-
-// A sting is news for this many milliseconds.
-const news_time = 3000
 
 const compass_points = [
   "north", "northeast", "east", "southeast", "south", "southwest", "west", "northwest",
@@ -29,33 +26,15 @@ pub fn minutes_and_seconds(seconds: F64) -> Text {
 
 // What's going on. A screen reader speaks this, so it changes seldom.
 pub fn story(trip: Outing, screen: Screen) -> Text {
-  (plan, place) = (trip.plan, trip.her.pose.place)
-  if trip.guide.is_at_nest(plan) {
-    return "The bird has fallen silent. {on_foot(trip, "Walk up to the baobab.")}"
+  match situation.progress(trip, screen) {
+    :setting_out => on_foot(trip, "Walk toward the bird, and it will lead you on.")
+    :following => "It flits ahead, and looks back to see that you’re coming."
+    :doubled_back => "It has doubled back for you. {on_foot(trip, "Walk toward it.")}"
+    :river_ahead => "There’s a river to cross, and the bird knows a ford."
+    :other_bees => "There are bees here too, but the bird has another nest in mind."
+    :near_nest => "Its hops are getting shorter. The nest must be near."
+    :bird_at_nest => "The bird has fallen silent. {on_foot(trip, "Walk up to the baobab.")}"
   }
-
-  if plan.wood.nests.any(nest => nest != plan.nest and trip.sees_bees_at(nest, screen)) {
-    return "There are bees here too, but the bird has another nest in mind."
-  }
-
-  if trip.guide.errand == :doubling_back {
-    return "It has doubled back for you. {on_foot(trip, "Walk toward it.")}"
-  }
-
-  if trip.her.meters_walked < 3.0 {
-    return on_foot(trip, "Walk toward the bird, and it will lead you on.")
-  }
-
-  if plan.length_from(place) is some(decimeters) and decimeters < 450 {
-    return "Its hops are getting shorter. The nest must be near."
-  }
-
-  water = plan.wood.river
-  if water.distance_to(place) < 25.0 and water.lies_between(place, plan.nest.tree) {
-    return "There’s a river to cross, and the bird knows a ford."
-  }
-
-  "It flits ahead, and looks back to see that you’re coming."
 }
 
 // A sentence that tells her to walk gives way while she can't.
@@ -82,84 +61,47 @@ fn direction(turn: F64) -> Text {
 
 // What has just happened at the nest, if anything.
 pub fn news(trip: Outing) -> Str {
-  haul = trip.haul
-  if haul.is_untouched() { return "You found the bees!" }
-  is_smarting = haul.stings.last() is some(sting) and haul.now - sting < news_time
-  if is_smarting and not haul.is_calm() { return "Stung!" }
-  is_flying_up = not trip.guide.is_perched() and trip.guide.takeoff.support == :ground
-  if not is_flying_up { return "" }
-  if haul.wax == trip.guide.takeoff.place { "It took fright." } else { "All eaten!" }
+  match situation.news(trip) {
+    :found_bees => "You found the bees!"
+    :stung => "Stung!"
+    :took_fright => "It took fright."
+    :all_eaten => "All eaten!"
+    :nothing => ""
+  }
 }
 
 // What to do next, once she has found the bees.
 pub fn advice(trip: Outing, screen: Screen) -> Text {
-  haul = trip.haul
-  if haul.cut is some(began) {
-    if haul.is_calm_at(began + harvest.cut_time) { return "Cutting. Stay where you are." }
-    return if haul.can_puff() {
-      "The calm won’t last. Puff again!"
-    } else {
-      "The calm won’t last. Back away!"
-    }
-  }
-
-  if trip.her.pose.has_binoculars_up() and trip.guide.errand != :feeding {
-    return "Lower the binoculars to walk or work."
-  }
-
-  if haul.wax is some(wax) { return advice_on_wax(trip, wax) }
-  is_owed = haul.in_bag > 0 and haul.meals.is_empty()
-  if next_cut(trip, screen) is some(step) {
-    return if is_owed and trip.can_do(:leave_wax, screen) {
-      "{step}, or leave wax for the bird."
-    } else {
-      "{step}."
-    }
-  }
-
-  reason = if haul.in_nest == 0 {
-    "The nest is empty"
-  } else if haul.is_too_sore() {
-    "You’re too sore to cut"
-  } else {
-    "The smoke is spent"
-  }
-
-  if not is_owed { return "{reason}. Sketch the map." }
-  if trip.can_do(:leave_wax, screen) {
-    "{reason}. Leave the bird a comb."
-  } else {
-    "Go back toward the tree, to leave the bird a comb."
+  match situation.advice(trip, screen) {
+    :cutting(:lasts) => "Cutting. Stay where you are."
+    :cutting(:needs_puff) => "The calm won’t last. Puff again!"
+    :cutting(:runs_out) => "The calm won’t last. Back away!"
+    :lower_binoculars => "Lower the binoculars to walk or work."
+    :wax_on_ground(:too_near) => "Move 6 to 9 m away from the comb."
+    :wax_on_ground(:too_far) => "Come back to within 9 m of the comb."
+    :wax_on_ground(:blocked) => "Find a clear way straight to the comb."
+    :wax_on_ground(:well_placed) => "Wait here for the bird."
+    :wax_on_ground(:bird_coming) => "Here it comes. Face the comb, and wait."
+    :wax_on_ground(:bird_eating) => "It’s eating. Keep more than 3 m away."
+    :more_to_cut(step, :payable_here) => "{instruction(step)}, or leave wax for the bird."
+    :more_to_cut(step, _) => "{instruction(step)}."
+    :no_more_to_cut(reason, :nothing_owed) => "{explanation(reason)}. Sketch the map."
+    :no_more_to_cut(reason, :payable_here) => "{explanation(reason)}. Leave the bird a comb."
+    :no_more_to_cut(_, :payable_nearer) => "Go back toward the tree, to leave the bird a comb."
   }
 }
 
-// The next step toward another comb, if she can still have one without a sting.
-fn next_cut(trip: Outing, screen: Screen) -> Str? {
-  haul = trip.haul
-  has_time = haul.is_calm_at(haul.now + harvest.cut_time)
-  if not (haul.can_cut() and (has_time or haul.can_puff())) { return none }
-  if trip.her.pose.place.distance_to(trip.plan.nest.tree) > outing.work_range {
-    return "Walk up to the tree"
-  }
-
-  if not trip.can_do(:cut, screen) { return "Face the nest" }
-  if has_time { "Cut a comb" } else { "Smoke the bees" }
+table instruction(step: Step) -> Str {
+  :approach  => "Walk up to the tree"
+  :face_nest => "Face the nest"
+  :smoke     => "Smoke the bees"
+  :cut       => "Cut a comb"
 }
 
-fn advice_on_wax(trip: Outing, wax: Vector) -> Str {
-  her = trip.her.pose.place
-  if trip.guide.errand == :feeding {
-    if not trip.guide.is_perched() { return "Here it comes. Face the comb, and wait." }
-    return "It’s eating. Keep more than 3 m away."
-  }
-
-  if her.distance_to(wax) < bird.nearest_wait { return "Move 6 to 9 m away from the comb." }
-  if her.distance_to(wax) > bird.furthest_wait { return "Come back to within 9 m of the comb." }
-  if bird.would_come_down(trip.plan, her, wax) {
-    "Wait here for the bird."
-  } else {
-    "Find a clear way straight to the comb."
-  }
+table explanation(reason: Reason) -> Str {
+  :nest_empty  => "The nest is empty"
+  :too_sore    => "You’re too sore to cut"
+  :smoke_spent => "The smoke is spent"
 }
 
 pub fn combs(count: Int) -> Text { count.with_noun("comb", "combs") }

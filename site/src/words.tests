@@ -104,6 +104,14 @@ test "the caption says why the bird isn't coming down to the wax" {
   expect trip.guide.is_at_nest(trip.plan) and caption(trip) == wanted
 }
 
+test "the caption has her wait if she's well placed, and the bird has yet to set off" {
+  var trip = stage.with_two_combs()
+  stage.stand(edit trip, 3.0)
+  trip.do(:leave_wax, desktop)
+  move_her(edit trip, trip.her.pose.place.toward(trip.plan.nest.tree, -1.5))
+  expect caption(trip) == "Wait here for the bird."
+}
+
 test "once the nest is empty, the caption has her leave a comb, from near enough to the tree" {
   var trip = stage.at_the_nest(number: 4242, combs: 2)
   trip.do(:puff, desktop)
