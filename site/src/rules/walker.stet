@@ -18,11 +18,17 @@ const sidesteps = [
 
 const foresight = 1.1
 
-// She's getting nowhere if she has walked this many meters on one course, and this many more for
-// each meter across the ground that they covered. She then stands still rather than take a wide
-// sidestep. The others all gain ground, so they can't keep her shuffling.
+// She's getting nowhere if she has walked `least_shuffle` meters on one course, and
+// `shuffle_per_meter` more for each meter across the ground that they covered.
+//
+// The 5 gives her a few seconds to feel her way out of a corner, where she covers almost no ground.
+// The 2.25 is a little over the 2 that it takes to walk into a dead end and out again, so she may
+// do that once, but can't pace up and down. Neither can be much larger: at 8 or at 3, the distance
+// rises for longer on one spot than walker.tests allows.
 const least_shuffle = 5.0
 const shuffle_per_meter = 2.25
+
+// A sidestep of this many radians or more gains her little ground, or none.
 const wide_sidestep = 1.1
 
 // A turn of this many radians is a new course.
@@ -74,33 +80,84 @@ pub fn Walker.advance(edit self, land: Ground, intent: Intent, seconds: F64) {
   claim @pose.optics == old @pose.optics
   claim if @pose.has_binoculars_up() { stands_still(old self, self) }
 
-  if intent == Intent {} { @go_on_turning(seconds) } else { @own_turn = none }
-  easing = min(seconds * 9.0, 1.0)
-  @spin += (intent.turn.clamp(-1.0, 1.0) * turning_speed / @pose.optics.power - @spin) * easing
-  @pose.heading = (@pose.heading + @spin * seconds).floor_mod(tau)
+  @turn(intent, seconds)
   if @pose.has_binoculars_up() { return }
-  @speed += (intent.walk.clamp(-0.6, 1.0) * top_speed - @speed) * easing
+  @gather_speed(intent, seconds)
+  @keep_trail()
+  stride = @find_stride(land, seconds) else return
+  if not @would_rather_rest(stride) { @take_stride(stride) }
+}
 
-  @trail.follow(vector.along(@pose.heading) * @speed.sign(), Footprint {
-    place: @pose.place,
-    meters_walked: @meters_walked,
-  })
+pub spec fn stands_still(before: Walker, after: Walker) -> Bool {
+  identical(after.pose.place, before.pose.place)
+    and identical(after.meters_walked, before.meters_walked)
+}
 
+// She eases toward the speed that's asked of her, by this share of the gap in one step.
+fn easing(seconds: F64) -> F64 { min(seconds * 9.0, 1.0) }
+
+fn Walker.turn(edit self, intent: Intent, seconds: F64) {
+  if intent == Intent {} { @go_on_turning(seconds) } else { @own_turn = none }
+  wanted = intent.turn.clamp(-1.0, 1.0) * turning_speed / @pose.optics.power
+  @spin += (wanted - @spin) * easing(seconds)
+  @pose.heading = (@pose.heading + @spin * seconds).floor_mod(tau)
+}
+
+// Each step takes its share of the angle that's left, so she ends up facing the target even if she
+// was still moving when she began.
+fn Walker.go_on_turning(edit self, seconds: F64) {
+  turn = @own_turn else return
+  seconds_left = max(turn.seconds_left - seconds, 0.0)
+  share = 1.0 - share_to_turn(seconds_left) / share_to_turn(turn.seconds_left)
+  @pose.heading += @pose.turn_to(turn.target) * share
+  @own_turn = if seconds_left > 0.0 { OwnTurn { target: turn.target, seconds_left } } else { none }
+}
+
+// This falls from 1 to 0 in the course of a turn, and gently at both ends.
+fn share_to_turn(seconds_left: F64) -> F64 {
+  time = seconds_left / own_turn_time
+  time * time * (3.0 - 2.0 * time)
+}
+
+fn Walker.gather_speed(edit self, intent: Intent, seconds: F64) {
+  @speed += (intent.walk.clamp(-0.6, 1.0) * top_speed - @speed) * easing(seconds)
+}
+
+// One step's worth of walking. `sidestep` is how far it's turned from the way that she faces.
+data Stride { sidestep: F64, to: Vector, meters: F64 }
+
+// The straightest stride that has clear ground ahead of it, if there's any.
+fn Walker.find_stride(self, land: Ground, seconds: F64) -> Stride? {
   // Once she has started round one side she prefers it, so that she doesn't dither.
   turns = sidesteps.sorted_by(sidestep => sidestep * @last_sidestep < 0.0)
   for sidestep in turns {
     course = vector.along(@pose.heading + sidestep)
-    stride = @speed * seconds * (0.55 + 0.45 * sidestep.cos())
-    next = @pose.place + course * stride
+    length = @speed * seconds * (0.55 + 0.45 * sidestep.cos())
+    to = @pose.place + course * length
     way = ground.beeline(@pose.place, @pose.place + course * (foresight * @speed.sign()))
-    if land.can_step(cell_at(@pose.place), cell_at(next)) and land.can_walk(way) {
-      if sidestep.abs() >= wide_sidestep and @trail.is_getting_nowhere() { return }
-      @pose.place = next
-      @last_sidestep = sidestep
-      @meters_walked += stride.abs()
-      return
+    if land.can_step(cell_at(@pose.place), cell_at(to)) and land.can_walk(way) {
+      return Stride { sidestep, to, meters: length.abs() }
     }
   }
+
+  none
+}
+
+fn Walker.take_stride(edit self, stride: Stride) {
+  @pose.place = stride.to
+  @last_sidestep = stride.sidestep
+  @meters_walked += stride.meters
+}
+
+// She comes to rest rather than take a wide sidestep while she's getting nowhere. The narrower ones
+// all gain ground, so they can't keep her shuffling.
+fn Walker.would_rather_rest(self, stride: Stride) -> Bool {
+  stride.sidestep.abs() >= wide_sidestep and @trail.is_getting_nowhere()
+}
+
+fn Walker.keep_trail(edit self) {
+  here = Footprint { place: @pose.place, meters_walked: @meters_walked }
+  @trail.follow(vector.along(@pose.heading) * @speed.sign(), here)
 }
 
 fn Trail.follow(edit self, course: Vector, here: Footprint) {
@@ -127,25 +184,4 @@ fn Trail.is_getting_nowhere(self) -> Bool {
   }
 
   false
-}
-
-pub spec fn stands_still(before: Walker, after: Walker) -> Bool {
-  identical(after.pose.place, before.pose.place)
-    and identical(after.meters_walked, before.meters_walked)
-}
-
-// Each step takes its share of the angle that's left, so she ends up facing the target even if she
-// was still moving when she began.
-fn Walker.go_on_turning(edit self, seconds: F64) {
-  turn = @own_turn else return
-  seconds_left = max(turn.seconds_left - seconds, 0.0)
-  share = 1.0 - share_to_turn(seconds_left) / share_to_turn(turn.seconds_left)
-  @pose.heading += @pose.turn_to(turn.target) * share
-  @own_turn = if seconds_left > 0.0 { OwnTurn { target: turn.target, seconds_left } } else { none }
-}
-
-// This falls from 1 to 0 in the course of a turn, and gently at both ends.
-fn share_to_turn(seconds_left: F64) -> F64 {
-  time = seconds_left / own_turn_time
-  time * time * (3.0 - 2.0 * time)
 }
