@@ -4,43 +4,20 @@
 A page test has a desktop's window, which a pinch doesn't zoom, so this is the test of that.
 """
 import concurrent.futures
-import functools
-import http.server
 import json
-import os
-import subprocess
 import sys
-import tempfile
-import threading
 import time
+
+import chromium
 
 WIDTH, HEIGHT = 390, 800
 
 
-class Handler(http.server.SimpleHTTPRequestHandler):
-    def log_message(self, *args):
-        pass
-
-
 class Phone:
-    """Drives Chromium by the DevTools protocol, which it reads from file 3 and writes to file 4."""
+    """Drives Chromium by the DevTools protocol."""
 
-    def __init__(self, profile):
-        self.browser = subprocess.Popen(
-            [
-                "sh", "-c", 'exec "$@" 3<&0 4>&1 </dev/null >/dev/null 2>&1', "sh",
-                os.environ.get("CHROME_PATH") or os.environ.get("CHROME") or "chromium",
-                "--headless",
-                # Chromium won't start as root with its sandbox on.
-                *(["--no-sandbox"] if os.geteuid() == 0 else []),
-                "--disable-background-networking",
-                "--disable-gpu",
-                "--remote-debugging-pipe",
-                f"--user-data-dir={profile}",
-            ],
-            stdin=subprocess.PIPE,
-            stdout=subprocess.PIPE,
-        )
+    def __init__(self, browser):
+        self.browser = browser
         self.sent, self.unread, self.session = 0, b"", {}
 
     def send(self, method, **params):
@@ -190,16 +167,13 @@ def check_map(phone):
 
 def run(name, check, *arguments):
     """Returns the fault, if there is one."""
-    with tempfile.TemporaryDirectory(ignore_cleanup_errors=True) as profile:
-        phone = Phone(profile)
+    with chromium.running("--remote-debugging-pipe") as browser:
+        phone = Phone(browser)
         try:
-            phone.open(f"http://127.0.0.1:{server.server_port}/?woodland=15")
+            phone.open(f"{site}/?woodland=15")
             check(phone, *arguments)
         except AssertionError as fault:
             return f"{name}: {fault}"
-        finally:
-            phone.browser.terminate()
-            phone.browser.wait()
 
 
 checks = [("the map's own zoom", check_map)] + [
@@ -208,8 +182,7 @@ checks = [("the map's own zoom", check_map)] + [
     for zoom_in in [by_fingers, by_browser]
 ]
 
-server = http.server.ThreadingHTTPServer(("127.0.0.1", 0), functools.partial(Handler, directory=os.environ["SITE"]))
-threading.Thread(target=server.serve_forever, daemon=True).start()
+site = chromium.serve()
 with concurrent.futures.ThreadPoolExecutor(3) as pool:
     faults = [fault for fault in pool.map(lambda check: run(*check), checks) if fault]
 
