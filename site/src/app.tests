@@ -1,5 +1,5 @@
 import test_tabs { css, open_tab, role, wait }
-import ./player { end_outing, open_page, set_out, start_outing, text_of }
+import ./player { end_outing, hold, open_page, set_out, start_outing, text_of }
 import ./rambler { ramble_in }
 
 with test_tabs
@@ -10,6 +10,21 @@ test "the first screen has blue sky above golden ground" {
   (above, below) =
     (tab.color_at(css(".scenery"), 640.0, 5.0), tab.color_at(css(".scenery"), 640.0, 790.0))
   expect above.b > above.r and below.r > below.b
+}
+
+test "README.md's example goes as it says" {
+  set_time_limit(120s)
+  tab = open_page(15)
+  tab.press("enter")
+  wait(2s)
+  expect tab.texts(role(:status)) == ["Walk toward the bird, and it will lead you on."]
+  hold(tab, "up", 2s)
+  wait(10s)
+  expect tab.texts(role(:status)) == ["It has doubled back for you. Walk toward it."]
+  tab.press("j")
+  expect text_of(tab, ".sightings strong") == "1. Impala"
+  tab.press("escape")
+  expect tab.is_enabled("Call")
 }
 
 test "an address that names no woodland is given one" {
